@@ -1,0 +1,41 @@
+// The directory of colorists, and how someone gets into it.
+import text_search
+import server/backend { Tx, User }
+import ./account
+import ./state { Colorist, State }
+
+pub type Salon = state.Salon
+
+// What anyone may know about a colorist.
+pub data Card { key id: Text, name: Text, salon: Text, email: Text }
+
+// `has_more` says that a longer search would find others.
+pub data Found { colorists: List<Card>, has_more: Bool }
+
+const max_found = 30
+
+pub fn card(db: State, id: Str) -> Card {
+  colorist = db.colorists.get(id) else panic("a colorist is never removed")
+  Card { id, name: account.name_of(db, id), salon: colorist.salon, email: colorist.email }
+}
+
+// Finds the other colorists whose name, salon or address has every word of the search.
+export query search(user: User, db: State, words: Text) -> Found {
+  var found = db.colorists.all().keys().filter(id => id != user.id).map(id => card(db, id))
+  found.retain(colorist => colorist.matches(words))
+  found.sort_by(colorist => text_search.fold(colorist.name))
+  has_more = found.size > max_found
+  found.truncate(max_found)
+  Found { colorists: found, has_more }
+}
+
+fn Card.matches(self, words: Str) -> Bool {
+  text: Text = "{@name} {@salon} {@email}"
+  words.words().list().all(word => text_search.contains(text, word))
+}
+
+// Makes the user a colorist, or moves them to another salon.
+export mutation set_salon(user: User, edit db: State, edit tx: Tx, salon: Salon) {
+  email = tx.members.get(user.id)?.name else panic("whoever is signed in has an account")
+  db.colorists.put(user.id, Colorist { salon, email })
+}

@@ -1,0 +1,34 @@
+import test_tabs { css }
+import server/scenarios { TestClient, anonymous }
+import ./account { joined }
+import ./main { play }
+
+pub fn colorist(name: Str, salon: Salon = "Studio Nine") -> TestClient {
+  person = joined(name)
+  person.send(Server.colorists.set_salon(salon))
+  person
+}
+
+test "someone who names their salon is listed for others to find" with scenarios, test_tabs {
+  play(() => {
+    (ana, _) = (joined("Ana").open_tab("/account"), colorist("Bea", "Fern & Fox"))
+    cleo = joined("Cleo").open_tab("/colorists")
+    expect cleo.texts(css(".person strong")) == ["Bea"]
+
+    ana.type("Your salon", "Copper Room")
+    ana.click("Open my formula book")
+    cleo.reload()
+    expect cleo.texts(css(".person strong")) == ["Ana", "Bea"]
+    cleo.type("Search colorists", "room ANA")
+    expect cleo.texts(css(".person small")) == ["Copper Room · ana@example.com"]
+    cleo.type("Search colorists", "room bea")
+    expect cleo.is_visible("No colorist matches that.")
+  })
+}
+
+test "the directory is closed to visitors, and leaves out whoever asks" with scenarios {
+  play(() => {
+    expect colorist("Ana").send(Server.colorists.search("")).colorists.is_empty()
+    expect anonymous().send(Server.colorists.search("")) fails e and e.kind is :signed_out
+  })
+}

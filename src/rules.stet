@@ -1,0 +1,17 @@
+// The rules that every change has to follow, whichever mutation made it. If one is broken, nothing
+// is saved. Those with a `proved require` are also proved never to be broken.
+part of state
+
+pub State is saved_state.Stored {
+  keeps_members = true
+  keeps_jobs = true
+
+  fn rules(before: State, after: State, edit tx: saved_state.Tx) {
+    // A new table won't compile until it's listed here.
+    State { names, colorists } = after
+
+    only_own_profile = names.all_changes(before.names, (id, _, _) => id == tx.user_id)
+      and colorists.all_changes(before.colorists, (id, _, _) => id == tx.user_id)
+    tx.guard_rule("only they can change someone's name or salon", only_own_profile)
+  }
+}
