@@ -1,6 +1,7 @@
 import server/access_test { Customer }
 import server/scenarios
 import ./account { joined }
+import ./clients { client_of }
 import ./colorists { colorist }
 import ./main { play }
 
@@ -11,6 +12,7 @@ test "each route keeps users apart" with scenarios {
     :shared("/_calls/account/join"),
     :shared("/_calls/reset/*"),
     :shared_reply("/_calls/colorists/search"),
+    :shared_input("/_calls/clients/choose", "colorist_id"),
   ])
 }
 
@@ -18,5 +20,8 @@ test "each route keeps users apart" with scenarios {
 fn set_up_salon(name: Str) -> Customer {
   (owner, signed_out) = (colorist(name), joined("old-{name}"))
   expect signed_out.post("/_calls/sign_out", "").status() == 204
-  Customer { people: [owner], refused: [(signed_out, "/_calls/account/me")] }
+  Customer {
+    people: [copy owner, client_of(owner, "client-{name}")],
+    refused: [(signed_out, "/_calls/account/me")],
+  }
 }

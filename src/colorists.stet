@@ -19,7 +19,8 @@ pub fn card(db: State, id: Str) -> Card {
   Card { id, name: account.name_of(db, id), salon: colorist.salon, email: colorist.email }
 }
 
-// Finds the other colorists whose name, salon or address has every word of the search.
+// Finds the other colorists whose name, salon or address has every word of the search. A
+// colorist's own link searches for her id.
 export query search(user: User, db: State, words: Text) -> Found {
   var found = db.colorists.all().keys().filter(id => id != user.id).map(id => card(db, id))
   found.retain(colorist => colorist.matches(words))
@@ -31,7 +32,7 @@ export query search(user: User, db: State, words: Text) -> Found {
 
 fn Card.matches(self, words: Str) -> Bool {
   text: Text = "{@name} {@salon} {@email}"
-  words.words().list().all(word => text_search.contains(text, word))
+  words == @id or words.words().list().all(word => text_search.contains(text, word))
 }
 
 // Makes the user a colorist, or moves them to another salon.

@@ -8,10 +8,14 @@ pub State is saved_state.Stored {
 
   fn rules(before: State, after: State, edit tx: saved_state.Tx) {
     // A new table won't compile until it's listed here.
-    State { names, colorists } = after
+    State { names, colorists, clients } = after
 
     only_own_profile = names.all_changes(before.names, (id, _, _) => id == tx.user_id)
       and colorists.all_changes(before.colorists, (id, _, _) => id == tx.user_id)
     tx.guard_rule("only they can change someone's name or salon", only_own_profile)
+
+    is_her_choice = clients.all_changes(before.clients, (key, _, _) => key.1 == tx.user_id)
+    kept_choices = tx.keeps_rule("only a client chooses her colorists", is_her_choice)
+    proved require kept_choices
   }
 }

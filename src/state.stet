@@ -16,9 +16,21 @@ pub type Salon = Text
 // Everyone who has joined can see these, in the directory.
 pub data Colorist { salon: Salon, email: Text }
 
+// A client's choice of a colorist.
+pub data Client { since: Moment }
+
+pub data ClientIndexes { client: store.Index<Text> }
+
+pub ClientIndexes is store.Indexes<(Text, Text), Client> {
+  fn add_keys(edit self, key: (Text, Text), _row: Client) { @client.add(key.1) }
+}
+
 pub type State {
   pub names: store.Table<Text, UserName> = store.Table(),      // by user id
   pub colorists: store.Table<Text, Colorist> = store.Table(),  // by user id
+
+  // By colorist and client.
+  pub clients: store.Table<(Text, Text), Client, store.InMemory, ClientIndexes> = store.Table(),
 }
 
 pub State is store.Tables

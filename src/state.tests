@@ -1,13 +1,14 @@
 // These tests break each rule in rules.stet on purpose. The mutations never do, so nothing else
 // would notice if a rule were weakened or removed.
 
-// Ana and Bea are colorists.
+// Ana and Bea are colorists, and Cleo is Ana's client.
 fn sample() -> State {
   var db = State {}
   for id in ["ana", "bea"] {
     db.colorists.put(id, Colorist { salon: "Studio", email: "" })
   }
 
+  db.clients.put(("ana", "cleo"), Client { since: Moment.epoch() })
   db
 }
 
@@ -25,4 +26,10 @@ test "only they can change someone's name or salon" {
   user = each("ana", "bea")
   expect is_allowed(user, db => db.names.put("ana", "Ana")) == (user == "ana")
   expect is_allowed(user, db => db.colorists.put("ana", moved)) == (user == "ana")
+}
+
+test "only a client chooses her colorists" {
+  (user, choice) = (each("cleo", "ana", "bea"), Client { since: Moment.epoch() })
+  expect is_allowed(user, db => db.clients.put(("bea", "cleo"), choice)) == (user == "cleo")
+  expect is_allowed(user, db => db.clients.remove(("ana", "cleo"))) == (user == "cleo")
 }

@@ -1,15 +1,20 @@
 // The directory of colorists.
 import avatar { Avatar }
+import ../../src/clients
 import ../../src/colorists { Card }
 import ./layout { Shell }
 
 view ColoristsScreen(edit search: Text = "") at "/colorists" in Shell {
   live found = await Server.colorists.search(@search)
+  live chosen = await Server.clients.my_colorists()
 
   <title>"Colorists"</title>
   <header>
     <hgroup>
       <h1>"Colorists"</h1>
+      <p>
+        "A colorist you choose can record your visits. They see no others unless you share them."
+      </p>
     </hgroup>
   </header>
   <input
@@ -24,7 +29,21 @@ view ColoristsScreen(edit search: Text = "") at "/colorists" in Shell {
     </p>
   }
   <ul class="list">
-    for colorist in @found.colorists { <li><Person colorist={colorist}/></li> }
+    for colorist in @found.colorists {
+      <li>
+        <Person colorist={colorist}/>
+        if @chosen.any(mine => mine.id == colorist.id) {
+          <span class="badge success">"Your colorist"</span>
+        } else {
+          <button
+            aria-label="Choose {colorist.name}"
+            on.click={await Server.clients.choose(colorist.id)}
+          >
+            "Choose"
+          </button>
+        }
+      </li>
+    }
   </ul>
   if @found.has_more {
     <p class="muted">"There are more. Search to narrow the list."</p>

@@ -1,7 +1,26 @@
-// The first screen.
+// The first screen is a colorist's book, and anyone else's own color.
+import ../../src/account
+import ../../src/clients
+import ./book { Book }
 import ./layout { Shell }
+import ./my_color { MyColor }
 
 view HomeScreen() at "/" in Shell {
-  <h1>"My color"</h1>
-  <p><a href="/colorists">"Find your colorist"</a></p>
+  live me = await Server.account.me()
+  live my_clients = await Server.clients.list()
+  live my_colorists = await Server.clients.my_colorists()
+
+  if @me.salon is some(salon) {
+    <Book id={@me.id} salon={salon} my_clients={@my_clients}/>
+  } else {
+    <MyColor my_colorists={@my_colorists}/>
+    <p class="muted">"Are you a colorist? " <a href="/account">"Open your formula book"</a></p>
+  }
+}
+
+// Colorists have their hair colored too.
+view MyColorScreen() at "/my-color" in Shell {
+  live my_colorists = await Server.clients.my_colorists()
+
+  <MyColor my_colorists={@my_colorists}/>
 }

@@ -27,21 +27,13 @@ pub view Narrow(children: view()) in Layout { <main class="flow narrow">children
 // Goes around the screens that need an account.
 pub view Shell(children: view()) in Layout {
   live me = await Server.account.me()
-  live section = router.segments().first() else ""
 
   task live { await Server.follow_changes() }
 
   <div class="shell">
     <header>
       <a class="brand" href="/"><Icon name={icons.swatch_book}/>"Swatchbook"</a>
-      <nav>
-        <a href="/" aria-current={if @section == "" { "page" }}>
-          <Icon name={icons.sparkles}/>"My color"
-        </a>
-        <a href="/colorists" aria-current={if @section == "colorists" { "page" }}>
-          <Icon name={icons.scissors}/>"Colorists"
-        </a>
-      </nav>
+      <Sections is_colorist={@me.salon is not none}/>
       <div class="row">
         <a class="account" href="/account" aria-label="Your account">
           <Avatar name={@me.name}/>
@@ -52,6 +44,33 @@ pub view Shell(children: view()) in Layout {
     </header>
     <main class="flow">children()</main>
   </div>
+}
+
+view Sections(is_colorist: Bool) {
+  <nav>
+    if is_colorist {
+      <Section href="/" paths={["", "clients", "visits"]}>
+        <Icon name={icons.book_open}/>"Book"
+      </Section>
+      <Section href="/my-color" paths={["my-color", "colorists"]}>
+        <Icon name={icons.sparkles}/>"My color"
+      </Section>
+    } else {
+      <Section href="/" paths={["", "visits"]}><Icon name={icons.sparkles}/>"My color"</Section>
+      <Section href="/colorists" paths={["colorists"]}>
+        <Icon name={icons.scissors}/>"Colorists"
+      </Section>
+    }
+  </nav>
+}
+
+// A link that's marked while the address begins with one of `paths`.
+view Section(href: Href, paths: [Text], children: view()) {
+  live is_current = paths.has(router.segments().first() else "")
+
+  <a href={href} aria-current={if @is_current { "page" }}>
+    children()
+  </a>
 }
 
 // An input and its label. If what's typed is refused, Stet puts the reason after the label, inside

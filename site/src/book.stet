@@ -1,0 +1,53 @@
+// A colorist's first screen.
+import browser
+import icons { Icon }
+import extra/data_table
+import widgets/toasts
+import ../../src/clients { Client }
+
+pub view Book(id: Str, salon: Str, my_clients: List<Client>) {
+  action copy_link() {
+    skip if running
+
+    link: Text = "{browser.window.location.origin}/colorists?search={id}"
+    if await Clipboard.write(link) {
+      toasts.show("Copied. Clients who open it can choose you as their colorist.", kind: :success)
+    } else {
+      toasts.show("Send your clients this link: {link}", duration: 0s)
+    }
+  }
+
+  <title>"Formula book"</title>
+  <header>
+    <hgroup>
+      <h1>"Formula book"</h1>
+      <p>{salon}</p>
+    </hgroup>
+    <button on.click={copy_link()}><Icon name={icons.link}/>"Copy my link"</button>
+  </header>
+  <section class="clients">
+    <h2>"Your clients"</h2>
+    <ClientTable my_clients={my_clients}/>
+  </section>
+}
+
+view ClientTable(my_clients: List<Client>) {
+  live columns = [data_table.column("name", "Client")]
+  live table = data_table.table(my_clients, client => client.id, @columns, default_sort: "name")
+
+  if my_clients.is_empty() {
+    <div class="empty">
+      <p>"Nobody has chosen you as their colorist yet."</p>
+      <p>"Send your clients your link. Once they've chosen you, you can record their visits."</p>
+    </div>
+  } else {
+    <data_table.DataTable table={@table} label="Clients">
+      view cell(client, field) {
+        match field {
+          "name" => <a class="row-link" href="/clients/{client.id}">{client.name}</a>
+          else => "{@table.cell_text(client, field)}"
+        }
+      }
+    </data_table.DataTable>
+  }
+}

@@ -1,0 +1,53 @@
+// A client's own visits and colorists.
+import widgets/dialog
+import ../../src/clients
+import ../../src/colorists { Card }
+import ./colorists_screen { Person }
+
+pub view MyColor(my_colorists: [Card]) {
+  <title>"My color"</title>
+  <header>
+    <hgroup>
+      <h1>"My color"</h1>
+      <p>"Each visit's formula, yours to share with another colorist."</p>
+    </hgroup>
+  </header>
+  <MyColorists my_colorists={my_colorists}/>
+}
+
+view MyColorists(my_colorists: [Card]) {
+  action leave(colorist: Card) {
+    skip if running
+
+    detail =
+      "They won't be able to record new visits for you. Your past visits stay yours to share."
+    if await dialog.confirm("Leave {colorist.name}?", detail: detail, accept: "Leave") {
+      await Server.clients.leave(colorist.id)
+    }
+  }
+
+  <aside class="card stack">
+    <h2>"My colorists"</h2>
+    if my_colorists.is_empty() {
+      <p class="muted">"Choose your colorist, so that they can record your visits."</p>
+    } else {
+      <ul class="list">
+        for colorist in my_colorists {
+          <li>
+            <Person colorist={colorist}/>
+            <button
+              class="ghost small"
+              aria-label="Leave {colorist.name}"
+              on.click={leave(colorist)}
+            >
+              "Leave"
+            </button>
+          </li>
+        }
+      </ul>
+    }
+    <a class="button" class.primary={my_colorists.is_empty()} href="/colorists">
+      "Find a colorist"
+    </a>
+  </aside>
+}
