@@ -1,0 +1,25 @@
+// What a colorist writes down: parts of products and blends.
+import ./products { Product }
+
+pub type Grams = Decimal(1)
+pub type Weight = Grams where 0.1 <= it <= 5_000, "Enter a weight from 0.1 to 5,000 grams."
+
+// The top limit is a Weight's, so that a recipe's grams can be written down as parts.
+pub type Parts = Decimal(1) where 0.1 <= it <= 5_000, "Enter from 0.1 to 5,000 parts."
+
+// A blend is named by the id of one of its versions, which never changes.
+pub type Ingredient = product(Product) | blend(Text)
+
+pub data Line { key ingredient: Ingredient, parts: Parts }
+
+pub type Formula = List<Line>
+  where 1 <= it.size <= 40 and has_no_repeats(it), "Add from 1 to 40 ingredients, each only once."
+
+fn has_no_repeats(lines: [Line]) -> Bool {
+  lines.all(line => lines.count(other => other.ingredient == line.ingredient) == 1)
+}
+
+// The ids of the blends that are written in these lines.
+pub fn blends_in(lines: [Line]) -> List<Text> {
+  lines.filter_map(line => if line.ingredient is :blend(id) { some(id) } else { none })
+}
