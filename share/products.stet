@@ -38,3 +38,5 @@ pub type Brand = Text where it.char_count() <= 60, "Keep the brand to 60 charact
 // A formula holds its own copy of a product, so it makes sense to a colorist with another shelf.
 pub data Product { name: Name, brand: Brand = "", kind: Kind = :color, swatch: Swatch = :chestnut }
 pub Product is fields.Fields
+
+pub fn Product.title(self) -> Text { "{@brand} {@name}".trim() }

@@ -40,3 +40,27 @@ fieldset[name=code] { display: contents }
 .refusal { justify-items: center; align-items: center; padding-top: 20dvh; text-align: center }
 .refusal > svg { width: 3rem; height: 3rem; color: var(--primary-text) }
 .refusal h1 { font-size: 1.5rem }
+
+/* Swatches */
+.dot {
+  display: inline-block;
+  flex: none;
+  width: var(--dot-size, 1.25rem);
+  height: var(--dot-size, 1.25rem);
+  border-radius: 50%;
+  background-image: linear-gradient(135deg, #fff4, transparent 55%);
+  box-shadow: inset 0 0 0 1px light-dark(#0002, #fff3);
+  print-color-adjust: exact;
+}
+.named { display: inline-flex; align-items: center; gap: 0.625rem }
+.swatches { display: flex; flex-flow: row wrap; gap: 0.5rem }
+.swatches input {
+  appearance: none;
+  width: 1.75rem;
+  height: 1.75rem;
+  margin: 0;
+  border: 1px solid light-dark(#0002, #fff3);
+  border-radius: 50%;
+  cursor: pointer;
+}
+.swatches input:checked { box-shadow: 0 0 0 2px var(--card), 0 0 0 4px var(--foreground) }

@@ -2,7 +2,9 @@
 // test the user themselves.
 import calls
 import server/backend { User }
-import ./state { State }
+import server/private_rows { Private }
+import ../share/products { Product }
+import ./state { ShelfItem, State }
 
 pub fn check_colorist(db: State, user: User) {
   if not db.colorists.has(user.id) {
@@ -26,4 +28,22 @@ pub fn colorists(db: State, user: User) -> List<Text> {
 pub fn check_other_colorist(db: State, user: User, id: Str) {
   if id == user.id { fail calls.invalid("Choose a colorist other than yourself.") }
   if not db.colorists.has(id) { fail calls.not_found("There's no such colorist.") }
+}
+
+// ## Products
+
+// The user's own products, by id.
+pub fn shelf(db: State, user: User) -> Map<Text, Product> {
+  var products = Map<Text, Product>()
+  for row in db.products.all().under(user.id) {
+    if product(user, row.value()) is some(own) { products[row.key().1] = own }
+  }
+
+  products
+}
+
+pub fn product(user: User, stored: Private<ShelfItem>) -> Product? {
+  claim (result is not none) == (stored.owner == user.id)
+
+  stored.read(private_rows.read_as(user.id))?.product
 }

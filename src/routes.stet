@@ -6,6 +6,7 @@ import ./account_mail
 import ./clients
 import ./colorists
 import ./reset
+import ./shelf
 import ./state { database }
 
 pub fn config() -> http.Config {
@@ -20,6 +21,7 @@ pub fn add(edit router: backend.Router) {
   clients.add_routes(edit router)
   colorists.add_routes(edit router)
   reset.add_routes(edit router)
+  shelf.add_routes(edit router)
   backend.add_sign_out(edit router, database)
   router.background(() => account_mail.send_codes(database))
   router.background(() => account_mail.send_links(database))

@@ -8,7 +8,7 @@ pub State is saved_state.Stored {
 
   fn rules(before: State, after: State, edit tx: saved_state.Tx) {
     // A new table won't compile until it's listed here.
-    State { names, colorists, clients } = after
+    State { names, colorists, clients, products } = after
 
     only_own_profile = names.all_changes(before.names, (id, _, _) => id == tx.user_id)
       and colorists.all_changes(before.colorists, (id, _, _) => id == tx.user_id)
@@ -17,5 +17,8 @@ pub State is saved_state.Stored {
     is_her_choice = clients.all_changes(before.clients, (key, _, _) => key.1 == tx.user_id)
     kept_choices = tx.keeps_rule("only a client chooses her colorists", is_her_choice)
     proved require kept_choices
+
+    only_own_shelf = products.all_changes(before.products, (key, _, _) => key.0 == tx.user_id)
+    tx.guard_rule("only a colorist stocks her shelf", only_own_shelf)
   }
 }

@@ -3,8 +3,10 @@
 part rules
 
 import server/members
+import server/private_rows { Private }
 import server/saved_state
 import server/store
+import ../share/products { Product }
 
 // A form shows the message that follows each `where`.
 pub type UserName = Text
@@ -25,12 +27,17 @@ pub ClientIndexes is store.Indexes<(Text, Text), Client> {
   fn add_keys(edit self, key: (Text, Text), _row: Client) { @client.add(key.1) }
 }
 
+pub data ShelfItem { product: Product }
+
 pub type State {
   pub names: store.Table<Text, UserName> = store.Table(),      // by user id
   pub colorists: store.Table<Text, Colorist> = store.Table(),  // by user id
 
   // By colorist and client.
   pub clients: store.Table<(Text, Text), Client, store.InMemory, ClientIndexes> = store.Table(),
+
+  // By colorist and id. A shelf is private, since it would hint at what's in a closed blend.
+  pub products: store.Table<(Text, Text), Private<ShelfItem>> = store.Table(),
 }
 
 pub State is store.Tables

@@ -33,3 +33,9 @@ test "only a client chooses her colorists" {
   expect is_allowed(user, db => db.clients.put(("bea", "cleo"), choice)) == (user == "cleo")
   expect is_allowed(user, db => db.clients.remove(("ana", "cleo"))) == (user == "cleo")
 }
+
+test "only a colorist stocks her shelf" {
+  (user, product) =
+    (each("ana", "bea"), Private("ana", ShelfItem { product: Product { name: "6N" } }))
+  expect is_allowed(user, db => db.products.put(("ana", "1"), product)) == (user == "ana")
+}

@@ -7,6 +7,7 @@ import ./account_screen
 import ./colorists_screen
 import ./home_screen
 import ./reset_screens
+import ./shelf_screen
 import ./welcome { Welcome }
 
 const config = site.Config {}

@@ -52,6 +52,7 @@ view Sections(is_colorist: Bool) {
       <Section href="/" paths={["", "clients", "visits"]}>
         <Icon name={icons.book_open}/>"Book"
       </Section>
+      <Section href="/shelf" paths={["shelf"]}><Icon name={icons.pipette}/>"Shelf"</Section>
       <Section href="/my-color" paths={["my-color", "colorists"]}>
         <Icon name={icons.sparkles}/>"My color"
       </Section>
