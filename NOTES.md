@@ -27,7 +27,7 @@ The brief is silent on these. Each says what the app does until the owner decide
 3. Nobody but its maker sees what's in a closed blend: not in a recipe, not in a total, and not when it sits inside an open blend.
 4. Only its maker can change, open or close a blend.
 5. Revising a blend never changes a formula that was written with it.
-6. A blend never ends up inside itself.
+6. A blend holds only versions of blends that were saved before it, so taking one apart always ends.
 7. A formula has another colorist's blend in it only if she has supplied that as a premix.
 
 ### Visits

@@ -3,8 +3,9 @@
 import calls
 import server/backend { User }
 import server/private_rows { Private }
+import ../share/formulas { Formula, blends_in }
 import ../share/products { Product }
-import ./state { ShelfItem, State }
+import ./state { Blend, ShelfItem, State }
 
 pub fn check_colorist(db: State, user: User) {
   if not db.colorists.has(user.id) {
@@ -46,4 +47,36 @@ pub fn product(user: User, stored: Private<ShelfItem>) -> Product? {
   claim (result is not none) == (stored.owner == user.id)
 
   stored.read(private_rows.read_as(user.id))?.product
+}
+
+// ## Blends
+
+pub fn own_blend(db: State, user: User, id: Str) -> Blend {
+  if db.blends.get(id) is some(blend) and blend.maker_id == user.id { return blend }
+  fail calls.not_found("That blend isn't in your book.")
+}
+
+// By id.
+pub fn own_blends(db: State, user: User) -> Map<Text, Blend> {
+  db.blends.all_with_key(it => it.maker, user.id).to_map()
+}
+
+// Returns what's in one version of a blend, or none if the user may have it only as a premix. This
+// is the only way to a blend's ingredients, so it's asked afresh at each level of a formula.
+pub fn inside(db: State, user: User, version_id: Str) -> Formula? {
+  claim (result is not none)
+    == (db.versions.row(version_id) is some(saved)
+      and db.blends.row(saved.blend_id) is some(its_blend)
+      and (not its_blend.is_closed or its_blend.maker_id == user.id))
+
+  version = try db.versions.get(version_id)
+  blend = try db.blends.get(version.blend_id)
+  if blend.is_closed and blend.maker_id != user.id { return none }
+  version.formula.read(private_rows.read_as(version.formula.owner))
+}
+
+pub fn check_may_mix(db: State, user: User, formula: Formula) {
+  if blends_in(formula).any(id => not db.may_mix(user.id, id)) {
+    fail calls.invalid("You can only use your own blends.")
+  }
 }

@@ -8,7 +8,7 @@ pub State is saved_state.Stored {
 
   fn rules(before: State, after: State, edit tx: saved_state.Tx) {
     // A new table won't compile until it's listed here.
-    State { names, colorists, clients, products } = after
+    State { names, colorists, clients, products, blends, versions } = after
 
     only_own_profile = names.all_changes(before.names, (id, _, _) => id == tx.user_id)
       and colorists.all_changes(before.colorists, (id, _, _) => id == tx.user_id)
@@ -20,5 +20,25 @@ pub State is saved_state.Stored {
 
     only_own_shelf = products.all_changes(before.products, (key, _, _) => key.0 == tx.user_id)
     tx.guard_rule("only a colorist stocks her shelf", only_own_shelf)
+
+    only_own_blends = blends.all_changes(before.blends, (_, old_blend, new_blend) => {
+      new_blend?.maker_id == tx.user_id and (old_blend is none or old_blend?.maker_id == tx.user_id)
+    })
+
+    kept_blends = tx.keeps_rule("only its maker can change, open or close a blend", only_own_blends)
+    proved require kept_blends
+
+    versions_are_fixed = versions.all_old_rows(before.versions, _ => false)
+    kept_versions = tx.keeps_rule("a version of a blend never changes", versions_are_fixed)
+    proved require kept_versions
+
+    // Ids sort in the order that they were made.
+    is_made_of_earlier = versions.all_changes(before.versions, (id, _, version) => {
+      formula = version?.formula.read(private_rows.read_as(tx.user_id)) else return false
+      after.blend_of(id)?.maker_id == tx.user_id
+        and blends_in(formula).all(inner => inner < id and before.may_mix(tx.user_id, inner))
+    })
+
+    tx.guard_rule("a maker's blend holds only earlier blends that she may mix", is_made_of_earlier)
   }
 }

@@ -6,7 +6,8 @@ import server/members
 import server/private_rows { Private }
 import server/saved_state
 import server/store
-import ../share/products { Product }
+import ../share/formulas { Formula, blends_in }
+import ../share/products { Name, Product, Swatch }
 
 // A form shows the message that follows each `where`.
 pub type UserName = Text
@@ -29,6 +30,30 @@ pub ClientIndexes is store.Indexes<(Text, Text), Client> {
 
 pub data ShelfItem { product: Product }
 
+// A house blend. `is_closed` covers all of its versions, and `revision` goes up with each change.
+pub data Blend {
+  maker_id: Text,
+  name: Name,
+  swatch: Swatch,
+  is_closed: Bool,
+  versions: List<Text>,  // their ids, oldest first
+  is_retired: Bool = false,
+  revision: Int = 1,
+}
+
+pub fn Blend.latest(self) -> Text {
+  @versions.last() else panic("a blend is saved with a version")
+}
+
+pub data BlendIndexes { maker: store.Index<Text> }
+
+pub BlendIndexes is store.Indexes<Text, Blend> {
+  fn add_keys(edit self, _id: Text, blend: Blend) { @maker.add(blend.maker_id) }
+}
+
+// What was in a blend at one time.
+pub data Version { blend_id: Text, number: Int, formula: Private<Formula> }
+
 pub type State {
   pub names: store.Table<Text, UserName> = store.Table(),      // by user id
   pub colorists: store.Table<Text, Colorist> = store.Table(),  // by user id
@@ -38,9 +63,22 @@ pub type State {
 
   // By colorist and id. A shelf is private, since it would hint at what's in a closed blend.
   pub products: store.Table<(Text, Text), Private<ShelfItem>> = store.Table(),
+
+  pub blends: store.Table<Text, Blend, store.InMemory, BlendIndexes> = store.Table(),
+  pub versions: store.Table<Text, Version> = store.Table(),
 }
 
 pub State is store.Tables
+
+// The blend that this is a version of.
+pub fn State.blend_of(self, version_id: Str) -> Blend? {
+  @blends.get((try @versions.get(version_id)).blend_id)
+}
+
+// Whether a colorist may write this version of a blend in a formula.
+pub fn State.may_mix(self, colorist_id: Str, version_id: Str) -> Bool {
+  @blend_of(version_id)?.maker_id == colorist_id
+}
 
 pub const database = saved_state.Database<State>.new()
 

@@ -1,0 +1,119 @@
+// A colorist's own house blends. Revising one adds a version, so that the formulas which were
+// written with it stay as they were.
+import calls { Edit, Seen }
+import unicode
+import server/backend { Tx, User }
+import server/private_rows { Private }
+import ../share/formulas { Formula }
+import ../share/products { Name, Swatch }
+import ./access
+import ./state { Blend, State, Version }
+
+// What the blend's form edits.
+pub data Details { name: Name, swatch: Swatch = :copper, formula: Formula }
+
+// What a maker saw when she chose to open a blend.
+pub data Revision { id: Text, number: Int }
+
+pub data OwnBlend {
+  revision: Revision,
+  details: Details,
+  is_closed: Bool,
+  is_retired: Bool,
+  version_count: Int,
+}
+
+export query one(user: User, db: State, id: Text) -> OwnBlend {
+  blend = access.own_blend(db, user, id)
+  OwnBlend {
+    revision: Revision { id, number: blend.revision },
+    details: details_of(db, user, blend),
+    is_closed: blend.is_closed,
+    is_retired: blend.is_retired,
+    version_count: blend.versions.size,
+  }
+}
+
+fn details_of(db: State, user: User, blend: Blend) -> Details {
+  formula = access.inside(db, user, blend.latest()) else panic("its maker can see inside a blend")
+  Details { name: blend.name, swatch: blend.swatch, formula }
+}
+
+export mutation add(
+  user: User,
+  edit db: State,
+  edit tx: Tx,
+  details: Details,
+  is_closed: Bool,
+) -> Text {
+  access.check_colorist(db, user)
+  (id, Details { name, swatch, formula }) = (tx.new_id(), details)
+  check_name_is_free(db, user, id, name)
+  first = add_version(user, edit db, edit tx, id, 1, formula)
+  db.blends.insert(id, Blend { maker_id: user.id, name, swatch, is_closed, versions: [first] })
+  id
+}
+
+export mutation revise(
+  user: User,
+  edit db: State,
+  edit tx: Tx,
+  id: Text,
+  change: Edit<Details>,
+) -> Details {
+  var blend = access.own_blend(db, user, id)
+  saved = details_of(db, user, blend)
+  details = change.over(saved)
+  check_name_is_free(db, user, id, details.name)
+  if details.formula != saved.formula {
+    number = blend.versions.size + 1
+    blend.versions += [add_version(user, edit db, edit tx, id, number, details.formula)]
+  }
+
+  save(edit db, id, Blend { ..blend, name: details.name, swatch: details.swatch })
+  details
+}
+
+// What's been read can't be unread, so this is refused if the blend has changed since she saw it.
+export mutation open(user: User, edit db: State, seen: Seen<Revision>) {
+  id = seen.value.id
+  blend = access.own_blend(db, user, id)
+  seen.check_unchanged(Revision { id, number: blend.revision })
+  save(edit db, id, Blend { ..blend, is_closed: false })
+}
+
+export mutation close(user: User, edit db: State, id: Text) {
+  save(edit db, id, Blend { ..access.own_blend(db, user, id), is_closed: true })
+}
+
+// A retired blend isn't offered for new formulas.
+export mutation set_retired(user: User, edit db: State, id: Text, is_retired: Bool) {
+  save(edit db, id, Blend { ..access.own_blend(db, user, id), is_retired })
+}
+
+fn save(edit db: State, id: Str, blend: Blend) {
+  db.blends.put(id, Blend { ..blend, revision: blend.revision + 1 })
+}
+
+fn add_version(
+  user: User,
+  edit db: State,
+  edit tx: Tx,
+  blend_id: Str,
+  number: Int,
+  formula: Formula,
+) -> Text {
+  access.check_may_mix(db, user, formula)
+  id = tx.new_id()
+  db.versions.insert(id, Version { blend_id, number, formula: Private(user.id, formula) })
+  id
+}
+
+// Another colorist asks for a premix by its name, so one maker's blends can't share one.
+fn check_name_is_free(db: State, user: User, id: Str, name: Str) {
+  key = unicode.name_key(name)
+  if access.own_blends(db, user)
+      .any((other_id, other) => other_id != id and unicode.name_key(other.name) == key) {
+    fail calls.invalid("You already have a blend with that name.", field: "name")
+  }
+}

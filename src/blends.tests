@@ -1,0 +1,70 @@
+import server/scenarios { TestClient }
+import ./account { joined }
+import ./colorists { colorist }
+import ./main { play }
+import ./mixing { blend, product }
+
+pub fn add_blend(maker: TestClient, name: Name, formula: Formula, is_closed: Bool) -> Text {
+  maker.send(Server.blends.add(Details { name, formula }, is_closed))
+}
+
+pub fn revise_blend(maker: TestClient, id: Str, formula: Formula) {
+  saved = maker.send(Server.blends.one(id)).details
+  _ = maker.send(Server.blends.revise(id, Edit.of(saved, Details { ..saved, formula })))
+}
+
+pub fn open_blend(maker: TestClient, id: Str) {
+  maker.send(Server.blends.open(Seen.of(maker.send(Server.blends.one(id)).revision)))
+}
+
+test "a new formula makes a new version, but a new name doesn't" with scenarios {
+  play(() => {
+    ana = colorist("Ana")
+    id = add_blend(ana, "Ember", [product("7C", 1)], true)
+    saved = ana.send(Server.blends.one(id)).details
+    _ = ana.send(Server.blends.revise(id, Edit.of(saved, Details { ..saved, name: "Embers" })))
+    expect ana.send(Server.blends.one(id)).version_count == 1
+
+    revise_blend(ana, id, [product("7C", 2), product("6R", 1)])
+    revised = ana.send(Server.blends.one(id))
+    expect revised.version_count == 2 and revised.is_closed and revised.details.name == "Embers"
+    expect revised.details.formula == [product("7C", 2), product("6R", 1)]
+  })
+}
+
+test "an Open that arrives late doesn't undo a newer Close" with scenarios {
+  play(() => {
+    ana = colorist("Ana")
+    id = add_blend(ana, "Ember", [product("7C", 1)], true)
+    late = Server.blends.open(Seen.of(ana.send(Server.blends.one(id)).revision))
+    open_blend(ana, id)
+    ana.send(Server.blends.close(id))
+    expect ana.send(late) fails e and e.code == "changed_elsewhere"
+    expect ana.send(Server.blends.one(id)).is_closed
+  })
+}
+
+test "only its maker can look up or change a blend, even an open one" with scenarios {
+  play(() => {
+    (ana, bea) = (colorist("Ana"), colorist("Bea"))
+    id = add_blend(ana, "Ember", [product("7C", 1)], each(true, false))
+    OwnBlend { revision, details, .. } = ana.send(Server.blends.one(id))
+    expect bea.send(Server.blends.one(id)) fails e and e.kind is :not_found
+    expect bea.send(Server.blends.open(Seen.of(revision))) fails e and e.kind is :not_found
+    expect bea.send(Server.blends.close(id)) fails e and e.kind is :not_found
+    expect bea.send(Server.blends.set_retired(id, true)) fails e and e.kind is :not_found
+    expect bea.send(Server.blends.revise(id, Edit.of(details, details))) fails e
+      and e.kind is :not_found
+  })
+}
+
+test "a blend needs a colorist, a name of its own and blends that exist" with scenarios {
+  play(() => {
+    (ana, lines) = (colorist("Ana"), [product("7C", 1)])
+    _ = add_blend(ana, "Ember", lines, true)
+    _ = add_blend(colorist("Bea"), "Ember", lines, true)
+    expect add_blend(joined("Cleo"), "Mine", lines, true) fails e and e.kind is :forbidden
+    expect add_blend(ana, " ember", lines, true) fails e and e.message.contains("with that name")
+    expect add_blend(ana, "Ghost", [blend("nothing", 1)], true) fails e and e.kind is :invalid
+  })
+}
