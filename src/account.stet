@@ -1,4 +1,5 @@
 // Joining, signing in, and a user's own account.
+import calls { Edit }
 import server/backend { Password, Session, User }
 import ./account_mail
 import ./state { database, State }
@@ -8,13 +9,18 @@ pub type UserName = state.UserName
 pub fn name_of(db: State, user_id: Str) -> Text { db.names.get(user_id) else "" }
 
 // `salon` is none unless they're a colorist.
-pub data Me { id: Text, name: Text, salon: Text? }
+pub data Me { id: Text, name: UserName, salon: state.Salon? }
 
 export query me(user: User, db: State) -> Me {
-  Me { id: user.id, name: name_of(db, user.id), salon: db.colorists.get(user.id)?.salon }
+  name = db.names.get(user.id) else panic("joining saves a name")
+  Me { id: user.id, name, salon: db.colorists.get(user.id)?.salon }
 }
 
-export mutation rename(user: User, edit db: State, name: UserName) { db.names.put(user.id, name) }
+export mutation rename(user: User, edit db: State, change: Edit<UserName>) -> UserName {
+  name = change.over(db.names.get(user.id) else panic("joining saves a name"))
+  db.names.put(user.id, name)
+  name
+}
 
 // The page calls this twice: the first call mails a code, and the second brings it. Without that, a
 // stranger could take someone's address, and pass for them in the directory of colorists. The

@@ -1,4 +1,5 @@
 // The directory of colorists, and how someone gets into it.
+import calls { Edit }
 import text_search
 import server/backend { Tx, User }
 import ./account
@@ -36,7 +37,9 @@ fn Card.matches(self, words: Str) -> Bool {
 }
 
 // Makes the user a colorist, or moves them to another salon.
-export mutation set_salon(user: User, edit db: State, edit tx: Tx, salon: Salon) {
+export mutation set_salon(user: User, edit db: State, edit tx: Tx, change: Edit<Salon?>) -> Salon? {
+  salon = change.over(db.colorists.get(user.id)?.salon) else fail calls.invalid("Name your salon.")
   email = tx.members.get(user.id)?.name else panic("whoever is signed in has an account")
   db.colorists.put(user.id, Colorist { salon, email })
+  salon
 }

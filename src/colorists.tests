@@ -5,7 +5,7 @@ import ./main { play }
 
 pub fn colorist(name: Str, salon: Salon = "Studio Nine") -> TestClient {
   person = joined(name)
-  person.send(Server.colorists.set_salon(salon))
+  _ = person.send(Server.colorists.set_salon(Edit.of(none, some(salon))))
   person
 }
 

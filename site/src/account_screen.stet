@@ -1,4 +1,5 @@
 // A user's own account.
+import editing { Draft }
 import widgets/toasts
 import ../../src/account
 import ../../src/colorists
@@ -18,9 +19,13 @@ view AccountScreen() at "/account" in Shell {
   </div>
 }
 
-view SalonForm(salon: Text?) {
+view SalonForm(salon: colorists.Salon?) {
+  var draft = Draft.of(salon)
+
   <form
     class="card"
+    edits={edit @draft}
+    key={1}
     on.submit={
       await Server.colorists.set_salon(form)
       toasts.show("Clients can find you in the directory.", kind: :success)
@@ -32,7 +37,7 @@ view SalonForm(salon: Text?) {
     <p class="muted">
       "Colorists keep a formula book here. Everyone who has joined can see a colorist's name, salon and email address."
     </p>
-    <Field label="Your salon" name="salon" value={salon else ""} required/>
+    <Field label="Your salon" value={edit @draft} required/>
     <footer>
       if salon is none {
         <button class="primary">"Open my formula book"</button>
@@ -43,15 +48,19 @@ view SalonForm(salon: Text?) {
   </form>
 }
 
-view NameForm(name: Str) {
+view NameForm(name: account.UserName) {
+  var draft = Draft.of(name)
+
   <form
     class="card"
+    edits={edit @draft}
+    key={1}
     on.submit={
       await Server.account.rename(form)
       toasts.show("Your name has been saved.", kind: :success)
     }
   >
-    <Field label="Your name" name="name" value={name} required autocomplete="name"/>
+    <Field label="Your name" value={edit @draft} required autocomplete="name"/>
     <footer><button>"Save name"</button></footer>
   </form>
 }
