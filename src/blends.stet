@@ -4,9 +4,11 @@ import calls { Edit, Seen }
 import unicode
 import server/backend { Tx, User }
 import server/private_rows { Private }
-import ../share/formulas { Formula }
+import ../share/formulas { Formula, Weight }
+import ../share/labels { LabeledLine }
 import ../share/products { Name, Swatch }
 import ./access
+import ./recipes { Recipe }
 import ./state { Blend, State, Version }
 
 // What the blend's form edits.
@@ -23,6 +25,32 @@ pub data OwnBlend {
   version_count: Int,
 }
 
+pub data Listed {
+  key id: Text,
+  name: Text,
+  swatch: Swatch,
+  is_closed: Bool,
+  is_retired: Bool,
+  lines: List<LabeledLine>,
+}
+
+// One version of a blend, to mix.
+pub data Batch { version: Int, recipe: Recipe }
+
+export query list(user: User, db: State) -> List<Listed> {
+  access.check_colorist(db, user)
+  listed = access.own_blends(db, user).map((id, blend) => Listed {
+    id,
+    name: blend.name,
+    swatch: blend.swatch,
+    is_closed: blend.is_closed,
+    is_retired: blend.is_retired,
+    lines: recipes.labeled(db, own_formula(db, user, blend.latest())),
+  })
+
+  listed.sorted_by(blend => unicode.name_key(blend.name))
+}
+
 export query one(user: User, db: State, id: Text) -> OwnBlend {
   blend = access.own_blend(db, user, id)
   OwnBlend {
@@ -34,9 +62,28 @@ export query one(user: User, db: State, id: Text) -> OwnBlend {
   }
 }
 
+// With no `version`, this gives the latest.
+export query batch(
+  user: User,
+  db: State,
+  id: Text,
+  version: Int?,
+  weight: Weight,
+  as_outsider: Bool,
+) -> Batch {
+  versions = access.own_blend(db, user, id).versions
+  number = version else versions.size
+  if not (1 <= number <= versions.size) { fail calls.not_found("That blend has no such version.") }
+  formula = own_formula(db, user, versions[number - 1])
+  Batch { version: number, recipe: recipes.work_out(db, user, formula, weight, as_outsider) }
+}
+
 fn details_of(db: State, user: User, blend: Blend) -> Details {
-  formula = access.inside(db, user, blend.latest()) else panic("its maker can see inside a blend")
-  Details { name: blend.name, swatch: blend.swatch, formula }
+  Details { name: blend.name, swatch: blend.swatch, formula: own_formula(db, user, blend.latest()) }
+}
+
+fn own_formula(db: State, user: User, version_id: Str) -> Formula {
+  access.inside(db, user, version_id) else panic("its maker can see inside a blend")
 }
 
 export mutation add(

@@ -1,11 +1,20 @@
 import server/scenarios { TestClient }
+import ../share/formulas { Line, Parts }
 import ./account { joined }
 import ./colorists { colorist }
 import ./main { play }
 import ./mixing { blend, product }
+import ./pantry
 
 pub fn add_blend(maker: TestClient, name: Name, formula: Formula, is_closed: Bool) -> Text {
   maker.send(Server.blends.add(Details { name, formula }, is_closed))
+}
+
+// A line for the blend that this colorist is offered under that name.
+pub fn use_blend(person: TestClient, name: Str, parts: Parts) -> Line {
+  offered = person.send(Server.pantry.contents()).offered
+  found = offered.first_where(label => label.name == name) else panic("{name} isn't offered")
+  Line { ingredient: found.ingredient, parts }
 }
 
 pub fn revise_blend(maker: TestClient, id: Str, formula: Formula) {

@@ -6,6 +6,7 @@ import ./account_mail
 import ./blends
 import ./clients
 import ./colorists
+import ./pantry
 import ./reset
 import ./shelf
 import ./state { database }
@@ -22,6 +23,7 @@ pub fn add(edit router: backend.Router) {
   blends.add_routes(edit router)
   clients.add_routes(edit router)
   colorists.add_routes(edit router)
+  pantry.add_routes(edit router)
   reset.add_routes(edit router)
   shelf.add_routes(edit router)
   backend.add_sign_out(edit router, database)

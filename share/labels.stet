@@ -1,0 +1,28 @@
+// How an ingredient is shown. Nothing on a blend's label depends on what's in it.
+import ./formulas { Ingredient, Parts }
+import ./products { Product, Swatch }
+
+// `detail` is a product's brand, or a blend's maker and version.
+pub data Label {
+  key ingredient: Ingredient,
+  name: Text,
+  detail: Text,
+  swatch: Swatch,
+  is_closed: Bool = false,
+}
+
+pub data LabeledLine { label: Label, parts: Parts }
+
+pub fn Label.of_product(product: Product) -> Label {
+  Label {
+    ingredient: :product(product),
+    name: product.name,
+    detail: product.brand,
+    swatch: product.swatch,
+  }
+}
+
+// The id of the blend's version, or none for a product.
+pub fn Label.version_id(self) -> Text? {
+  if @ingredient is :blend(id) { id } else { none }
+}

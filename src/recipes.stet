@@ -1,0 +1,91 @@
+// A formula as one person may read it, scaled to a weight.
+import server/backend { User }
+import ../share/formulas { Formula, Grams, Ingredient, Weight, blends_in }
+import ../share/labels { Label, LabeledLine }
+import ./access
+import ./account
+import ./mixing
+import ./state { State }
+
+// A product to weigh, or a blend that stays whole, which is a premix.
+pub data Step { label: Label, grams: Grams }
+
+pub data OpenedBlend { version_id: Text, lines: List<LabeledLine> }
+
+// `written` is the formula in parts, and `opened` has each blend that was taken apart.
+pub data Recipe {
+  weight: Weight,
+  steps: List<Step>,
+  written: List<LabeledLine>,
+  opened: List<OpenedBlend>,
+}
+
+// With `as_outsider`, the user's own closed blends stay whole too, as they do for everyone else.
+pub fn work_out(
+  db: State,
+  user: User,
+  formula: Formula,
+  weight: Weight,
+  as_outsider: Bool,
+) -> Recipe {
+  claim result.weight == weight and result.steps.sum(step => step.grams.units) == weight.units
+  claim every step in result.steps { step.grams >= 0 }
+
+  opened = open_blends(db, user, formula, as_outsider)
+  var steps = mixing.scale(formula, opened, weight)
+    .map(amount => Step { label: label(db, amount.ingredient), grams: amount.grams })
+  steps.sort_by(
+    step => (place_in_bowl(step.label.ingredient), -step.grams.units, step.label.name[..])
+  )
+
+  Recipe {
+    weight,
+    steps,
+    written: labeled(db, formula),
+    opened: opened.map((version_id, lines) => OpenedBlend {
+      version_id,
+      lines: labeled(db, lines),
+    }),
+  }
+}
+
+// Finds the blends that the user can see inside. It stops at a closed one, so it never comes to
+// what that holds, even a blend that's open.
+fn open_blends(db: State, user: User, formula: Formula, as_outsider: Bool) -> Map<Text, Formula> {
+  var opened = Map<Text, Formula>(), waiting = blends_in(formula)
+  while waiting.pop() is some(id) {
+    if opened.has(id) or (as_outsider and db.blend_of(id)?.is_closed == true) { continue }
+    inside = access.inside(db, user, id) else continue
+    waiting += blends_in(inside)
+    opened[id] = inside
+  }
+
+  opened
+}
+
+// Premixes go in first, and developer last, since that starts the color working.
+fn place_in_bowl(ingredient: Ingredient) -> Int {
+  if ingredient is :product(product) { 1 + Int(product.kind) } else { 0 }
+}
+
+pub fn labeled(db: State, formula: Formula) -> List<LabeledLine> {
+  formula.map(line => LabeledLine { label: label(db, line.ingredient), parts: line.parts })
+}
+
+pub fn label(db: State, ingredient: Ingredient) -> Label {
+  match ingredient {
+    :product(product) => Label.of_product(product)
+    :blend(id) => {
+      version = db.versions.get(id) else panic("a version is never removed")
+      blend = db.blends.get(version.blend_id) else panic("a blend is never removed")
+      detail: Text = "{account.name_of(db, blend.maker_id)} · version {version.number}"
+      Label {
+        ingredient,
+        name: blend.name,
+        detail,
+        swatch: blend.swatch,
+        is_closed: blend.is_closed,
+      }
+    }
+  }
+}
