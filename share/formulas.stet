@@ -23,3 +23,7 @@ fn has_no_repeats(lines: [Line]) -> Bool {
 pub fn blends_in(lines: [Line]) -> List<Text> {
   lines.filter_map(line => if line.ingredient is :blend(id) { some(id) } else { none })
 }
+
+pub fn parts_text(parts: Parts) -> Text {
+  if parts == 1 { "1 part" } else { "{parts.text().without_trailing_zeros()} parts" }
+}

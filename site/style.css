@@ -64,3 +64,26 @@ fieldset[name=code] { display: contents }
   cursor: pointer;
 }
 .swatches input:checked { box-shadow: 0 0 0 2px var(--card), 0 0 0 4px var(--foreground) }
+h1 .dot { --dot-size: 2rem }
+.named > span:not(.dot) { display: grid; min-width: 0; overflow-wrap: anywhere }
+.named small { color: var(--muted-foreground); font-weight: 400 }
+.strip { display: flex; gap: 2px; height: 1.75rem; overflow: hidden; border-radius: 0.5rem }
+.strip span { flex-basis: 0; min-width: 3px; box-shadow: inset 0 0 0 1px #0001 }
+.strip .is-closed { background-image: repeating-linear-gradient(135deg, #fff4 0 3px, transparent 3px 9px) }
+
+/* Cards that are links */
+.tiles {
+  display: grid;
+  grid-template-columns: repeat(auto-fill, minmax(min(18rem, 100%), 1fr));
+  gap: 1rem;
+  padding: 0;
+  list-style: none;
+}
+.tiles > li { display: grid; margin: 0 }
+.tile { display: grid; align-content: start; gap: 0.75rem; color: inherit; text-decoration: none }
+.tile:hover { border-color: var(--primary) }
+.tile h3 { font-size: 1.125rem; font-weight: 500; overflow-wrap: anywhere }
+.retired .tile { opacity: 0.7 }
+
+.versions [aria-current] { border-color: var(--primary); color: var(--primary-text) }
+.written [role=tree] { max-height: 30rem; --dot-size: 1rem }

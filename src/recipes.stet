@@ -18,6 +18,7 @@ pub data Recipe {
   steps: List<Step>,
   written: List<LabeledLine>,
   opened: List<OpenedBlend>,
+  opens_closed_blend: Bool,  // This is only ever true for that blend's maker.
 }
 
 // With `as_outsider`, the user's own closed blends stay whole too, as they do for everyone else.
@@ -46,15 +47,18 @@ pub fn work_out(
       version_id,
       lines: labeled(db, lines),
     }),
+    opens_closed_blend: opened.any((id, _) => is_closed(db, id)),
   }
 }
+
+fn is_closed(db: State, version_id: Str) -> Bool { db.blend_of(version_id)?.is_closed == true }
 
 // Finds the blends that the user can see inside. It stops at a closed one, so it never comes to
 // what that holds, even a blend that's open.
 fn open_blends(db: State, user: User, formula: Formula, as_outsider: Bool) -> Map<Text, Formula> {
   var opened = Map<Text, Formula>(), waiting = blends_in(formula)
   while waiting.pop() is some(id) {
-    if opened.has(id) or (as_outsider and db.blend_of(id)?.is_closed == true) { continue }
+    if opened.has(id) or (as_outsider and is_closed(db, id)) { continue }
     inside = access.inside(db, user, id) else continue
     waiting += blends_in(inside)
     opened[id] = inside

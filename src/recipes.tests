@@ -1,4 +1,7 @@
+import test_tabs { BrowserTab, css }
 import server/scenarios { TestClient }
+import ../share/formulas { Line, Parts }
+import ../share/products { Product }
 import ./blends { add_blend, revise_blend, use_blend }
 import ./colorists { colorist }
 import ./main { play }
@@ -65,5 +68,95 @@ test "a colorist is offered only the latest versions of her own blends that aren
     expect bea.send(Server.pantry.contents()).offered.is_empty()
     expect add_blend(bea, "Mine", [use_blend(ana, "Ember", 1)], false) fails e
       and e.kind is :invalid
+  })
+}
+
+// ## Through the page
+
+pub fn developer(parts: Parts) -> Line {
+  Line { ingredient: :product(Product { name: "20 vol", kind: :developer, swatch: :cream }), parts }
+}
+
+// Each step's name and amount, as the page shows them.
+pub fn shown_steps(tab: BrowserTab) -> List<Text> {
+  (names, grams) = (tab.texts(css(".steps .name")), tab.texts(css(".steps .amount strong")))
+  List.filled_by(names.size, i => "{names[i]} {grams[i]}")
+}
+
+// Opens a blend that's 1 part Ember, which is closed, 2 of 8N and 4 of developer.
+fn open_glow() -> BrowserTab {
+  ana = colorist("Ana")
+  _ = add_blend(ana, "Ember", [product("7C", 3), product("6R", 1)], true)
+  lines = [developer(4), use_blend(ana, "Ember", 1), product("8N", 2)]
+  ana.open_tab("/blends/{add_blend(ana, "Glow", lines, false)}")
+}
+
+test "the page shows each amount, what the scale reads, and the totals" with scenarios, test_tabs {
+  play(() => {
+    tab = open_glow()
+    tab.type("Weight to mix", "50,5")
+    expect shown_steps(tab) == ["8N 14.4 g", "7C 5.4 g", "6R 1.8 g", "20 vol 28.9 g"]
+    expect tab.texts(css(".amount small"))
+      == ["14.4", "19.8", "21.6", "50.5"].map(n => "scale reads {n}")
+    expect tab.texts(css(".total strong")) == ["50.5 g"]
+    expect tab.texts(css(".totals div")) == ["Color 21.6 g", "Developer 28.9 g"]
+    for i, grow in [144, 54, 18, 289] {
+      expect (tab.attribute(css(".beaker span:nth-child({i + 1})"), "style") else "").contains(
+        "flex-grow: {grow};"
+      )
+    }
+
+    tab.click("Keep my closed blends whole, as others see them")
+    expect shown_steps(tab) == ["Ember 7.2 g", "8N 14.4 g", "20 vol 28.9 g"]
+    expect tab.texts(css(".totals div")) == ["Premix 7.2 g", "Color 14.4 g", "Developer 28.9 g"]
+  })
+}
+
+test "the formula is shown as it was written, with a branch for each blend"
+    with scenarios, test_tabs {
+  play(() => {
+    tab = open_glow()
+    expect tab.texts(css("[role=treeitem]"))
+      == ["20 vol 4 parts", "Ember 1 part", "7C 3 parts", "6R 1 part", "8N 2 parts"]
+    tab.click(css("[role=treeitem]", showing: "Ember"))
+    expect tab.count(css("[role=treeitem]")) == 3
+    tab.click(css("[role=treeitem]", showing: "Ember"))
+    expect tab.count(css("[role=treeitem]")) == 5
+  })
+}
+
+test "no amounts are shown for a weight that can't be mixed, and a trace is pointed out"
+    with scenarios, test_tabs {
+  play(() => {
+    tab = open_glow()
+    for weight in ["", "0", "-5", "12.34", "5000.1", "lots"] {
+      tab.type("Weight to mix", weight)
+      expect shown_steps(tab).is_empty() and tab.has_text(css(".recipe"), "Enter a weight from 0.1")
+    }
+
+    tab.type("Weight to mix", "0.7")
+    expect shown_steps(tab) == ["8N 0.2 g", "7C 0.1 g", "6R 0.0 g", "20 vol 0.4 g"]
+    expect tab.is_visible("too little to weigh")
+    tab.click("90 g")
+    tab.reload()
+    expect tab.value("Weight to mix") == "90" and tab.texts(css(".total strong")) == ["90.0 g"]
+  })
+}
+
+test "a maker closes a blend at once, and is asked before she opens it" with scenarios, test_tabs {
+  play(() => {
+    tab = open_glow()
+    tab.click("Close this blend")
+    tab.click("Open this blend")
+    tab.click("Cancel")
+    tab.click("Blends")
+    expect tab.texts(css(".tile .row")) == ["Ember Closed", "Glow Closed"]
+
+    tab.click("Ember")
+    tab.click("Open this blend")
+    tab.click("Open it")
+    tab.click("Retire")
+    tab.click("Blends")
+    expect tab.texts(css(".retired .tile .row")) == ["Ember Open"]
   })
 }

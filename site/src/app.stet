@@ -4,6 +4,8 @@ import icons { Icon }
 import site
 import ./layout { Layout }
 import ./account_screen
+import ./blend_screen
+import ./blends_screen
 import ./colorists_screen
 import ./home_screen
 import ./reset_screens

@@ -52,6 +52,9 @@ view Sections(is_colorist: Bool) {
       <Section href="/" paths={["", "clients", "visits"]}>
         <Icon name={icons.book_open}/>"Book"
       </Section>
+      <Section href="/blends" paths={["blends", "new-blend"]}>
+        <Icon name={icons.blend}/>"Blends"
+      </Section>
       <Section href="/shelf" paths={["shelf"]}><Icon name={icons.pipette}/>"Shelf"</Section>
       <Section href="/my-color" paths={["my-color", "colorists"]}>
         <Icon name={icons.sparkles}/>"My color"

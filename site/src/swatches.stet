@@ -1,9 +1,33 @@
-// Dots of color, and the field that chooses one.
+// The colors of products and blends, and the field that chooses one.
 import editing { Draft }
+import ../../share/labels { Label, LabeledLine }
 import ../../share/products { Swatch }
 
 pub view Dot(swatch: Swatch, ...span) {
   <span class="dot" style.background-color={swatch.color} aria-hidden="true" ...></span>
+}
+
+pub view Named(label: Label) {
+  <span class="named">
+    <Dot swatch={label.swatch}/>
+    <span>
+      <span class="name">{label.name}</span>
+      if not label.detail.is_blank() { <small>{label.detail}</small> }
+    </span>
+  </span>
+}
+
+// A formula at a glance, with a band for each line that's as wide as its parts.
+pub view Strip(lines: [LabeledLine]) {
+  <span class="strip" aria-hidden="true">
+    for line in lines key line.label.ingredient {
+      <span
+        class.is-closed={line.label.is_closed}
+        style.flex-grow="{line.parts.units}"
+        style.background-color={line.label.swatch.color}
+      ></span>
+    }
+  </span>
 }
 
 pub view SwatchField(edit value: Draft<Swatch>) {

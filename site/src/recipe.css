@@ -1,0 +1,28 @@
+.weight { display: flex; flex-wrap: wrap; align-items: end; justify-content: space-between; gap: 1rem }
+.weight .input { width: 9.5rem; font-size: 1.5rem }
+.weight input { font-size: inherit; font-weight: 600; font-variant-numeric: tabular-nums }
+.is-behind { opacity: 0.25; filter: blur(3px); transition: opacity 0s 0.3s, filter 0s 0.3s }
+
+.steps { margin: 0; padding: 0; list-style: none; --dot-size: 2rem }
+.steps > li { margin: 0; padding-block: 0.75rem; border-top: 1px solid var(--border) }
+.steps label { display: flex; align-items: center; gap: 0.875rem; cursor: pointer }
+.steps label:has(:checked) > :not(input) { opacity: 0.45 }
+.steps input { margin: 0 }
+.amount { display: grid; flex: none; margin-inline-start: auto; text-align: end; font-variant-numeric: tabular-nums }
+.amount strong { font-size: 1.375rem; line-height: 1.2 }
+.amount small { font-weight: 400 }
+.amount small:not(.warning) { color: var(--muted-foreground) }
+.premix { display: flex; flex-wrap: wrap; align-items: center; gap: 0.5rem; margin: 0.5rem 0 0 4.625rem }
+
+.total {
+  display: flex;
+  justify-content: space-between;
+  margin-top: -1rem;
+  padding-top: 0.75rem;
+  border-top: 2px solid var(--foreground);
+  font-size: 1.375rem;
+  font-variant-numeric: tabular-nums;
+}
+
+@media (max-width: 40rem) { .premix { margin-inline-start: 1.875rem } }
+@media print { .segmented, .premix :global(button) { display: none } }

@@ -1,0 +1,115 @@
+// A recipe to measure out, at whatever weight the reader enters.
+import icons { Icon }
+import ../../share/formulas { Grams, Weight }
+import ../../src/recipes { Recipe, Step }
+import ./beaker { Beaker }
+import ./formula_tree { FormulaTree }
+import ./swatches { Named }
+
+const usual_weights: List<Weight> = [30, 60, 90, 120]
+
+// `recipe` follows `weight` once the server has answered. `premix` is drawn under each premix, and
+// `children` at the top of the side column.
+pub view RecipeView(
+  recipe: Recipe,
+  edit weight: Weight,
+  edit keeps_whole: Bool,
+  premix: view(Step),
+  children: view(),
+) {
+  var typed = @weight.text().without_trailing_zeros()
+  live wanted = read_weight(@typed)
+
+  fn enter(text: Str) {
+    @typed = text
+    if read_weight(text) is some(entered) { @weight = entered }
+  }
+
+  <div class="columns">
+    <div class="wide stack">
+      <section class="card stack recipe" aria-label="Recipe">
+        <WeightField typed={@typed} on.enter={enter(value)}/>
+        if @keeps_whole or recipe.opens_closed_blend {
+          <label>
+            <input type="checkbox" role="switch" checked={edit @keeps_whole}/>
+            "Keep my closed blends whole, as others see them"
+          </label>
+        }
+        if @wanted is none {
+          <p class="alert warning" role="alert">
+            "Enter a weight from 0.1 to 5,000 grams, with at most one decimal."
+          </p>
+        } else {
+          // Amounts for another weight mustn't be mixed by mistake, as when the network is down.
+          <div class="stack" class.is-behind={@wanted != recipe.weight}>
+            <Steps steps={recipe.steps} premix={premix} key={recipe.weight}/>
+            <p class="total">
+              <span>"Total"</span><strong>"{recipe.steps.sum(step => step.grams)} g"</strong>
+            </p>
+          </div>
+        }
+      </section>
+      <FormulaTree recipe={recipe}/>
+    </div>
+    <div class="stack">
+      children()
+      if @wanted is not none { <Beaker steps={recipe.steps}/> }
+    </div>
+  </div>
+}
+
+fn read_weight(text: Str) -> Weight? { Weight.of(try Grams.read(text.trim().replace(",", "."))) }
+
+view WeightField(typed: Str, on.enter: Text) {
+  <div class="weight">
+    <label>
+      "Weight to mix"
+      <span class="input">
+        <input
+          inputmode="decimal"
+          aria-label="Weight to mix"
+          data-never-store=""
+          value={typed}
+          on.input={on.enter(value)}
+        />
+        "g"
+      </span>
+    </label>
+    <div class="segmented">
+      for usual in usual_weights key usual.units {
+        text = usual.text().without_trailing_zeros()
+        <button aria-pressed={read_weight(typed) == usual} on.click={on.enter(text)}>
+          "{text} g"
+        </button>
+      }
+    </div>
+  </div>
+}
+
+// Colorists weigh everything into one bowl, so each step says what the scale should then read.
+view Steps(steps: [Step], premix: view(Step)) {
+  <ol class="steps">
+    for i, step in steps key step.label.ingredient {
+      <li>
+        <label>
+          <input type="checkbox" data-never-store="" aria-label="Weighed {step.label.name}"/>
+          <Named label={step.label}/>
+          <span class="amount">
+            <strong>"{step.grams} g"</strong>
+            if step.grams == 0 {
+              <small class="warning">"too little to weigh"</small>
+            } else {
+              <small>"scale reads {steps[..i + 1].sum(added => added.grams)}"</small>
+            }
+          </span>
+        </label>
+        if step.label.version_id() is not none {
+          <div class="premix">
+            <span class="badge"><Icon name={icons.lock}/>"Premix"</span>
+            premix(step)
+          </div>
+        }
+      </li>
+    }
+  </ol>
+}
