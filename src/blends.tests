@@ -1,10 +1,13 @@
-import server/scenarios { TestClient }
+import test_tabs { BrowserTab, css }
+import server/scenarios { TestClient, wait }
 import ../share/formulas { Line, Parts }
 import ./account { joined }
 import ./colorists { colorist }
 import ./main { play }
 import ./mixing { blend, product }
 import ./pantry
+import ./recipes { shown_steps }
+import ./shelf
 
 pub fn add_blend(maker: TestClient, name: Name, formula: Formula, is_closed: Bool) -> Text {
   maker.send(Server.blends.add(Details { name, formula }, is_closed))
@@ -75,5 +78,63 @@ test "a blend needs a colorist, a name of its own and blends that exist" with sc
     expect add_blend(joined("Cleo"), "Mine", lines, true) fails e and e.kind is :forbidden
     expect add_blend(ana, " ember", lines, true) fails e and e.message.contains("with that name")
     expect add_blend(ana, "Ghost", [blend("nothing", 1)], true) fails e and e.kind is :invalid
+  })
+}
+
+// ## Through the page
+
+pub fn add_ingredient(tab: BrowserTab, name: Str, parts: Str) {
+  tab.type("Add an ingredient", name)
+  tab.press("enter")
+  tab.type("Parts of {name}", parts)
+}
+
+test "a colorist writes a blend, which starts closed, and then revises it"
+    with scenarios, test_tabs {
+  play(() => {
+    ana = colorist("Ana")
+    ana.send(Server.shelf.add_basics())
+    tab = ana.open_tab("/blends")
+    tab.click("New blend")
+    tab.type("Name", "Ember")
+    tab.click("Red swatch")
+    add_ingredient(tab, "7C Copper", "2.5")
+    add_ingredient(tab, "8A Ash Blonde", "9")
+    tab.click("New product")
+    tab.type("Name or shade", "Booster")
+    tab.click("Add to shelf")
+    expect tab.texts(css(".percent")) == ["20%", "72%", "8%"]
+    tab.click("Remove 8A Ash Blonde")
+    tab.click("Save blend")
+    expect shown_steps(tab) == ["7C Copper 85.7 g", "Booster 34.3 g"] and tab.is_visible("Closed")
+    expect ana.send(Server.blends.list())[0].swatch is :red
+
+    tab.click("Revise")
+    tab.type("Parts of Booster", "0.5")
+    tab.click("Save blend")
+    expect shown_steps(tab) == ["7C Copper 100.0 g", "Booster 20.0 g"]
+    tab.click("Version 1")
+    expect shown_steps(tab) == ["7C Copper 85.7 g", "Booster 34.3 g"]
+  })
+}
+
+test "a formula's mistakes are explained, and what was typed stays" with scenarios, test_tabs {
+  play(() => {
+    ana = colorist("Ana")
+    ana.send(Server.shelf.add_basics())
+    tab = ana.open_tab("/new-blend")
+    tab.type("Name", "Ember")
+    tab.click("Save blend")
+    expect tab.has_text(css("form"), "Add from 1 to 40 ingredients")
+    add_ingredient(tab, "6R Red", "0")
+    tab.click("Save blend")
+    expect tab.is_visible("Enter from 0.1 to 5,000 parts.") and tab.value("Name") == "Ember"
+
+    tab.type("Parts of 6R Red", "1")
+    tab.click(css("[name=is_closed]"))
+    tab.set_network(:lost_reply(1))
+    tab.click("Save blend")
+    wait(45s)
+    expect ana.send(Server.blends.list()).map(saved => saved.is_closed) == [false]
   })
 }

@@ -4,6 +4,7 @@ import icons { Icon }
 import site
 import ./layout { Layout }
 import ./account_screen
+import ./blend_forms
 import ./blend_screen
 import ./blends_screen
 import ./colorists_screen

@@ -30,6 +30,7 @@ view BlendScreen(
     <button class="ghost" on.click={await Server.blends.set_retired(id, not @blend.is_retired)}>
       if @blend.is_retired { "Bring back" } else { "Retire" }
     </button>
+    <a class="button" href="/blends/{id}/revise">"Revise"</a>
   </header>
   if @blend.version_count > 1 {
     <nav class="row versions" aria-label="Versions">

@@ -15,6 +15,7 @@ view BlendsScreen() at "/blends" in Shell {
       <h1>"House blends"</h1>
       <p>"In anyone else's recipe, an open blend is taken apart, and a closed one is a premix."</p>
     </hgroup>
+    <a class="button primary" href="/new-blend"><Icon name={icons.plus}/>"New blend"</a>
   </header>
   if @in_use.is_empty() {
     <p class="empty">"A blend is a mix that you use again and again. You have none in use."</p>

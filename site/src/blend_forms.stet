@@ -1,0 +1,114 @@
+// Writing a new blend, and revising one.
+import editing { Draft }
+import router
+import ../../src/blends { Details }
+import ../../src/pantry { Pantry }
+import ./formula_field { FormulaField, add_line }
+import ./layout { Field, Shell }
+import ./shelf_screen { NewProductDialog }
+import ./swatches { SwatchField }
+
+view NewBlendScreen() at "/new-blend" in Shell {
+  live stock = await Server.pantry.contents()
+  var draft = Draft<Details>.blank()
+  var is_adding_product = false
+
+  <title>"New blend"</title>
+  <h1>"New blend"</h1>
+  <form
+    edits={edit @draft}
+    key={1}
+    on.submit={
+      id = await Server.blends.add(form)
+      form.reset()
+      router.replace("/blends/{id}")
+    }
+  >
+    <BlendFields draft={edit @draft} stock={@stock} on.new_product={@is_adding_product = true}>
+      <label>
+        <input type="checkbox" role="switch" name="is_closed" checked/>
+        <span>
+          "Keep it closed" <small>"Others see only its name, as a premix to request."</small>
+        </span>
+      </label>
+    </BlendFields>
+    <footer>
+      <button
+        type="button"
+        on.click={
+          form.reset()
+          router.push("/blends")
+        }
+      >
+        "Cancel"
+      </button>
+      <button class="primary">"Save blend"</button>
+    </footer>
+  </form>
+  if @is_adding_product {
+    <NewProductDialog
+      on.add={add_line(edit @draft.formula, :product(value))}
+      on.close={@is_adding_product = false}
+    />
+  }
+}
+
+view ReviseBlendScreen(id: Text) at "/blends/{id}/revise" in Shell {
+  live stock = await Server.pantry.contents()
+  live blend = await Server.blends.one(id)
+  var draft = Draft.of(@blend.details)
+  var is_adding_product = false
+
+  <title>"Revise {@blend.details.name}"</title>
+  <hgroup>
+    <h1>"Revise {@blend.details.name}"</h1>
+    <p>
+      "A new formula is saved as version {@blend.version_count + 1}. Visits and blends that have an earlier version keep it."
+    </p>
+  </hgroup>
+  <form
+    edits={edit @draft}
+    key={id}
+    on.submit={
+      await Server.blends.revise(id, form)
+      router.replace("/blends/{id}")
+    }
+  >
+    <BlendFields draft={edit @draft} stock={@stock} on.new_product={@is_adding_product = true}>
+      if not @blend.is_closed {
+        <p class="alert">"This blend is open, so its readers will see the new formula too."</p>
+      }
+    </BlendFields>
+    <footer>
+      <button
+        type="button"
+        on.click={
+          form.reset()
+          router.push("/blends/{id}")
+        }
+      >
+        "Cancel"
+      </button>
+      <button class="primary">"Save blend"</button>
+    </footer>
+  </form>
+  if @is_adding_product {
+    <NewProductDialog
+      on.add={add_line(edit @draft.formula, :product(value))}
+      on.close={@is_adding_product = false}
+    />
+  }
+}
+
+view BlendFields(edit draft: Draft<Details>, stock: Pantry, on.new_product, children: view()) {
+  <div class="columns">
+    <div class="card stack">
+      <Field label="Name" value={edit @draft.name} placeholder="Autumn Ember" required/>
+      <SwatchField value={edit @draft.swatch}/>
+      children()
+    </div>
+    <div class="wide">
+      <FormulaField lines={edit @draft.formula} pantry={stock} on.new_product={on.new_product()}/>
+    </div>
+  </div>
+}

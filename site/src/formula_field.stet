@@ -1,0 +1,97 @@
+// The part of a form where a formula is written, for a blend or for a visit.
+import editing { Draft }
+import icons { Icon }
+import locale
+import text_search
+import widgets/combobox
+import ../../share/formulas { Formula, Ingredient, Line }
+import ../../share/labels { Label, LabeledLine }
+import ../../src/pantry { Pantry }
+import ./swatches { Named, Strip }
+
+const max_options = 60
+
+pub view FormulaField(edit lines: Draft<Formula>, pantry: Pantry, on.new_product) {
+  var search = ""
+  live written = @lines.filter_map(line => line.value())
+  live whole = @written.sum(line => line.parts.units)
+  live options = pantry.offered.filter(label => {
+    text_search.contains("{label.detail} {label.name}", @search.trim())
+      and not @lines.any(line => line.ingredient.value() == label.ingredient)
+  })
+
+  <fieldset class="card formula" name="formula">
+    <h2>"Formula"</h2>
+    if @lines.is_empty() {
+      <p class="muted">"Add each product or blend, in parts. Grams work as parts too."</p>
+    } else {
+      <Strip
+        lines={@written.map(line => LabeledLine {
+          label: label_of(pantry, line.ingredient),
+          parts: line.parts,
+        })}
+      />
+    }
+    <ul>
+      for i, line in @lines {
+        label = label_of(pantry, line.ingredient.value() else continue)
+        <li>
+          <Named label={label}/>
+          if label.is_closed { <Icon name={icons.lock}/> }
+          <span class="percent muted">
+            if line.parts.value() is some(parts) and @whole > 0 {
+              {locale.percent(F64(parts.units) / F64(@whole))}
+            }
+          </span>
+          <div>
+            <input
+              inputmode="decimal"
+              aria-label="Parts of {label.name}"
+              value={edit @lines[i].parts}
+              required
+            />
+          </div>
+          <button
+            type="button"
+            class="ghost icon"
+            aria-label="Remove {label.name}"
+            on.click={_ = @lines.remove(i)}
+          >
+            <Icon name={icons.x}/>
+          </button>
+        </li>
+      }
+    </ul>
+    <div class="adding">
+      <combobox.Combobox
+        aria-label="Add an ingredient"
+        placeholder="Add a product or a blend…"
+        data-never-store=""
+        text={@search}
+        options={@options[..min(@options.size, max_options)]}
+        mode={:auto_highlight}
+        on.input={@search = value}
+        on.pick={
+          add_line(edit @lines, value.ingredient)
+          @search = ""
+        }
+      >
+        view row(label) { <Named label={label}/> }
+      </combobox.Combobox>
+      <button type="button" on.click={on.new_product()}>
+        <Icon name={icons.plus}/>"New product"
+      </button>
+    </div>
+  </fieldset>
+}
+
+pub fn add_line(edit lines: Draft<Formula>, ingredient: Ingredient) {
+  if lines.any(line => line.ingredient.value() == ingredient) { return }
+  lines.push(Draft.of(Line { ingredient, parts: 1 }))
+}
+
+fn label_of(pantry: Pantry, ingredient: Ingredient) -> Label {
+  if ingredient is :product(product) { return Label.of_product(product) }
+  (pantry.offered + pantry.earlier).first_where(label => label.ingredient == ingredient)
+    else Label { ingredient, name: "A blend that you can't use", detail: "", swatch: :ash }
+}
