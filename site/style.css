@@ -9,10 +9,19 @@
 }
 
 h1 { font-size: 2rem; font-weight: 500 }
-h2 { font-size: 1.25rem; font-weight: 500 }
+h2, h3 { font-family: var(--font-heading); font-size: 1.25rem; font-weight: 500 }
 .brand { font-family: var(--font-heading); font-size: 1.25rem; color: var(--primary-text) }
 .account { display: flex; align-items: center; gap: 0.5rem; color: inherit; text-decoration: none }
-.columns { align-items: start }
+label small { display: block; color: var(--muted-foreground); font-weight: 400 }
+
+/* A main column and a narrower one, which goes under it on a phone. */
+.panels { display: grid; grid-template-columns: minmax(0, 1fr); gap: 1.25rem; align-items: start }
+form:has(.panels) { max-width: none }
+
+@media (min-width: 52rem) {
+  .panels { grid-template-columns: minmax(0, 3fr) minmax(0, 2fr) }
+  form .panels { grid-template-columns: minmax(0, 2fr) minmax(0, 3fr) }
+}
 
 /* Signing in */
 .welcome {
@@ -52,7 +61,7 @@ fieldset[name=code] { display: contents }
   box-shadow: inset 0 0 0 1px light-dark(#0002, #fff3);
   print-color-adjust: exact;
 }
-.named { display: inline-flex; align-items: center; gap: 0.625rem }
+.named { display: flex; align-items: center; gap: 0.625rem }
 .swatches { display: flex; flex-flow: row wrap; gap: 0.5rem }
 .swatches input {
   appearance: none;
@@ -82,8 +91,9 @@ h1 .dot { --dot-size: 2rem }
 .tiles > li { display: grid; margin: 0 }
 .tile { display: grid; align-content: start; gap: 0.75rem; color: inherit; text-decoration: none }
 .tile:hover { border-color: var(--primary) }
-.tile h3 { font-size: 1.125rem; font-weight: 500; overflow-wrap: anywhere }
+.tile h3 { overflow-wrap: anywhere }
 .retired .tile { opacity: 0.7 }
 
 .versions [aria-current] { border-color: var(--primary); color: var(--primary-text) }
 .written [role=tree] { max-height: 30rem; --dot-size: 1rem }
+.written .dot { margin-inline-end: 0.25rem }

@@ -10,7 +10,7 @@ view AccountScreen() at "/account" in Shell {
 
   <title>"Your account"</title>
   <h1>"Your account"</h1>
-  <div class="columns">
+  <div class="panels">
     <div class="stack">
       <SalonForm salon={@me.salon}/>
       <NameForm name={@me.name}/>

@@ -101,14 +101,12 @@ view ReviseBlendScreen(id: Text) at "/blends/{id}/revise" in Shell {
 }
 
 view BlendFields(edit draft: Draft<Details>, stock: Pantry, on.new_product, children: view()) {
-  <div class="columns">
+  <div class="panels">
     <div class="card stack">
       <Field label="Name" value={edit @draft.name} placeholder="Autumn Ember" required/>
       <SwatchField value={edit @draft.swatch}/>
       children()
     </div>
-    <div class="wide">
-      <FormulaField lines={edit @draft.formula} pantry={stock} on.new_product={on.new_product()}/>
-    </div>
+    <FormulaField lines={edit @draft.formula} pantry={stock} on.new_product={on.new_product()}/>
   </div>
 }

@@ -21,9 +21,9 @@ pub view FormulaField(edit lines: Draft<Formula>, pantry: Pantry, on.new_product
   })
 
   <fieldset class="card formula" name="formula">
-    <h2>"Formula"</h2>
+    <div class="row"><h2>"Formula"</h2><span class="end muted">"in parts"</span></div>
     if @lines.is_empty() {
-      <p class="muted">"Add each product or blend, in parts. Grams work as parts too."</p>
+      <p class="muted">"Add each product or blend. Grams work as parts too."</p>
     } else {
       <Strip
         lines={@written.map(line => LabeledLine {

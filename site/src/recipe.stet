@@ -25,8 +25,8 @@ pub view RecipeView(
     if read_weight(text) is some(entered) { @weight = entered }
   }
 
-  <div class="columns">
-    <div class="wide stack">
+  <div class="panels">
+    <div class="stack">
       <section class="card stack recipe" aria-label="Recipe">
         <WeightField typed={@typed} on.enter={enter(value)}/>
         if @keeps_whole or recipe.opens_closed_blend {
@@ -72,7 +72,7 @@ view WeightField(typed: Str, on.enter: Text) {
           value={typed}
           on.input={on.enter(value)}
         />
-        "g"
+        <span>"g"</span>
       </span>
     </label>
     <div class="segmented">
