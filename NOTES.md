@@ -6,7 +6,7 @@ The brief is silent on these. Each says what the app does until the owner decide
 - **Who counts as a colorist?** Anyone who says so and names a salon. Nobody is in charge, and nobody checks a license. The directory shows each colorist's confirmed email address, so that a client can tell namesakes apart.
 - **Can a colorist record a visit for someone with no account?** No. The client joins and chooses her colorist first, so a stranger can't write in her history.
 - **Is the client "another reader" of a closed blend?** Yes. Only its maker sees inside it.
-- **Can a colorist take a recipe back?** Only for seven days, to mend a mistake. But she can close a blend at any time, and earlier visits then list it as a premix too.
+- **Can a colorist take a recipe back?** Only to mend a mistake: for seven days, and not once the client has left her. But she can close a blend at any time, and earlier visits then list it as a premix too.
 - **Does "until" include the chosen date?** Yes, to midnight in the time zone where the client was when she chose it.
 
 ## Rules that must always hold
@@ -32,7 +32,7 @@ The brief is silent on these. Each says what the app does until the owner decide
 
 ### Visits
 8. Only a client chooses her colorists, and only a colorist whom she has chosen can record a visit for her.
-9. Only the colorist who recorded a visit can correct or delete it, and only for seven days. It never moves to another client.
+9. Only the colorist who recorded a visit can correct or delete it, only for seven days, and only while the client still has her as a colorist. It never moves to another client.
 10. A visit is seen only by its client, the colorist who recorded it, and those it's shared with today.
 
 ### Sharing

@@ -5,7 +5,7 @@ import server/backend { User }
 import server/private_rows { Private }
 import ../share/formulas { Formula, blends_in }
 import ../share/products { Product }
-import ./state { Blend, ShelfItem, State }
+import ./state { Blend, ShelfItem, State, Visit, VisitDetails, time_to_correct }
 
 pub fn check_colorist(db: State, user: User) {
   if not db.colorists.has(user.id) {
@@ -29,6 +29,14 @@ pub fn colorists(db: State, user: User) -> List<Text> {
 pub fn check_other_colorist(db: State, user: User, id: Str) {
   if id == user.id { fail calls.invalid("Choose a colorist other than yourself.") }
   if not db.colorists.has(id) { fail calls.not_found("There's no such colorist.") }
+}
+
+pub fn check_client(db: State, user: User, client_id: Str) {
+  if not db.clients.has((user.id, client_id)) {
+    fail calls.forbidden(
+      "You can record a visit only for someone who has chosen you as their colorist."
+    )
+  }
 }
 
 // ## Products
@@ -79,4 +87,57 @@ pub fn check_may_mix(db: State, user: User, formula: Formula) {
   if blends_in(formula).any(id => not db.may_mix(user.id, id)) {
     fail calls.invalid("You can only use your own blends.")
   }
+}
+
+// ## Visits
+
+// Why someone may read a visit.
+pub type Standing = colorist | client
+
+pub data Readable { id: Text, visit: Visit, details: VisitDetails, standing: Standing }
+
+// Returns none unless the user may read this visit. This is the only way to a visit's details.
+pub fn readable(db: State, user: User, id: Str) -> Readable? {
+  claim (result is not none)
+    == (db.visits.row(id) is some(saved)
+      and (saved.client_id == user.id or saved.colorist_id == user.id))
+
+  visit = try db.visits.get(id)
+  standing: Standing = if visit.client_id == user.id {
+    :client
+  } else if visit.colorist_id == user.id {
+    :colorist
+  } else {
+    return none
+  }
+
+  details = try visit.details.read(private_rows.read_as(visit.details.owner))
+  Readable { id, visit, details, standing }
+}
+
+pub fn visit(db: State, user: User, id: Str) -> Readable {
+  readable(db, user, id) else fail calls.not_found("That visit isn't in your book.")
+}
+
+// Returns why the user may not correct or delete a visit, or none if they may.
+pub fn correction_refusal(db: State, user: User, now: Moment, saved: Visit) -> Str? {
+  if saved.colorist_id != user.id {
+    return "Only the colorist who recorded a visit can change it."
+  }
+
+  if now >= saved.recorded_at + time_to_correct {
+    return "A visit can't be changed once seven days have passed."
+  }
+
+  if not db.clients.has((user.id, saved.client_id)) {
+    return "This client has left, so her visits stay as they are."
+  }
+
+  none
+}
+
+pub fn visit_to_correct(db: State, user: User, now: Moment, id: Str) -> Readable {
+  found = visit(db, user, id)
+  if correction_refusal(db, user, now, found.visit) is some(reason) { fail calls.forbidden(reason) }
+  found
 }

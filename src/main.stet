@@ -18,7 +18,12 @@ import ./state { database }
 
 // Only these functions can look inside a private row. Those in access.stet each have a claim about
 // whom they do that for, and the rules show nothing to anyone.
-claim never uses private_rows.read_as except [access.product, access.inside, state.State.rules]
+claim never uses private_rows.read_as except [
+  access.product,
+  access.inside,
+  access.readable,
+  state.State.rules,
+]
 
 fn main() {
   system.private_file_modes()  // so that this machine's other users can't read what it saves

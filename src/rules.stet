@@ -8,7 +8,7 @@ pub State is saved_state.Stored {
 
   fn rules(before: State, after: State, edit tx: saved_state.Tx) {
     // A new table won't compile until it's listed here.
-    State { names, colorists, clients, products, blends, versions } = after
+    State { names, colorists, clients, products, blends, versions, visits } = after
 
     only_own_profile = names.all_changes(before.names, (id, _, _) => id == tx.user_id)
       and colorists.all_changes(before.colorists, (id, _, _) => id == tx.user_id)
@@ -40,5 +40,34 @@ pub State is saved_state.Stored {
     })
 
     tx.guard_rule("a maker's blend holds only earlier blends that she may mix", is_made_of_earlier)
+
+    is_her_colorist = visits.all_changes(before.visits, (_, old_visit, new_visit) => {
+      visit = old_visit else new_visit else return true
+      visit.colorist_id == tx.user_id and before.clients.has((tx.user_id, visit.client_id))
+    })
+
+    kept_colorist =
+      tx.keeps_rule("only a colorist whom the client has chosen writes her visits", is_her_colorist)
+    proved require kept_colorist
+
+    is_just_corrected = visits.all_changes(before.visits, (_, old_visit, new_visit) => {
+      was = old_visit else return new_visit?.recorded_at == tx.now
+      kept = new_visit else was
+      tx.now < was.recorded_at + time_to_correct
+        and (kept.colorist_id, kept.client_id, kept.recorded_at)
+          == (was.colorist_id, was.client_id, was.recorded_at)
+    })
+
+    kept_visits =
+      tx.keeps_rule("a visit is fixed after seven days, and never changes hands", is_just_corrected)
+    proved require kept_visits
+
+    mixes_own = visits.all_changes(before.visits, (_, _, new_visit) => {
+      visit = new_visit else return true
+      details = visit.details.read(private_rows.read_as(visit.client_id)) else return false
+      blends_in(details.formula).all(id => before.may_mix(tx.user_id, id))
+    })
+
+    tx.guard_rule("a visit's formula has only blends that its colorist may mix", mixes_own)
   }
 }

@@ -2,11 +2,12 @@
 // the reply is sent. rules.stet has what every change has to follow.
 part rules
 
+import time
 import server/members
 import server/private_rows { Private }
 import server/saved_state
 import server/store
-import ../share/formulas { Formula, blends_in }
+import ../share/formulas { Formula, Weight, blends_in }
 import ../share/products { Name, Product, Swatch }
 
 // A form shows the message that follows each `where`.
@@ -54,6 +55,41 @@ pub BlendIndexes is store.Indexes<Text, Blend> {
 // What was in a blend at one time.
 pub data Version { blend_id: Text, number: Int, formula: Private<Formula> }
 
+pub type Service = Text
+  where not it.is_blank() and it.char_count() <= 80, "Say what was done, in up to 80 characters."
+
+pub type Minutes = Int where 1 <= it <= 600, "Enter from 1 to 600 minutes."
+pub type Notes = Text where it.char_count() <= 2_000, "Keep the notes to 2,000 characters."
+
+// What a colorist writes about a visit. All of it is shown to whoever may read that.
+pub data VisitDetails {
+  date: time.Date,
+  service: Service,
+  formula: Formula,
+  weight: Weight,
+  minutes: Minutes? = none,
+  notes: Notes = "",
+}
+
+pub data Visit {
+  colorist_id: Text,
+  client_id: Text,
+  recorded_at: Moment,
+  corrected_at: Moment? = none,
+  details: Private<VisitDetails>,
+}
+
+pub const time_to_correct = 168h
+
+pub data VisitIndexes { colorist: store.Index<Text>, client: store.Index<Text> }
+
+pub VisitIndexes is store.Indexes<Text, Visit> {
+  fn add_keys(edit self, _id: Text, visit: Visit) {
+    @colorist.add(visit.colorist_id)
+    @client.add(visit.client_id)
+  }
+}
+
 pub type State {
   pub names: store.Table<Text, UserName> = store.Table(),      // by user id
   pub colorists: store.Table<Text, Colorist> = store.Table(),  // by user id
@@ -66,6 +102,7 @@ pub type State {
 
   pub blends: store.Table<Text, Blend, store.InMemory, BlendIndexes> = store.Table(),
   pub versions: store.Table<Text, Version> = store.Table(),
+  pub visits: store.Table<Text, Visit, store.InMemory, VisitIndexes> = store.Table(),
 }
 
 pub State is store.Tables

@@ -1,17 +1,22 @@
 // These tests break each rule in rules.stet on purpose. The mutations never do, so nothing else
 // would notice if a rule were weakened or removed.
+import ../share/formulas { Line }
 import ./mixing { blend, product }
+import ./visits { gloss }
 
-// Ana and Bea are colorists, and Cleo is Ana's client. Ana has a closed blend.
+// Ana, Bea and Cy are colorists, and Cleo has chosen Ana and Cy. Ana has a closed blend, and has
+// just recorded a visit.
 fn sample() -> State {
   var db = State {}
-  for id in ["ana", "bea"] {
+  for id in ["ana", "bea", "cy"] {
     db.colorists.put(id, Colorist { salon: "Studio", email: "" })
   }
 
   db.clients.put(("ana", "cleo"), Client { since: Moment.epoch() })
+  db.clients.put(("cy", "cleo"), Client { since: Moment.epoch() })
   db.blends.put("ember", ember)
   db.versions.put("2", version("ana", [product("7C", 1)]))
+  db.visits.put("gloss", visit("ana", "cleo"))
   db
 }
 
@@ -23,14 +28,23 @@ const ember = Blend {
   versions: ["2"],
 }
 
+fn visit(colorist_id: Str, client_id: Str, line: Line = product("7C", 1)) -> Visit {
+  Visit {
+    colorist_id,
+    client_id,
+    recorded_at: Moment.epoch(),
+    details: Private(client_id, gloss([line])),
+  }
+}
+
 fn version(owner: Str, formula: Formula, blend_id: Str = "ember") -> Version {
   Version { blend_id, number: 1, formula: Private(owner, formula) }
 }
 
 // Returns whether the rules let `user_id` make this edit to the sample.
-fn is_allowed(user_id: Str, make_edit: fn(edit State)) -> Bool {
+fn is_allowed(user_id: Str, after_hours: Int = 0, make_edit: fn(edit State)) -> Bool {
   before = sample()
-  var after = copy before, tx = saved_state.fake_tx(user_id, Moment.epoch())
+  var after = copy before, tx = saved_state.fake_tx(user_id, Moment.epoch() + 1h * after_hours)
   make_edit(edit after)
   saved_state.run_rules(before, after, edit tx)
   tx.broken_rule is none
@@ -77,4 +91,27 @@ test "a maker's blend holds only earlier blends that she may mix" {
     db.blends.put("copy", Blend { ..ember, maker_id: "bea", versions: ["3"] })
     db.versions.put("3", version("bea", [blend("2", 1)], blend_id: "copy"))
   })
+}
+
+test "only a colorist whom the client has chosen writes her visits" {
+  expect is_allowed("ana", db => db.visits.put("new", visit("ana", "cleo")))
+  expect not is_allowed("bea", db => db.visits.put("new", visit(each("ana", "bea"), "cleo")))
+  expect not is_allowed(each("cleo", "cy"), db => db.visits.remove("gloss"))
+}
+
+test "a visit is fixed after seven days, and never changes hands" {
+  (hours, corrected) = (each(167, 168), visit("ana", "cleo", line: product("6N", 1)))
+  expect is_allowed("ana", after_hours: hours, db => db.visits.put("gloss", corrected))
+    == (hours < 168)
+  expect is_allowed("ana", after_hours: hours, db => db.visits.remove("gloss")) == (hours < 168)
+  expect not is_allowed("ana", db => db.visits.put("gloss", visit("ana", "bea")))
+  expect not is_allowed("ana", db => db.visits.put("gloss", visit("cy", "cleo")))
+  postdated = Visit { ..corrected, recorded_at: Moment.epoch() + 1h }
+  expect not is_allowed("ana", db => db.visits.put(each("gloss", "new"), postdated))
+}
+
+test "a visit's formula has only blends that its colorist may mix" {
+  user = each("ana", "cy")
+  with_ember = visit(user, "cleo", line: blend("2", 1))
+  expect is_allowed(user, db => db.visits.put("new", with_ember)) == (user == "ana")
 }

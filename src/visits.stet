@@ -1,0 +1,123 @@
+// Recording a client's visit, and reading it back as a recipe.
+import calls { Edit, Seen }
+import time
+import server/backend { Now, Tx, User }
+import server/private_rows { Private }
+import ../share/formulas { Weight }
+import ../share/labels { LabeledLine }
+import ./access { Readable, Standing }
+import ./account
+import ./colorists { Card }
+import ./recipes { Recipe }
+import ./state { State, Visit }
+
+pub type Details = state.VisitDetails
+
+// A visit as it's listed. `lines` names its blends, and has nothing of what's in them.
+pub data Summary {
+  key id: Text,
+  date: time.Date,
+  service: Text,
+  client_id: Text,
+  client: Text,
+  colorist: Card,
+  lines: List<LabeledLine>,
+}
+
+pub data Shown {
+  summary: Summary,
+  details: Details,
+  corrected_at: Moment?,
+  standing: Standing,
+  may_correct: Bool,
+}
+
+pub fn summary(db: State, readable: Readable) -> Summary {
+  Readable { id, visit, details, .. } = readable
+  Summary {
+    id,
+    date: details.date,
+    service: details.service,
+    client_id: visit.client_id,
+    client: account.name_of(db, visit.client_id),
+    colorist: colorists.card(db, visit.colorist_id),
+    lines: recipes.labeled(db, details.formula),
+  }
+}
+
+pub fn newest_first(db: State, visits: [Readable]) -> List<Summary> {
+  visits.map(visit => summary(db, visit)).sorted_by(it => (it.date, it.id[..])).reversed()
+}
+
+export query one(user: User, db: State, now: Now, id: Text) -> Shown {
+  readable = access.visit(db, user, id)
+  Shown {
+    summary: summary(db, readable),
+    details: readable.details,
+    corrected_at: readable.visit.corrected_at,
+    standing: readable.standing,
+    may_correct: access.correction_refusal(db, user, now, readable.visit) is none,
+  }
+}
+
+// With no `weight`, this gives what was mixed at the visit.
+export query recipe(user: User, db: State, id: Text, weight: Weight?, as_outsider: Bool) -> Recipe {
+  claim if succeeds and weight is some(wanted) {
+    result.steps.sum(step => step.grams.units) == wanted.units
+  }
+
+  details = access.visit(db, user, id).details
+  recipes.work_out(db, user, details.formula, weight else details.weight, as_outsider)
+}
+
+export mutation record(
+  user: User,
+  edit db: State,
+  edit tx: Tx,
+  client_id: Text,
+  details: Details,
+) -> Text {
+  access.check_client(db, user, client_id)
+  check_details(db, user, tx.now, details)
+  id = tx.new_id()
+  db.visits.insert(id, Visit {
+    colorist_id: user.id,
+    client_id,
+    recorded_at: tx.now,
+    details: Private(client_id, details),
+  })
+
+  id
+}
+
+export mutation correct(
+  user: User,
+  edit db: State,
+  now: Now,
+  id: Text,
+  change: Edit<Details>,
+) -> Details {
+  saved = access.visit_to_correct(db, user, now, id)
+  details = change.over(saved.details)
+  check_details(db, user, now, details)
+  if details != saved.details {
+    corrected = Private(saved.visit.client_id, details)
+    db.visits.put(id, Visit { ..saved.visit, corrected_at: now, details: corrected })
+  }
+
+  details
+}
+
+export mutation delete(user: User, edit db: State, now: Now, id: Text, seen: Seen<Details>) {
+  seen.check_unchanged(access.visit_to_correct(db, user, now, id).details)
+  db.visits.remove(id)
+}
+
+fn check_details(db: State, user: User, now: Moment, details: Details) {
+  access.check_may_mix(db, user, details.formula)
+
+  // No clock in the world is more than 14 hours ahead of UTC.
+  if details.date > time.date(now + 14h) {
+    fail calls.invalid("That day hasn't come yet.", field: "date")
+  }
+}

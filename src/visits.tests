@@ -1,0 +1,114 @@
+import server/scenarios { TestClient, anonymous, kill, start, wait }
+import ../share/formulas { Formula }
+import ./account { id_of }
+import ./blends { add_blend, open_blend, revise_blend, use_blend }
+import ./clients { client_of }
+import ./colorists { colorist }
+import ./main { play }
+import ./mixing { product }
+import ./recipes { amounts, developer }
+
+pub fn day(text: Str) -> time.Date { time.Date.parse(text) else panic("that isn't a date") }
+
+pub fn gloss(formula: Formula) -> Details {
+  Details { date: day("2027-02-20"), service: "Gloss", weight: 60, formula }
+}
+
+// Ana has recorded a visit of Cleo's. A third of it is her open blend Glow, and a quarter of that
+// is her closed blend Ember. The 7C in the formula is in Ember too.
+pub type Story {
+  pub ana: TestClient,
+  pub cleo: TestClient,
+  pub ember: Text,
+  pub glow: Text,
+  pub visit: Text,
+}
+
+pub fn story() -> Story {
+  ana = colorist("Ana")
+  cleo = client_of(ana, "Cleo")
+  ember = add_blend(ana, "Ember", [product("7C", 3), product("Secret red", 2)], true)
+  glow = add_blend(ana, "Glow", [use_blend(ana, "Ember", 1), product("8N", 3)], false)
+  formula = [use_blend(ana, "Glow", 2), product("7C", 1), developer(3)]
+  visit = ana.send(Server.visits.record(id_of(cleo), gloss(formula)))
+  Story { ana, cleo, ember, glow, visit }
+}
+
+pub fn read(person: TestClient, visit: Str, weight: Weight? = none) -> List<Text> {
+  amounts(person.send(Server.visits.recipe(visit, weight, false)))
+}
+
+pub const taken_apart: List<Text> = ["8N 15.0", "7C 13.0", "Secret red 2.0", "20 vol 30.0"]
+pub const with_premix: List<Text> = ["Ember 5.0", "8N 15.0", "7C 10.0", "20 vol 30.0"]
+
+test "a closed blend inside an open one is a premix for the client, but not for its maker"
+    with scenarios {
+  play(() => {
+    Story { ana, cleo, visit, .. } = story()
+    kill()
+    start([])
+    expect read(ana, visit) == taken_apart and read(cleo, visit) == with_premix
+    expect read(cleo, visit, weight: 100) == ["Ember 8.3", "8N 25.0", "7C 16.7", "20 vol 50.0"]
+    expect ana.send(Server.visits.recipe(visit, none, true))
+      == cleo.send(Server.visits.recipe(visit, none, false))
+  })
+}
+
+test "opening and closing apply to earlier visits, and revising doesn't" with scenarios {
+  play(() => {
+    Story { ana, cleo, ember, glow, visit } = story()
+    revise_blend(ana, ember, [product("5R", 1)])
+    open_blend(ana, ember)
+    expect read(cleo, visit) == taken_apart
+
+    // Ember is still open, but that it's in Glow is now part of Glow's secret.
+    ana.send(Server.blends.close(glow))
+    expect read(cleo, visit) == ["Glow 20.0", "7C 10.0", "20 vol 30.0"]
+    expect cleo.send(Server.visits.recipe(visit, none, false)).opened.is_empty()
+  })
+}
+
+test "nobody else can read a visit, not even the client's other colorist" with scenarios {
+  play(() => {
+    (Story { cleo, visit, .. }, bea) = (story(), colorist("Bea"))
+    cleo.send(Server.clients.choose(id_of(bea)))
+    expect read(bea, visit) fails e and e.kind is :not_found
+    expect bea.send(Server.visits.one(visit)) fails e and e.kind is :not_found
+    expect read(anonymous(), visit) fails e and e.kind is :signed_out
+  })
+}
+
+test "a visit needs a client who has chosen the colorist, and a day that has come" with scenarios {
+  play(() => {
+    (Story { ana, cleo, .. }, bea) = (story(), colorist("Bea"))
+    (cleo_id, details) = (id_of(cleo), gloss([product("7C", 1)]))
+    expect bea.send(Server.visits.record(cleo_id, details)) fails e and e.kind is :forbidden
+    tomorrow = Details { ..details, date: day("2027-03-02") }
+    expect ana.send(Server.visits.record(cleo_id, tomorrow)) fails e and e.field == "date"
+    cleo.send(Server.clients.leave(id_of(ana)))
+    expect ana.send(Server.visits.record(cleo_id, details)) fails e and e.kind is :forbidden
+  })
+}
+
+test "a visit can be corrected for seven days, by its colorist, unless the client has left"
+    with scenarios {
+  play(() => {
+    Story { ana, cleo, visit, .. } = story()
+    (first, second) = (ana.send(Server.visits.one(visit)).details, gloss([product("6N", 1)]))
+    expect cleo.send(Server.visits.correct(visit, Edit.of(first, second))) fails e
+      and e.kind is :forbidden
+    expect cleo.send(Server.visits.delete(visit, Seen.of(first))) fails e and e.kind is :forbidden
+
+    wait(167h)
+    _ = ana.send(Server.visits.correct(visit, Edit.of(first, second)))
+    expect ana.send(Server.visits.delete(visit, Seen.of(first))) fails e
+      and e.code == "changed_elsewhere"
+
+    if each(true, false) { wait(1h) } else { cleo.send(Server.clients.leave(id_of(ana))) }
+    expect not ana.send(Server.visits.one(visit)).may_correct
+    expect ana.send(Server.visits.correct(visit, Edit.of(second, first))) fails e
+      and e.kind is :forbidden
+    expect ana.send(Server.visits.delete(visit, Seen.of(second))) fails e and e.kind is :forbidden
+    expect read(cleo, visit) == ["6N 60.0"] and read(ana, visit) == ["6N 60.0"]
+  })
+}
