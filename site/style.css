@@ -74,7 +74,7 @@ fieldset[name=code] { display: contents }
 }
 .swatches input:checked { box-shadow: 0 0 0 2px var(--card), 0 0 0 4px var(--foreground) }
 h1 .dot { --dot-size: 2rem }
-.named > span:not(.dot) { display: grid; min-width: 0; overflow-wrap: anywhere }
+.named > span:has(.name) { display: grid; min-width: 0; overflow-wrap: anywhere }
 .named small { color: var(--muted-foreground); font-weight: 400 }
 .strip { display: flex; gap: 2px; height: 1.75rem; overflow: hidden; border-radius: 0.5rem }
 .strip span { flex-basis: 0; min-width: 3px; box-shadow: inset 0 0 0 1px #0001 }
@@ -97,3 +97,13 @@ h1 .dot { --dot-size: 2rem }
 .versions [aria-current] { border-color: var(--primary); color: var(--primary-text) }
 .written [role=tree] { max-height: 30rem; --dot-size: 1rem }
 .written .dot { margin-inline-end: 0.25rem }
+
+/* Visits */
+.by { flex-wrap: nowrap }
+.person { display: grid; min-width: 0; overflow-wrap: anywhere }
+.person small { color: var(--muted-foreground) }
+.facts { display: flex; flex-wrap: wrap; gap: 0.5rem 2rem; margin: 0 }
+.facts div { display: grid }
+.facts dt { color: var(--muted-foreground); font-size: 0.8125rem; font-weight: 400 }
+.facts dd { margin: 0; font-size: 1.125rem; font-weight: 600 }
+.notes { white-space: pre-line; overflow-wrap: anywhere }

@@ -31,8 +31,10 @@ pub fn check_other_colorist(db: State, user: User, id: Str) {
   if not db.colorists.has(id) { fail calls.not_found("There's no such colorist.") }
 }
 
-pub fn check_client(db: State, user: User, client_id: Str) {
-  if not db.clients.has((user.id, client_id)) {
+pub fn is_client(db: State, user: User, id: Str) -> Bool { db.clients.has((user.id, id)) }
+
+pub fn check_client(db: State, user: User, id: Str) {
+  if not is_client(db, user, id) {
     fail calls.forbidden(
       "You can record a visit only for someone who has chosen you as their colorist."
     )
@@ -129,7 +131,7 @@ pub fn correction_refusal(db: State, user: User, now: Moment, saved: Visit) -> S
     return "A visit can't be changed once seven days have passed."
   }
 
-  if not db.clients.has((user.id, saved.client_id)) {
+  if not is_client(db, user, saved.client_id) {
     return "This client has left, so her visits stay as they are."
   }
 
@@ -140,4 +142,13 @@ pub fn visit_to_correct(db: State, user: User, now: Moment, id: Str) -> Readable
   found = visit(db, user, id)
   if correction_refusal(db, user, now, found.visit) is some(reason) { fail calls.forbidden(reason) }
   found
+}
+
+pub fn visits_as_colorist(db: State, user: User) -> List<Readable> {
+  db.visits.all_with_key(it => it.colorist, user.id).keys().filter_map(id => readable(db, user, id))
+}
+
+// Those of one client's visits that the user may read.
+pub fn visits_of(db: State, user: User, client_id: Str) -> List<Readable> {
+  db.visits.all_with_key(it => it.client, client_id).keys().filter_map(id => readable(db, user, id))
 }

@@ -1,16 +1,55 @@
 // Who is whose colorist. The client chooses, and that lets the colorist record her visits.
+import calls
 import fields
+import time
 import server/backend { Now, User }
 import ./access
 import ./account
 import ./colorists { Card }
 import ./state { State }
+import ./visits { Summary }
 
-pub data Client { key id: Text, name: Text }
+// The figures cover only the visits that the user recorded.
+pub data Client {
+  key id: Text,
+  name: Text,
+  has_left: Bool,
+  visit_count: Int = 0,
+  last_visit: time.Date? = none,
+}
+
 pub Client is fields.Fields
 
+pub data ClientPage { name: Text, has_left: Bool, visits: List<Summary> }
+
+// Someone who has left stays in the book if the user has recorded a visit of hers.
 export query list(user: User, db: State) -> List<Client> {
-  access.clients(db, user).map(id => Client { id, name: account.name_of(db, id) })
+  var book = Map.of(access.clients(db, user), id => (id, new_entry(db, id, has_left: false)))
+  for found in access.visits_as_colorist(db, user) {
+    (id, date) = (found.visit.client_id, found.details.date)
+    edit client = book.get_or_insert(id, new_entry(db, id, has_left: true))
+    client.visit_count += 1
+    client.last_visit = max(date, client.last_visit else date)
+  }
+
+  book.values()
+}
+
+fn new_entry(db: State, id: Str, has_left: Bool) -> Client {
+  Client { id, name: account.name_of(db, id), has_left }
+}
+
+export query page(user: User, db: State, id: Text) -> ClientPage {
+  (readable, is_client) = (access.visits_of(db, user, id), access.is_client(db, user, id))
+  if readable.is_empty() and not is_client {
+    fail calls.not_found("That client isn't in your book.")
+  }
+
+  ClientPage {
+    name: account.name_of(db, id),
+    has_left: not is_client,
+    visits: visits.newest_first(db, readable),
+  }
 }
 
 export query my_colorists(user: User, db: State) -> List<Card> {

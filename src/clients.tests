@@ -38,6 +38,7 @@ test "only another colorist can be chosen, and choosing twice is harmless" with 
     expect cleo.send(Server.clients.my_colorists()).size == 1
     expect ana.send(Server.clients.choose(id_of(cleo))) fails e and e.kind is :not_found
     expect ana.send(Server.clients.choose(id_of(ana))) fails e and e.kind is :invalid
+    expect ana.send(Server.clients.page(id_of(joined("Dara")))) fails e and e.kind is :not_found
   })
 }
 

@@ -49,6 +49,10 @@ pub fn newest_first(db: State, visits: [Readable]) -> List<Summary> {
   visits.map(visit => summary(db, visit)).sorted_by(it => (it.date, it.id[..])).reversed()
 }
 
+export query mine(user: User, db: State) -> List<Summary> {
+  newest_first(db, access.visits_of(db, user, user.id))
+}
+
 export query one(user: User, db: State, now: Now, id: Text) -> Shown {
   readable = access.visit(db, user, id)
   Shown {

@@ -1,4 +1,5 @@
-import server/scenarios { TestClient, anonymous, kill, start, wait }
+import test_tabs { css }
+import server/scenarios { TestClient, anonymous, becomes_true, kill, start, wait }
 import ../share/formulas { Formula }
 import ./account { id_of }
 import ./blends { add_blend, open_blend, revise_blend, use_blend }
@@ -6,7 +7,7 @@ import ./clients { client_of }
 import ./colorists { colorist }
 import ./main { play }
 import ./mixing { product }
-import ./recipes { amounts, developer }
+import ./recipes { amounts, developer, shown_steps }
 
 pub fn day(text: Str) -> time.Date { time.Date.parse(text) else panic("that isn't a date") }
 
@@ -110,5 +111,43 @@ test "a visit can be corrected for seven days, by its colorist, unless the clien
       and e.kind is :forbidden
     expect ana.send(Server.visits.delete(visit, Seen.of(second))) fails e and e.kind is :forbidden
     expect read(cleo, visit) == ["6N 60.0"] and read(ana, visit) == ["6N 60.0"]
+  })
+}
+
+// ## Through the page
+
+test "a client's page follows her colorist as she opens a blend, and isn't sent it before then"
+    with scenarios, test_tabs {
+  play(() => {
+    Story { ana, cleo, ember, .. } = story()
+    tab = cleo.open_tab("/")
+    tab.click("Gloss, Feb 20, 2027")
+    expect shown_steps(tab) == with_premix.map(step => "{step} g")
+    expect tab.texts(css(".totals div")) == ["Premix 5.0 g", "Color 25.0 g", "Developer 30.0 g"]
+    expect not tab.received_text().contains("Secret red")
+
+    open_blend(ana, ember)
+    expect becomes_true(5s, () => shown_steps(tab) == taken_apart.map(step => "{step} g"))
+  })
+}
+
+test "a colorist's book counts her own visits, and keeps a client who has left"
+    with scenarios, test_tabs {
+  play(() => {
+    (Story { ana, cleo, .. }, bea) = (story(), colorist("Bea"))
+    cleo.send(Server.clients.choose(id_of(bea)))
+    for (by, service, date) in [(copy ana, "Roots", "2027-01-05"), (bea, "Toner", "2027-02-27")] {
+      details = Details { ..gloss([product("6N", 1)]), service, date: day(date) }
+      _ = by.send(Server.visits.record(id_of(cleo), details))
+    }
+
+    cleo.send(Server.clients.leave(id_of(ana)))
+    _ = client_of(ana, "Dara")
+    tab = ana.open_tab("/")
+    expect tab.texts(css(".clients tbody tr"))
+      == ["C Cleo Left Feb 20, 2027 2", "D Dara None yet 0"]
+    tab.click("Cleo")
+    expect tab.texts(css(".visits h3")) == ["Gloss", "Roots"]
+    expect cleo.open_tab("/").texts(css(".visits h3")) == ["Toner", "Gloss", "Roots"]
   })
 }

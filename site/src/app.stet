@@ -7,10 +7,12 @@ import ./account_screen
 import ./blend_forms
 import ./blend_screen
 import ./blends_screen
+import ./client_screen
 import ./colorists_screen
 import ./home_screen
 import ./reset_screens
 import ./shelf_screen
+import ./visit_screen
 import ./welcome { Welcome }
 
 const config = site.Config {}

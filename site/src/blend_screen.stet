@@ -8,14 +8,16 @@ import ./layout { Shell }
 import ./recipe { RecipeView }
 import ./swatches { Dot }
 
+const usual_batch: Weight = 120
+
 view BlendScreen(
   id: Text,
   version: Int? = none,
-  edit weight: Weight = 120,
+  edit weight: Weight? = none,
   edit whole: Bool = false,
 ) at "/blends/{id}" in Shell {
   live blend = await Server.blends.one(id)
-  live batch = await Server.blends.batch(id, version, @weight, @whole)
+  live batch = await Server.blends.batch(id, version, @weight else usual_batch, @whole)
   live details = @blend.details
 
   <title>{@details.name}</title>
@@ -37,7 +39,7 @@ view BlendScreen(
       for number in 1..=@blend.version_count {
         <a
           class="button small"
-          href="/blends/{id}?version={number}&weight={@weight.text()}"
+          href="/blends/{id}?version={number}&weight={@batch.recipe.weight.text()}"
           aria-current={if number == @batch.version { "page" }}
         >
           "Version {number}"

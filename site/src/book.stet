@@ -1,6 +1,8 @@
 // A colorist's first screen.
+import avatar { Avatar }
 import browser
 import icons { Icon }
+import locale
 import extra/data_table
 import widgets/toasts
 import ../../src/clients { Client }
@@ -32,7 +34,11 @@ pub view Book(id: Str, salon: Str, my_clients: List<Client>) {
 }
 
 view ClientTable(my_clients: List<Client>) {
-  live columns = [data_table.column("name", "Client")]
+  live columns = [
+    data_table.column("name", "Client"),
+    data_table.column("last_visit", "Last visit"),
+    data_table.column("visit_count", "Visits"),
+  ]
   live table = data_table.table(my_clients, client => client.id, @columns, default_sort: "name")
 
   if my_clients.is_empty() {
@@ -44,7 +50,16 @@ view ClientTable(my_clients: List<Client>) {
     <data_table.DataTable table={@table} label="Clients">
       view cell(client, field) {
         match field {
-          "name" => <a class="row-link" href="/clients/{client.id}">{client.name}</a>
+          "name" => <span class="named">
+            <Avatar name={client.name}/>
+            <a class="row-link" href="/clients/{client.id}">{client.name}</a>
+            if client.has_left { <span class="badge">"Left"</span> }
+          </span>
+          "last_visit" => if client.last_visit is some(date) {
+            {locale.date(date)}
+          } else {
+            "None yet"
+          }
           else => "{@table.cell_text(client, field)}"
         }
       }

@@ -1,6 +1,7 @@
 // The first screen is a colorist's book, and anyone else's own color.
 import ../../src/account
 import ../../src/clients
+import ../../src/visits
 import ./book { Book }
 import ./layout { Shell }
 import ./my_color { MyColor }
@@ -9,11 +10,12 @@ view HomeScreen() at "/" in Shell {
   live me = await Server.account.me()
   live my_clients = await Server.clients.list()
   live my_colorists = await Server.clients.my_colorists()
+  live my_visits = await Server.visits.mine()
 
   if @me.salon is some(salon) {
     <Book id={@me.id} salon={salon} my_clients={@my_clients}/>
   } else {
-    <MyColor my_colorists={@my_colorists}/>
+    <MyColor my_visits={@my_visits} my_colorists={@my_colorists}/>
     <p class="muted">"Are you a colorist? " <a href="/account">"Open your formula book"</a></p>
   }
 }
@@ -21,6 +23,7 @@ view HomeScreen() at "/" in Shell {
 // Colorists have their hair colored too.
 view MyColorScreen() at "/my-color" in Shell {
   live my_colorists = await Server.clients.my_colorists()
+  live my_visits = await Server.visits.mine()
 
-  <MyColor my_colorists={@my_colorists}/>
+  <MyColor my_visits={@my_visits} my_colorists={@my_colorists}/>
 }

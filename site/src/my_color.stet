@@ -2,9 +2,11 @@
 import widgets/dialog
 import ../../src/clients
 import ../../src/colorists { Card }
+import ../../src/visits { Summary }
 import ./colorists_screen { Person }
+import ./visit_list { VisitList }
 
-pub view MyColor(my_colorists: [Card]) {
+pub view MyColor(my_visits: [Summary], my_colorists: [Card]) {
   <title>"My color"</title>
   <header>
     <hgroup>
@@ -12,7 +14,14 @@ pub view MyColor(my_colorists: [Card]) {
       <p>"Each visit's formula, yours to share with another colorist."</p>
     </hgroup>
   </header>
-  <MyColorists my_colorists={my_colorists}/>
+  <div class="panels">
+    if my_visits.is_empty() {
+      <p class="empty">"When your colorist records a visit, its formula will be here."</p>
+    } else {
+      <VisitList visits={my_visits}/>
+    }
+    <MyColorists my_colorists={my_colorists}/>
+  </div>
 }
 
 view MyColorists(my_colorists: [Card]) {

@@ -8,20 +8,21 @@ import ./swatches { Named }
 
 const usual_weights: List<Weight> = [30, 60, 90, 120]
 
-// `recipe` follows `weight` once the server has answered. `premix` is drawn under each premix, and
-// `children` at the top of the side column.
+// `recipe` follows `weight` once the server has answered, and has its usual weight while that's
+// none. `premix` is drawn under each premix, and `children` at the top of the side column.
 pub view RecipeView(
   recipe: Recipe,
-  edit weight: Weight,
+  edit weight: Weight?,
   edit keeps_whole: Bool,
   premix: view(Step),
   children: view(),
 ) {
-  var typed = @weight.text().without_trailing_zeros()
+  var entry: Text? = none
+  live typed = @entry else (@weight else recipe.weight).text().without_trailing_zeros()
   live wanted = read_weight(@typed)
 
   fn enter(text: Str) {
-    @typed = text
+    @entry = text
     if read_weight(text) is some(entered) { @weight = entered }
   }
 

@@ -1,0 +1,28 @@
+// One client's page in a colorist's book.
+import avatar { Avatar }
+import ../../src/clients
+import ./layout { Shell }
+import ./visit_list { VisitList }
+
+view ClientScreen(id: Text) at "/clients/{id}" in Shell {
+  live page = await Server.clients.page(id)
+
+  <title>{@page.name}</title>
+  <header>
+    <hgroup>
+      <h1 class="named"><Avatar name={@page.name}/>{@page.name}</h1>
+      <p>
+        if @page.has_left {
+          "No longer your client. The visits that you recorded stay in your book."
+        } else {
+          {@page.visits.size.with_noun("visit", "visits")}
+        }
+      </p>
+    </hgroup>
+  </header>
+  if @page.visits.is_empty() {
+    <p class="empty">"No visits yet. Record one, and its formula will be here next time."</p>
+  } else {
+    <VisitList visits={@page.visits}/>
+  }
+}

@@ -1,0 +1,28 @@
+// Visits in a list, each of which leads to its recipe.
+import locale
+import ../../src/visits { Summary }
+import ./swatches { Strip }
+
+// With `names_client`, a visit is headed by its client, for a list that has several.
+pub view VisitList(visits: [Summary], names_client: Bool = false) {
+  <ul class="tiles visits">
+    for visit in visits {
+      title = if names_client { "{visit.client}: {visit.service}" } else { visit.service }
+      <li>
+        <a
+          class="card tile"
+          href="/visits/{visit.id}"
+          aria-label="{title}, {locale.date(visit.date)}"
+        >
+          <span>
+            <h3>{title}</h3>
+            <small class="muted">
+              "{locale.date(visit.date)} · {visit.colorist.name}, {visit.colorist.salon}"
+            </small>
+          </span>
+          <Strip lines={visit.lines}/>
+        </a>
+      </li>
+    }
+  </ul>
+}
