@@ -16,6 +16,7 @@ label small { display: block; color: var(--muted-foreground); font-weight: 400 }
 
 /* A main column and a narrower one, which goes under it on a phone. */
 .panels { display: grid; grid-template-columns: minmax(0, 1fr); gap: 1.25rem; align-items: start }
+.pair { display: grid; grid-template-columns: 1fr 1fr; gap: 1rem; align-items: start }
 form:has(.panels) { max-width: none }
 
 @media (min-width: 52rem) {

@@ -91,6 +91,7 @@ pub fn add_ingredient(tab: BrowserTab, name: Str, parts: Str) {
 
 test "a colorist writes a blend, which starts closed, and then revises it"
     with scenarios, test_tabs {
+  set_time_limit(2m)
   play(() => {
     ana = colorist("Ana")
     ana.send(Server.shelf.add_basics())

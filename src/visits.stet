@@ -30,6 +30,7 @@ pub data Shown {
   corrected_at: Moment?,
   standing: Standing,
   may_correct: Bool,
+  may_record: Bool,  // another visit for this client
 }
 
 pub fn summary(db: State, readable: Readable) -> Summary {
@@ -61,6 +62,7 @@ export query one(user: User, db: State, now: Now, id: Text) -> Shown {
     corrected_at: readable.visit.corrected_at,
     standing: readable.standing,
     may_correct: access.correction_refusal(db, user, now, readable.visit) is none,
+    may_record: access.is_client(db, user, readable.visit.client_id),
   }
 }
 
@@ -72,6 +74,11 @@ export query recipe(user: User, db: State, id: Text, weight: Weight?, as_outside
 
   details = access.visit(db, user, id).details
   recipes.work_out(db, user, details.formula, weight else details.weight, as_outsider)
+}
+
+// What to fill a new visit's form with, if it's to be like an earlier one.
+export query starting_point(user: User, db: State, like: Text?) -> Details? {
+  Details { ..access.visit(db, user, try like).details, notes: "" }
 }
 
 export mutation record(

@@ -2,12 +2,13 @@ import test_tabs { css }
 import server/scenarios { TestClient, anonymous, becomes_true, kill, start, wait }
 import ../share/formulas { Formula }
 import ./account { id_of }
-import ./blends { add_blend, open_blend, revise_blend, use_blend }
+import ./blends { add_blend, add_ingredient, open_blend, revise_blend, use_blend }
 import ./clients { client_of }
 import ./colorists { colorist }
 import ./main { play }
 import ./mixing { product }
 import ./recipes { amounts, developer, shown_steps }
+import ./shelf
 
 pub fn day(text: Str) -> time.Date { time.Date.parse(text) else panic("that isn't a date") }
 
@@ -149,5 +150,51 @@ test "a colorist's book counts her own visits, and keeps a client who has left"
     tab.click("Cleo")
     expect tab.texts(css(".visits h3")) == ["Gloss", "Roots"]
     expect cleo.open_tab("/").texts(css(".visits h3")) == ["Toner", "Gloss", "Roots"]
+  })
+}
+
+test "a colorist records a visit, corrects it and deletes it" with scenarios, test_tabs {
+  set_time_limit(2m)
+  play(() => {
+    Story { ana, cleo, .. } = story()
+    ana.send(Server.shelf.add_basics())
+    tab = ana.open_tab("/clients/{id_of(cleo)}")
+    tab.click("Record a visit")
+    tab.type("Service", "Roots")
+    tab.type("Processing minutes", "35")
+    tab.type("Notes", "Start at the crown.")
+    add_ingredient(tab, "Ember", "1")
+    add_ingredient(tab, "Developer 10 vol", "1.5")
+    tab.click("Save visit")
+    expect shown_steps(tab) == ["7C 14.4 g", "Secret red 9.6 g", "Developer 10 vol 36.0 g"]
+    expect tab.texts(css("hgroup p")) == ["Cleo · March 1, 2027"]
+    expect tab.texts(css(".facts dd")) == ["60.0 g", "35 min"]
+      and tab.is_visible("Start at the crown.")
+
+    tab.click("Correct")
+    tab.type("Grams mixed", "50")
+    tab.click("Save visit")
+    expect shown_steps(tab) == ["7C 12.0 g", "Secret red 8.0 g", "Developer 10 vol 30.0 g"]
+    expect tab.has_text(css("main"), "Corrected Mar 1, 2027")
+
+    tab.click("Delete")
+    tab.click("Delete it")
+    expect tab.texts(css(".visits h3")) == ["Gloss"]
+  })
+}
+
+test "a visit is repeated with its blends whole, and saved once if the reply is lost"
+    with scenarios, test_tabs {
+  set_time_limit(2m)
+  play(() => {
+    Story { ana, cleo, visit, .. } = story()
+    tab = ana.open_tab("/visits/{visit}")
+    tab.click("Use for a new visit")
+    expect tab.value("Date") == "2027-03-01" and tab.value("Parts of Glow") == "2.0"
+    tab.set_network(:lost_reply(1))
+    tab.click("Save visit")
+    wait(45s)
+    hers = cleo.send(Server.visits.mine())
+    expect hers.size == 2 and hers[0].id != visit and read(cleo, hers[0].id) == with_premix
   })
 }

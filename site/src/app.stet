@@ -12,6 +12,7 @@ import ./colorists_screen
 import ./home_screen
 import ./reset_screens
 import ./shelf_screen
+import ./visit_forms
 import ./visit_screen
 import ./welcome { Welcome }
 

@@ -1,5 +1,6 @@
 // One client's page in a colorist's book.
 import avatar { Avatar }
+import icons { Icon }
 import ../../src/clients
 import ./layout { Shell }
 import ./visit_list { VisitList }
@@ -19,6 +20,11 @@ view ClientScreen(id: Text) at "/clients/{id}" in Shell {
         }
       </p>
     </hgroup>
+    if not @page.has_left {
+      <a class="button primary" href="/clients/{id}/new-visit">
+        <Icon name={icons.plus}/>"Record a visit"
+      </a>
+    }
   </header>
   if @page.visits.is_empty() {
     <p class="empty">"No visits yet. Record one, and its formula will be here next time."</p>

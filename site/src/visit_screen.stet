@@ -1,7 +1,11 @@
 // A visit's recipe, for its client, its colorist or whoever it's shared with.
+import calls
+import icons { Icon }
 import locale
+import router
+import widgets/dialog
 import ../../share/formulas { Weight }
-import ../../src/visits { Shown }
+import ../../src/visits { Shown, Summary }
 import ./colorists_screen { Person }
 import ./layout { Shell }
 import ./recipe { RecipeView }
@@ -28,10 +32,39 @@ view VisitScreen(
         " · {locale.date(@summary.date, style: :long)}"
       </p>
     </hgroup>
+    if @visit.may_correct {
+      <DeleteButton visit={@visit}/>
+      <a class="button ghost" href="/visits/{id}/correct">"Correct"</a>
+    }
+    if @visit.may_record {
+      <a class="button" href="/clients/{@summary.client_id}/new-visit?like={id}">
+        <Icon name={icons.repeat}/>"Use for a new visit"
+      </a>
+    }
   </header>
   <RecipeView recipe={@recipe} weight={edit @weight} keeps_whole={edit @whole}>
     <About visit={@visit}/>
   </RecipeView>
+}
+
+view DeleteButton(visit: Shown) {
+  live decision = calls.deciding_on(visit.details)
+
+  fn delete() {
+    Summary { id, client, client_id, .. } = copy visit.summary
+    detail = "{client} will lose this formula too."
+    if await dialog.confirm(
+      "Delete this visit?",
+      detail: detail,
+      accept: "Delete it",
+      is_destructive: true,
+    ) {
+      await Server.visits.delete(id, @decision.seen)
+      router.replace("/clients/{client_id}")
+    }
+  }
+
+  <button class="ghost" on.click={await delete()}>"Delete"</button>
 }
 
 view About(visit: Shown) {

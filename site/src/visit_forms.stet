@@ -1,0 +1,120 @@
+// Recording a visit, and correcting one.
+import drafts
+import editing { Draft }
+import locale
+import router
+import ../../src/clients
+import ../../src/pantry { Pantry }
+import ../../src/visits { Details }
+import ./formula_field { FormulaField, add_line }
+import ./layout { Field, Shell }
+import ./shelf_screen { NewProductDialog }
+
+// `like` is an earlier visit to start from.
+view NewVisitScreen(id: Text, like: Text? = none) at "/clients/{id}/new-visit" in Shell {
+  live client = await Server.clients.page(id)
+  live stock = await Server.pantry.contents()
+  live earlier = await Server.visits.starting_point(like)
+  var today = locale.local_date(Clock.now())
+  var draft = Draft<Details>.blank().preset((edit new) => {
+    if @earlier is some(details) { new.set(details) } else { new.weight.set(60) }
+    if @today is some(date) { new.date.set(date) }
+  })
+
+  var is_adding_product = false
+
+  <title>"New visit"</title>
+  <h1>"New visit for {@client.name}"</h1>
+  <form
+    edits={edit @draft}
+    key={like else ""}
+    on.submit={
+      visit_id = await Server.visits.record(id, form)
+      form.reset()
+      router.replace("/visits/{visit_id}")
+    }
+  >
+    <drafts.Autosave name="visit {like else ""}"/>
+    <VisitFields draft={edit @draft} stock={@stock} on.new_product={@is_adding_product = true}/>
+    <footer>
+      <button
+        type="button"
+        on.click={
+          form.reset()
+          router.push("/clients/{id}")
+        }
+      >
+        "Cancel"
+      </button>
+      <button class="primary">"Save visit"</button>
+    </footer>
+  </form>
+  if @is_adding_product {
+    <NewProductDialog
+      on.add={add_line(edit @draft.formula, :product(value))}
+      on.close={@is_adding_product = false}
+    />
+  }
+}
+
+view CorrectVisitScreen(id: Text) at "/visits/{id}/correct" in Shell {
+  live stock = await Server.pantry.contents()
+  live visit = await Server.visits.one(id)
+  var draft = Draft.of(@visit.details)
+  var is_adding_product = false
+
+  <title>"Correct a visit"</title>
+  <hgroup>
+    <h1>"Correct {@visit.summary.client}'s visit"</h1>
+    <p>"You can correct a visit for seven days after you record it."</p>
+  </hgroup>
+  <form
+    edits={edit @draft}
+    key={id}
+    on.submit={
+      await Server.visits.correct(id, form)
+      router.replace("/visits/{id}")
+    }
+  >
+    <VisitFields draft={edit @draft} stock={@stock} on.new_product={@is_adding_product = true}/>
+    <footer>
+      <button
+        type="button"
+        on.click={
+          form.reset()
+          router.push("/visits/{id}")
+        }
+      >
+        "Cancel"
+      </button>
+      <button class="primary">"Save visit"</button>
+    </footer>
+  </form>
+  if @is_adding_product {
+    <NewProductDialog
+      on.add={add_line(edit @draft.formula, :product(value))}
+      on.close={@is_adding_product = false}
+    />
+  }
+}
+
+view VisitFields(edit draft: Draft<Details>, stock: Pantry, on.new_product) {
+  <div class="panels">
+    <div class="card stack">
+      <Field label="Service" value={edit @draft.service} placeholder="Root touch-up" required/>
+      <Field label="Date" type="date" value={edit @draft.date} required/>
+      <div class="pair">
+        <Field label="Grams mixed" inputmode="decimal" value={edit @draft.weight} required/>
+        <Field label="Processing minutes" inputmode="numeric" value={edit @draft.minutes}/>
+      </div>
+      <label>
+        "Notes"
+        <textarea aria-label="Notes" rows="3" value={edit @draft.notes}></textarea>
+        <small>
+          "The client sees these, and so does anyone she shares with. Keep blend secrets out."
+        </small>
+      </label>
+    </div>
+    <FormulaField lines={edit @draft.formula} pantry={stock} on.new_product={on.new_product()}/>
+  </div>
+}
