@@ -1,11 +1,12 @@
 // Who may see and do what. Queries and mutations get their rows from these functions, and don't
 // test the user themselves.
 import calls
+import time
 import server/backend { User }
 import server/private_rows { Private }
 import ../share/formulas { Formula, blends_in }
 import ../share/products { Product }
-import ./state { Blend, ShelfItem, State, Visit, VisitDetails, time_to_correct }
+import ./state { Blend, Share, ShelfItem, State, Visit, VisitDetails, time_to_correct }
 
 pub fn check_colorist(db: State, user: User) {
   if not db.colorists.has(user.id) {
@@ -94,31 +95,40 @@ pub fn check_may_mix(db: State, user: User, formula: Formula) {
 // ## Visits
 
 // Why someone may read a visit.
-pub type Standing = colorist | client
+pub type Standing = colorist | client | reader(last_day: time.Date)
 
 pub data Readable { id: Text, visit: Visit, details: VisitDetails, standing: Standing }
 
-// Returns none unless the user may read this visit. This is the only way to a visit's details.
-pub fn readable(db: State, user: User, id: Str) -> Readable? {
+// Returns none unless the user may read this visit now. This is the only way to a visit's details.
+pub fn readable(db: State, user: User, now: Moment, id: Str) -> Readable? {
   claim (result is not none)
     == (db.visits.row(id) is some(saved)
-      and (saved.client_id == user.id or saved.colorist_id == user.id))
+      and (saved.client_id == user.id
+        or saved.colorist_id == user.id
+        or (db.shares.row((id, user.id)) is some(hers) and now < hers.ends_at)))
 
   visit = try db.visits.get(id)
-  standing: Standing = if visit.client_id == user.id {
-    :client
-  } else if visit.colorist_id == user.id {
-    :colorist
-  } else {
-    return none
-  }
-
+  standing = try standing_of(db, user, now, id, visit)
   details = try visit.details.read(private_rows.read_as(visit.details.owner))
   Readable { id, visit, details, standing }
 }
 
-pub fn visit(db: State, user: User, id: Str) -> Readable {
-  readable(db, user, id) else fail calls.not_found("That visit isn't in your book.")
+fn standing_of(db: State, user: User, now: Moment, id: Str, saved: Visit) -> Standing? {
+  if saved.client_id == user.id { return :client }
+  if saved.colorist_id == user.id { return :colorist }
+  share = try db.shares.get((id, user.id))
+  if now < share.ends_at { :reader(share.last_day) } else { none }
+}
+
+pub fn visit(db: State, user: User, now: Moment, id: Str) -> Readable {
+  if readable(db, user, now, id) is some(found) { return found }
+  if db.shares.has((id, user.id)) {
+    fail calls.forbidden("That share has ended. Ask the client to share the visit again.")
+  }
+
+  fail calls.not_found(
+    "That visit isn't in your book. It may have been deleted, or no longer be shared."
+  )
 }
 
 // Returns why the user may not correct or delete a visit, or none if they may.
@@ -139,16 +149,44 @@ pub fn correction_refusal(db: State, user: User, now: Moment, saved: Visit) -> S
 }
 
 pub fn visit_to_correct(db: State, user: User, now: Moment, id: Str) -> Readable {
-  found = visit(db, user, id)
+  found = visit(db, user, now, id)
   if correction_refusal(db, user, now, found.visit) is some(reason) { fail calls.forbidden(reason) }
   found
 }
 
-pub fn visits_as_colorist(db: State, user: User) -> List<Readable> {
-  db.visits.all_with_key(it => it.colorist, user.id).keys().filter_map(id => readable(db, user, id))
+pub fn visits_as_colorist(db: State, user: User, now: Moment) -> List<Readable> {
+  db.visits
+    .all_with_key(it => it.colorist, user.id)
+    .keys()
+    .filter_map(id => readable(db, user, now, id))
 }
 
 // Those of one client's visits that the user may read.
-pub fn visits_of(db: State, user: User, client_id: Str) -> List<Readable> {
-  db.visits.all_with_key(it => it.client, client_id).keys().filter_map(id => readable(db, user, id))
+pub fn visits_of(db: State, user: User, now: Moment, client_id: Str) -> List<Readable> {
+  db.visits
+    .all_with_key(it => it.client, client_id)
+    .keys()
+    .filter_map(id => readable(db, user, now, id))
+}
+
+pub fn visits_as_reader(db: State, user: User, now: Moment) -> List<Readable> {
+  keys = db.shares.all_with_key(it => it.reader, user.id).keys()
+  keys.filter_map(key => readable(db, user, now, key.0))
+}
+
+// ## Shares
+
+pub fn visit_to_share(db: State, user: User, now: Moment, id: Str) -> Visit {
+  found = visit(db, user, now, id).visit
+  if found.client_id != user.id {
+    fail calls.forbidden("Only the client can share her visits.")
+  }
+
+  found
+}
+
+// By reader.
+pub fn shares(db: State, user: User, now: Moment, visit_id: Str) -> Map<Text, Share> {
+  _ = visit_to_share(db, user, now, visit_id)
+  Map.of(db.shares.all().under(visit_id).to_list(), ((key, share)) => (key.1, share))
 }

@@ -20,12 +20,12 @@ pub data Client {
 
 pub Client is fields.Fields
 
-pub data ClientPage { name: Text, has_left: Bool, visits: List<Summary> }
+pub data ClientPage { name: Text, is_client: Bool, visits: List<Summary> }
 
 // Someone who has left stays in the book if the user has recorded a visit of hers.
-export query list(user: User, db: State) -> List<Client> {
+export query list(user: User, db: State, now: Now) -> List<Client> {
   var book = Map.of(access.clients(db, user), id => (id, new_entry(db, id, has_left: false)))
-  for found in access.visits_as_colorist(db, user) {
+  for found in access.visits_as_colorist(db, user, now) {
     (id, date) = (found.visit.client_id, found.details.date)
     edit client = book.get_or_insert(id, new_entry(db, id, has_left: true))
     client.visit_count += 1
@@ -39,17 +39,13 @@ fn new_entry(db: State, id: Str, has_left: Bool) -> Client {
   Client { id, name: account.name_of(db, id), has_left }
 }
 
-export query page(user: User, db: State, id: Text) -> ClientPage {
-  (readable, is_client) = (access.visits_of(db, user, id), access.is_client(db, user, id))
+export query page(user: User, db: State, now: Now, id: Text) -> ClientPage {
+  (readable, is_client) = (access.visits_of(db, user, now, id), access.is_client(db, user, id))
   if readable.is_empty() and not is_client {
     fail calls.not_found("That client isn't in your book.")
   }
 
-  ClientPage {
-    name: account.name_of(db, id),
-    has_left: not is_client,
-    visits: visits.newest_first(db, readable),
-  }
+  ClientPage { name: account.name_of(db, id), is_client, visits: visits.newest_first(db, readable) }
 }
 
 export query my_colorists(user: User, db: State) -> List<Card> {

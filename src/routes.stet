@@ -8,6 +8,7 @@ import ./clients
 import ./colorists
 import ./pantry
 import ./reset
+import ./sharing
 import ./shelf
 import ./state { database }
 import ./visits
@@ -26,6 +27,7 @@ pub fn add(edit router: backend.Router) {
   colorists.add_routes(edit router)
   pantry.add_routes(edit router)
   reset.add_routes(edit router)
+  sharing.add_routes(edit router)
   shelf.add_routes(edit router)
   visits.add_routes(edit router)
   backend.add_sign_out(edit router, database)

@@ -8,7 +8,7 @@ pub State is saved_state.Stored {
 
   fn rules(before: State, after: State, edit tx: saved_state.Tx) {
     // A new table won't compile until it's listed here.
-    State { names, colorists, clients, products, blends, versions, visits } = after
+    State { names, colorists, clients, products, blends, versions, visits, shares } = after
 
     only_own_profile = names.all_changes(before.names, (id, _, _) => id == tx.user_id)
       and colorists.all_changes(before.colorists, (id, _, _) => id == tx.user_id)
@@ -69,5 +69,15 @@ pub State is saved_state.Stored {
     })
 
     tx.guard_rule("a visit's formula has only blends that its colorist may mix", mixes_own)
+
+    // A share also goes when its visit does.
+    is_hers_to_share = shares.all_changes(before.shares, (key, _, share) => {
+      visit = visits.get(key.0) else return share is none
+      visit.client_id == tx.user_id and (share is none or colorists.has(key.1))
+    })
+
+    kept_shares =
+      tx.keeps_rule("only the client shares her visits, and only with a colorist", is_hers_to_share)
+    proved require kept_shares
   }
 }

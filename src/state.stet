@@ -90,6 +90,15 @@ pub VisitIndexes is store.Indexes<Text, Visit> {
   }
 }
 
+// `ends_at` is the midnight after `last_day`, where the client was when she chose it.
+pub data Share { last_day: time.Date, ends_at: Moment }
+
+pub data ShareIndexes { reader: store.Index<Text> }
+
+pub ShareIndexes is store.Indexes<(Text, Text), Share> {
+  fn add_keys(edit self, key: (Text, Text), _share: Share) { @reader.add(key.1) }
+}
+
 pub type State {
   pub names: store.Table<Text, UserName> = store.Table(),      // by user id
   pub colorists: store.Table<Text, Colorist> = store.Table(),  // by user id
@@ -103,6 +112,9 @@ pub type State {
   pub blends: store.Table<Text, Blend, store.InMemory, BlendIndexes> = store.Table(),
   pub versions: store.Table<Text, Version> = store.Table(),
   pub visits: store.Table<Text, Visit, store.InMemory, VisitIndexes> = store.Table(),
+
+  // By visit and reader.
+  pub shares: store.Table<(Text, Text), Share, store.InMemory, ShareIndexes> = store.Table(),
 }
 
 pub State is store.Tables

@@ -5,7 +5,7 @@ import ./mixing { blend, product }
 import ./visits { gloss }
 
 // Ana, Bea and Cy are colorists, and Cleo has chosen Ana and Cy. Ana has a closed blend, and has
-// just recorded a visit.
+// just recorded a visit, which Cleo has shared with Cy.
 fn sample() -> State {
   var db = State {}
   for id in ["ana", "bea", "cy"] {
@@ -17,6 +17,7 @@ fn sample() -> State {
   db.blends.put("ember", ember)
   db.versions.put("2", version("ana", [product("7C", 1)]))
   db.visits.put("gloss", visit("ana", "cleo"))
+  db.shares.put(("gloss", "cy"), until(24))
   db
 }
 
@@ -35,6 +36,10 @@ fn visit(colorist_id: Str, client_id: Str, line: Line = product("7C", 1)) -> Vis
     recorded_at: Moment.epoch(),
     details: Private(client_id, gloss([line])),
   }
+}
+
+fn until(hours: Int) -> Share {
+  Share { last_day: time.date(Moment.epoch()), ends_at: Moment.epoch() + 1h * hours }
 }
 
 fn version(owner: Str, formula: Formula, blend_id: Str = "ember") -> Version {
@@ -114,4 +119,13 @@ test "a visit's formula has only blends that its colorist may mix" {
   user = each("ana", "cy")
   with_ember = visit(user, "cleo", line: blend("2", 1))
   expect is_allowed(user, db => db.visits.put("new", with_ember)) == (user == "ana")
+}
+
+test "only the client shares her visits, and only with a colorist" {
+  user = each("cleo", "ana", "bea", "cy")
+  expect is_allowed(user, db => db.shares.put(("gloss", "bea"), until(24))) == (user == "cleo")
+  expect is_allowed(user, db => db.shares.put(("gloss", "cy"), until(48))) == (user == "cleo")
+  expect is_allowed(user, db => db.shares.remove(("gloss", "cy"))) == (user == "cleo")
+  expect not is_allowed(user, db => db.shares.put(("gloss", "dara"), until(24)))
+  expect not is_allowed(user, db => db.shares.put(("nothing", "bea"), until(24)))
 }

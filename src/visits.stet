@@ -22,19 +22,19 @@ pub data Summary {
   client: Text,
   colorist: Card,
   lines: List<LabeledLine>,
+  standing: Standing,
 }
 
 pub data Shown {
   summary: Summary,
   details: Details,
   corrected_at: Moment?,
-  standing: Standing,
   may_correct: Bool,
   may_record: Bool,  // another visit for this client
 }
 
 pub fn summary(db: State, readable: Readable) -> Summary {
-  Readable { id, visit, details, .. } = readable
+  Readable { id, visit, details, standing } = readable
   Summary {
     id,
     date: details.date,
@@ -43,6 +43,7 @@ pub fn summary(db: State, readable: Readable) -> Summary {
     client: account.name_of(db, visit.client_id),
     colorist: colorists.card(db, visit.colorist_id),
     lines: recipes.labeled(db, details.formula),
+    standing,
   }
 }
 
@@ -50,35 +51,41 @@ pub fn newest_first(db: State, visits: [Readable]) -> List<Summary> {
   visits.map(visit => summary(db, visit)).sorted_by(it => (it.date, it.id[..])).reversed()
 }
 
-export query mine(user: User, db: State) -> List<Summary> {
-  newest_first(db, access.visits_of(db, user, user.id))
+export query mine(user: User, db: State, now: Now) -> List<Summary> {
+  newest_first(db, access.visits_of(db, user, now, user.id))
 }
 
 export query one(user: User, db: State, now: Now, id: Text) -> Shown {
-  readable = access.visit(db, user, id)
+  readable = access.visit(db, user, now, id)
   Shown {
     summary: summary(db, readable),
     details: readable.details,
     corrected_at: readable.visit.corrected_at,
-    standing: readable.standing,
     may_correct: access.correction_refusal(db, user, now, readable.visit) is none,
     may_record: access.is_client(db, user, readable.visit.client_id),
   }
 }
 
 // With no `weight`, this gives what was mixed at the visit.
-export query recipe(user: User, db: State, id: Text, weight: Weight?, as_outsider: Bool) -> Recipe {
+export query recipe(
+  user: User,
+  db: State,
+  now: Now,
+  id: Text,
+  weight: Weight?,
+  as_outsider: Bool,
+) -> Recipe {
   claim if succeeds and weight is some(wanted) {
     result.steps.sum(step => step.grams.units) == wanted.units
   }
 
-  details = access.visit(db, user, id).details
+  details = access.visit(db, user, now, id).details
   recipes.work_out(db, user, details.formula, weight else details.weight, as_outsider)
 }
 
 // What to fill a new visit's form with, if it's to be like an earlier one.
-export query starting_point(user: User, db: State, like: Text?) -> Details? {
-  Details { ..access.visit(db, user, try like).details, notes: "" }
+export query starting_point(user: User, db: State, now: Now, like: Text?) -> Details? {
+  Details { ..access.visit(db, user, now, try like).details, notes: "" }
 }
 
 export mutation record(
@@ -122,6 +129,7 @@ export mutation correct(
 export mutation delete(user: User, edit db: State, now: Now, id: Text, seen: Seen<Details>) {
   seen.check_unchanged(access.visit_to_correct(db, user, now, id).details)
   db.visits.remove(id)
+  for key in db.shares.keys_in(:under(id)) { db.shares.remove(key) }
 }
 
 fn check_details(db: State, user: User, now: Moment, details: Details) {

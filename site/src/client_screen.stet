@@ -13,14 +13,14 @@ view ClientScreen(id: Text) at "/clients/{id}" in Shell {
     <hgroup>
       <h1 class="named"><Avatar name={@page.name}/>{@page.name}</h1>
       <p>
-        if @page.has_left {
-          "No longer your client. The visits that you recorded stay in your book."
+        if not @page.is_client {
+          "You aren't one of her chosen colorists, so you can't record a visit."
         } else {
           {@page.visits.size.with_noun("visit", "visits")}
         }
       </p>
     </hgroup>
-    if not @page.has_left {
+    if @page.is_client {
       <a class="button primary" href="/clients/{id}/new-visit">
         <Icon name={icons.plus}/>"Record a visit"
       </a>

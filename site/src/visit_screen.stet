@@ -24,7 +24,7 @@ view VisitScreen(
     <hgroup>
       <h1>{@summary.service}</h1>
       <p>
-        if @visit.standing is :colorist {
+        if @summary.standing is :colorist {
           <a href="/clients/{@summary.client_id}">{@summary.client}</a>
         } else {
           {@summary.client}

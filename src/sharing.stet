@@ -1,0 +1,59 @@
+// A client lets another colorist read one of her visits, until a day that she chooses.
+import calls
+import time
+import tzdata
+import zone { Zone }
+import server/backend { Now, User }
+import ./access
+import ./colorists { Card }
+import ./state { Share, State }
+import ./visits { Summary }
+
+pub data Reader { colorist: Card, last_day: time.Date, has_ended: Bool }
+
+export query readers(user: User, db: State, now: Now, visit_id: Text) -> List<Reader> {
+  access.shares(db, user, now, visit_id).map((id, share) => Reader {
+    colorist: colorists.card(db, id),
+    last_day: share.last_day,
+    has_ended: now >= share.ends_at,
+  })
+}
+
+export query with_me(user: User, db: State, now: Now) -> List<Summary> {
+  visits.newest_first(db, access.visits_as_reader(db, user, now))
+}
+
+// Sharing with the same colorist again replaces the date. `time_zone` is the client's.
+export mutation share(
+  user: User,
+  edit db: State,
+  now: Now,
+  visit_id: Text,
+  time_zone: Text,
+  reader_id: Text,
+  last_day: time.Date,
+) {
+  visit = access.visit_to_share(db, user, now, visit_id)
+  access.check_other_colorist(db, user, reader_id)
+  if reader_id == visit.colorist_id {
+    fail calls.invalid("They recorded this visit, so they already have it.", field: "reader_id")
+  }
+
+  ends_at = end_of(last_day, time_zone)
+    else fail calls.invalid("Choose an earlier date.", field: "last_day")
+  if ends_at <= now {
+    fail calls.invalid("That date has passed.", field: "last_day")
+  }
+
+  db.shares.put((visit_id, reader_id), Share { last_day, ends_at })
+}
+
+export mutation stop(user: User, edit db: State, now: Now, visit_id: Text, reader_id: Text) {
+  _ = access.visit_to_share(db, user, now, visit_id)
+  db.shares.remove((visit_id, reader_id))
+}
+
+// The midnight that ends `day`. A zone that's newer than this build is taken to be UTC.
+fn end_of(day: time.Date, time_zone: Str) -> Moment? {
+  (tzdata.load(time_zone) else Zone.new_utc()).start_of_day(try day.plus_days(1))
+}

@@ -1,0 +1,131 @@
+import calls { Seen }
+import tasks
+import server/scenarios { TestClient, kill, start, wait }
+import ./account { id_of, joined }
+import ./blends { open_blend }
+import ./colorists { colorist }
+import ./main { play }
+import ./mixing { product }
+import ./visits { Story, day, gloss, read, story, taken_apart, with_premix }
+import ./clients
+
+// A scene starts on 2027-03-01, just after 09:00 UTC.
+pub fn share_with(
+  client: TestClient,
+  visit: Str,
+  reader: TestClient,
+  until: Str = "2027-03-31",
+  time_zone: Str = "UTC",
+) {
+  client.send(Server.sharing.share(visit, time_zone, id_of(reader), day(until)))
+}
+
+test "a reader gets the one visit that was shared, with its closed blend as a premix"
+    with scenarios {
+  play(() => {
+    (Story { ana, cleo, ember, visit, .. }, bea) = (story(), colorist("Bea"))
+    other = ana.send(Server.visits.record(id_of(cleo), gloss([product("6N", 1)])))
+    share_with(cleo, visit, bea)
+    expect read(bea, visit) == with_premix
+    expect read(bea, other) fails e and e.kind is :not_found
+    expect bea.send(Server.sharing.with_me()).map(shared => shared.id) == [visit]
+    expect bea.send(Server.clients.page(id_of(cleo))).visits.map(shared => shared.id) == [visit]
+
+    open_blend(ana, ember)
+    expect read(bea, visit) == taken_apart
+  })
+}
+
+test "only the client shares a visit, stops a share or sees who has it" with scenarios {
+  play(() => {
+    (Story { ana, cleo, visit, .. }, bea, di) = (story(), colorist("Bea"), colorist("Di"))
+    share_with(cleo, visit, bea)
+    for (person, kind) in [
+      (ana, calls.CallErrorKind.forbidden),
+      (copy bea, calls.CallErrorKind.forbidden),
+      (copy di, calls.CallErrorKind.not_found),
+    ] {
+      expect share_with(person, visit, di) fails e and e.kind == kind
+      expect share_with(person, visit, bea, until: "2030-01-01") fails e and e.kind == kind
+      expect person.send(Server.sharing.stop(visit, id_of(bea))) fails e and e.kind == kind
+      expect person.send(Server.sharing.readers(visit)) fails e and e.kind == kind
+    }
+
+    expect cleo.send(Server.sharing.readers(visit)).map(it => "{it.colorist.name} {it.last_day}")
+      == ["Bea 2027-03-31"]
+    seen = Seen.of(bea.send(Server.visits.one(visit)).details)
+    expect bea.send(Server.visits.delete(visit, seen)) fails e and e.kind is :forbidden
+  })
+}
+
+test "a share lasts to the client's midnight, through a restart, and can be renewed"
+    with scenarios {
+  // The clocks in Los Angeles go forward on March 14.
+  (time_zone, hours_left) =
+    each(("UTC", 327), ("America/Los_Angeles", 334), ("Asia/Tokyo", 318), ("Nowhere", 327))
+  play(() => {
+    (Story { cleo, visit, .. }, bea) = (story(), colorist("Bea"))
+    share_with(cleo, visit, bea, until: "2027-03-14", time_zone: time_zone)
+    wait(1h * hours_left - 5m)
+    kill()
+    start([])
+    expect read(bea, visit) == with_premix
+
+    wait(5m)
+    expect read(bea, visit) fails e and e.message.contains("That share has ended")
+    expect bea.send(Server.visits.one(visit)) fails e and e.kind is :forbidden
+    expect bea.send(Server.sharing.with_me()).is_empty()
+    expect bea.send(Server.clients.page(id_of(cleo))) fails e and e.kind is :not_found
+    expect cleo.send(Server.sharing.readers(visit))[0].has_ended
+
+    share_with(cleo, visit, bea)
+    expect read(bea, visit) == with_premix
+  })
+}
+
+test "a share needs another colorist, and a date that hasn't passed" with scenarios {
+  play(() => {
+    (Story { ana, cleo, visit, .. }, bea) = (story(), colorist("Bea"))
+    expect share_with(cleo, visit, joined("Dara")) fails e and e.kind is :not_found
+    expect share_with(cleo, visit, ana) fails e and e.field == "reader_id"
+    expect share_with(cleo, visit, bea, until: "2027-02-28") fails e
+      and e.message == "That date has passed."
+    expect share_with(cleo, visit, bea, until: "0001-01-01") fails e
+      and e.message == "That date has passed."
+    expect share_with(cleo, visit, bea, until: "9999-12-31") fails e and e.field == "last_day"
+    share_with(cleo, visit, bea, until: each("2027-03-01", "9999-12-30"))
+    expect read(bea, visit) == with_premix
+  })
+}
+
+test "a stopped share isn't brought back by a late copy of the request that made it"
+    with scenarios {
+  play(() => {
+    (Story { cleo, visit, .. }, bea) = (story(), colorist("Bea"))
+    same_call = cleo.with_header("idempotency-key", "first-share")
+    share_with(same_call, visit, bea)
+    cleo.send(Server.sharing.stop(visit, id_of(bea)))
+    share_with(same_call, visit, bea)
+    expect read(bea, visit) fails e and e.kind is :not_found
+  })
+}
+
+test "a visit that's deleted while it's being shared leaves its reader nothing" with scenarios {
+  play(() => {
+    (Story { ana, cleo, visit, .. }, bea) = (story(), colorist("Bea"))
+    deleting = Server.visits.delete(visit, Seen.of(ana.send(Server.visits.one(visit)).details))
+    sharing_it = Server.sharing.share(visit, "UTC", id_of(bea), day("2027-03-31"))
+    simulate(only: [], () => {
+      replies = tasks.map_index(2, i => if i == 0 {
+        ana.post_call(deleting)
+      } else {
+        cleo.post_call(sharing_it)
+      })
+
+      expect replies[0].status() == 200 and replies[1].status() is 200 | 404
+    })
+
+    expect read(bea, visit) fails e and e.kind is :not_found
+    expect bea.send(Server.sharing.with_me()).is_empty()
+  })
+}
