@@ -108,3 +108,6 @@ h1 .dot { --dot-size: 2rem }
 .facts dt { color: var(--muted-foreground); font-size: 0.8125rem; font-weight: 400 }
 .facts dd { margin: 0; font-size: 1.125rem; font-weight: 600 }
 .notes { white-space: pre-line; overflow-wrap: anywhere }
+.until { justify-self: start }
+hgroup .until { margin-inline-start: 0.75rem }
+.sharing .list:empty { display: none }

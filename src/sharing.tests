@@ -1,11 +1,13 @@
 import calls { Seen }
 import tasks
-import server/scenarios { TestClient, kill, start, wait }
-import ./account { id_of, joined }
+import test_tabs { css, open_blank_tab, role }
+import server/scenarios { TestClient, becomes_true, kill, start, wait }
+import ./account { id_of, joined, sign_in_by_form }
 import ./blends { open_blend }
 import ./colorists { colorist }
 import ./main { play }
 import ./mixing { product }
+import ./recipes { shown_steps }
 import ./visits { Story, day, gloss, read, story, taken_apart, with_premix }
 import ./clients
 
@@ -127,5 +129,62 @@ test "a visit that's deleted while it's being shared leaves its reader nothing" 
 
     expect read(bea, visit) fails e and e.kind is :not_found
     expect bea.send(Server.sharing.with_me()).is_empty()
+  })
+}
+
+// ## Through the page
+
+test "a client shares a visit, its reader scales it, and she stops sharing"
+    with scenarios, test_tabs {
+  set_time_limit(2m)
+  play(() => {
+    (Story { cleo, visit, .. }, bea) = (story(), colorist("Bea", "Fern & Fox").open_tab("/"))
+    hers = cleo.open_tab("/visits/{visit}")
+    expect hers.is_visible("Only you and Ana.")
+    hers.click("Share with a colorist")
+    expect hers.value("Last day") == "2027-03-31"
+    hers.type("Colorist", "fern")
+    hers.click(role(:option, "Bea · Fern & Fox · bea@example.com"))
+    hers.type("Last day", "2027-03-10")
+    hers.click("Share")
+    expect hers.texts(css(".sharing .person")) == ["Bea Through Mar 10, 2027"]
+
+    expect becomes_true(5s, () => bea.is_visible("Shared with you through Mar 10, 2027"))
+    wait(1s)
+    bea.click("Cleo: Gloss, Feb 20, 2027")
+    bea.type("Weight to mix", "100")
+    expect shown_steps(bea) == ["Ember 8.3 g", "8N 25.0 g", "7C 16.7 g", "20 vol 50.0 g"]
+    expect bea.texts(css(".totals div")) == ["Premix 8.3 g", "Color 41.7 g", "Developer 50.0 g"]
+    expect not bea.received_text().contains("Secret red")
+    expect not bea.is_visible("Share with a colorist") and not bea.is_visible("Correct")
+
+    hers.click("Stop Bea's share")
+    expect becomes_true(5s, () => bea.has_text(css("h1"), "That visit isn't in your book."))
+    expect shown_steps(bea).is_empty()
+  })
+}
+
+test "a recipe that's on the screen goes at the client's midnight" with scenarios, test_tabs {
+  set_time_limit(2m)
+  play(() => {
+    (Story { cleo, visit, .. }, bea) = (story(), colorist("Bea"))
+    share_with(cleo, visit, bea)
+    tokyo = open_blank_tab()
+    tokyo.set_time_zone("Asia/Tokyo")
+    tokyo.visit("/visits/{visit}")
+    sign_in_by_form(tokyo, "Cleo", "a-password")
+    tokyo.click("Change date for Bea")
+    tokyo.type("Last day", "2027-03-01")
+    tokyo.click("Share")
+    tokyo.close()
+
+    // It's just after 18:00 in Tokyo.
+    wait(5h + 58m)
+    tab = bea.open_tab("/visits/{visit}")
+    expect shown_steps(tab).size == 4
+    wait(2m)
+    expect becomes_true(10s, () => tab.has_text(css("h1"), "That share has ended."))
+    expect cleo.open_tab("/visits/{visit}").texts(css(".sharing .person"))
+      == ["Bea Ended Mar 1, 2027"]
   })
 }

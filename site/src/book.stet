@@ -6,8 +6,10 @@ import locale
 import extra/data_table
 import widgets/toasts
 import ../../src/clients { Client }
+import ../../src/visits { Summary }
+import ./visit_list { VisitList }
 
-pub view Book(id: Str, salon: Str, my_clients: List<Client>) {
+pub view Book(id: Str, salon: Str, my_clients: List<Client>, shared: [Summary]) {
   action copy_link() {
     skip if running
 
@@ -27,6 +29,12 @@ pub view Book(id: Str, salon: Str, my_clients: List<Client>) {
     </hgroup>
     <button on.click={copy_link()}><Icon name={icons.link}/>"Copy my link"</button>
   </header>
+  if not shared.is_empty() {
+    <section>
+      <h2>"Shared with you"</h2>
+      <VisitList visits={shared} names_client={true}/>
+    </section>
+  }
   <section class="clients">
     <h2>"Your clients"</h2>
     <ClientTable my_clients={my_clients}/>

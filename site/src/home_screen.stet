@@ -1,6 +1,7 @@
 // The first screen is a colorist's book, and anyone else's own color.
 import ../../src/account
 import ../../src/clients
+import ../../src/sharing
 import ../../src/visits
 import ./book { Book }
 import ./layout { Shell }
@@ -11,9 +12,10 @@ view HomeScreen() at "/" in Shell {
   live my_clients = await Server.clients.list()
   live my_colorists = await Server.clients.my_colorists()
   live my_visits = await Server.visits.mine()
+  live shared = await Server.sharing.with_me()
 
   if @me.salon is some(salon) {
-    <Book id={@me.id} salon={salon} my_clients={@my_clients}/>
+    <Book id={@me.id} salon={salon} my_clients={@my_clients} shared={@shared}/>
   } else {
     <MyColor my_visits={@my_visits} my_colorists={@my_colorists}/>
     <p class="muted">"Are you a colorist? " <a href="/account">"Open your formula book"</a></p>

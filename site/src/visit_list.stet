@@ -21,8 +21,15 @@ pub view VisitList(visits: [Summary], names_client: Bool = false) {
             </small>
           </span>
           <Strip lines={visit.lines}/>
+          <SharedUntil visit={visit}/>
         </a>
       </li>
     }
   </ul>
+}
+
+pub view SharedUntil(visit: Summary) {
+  if visit.standing is :reader(last_day) {
+    <span class="badge primary until">"Shared with you through {locale.date(last_day)}"</span>
+  }
 }

@@ -9,6 +9,8 @@ import ../../src/visits { Shown, Summary }
 import ./colorists_screen { Person }
 import ./layout { Shell }
 import ./recipe { RecipeView }
+import ./share_panel { SharePanel }
+import ./visit_list { SharedUntil }
 
 view VisitScreen(
   id: Text,
@@ -24,12 +26,13 @@ view VisitScreen(
     <hgroup>
       <h1>{@summary.service}</h1>
       <p>
-        if @summary.standing is :colorist {
+        if @summary.standing is not :client {
           <a href="/clients/{@summary.client_id}">{@summary.client}</a>
         } else {
           {@summary.client}
         }
         " · {locale.date(@summary.date, style: :long)}"
+        <SharedUntil visit={@summary}/>
       </p>
     </hgroup>
     if @visit.may_correct {
@@ -43,6 +46,7 @@ view VisitScreen(
     }
   </header>
   <RecipeView recipe={@recipe} weight={edit @weight} keeps_whole={edit @whole}>
+    if @summary.standing is :client { <SharePanel visit={@summary}/> }
     <About visit={@visit}/>
   </RecipeView>
 }

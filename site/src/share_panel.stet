@@ -1,0 +1,134 @@
+// Where a client sees who can read a visit, and changes that.
+import icons { Icon }
+import locale
+import time
+import widgets/combobox { Option }
+import widgets/dialog
+import widgets/toasts
+import ../../src/colorists { Card }
+import ../../src/sharing { Reader }
+import ../../src/visits { Summary }
+import ./layout { Field }
+
+const usual_days = 30
+
+pub view SharePanel(visit: Summary) {
+  live readers = Server.sharing.readers(visit.id)
+  var is_sharing = false
+  var renewing: Reader? = none
+
+  <section class="card stack sharing" aria-label="Sharing">
+    <h2>"Who can see this"</h2>
+    if @readers is some(all) {
+      <p class="muted">
+        if all.any(reader => not reader.has_ended) {
+          "You, {visit.colorist.name}, and those you've shared it with."
+        } else {
+          "Only you and {visit.colorist.name}."
+        }
+      </p>
+      <ul class="list">
+        for reader in all key reader.colorist.id {
+          <ReaderRow visit_id={visit.id} reader={reader} on.change_date={@renewing = reader}/>
+        }
+      </ul>
+    }
+    <button class="primary" on.click={@is_sharing = true}>
+      <Icon name={icons.share_2}/>"Share with a colorist"
+    </button>
+  </section>
+  if @is_sharing or @renewing is not none {
+    <ShareDialog
+      visit={visit}
+      renewing={@renewing}
+      on.close={(@is_sharing, @renewing) = (false, none)}
+    />
+  }
+}
+
+view ReaderRow(visit_id: Str, reader: Reader, on.change_date) {
+  live name = reader.colorist.name
+
+  <li>
+    <div class="person">
+      <strong>{@name}</strong>
+      <small>
+        if reader.has_ended { "Ended " } else { "Through " }
+        {locale.date(reader.last_day)}
+      </small>
+    </div>
+    <button class="ghost small" aria-label="Change date for {@name}" on.click={on.change_date()}>
+      "Change date"
+    </button>
+    verb = if reader.has_ended { "Remove" } else { "Stop" }
+    <button
+      class="small"
+      aria-label="{verb} {@name}'s share"
+      on.click={await Server.sharing.stop(visit_id, reader.colorist.id)}
+    >
+      {verb}
+    </button>
+  </li>
+}
+
+view ShareDialog(visit: Summary, renewing: Reader?, on.close) {
+  var today = locale.local_date(Clock.now())
+
+  fn share(reader_id: Text, last_day: time.Date) {
+    await Server.sharing.share(visit.id, locale.zone_name() else "UTC", reader_id, last_day)
+    toasts.show("Shared through {locale.date(last_day)}.", kind: :success)
+    await on.close()
+  }
+
+  <dialog.Dialog aria-label="Share this visit" on.close={on.close()}>
+    <form on.submit={await share(form)}>
+      <h2>"Share this visit"</h2>
+      <p class="muted">
+        "They'll see this one visit, with its notes, and can scale its recipe. They can't pass it on, and {visit.colorist.name} isn't told."
+      </p>
+      if renewing is some(reader) {
+        <p><strong>{option_for(reader.colorist).label}</strong></p>
+        <input type="hidden" name="reader_id" value={reader.colorist.id}/>
+      } else {
+        <ColoristField except_id={visit.colorist.id}/>
+      }
+      <Field
+        label="Last day"
+        name="last_day"
+        type="date"
+        min={@today}
+        value={@today?.plus_days(usual_days)}
+        required
+      />
+      <footer>
+        <button type="button" on.click={on.close()}>"Cancel"</button>
+        <button class="primary">"Share"</button>
+      </footer>
+    </form>
+  </dialog.Dialog>
+}
+
+view ColoristField(except_id: Str) {
+  var words = ""
+  live found = Server.colorists.search(@words)
+  live options = @found?.colorists.filter(colorist => colorist.id != except_id).map(option_for)
+
+  <div>
+    <label for="reader">"Colorist"</label>
+    <combobox.SearchableSelect
+      id="reader"
+      name="reader_id"
+      placeholder="Search by name, salon or email"
+      options={@options}
+      no_options="No colorist matches. They need to join Swatchbook first."
+      not_an_option="Choose a colorist from the list."
+      on.search={@words = value}
+      required
+    />
+  </div>
+}
+
+// The address tells apart two colorists with one name.
+fn option_for(colorist: Card) -> Option {
+  Option { value: colorist.id, label: "{colorist.name} · {colorist.salon} · {colorist.email}" }
+}
