@@ -41,5 +41,5 @@ The brief is silent on these. Each says what the app does until the owner decide
 13. Nobody but the client is told whom else a visit is shared with, not even the colorist who recorded it.
 
 ### Premixes
-14. A colorist can request a premix only from a recipe that she can read.
+14. A colorist can request a premix only if it's listed in a recipe that she can read, or she's been supplied it before.
 15. Only a blend's maker answers a request for it, and her answer is final.

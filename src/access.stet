@@ -6,7 +6,7 @@ import server/backend { User }
 import server/private_rows { Private }
 import ../share/formulas { Formula, blends_in }
 import ../share/products { Product }
-import ./state { Blend, Share, ShelfItem, State, Visit, VisitDetails, time_to_correct }
+import ./state { Blend, Request, Share, ShelfItem, State, Visit, VisitDetails, time_to_correct }
 
 pub fn check_colorist(db: State, user: User) {
   if not db.colorists.has(user.id) {
@@ -88,7 +88,7 @@ pub fn inside(db: State, user: User, version_id: Str) -> Formula? {
 
 pub fn check_may_mix(db: State, user: User, formula: Formula) {
   if blends_in(formula).any(id => not db.may_mix(user.id, id)) {
-    fail calls.invalid("You can only use your own blends.")
+    fail calls.invalid("You can only use your own blends, and premixes that you've been supplied.")
   }
 }
 
@@ -189,4 +189,26 @@ pub fn visit_to_share(db: State, user: User, now: Moment, id: Str) -> Visit {
 pub fn shares(db: State, user: User, now: Moment, visit_id: Str) -> Map<Text, Share> {
   _ = visit_to_share(db, user, now, visit_id)
   Map.of(db.shares.all().under(visit_id).to_list(), ((key, share)) => (key.1, share))
+}
+
+// ## Requests for premixes
+
+// By id.
+pub fn requests_sent(db: State, user: User) -> Map<Text, Request> {
+  db.requests.all_with_key(it => it.sender, user.id).to_map()
+}
+
+// By id.
+pub fn requests_received(db: State, user: User) -> Map<Text, Request> {
+  db.requests.all_with_key(it => it.maker, user.id).to_map()
+}
+
+pub fn request_to_answer(db: State, user: User, id: Str) -> Request {
+  if db.requests.get(id) is some(request) and request.maker_id == user.id { return request }
+  fail calls.not_found("That request isn't there. It may have been withdrawn.")
+}
+
+pub fn request_to_withdraw(db: State, user: User, id: Str) -> Request {
+  if db.requests.get(id) is some(request) and request.sender_id == user.id { return request }
+  fail calls.not_found("That request isn't there. It may have been withdrawn.")
 }

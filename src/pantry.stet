@@ -26,5 +26,10 @@ export query contents(user: User, db: State) -> Pantry {
     }
   }
 
+  supplied = access.requests_sent(db, user).values().filter(request => request.status is :supplied)
+  for id in Set.of(supplied.map(request => request.version_id)) {
+    pantry.offered.push(recipes.label(db, :blend(id)))
+  }
+
   pantry
 }

@@ -7,6 +7,7 @@ import ./blends
 import ./clients
 import ./colorists
 import ./pantry
+import ./premixes
 import ./reset
 import ./sharing
 import ./shelf
@@ -26,6 +27,7 @@ pub fn add(edit router: backend.Router) {
   clients.add_routes(edit router)
   colorists.add_routes(edit router)
   pantry.add_routes(edit router)
+  premixes.add_routes(edit router)
   reset.add_routes(edit router)
   sharing.add_routes(edit router)
   shelf.add_routes(edit router)

@@ -8,7 +8,8 @@ pub State is saved_state.Stored {
 
   fn rules(before: State, after: State, edit tx: saved_state.Tx) {
     // A new table won't compile until it's listed here.
-    State { names, colorists, clients, products, blends, versions, visits, shares } = after
+    State { names, colorists, clients, products, blends, versions, visits, shares, requests } =
+      after
 
     only_own_profile = names.all_changes(before.names, (id, _, _) => id == tx.user_id)
       and colorists.all_changes(before.colorists, (id, _, _) => id == tx.user_id)
@@ -79,5 +80,23 @@ pub State is saved_state.Stored {
     kept_shares =
       tx.keeps_rule("only the client shares her visits, and only with a colorist", is_hers_to_share)
     proved require kept_shares
+
+    is_answered_once = requests.all_changes(before.requests, (_, old_request, new_request) => {
+      match (old_request, new_request) {
+        (none, some(sent)) => sent.sender_id == tx.user_id
+          and sent.status is :waiting
+          and before.blend_of(sent.version_id)?.maker_id == sent.maker_id
+        (some(withdrawn), none) =>
+          withdrawn.sender_id == tx.user_id and withdrawn.status is :waiting
+        (some(asked), some(answered)) => asked.maker_id == tx.user_id
+          and asked.status is :waiting
+          and answered == Request { ..asked, status: answered.status, reply: answered.reply }
+        (none, none) => true
+      }
+    })
+
+    kept_requests =
+      tx.keeps_rule("only a blend's maker answers a request, and only once", is_answered_once)
+    proved require kept_requests
   }
 }

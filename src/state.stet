@@ -99,6 +99,35 @@ pub ShareIndexes is store.Indexes<(Text, Text), Share> {
   fn add_keys(edit self, key: (Text, Text), _share: Share) { @reader.add(key.1) }
 }
 
+pub type Message = Text where it.char_count() <= 500, "Keep the message to 500 characters."
+pub type Status = waiting | supplied | declined
+
+// A request for one version of a blend, as a premix.
+pub data Request {
+  sender_id: Text,
+  maker_id: Text,
+  version_id: Text,
+  weight: Weight,
+  note: Message,
+  sent_at: Moment,
+  status: Status = :waiting,
+  reply: Message = "",
+}
+
+pub data RequestIndexes {
+  sender: store.Index<Text>,
+  maker: store.Index<Text>,
+  supplied: store.Index<(Text, Text)>,  // by sender and version
+}
+
+pub RequestIndexes is store.Indexes<Text, Request> {
+  fn add_keys(edit self, _id: Text, request: Request) {
+    @sender.add(request.sender_id)
+    @maker.add(request.maker_id)
+    if request.status is :supplied { @supplied.add((request.sender_id, request.version_id)) }
+  }
+}
+
 pub type State {
   pub names: store.Table<Text, UserName> = store.Table(),      // by user id
   pub colorists: store.Table<Text, Colorist> = store.Table(),  // by user id
@@ -115,6 +144,7 @@ pub type State {
 
   // By visit and reader.
   pub shares: store.Table<(Text, Text), Share, store.InMemory, ShareIndexes> = store.Table(),
+  pub requests: store.Table<Text, Request, store.InMemory, RequestIndexes> = store.Table(),
 }
 
 pub State is store.Tables
@@ -126,7 +156,11 @@ pub fn State.blend_of(self, version_id: Str) -> Blend? {
 
 // Whether a colorist may write this version of a blend in a formula.
 pub fn State.may_mix(self, colorist_id: Str, version_id: Str) -> Bool {
-  @blend_of(version_id)?.maker_id == colorist_id
+  @blend_of(version_id)?.maker_id == colorist_id or @was_supplied(colorist_id, version_id)
+}
+
+pub fn State.was_supplied(self, colorist_id: Str, version_id: Str) -> Bool {
+  @requests.count_by(it => it.supplied, (colorist_id, version_id)) > 0
 }
 
 pub const database = saved_state.Database<State>.new()

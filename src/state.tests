@@ -5,7 +5,7 @@ import ./mixing { blend, product }
 import ./visits { gloss }
 
 // Ana, Bea and Cy are colorists, and Cleo has chosen Ana and Cy. Ana has a closed blend, and has
-// just recorded a visit, which Cleo has shared with Cy.
+// just recorded a visit, which Cleo has shared with Cy. Cy has asked for the blend twice.
 fn sample() -> State {
   var db = State {}
   for id in ["ana", "bea", "cy"] {
@@ -18,6 +18,8 @@ fn sample() -> State {
   db.versions.put("2", version("ana", [product("7C", 1)]))
   db.visits.put("gloss", visit("ana", "cleo"))
   db.shares.put(("gloss", "cy"), until(24))
+  db.requests.put("waiting", request)
+  db.requests.put("declined", Request { ..request, status: :declined })
   db
 }
 
@@ -40,6 +42,15 @@ fn visit(colorist_id: Str, client_id: Str, line: Line = product("7C", 1)) -> Vis
 
 fn until(hours: Int) -> Share {
   Share { last_day: time.date(Moment.epoch()), ends_at: Moment.epoch() + 1h * hours }
+}
+
+const request = Request {
+  sender_id: "cy",
+  maker_id: "ana",
+  version_id: "2",
+  weight: 40,
+  note: "",
+  sent_at: Moment.epoch(),
 }
 
 fn version(owner: Str, formula: Formula, blend_id: Str = "ember") -> Version {
@@ -128,4 +139,15 @@ test "only the client shares her visits, and only with a colorist" {
   expect is_allowed(user, db => db.shares.remove(("gloss", "cy"))) == (user == "cleo")
   expect not is_allowed(user, db => db.shares.put(("gloss", "dara"), until(24)))
   expect not is_allowed(user, db => db.shares.put(("nothing", "bea"), until(24)))
+}
+
+test "only a blend's maker answers a request, and only once" {
+  (user, supplied) = (each("ana", "cy"), Request { ..request, status: :supplied })
+  expect is_allowed(user, db => db.requests.put("new", request)) == (user == "cy")
+  expect is_allowed(user, db => db.requests.remove("waiting")) == (user == "cy")
+  expect is_allowed(user, db => db.requests.put("waiting", supplied)) == (user == "ana")
+  expect not is_allowed(user, db => db.requests.put(each("new", "declined"), supplied))
+  expect not is_allowed(user, db => db.requests.remove("declined"))
+  expect not is_allowed(user, db => db.requests.put("new", Request { ..request, maker_id: "cy" }))
+  expect not is_allowed(user, db => db.requests.put("waiting", Request { ..supplied, weight: 9 }))
 }

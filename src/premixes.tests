@@ -1,0 +1,119 @@
+import tasks
+import server/scenarios { TestClient }
+import ./account { id_of }
+import ./blends { add_blend, open_blend, revise_blend, use_blend }
+import ./colorists { colorist }
+import ./main { play }
+import ./mixing { blend, product }
+import ./sharing { share_with }
+import ./visits { Story, gloss, read, story }
+import ./clients
+
+// The story so far, once Cleo has shared her visit with Bea.
+fn shared_story() -> (Story, TestClient) {
+  (told, bea) = (story(), colorist("Bea"))
+  share_with(told.cleo, told.visit, bea)
+  (told, bea)
+}
+
+pub fn version_of(maker: TestClient, name: Str) -> Text {
+  :blend(id) = use_blend(maker, name, 1).ingredient else panic("that's a product")
+  id
+}
+
+// Returns the request's id.
+pub fn ask(sender: TestClient, visit: Text?, version_id: Str) -> Text {
+  sender.send(Server.premixes.request(visit, version_id, 40, "By Friday?"))
+  copy sender.send(Server.premixes.list()).sent[0].id
+}
+
+test "a premix can be used in a formula once it's supplied, and stays closed there" with scenarios {
+  play(() => {
+    (Story { ana, cleo, visit, .. }, bea) = shared_story()
+    cleo.send(Server.clients.choose(id_of(bea)))
+    ember = version_of(ana, "Ember")
+    request_id = ask(bea, visit, ember)
+    expect add_blend(bea, "Dusk", [blend(ember, 1)], false) fails e and e.kind is :invalid
+
+    ana.send(Server.premixes.answer(request_id, true, ""))
+    _ = add_blend(bea, "Dusk", [use_blend(bea, "Ember", 1), product("Bea's violet", 1)], true)
+    second = bea.send(
+      Server.visits.record(id_of(cleo), gloss([use_blend(bea, "Dusk", 1), blend(ember, 2)]))
+    )
+    share_with(cleo, second, ana)
+
+    // Each maker sees inside only her own blend, and Ana can't tell that hers is in Bea's.
+    expect read(bea, second) == ["Ember 50.0", "Bea's violet 10.0"]
+    expect read(ana, second) == ["Dusk 20.0", "7C 24.0", "Secret red 16.0"]
+    expect read(cleo, second) == ["Ember 40.0", "Dusk 20.0"]
+  })
+}
+
+test "a declined premix can't be used, but can be asked for again" with scenarios {
+  play(() => {
+    (Story { ana, visit, .. }, bea) = shared_story()
+    ember = version_of(ana, "Ember")
+    first = ask(bea, visit, ember)
+    expect ask(bea, visit, ember) fails e and e.message.contains("already asked")
+    ana.send(Server.premixes.answer(first, false, "I'm out of it."))
+    expect ana.send(Server.premixes.answer(first, true, "")) fails e
+      and e.message.contains("already been declined")
+    expect add_blend(bea, "Dusk", [blend(ember, 1)], false) fails e and e.kind is :invalid
+    expect ask(bea, none, ember) fails e and e.kind is :invalid
+    expect ask(bea, visit, ember) != first
+  })
+}
+
+test "only a premix that a colorist's own recipe lists can be requested" with scenarios {
+  play(() => {
+    (Story { ana, cleo, ember, glow, visit }, bea) = shared_story()
+    (listed, open) = (version_of(ana, "Ember"), version_of(ana, "Glow"))
+    revise_blend(ana, ember, [product("5R", 1)])
+    expect ask(bea, visit, open) fails e and e.kind is :invalid
+    expect ask(bea, visit, version_of(ana, "Ember")) fails e and e.kind is :invalid
+    expect ask(ana, visit, listed) fails e and e.kind is :invalid
+    expect ask(cleo, visit, listed) fails e and e.kind is :forbidden
+    expect ask(colorist("Di"), visit, listed) fails e and e.kind is :not_found
+
+    ana.send(Server.blends.close(glow))
+    expect ask(bea, visit, listed) fails e and e.kind is :invalid
+    cleo.send(Server.sharing.stop(visit, id_of(bea)))
+    expect ask(bea, visit, open) fails e and e.kind is :not_found
+  })
+}
+
+test "only its maker answers a request, and only its sender withdraws it" with scenarios {
+  play(() => {
+    (Story { ana, cleo, visit, .. }, bea) = shared_story()
+    id = ask(bea, visit, version_of(ana, "Ember"))
+    for person in [copy bea, copy cleo] {
+      expect person.send(Server.premixes.answer(id, true, "")) fails e and e.kind is :not_found
+    }
+
+    for person in [ana, cleo] {
+      expect person.send(Server.premixes.withdraw(id)) fails e and e.kind is :not_found
+    }
+  })
+}
+
+test "if a request is answered and withdrawn at once, just one of those happens" with scenarios {
+  play(() => {
+    (Story { ana, visit, .. }, bea) = shared_story()
+    id = ask(bea, visit, version_of(ana, "Ember"))
+    simulate(only: [], () => {
+      worked = tasks.map_index(2, i => {
+        reply = if i == 0 {
+          ana.post_call(Server.premixes.answer(id, true, ""))
+        } else {
+          bea.post_call(Server.premixes.withdraw(id))
+        }
+
+        reply.status() == 200
+      })
+
+      left = bea.send(Server.premixes.list()).sent.map(sent => sent.status)
+      expect (worked == [true, false] and left == [:supplied])
+        or (worked == [false, true] and left.is_empty())
+    })
+  })
+}
