@@ -12,6 +12,14 @@ h1 { font-size: 2rem; font-weight: 500 }
 h2, h3 { font-family: var(--font-heading); font-size: 1.25rem; font-weight: 500 }
 .brand { font-family: var(--font-heading); font-size: 1.25rem; color: var(--primary-text) }
 .account { display: flex; align-items: center; gap: 0.5rem; color: inherit; text-decoration: none }
+.count {
+  margin-inline-start: 0.375rem;
+  padding: 0.0625rem 0.375rem;
+  border-radius: 1rem;
+  background: var(--primary);
+  color: var(--primary-foreground);
+  font-size: 0.75rem;
+}
 label small { display: block; color: var(--muted-foreground); font-weight: 400 }
 
 /* A main column and a narrower one, which goes under it on a phone. */
@@ -111,3 +119,4 @@ h1 .dot { --dot-size: 2rem }
 .until { justify-self: start }
 hgroup .until { margin-inline-start: 0.75rem }
 .sharing .list:empty { display: none }
+.requests { align-items: start; --column-width: 22rem }

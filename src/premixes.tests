@@ -1,10 +1,12 @@
 import tasks
-import server/scenarios { TestClient }
+import test_tabs { css }
+import server/scenarios { TestClient, becomes_true }
 import ./account { id_of }
 import ./blends { add_blend, open_blend, revise_blend, use_blend }
 import ./colorists { colorist }
 import ./main { play }
 import ./mixing { blend, product }
+import ./recipes { shown_steps }
 import ./sharing { share_with }
 import ./visits { Story, gloss, read, story }
 import ./clients
@@ -115,5 +117,61 @@ test "if a request is answered and withdrawn at once, just one of those happens"
       expect (worked == [true, false] and left == [:supplied])
         or (worked == [false, true] and left.is_empty())
     })
+  })
+}
+
+// ## Through the page
+
+test "a reader requests what her recipe needs, and its maker mixes and supplies that"
+    with scenarios, test_tabs {
+  set_time_limit(2m)
+  play(() => {
+    (Story { ana, ember, visit, .. }, bea) = shared_story()
+    revise_blend(ana, ember, [product("5R", 1)])
+    reader = bea.open_tab("/visits/{visit}")
+    reader.click("90 g")
+    reader.click("Request Ember")
+    expect reader.value("Grams") == "7.5"
+    reader.type("Message", "By Friday?")
+    reader.click("Send request")
+    expect reader.is_visible("Requested") and not reader.is_visible("Request Ember")
+
+    maker = ana.open_tab("/premixes")
+    expect maker.texts(css("nav .count")) == ["1"]
+    expect maker.texts(css(".received h3")) == ["7.5 g of Ember"]
+      and maker.is_visible("“By Friday?”")
+    expect not maker.has_text(css("main"), "Cleo")
+    maker.click("Mix it")
+    expect shown_steps(maker) == ["7C 4.5 g", "Secret red 3.0 g"]
+    maker.back()
+    maker.type("Reply", "At the desk")
+    maker.click("Mark supplied")
+    expect maker.count(css("nav .count")) == 0
+
+    expect becomes_true(5s, () => reader.is_visible("Supplied"))
+    reader.click("Premixes")
+    expect reader.has_text(css(".sent"), "Reply: At the desk")
+  })
+}
+
+test "a request for more can be withdrawn, or declined" with scenarios, test_tabs {
+  play(() => {
+    (Story { ana, cleo, visit, .. }, bea) = shared_story()
+    ana.send(Server.premixes.answer(ask(bea, visit, version_of(ana, "Ember")), true, ""))
+    cleo.send(Server.sharing.stop(visit, id_of(bea)))
+    tab = bea.open_tab("/premixes")
+    tab.click("Request Ember")
+    tab.click("Send request")
+    expect tab.texts(css(".sent .badge")) == ["Requested", "Supplied"]
+
+    is_withdrawn = each(true, false)
+    if is_withdrawn {
+      tab.click("Withdraw Ember")
+    } else {
+      ana.open_tab("/premixes").click("Decline")
+    }
+
+    expected: List<Text> = if is_withdrawn { ["Supplied"] } else { ["Declined", "Supplied"] }
+    expect becomes_true(5s, () => tab.texts(css(".sent .badge")) == expected)
   })
 }

@@ -8,7 +8,7 @@ import ./mixing
 import ./state { State }
 
 // A product to weigh, or a blend that stays whole, which is a premix.
-pub data Step { label: Label, grams: Grams }
+pub data Step { label: Label, grams: Grams, is_own_blend: Bool }
 
 pub data OpenedBlend { version_id: Text, lines: List<LabeledLine> }
 
@@ -33,8 +33,12 @@ pub fn work_out(
   claim every step in result.steps { step.grams >= 0 }
 
   opened = open_blends(db, user, formula, as_outsider)
-  var steps = mixing.scale(formula, opened, weight)
-    .map(amount => Step { label: label(db, amount.ingredient), grams: amount.grams })
+  var steps = mixing.scale(formula, opened, weight).map(amount => Step {
+    label: label(db, amount.ingredient),
+    grams: amount.grams,
+    is_own_blend: amount.ingredient is :blend(id) and db.blend_of(id)?.maker_id == user.id,
+  })
+
   steps.sort_by(
     step => (place_in_bowl(step.label.ingredient), -step.grams.units, step.label.name[..])
   )

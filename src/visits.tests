@@ -51,8 +51,12 @@ test "a closed blend inside an open one is a premix for the client, but not for 
     start([])
     expect read(ana, visit) == taken_apart and read(cleo, visit) == with_premix
     expect read(cleo, visit, weight: 100) == ["Ember 8.3", "8N 25.0", "7C 16.7", "20 vol 50.0"]
-    expect ana.send(Server.visits.recipe(visit, none, true))
-      == cleo.send(Server.visits.recipe(visit, none, false))
+
+    // Ana's preview differs from what Cleo gets only in knowing that the premix is her own.
+    var preview = ana.send(Server.visits.recipe(visit, none, true))
+    expect preview.steps[0].is_own_blend
+    preview.steps[0].is_own_blend = false
+    expect preview == cleo.send(Server.visits.recipe(visit, none, false))
   })
 }
 

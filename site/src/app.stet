@@ -10,6 +10,7 @@ import ./blends_screen
 import ./client_screen
 import ./colorists_screen
 import ./home_screen
+import ./premixes_screen
 import ./reset_screens
 import ./shelf_screen
 import ./visit_forms

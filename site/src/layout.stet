@@ -6,6 +6,7 @@ import router
 import widgets/dialog
 import widgets/toasts
 import ../../src/account
+import ../../src/premixes
 import ./sign_in { SignInAgain }
 
 // Goes around every screen.
@@ -28,13 +29,14 @@ pub view Narrow(children: view()) in Layout { <main class="flow narrow">children
 // Goes around the screens that need an account.
 pub view Shell(children: view()) in Layout {
   live me = await Server.account.me()
+  live waiting = await Server.premixes.count_waiting()
 
   task live { await Server.follow_changes() }
 
   <div class="shell">
     <header>
       <a class="brand" href="/"><Icon name={icons.swatch_book}/>"Swatchbook"</a>
-      <Sections is_colorist={@me.salon is not none}/>
+      <Sections is_colorist={@me.salon is not none} waiting={@waiting}/>
       <div class="row">
         <a class="account" href="/account" aria-label="Your account">
           <Avatar name={@me.name}/>
@@ -50,7 +52,7 @@ pub view Shell(children: view()) in Layout {
   </div>
 }
 
-view Sections(is_colorist: Bool) {
+view Sections(is_colorist: Bool, waiting: Int) {
   <nav>
     if is_colorist {
       <Section href="/" paths={["", "clients", "visits"]}>
@@ -60,6 +62,15 @@ view Sections(is_colorist: Bool) {
         <Icon name={icons.blend}/>"Blends"
       </Section>
       <Section href="/shelf" paths={["shelf"]}><Icon name={icons.pipette}/>"Shelf"</Section>
+      <Section href="/premixes" paths={["premixes"]}>
+        <Icon name={icons.flask_conical}/>
+        <span>
+          "Premixes"
+          if waiting > 0 {
+            <span class="count" title="Waiting for your answer">"{waiting}"</span>
+          }
+        </span>
+      </Section>
       <Section href="/my-color" paths={["my-color", "colorists"]}>
         <Icon name={icons.sparkles}/>"My color"
       </Section>

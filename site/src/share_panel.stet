@@ -81,6 +81,7 @@ view ShareDialog(visit: Summary, renewing: Reader?, on.close) {
   }
 
   <dialog.Dialog aria-label="Share this visit" on.close={on.close()}>
+    // allow(unchecked-edit): The date is only a suggestion, and never starts from the saved one.
     <form on.submit={await share(form)}>
       <h2>"Share this visit"</h2>
       <p class="muted">

@@ -5,9 +5,12 @@ import locale
 import router
 import widgets/dialog
 import ../../share/formulas { Weight }
+import ../../src/account
+import ../../src/premixes
 import ../../src/visits { Shown, Summary }
 import ./colorists_screen { Person }
 import ./layout { Shell }
+import ./premix_request { RequestButton }
 import ./recipe { RecipeView }
 import ./share_panel { SharePanel }
 import ./visit_list { SharedUntil }
@@ -19,6 +22,8 @@ view VisitScreen(
 ) at "/visits/{id}" in Shell {
   live visit = await Server.visits.one(id)
   live recipe = await Server.visits.recipe(id, @weight, @whole)
+  live me = await Server.account.me()
+  live requests = await Server.premixes.list()
   live summary = @visit.summary
 
   <title>"{@summary.service} for {@summary.client}"</title>
@@ -46,6 +51,13 @@ view VisitScreen(
     }
   </header>
   <RecipeView recipe={@recipe} weight={edit @weight} keeps_whole={edit @whole}>
+    view premix(step) {
+      if @me.salon is none {
+        <small class="muted">"A colorist can request this from its maker."</small>
+      } else if not step.is_own_blend {
+        <RequestButton label={step.label} grams={step.grams} visit_id={id} sent={@requests.sent}/>
+      }
+    }
     if @summary.standing is :client { <SharePanel visit={@summary}/> }
     <About visit={@visit}/>
   </RecipeView>
