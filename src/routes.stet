@@ -8,6 +8,7 @@ import ./clients
 import ./colorists
 import ./pantry
 import ./premixes
+import ./repeats
 import ./reset
 import ./sharing
 import ./shelf
@@ -28,6 +29,7 @@ pub fn add(edit router: backend.Router) {
   colorists.add_routes(edit router)
   pantry.add_routes(edit router)
   premixes.add_routes(edit router)
+  repeats.add_routes(edit router)
   reset.add_routes(edit router)
   sharing.add_routes(edit router)
   shelf.add_routes(edit router)

@@ -83,11 +83,6 @@ export query recipe(
   recipes.work_out(db, user, details.formula, weight else details.weight, as_outsider)
 }
 
-// What to fill a new visit's form with, if it's to be like an earlier one.
-export query starting_point(user: User, db: State, now: Now, like: Text?) -> Details? {
-  Details { ..access.visit(db, user, now, try like).details, notes: "" }
-}
-
 export mutation record(
   user: User,
   edit db: State,

@@ -11,8 +11,15 @@ import ./swatches { Named, Strip }
 
 const max_options = 60
 
-pub view FormulaField(edit lines: Draft<Formula>, pantry: Pantry, on.new_product) {
+// `unsupplied` has any premixes that came with a copied formula, but can't be saved yet.
+pub view FormulaField(
+  edit lines: Draft<Formula>,
+  pantry: Pantry,
+  unsupplied: [Label] = [],
+  on.new_product,
+) {
   var search = ""
+  live known = pantry.offered + pantry.earlier + unsupplied
   live written = @lines.filter_map(line => line.value())
   live whole = @written.sum(line => line.parts.units)
   live options = pantry.offered.filter(label => {
@@ -27,14 +34,14 @@ pub view FormulaField(edit lines: Draft<Formula>, pantry: Pantry, on.new_product
     } else {
       <Strip
         lines={@written.map(line => LabeledLine {
-          label: label_of(pantry, line.ingredient),
+          label: label_of(@known, line.ingredient),
           parts: line.parts,
         })}
       />
     }
     <ul>
       for i, line in @lines {
-        label = label_of(pantry, line.ingredient.value() else continue)
+        label = label_of(@known, line.ingredient.value() else continue)
         <li>
           <Named label={label}/>
           if label.is_closed { <Icon name={icons.lock}/> }
@@ -62,6 +69,11 @@ pub view FormulaField(edit lines: Draft<Formula>, pantry: Pantry, on.new_product
         </li>
       }
     </ul>
+    for label in unsupplied if @written.any(line => line.ingredient == label.ingredient) {
+      <p class="alert warning">
+        "You haven't been supplied {label.name} yet. Request it from the shared recipe, or replace it with a mix of your own."
+      </p>
+    }
     <div class="adding">
       <combobox.Combobox
         aria-label="Add an ingredient"
@@ -90,8 +102,8 @@ pub fn add_line(edit lines: Draft<Formula>, ingredient: Ingredient) {
   lines.push(Draft.of(Line { ingredient, parts: 1 }))
 }
 
-fn label_of(pantry: Pantry, ingredient: Ingredient) -> Label {
+fn label_of(known: [Label], ingredient: Ingredient) -> Label {
   if ingredient is :product(product) { return Label.of_product(product) }
-  (pantry.offered + pantry.earlier).first_where(label => label.ingredient == ingredient)
+  known.first_where(label => label.ingredient == ingredient)
     else Label { ingredient, name: "A blend that you can't use", detail: "", swatch: :ash }
 }

@@ -3,8 +3,10 @@ import drafts
 import editing { Draft }
 import locale
 import router
+import ../../share/labels { Label }
 import ../../src/clients
 import ../../src/pantry { Pantry }
+import ../../src/repeats
 import ../../src/visits { Details }
 import ./formula_field { FormulaField, add_line }
 import ./layout { Field, Shell }
@@ -14,10 +16,10 @@ import ./shelf_screen { NewProductDialog }
 view NewVisitScreen(id: Text, like: Text? = none) at "/clients/{id}/new-visit" in Shell {
   live client = await Server.clients.page(id)
   live stock = await Server.pantry.contents()
-  live earlier = await Server.visits.starting_point(like)
+  live earlier = await Server.repeats.start_from(like)
   var today = locale.local_date(Clock.now())
   var draft = Draft<Details>.blank().preset((edit new) => {
-    if @earlier is some(details) { new.set(details) } else { new.weight.set(60) }
+    if @earlier is some(start) { new.set(start.details) } else { new.weight.set(60) }
     if @today is some(date) { new.date.set(date) }
   })
 
@@ -35,7 +37,12 @@ view NewVisitScreen(id: Text, like: Text? = none) at "/clients/{id}/new-visit" i
     }
   >
     <drafts.Autosave name="visit {like else ""}"/>
-    <VisitFields draft={edit @draft} stock={@stock} on.new_product={@is_adding_product = true}/>
+    <VisitFields
+      draft={edit @draft}
+      stock={@stock}
+      unsupplied={@earlier?.unsupplied else []}
+      on.new_product={@is_adding_product = true}
+    />
     <footer>
       <button
         type="button"
@@ -98,7 +105,12 @@ view CorrectVisitScreen(id: Text) at "/visits/{id}/correct" in Shell {
   }
 }
 
-view VisitFields(edit draft: Draft<Details>, stock: Pantry, on.new_product) {
+view VisitFields(
+  edit draft: Draft<Details>,
+  stock: Pantry,
+  unsupplied: [Label] = [],
+  on.new_product,
+) {
   <div class="panels">
     <div class="card stack">
       <Field label="Service" value={edit @draft.service} placeholder="Root touch-up" required/>
@@ -115,6 +127,11 @@ view VisitFields(edit draft: Draft<Details>, stock: Pantry, on.new_product) {
         </small>
       </label>
     </div>
-    <FormulaField lines={edit @draft.formula} pantry={stock} on.new_product={on.new_product()}/>
+    <FormulaField
+      lines={edit @draft.formula}
+      pantry={stock}
+      unsupplied={unsupplied}
+      on.new_product={on.new_product()}
+    />
   </div>
 }

@@ -1,0 +1,36 @@
+// Starting a new visit from an earlier one, which may be another colorist's.
+import calls
+import server/backend { Now, User }
+import ../share/formulas { Formula, Line, Parts, blends_in }
+import ../share/labels { Label }
+import ./access
+import ./recipes
+import ./state { State }
+import ./visits { Details }
+
+// `unsupplied` has the premixes in the formula that the user has to request, or else replace.
+pub data Start { details: Details, unsupplied: List<Label> }
+
+export query start_from(user: User, db: State, now: Now, visit_id: Text?) -> Start? {
+  earlier = access.visit(db, user, now, try visit_id).details
+  can_copy = blends_in(earlier.formula).all(id => db.may_mix(user.id, id))
+  formula = if can_copy { earlier.formula } else { as_weighed(db, user, earlier) }
+  unsupplied = blends_in(formula).filter(id => not db.may_mix(user.id, id))
+  Start {
+    details: Details { ..earlier, formula, notes: "" },
+    unsupplied: unsupplied.map(id => recipes.label(db, :blend(id))),
+  }
+}
+
+// The recipe's grams, as parts. The user's own closed blends stay whole, or saving the new visit
+// would show the client what's in them.
+fn as_weighed(db: State, user: User, earlier: Details) -> Formula {
+  recipe = recipes.work_out(db, user, earlier.formula, earlier.weight, as_outsider: true)
+  weighed = recipe.steps.filter(step => step.grams > 0)
+  lines = weighed.map(step => Line {
+    ingredient: step.label.ingredient,
+    parts: Parts.units(step.grams.units),
+  })
+
+  Formula.of(lines) else fail calls.invalid("That recipe has too many ingredients to copy.")
+}
