@@ -48,13 +48,13 @@ pub fn check_client(db: State, user: User, id: Str) {
 pub fn shelf(db: State, user: User) -> Map<Text, Product> {
   var products = Map<Text, Product>()
   for row in db.products.all().under(user.id) {
-    if product(user, row.value()) is some(own) { products[row.key().1] = own }
+    if own_product(user, row.value()) is some(own) { products[row.key().1] = own }
   }
 
   products
 }
 
-pub fn product(user: User, stored: Private<ShelfItem>) -> Product? {
+pub fn own_product(user: User, stored: Private<ShelfItem>) -> Product? {
   claim (result is not none) == (stored.owner == user.id)
 
   stored.read(private_rows.read_as(user.id))?.product

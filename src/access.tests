@@ -1,27 +1,117 @@
+// These tests find each export by themselves, so they cover any that's added later.
+import calls { Edit }
 import server/access_test { Customer }
-import server/scenarios
-import ./account { joined }
+import server/request_search
+import server/scenarios { anonymous }
+import server/two_worlds
+import ./account { id_of, joined }
+import ./blends { Details, add_blend, revise_blend, use_blend }
 import ./clients { client_of }
 import ./colorists { colorist }
 import ./main { play }
+import ./mixing { product }
+import ./premixes { ask, version_of }
+import ./sharing { share_with }
+import ./visits { Story, day, gloss, story }
+import ../share/products { Product }
+import ./shelf
+import ./repeats
 
-// This fails if a user can see or change what's another's. It finds each export by itself.
-test "each route keeps users apart" with scenarios {
-  set_time_limit(5m)
-  access_test.run(play, set_up_salon, [
+test "each route keeps one circle of people apart from another" with scenarios {
+  set_time_limit(10m)
+  access_test.run(play, set_up_circle, [
     :shared("/_calls/account/join"),
     :shared("/_calls/reset/*"),
+
+    // A client may pick any colorist from the directory.
     :shared_reply("/_calls/colorists/search"),
     :shared_input("/_calls/clients/choose", "colorist_id"),
+    :shared_input("/_calls/sharing/share", "reader_id"),
   ])
 }
 
-// This is called for each of two salons, on one server.
-fn set_up_salon(name: Str) -> Customer {
-  (owner, signed_out) = (colorist(name), joined("old-{name}"))
+test "no request breaks a rule" (seed: request_search.Seed) with scenarios {
+  set_time_limit(10m)
+  request_search.run(play, seed, set_up_circle)
+}
+
+// A colorist, her client, and a reader whom the client has shared a visit with.
+fn set_up_circle(name: Str) -> Customer {
+  (maker, reader) = (colorist(name), colorist("reader-{name}"))
+  (client, signed_out) = (client_of(maker, "client-{name}"), joined("old-{name}"))
   expect signed_out.post("/_calls/sign_out", "").status() == 204
-  Customer {
-    people: [copy owner, client_of(owner, "client-{name}")],
-    refused: [(signed_out, "/_calls/account/me")],
-  }
+
+  maker.send(Server.shelf.add(Product { name: "{name} red" }))
+  _ = add_blend(maker, "{name} ember", [product("{name} red", 1)], true)
+  ember = use_blend(maker, "{name} ember", 1)
+  glow = add_blend(maker, "{name} glow", [ember], false)
+  revise_blend(maker, glow, [ember, product("{name} gold", 1)])
+  first = gloss([ember, product("{name} gold", 2)])
+  visit = maker.send(Server.visits.record(id_of(client), first))
+  corrected = VisitDetails { ..first, service: "{name} gloss" }
+  _ = maker.send(Server.visits.correct(visit, Edit.of(first, corrected)))
+  share_with(client, visit, reader)
+  _ = reader.send(Server.repeats.start_from(visit))
+  _ = ask(reader, visit, version_of(maker, "{name} ember"))
+
+  // The test looks for leaks of what the first person sees, so she's a client and a reader too.
+  for person in [copy maker, copy client] { person.send(Server.clients.choose(id_of(reader))) }
+  plain = VisitDetails { ..gloss([product("{name} ash", 1)]), service: "{name} toner" }
+  _ = reader.send(Server.visits.record(id_of(maker), plain))
+  share_with(client, reader.send(Server.visits.record(id_of(client), plain)), maker)
+  Customer { people: [maker, client, reader], refused: [(signed_out, "/_calls/account/me")] }
+}
+
+// Each test below plays a scene twice, changing only a secret, and fails if any route then sends an
+// outsider something different.
+
+test "nobody else can tell what's in a closed blend that's inside an open one" with scenarios {
+  set_time_limit(10m)
+  two_worlds.run(play, worlds => {
+    (ana, bea) = (colorist("Ana"), colorist("Bea"))
+    cleo = client_of(ana, "Cleo")
+    _ = add_blend(ana, "Base", [product("8N", 1), product("Clear", 2)], false)
+    base = use_blend(ana, "Base", 3)
+    _ = worlds.secretly_either(
+      owner: ana,
+      outsiders: [bea, cleo, anonymous()],
+      () => ana.post_call(
+        Server.blends.add(Details { name: "Ember", formula: [product("7C", 1)] }, true)
+      ),
+      () => ana.post_call(
+        Server.blends.add(Details { name: "Ember", formula: [base, product("6R", 2)] }, true)
+      ),
+    )
+
+    _ = add_blend(ana, "Glow", [use_blend(ana, "Ember", 1), product("8N", 3)], false)
+    visit = ana.send(
+      Server.visits.record(id_of(cleo), gloss([use_blend(ana, "Glow", 2), product("7C", 1)]))
+    )
+    share_with(cleo, visit, bea)
+
+    // Bea gets the premix, and mixes a blend of her own with it.
+    ana.send(Server.premixes.answer(ask(bea, visit, version_of(ana, "Ember")), true, ""))
+    _ = add_blend(bea, "Dusk", [use_blend(bea, "Ember", 1), product("7C", 1)], false)
+  })
+}
+
+test "a visit's colorist and its other readers can't tell that it's been shared" with scenarios {
+  set_time_limit(10m)
+  two_worlds.run(play, worlds => {
+    (Story { ana, cleo, visit, .. }, bea, di) = (story(), colorist("Bea"), colorist("Di"))
+    share_with(cleo, visit, di)
+    with_bea = Server.sharing.share(visit, "UTC", id_of(bea), day("2027-03-31"))
+    _ = worlds.secretly(owner: cleo, outsiders: [ana, di], () => cleo.post_call(with_bea))
+  })
+}
+
+test "a reader can't tell that the client has other visits" with scenarios {
+  set_time_limit(10m)
+  two_worlds.run(play, worlds => {
+    (Story { ana, cleo, visit, .. }, bea) = (story(), colorist("Bea"))
+    share_with(cleo, visit, bea)
+    cleo.send(Server.clients.choose(id_of(bea)))
+    another = Server.visits.record(id_of(cleo), gloss([product("6N", 1)]))
+    _ = worlds.secretly(owner: cleo, outsiders: [bea], () => ana.post_call(another))
+  })
 }

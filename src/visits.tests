@@ -119,6 +119,18 @@ test "a visit can be corrected for seven days, by its colorist, unless the clien
   })
 }
 
+test "a visit is recorded once, even if the server crashes or its disk fails" with scenarios {
+  set_time_limit(5m)
+  play(() => {
+    Story { ana, cleo, .. } = story()
+    same_call = ana.with_header("idempotency-key", "second-visit")
+    recording = Server.visits.record(id_of(cleo), gloss([use_blend(ana, "Ember", 1)]))
+    _ = simulate(() => same_call.post_call(recording))
+    id = same_call.send(recording)
+    expect cleo.send(Server.visits.mine()).size == 2 and read(cleo, id) == ["Ember 60.0"]
+  })
+}
+
 // ## Through the page
 
 test "a client's page follows her colorist as she opens a blend, and isn't sent it before then"
