@@ -22,6 +22,9 @@ h2, h3 { font-family: var(--font-heading); font-size: 1.25rem; font-weight: 500 
 }
 label small { display: block; color: var(--muted-foreground); font-weight: 400 }
 
+main.flow > section { border-top-color: var(--border); border-top-width: 1px }
+.empty { border: 1px dashed var(--border); border-radius: var(--radius) }
+
 /* A main column and a narrower one, which goes under it on a phone. */
 .panels { display: grid; grid-template-columns: minmax(0, 1fr); gap: 1.25rem; align-items: start }
 .pair { display: grid; grid-template-columns: 1fr 1fr; gap: 1rem; align-items: start }
@@ -46,6 +49,18 @@ form:has(.panels) { max-width: none }
 }
 .welcome .brand { display: flex; align-items: center; gap: 0.5rem }
 .welcome h1 { font-size: clamp(2.25rem, 6vw, 3.5rem); line-height: 1.05 }
+.fan { position: relative; height: 9rem }
+.fan span {
+  position: absolute;
+  bottom: 0.5rem;
+  left: 7rem;
+  width: 2rem;
+  height: 8.5rem;
+  border-radius: 0.5rem 0.5rem 1rem 1rem;
+  background-image: linear-gradient(#fff3, transparent 40%, #0002);
+  box-shadow: 0 1px 3px #0004;
+  transform-origin: 50% calc(100% - 1rem);
+}
 .lead { font-size: 1.125rem; color: var(--muted-foreground) }
 .sign-in { width: 100%; max-width: 24rem; margin-inline: auto }
 .signed-out { visibility: hidden }
@@ -117,6 +132,14 @@ h1 .dot { --dot-size: 2rem }
 .facts dd { margin: 0; font-size: 1.125rem; font-weight: 600 }
 .notes { white-space: pre-line; overflow-wrap: anywhere }
 .until { justify-self: start }
-hgroup .until { margin-inline-start: 0.75rem }
+hgroup p:has(.until) { display: flex; flex-wrap: wrap; align-items: center; gap: 0.375rem 0.75rem }
+.colorist-field { display: grid; gap: 0.375rem }
+.colorist-field input { width: 100% }
+.directory-search { width: min(24rem, 100%) }
+.directory { grid-template-columns: repeat(auto-fill, minmax(min(26rem, 100%), 1fr)) }
+.directory > li { display: flex; align-items: center; gap: 0.75rem }
+.directory .person { flex: 1 }
+.requests article > * { margin-block: 0 }
+.requests form { max-width: none }
 .sharing .list:empty { display: none }
 .requests { align-items: start; --column-width: 22rem }

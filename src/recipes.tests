@@ -1,5 +1,5 @@
 import test_tabs { BrowserTab, css }
-import server/scenarios { TestClient }
+import server/scenarios { TestClient, becomes_true }
 import ../share/formulas { Line, Parts }
 import ../share/products { Product }
 import ./blends { add_blend, revise_blend, use_blend }
@@ -140,6 +140,20 @@ test "no amounts are shown for a weight that can't be mixed, and a trace is poin
     tab.click("90 g")
     tab.reload()
     expect tab.value("Weight to mix") == "90" and tab.texts(css(".total strong")) == ["90.0 g"]
+  })
+}
+
+test "ticks go when the weight changes, and old amounts are dimmed until the new ones come"
+    with scenarios, test_tabs {
+  play(() => {
+    tab = open_glow()
+    tab.click("Weighed 8N")
+    tab.set_network(:offline)
+    tab.click("30 g")
+    expect tab.count(css(".is-behind .steps")) == 1 and tab.count(css(".is-behind .totals")) == 1
+    tab.set_network(:ok)
+    expect becomes_true(30s, () => tab.texts(css(".total strong")) == ["30.0 g"])
+    expect tab.count(css(".is-behind")) == 0 and not tab.is_checked("Weighed 8N")
   })
 }
 

@@ -60,12 +60,14 @@ view ReviseBlendScreen(id: Text) at "/blends/{id}/revise" in Shell {
   var is_adding_product = false
 
   <title>"Revise {@blend.details.name}"</title>
-  <hgroup>
-    <h1>"Revise {@blend.details.name}"</h1>
-    <p>
-      "A new formula is saved as version {@blend.version_count + 1}. Visits and blends that have an earlier version keep it."
-    </p>
-  </hgroup>
+  <header>
+    <hgroup>
+      <h1>"Revise {@blend.details.name}"</h1>
+      <p>
+        "A new formula is saved as version {@blend.version_count + 1}. Visits and blends that have an earlier version keep it."
+      </p>
+    </hgroup>
+  </header>
   <form
     edits={edit @draft}
     key={id}

@@ -19,6 +19,7 @@ view ColoristsScreen(edit search: Text = "") at "/colorists" in Shell {
   </header>
   <input
     type="search"
+    class="directory-search"
     aria-label="Search colorists"
     placeholder="Search by name, salon or email"
     value={edit @search}
@@ -28,9 +29,9 @@ view ColoristsScreen(edit search: Text = "") at "/colorists" in Shell {
       if @search.is_blank() { "No colorist has joined yet." } else { "No colorist matches that." }
     </p>
   }
-  <ul class="list">
+  <ul class="tiles directory">
     for colorist in @found.colorists {
-      <li>
+      <li class="card">
         <Person colorist={colorist}/>
         if @chosen.any(mine => mine.id == colorist.id) {
           <span class="badge success">"Your colorist"</span>

@@ -9,10 +9,12 @@ view PremixesScreen() at "/premixes" in Shell {
   live requests = await Server.premixes.list()
 
   <title>"Premixes"</title>
-  <hgroup>
-    <h1>"Premixes"</h1>
-    <p>"A closed blend travels ready mixed, so its formula never has to."</p>
-  </hgroup>
+  <header>
+    <hgroup>
+      <h1>"Premixes"</h1>
+      <p>"A closed blend travels ready mixed, so its formula never has to."</p>
+    </hgroup>
+  </header>
   <div class="columns requests">
     <div class="stack received">
       <h2>"Asked of you"</h2>

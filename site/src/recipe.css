@@ -24,5 +24,9 @@
   font-variant-numeric: tabular-nums;
 }
 
+@media (min-width: 52rem) {
+  .panels { grid-template-rows: auto 1fr }
+  .beside { grid-row: span 2 }
+}
 @media (max-width: 40rem) { .premix { margin-inline-start: 1.875rem } }
 @media print { .segmented, .premix :global(button) { display: none } }

@@ -27,35 +27,35 @@ pub view RecipeView(
   }
 
   <div class="panels">
-    <div class="stack">
-      <section class="card stack recipe" aria-label="Recipe">
-        <WeightField typed={@typed} on.enter={enter(value)}/>
-        if @keeps_whole or recipe.opens_closed_blend {
-          <label>
-            <input type="checkbox" role="switch" checked={edit @keeps_whole}/>
-            "Keep my closed blends whole, as others see them"
-          </label>
-        }
-        if @wanted is none {
-          <p class="alert warning" role="alert">
-            "Enter a weight from 0.1 to 5,000 grams, with at most one decimal."
+    <section class="card stack recipe" aria-label="Recipe">
+      <WeightField typed={@typed} on.enter={enter(value)}/>
+      if @keeps_whole or recipe.opens_closed_blend {
+        <label>
+          <input type="checkbox" role="switch" checked={edit @keeps_whole}/>
+          "Keep my closed blends whole, as others see them"
+        </label>
+      }
+      if @wanted is none {
+        <p class="alert warning" role="alert">
+          "Enter a weight from 0.1 to 5,000 grams, with at most one decimal."
+        </p>
+      } else {
+        // Amounts for another weight mustn't be mixed by mistake, as when the network is down.
+        <div class="stack" class.is-behind={@wanted != recipe.weight}>
+          <Steps steps={recipe.steps} premix={premix}/>
+          <p class="total">
+            <span>"Total"</span><strong>"{recipe.steps.sum(step => step.grams)} g"</strong>
           </p>
-        } else {
-          // Amounts for another weight mustn't be mixed by mistake, as when the network is down.
-          <div class="stack" class.is-behind={@wanted != recipe.weight}>
-            <Steps steps={recipe.steps} premix={premix} key={recipe.weight}/>
-            <p class="total">
-              <span>"Total"</span><strong>"{recipe.steps.sum(step => step.grams)} g"</strong>
-            </p>
-          </div>
-        }
-      </section>
-      <FormulaTree recipe={recipe}/>
-    </div>
-    <div class="stack">
+        </div>
+      }
+    </section>
+    <div class="stack beside">
       children()
-      if @wanted is not none { <Beaker steps={recipe.steps}/> }
+      if @wanted is not none {
+        <div class.is-behind={@wanted != recipe.weight}><Beaker steps={recipe.steps}/></div>
+      }
     </div>
+    <FormulaTree recipe={recipe}/>
   </div>
 }
 
@@ -88,9 +88,10 @@ view WeightField(typed: Str, on.enter: Text) {
 }
 
 // Colorists weigh everything into one bowl, so each step says what the scale should then read.
+// A step's tick goes if its amount changes.
 view Steps(steps: [Step], premix: view(Step)) {
   <ol class="steps">
-    for i, step in steps key step.label.ingredient {
+    for i, step in steps key (step.label.ingredient, step.grams.units) {
       <li>
         <label>
           <input type="checkbox" data-never-store="" aria-label="Weighed {step.label.name}"/>

@@ -12,9 +12,19 @@ import ./layout { Field }
 
 const usual_days = 30
 
+pub view ShareButton(visit: Summary) {
+  var is_sharing = false
+
+  <button class="primary" on.click={@is_sharing = true}>
+    <Icon name={icons.share_2}/>"Share with a colorist"
+  </button>
+  if @is_sharing {
+    <ShareDialog visit={visit} renewing={none} on.close={@is_sharing = false}/>
+  }
+}
+
 pub view SharePanel(visit: Summary) {
   live readers = Server.sharing.readers(visit.id)
-  var is_sharing = false
   var renewing: Reader? = none
 
   <section class="card stack sharing" aria-label="Sharing">
@@ -33,16 +43,9 @@ pub view SharePanel(visit: Summary) {
         }
       </ul>
     }
-    <button class="primary" on.click={@is_sharing = true}>
-      <Icon name={icons.share_2}/>"Share with a colorist"
-    </button>
   </section>
-  if @is_sharing or @renewing is not none {
-    <ShareDialog
-      visit={visit}
-      renewing={@renewing}
-      on.close={(@is_sharing, @renewing) = (false, none)}
-    />
+  if @renewing is not none {
+    <ShareDialog visit={visit} renewing={@renewing} on.close={@renewing = none}/>
   }
 }
 
@@ -114,7 +117,7 @@ view ColoristField(except_id: Str) {
   live found = Server.colorists.search(@words)
   live options = @found?.colorists.filter(colorist => colorist.id != except_id).map(option_for)
 
-  <div>
+  <div class="colorist-field">
     <label for="reader">"Colorist"</label>
     <combobox.SearchableSelect
       id="reader"

@@ -71,10 +71,12 @@ view CorrectVisitScreen(id: Text) at "/visits/{id}/correct" in Shell {
   var is_adding_product = false
 
   <title>"Correct a visit"</title>
-  <hgroup>
-    <h1>"Correct {@visit.summary.client}'s visit"</h1>
-    <p>"You can correct a visit for seven days after you record it."</p>
-  </hgroup>
+  <header>
+    <hgroup>
+      <h1>"Correct {@visit.summary.client}'s visit"</h1>
+      <p>"You can correct a visit for seven days after you record it."</p>
+    </hgroup>
+  </header>
   <form
     edits={edit @draft}
     key={id}

@@ -12,7 +12,7 @@ import ./colorists_screen { Person }
 import ./layout { Shell }
 import ./premix_request { RequestButton }
 import ./recipe { RecipeView }
-import ./share_panel { SharePanel }
+import ./share_panel { ShareButton, SharePanel }
 import ./visit_list { SharedUntil }
 
 view VisitScreen(
@@ -31,15 +31,18 @@ view VisitScreen(
     <hgroup>
       <h1>{@summary.service}</h1>
       <p>
-        if @summary.standing is not :client {
-          <a href="/clients/{@summary.client_id}">{@summary.client}</a>
-        } else {
-          {@summary.client}
-        }
-        " · {locale.date(@summary.date, style: :long)}"
+        <span>
+          if @summary.standing is not :client {
+            <a href="/clients/{@summary.client_id}">{@summary.client}</a>
+          } else {
+            {@summary.client}
+          }
+          " · {locale.date(@summary.date, style: :long)}"
+        </span>
         <SharedUntil visit={@summary}/>
       </p>
     </hgroup>
+    if @summary.standing is :client { <ShareButton visit={@summary}/> }
     if @visit.may_correct {
       <DeleteButton visit={@visit}/>
       <a class="button ghost" href="/visits/{id}/correct">"Correct"</a>
