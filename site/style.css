@@ -131,7 +131,7 @@ h1 .dot { --dot-size: 2rem }
 .facts dt { color: var(--muted-foreground); font-size: 0.8125rem; font-weight: 400 }
 .facts dd { margin: 0; font-size: 1.125rem; font-weight: 600 }
 .notes { white-space: pre-line; overflow-wrap: anywhere }
-.until { justify-self: start }
+.until { justify-self: start; white-space: normal }
 hgroup p:has(.until) { display: flex; flex-wrap: wrap; align-items: center; gap: 0.375rem 0.75rem }
 .colorist-field { display: grid; gap: 0.375rem }
 .colorist-field input { width: 100% }

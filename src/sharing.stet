@@ -9,10 +9,22 @@ import ./colorists { Card }
 import ./state { Share, State }
 import ./visits { Summary }
 
-pub data Reader { colorist: Card, last_day: time.Date, has_ended: Bool }
+pub data Reader { visit_id: Text, colorist: Card, last_day: time.Date, has_ended: Bool }
 
 export query readers(user: User, db: State, now: Now, visit_id: Text) -> List<Reader> {
+  readers_of(db, user, now, visit_id)
+}
+
+// Everyone who can read one of the user's own visits today.
+export query current_readers(user: User, db: State, now: Now) -> List<Reader> {
+  all = access.visits_of(db, user, now, user.id)
+    .flat_map(hers => readers_of(db, user, now, hers.id))
+  all.filter(reader => not reader.has_ended)
+}
+
+fn readers_of(db: State, user: User, now: Moment, visit_id: Str) -> List<Reader> {
   access.shares(db, user, now, visit_id).map((id, share) => Reader {
+    visit_id,
     colorist: colorists.card(db, id),
     last_day: share.last_day,
     has_ended: now >= share.ends_at,

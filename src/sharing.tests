@@ -188,3 +188,16 @@ test "a recipe that's on the screen goes at the client's midnight" with scenario
       == ["Bea Ended Mar 1, 2027"]
   })
 }
+
+test "a client's list says who has each visit today" with scenarios, test_tabs {
+  play(() => {
+    (Story { ana, cleo, visit, .. }, bea, di) = (story(), colorist("Bea"), colorist("Di"))
+    _ = ana.send(Server.visits.record(id_of(cleo), gloss([product("6N", 1)])))
+    share_with(cleo, visit, bea)
+    share_with(cleo, visit, di, until: "2027-03-01")
+    wait(24h)
+    tab = cleo.open_tab("/")
+    expect tab.texts(css(".until")) == ["Bea has it through Mar 31, 2027"]
+    expect tab.count(css(".visits li:last-child .until")) == 1
+  })
+}

@@ -2,11 +2,14 @@
 import widgets/dialog
 import ../../src/clients
 import ../../src/colorists { Card }
+import ../../src/sharing
 import ../../src/visits { Summary }
 import ./colorists_screen { Person }
 import ./visit_list { VisitList }
 
 pub view MyColor(my_visits: [Summary], my_colorists: [Card]) {
+  live readers = Server.sharing.current_readers()
+
   <title>"My color"</title>
   <header>
     <hgroup>
@@ -18,7 +21,7 @@ pub view MyColor(my_visits: [Summary], my_colorists: [Card]) {
     if my_visits.is_empty() {
       <p class="empty">"When your colorist records a visit, its formula will be here."</p>
     } else {
-      <VisitList visits={my_visits}/>
+      <VisitList visits={my_visits} readers={@readers else []}/>
     }
     <MyColorists my_colorists={my_colorists}/>
   </div>

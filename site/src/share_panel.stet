@@ -39,7 +39,7 @@ pub view SharePanel(visit: Summary) {
       </p>
       <ul class="list">
         for reader in all key reader.colorist.id {
-          <ReaderRow visit_id={visit.id} reader={reader} on.change_date={@renewing = reader}/>
+          <ReaderRow reader={reader} on.change_date={@renewing = reader}/>
         }
       </ul>
     }
@@ -49,7 +49,7 @@ pub view SharePanel(visit: Summary) {
   }
 }
 
-view ReaderRow(visit_id: Str, reader: Reader, on.change_date) {
+view ReaderRow(reader: Reader, on.change_date) {
   live name = reader.colorist.name
 
   <li>
@@ -67,7 +67,7 @@ view ReaderRow(visit_id: Str, reader: Reader, on.change_date) {
     <button
       class="small"
       aria-label="{verb} {@name}'s share"
-      on.click={await Server.sharing.stop(visit_id, reader.colorist.id)}
+      on.click={await Server.sharing.stop(reader.visit_id, reader.colorist.id)}
     >
       {verb}
     </button>

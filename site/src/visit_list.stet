@@ -1,10 +1,12 @@
 // Visits in a list, each of which leads to its recipe.
 import locale
+import ../../src/sharing { Reader }
 import ../../src/visits { Summary }
 import ./swatches { Strip }
 
-// With `names_client`, a visit is headed by its client, for a list that has several.
-pub view VisitList(visits: [Summary], names_client: Bool = false) {
+// With `names_client`, a visit is headed by its client, for a list that has several. `readers` is
+// for a client's own list.
+pub view VisitList(visits: [Summary], names_client: Bool = false, readers: [Reader] = []) {
   <ul class="tiles visits">
     for visit in visits {
       title = if names_client { "{visit.client}: {visit.service}" } else { visit.service }
@@ -22,6 +24,11 @@ pub view VisitList(visits: [Summary], names_client: Bool = false) {
           </span>
           <Strip lines={visit.lines}/>
           <SharedUntil visit={visit}/>
+          for reader in readers if reader.visit_id == visit.id key reader.colorist.id {
+            <span class="badge primary until">
+              "{reader.colorist.name} has it through {locale.date(reader.last_day)}"
+            </span>
+          }
         </a>
       </li>
     }
