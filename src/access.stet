@@ -6,7 +6,7 @@ import server/backend { User }
 import server/private_rows { Private }
 import ../share/formulas { Formula, blends_in }
 import ../share/products { Product }
-import ./state { Blend, Request, Share, ShelfItem, State, Visit, VisitDetails, time_to_correct }
+import ./state { Blend, Request, Share, ShelfItem, State, Visit, VisitDetails }
 
 pub fn check_colorist(db: State, user: User) {
   if not db.colorists.has(user.id) {
@@ -130,6 +130,8 @@ pub fn visit(db: State, user: User, now: Moment, id: Str) -> Readable {
     "That visit isn't in your book. It may have been deleted, or no longer be shared."
   )
 }
+
+const time_to_correct = 168h
 
 // Returns why the user may not correct or delete a visit, or none if they may.
 pub fn correction_refusal(db: State, user: User, now: Moment, saved: Visit) -> Str? {

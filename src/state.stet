@@ -79,8 +79,6 @@ pub data Visit {
   details: Private<VisitDetails>,
 }
 
-pub const time_to_correct = 168h
-
 pub data VisitIndexes { colorist: store.Index<Text>, client: store.Index<Text> }
 
 pub VisitIndexes is store.Indexes<Text, Visit> {
