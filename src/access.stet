@@ -79,6 +79,10 @@ pub fn inside(db: State, user: User, version_id: Str) -> Formula? {
     == (db.versions.row(version_id) is some(saved)
       and db.blends.row(saved.blend_id) is some(its_blend)
       and (not its_blend.is_closed or its_blend.maker_id == user.id))
+  claim if result is some(formula) {
+    db.versions.row(version_id) is some(saved)
+      and identical(saved.formula, Private(saved.formula.owner, formula))
+  }
 
   version = try db.versions.get(version_id)
   blend = try db.blends.get(version.blend_id)
@@ -106,6 +110,10 @@ pub fn readable(db: State, user: User, now: Moment, id: Str) -> Readable? {
       and (saved.client_id == user.id
         or saved.colorist_id == user.id
         or (db.shares.row((id, user.id)) is some(hers) and now < hers.ends_at)))
+  claim if result is some(found) {
+    db.visits.row(id) is some(saved)
+      and identical(saved.details, Private(saved.details.owner, found.details))
+  }
 
   visit = try db.visits.get(id)
   standing = try standing_of(db, user, now, id, visit)

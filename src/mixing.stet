@@ -8,6 +8,8 @@ import ../share/products { Product }
 // tenth of a gram only once, however deep its blend was.
 type Fraction = Decimal(15)
 
+const whole_bowl: Fraction = 1
+
 pub data Amount { ingredient: Ingredient, grams: Grams }
 
 data Portion { ingredient: Ingredient, fraction: Fraction }
@@ -17,6 +19,7 @@ data Portion { ingredient: Ingredient, fraction: Fraction }
 pub fn scale(formula: Formula, opened: Map<Text, Formula>, weight: Weight) -> List<Amount> {
   claim result.sum(amount => amount.grams.units) == weight.units
   claim every amount in result { amount.grams >= 0 }
+  claim never panics
 
   portions = take_apart(formula, opened)
   grams = Grams(weight).split_by_weights(portions.map(portion => portion.fraction.units))
@@ -28,9 +31,15 @@ pub fn scale(formula: Formula, opened: Map<Text, Formula>, weight: Weight) -> Li
 // A blend holds only blends with earlier ids. So going from the latest to the earliest opens each
 // one once, after all that it's inside.
 fn take_apart(formula: Formula, opened: Map<Text, Formula>) -> List<Portion> {
+  // Nothing is lost or gained on the way, so there's always something to divide the weight among.
+  claim result.sum(portion => portion.fraction.units) == whole_bowl.units
+  claim every portion in result { portion.fraction >= 0 }
+
   var bowl = Map<Identity, Portion>()
-  pour(edit bowl, formula, 1)
+  pour(edit bowl, formula, whole_bowl)
   for id in opened.keys().sorted().reversed() {
+    invariant filled(bowl) == whole_bowl.units and none_negative(bowl)
+
     portion = bowl.swap_remove(:blend(id)) else continue
     pour(edit bowl, opened.get(id) else never, portion.fraction)
   }
@@ -40,13 +49,30 @@ fn take_apart(formula: Formula, opened: Map<Text, Formula>) -> List<Portion> {
 
 // Adds `fraction` of the bowl, divided by the formula's parts.
 fn pour(edit bowl: Map<Identity, Portion>, formula: Formula, fraction: Fraction) {
+  proved require fraction >= 0 and none_negative(bowl)
+  proved require filled(bowl) + fraction.units <= whole_bowl.units
+  claim filled(bowl) == filled(old bowl) + fraction.units and none_negative(bowl)
+
   shares = fraction.split_by_weights(formula.map(line => line.parts.units))
     else panic("a formula has parts")
 
   for i, line in formula {
+    invariant filled(bowl) == filled(old bowl) + shares[..i].sum(share => share.units)
+    invariant none_negative(bowl)
+
+    prove filled(bowl) + shares[i].units <= whole_bowl.units
+    prove every _, portion in bowl { portion.fraction.units <= filled(bowl) }
     empty = Portion { ingredient: line.ingredient, fraction: 0 }
     bowl.get_or_insert(identity(line.ingredient), empty).fraction += shares[i]
   }
+}
+
+spec fn filled(bowl: Map<Identity, Portion>) -> Int {
+  bowl.values().sum(portion => portion.fraction.units)
+}
+
+spec fn none_negative(bowl: Map<Identity, Portion>) -> Bool {
+  every _, portion in bowl { portion.fraction >= 0 }
 }
 
 // What makes two ingredients the same thing, even if two colorists typed it differently.

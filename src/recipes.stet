@@ -31,6 +31,7 @@ pub fn work_out(
 ) -> Recipe {
   claim result.weight == weight and result.steps.sum(step => step.grams.units) == weight.units
   claim every step in result.steps { step.grams >= 0 }
+  claim every blend in result.opened { not is_secret_from(db, user.id, blend.version_id) }
 
   opened = open_blends(db, user, formula, as_outsider)
   var steps = mixing.scale(formula, opened, weight).map(amount => Step {
@@ -60,6 +61,9 @@ fn is_closed(db: State, version_id: Str) -> Bool { db.blend_of(version_id)?.is_c
 // Finds the blends that the user can see inside. It stops at a closed one, so it never comes to
 // what that holds, even a blend that's open.
 fn open_blends(db: State, user: User, formula: Formula, as_outsider: Bool) -> Map<Text, Formula> {
+  // Whatever it's nested in, another colorist's closed blend is never taken apart.
+  claim every id, _ in result { not is_secret_from(db, user.id, id) }
+
   var opened = Map<Text, Formula>(), waiting = blends_in(formula)
   while waiting.pop() is some(id) {
     if opened.has(id) or (as_outsider and is_closed(db, id)) { continue }
@@ -96,4 +100,11 @@ pub fn label(db: State, ingredient: Ingredient) -> Label {
       }
     }
   }
+}
+
+spec fn is_secret_from(db: State, user_id: Str, version_id: Str) -> Bool {
+  db.versions.row(version_id) is some(version)
+    and db.blends.row(version.blend_id) is some(blend)
+    and blend.is_closed
+    and blend.maker_id != user_id
 }
