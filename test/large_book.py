@@ -1,0 +1,118 @@
+#!/usr/bin/env python3
+"""Starts the built server with no data, and fills a very large formula book.
+
+It checks the deepest recipe against 28-digit arithmetic, for its maker and for a reader.
+"""
+import http.cookiejar
+import json
+import os
+import random
+import re
+import subprocess
+import time
+import urllib.request
+import uuid
+from collections import Counter
+from decimal import Decimal
+
+BLENDS, VISITS, LINES = 200, 1000, 40
+LOG = "server.log"
+
+
+def wait_for(what, find):
+    for _ in range(300):
+        try:
+            if found := find():
+                return found
+        except OSError:
+            pass
+        time.sleep(0.1)
+    raise SystemExit(f"gave up waiting for {what}")
+
+
+class Person:
+    def __init__(self, name):
+        self.opener = urllib.request.build_opener(
+            urllib.request.HTTPCookieProcessor(http.cookiejar.CookieJar()))
+        account = dict(name=name, email=f"{name}@example.com", password="a-long-password")
+        self.call("account/join", **account, code=None)
+        pattern = re.escape(account["email"]) + r'": "Your code to join"\n.*mail: +(\S+)'
+        code = wait_for("a code", lambda: re.search(pattern, open(LOG).read()))[1]
+        self.call("account/join", **account, code=code)
+        self.id = self.call("account/me")["id"]
+
+    def call(self, export, **arguments):
+        headers = {"Content-Type": "application/json", "Idempotency-Key": uuid.uuid4().hex}
+        request = urllib.request.Request(
+            f"{os.environ['URL']}/_calls/{export}", json.dumps(arguments).encode(), headers)
+        with self.opener.open(request, timeout=60) as reply:
+            return json.loads(reply.read() or "null", parse_float=Decimal)
+
+
+def random_formula(versions, prefix):
+    """The longest formula that's allowed, with the latest blends in it."""
+    ingredients = [{"blend": id} for id in versions[-LINES // 2:]]
+    for number in random.sample(range(500), LINES - len(ingredients)):
+        ingredients.append({"product": {"name": f"{prefix} {number}"}})
+    return [{"ingredient": it, "parts": random.randint(1, 50_000) / 10} for it in ingredients]
+
+
+def true_shares(formula, shares_by_version):
+    """Each product's or premix's share of a formula, by name."""
+    parts = [Decimal(str(line["parts"])) for line in formula]
+    shares, whole = Counter(), sum(parts)
+    for line, part in zip(formula, parts):
+        (kind, value), = line["ingredient"].items()
+        inside = shares_by_version[value] if kind == "blend" else {value["name"]: 1}
+        for name, share in inside.items():
+            shares[name] += share * part / whole
+    return shares
+
+
+def check_recipe(person, visit, shares):
+    for weight in ["0.1", "77.7", "5000"]:
+        steps = person.call("visits/recipe", id=visit, weight=float(weight), as_outsider=False)["steps"]
+        grams = {step["label"]["name"]: step["grams"] for step in steps}
+        assert sum(grams.values()) == Decimal(weight) and grams.keys() == shares.keys()
+        for name, share in shares.items():
+            assert abs(grams[name] - share * Decimal(weight)) < Decimal("0.1"), name
+
+
+def fill_and_check():
+    ana, bea, cleo = Person("ana"), Person("bea"), Person("cleo")
+    for colorist in [ana, bea]:
+        colorist.call("colorists/set_salon", change={"was": None, "now": "Studio"})
+    cleo.call("clients/choose", colorist_id=ana.id)
+
+    versions, for_maker, for_reader = [], {}, {}
+    for number in range(BLENDS):
+        name, is_closed = f"Blend {number}", number % 7 == 3
+        formula = random_formula(versions, "Secret" if is_closed else "Shade")
+        ana.call("blends/add", details={"name": name, "formula": formula}, is_closed=is_closed)
+        version = ana.call("pantry/contents")["offered"][-1]["ingredient"]["blend"]
+        versions.append(version)
+        for_maker[version] = true_shares(formula, for_maker)
+        for_reader[version] = {name: 1} if is_closed else true_shares(formula, for_reader)
+
+    for _ in range(VISITS):
+        formula = random_formula(versions, "Shade")
+        details = {"date": "2020-01-01", "service": "Gloss", "weight": 60, "formula": formula}
+        visit = ana.call("visits/record", client_id=cleo.id, details=details)
+    cleo.call("sharing/share", visit_id=visit, time_zone="UTC", reader_id=bea.id, last_day="9000-01-01")
+
+    check_recipe(ana, visit, true_shares(formula, for_maker))
+    check_recipe(bea, visit, true_shares(formula, for_reader))
+    assert "Secret" not in str(bea.call("visits/recipe", id=visit, weight=None, as_outsider=False))
+    assert ana.call("clients/list")[0]["visit_count"] == len(cleo.call("visits/mine")) == VISITS
+
+
+random.seed(1)
+with open(LOG, "w") as log:
+    server = subprocess.Popen(
+        [os.environ["PROGRAM"]], env={**os.environ, "SMTP": "log"}, stdout=log, stderr=log)
+try:
+    wait_for("the server", lambda: urllib.request.urlopen(f"{os.environ['URL']}/healthz"))
+    fill_and_check()
+finally:
+    server.terminate()
+    server.wait()
