@@ -12,6 +12,12 @@ h1 { font-size: 2rem; font-weight: 500 }
 h2, h3 { font-family: var(--font-heading); font-size: 1.25rem; font-weight: 500 }
 .brand { font-family: var(--font-heading); font-size: 1.25rem; color: var(--primary-text) }
 .account { display: flex; align-items: center; gap: 0.5rem; color: inherit; text-decoration: none }
+.account-name { max-width: 12rem; overflow: hidden; text-overflow: ellipsis; white-space: nowrap }
+
+/* On a tablet the bar has room for the sections, but not for the names beside them. */
+@media (max-width: 66rem) { .account-name { display: none } }
+@media (min-width: 40rem) and (max-width: 54rem) { .brand-name { display: none } }
+
 .count {
   margin-inline-start: 0.375rem;
   padding: 0.0625rem 0.375rem;
@@ -70,7 +76,15 @@ form:has(.panels) { max-width: none }
 .sign-in-again::backdrop { background: var(--background) }
 fieldset[name=code] { display: contents }
 
-.refusal { justify-items: center; align-items: center; padding-top: 20dvh; text-align: center }
+.refusal {
+  display: grid;
+  justify-items: center;
+  gap: 1.5rem;
+  max-width: 32rem;
+  margin-inline: auto;
+  padding: 15dvh 1rem 1rem;
+  text-align: center;
+}
 .refusal > svg { width: 3rem; height: 3rem; color: var(--primary-text) }
 .refusal h1 { font-size: 1.5rem }
 
@@ -135,6 +149,7 @@ h1 .dot { --dot-size: 2rem }
 hgroup p:has(.until) { display: flex; flex-wrap: wrap; align-items: center; gap: 0.375rem 0.75rem }
 .colorist-field { display: grid; gap: 0.375rem }
 .colorist-field input { width: 100% }
+.colorist-field [role=option] { max-width: min(22rem, 78vw); height: auto; white-space: normal; overflow-wrap: anywhere }
 .directory-search { width: min(24rem, 100%) }
 .directory { grid-template-columns: repeat(auto-fill, minmax(min(26rem, 100%), 1fr)) }
 .directory > li { display: flex; align-items: center; gap: 0.75rem }

@@ -214,3 +214,21 @@ test "a visit is repeated with its blends whole, and saved once if the reply is 
     expect hers.size == 2 and hers[0].id != visit and read(cleo, hers[0].id) == with_premix
   })
 }
+
+test "no screen is wider than a phone or a tablet" with scenarios, test_tabs {
+  set_time_limit(3m)
+  play(() => {
+    Story { ana, glow, visit, .. } = story()
+    _ = ana.send(
+      Server.account.rename(Edit.of("Ana", "Anastasia Maria de los Ángeles Ruiz-Whitfield"))
+    )
+    tab = ana.open_tab("/")
+    for path in ["/", "/visits/{visit}", "/visits/{visit}/correct", "/blends/{glow}"] {
+      tab.visit(path)
+      for width in [360, 700, 768, 880, 1_080] {
+        tab.resize(width, 800)
+        expect not tab.overflows_horizontally(css("html"))
+      }
+    }
+  })
+}

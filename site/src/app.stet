@@ -26,10 +26,10 @@ view ErrorPage(error: CallError) at else in Layout {
   if error.kind is :signed_out and not Server.session_ended {
     <Welcome/>
   } else {
-    <main class="flow narrow refusal">
+    <div class="refusal">
       <Icon name={icons.book_lock}/>
       <h1>{error.message}</h1>
       <a class="button" href="/">"Back to your book"</a>
-    </main>
+    </div>
   }
 }

@@ -35,12 +35,12 @@ pub view Shell(children: view()) in Layout {
 
   <div class="shell">
     <header>
-      <a class="brand" href="/"><Icon name={icons.swatch_book}/>"Swatchbook"</a>
+      <a class="brand" href="/" aria-label="Swatchbook"><Icon name={icons.swatch_book}/><span class="brand-name">"Swatchbook"</span></a>
       <Sections is_colorist={@me.salon is not none} waiting={@waiting}/>
       <div class="row">
         <a class="account" href="/account" aria-label="Your account">
           <Avatar name={@me.name}/>
-          <span class="wide-only">{@me.name}</span>
+          <span class="account-name">{@me.name}</span>
         </a>
         <button class="ghost small" on.click={Server.sign_out("/")}>"Sign out"</button>
       </div>
