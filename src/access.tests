@@ -57,7 +57,8 @@ fn set_up_circle(name: Str) -> Customer {
   // The test looks for leaks of what the first person sees, so she's a client and a reader too.
   for person in [copy maker, copy client] { person.send(Server.clients.choose(id_of(reader))) }
   plain = VisitDetails { ..gloss([product("{name} ash", 1)]), service: "{name} toner" }
-  _ = reader.send(Server.visits.record(id_of(maker), plain))
+  hers = reader.send(Server.visits.record(id_of(maker), plain))
+  share_with(maker, hers, colorist("next-{name}"))
   share_with(client, reader.send(Server.visits.record(id_of(client), plain)), maker)
   Customer { people: [maker, client, reader], refused: [(signed_out, "/_calls/account/me")] }
 }

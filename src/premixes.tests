@@ -140,6 +140,7 @@ test "a reader requests what her recipe needs, and its maker mixes and supplies 
     expect maker.texts(css("nav .count")) == ["1"]
     expect maker.texts(css(".received h3")) == ["7.5 g of Ember"]
       and maker.is_visible("“By Friday?”")
+    expect maker.has_text(css(".received"), "For Bea, Studio Nine · bea@example.com")
     expect not maker.has_text(css("main"), "Cleo")
     maker.click("Mix it")
     expect shown_steps(maker) == ["7C 4.5 g", "Secret red 3.0 g"]
@@ -151,6 +152,7 @@ test "a reader requests what her recipe needs, and its maker mixes and supplies 
     expect becomes_true(5s, () => reader.is_visible("Supplied"))
     reader.click("Premixes")
     expect reader.has_text(css(".sent"), "Reply: At the desk")
+    expect reader.has_text(css(".sent"), "From Ana, Studio Nine · ana@example.com")
   })
 }
 
@@ -173,5 +175,16 @@ test "a request for more can be withdrawn, or declined" with scenarios, test_tab
 
     expected: List<Text> = if is_withdrawn { ["Supplied"] } else { ["Declined", "Supplied"] }
     expect becomes_true(5s, () => tab.texts(css(".sent .badge")) == expected)
+  })
+}
+
+test "neither the client nor its own maker is offered a premix to request"
+    with scenarios, test_tabs {
+  play(() => {
+    Story { ana, cleo, visit, .. } = story()
+    for person in [ana, cleo] {
+      tab = person.open_tab("/visits/{visit}?whole=true")
+      expect tab.count(css(".premix")) == 1 and not tab.is_visible("Request Ember")
+    }
   })
 }

@@ -138,6 +138,11 @@ test "a client's page follows her colorist as she opens a blend, and isn't sent 
   play(() => {
     Story { ana, cleo, ember, .. } = story()
     tab = cleo.open_tab("/")
+    for i, tenths in [20, 10, 30] {
+      style = tab.attribute(css(".strip span:nth-child({i + 1})"), "style") else ""
+      expect style.contains("flex-grow: {tenths};")
+    }
+
     tab.click("Gloss, Feb 20, 2027")
     expect shown_steps(tab) == with_premix.map(step => "{step} g")
     expect tab.texts(css(".totals div")) == ["Premix 5.0 g", "Color 25.0 g", "Developer 30.0 g"]

@@ -35,7 +35,9 @@ pub view Shell(children: view()) in Layout {
 
   <div class="shell">
     <header>
-      <a class="brand" href="/" aria-label="Swatchbook"><Icon name={icons.swatch_book}/><span class="brand-name">"Swatchbook"</span></a>
+      <a class="brand" href="/" aria-label="Swatchbook">
+        <Icon name={icons.swatch_book}/><span class="brand-name">"Swatchbook"</span>
+      </a>
       <Sections is_colorist={@me.salon is not none} waiting={@waiting}/>
       <div class="row">
         <a class="account" href="/account" aria-label="Your account">
