@@ -71,6 +71,8 @@ export query batch(
   weight: Weight,
   as_outsider: Bool,
 ) -> Batch {
+  claim if succeeds { result.recipe.adds_up_to(weight) }
+
   versions = access.own_blend(db, user, id).versions
   number = version else versions.size
   if not (1 <= number <= versions.size) { fail calls.not_found("That blend has no such version.") }

@@ -21,6 +21,12 @@ pub data Recipe {
   opens_closed_blend: Bool,  // This is only ever true for that blend's maker.
 }
 
+pub spec fn Recipe.adds_up_to(self, weight: Weight) -> Bool {
+  @weight == weight
+    and @steps.sum(step => step.grams.units) == weight.units
+    and every step in @steps { step.grams >= 0 }
+}
+
 // With `as_outsider`, the user's own closed blends stay whole too, as they do for everyone else.
 pub fn work_out(
   db: State,
@@ -29,8 +35,7 @@ pub fn work_out(
   weight: Weight,
   as_outsider: Bool,
 ) -> Recipe {
-  claim result.weight == weight and result.steps.sum(step => step.grams.units) == weight.units
-  claim every step in result.steps { step.grams >= 0 }
+  claim result.adds_up_to(weight)
   claim every blend in result.opened { not is_secret_from(db, user.id, blend.version_id) }
 
   opened = open_blends(db, user, formula, as_outsider)

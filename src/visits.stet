@@ -75,8 +75,10 @@ export query recipe(
   weight: Weight?,
   as_outsider: Bool,
 ) -> Recipe {
-  claim if succeeds and weight is some(wanted) {
-    result.steps.sum(step => step.grams.units) == wanted.units
+  claim succeeds == (access.readable(db, user, now, id) is not none)
+  claim if succeeds {
+    access.readable(db, user, now, id) is some(found)
+      and result.adds_up_to(weight else found.details.weight)
   }
 
   details = access.visit(db, user, now, id).details
