@@ -19,6 +19,7 @@ data Portion { ingredient: Ingredient, fraction: Fraction }
 pub fn scale(formula: Formula, opened: Map<Text, Formula>, weight: Weight) -> List<Amount> {
   claim result.sum(amount => amount.grams.units) == weight.units
   claim every amount in result { amount.grams >= 0 }
+  claim every amount in result { mentions(formula, opened, amount.ingredient) }
   claim never panics
 
   portions = take_apart(formula, opened)
@@ -34,11 +35,13 @@ fn take_apart(formula: Formula, opened: Map<Text, Formula>) -> List<Portion> {
   // Nothing is lost or gained on the way, so there's always something to divide the weight among.
   claim result.sum(portion => portion.fraction.units) == whole_bowl.units
   claim every portion in result { portion.fraction >= 0 }
+  claim every portion in result { mentions(formula, opened, portion.ingredient) }
 
   var bowl = Map<Identity, Portion>()
   pour(edit bowl, formula, whole_bowl)
   for id in opened.keys().sorted().reversed() {
     invariant filled(bowl) == whole_bowl.units and none_negative(bowl)
+    invariant every _, portion in bowl { mentions(formula, opened, portion.ingredient) }
 
     portion = bowl.swap_remove(:blend(id)) else continue
     pour(edit bowl, opened.get(id) else never, portion.fraction)
@@ -52,6 +55,9 @@ fn pour(edit bowl: Map<Identity, Portion>, formula: Formula, fraction: Fraction)
   proved require fraction >= 0 and none_negative(bowl)
   proved require filled(bowl) + fraction.units <= whole_bowl.units
   claim filled(bowl) == filled(old bowl) + fraction.units and none_negative(bowl)
+  claim every key, portion in bowl {
+    (old bowl).get(key)?.ingredient == portion.ingredient or holds(formula, portion.ingredient)
+  }
 
   shares = fraction.split_by_weights(formula.map(line => line.parts.units))
     else panic("a formula has parts")
@@ -59,12 +65,24 @@ fn pour(edit bowl: Map<Identity, Portion>, formula: Formula, fraction: Fraction)
   for i, line in formula {
     invariant filled(bowl) == filled(old bowl) + shares[..i].sum(share => share.units)
     invariant none_negative(bowl)
+    invariant every key, portion in bowl {
+      (old bowl).get(key)?.ingredient == portion.ingredient or holds(formula, portion.ingredient)
+    }
 
     prove filled(bowl) + shares[i].units <= whole_bowl.units
     prove every _, portion in bowl { portion.fraction.units <= filled(bowl) }
     empty = Portion { ingredient: line.ingredient, fraction: 0 }
     bowl.get_or_insert(identity(line.ingredient), empty).fraction += shares[i]
   }
+}
+
+pub spec fn holds(formula: Formula, ingredient: Ingredient) -> Bool {
+  any line in formula { line.ingredient == ingredient }
+}
+
+// Whether this is written in the formula, or in any of the opened blends.
+pub spec fn mentions(formula: Formula, opened: Map<Text, Formula>, ingredient: Ingredient) -> Bool {
+  holds(formula, ingredient) or any _, lines in opened { holds(lines, ingredient) }
 }
 
 spec fn filled(bowl: Map<Identity, Portion>) -> Int {

@@ -4,7 +4,8 @@ import ../share/formulas { Formula, Grams, Ingredient, Weight, blends_in }
 import ../share/labels { Label, LabeledLine }
 import ./access
 import ./account
-import ./mixing
+import ./mixing { mentions }
+import ./recipe_specs { is_no_secret, is_saved_as, may_open, opens_rightly }
 import ./state { State }
 
 // A product to weigh, or a blend that stays whole, which is a premix.
@@ -37,6 +38,10 @@ pub fn work_out(
 ) -> Recipe {
   claim result.adds_up_to(weight)
   claim every blend in result.opened { not is_secret_from(db, user.id, blend.version_id) }
+  claim every blend in result.opened { may_open(db, user.id, as_outsider, blend.version_id) }
+  claim every step in result.steps {
+    is_no_secret(db, user.id, as_outsider, formula, step.label.ingredient)
+  }
 
   opened = open_blends(db, user, formula, as_outsider)
   var steps = mixing.scale(formula, opened, weight).map(amount => Step {
@@ -68,9 +73,24 @@ fn is_closed(db: State, version_id: Str) -> Bool { db.blend_of(version_id)?.is_c
 fn open_blends(db: State, user: User, formula: Formula, as_outsider: Bool) -> Map<Text, Formula> {
   // Whatever it's nested in, another colorist's closed blend is never taken apart.
   claim every id, _ in result { not is_secret_from(db, user.id, id) }
+  claim opens_rightly(db, user.id, as_outsider, formula, result)
 
   var opened = Map<Text, Formula>(), waiting = blends_in(formula)
   while waiting.pop() is some(id) {
+    invariant every id, lines in opened {
+      is_saved_as(db, id, lines) and may_open(db, user.id, as_outsider, id)
+    }
+
+    invariant every id: Text {
+      if opened.has(id) or waiting.has(id) { mentions(formula, opened, :blend(id)) }
+    }
+
+    invariant every id: Text {
+      if mentions(formula, opened, :blend(id)) and may_open(db, user.id, as_outsider, id) {
+        opened.has(id) or waiting.has(id)
+      }
+    }
+
     if opened.has(id) or (as_outsider and is_closed(db, id)) { continue }
     inside = access.inside(db, user, id) else continue
     waiting += blends_in(inside)

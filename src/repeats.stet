@@ -4,6 +4,7 @@ import server/backend { Now, User }
 import ../share/formulas { Formula, Line, Parts, blends_in }
 import ../share/labels { Label }
 import ./access
+import ./recipe_specs { is_no_secret }
 import ./recipes
 import ./state { State }
 import ./visits { Details }
@@ -12,6 +13,15 @@ import ./visits { Details }
 pub data Start { details: Details, unsupplied: List<Label> }
 
 export query start_from(user: User, db: State, now: Now, visit_id: Text?) -> Start? {
+  // The client will read the copy, so nothing in it comes out of a closed blend, whoever made that.
+  claim if succeeds and result is some(start) {
+    visit_id is some(id)
+      and access.readable(db, user, now, id) is some(found)
+      and every line in start.details.formula {
+        is_no_secret(db, user.id, true, found.details.formula, line.ingredient)
+      }
+  }
+
   earlier = access.visit(db, user, now, try visit_id).details
   can_copy = blends_in(earlier.formula).all(id => db.may_mix(user.id, id))
   formula = if can_copy { earlier.formula } else { as_weighed(db, user, earlier) }
