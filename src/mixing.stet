@@ -3,16 +3,7 @@
 import unicode
 import ../share/formulas { Formula, Grams, Ingredient, Weight }
 import ../share/products { Product }
-
-// A fraction of the whole bowl. It's far finer than any scale, so that an amount is rounded to a
-// tenth of a gram only once, however deep its blend was.
-type Fraction = Decimal(15)
-
-const whole_bowl: Fraction = 1
-
-pub data Amount { ingredient: Ingredient, grams: Grams }
-
-data Portion { ingredient: Ingredient, fraction: Fraction }
+import ./rounding { Amount, Fraction, Portion, whole_bowl }
 
 // `opened` has the formulas of the blends to take apart, by id. An ingredient that comes from
 // several of them gets one amount.
@@ -22,11 +13,7 @@ pub fn scale(formula: Formula, opened: Map<Text, Formula>, weight: Weight) -> Li
   claim every amount in result { mentions(formula, opened, amount.ingredient) }
   claim never panics
 
-  portions = take_apart(formula, opened)
-  grams = Grams(weight).split_by_weights(portions.map(portion => portion.fraction.units))
-    else panic("the fractions add up to one")
-
-  List.filled_by(portions.size, i => Amount { ingredient: portions[i].ingredient, grams: grams[i] })
+  rounding.round(take_apart(formula, opened), weight)
 }
 
 // A blend holds only blends with earlier ids. So going from the latest to the earliest opens each
