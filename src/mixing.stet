@@ -14,6 +14,10 @@ pub fn scale(formula: Formula, opened: Map<Text, Formula>, weight: Weight) -> Li
   claim result.sum(amount => amount.grams.units) == weight.units
   claim every amount in result { amount.grams >= 0 }
   claim every amount in result { mentions(formula, opened, amount.ingredient) }
+  claim if is_layered(opened) and all_are_mentioned(formula, opened) {
+    lists_each_once(formula, opened, result.map(amount => amount.ingredient))
+  }
+
   claim if is_layered(opened) and opened.size <= 3_000 {
     every amount in result {
       is_near_true_share(formula, opened, weight, amount.ingredient, amount.grams)
@@ -46,6 +50,10 @@ fn take_apart(formula: Formula, opened: Map<Text, Formula>) -> List<Portion> {
   claim result.sum(portion => portion.fraction.units) == whole_bowl.units
   claim every portion in result { portion.fraction >= 0 }
   claim every portion in result { mentions(formula, opened, portion.ingredient) }
+  claim if is_layered(opened) and all_are_mentioned(formula, opened) {
+    lists_each_once(formula, opened, result.map(portion => portion.ingredient))
+  }
+
   claim result.size <= 40 * (opened.size + 1)
   claim if is_layered(opened) {
     every portion in result { is_near_true_fraction(formula, opened, portion) }
@@ -55,64 +63,28 @@ fn take_apart(formula: Formula, opened: Map<Text, Formula>) -> List<Portion> {
   pour(edit bowl, formula, whole_bowl)
   ids = opened.keys().sorted()
   for at, id in reverse ids {
-    invariant filled(bowl) == whole_bowl.units and none_negative(bowl)
-    invariant is_keyed(bowl)
+    invariant filled(bowl) == whole_bowl.units and none_negative(bowl) and is_keyed(bowl)
     invariant every _, portion in bowl { mentions(formula, opened, portion.ingredient) }
     invariant bowl.size <= 40 * (ids.size - at + 1)
     invariant if is_layered(opened) {
-      every done in at..ids.size { not bowl.has(:blend(ids[done])) }
+      has_none_of(bowl, ids[at..]) and keeps_shares(bowl, formula, opened, ids.size - at + 1)
     }
 
-    invariant every wanted: Identity {
-      if is_layered(opened) {
-        is_poured(
-          gauge_for(opened, wanted),
-          measured(bowl, gauge_for(opened, wanted)),
-          formula,
-          whole_bowl.units,
-          ids.size - at + 1,
-        )
-      }
+    invariant if is_layered(opened) and all_are_mentioned(formula, opened) {
+      has_the_rest(bowl, formula, opened, ids[at..])
     }
 
     spec before = bowl
+    proof next_is_in_bowl(bowl, formula, opened, ids, at)
     portion = bowl.swap_remove(:blend(id)) else continue
     spec emptied = bowl
     pour(edit bowl, opened.get(id) else never, portion.fraction)
-    prove every wanted: Identity {
-      if is_layered(opened) {
-        is_poured(
-          gauge_for(opened, wanted),
-          measured(bowl, gauge_for(opened, wanted)),
-          formula,
-          whole_bowl.units,
-          ids.size - at + 1,
-        )
-      }
-    } by {
-      gauge = gauge_for(opened, wanted)
-      true_shares.opened_blend(opened, wanted, id)
-      prove measured(emptied, gauge)
-        == measured(before, gauge) - portion.fraction.units * gauge.drops_of(:blend(id))
-      one_more_pour(
-        gauge,
-        formula,
-        ids.size - at,
-        measured(before, gauge),
-        measured(bowl, gauge) - measured(emptied, gauge),
-        opened[id],
-        portion.fraction.units,
-        gauge.drops_of(:blend(id)),
-      )
-    }
+    proof shares_are_kept(before, emptied, bowl, formula, opened, id, ids.size - at)
+    proof keys_move_on(before, bowl, formula, opened, ids, at)
   }
 
-  prove every key, portion in bowl {
-    if is_layered(opened) { is_near_true_fraction(formula, opened, portion) }
-  } by {
-    measures_one_portion(bowl, opened, key)
-  }
-
+  proof ends_near_true_fractions(bowl, formula, opened, ids)
+  proof ends_with_each_once(bowl, formula, opened, ids)
   bowl.values()
 }
 
@@ -131,9 +103,7 @@ fn pour(edit bowl: Map<Identity, Portion>, formula: Formula, fraction: Fraction)
   }
 
   claim bowl.size <= (old bowl).size + formula.size
-  claim every gauge: Gauge {
-    is_poured(gauge, measured(bowl, gauge) - measured(old bowl, gauge), formula, fraction.units, 1)
-  }
+  claim was_poured(old bowl, bowl, formula, fraction)
 
   shares = fraction.split_by_weights(formula.map(line => line.parts.units))
     else panic("a formula has parts")
@@ -183,6 +153,26 @@ pub spec fn holds(formula: Formula, ingredient: Ingredient) -> Bool {
 // Whether this is written in the formula, or in any of the opened blends.
 pub spec fn mentions(formula: Formula, opened: Map<Text, Formula>, ingredient: Ingredient) -> Bool {
   holds(formula, ingredient) or any _, lines in opened { holds(lines, ingredient) }
+}
+
+pub spec fn all_are_mentioned(formula: Formula, opened: Map<Text, Formula>) -> Bool {
+  every id, _ in opened { mentions(formula, opened, :blend(id)) }
+}
+
+// Whether these are all the ingredients that aren't taken apart, with none of them twice.
+pub spec fn lists_each_once(
+  formula: Formula,
+  opened: Map<Text, Formula>,
+  listed: [Ingredient],
+) -> Bool {
+  listed.all_distinct(it => identity_of(it))
+    and (every id, _ in opened { not listed.has(:blend(id)) })
+    and every ingredient: Ingredient {
+      if mentions(formula, opened, ingredient) {
+        (ingredient is :blend(id) and opened.has(id))
+          or any it in listed { identity_of(it) == identity_of(ingredient) }
+      }
+    }
 }
 
 // What makes two ingredients the same thing, even if two colorists typed it differently.

@@ -18,6 +18,62 @@ spec fn has_identity(lines: [Line], key: Identity) -> Bool {
   any line in lines { identity_of(line.ingredient) == key }
 }
 
+spec fn has_none_of(bowl: Map<Identity, Portion>, done: [Text]) -> Bool {
+  every id in done { not bowl.has(:blend(id)) }
+}
+
+spec fn has_the_rest(
+  bowl: Map<Identity, Portion>,
+  formula: Formula,
+  opened: Map<Text, Formula>,
+  done: [Text],
+) -> Bool {
+  is_in_bowl(formula, bowl, done) and every id, lines in opened {
+    if done.has(id) { is_in_bowl(lines, bowl, done) }
+  }
+}
+
+spec fn are_in_order(opened: Map<Text, Formula>, ids: [Text]) -> Bool {
+  (every id: Text { ids.has(id) == opened.has(id) }) and every j in 0..ids.size {
+    every i in 0..j { ids[i] < ids[j] }
+  }
+}
+
+spec fn keeps_shares(
+  bowl: Map<Identity, Portion>,
+  formula: Formula,
+  opened: Map<Text, Formula>,
+  pours: Int,
+) -> Bool {
+  every wanted: Identity {
+    is_poured(
+      gauge_for(opened, wanted),
+      measured(bowl, gauge_for(opened, wanted)),
+      formula,
+      whole_bowl.units,
+      pours,
+    )
+  }
+}
+
+spec fn was_poured(
+  before: Map<Identity, Portion>,
+  after: Map<Identity, Portion>,
+  formula: Formula,
+  fraction: Fraction,
+) -> Bool {
+  every gauge: Gauge {
+    is_poured(gauge, measured(after, gauge) - measured(before, gauge), formula, fraction.units, 1)
+  }
+}
+
+// Whether each line is in the bowl, unless it's one of the blends that have been taken apart.
+spec fn is_in_bowl(lines: Formula, bowl: Map<Identity, Portion>, done: [Text]) -> Bool {
+  every line in lines {
+    bowl.has(identity_of(line.ingredient)) or (line.ingredient is :blend(id) and done.has(id))
+  }
+}
+
 // The drops of the gauge's ingredient in the bowl, counting those in blends that are still whole.
 spec fn measured(bowl: Map<Identity, Portion>, gauge: Gauge) -> Int {
   bowl.entry_list().sum(entry => entry.value.fraction.units * gauge.drops_of(entry.key))
@@ -172,4 +228,145 @@ proof fn errors_add_up(
   prove from_pouring.abs() <= 120_040 * all
   product_is_within(from_rounding, whole_bowl.units - 8_000_000_000, all, all)
   product_is_within(from_pouring, 120_040 * all, weight.units, 50_000)
+}
+
+proof fn next_is_in_bowl(
+  bowl: Map<Identity, Portion>,
+  formula: Formula,
+  opened: Map<Text, Formula>,
+  ids: List<Text>,
+  at: Int,
+) {
+  require 0 <= at < ids.size, are_in_order(opened, ids)
+  claim if is_layered(opened)
+      and all_are_mentioned(formula, opened)
+      and has_the_rest(bowl, formula, opened, ids[at + 1..]) {
+    bowl.has(:blend(ids[at]))
+  }
+
+  prove not ids[at + 1..].has(ids[at]) and opened.has(ids[at])
+  prove every id, lines in opened {
+    if is_layered(opened) and holds(lines, :blend(ids[at])) {
+      ids[at] < id and ids[at + 1..].has(id)
+    }
+  }
+}
+
+proof fn keys_move_on(
+  before: Map<Identity, Portion>,
+  after: Map<Identity, Portion>,
+  formula: Formula,
+  opened: Map<Text, Formula>,
+  ids: List<Text>,
+  at: Int,
+) {
+  require 0 <= at < ids.size, are_in_order(opened, ids), opened.has(ids[at])
+  require every key: Identity {
+    after.has(key)
+      == ((before.has(key) and key != :blend(ids[at])) or has_identity(opened[ids[at]], key))
+  }
+
+  claim if is_layered(opened) and has_none_of(before, ids[at + 1..]) {
+    has_none_of(after, ids[at..])
+  }
+
+  claim if has_the_rest(before, formula, opened, ids[at + 1..]) {
+    has_the_rest(after, formula, opened, ids[at..])
+  }
+
+  prove every id: Text {
+    ids[at..].has(id) == (id == ids[at] or ids[at + 1..].has(id))
+  }
+
+  prove every lines: Formula {
+    if is_in_bowl(lines, before, ids[at + 1..]) { is_in_bowl(lines, after, ids[at..]) }
+  }
+
+  prove is_in_bowl(opened[ids[at]], after, ids[at..])
+}
+
+proof fn shares_are_kept(
+  before: Map<Identity, Portion>,
+  emptied: Map<Identity, Portion>,
+  after: Map<Identity, Portion>,
+  formula: Formula,
+  opened: Map<Text, Formula>,
+  id: Text,
+  pours: Int,
+) {
+  require opened.has(id), before.has(:blend(id))
+  require was_poured(emptied, after, opened[id], before[:blend(id)].fraction)
+  require every gauge: Gauge {
+    measured(emptied, gauge)
+      == measured(before, gauge) - before[:blend(id)].fraction.units * gauge.drops_of(:blend(id))
+  }
+
+  claim if is_layered(opened) and keeps_shares(before, formula, opened, pours) {
+    keeps_shares(after, formula, opened, pours + 1)
+  }
+
+  if is_layered(opened) and keeps_shares(before, formula, opened, pours) {
+    prove every wanted: Identity {
+      is_poured(
+        gauge_for(opened, wanted),
+        measured(after, gauge_for(opened, wanted)),
+        formula,
+        whole_bowl.units,
+        pours + 1,
+      )
+    } by {
+      gauge = gauge_for(opened, wanted)
+      true_shares.opened_blend(opened, wanted, id)
+      one_more_pour(
+        gauge,
+        formula,
+        pours,
+        measured(before, gauge),
+        measured(after, gauge) - measured(emptied, gauge),
+        opened[id],
+        before[:blend(id)].fraction.units,
+        gauge.drops_of(:blend(id)),
+      )
+    }
+  }
+}
+
+proof fn ends_near_true_fractions(
+  bowl: Map<Identity, Portion>,
+  formula: Formula,
+  opened: Map<Text, Formula>,
+  ids: List<Text>,
+) {
+  require are_in_order(opened, ids), is_keyed(bowl)
+  claim if has_none_of(bowl, ids) and keeps_shares(bowl, formula, opened, opened.size + 1) {
+    every _, portion in bowl { is_near_true_fraction(formula, opened, portion) }
+  }
+
+  if has_none_of(bowl, ids) and keeps_shares(bowl, formula, opened, opened.size + 1) {
+    prove every key, portion in bowl { is_near_true_fraction(formula, opened, portion) } by {
+      measures_one_portion(bowl, opened, key)
+    }
+  }
+}
+
+proof fn ends_with_each_once(
+  bowl: Map<Identity, Portion>,
+  formula: Formula,
+  opened: Map<Text, Formula>,
+  ids: List<Text>,
+) {
+  spec listed = bowl.values().map(portion => portion.ingredient)
+
+  require are_in_order(opened, ids), is_keyed(bowl)
+
+  claim if has_none_of(bowl, ids) and has_the_rest(bowl, formula, opened, ids) {
+    lists_each_once(formula, opened, listed)
+  }
+
+  prove listed.size == bowl.size
+  prove every i in 0..listed.size { identity_of(listed[i]) == bowl.entry_list()[i].key }
+  prove listed.all_distinct(it => identity_of(it))
+  prove every key: Identity {
+    bowl.has(key) == any it in listed { identity_of(it) == key }
+  }
 }
