@@ -13,6 +13,11 @@ pub fn joined(name: Str) -> TestClient {
   as_user(name).with_login(post_join(name, mailed_code(name, since)))
 }
 
+pub fn signed_in_again(name: Str) -> TestClient {
+  signing_in = Server.account.sign_in(email_of(name), "a-password")
+  as_user(name).with_login(anonymous().post_call(signing_in))
+}
+
 fn email_of(name: Str) -> Text { "{name.lower_ascii().replace(" ", ".")}@example.com" }
 
 fn post_join(name: Str, code: Text?) -> Reply {

@@ -1,6 +1,6 @@
 // What a recipe has to be, in terms of the saved rows. Only claims use these. They call none of the
 // code that they judge, so that one slip can't change both.
-import server/private_rows { Private }
+import server/private_rows
 import ../share/formulas { Formula, Ingredient }
 import ./mixing { mentions }
 import ./state { State }
@@ -37,8 +37,12 @@ pub spec fn opens_rightly(
 }
 
 pub spec fn is_saved_as(db: State, version_id: Str, formula: Formula) -> Bool {
-  db.versions.row(version_id) is some(version)
-    and identical(version.formula, Private(version.formula.owner, formula))
+  saved_formula(db, version_id) is some(saved) and identical(saved, formula)
+}
+
+pub spec fn saved_formula(db: State, version_id: Str) -> Formula? {
+  version = try db.versions.row(version_id)
+  version.formula.read(private_rows.read_as(version.formula.owner))
 }
 
 // Whether this is written in the formula itself, or in a blend that the user may open.
@@ -50,8 +54,8 @@ pub spec fn is_no_secret(
   ingredient: Ingredient,
 ) -> Bool {
   mixing.holds(formula, ingredient) or any id: Text {
-    may_open(db, user_id, as_outsider, id) and any lines: Formula {
-      is_saved_as(db, id, lines) and mixing.holds(lines, ingredient)
-    }
+    may_open(db, user_id, as_outsider, id)
+      and saved_formula(db, id) is some(lines)
+      and mixing.holds(lines, ingredient)
   }
 }

@@ -37,6 +37,7 @@ pub fn work_out(
   as_outsider: Bool,
 ) -> Recipe {
   claim result.adds_up_to(weight)
+  claim terminates
   claim every blend in result.opened { not is_secret_from(db, user.id, blend.version_id) }
   claim every blend in result.opened { may_open(db, user.id, as_outsider, blend.version_id) }
   claim every step in result.steps {
@@ -74,6 +75,7 @@ fn open_blends(db: State, user: User, formula: Formula, as_outsider: Bool) -> Ma
   // Whatever it's nested in, another colorist's closed blend is never taken apart.
   claim every id, _ in result { not is_secret_from(db, user.id, id) }
   claim opens_rightly(db, user.id, as_outsider, formula, result)
+  claim terminates
 
   var opened = Map<Text, Formula>(), waiting = blends_in(formula)
   while waiting.pop() is some(id) {
@@ -90,6 +92,8 @@ fn open_blends(db: State, user: User, formula: Formula, as_outsider: Bool) -> Ma
         opened.has(id) or waiting.has(id)
       }
     }
+
+    decreases ((1 << 32) - opened.size, waiting.size)
 
     if opened.has(id) or (as_outsider and is_closed(db, id)) { continue }
     inside = access.inside(db, user, id) else continue

@@ -1,7 +1,10 @@
 import test_tabs { BrowserTab, css }
-import server/scenarios { TestClient, becomes_true }
+import server/scenarios {
+  TestClient, becomes_true, kill, move_clock, power_loss, send_sigterm, start, wait,
+}
 import ../share/formulas { Line, Parts }
 import ../share/products { Product }
+import ./account { signed_in_again }
 import ./blends { add_blend, revise_blend, use_blend }
 import ./colorists { colorist }
 import ./main { play }
@@ -53,6 +56,30 @@ test "a blend can be revised to hold a blend that holds its earlier version" wit
     _ = add_blend(ana, "Glow", [use_blend(ana, "Ember", 1), product("8N", 1)], false)
     revise_blend(ana, ember, [use_blend(ana, "Glow", 2), product("6R", 1)])
     expect batch(ana, ember) == ["6R 40.0", "7C 40.0", "8N 40.0"]
+  })
+}
+
+type Restart = not_at_all | after_kill | after_power_loss | after_stop
+
+test "blends still nest in order after the clock is set back, even across a restart"
+    with scenarios {
+  (step_back, restart) = (each(30s, 2h, 24h * 400), Restart.all[each(0..Restart.all.size)])
+  play(() => {
+    var ana = colorist("Ana")
+    ember = add_blend(ana, "Ember", [product("7C", 3), product("6R", 1)], true)
+    wait(1m)
+    _ = add_blend(ana, "Glow", [use_blend(ana, "Ember", 1), product("8N", 1)], false)
+
+    if restart is :after_kill { kill() }
+    if restart is :after_power_loss { power_loss() }
+    if restart is :after_stop { send_sigterm() }
+    move_clock(0s - step_back)
+    if restart is not :not_at_all { start([]) }
+
+    ana = signed_in_again("Ana")  // A session that began far in the future is refused.
+    revise_blend(ana, ember, [use_blend(ana, "Glow", 2), product("5R", 1)])
+    dusk = add_blend(ana, "Dusk", [use_blend(ana, "Ember", 3), use_blend(ana, "Glow", 1)], true)
+    expect batch(ana, dusk) == ["8N 45.0", "7C 33.8", "5R 30.0", "6R 11.2"]
   })
 }
 

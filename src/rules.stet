@@ -24,10 +24,12 @@ pub State is saved_state.Stored {
 
     only_own_profile = names.all_changes(before.names, (id, _, _) => id == user_id)
       and colorists.all_changes(before.colorists, (id, _, _) => id == user_id)
-    tx.guard_rule("only they can change someone's name or salon", only_own_profile)
+    kept_profile = tx.keeps_rule("only they can change someone's name or salon", only_own_profile)
+    proved require kept_profile
 
     only_own_shelf = products.all_changes(before.products, (key, _, _) => key.0 == user_id)
-    tx.guard_rule("only a colorist stocks her shelf", only_own_shelf)
+    kept_shelf = tx.keeps_rule("only a colorist stocks her shelf", only_own_shelf)
+    proved require kept_shelf
 
     is_her_choice = clients.all_changes(before.clients, (key, _, _) => key.1 == user_id)
     kept_choices = tx.keeps_rule("only a client chooses her colorists", is_her_choice)
@@ -61,15 +63,19 @@ pub State is saved_state.Stored {
       tx.keeps_rule("only a blend's maker answers a request, and only once", is_in_turn)
     proved require kept_requests
 
-    // The last two look inside private rows, which main.stet doesn't let a helper do. Ids sort in
-    // the order that they were made.
+    // The last two look inside private rows, which main.stet doesn't let a helper do.
     is_made_of_earlier = versions.all_changes(before.versions, (id, _, version) => {
       formula = version?.formula.read(private_rows.read_as(user_id)) else return false
       after.blend_of(id)?.maker_id == user_id
-        and blends_in(formula).all(inner => inner < id and before.may_mix(user_id, inner))
+        and blends_in(formula)
+          .all(inner => before.versions.has(inner) and before.may_mix(user_id, inner))
     })
 
-    tx.guard_rule("a maker's blend holds only earlier blends that she may mix", is_made_of_earlier)
+    kept_layers = tx.keeps_rule(
+      "a maker's blend holds only earlier blends that she may mix",
+      is_made_of_earlier,
+    )
+    proved require kept_layers
 
     mixes_own = visits.all_changes(before.visits, (_, _, new_visit) => {
       visit = new_visit else return true
@@ -77,9 +83,38 @@ pub State is saved_state.Stored {
       blends_in(details.formula).all(id => before.may_mix(user_id, id))
     })
 
-    tx.guard_rule("a visit's formula has only blends that its colorist may mix", mixes_own)
+    kept_mixes =
+      tx.keeps_rule("a visit's formula has only blends that its colorist may mix", mixes_own)
+    proved require kept_mixes
+  }
+
+  // These are also tested of all the saved rows, whenever another build may have saved them.
+  fn invariants(before: State, after: State, edit checks: saved_state.Checks) {
+    // The store promises that later ids sort after earlier ones, even if the clock is set back. No
+    // proof knows that, and mixing.stet depends on it.
+    is_in_order = after.versions.all_changes(before.versions, (id, _, new_version) => {
+      version = new_version else return true
+      formula = version.formula.read(private_rows.read_as(version.formula.owner)) else return false
+      formula.all(line => if line.ingredient is :blend(inner) { inner < id } else { true })
+    })
+
+    checks.guard_rule("a blend's id sorts after those of the blends in it", is_in_order)
+    prove if checks.have_passed() { is_in_order }
+    proved require if before.has_ordered_ids() and checks.have_passed() { after.has_ordered_ids() }
   }
 }
+
+pub spec fn State.has_ordered_ids(self) -> Bool {
+  every id: Text {
+    if recipe_specs.saved_formula(self, id) is some(formula) {
+      every line in formula {
+        if line.ingredient is :blend(inner) { inner < id }
+      }
+    }
+  }
+}
+
+pub proof fn new_state_has_ordered_ids() { claim State {}.has_ordered_ids() }
 
 // This also keeps a blend from being removed, or handed to someone else.
 fn changes_only_own_blends(before: State, after: State, user_id: Str) -> Bool {

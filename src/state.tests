@@ -58,8 +58,12 @@ fn version(owner: Str, formula: Formula, blend_id: Str = "ember") -> Version {
 }
 
 // Returns whether the rules let `user_id` make this edit to the sample.
-fn is_allowed(user_id: Str, after_hours: Int = 0, make_edit: fn(edit State)) -> Bool {
-  before = sample()
+fn is_allowed(
+  user_id: Str,
+  after_hours: Int = 0,
+  before: State = sample(),
+  make_edit: fn(edit State),
+) -> Bool {
   var after = copy before, tx = saved_state.fake_tx(user_id, Moment.epoch() + 1h * after_hours)
   make_edit(edit after)
   saved_state.run_rules(before, after, edit tx)
@@ -100,12 +104,39 @@ test "a version of a blend never changes" {
 
 test "a maker's blend holds only earlier blends that she may mix" {
   expect is_allowed("ana", db => db.versions.put("3", version("ana", [blend("2", 1)])))
-  expect not is_allowed("ana", db => db.versions.put("1", version("ana", [blend("2", 1)])))
   expect not is_allowed("ana", db => db.versions.put("3", version("ana", [blend("3", 1)])))
   expect not is_allowed("bea", db => db.versions.put("3", version("bea", [product("7C", 1)])))
   expect not is_allowed("bea", db => {
     db.blends.put("copy", Blend { ..ember, maker_id: "bea", versions: ["3"] })
     db.versions.put("3", version("bea", [blend("2", 1)], blend_id: "copy"))
+  })
+}
+
+test "a blend's id sorts after those of the blends in it" {
+  id = each("1", "3")
+  expect is_allowed("ana", db => db.versions.put(id, version("ana", [blend("2", 1)])))
+    == (id == "3")
+}
+
+test "a blend can't hold one that's saved in the same change" {
+  expect not is_allowed("ana", db => {
+    db.versions.put("3", version("ana", [product("7C", 1)]))
+    db.versions.put("4", version("ana", [blend("3", 1)]))
+  })
+}
+
+test "another's blend can be mixed once it's been supplied, but only that version of it" {
+  (status, id) = (each(Status.waiting, Status.declined, Status.supplied), each("2", "3"))
+  var before = sample()
+  before.versions.put("3", version("ana", [product("6R", 1)]))
+  before.requests.put("answered", Request { ..request, status })
+  may_mix = status is :supplied and id == "2"
+
+  in_visit = visit("cy", "cleo", line: blend(id, 1))
+  expect is_allowed("cy", before: before, db => db.visits.put("new", in_visit)) == may_mix
+  expect may_mix == is_allowed("cy", before: before, db => {
+    db.blends.put("dusk", Blend { ..ember, maker_id: "cy", versions: ["4"] })
+    db.versions.put("4", version("cy", [blend(id, 1)], blend_id: "dusk"))
   })
 }
 
