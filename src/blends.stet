@@ -8,6 +8,7 @@ import ../share/formulas { Formula, Weight }
 import ../share/labels { LabeledLine }
 import ../share/products { Name, Swatch }
 import ./access
+import ./recipe_specs { adds_up_to, is_recipe_for, saved_formula, shows_no_secret }
 import ./recipes { Recipe }
 import ./state { Blend, State, Version }
 
@@ -71,7 +72,16 @@ export query batch(
   weight: Weight,
   as_outsider: Bool,
 ) -> Batch {
-  claim if succeeds { result.recipe.adds_up_to(weight) }
+  claim if succeeds {
+    db.blends.row(id) is some(blend)
+      and blend.maker_id == user.id
+      and result.version == (version else blend.versions.size)
+      and blend.versions.get(result.version - 1) is some(version_id)
+      and saved_formula(db, version_id) is some(saved)
+      and adds_up_to(result.recipe, weight)
+      and is_recipe_for(result.recipe, db, user.id, as_outsider, saved)
+      and shows_no_secret(result.recipe, db, user.id, as_outsider, saved)
+  }
 
   versions = access.own_blend(db, user, id).versions
   number = version else versions.size

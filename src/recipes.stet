@@ -5,8 +5,12 @@ import ../share/labels { Label, LabeledLine }
 import ./access
 import ./account
 import ./mixing { mentions }
-import ./recipe_specs { is_no_secret, is_saved_as, may_open, opens_rightly }
+import ./recipe_specs {
+  adds_up_to, is_recipe_for, is_saved_as, may_open, opens_rightly, shows_no_secret, spells_out,
+}
+import ./rounding { Amount }
 import ./state { State }
+import ./true_shares { is_layered }
 
 // A product to weigh, or a blend that stays whole, which is a premix.
 pub data Step { label: Label, grams: Grams, is_own_blend: Bool }
@@ -22,12 +26,6 @@ pub data Recipe {
   opens_closed_blend: Bool,  // This is only ever true for that blend's maker.
 }
 
-pub spec fn Recipe.adds_up_to(self, weight: Weight) -> Bool {
-  @weight == weight
-    and @steps.sum(step => step.grams.units) == weight.units
-    and every step in @steps { step.grams >= 0 }
-}
-
 // With `as_outsider`, the user's own closed blends stay whole too, as they do for everyone else.
 pub fn work_out(
   db: State,
@@ -36,35 +34,60 @@ pub fn work_out(
   weight: Weight,
   as_outsider: Bool,
 ) -> Recipe {
-  claim result.adds_up_to(weight)
-  claim terminates
+  claim adds_up_to(result, weight) and is_recipe_for(result, db, user.id, as_outsider, formula)
   claim every blend in result.opened { not is_secret_from(db, user.id, blend.version_id) }
-  claim every blend in result.opened { may_open(db, user.id, as_outsider, blend.version_id) }
-  claim every step in result.steps {
-    is_no_secret(db, user.id, as_outsider, formula, step.label.ingredient)
-  }
+  claim shows_no_secret(result, db, user.id, as_outsider, formula)
+  claim terminates
 
   opened = open_blends(db, user, formula, as_outsider)
-  var steps = mixing.scale(formula, opened, weight).map(amount => Step {
+  prove if db.has_ordered_ids() { is_layered(opened) }
+  prove mixing.all_are_mentioned(formula, opened)
+  recipe = Recipe {
+    weight,
+    steps: steps_for(db, user, mixing.scale(formula, opened, weight)),
+    written: labeled(db, formula),
+    opened: spelled_out(db, opened),
+    opens_closed_blend: opened.any((id, _) => is_closed(db, id)),
+  }
+
+  prove if db.has_ordered_ids() { recipe_specs.has_true_amounts(recipe, formula, opened) }
+  recipe
+}
+
+// In the order in which they're weighed.
+fn steps_for(db: State, user: User, amounts: [Amount]) -> List<Step> {
+  claim result.sum(step => step.grams.units) == amounts.sum(amount => amount.grams.units)
+  claim is_permutation(
+    result.map(step => step.label.ingredient),
+    amounts.map(amount => amount.ingredient),
+  )
+  claim every step in result {
+    amounts.has(Amount { ingredient: step.label.ingredient, grams: step.grams })
+  }
+
+  var steps = amounts.map(amount => Step {
     label: label(db, amount.ingredient),
     grams: amount.grams,
     is_own_blend: amount.ingredient is :blend(id) and db.blend_of(id)?.maker_id == user.id,
   })
 
+  spec unsorted = steps
   steps.sort_by(
     step => (place_in_bowl(step.label.ingredient), -step.grams.units, step.label.name[..])
   )
 
-  Recipe {
-    weight,
-    steps,
-    written: labeled(db, formula),
-    opened: opened.map((version_id, lines) => OpenedBlend {
-      version_id,
-      lines: labeled(db, lines),
-    }),
-    opens_closed_blend: opened.any((id, _) => is_closed(db, id)),
+  proof permutation_map(steps, unsorted, step => step.label.ingredient)
+  prove unsorted.map(step => step.label.ingredient) == amounts.map(amount => amount.ingredient)
+  steps
+}
+
+fn spelled_out(db: State, opened: Map<Text, Formula>) -> List<OpenedBlend> {
+  claim result.map(blend => blend.version_id) == opened.keys()
+  claim every blend in result {
+    opened.get(blend.version_id) is some(lines) and spells_out(blend.lines, lines)
   }
+
+  opened.map((version_id, lines) => OpenedBlend { version_id, lines: labeled(db, lines) })
 }
 
 fn is_closed(db: State, version_id: Str) -> Bool { db.blend_of(version_id)?.is_closed == true }
@@ -110,6 +133,8 @@ fn place_in_bowl(ingredient: Ingredient) -> Int {
 }
 
 pub fn labeled(db: State, formula: Formula) -> List<LabeledLine> {
+  claim spells_out(result, formula)
+
   formula.map(line => LabeledLine { label: label(db, line.ingredient), parts: line.parts })
 }
 

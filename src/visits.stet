@@ -8,6 +8,7 @@ import ../share/labels { LabeledLine }
 import ./access { Readable, Standing }
 import ./account
 import ./colorists { Card }
+import ./recipe_specs { adds_up_to, is_recipe_for, shows_no_secret }
 import ./recipes { Recipe }
 import ./state { State, Visit }
 
@@ -78,7 +79,9 @@ export query recipe(
   claim succeeds == (access.readable(db, user, now, id) is not none)
   claim if succeeds {
     access.readable(db, user, now, id) is some(found)
-      and result.adds_up_to(weight else found.details.weight)
+      and adds_up_to(result, weight else found.details.weight)
+      and is_recipe_for(result, db, user.id, as_outsider, found.details.formula)
+      and shows_no_secret(result, db, user.id, as_outsider, found.details.formula)
   }
 
   details = access.visit(db, user, now, id).details
