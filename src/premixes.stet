@@ -6,6 +6,7 @@ import ../share/formulas { Weight }
 import ../share/labels { Label }
 import ./access
 import ./colorists { Card }
+import ./recipe_specs { lists_premix, readable_formula }
 import ./recipes
 import ./state { Request, State }
 
@@ -96,8 +97,15 @@ export mutation request(
 
 // This goes by the user's own recipe, so asking can't show whether one closed blend holds another.
 fn is_premix_in(db: State, user: User, now: Moment, visit_id: Text?, version_id: Str) -> Bool {
+  claim if succeeds and result and db.has_ordered_ids() {
+    visit_id is some(id)
+      and readable_formula(db, user.id, now, id) is some(formula)
+      and lists_premix(db, user.id, formula, version_id)
+  }
+
   details = access.visit(db, user, now, visit_id else return false).details
   recipe = recipes.work_out(db, user, details.formula, details.weight, as_outsider: false)
+  proof recipe_specs.blend_step_is_premix(recipe, db, user.id, details.formula, version_id)
   recipe.steps.any(step => step.label.version_id() == version_id)
 }
 

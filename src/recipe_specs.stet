@@ -29,6 +29,7 @@ pub spec fn is_recipe_for(
   any opened: Map<Text, Formula> {
     opens_rightly(db, user_id, as_outsider, formula, opened)
       and recipe.opened.map(blend => blend.version_id) == opened.keys()
+      and (every step in recipe.steps { mentions(formula, opened, step.label.ingredient) })
       and if db.has_ordered_ids() { has_true_amounts(recipe, formula, opened) }
   }
 }
@@ -124,5 +125,54 @@ pub spec fn is_no_secret(
     may_open(db, user_id, as_outsider, id)
       and saved_formula(db, id) is some(lines)
       and mixing.holds(lines, ingredient)
+  }
+}
+
+// ## Premixes
+
+// Rule 14.
+pub spec fn may_request(db: State, user_id: Str, now: Moment, version_id: Str) -> Bool {
+  has_been_supplied(db, user_id, version_id) or any visit_id: Text {
+    readable_formula(db, user_id, now, visit_id) is some(formula)
+      and lists_premix(db, user_id, formula, version_id)
+  }
+}
+
+pub spec fn has_been_supplied(db: State, user_id: Str, version_id: Str) -> Bool {
+  any id: Text {
+    db.requests.row(id) is some(request)
+      and request.sender_id == user_id
+      and request.version_id == version_id
+      and request.status is :supplied
+  }
+}
+
+// A visit's formula, if the user may read it now.
+pub spec fn readable_formula(db: State, user_id: Str, now: Moment, visit_id: Text) -> Formula? {
+  visit = try db.visits.row(visit_id)
+  is_shared = db.shares.row((visit_id, user_id)) is some(share) and now < share.ends_at
+  if not (user_id == visit.client_id or user_id == visit.colorist_id or is_shared) { return none }
+  visit.details.read(private_rows.read_as(visit.details.owner))?.formula
+}
+
+// Whether the user's recipe for this formula comes to this blend, and has to leave it whole.
+pub spec fn lists_premix(db: State, user_id: Str, formula: Formula, version_id: Str) -> Bool {
+  not may_open(db, user_id, false, version_id) and any opened: Map<Text, Formula> {
+    opens_rightly(db, user_id, false, formula, opened)
+      and mentions(formula, opened, :blend(version_id))
+  }
+}
+
+pub proof fn blend_step_is_premix(
+  recipe: Recipe,
+  db: State,
+  user_id: Str,
+  formula: Formula,
+  version_id: Text,
+) {
+  require is_recipe_for(recipe, db, user_id, false, formula)
+  claim if db.has_ordered_ids()
+      and recipe.steps.map(step => step.label.ingredient).has(:blend(version_id)) {
+    lists_premix(db, user_id, formula, version_id)
   }
 }

@@ -50,6 +50,7 @@ pub fn work_out(
     opens_closed_blend: opened.any((id, _) => is_closed(db, id)),
   }
 
+  prove every step in recipe.steps { mentions(formula, opened, step.label.ingredient) }
   prove if db.has_ordered_ids() { recipe_specs.has_true_amounts(recipe, formula, opened) }
   recipe
 }

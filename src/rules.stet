@@ -63,6 +63,17 @@ pub State is saved_state.Stored {
       tx.keeps_rule("only a blend's maker answers a request, and only once", is_in_turn)
     proved require kept_requests
 
+    is_premix = requests_only_premixes(before, after, user_id)
+    tx.guard_rule("a colorist requests only another's closed blend, or a refill", is_premix)
+
+    // A request doesn't say which visit it's for, so testing the rest of rule 14 would mean working
+    // out every recipe that its sender can read. All of it is proved instead.
+    if not tx.skips_proof {
+      proved require if before.has_ordered_ids() {
+        requests_only_listed_premixes(before, after, user_id, tx.now)
+      }
+    }
+
     // The last two look inside private rows, which main.stet doesn't let a helper do.
     is_made_of_earlier = versions.all_changes(before.versions, (id, _, version) => {
       formula = version?.formula.read(private_rows.read_as(user_id)) else return false
@@ -163,4 +174,28 @@ fn moves_requests_in_turn(before: State, after: State, user_id: Str) -> Bool {
       (none, none) => true
     }
   })
+}
+
+fn requests_only_premixes(before: State, after: State, user_id: Str) -> Bool {
+  after.requests.all_changes(before.requests, (_, old_request, new_request) => {
+    (none, some(sent)) = (old_request, new_request) else return true
+    blend = before.blend_of(sent.version_id) else return false
+    before.colorists.has(user_id)
+      and ((blend.is_closed and blend.maker_id != user_id)
+        or before.was_supplied(user_id, sent.version_id))
+  })
+}
+
+spec fn requests_only_listed_premixes(
+  before: State,
+  after: State,
+  user_id: Str,
+  now: Moment,
+) -> Bool {
+  every id: Text {
+    if before.requests.row(id) is none and after.requests.row(id) is some(sent) {
+      before.colorists.has(user_id)
+        and recipe_specs.may_request(before, user_id, now, sent.version_id)
+    }
+  }
 }

@@ -9,7 +9,7 @@ import server/saved_state
 import server/store
 import ../share/formulas { Formula, Weight, blends_in }
 import ../share/products { Name, Product, Swatch }
-import ./recipe_specs
+import ./recipe_specs { has_been_supplied, is_made_by }
 
 // A form shows the message that follows each `where`.
 pub type UserName = Text
@@ -155,11 +155,18 @@ pub fn State.blend_of(self, version_id: Str) -> Blend? {
 
 // Whether a colorist may write this version of a blend in a formula.
 pub fn State.may_mix(self, colorist_id: Str, version_id: Str) -> Bool {
+  claim result
+    == (@blend_of(version_id) is not none
+      and (is_made_by(self, colorist_id, version_id)
+        or has_been_supplied(self, colorist_id, version_id)))
+
   blend = @blend_of(version_id) else return false
   blend.maker_id == colorist_id or @was_supplied(colorist_id, version_id)
 }
 
 pub fn State.was_supplied(self, colorist_id: Str, version_id: Str) -> Bool {
+  claim result == has_been_supplied(self, colorist_id, version_id)
+
   @requests.count_by(it => it.supplied, (colorist_id, version_id)) > 0
 }
 

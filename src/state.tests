@@ -182,3 +182,15 @@ test "only a blend's maker answers a request, and only once" {
   expect not is_allowed(user, db => db.requests.put("new", Request { ..request, maker_id: "cy" }))
   expect not is_allowed(user, db => db.requests.put("waiting", Request { ..supplied, weight: 9 }))
 }
+
+test "a colorist requests only another's closed blend, or a refill" {
+  sender = each("ana", "bea", "cleo")
+  expect is_allowed(sender, db => db.requests.put("new", Request { ..request, sender_id: sender }))
+    == (sender == "bea")
+
+  var opened = sample()
+  opened.blends.put("ember", Blend { ..ember, is_closed: false })
+  expect not is_allowed("cy", before: opened, db => db.requests.put("new", request))
+  opened.requests.put("supplied", Request { ..request, status: :supplied })
+  expect is_allowed("cy", before: opened, db => db.requests.put("new", request))
+}
