@@ -16,7 +16,7 @@ pub State is saved_state.Stored {
       blends: _,
       versions,
       visits,
-      shares: _,
+      shares,
       requests: _,
     } = after
 
@@ -57,6 +57,11 @@ pub State is saved_state.Stored {
     kept_shares =
       tx.keeps_rule("only the client shares her visits, and only with a colorist", is_hers)
     proved require kept_shares
+
+    ends_later =
+      shares.all_new_values(before.shares, share => share.ends_at, ends_at => tx.now < ends_at)
+    kept_ends = tx.keeps_rule("a share is saved with time left to run", ends_later)
+    proved require kept_ends
 
     is_in_turn = moves_requests_in_turn(before, after, user_id)
     kept_requests =
@@ -101,6 +106,12 @@ pub State is saved_state.Stored {
 
   // These are also tested of all the saved rows, whenever another build may have saved them.
   fn invariants(before: State, after: State, edit checks: saved_state.Checks) {
+    ends_on_time = after.shares.all_changes(
+      before.shares,
+      (_, _, share) => ends_at_a_midnight(share else return true),
+    )
+    checks.guard_rule("a share ends as its last day does, somewhere in the world", ends_on_time)
+
     // The store promises that later ids sort after earlier ones, even if the clock is set back. No
     // proof knows that, and mixing.stet depends on it.
     is_in_order = after.versions.all_changes(before.versions, (id, _, new_version) => {
@@ -158,6 +169,12 @@ fn shares_only_own_visits(before: State, after: State, user_id: Str) -> Bool {
     visit = after.visits.get(key.0) else return share is none
     visit.client_id == user_id and (share is none or after.colorists.has(key.1))
   })
+}
+
+// Clocks are from 14 hours ahead of UTC to 12 behind it.
+fn ends_at_a_midnight(share: Share) -> Bool {
+  midnight_in_utc = share.last_day.start_of_day() + 24h
+  midnight_in_utc - 14h <= share.ends_at <= midnight_in_utc + 12h
 }
 
 // Its sender adds a request. While it waits, she may withdraw it, or the blend's maker may answer.

@@ -45,6 +45,17 @@ export mutation share(
   reader_id: Text,
   last_day: time.Date,
 ) {
+  // Rule 12. The library says nothing of the very first and last years.
+  claim if succeeds {
+    db.shares.row((visit_id, reader_id)) is some(saved)
+      and saved.last_day == last_day
+      and if 0 < last_day.year < 9998 {
+        ends_with_its_day(saved, tzdata.load(time_zone) else Zone.new_utc())
+      }
+  }
+
+  claim db.shares.differs_only_at(old db.shares, (visit_id, reader_id))
+
   visit = access.visit_to_share(db, user, now, visit_id)
   access.check_other_colorist(db, user, reader_id)
   if reader_id == visit.colorist_id {
@@ -61,6 +72,10 @@ export mutation share(
 }
 
 export mutation stop(user: User, edit db: State, now: Now, visit_id: Text, reader_id: Text) {
+  claim succeeds == ((old db).visits.row(visit_id)?.client_id == user.id)
+  claim if succeeds { db.shares.row((visit_id, reader_id)) is none }
+  claim db.shares.differs_only_at(old db.shares, (visit_id, reader_id))
+
   _ = access.visit_to_share(db, user, now, visit_id)
   db.shares.remove((visit_id, reader_id))
 }
@@ -68,4 +83,13 @@ export mutation stop(user: User, edit db: State, now: Now, visit_id: Text, reade
 // The midnight that ends `day`. A zone that's newer than this build is taken to be UTC.
 fn end_of(day: time.Date, time_zone: Str) -> Moment? {
   (tzdata.load(time_zone) else Zone.new_utc()).start_of_day(try day.plus_days(1))
+}
+
+// Whether the share ends at the first moment when the date in that zone is past its last day.
+spec fn ends_with_its_day(saved: Share, clients_zone: Zone) -> Bool {
+  clients_zone.to_local(saved.ends_at).date.is_after(saved.last_day) and every moment: Moment {
+    if moment < saved.ends_at {
+      not clients_zone.to_local(moment).date.is_after(saved.last_day)
+    }
+  }
 }

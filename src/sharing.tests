@@ -63,8 +63,14 @@ test "only the client shares a visit, stops a share or sees who has it" with sce
 test "a share lasts to the client's midnight, through a restart, and can be renewed"
     with scenarios {
   // The clocks in Los Angeles go forward on March 14.
-  (time_zone, hours_left) =
-    each(("UTC", 327), ("America/Los_Angeles", 334), ("Asia/Tokyo", 318), ("Nowhere", 327))
+  (time_zone, hours_left) = each(
+    ("UTC", 327),
+    ("America/Los_Angeles", 334),
+    ("Asia/Tokyo", 318),
+    ("Nowhere", 327),
+    ("Pacific/Kiritimati", 313),
+    ("Etc/GMT+12", 339),
+  )
   play(() => {
     (Story { cleo, visit, .. }, bea) = (story(), colorist("Bea"))
     share_with(cleo, visit, bea, until: "2027-03-14", time_zone: time_zone)
@@ -83,6 +89,18 @@ test "a share lasts to the client's midnight, through a restart, and can be rene
     share_with(cleo, visit, bea)
     expect read(bea, visit) == with_premix
   })
+}
+
+// The rules would refuse a share whose end was outside these limits.
+test "in every time zone, a day ends from 14 hours before it does in UTC to 12 hours after" {
+  for last_day in ["2027-03-13", "2027-09-04", "2027-12-31", "2400-06-30", "9999-12-30"].map(
+    text => day(text)
+  ) {
+    midnight = last_day.start_of_day() + 24h
+    for name in tzdata.names() {
+      expect end_of(last_day, name) is some(end) and midnight - 14h <= end <= midnight + 12h
+    }
+  }
 }
 
 test "a share needs another colorist, and a date that hasn't passed" with scenarios {

@@ -40,8 +40,10 @@ fn visit(colorist_id: Str, client_id: Str, line: Line = product("7C", 1)) -> Vis
   }
 }
 
+// Its last day is the one that ends, in UTC, after that many hours.
 fn until(hours: Int) -> Share {
-  Share { last_day: time.date(Moment.epoch()), ends_at: Moment.epoch() + 1h * hours }
+  ends_at = Moment.epoch() + 1h * hours
+  Share { last_day: time.date(ends_at - 1h), ends_at }
 }
 
 const request = Request {
@@ -170,6 +172,19 @@ test "only the client shares her visits, and only with a colorist" {
   expect is_allowed(user, db => db.shares.remove(("gloss", "cy"))) == (user == "cleo")
   expect not is_allowed(user, db => db.shares.put(("gloss", "dara"), until(24)))
   expect not is_allowed(user, db => db.shares.put(("nothing", "bea"), until(24)))
+}
+
+test "a share is saved with time left to run" {
+  hours = each(23, 24)
+  expect is_allowed("cleo", after_hours: hours, db => db.shares.put(("gloss", "bea"), until(24)))
+    == (hours < 24)
+}
+
+test "a share ends as its last day does, somewhere in the world" {
+  (past_midnight, is_near) =
+    each((0s - 14h - 1ms, false), (0s - 14h, true), (12h, true), (12h + 1ms, false))
+  share = Share { ..until(48), ends_at: Moment.epoch() + 48h + past_midnight }
+  expect is_allowed("cleo", db => db.shares.put(("gloss", each("bea", "cy")), share)) == is_near
 }
 
 test "only a blend's maker answers a request, and only once" {
