@@ -73,6 +73,24 @@ export mutation request(
   weight: Weight,
   note: Message,
 ) {
+  // All that's saved is one request, and nothing in that comes from the visit but its sender's
+  // choices.
+  claim identical(db, State { ..old db, requests: db.requests })
+  claim if succeeds {
+    any id: Text {
+      db.requests.differs_only_at(old db.requests, id)
+        and db.blend_of(version_id) is some(blend)
+        and db.requests.row(id) == Request {
+          sender_id: user.id,
+          maker_id: blend.maker_id,
+          version_id,
+          weight,
+          note,
+          sent_at: old tx.now,
+        }
+    }
+  }
+
   access.check_colorist(db, user)
   if not (db.was_supplied(user.id, version_id)
       or is_premix_in(db, user, tx.now, visit_id, version_id)) {

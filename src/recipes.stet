@@ -1,4 +1,6 @@
 // A formula as one person may read it, scaled to a weight.
+part recipes_proofs
+
 import server/backend { User }
 import ../share/formulas { Formula, Grams, Ingredient, Weight, blends_in }
 import ../share/labels { Label, LabeledLine }
