@@ -1,19 +1,20 @@
 // These tests find each export by themselves, so they cover any that's added later.
-import calls { Edit }
+import calls { Edit, Seen }
 import server/access_test { Customer }
 import server/request_search
-import server/scenarios { anonymous }
+import server/scenarios { TestClient, anonymous }
 import server/two_worlds
-import ./account { id_of, joined }
+import ./account { id_of, joined, reset_password }
 import ./blends { Details, add_blend, revise_blend, use_blend }
 import ./clients { client_of }
 import ./colorists { colorist }
 import ./main { play }
-import ./mixing { product }
+import ./mixing { blend, product }
 import ./premixes { ask, version_of }
 import ./sharing { share_with }
 import ./visits { Story, day, gloss, story }
-import ../share/products { Product }
+import ../share/formulas { Line }
+import ../share/products { Kind, Product }
 import ./shelf
 import ./repeats
 
@@ -40,6 +41,8 @@ fn set_up_circle(name: Str) -> Customer {
   (maker, reader) = (colorist(name), colorist("reader-{name}"))
   (client, signed_out) = (client_of(maker, "client-{name}"), joined("old-{name}"))
   expect signed_out.post("/_calls/sign_out", "").status() == 204
+  reset_password("old-{name}")
+  _ = maker.send(Server.account.rename(Edit.of(name, "{name} Smith")))
 
   maker.send(Server.shelf.add(Product { name: "{name} red" }))
   _ = add_blend(maker, "{name} ember", [product("{name} red", 1)], true)
@@ -48,11 +51,21 @@ fn set_up_circle(name: Str) -> Customer {
   revise_blend(maker, glow, [ember, product("{name} gold", 1)])
   first = gloss([ember, product("{name} gold", 2)])
   visit = maker.send(Server.visits.record(id_of(client), first))
-  corrected = VisitDetails { ..first, service: "{name} gloss" }
+  corrected = VisitDetails { ..first, service: "{name} gloss", minutes: 35 }
   _ = maker.send(Server.visits.correct(visit, Edit.of(first, corrected)))
   share_with(client, visit, reader)
+  client.send(Server.sharing.stop(visit, id_of(reader)))
+  share_with(client, visit, reader)
   _ = reader.send(Server.repeats.start_from(visit))
+  reader.send(Server.premixes.withdraw(ask(reader, visit, version_of(maker, "{name} ember"))))
   _ = ask(reader, visit, version_of(maker, "{name} ember"))
+  (bought, mixed) = (gloss([product("{name} gold", 1)]), gloss([ember]))
+  mistake = maker.send(Server.visits.record(id_of(client), bought))
+  for change in [Edit.of(bought, mixed), Edit.of(mixed, bought)] {
+    _ = maker.send(Server.visits.correct(mistake, change))
+  }
+
+  maker.send(Server.visits.delete(mistake, Seen.of(bought)))
 
   // The test looks for leaks of what the first person sees, so she's a client and a reader too.
   for person in [copy maker, copy client] { person.send(Server.clients.choose(id_of(reader))) }
@@ -61,6 +74,41 @@ fn set_up_circle(name: Str) -> Customer {
   share_with(maker, hers, colorist("next-{name}"))
   share_with(client, reader.send(Server.visits.record(id_of(client), plain)), maker)
   Customer { people: [maker, client, reader], refused: [(signed_out, "/_calls/account/me")] }
+}
+
+// The first test can't vary what a correction began from, since that has to match what's saved.
+test "no form of correction by anyone else changes a visit, or tests a guess at it" with scenarios {
+  play(() => {
+    (Story { ana, cleo, visit, .. }, bea, di) = (story(), colorist("Bea"), colorist("Di"))
+    share_with(cleo, visit, bea)
+    for chosen in [copy bea, copy di] { cleo.send(Server.clients.choose(id_of(chosen))) }
+    saved = ana.send(Server.visits.one(visit)).details
+    var guesses: List<VisitDetails> = [
+      saved,
+      VisitDetails { ..saved, minutes: 20 },
+      gloss([use_blend(ana, "Ember", 1)]),
+    ]
+    for kind in Kind.all {
+      guesses.push(gloss([Line { ingredient: :product(Product { name: "7C", kind }), parts: 1 }]))
+    }
+
+    for (person, status) in [(cleo, 403), (bea, 403), (di, 404)] {
+      var refusals = Set<(Int, Text)>()
+      for was in guesses {
+        for wanted in guesses {
+          reply = person.post_call(Server.visits.correct(visit, Edit.of(was, wanted)))
+          refusals.add((reply.status(), reply.body))
+        }
+
+        reply = person.post_call(Server.visits.delete(visit, Seen.of(was)))
+        refusals.add((reply.status(), reply.body))
+      }
+
+      expect refusals.size == 1 and refusals.all(refusal => refusal.0 == status)
+    }
+
+    expect ana.send(Server.visits.one(visit)).details == saved
+  })
 }
 
 // Each test below plays a scene twice, changing only a secret, and fails if any route then sends an
@@ -93,6 +141,8 @@ test "nobody else can tell what's in a closed blend that's inside an open one" w
     // Bea gets the premix, and mixes a blend of her own with it.
     ana.send(Server.premixes.answer(ask(bea, visit, version_of(ana, "Ember")), true, ""))
     _ = add_blend(bea, "Dusk", [use_blend(bea, "Ember", 1), product("7C", 1)], false)
+    guess_by_correcting(bea, cleo, visit, [version_of(ana, "Base"), version_of(ana, "Ember")])
+    use_accounts([bea, cleo])
   })
 }
 
@@ -103,6 +153,8 @@ test "a visit's colorist and its other readers can't tell that it's been shared"
     share_with(cleo, visit, di)
     with_bea = Server.sharing.share(visit, "UTC", id_of(bea), day("2027-03-31"))
     _ = worlds.secretly(owner: cleo, outsiders: [ana, di], () => cleo.post_call(with_bea))
+    guess_by_correcting(ana, cleo, visit, [version_of(ana, "Ember")])
+    use_accounts([ana, di])
   })
 }
 
@@ -113,6 +165,38 @@ test "a reader can't tell that the client has other visits" with scenarios {
     share_with(cleo, visit, bea)
     cleo.send(Server.clients.choose(id_of(bea)))
     another = Server.visits.record(id_of(cleo), gloss([product("6N", 1)]))
-    _ = worlds.secretly(owner: cleo, outsiders: [bea], () => ana.post_call(another))
+    hidden = worlds.secretly(owner: cleo, outsiders: [bea], () => ana.post_call(another))
+    guess_by_correcting(bea, cleo, hidden.body.replace("\"", ""), [version_of(ana, "Ember")])
+    use_accounts([bea])
   })
+}
+
+// two_worlds can't make up arguments for the calls below, but it compares what they're answered.
+
+// The outsider tries to correct the target with a right and a wrong guess at what it says. Then she
+// corrects a visit of her own, to have each of these blends.
+fn guess_by_correcting(outsider: TestClient, client: TestClient, target: Str, versions: [Text]) {
+  plain = gloss([product("6N", 1)])
+  timed = VisitDetails { ..plain, minutes: 20 }
+  _ = outsider.post_call(Server.visits.correct(target, Edit.of(plain, timed)))
+  _ = outsider.post_call(Server.visits.correct(target, Edit.of(timed, plain)))
+
+  client.send(Server.clients.choose(id_of(outsider)))
+  hers = outsider.send(Server.visits.record(id_of(client), plain))
+  _ = outsider.send(Server.visits.correct(hers, Edit.of(plain, timed)))
+  for id in versions {
+    saved = outsider.send(Server.visits.one(hers)).details
+    guess = VisitDetails { ..saved, formula: [blend(id, 1)] }
+    _ = outsider.post_call(Server.visits.correct(hers, Edit.of(saved, guess)))
+  }
+}
+
+fn use_accounts(outsiders: [TestClient]) {
+  for outsider in outsiders {
+    name = outsider.send(Server.account.me()).name
+    _ = outsider.send(Server.account.rename(Edit.of(name, "{name} Smith")))
+  }
+
+  _ = joined("Eve")
+  reset_password("Eve")
 }

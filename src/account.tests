@@ -4,6 +4,7 @@ import server/scenarios {
   Checkpoint, Reply, TestClient, anonymous, as_user, becomes_true, checkpoint, last_as_reply,
 }
 import ./main { play }
+import ./reset
 
 // `Server.FILE.NAME(…)` makes the call that the page would. A client's `send` sends it and returns
 // the result, or fails as it would on the page. `post_call` returns the whole reply.
@@ -16,6 +17,13 @@ pub fn joined(name: Str) -> TestClient {
 pub fn signed_in_again(name: Str) -> TestClient {
   signing_in = Server.account.sign_in(email_of(name), "a-password")
   as_user(name).with_login(anonymous().post_call(signing_in))
+}
+
+// This signs them out everywhere.
+pub fn reset_password(name: Str) {
+  since = checkpoint()
+  anonymous().send(Server.reset.send_link(email_of(name)))
+  anonymous().send(Server.reset.set_password(mailed_code(name, since), "a-password"))
 }
 
 fn email_of(name: Str) -> Text { "{name.lower_ascii().replace(" ", ".")}@example.com" }
