@@ -2,17 +2,17 @@
 import calls { Edit, Seen }
 import server/access_test { Customer }
 import server/request_search
-import server/scenarios { TestClient, anonymous }
+import server/scenarios { Reply, TestClient, anonymous }
 import server/two_worlds
 import ./account { id_of, joined, reset_password }
-import ./blends { Details, add_blend, revise_blend, use_blend }
+import ./blends { Details, add_blend, open_blend, revise_blend, use_blend }
 import ./clients { client_of }
 import ./colorists { colorist }
 import ./main { play }
 import ./mixing { blend, product }
 import ./premixes { ask, version_of }
 import ./sharing { share_with }
-import ./visits { Story, day, gloss, story }
+import ./visits { Story, day, gloss, read, story, taken_apart }
 import ../share/formulas { Line }
 import ../share/products { Kind, Product }
 import ./shelf
@@ -171,6 +171,138 @@ test "a reader can't tell that the client has other visits" with scenarios {
   })
 }
 
+test "a maker can't tell which client or visit a premix is requested for" with scenarios {
+  set_time_limit(10m)
+  two_worlds.run(play, worlds => {
+    (Story { ana, cleo, visit, .. }, bea) = (story(), colorist("Bea"))
+    (dara, ember) = (client_of(ana, "Dara"), version_of(ana, "Ember"))
+    daras = ana.send(Server.visits.record(id_of(dara), gloss([blend(ember, 1)])))
+    _ = worlds.secretly_either(
+      owner: bea,
+      outsiders: [ana],
+      () => share_and_request(cleo, visit, bea, ember),
+      () => share_and_request(dara, daras, bea, ember),
+    )
+
+    received = ana.send(Server.premixes.list()).received
+    ana.send(Server.premixes.answer(received[0].id, true, "At the desk"))
+    guess_by_correcting(ana, cleo, visit, [ember])
+    use_accounts([ana])
+  })
+}
+
+fn share_and_request(client: TestClient, visit: Str, reader: TestClient, version_id: Str) -> Reply {
+  share_with(client, visit, reader)
+  reader.post_call(Server.premixes.request(visit, version_id, 40, "By Friday?"))
+}
+
+test "those who have read an open blend can't tell how it's revised once it's closed"
+    with scenarios {
+  set_time_limit(10m)
+  two_worlds.run(play, worlds => {
+    (Story { ana, cleo, ember, glow, visit }, bea) = (story(), colorist("Bea"))
+    share_with(cleo, visit, bea)
+    ana.send(Server.premixes.answer(ask(bea, visit, version_of(ana, "Ember")), true, ""))
+    open_blend(ana, ember)
+    expect read(bea, visit) == taken_apart
+    ana.send(Server.blends.close(ember))
+
+    // In one world it keeps its ingredients, and in the other it holds the open blend that holds
+    // it.
+    saved = ana.send(Server.blends.one(ember)).details
+    same = Details { ..saved, formula: [product("7C", 4), product("Secret red", 2)] }
+    nested = Details { ..saved, formula: [use_blend(ana, "Glow", 1)] }
+    _ = worlds.secretly_either(
+      owner: ana,
+      outsiders: [bea, cleo],
+      () => ana.post_call(Server.blends.revise(ember, Edit.of(saved, same))),
+      () => ana.post_call(Server.blends.revise(ember, Edit.of(saved, nested))),
+    )
+
+    old_glow = version_of(ana, "Glow")
+    revise_blend(ana, glow, [use_blend(ana, "Ember", 1), product("8N", 2)])
+    second = ana.send(Server.visits.record(id_of(cleo), gloss([use_blend(ana, "Glow", 1)])))
+    share_with(cleo, second, bea)
+    ana.send(Server.premixes.answer(ask(bea, second, version_of(ana, "Ember")), true, ""))
+    guess_by_correcting(bea, cleo, second, [old_glow, version_of(ana, "Ember")])
+    use_accounts([bea, cleo])
+  })
+}
+
+test "nobody else can tell that a closed blend has been revised, until the new version is used"
+    with scenarios {
+  set_time_limit(10m)
+  two_worlds.run(play, worlds => {
+    (Story { ana, cleo, ember, visit, .. }, bea) = (story(), colorist("Bea"))
+    share_with(cleo, visit, bea)
+    first = version_of(ana, "Ember")
+    ana.send(Server.premixes.answer(ask(bea, visit, first), true, ""))
+    saved = ana.send(Server.blends.one(ember)).details
+    revising =
+      Server.blends.revise(ember, Edit.of(saved, Details { ..saved, formula: [product("5R", 1)] }))
+    _ = worlds.secretly(owner: ana, outsiders: [bea], () => ana.post_call(revising))
+    guess_by_correcting(bea, cleo, visit, [first])
+    use_accounts([bea])
+  })
+}
+
+test "a blend that was open leaves nothing of itself in a visit once it's closed" with scenarios {
+  set_time_limit(10m)
+  two_worlds.run(play, worlds => {
+    (ana, bea) = (colorist("Ana"), colorist("Bea"))
+    cleo = client_of(ana, "Cleo")
+    _ = add_blend(ana, "Base", [product("8N", 1)], true)
+    (base, plain) = (use_blend(ana, "Base", 3), product("7C", 1))
+    _ = worlds.secretly_either(
+      owner: ana,
+      outsiders: [bea, cleo],
+      () => ana.post_call(Server.blends.add(Details { name: "Ember", formula: [plain] }, false)),
+      () => ana.post_call(Server.blends.add(Details { name: "Ember", formula: [base] }, false)),
+    )
+
+    // All of this is saved while it's open, and nobody else looks until it's closed.
+    _ = add_blend(ana, "Glow", [use_blend(ana, "Ember", 1), plain], false)
+    formula = [use_blend(ana, "Ember", 1), use_blend(ana, "Glow", 2)]
+    visit = ana.send(Server.visits.record(id_of(cleo), gloss(formula)))
+    share_with(cleo, visit, bea)
+    ember = ana.send(Server.blends.list()).first_where(it => it.name == "Ember") else never
+    ana.send(Server.blends.close(ember.id))
+
+    _ = bea.post_call(Server.premixes.request(visit, version_of(ana, "Base"), 40, ""))
+    _ = ask(bea, visit, version_of(ana, "Ember"))
+    guess_by_correcting(bea, cleo, visit, [version_of(ana, "Base")])
+    guess_by_revising(bea, version_of(ana, "Base"))
+    use_accounts([bea, cleo])
+  })
+}
+
+test "a maker can't tell that her premix is in another colorist's closed blend" with scenarios {
+  set_time_limit(10m)
+  two_worlds.run(play, worlds => {
+    (Story { ana, cleo, visit, .. }, bea) = (story(), colorist("Bea"))
+    share_with(cleo, visit, bea)
+    ember = version_of(ana, "Ember")
+    ana.send(Server.premixes.answer(ask(bea, visit, ember), true, ""))
+    _ = worlds.secretly_either(
+      owner: bea,
+      outsiders: [ana],
+      () => bea.post_call(
+        Server.blends.add(Details { name: "Dusk", formula: [blend(ember, 1)] }, true)
+      ),
+      () => bea.post_call(
+        Server.blends.add(Details { name: "Dusk", formula: [product("9V", 1)] }, true)
+      ),
+    )
+
+    cleo.send(Server.clients.choose(id_of(bea)))
+    beas = bea.send(Server.visits.record(id_of(cleo), gloss([use_blend(bea, "Dusk", 1)])))
+    share_with(cleo, beas, ana)
+    bea.send(Server.premixes.answer(ask(ana, beas, version_of(bea, "Dusk")), true, ""))
+    guess_by_correcting(ana, cleo, beas, [version_of(bea, "Dusk")])
+    use_accounts([ana])
+  })
+}
+
 // two_worlds can't make up arguments for the calls below, but it compares what they're answered.
 
 // The outsider tries to correct the target with a right and a wrong guess at what it says. Then she
@@ -189,6 +321,12 @@ fn guess_by_correcting(outsider: TestClient, client: TestClient, target: Str, ve
     guess = VisitDetails { ..saved, formula: [blend(id, 1)] }
     _ = outsider.post_call(Server.visits.correct(hers, Edit.of(saved, guess)))
   }
+}
+
+fn guess_by_revising(outsider: TestClient, version_id: Str) {
+  hers = add_blend(outsider, "Guess", [product("6N", 1)], true)
+  revise_blend(outsider, hers, [product("6N", 2)])
+  expect revise_blend(outsider, hers, [blend(version_id, 1)]) fails e and e.kind is :invalid
 }
 
 fn use_accounts(outsiders: [TestClient]) {
