@@ -1,0 +1,281 @@
+// Runs generated actions on the server and on a plain model of NOTES.md, and compares them. The
+// proofs would mostly pass a server that refused everything, and this wouldn't.
+import calls { CallError }
+import server/scenarios { TestClient, kill, start, wait }
+import ../share/formulas { Formula, Grams, Ingredient, Parts }
+import ./account { id_of, joined }
+import ./blends { add_blend, open_blend, revise_blend, use_blend }
+import ./clients { client_of }
+import ./colorists { colorist }
+import ./main { play }
+import ./mixing { blend, product }
+import ./premixes { ask, version_of }
+import ./sharing { share_with }
+import ./visits { day, gloss }
+import ./repeats
+
+type Colorist = ana | bea | di
+
+// One of the latest few rows.
+type Pick = Int where 0 <= it <= 3
+type Days = Int where 0 <= it <= 1
+
+type Action =
+  | add_blend(Colorist, is_closed: Bool, holds: Pick)
+  | revise(version: Pick, holds: Pick)
+  | open_or_close(version: Pick)
+  | record(Colorist, Pick, Pick)
+  | share(visit: Pick, Colorist, Days)
+  | stop(visit: Pick, Colorist)
+  | request(Colorist, visit: Pick, version: Pick, is_supplied: Bool)
+  | next_day
+  | crash
+
+data Blend { id: Text, name: Text, maker: Colorist, is_closed: Bool }
+
+// Each line is a product's name or a version's id, with its parts.
+data Version { id: Text, blend: Int, lines: List<(Text, Int)> }
+data Visit { id: Text, colorist: Colorist, lines: List<(Text, Int)> }
+
+type Model {
+  blends: List<Blend> = [],
+  versions: List<Version> = [],
+  visits: List<Visit> = [],
+  last_days: Map<(Text, Colorist), Int> = Map(),
+  supplied: List<(Colorist, Text)> = [],
+  today: Int = 0,
+}
+
+fn Model.may_mix(self, who: Colorist, version: Version) -> Bool {
+  @blends[version.blend].maker == who or @supplied.has((who, version.id))
+}
+
+fn Model.may_read(self, who: Colorist, visit: Visit) -> Bool {
+  visit.colorist == who or (@last_days.get((visit.id, who)) is some(last) and @today <= last)
+}
+
+// The unrounded tenths of each product and premix. `who` is none for someone with no blends.
+fn Model.recipe(self, who: Colorist?, lines: [(Text, Int)], tenths: F64) -> Map<Text, F64> {
+  var amounts = Map<Text, F64>()
+  for (name, parts) in lines {
+    share = tenths * F64(parts) / F64(lines.sum(line => line.1))
+    if @versions.first_where(it => it.id == name) is some(version)
+        and (not @blends[version.blend].is_closed or @blends[version.blend].maker == who) {
+      for inner, amount in @recipe(who, version.lines, share) {
+        amounts.get_or_insert(inner, 0.0) += amount
+      }
+    } else {
+      amounts.get_or_insert(name, 0.0) += share
+    }
+  }
+
+  amounts
+}
+
+fn pick<T: Copy>(rows: [T], back: Pick) -> T { rows[rows.size - 1 - back % rows.size] }
+
+fn formula_of(lines: [(Text, Int)]) -> Formula {
+  lines.map(((name, count)) => {
+    parts = Parts.units(count * 10)
+    if name.starts_with("Shade") { product(name, parts) } else { blend(name, parts) }
+  })
+}
+
+type Salon { colorists: List<TestClient>, cleo: TestClient, model: Model = Model {} }
+
+fn Salon.client(self, who: Colorist) -> read TestClient { @colorists[Int(who)] }
+
+// Returns whether the call was accepted, and expects that to be as the model says.
+fn expect_accepted(is_allowed: Bool, call: fn() fails CallError) -> Bool {
+  call() catch refusal {
+    expect not is_allowed and refusal.kind is :invalid | :forbidden | :not_found
+    return false
+  }
+
+  expect is_allowed
+  true
+}
+
+// Every blend has a product of its own, and one that they all have.
+fn Salon.new_lines(self, held: Version?) -> List<(Text, Int)> {
+  var lines: List<(Text, Int)> = [("Shade {@model.versions.size}", 1), ("Shade of all", 2)]
+  if held is some(version) { lines.push((version.id, 4)) }
+  lines
+}
+
+fn Salon.add_blend(edit self, maker: Colorist, is_closed: Bool, held: Version?) {
+  (name, lines) = (Text("Blend {@model.blends.size}"), @new_lines(held))
+  var id = ""
+  is_allowed = held.map(version => @model.may_mix(maker, version)) else true
+  if expect_accepted(is_allowed, () => {
+    id = add_blend(@client(maker), name, formula_of(lines), is_closed)
+  }) {
+    @model.versions.push(Version {
+      id: version_of(@client(maker), name),
+      blend: @model.blends.size,
+      lines,
+    })
+
+    @model.blends.push(Blend { id, name, maker, is_closed })
+  }
+}
+
+fn Salon.revise(edit self, at: Int, held: Version) {
+  (Blend { id, name, maker, .. }, lines) = (@model.blends[at], @new_lines(held))
+  if expect_accepted(
+    @model.may_mix(maker, held),
+    () => revise_blend(@client(maker), id, formula_of(lines)),
+  ) {
+    @model.versions.push(Version { id: version_of(@client(maker), name), blend: at, lines })
+  }
+}
+
+fn Salon.open_or_close(edit self, at: Int) {
+  Blend { id, maker, is_closed, .. } = @model.blends[at]
+  if is_closed {
+    open_blend(@client(maker), id)
+  } else {
+    @client(maker).send(Server.blends.close(id))
+  }
+
+  @model.blends[at].is_closed = not is_closed
+}
+
+fn Salon.record(edit self, who: Colorist, first: Version, second: Version) {
+  var id = "", lines: List<(Text, Int)> = [("Shade of all", 1), (first.id, 3)]
+  if second.id != first.id { lines.push((second.id, 7)) }
+  recording = Server.visits.record(id_of(@cleo), gloss(formula_of(lines)))
+  if expect_accepted(@model.may_mix(who, first) and @model.may_mix(who, second), () => {
+    id = @client(who).send(recording)
+  }) {
+    @model.visits.push(Visit { id, colorist: who, lines })
+  }
+}
+
+fn Salon.share(edit self, visit: Visit, reader: Colorist, days: Days) {
+  last_day = day("2027-03-01").plus_days(@model.today + days) else never
+  if expect_accepted(
+    reader != visit.colorist,
+    () => share_with(@cleo, visit.id, @client(reader), until: "{last_day}"),
+  ) {
+    @model.last_days[(visit.id, reader)] = @model.today + days
+  }
+}
+
+fn Salon.request(edit self, who: Colorist, visit: Visit, version: Version, is_supplied: Bool) {
+  is_listed = @model.may_read(who, visit) and @model.recipe(who, visit.lines, 1.0).has(version.id)
+  var id = ""
+  if expect_accepted(is_listed or @model.supplied.has((who, version.id)), () => {
+    id = ask(@client(who), visit.id, version.id)
+  }) {
+    @client(@model.blends[version.blend].maker).send(Server.premixes.answer(id, is_supplied, ""))
+    if is_supplied { @model.supplied.push((who, version.id)) }
+  }
+}
+
+fn Salon.act(edit self, action: Action) {
+  (versions, visits) = (copy @model.versions, copy @model.visits)
+  match action {
+    :add_blend(maker, is_closed, holds) =>
+      @add_blend(maker, is_closed, if holds < 3 { some(pick(versions, holds)) } else { none })
+    :revise(version, holds) => @revise(pick(versions, version).blend, pick(versions, holds))
+    :open_or_close(version) => @open_or_close(pick(versions, version).blend)
+    :record(who, first, second) => @record(who, pick(versions, first), pick(versions, second))
+    :share(visit, reader, days) => @share(pick(visits, visit), reader, days)
+    :stop(visit, reader) => {
+      id = pick(visits, visit).id
+      @cleo.send(Server.sharing.stop(id, id_of(@client(reader))))
+      _ = @model.last_days.swap_remove((id, reader))
+    }
+    :request(who, visit, version, is_supplied) =>
+      @request(who, pick(visits, visit), pick(versions, version), is_supplied)
+    :next_day => {
+      wait(24h)
+      @model.today += 1
+    }
+    :crash => {
+      kill()
+      start([])
+    }
+  }
+}
+
+// The limit is just under one tenth, so that a float's own rounding can't hide a whole one.
+fn expect_amounts(shown: [(Ingredient, Grams)], expected: Map<Text, F64>) {
+  expect shown.size == expected.size and shown.sum(it => it.1) == 60
+  for (ingredient, grams) in shown {
+    name = match ingredient {
+      :product(it) => it.name
+      :blend(id) => id
+    }
+
+    expect expected.get(name) is some(tenths) and (F64(grams.units) - tenths).abs() < 0.999
+  }
+}
+
+fn recipe_for(person: TestClient, visit: Visit, as_outsider: Bool) -> List<(Ingredient, Grams)> {
+  person.send(Server.visits.recipe(visit.id, none, as_outsider)).steps
+    .map(step => (step.label.ingredient, step.grams))
+}
+
+fn Salon.expect_same_recipes(self) {
+  for visit in @model.visits {
+    for_outsiders = @model.recipe(none, visit.lines, 600.0)
+    expect_amounts(recipe_for(@cleo, visit, false), for_outsiders)
+    for who in Colorist.all {
+      person = @client(who)
+      if not @model.may_read(who, visit) {
+        expect recipe_for(person, visit, false) fails e and e.kind is :forbidden | :not_found
+        continue
+      }
+
+      expect_amounts(recipe_for(person, visit, false), @model.recipe(who, visit.lines, 600.0))
+      expect_amounts(recipe_for(person, visit, true), for_outsiders)
+
+      // A copy is as it was written, or else has only what an outsider is shown.
+      copied = (person.send(Server.repeats.start_from(visit.id)) else never).details.formula
+      if @model.versions.all(
+        it => @model.may_mix(who, it) or not visit.lines.any(line => line.0 == it.id)
+      ) {
+        expect copied == formula_of(visit.lines)
+      } else {
+        expect copied.map(line => (line.ingredient, Grams.units(line.parts.units)))
+          == recipe_for(@cleo, visit, false).filter(it => it.1 > 0)
+      }
+    }
+  }
+}
+
+// Each colorist has a blend and a visit already, since few generated runs would get so far.
+const opening: List<Action> = [
+  :add_blend(:ana, false, 0),
+  :record(:ana, 0, 0),
+  :share(0, :bea, 1),
+  :request(:bea, 0, 1, true),
+  :add_blend(:bea, false, 1),
+  :record(:bea, 0, 0),
+  :share(0, :ana, 0),
+  :share(0, :di, 1),
+]
+
+test "the server agrees with a plain model of who gets which recipe" (actions: [Action; 12])
+    with scenarios {
+  set_time_limit(5m)
+  play(() => {
+    var salon = Salon {
+      colorists: Colorist.all.map(who => colorist(who.name)),
+      cleo: joined("Cleo"),
+    }
+
+    for who in Colorist.all {
+      salon.cleo.send(Server.clients.choose(id_of(salon.client(who))))
+    }
+
+    salon.add_blend(:ana, true, none)
+    for action in opening { salon.act(action) }
+    for action in actions {
+      salon.act(action)
+      salon.expect_same_recipes()
+    }
+  })
+}
