@@ -18,6 +18,7 @@ pub fn scale(formula: Formula, opened: Map<Text, Formula>, weight: Weight) -> Li
     lists_each_once(formula, opened, result.map(amount => amount.ingredient))
   }
 
+  // Rule 2. Beyond 3,000 blends, a Fraction's 15 places might not be enough.
   claim if is_layered(opened) and opened.size <= 3_000 {
     every amount in result {
       is_near_true_share(formula, opened, weight, amount.ingredient, amount.grams)

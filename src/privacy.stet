@@ -1,5 +1,5 @@
 // Proofs that a reply doesn't depend on a secret. Each function makes a reply, changes the secret,
-// and makes the reply again. Nothing calls them. access.tests tests every route in the same way.
+// and makes the reply again. Nothing calls them. access.tests covers the other routes.
 import server/backend { Now, Tx, User }
 import server/private_rows { Private }
 import ../share/formulas { Formula, Weight, blends_in }

@@ -121,6 +121,8 @@ pub State is saved_state.Stored {
     })
 
     checks.guard_rule("a blend's id sorts after those of the blends in it", is_in_order)
+
+    // The proof of the last line isn't found without this step.
     prove if checks.have_passed() { is_in_order }
     proved require if before.has_ordered_ids() and checks.have_passed() { after.has_ordered_ids() }
   }

@@ -12,17 +12,28 @@ import ./visits { Summary }
 pub data Reader { visit_id: Text, colorist: Card, last_day: time.Date, has_ended: Bool }
 
 export query readers(user: User, db: State, now: Now, visit_id: Text) -> List<Reader> {
+  claim succeeds == (db.visits.row(visit_id)?.client_id == user.id)
+
   readers_of(db, user, now, visit_id)
 }
 
 // Everyone who can read one of the user's own visits today.
 export query current_readers(user: User, db: State, now: Now) -> List<Reader> {
+  claim if succeeds {
+    every reader in result { db.visits.row(reader.visit_id)?.client_id == user.id }
+  }
+
   all = access.visits_of(db, user, now, user.id)
     .flat_map(hers => readers_of(db, user, now, hers.id))
   all.filter(reader => not reader.has_ended)
 }
 
 fn readers_of(db: State, user: User, now: Moment, visit_id: Str) -> List<Reader> {
+  claim succeeds == (db.visits.row(visit_id)?.client_id == user.id)
+  claim if succeeds {
+    every reader in result { reader.visit_id == visit_id }
+  }
+
   access.shares(db, user, now, visit_id).map((id, share) => Reader {
     visit_id,
     colorist: colorists.card(db, id),

@@ -1,7 +1,7 @@
 import calls { Seen }
 import tasks
 import test_tabs { css, open_blank_tab, role }
-import server/scenarios { TestClient, becomes_true, kill, start, wait }
+import server/scenarios { TestClient, becomes_true, kill, move_clock, start, wait }
 import ./account { id_of, joined, sign_in_by_form }
 import ./blends { open_blend }
 import ./colorists { colorist }
@@ -126,6 +126,19 @@ test "a stopped share isn't brought back by a late copy of the request that made
     share_with(same_call, visit, bea)
     cleo.send(Server.sharing.stop(visit, id_of(bea)))
     share_with(same_call, visit, bea)
+    expect read(bea, visit) fails e and e.kind is :not_found
+  })
+}
+
+test "a stopped share isn't brought back by setting the clock back" with scenarios {
+  play(() => {
+    (Story { cleo, visit, .. }, bea) = (story(), colorist("Bea"))
+    share_with(cleo, visit, bea)
+    wait(3h)
+    cleo.send(Server.sharing.stop(visit, id_of(bea)))
+    kill()
+    move_clock(0s - 2h)
+    start([])
     expect read(bea, visit) fails e and e.kind is :not_found
   })
 }
