@@ -8,6 +8,7 @@ The brief is silent on these. Each says what the app does until the owner decide
 - **Is the client "another reader" of a closed blend?** Yes. Only its maker sees inside it.
 - **Can a colorist take a recipe back?** Only to mend a mistake: for seven days, and not once the client has left her. But she can close a blend at any time, and earlier visits then list it as a premix too.
 - **Does "until" include the chosen date?** Yes, to midnight in the time zone where the client was when she chose it.
+- **What if the server's clock is set back?** Shares and the seven days go by that clock. So a share that had run out works again until the clock gets back to its end, though one that was stopped stays stopped. Blends and recipes aren't affected.
 
 ## Rules that must always hold
 

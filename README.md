@@ -18,29 +18,49 @@ It needs Node 22.15 or later, and Chromium for the tests. It starts with no sett
 
 ## What's proved, and what's only tested
 
-Proved, taking Stet's store on trust:
-- A recipe's amounts are never negative, and add up to exactly the weight that was asked for. Scaling succeeds for every formula and weight.
-- Outside the server's own rules, which show nothing to anyone, one function can read a blend's saved ingredients. It gives them exactly when the blend is open or is the caller's own, and no recipe takes apart another colorist's closed blend, at any depth.
-- Likewise, one function can read a visit's saved details. It gives them exactly to the client, the colorist who recorded it, and a reader whose share hasn't reached its end time. Working out that time from the chosen date, and passing in the real time, are only tested.
-- Whichever mutation is called:
-  - Only the client adds, changes or stops a share, and only with a colorist. A share also goes when its visit is deleted.
-  - Only the client chooses or leaves her colorists.
-  - Only a colorist whom she has chosen records her visits. Only that one changes them, and for less than seven days.
-  - Only its maker changes, opens or closes a blend, and a saved version of one never changes.
-  - Only a blend's maker answers a request for it, and only once.
+The proofs take Stet's store and sign-in on trust, and end at what the server replies. The numbers are those of the rules in NOTES.md.
 
-Checked on every change, but not proved: people edit only their own name, salon and shelf, a blend holds only earlier blends, and a formula has only its writer's own blends and premixes that she's been supplied.
+### Proved
+Of a visit's recipe, whatever the weight or if none is entered, and of a blend's:
+- The amounts are never negative, and add up to exactly the weight (1). Scaling succeeds for every formula and weight, and taking blends apart always ends (6).
+- It takes apart every blend that it comes to which is open or is the reader's own, and no other. If she asks to see it as others do, her own closed blends stay whole too (3).
+- Each remaining ingredient is listed once, and its amount is less than a tenth of a gram from its true share (2). The tenth is proved for recipes that take apart up to 3,000 blends. Which spellings are the same product is only tested.
+- The last two rest on the order of ids, which is checked as below. That a closed blend stays whole doesn't.
 
-Only tested:
-- Each amount is within a tenth of a gram of its true share. That's compared with a plain model on generated formulas, and on the built server with blends nested 200 deep.
-- A secret doesn't leak some other way, as through a count, a refusal or an open blend inside a closed one. Scenes are played twice with different secrets, and outsiders' replies are compared. How long a reply takes isn't.
-- Which premixes may be requested, and all that the page shows, including its totals.
+Of who sees what:
+- Outside the server's own rules, which show nothing to anyone, one function can read a blend's saved ingredients. It gives them exactly when the blend is open or is the caller's own.
+- Likewise, one function can read a visit's saved details. It gives them exactly to the client, the colorist who recorded it, and a reader whose share hasn't reached its end time (10). That the queries other than the recipe's pass it the real time is only tested.
+- Changing what's in another colorist's closed blend makes no difference to a visit, to either kind of recipe, or to what happens to a premix request, even in a refusal (3). "Use for a new visit" doesn't depend on what's in any closed blend, not even the copier's own.
+- Only a visit's client gets the list of its readers, and a share with someone else makes no difference to the visit or its recipe (13).
+- A saved premix request has only who sent it and when, the blend and its maker, and the weight and message that she sent. The lists of requests don't depend on any visit, share or choice of colorist.
+- Sharing a visit saves an end time that's the first moment after its last day, in the time zone that was sent, and stopping a share removes it (12). For a last day from the year 9998 on, the end time is only tested.
+
+Whichever mutation is called:
+- People change only their own name, salon and shelf.
+- Only the client adds, changes or stops a share, only with a colorist, and never with an end time that has passed. A share also goes when its visit is deleted (11).
+- Only the client chooses or leaves her colorists. Only a colorist whom she has chosen records her visits. Only that one changes them, and for less than seven days (8, 9).
+- Only its maker changes, opens or closes a blend, and a saved version of one never changes (4, 5).
+- A blend holds only versions that were already saved, and a formula has only its writer's own blends and premixes that she's been supplied (6, 7).
+- Only a colorist requests a premix, and only one that she's been supplied before, or that stays whole in a recipe that she can read at that moment (14). This rests on the order of ids too.
+- Only a blend's maker answers a request for it, and only once (15).
+
+### Checked as it runs, but not proved
+These are checked on every change, and of all the saved rows at a start if another build may have saved them.
+- A blend's id sorts after those of the blends in it. The store promises that, and scenes try it with the clock set back by up to 400 days, with and without a restart. If it were ever false, the blend wouldn't be saved.
+- However a share is saved, it ends from 14 hours before the end of its last day in UTC to 12 hours after.
+
+### Only tested
+- A call that's allowed is accepted. Apart from reading a visit's recipe or its readers, and stopping a share, the proofs would pass a server that refused everything. So generated runs of adding, revising, closing, recording, sharing, requesting and waiting are compared with a plain model. The built server is checked with blends nested 200 deep.
+- A secret doesn't leak by another route, as through a list, a count or a refusal, or by being copied when it's saved. Scenes are played twice with different secrets, and outsiders' replies are compared. How long a reply takes isn't. The secrets are what's in a closed blend (also one that's revised, was once open or holds another's premix), a visit's other readers, a client's other visits, and which visit a premix is for.
+- The names and swatches on a recipe, and all that the page shows or sends, including its totals and the client's time zone.
 
 Nothing stops a colorist from writing a secret in a visit's notes, or a reader from copying a recipe down while it's shared.
 
 ## Finding your way
 - src/state.stet has the saved data, src/rules.stet what every change has to follow, and src/access.stet who may see what.
-- src/mixing.stet scales a formula, and src/recipes.stet decides which blends it takes apart for each reader. The other files in src/ export what the screens call.
+- src/mixing.stet scales a formula, and src/recipes.stet decides which blends it takes apart for each reader. src/rounding.stet makes the amounts whole tenths.
+- src/recipe_specs.stet and src/true_shares.stet define the words that the claims use, and src/privacy.stet has the proofs that a reply hides a secret. The two files that end in _proofs have only lemmas, and proofs/ has what the prover found.
+- The other files in src/ export what the screens call.
 - site/ is the page, which starts in site/src/app.stet. share/ has what both sides need.
 
 The page uses Stet's look, data_table, tree_view, combobox, dialog, toasts, avatar and icons. A recipe's steps are a checklist and not a data_table, since sorting or filtering them would make the running scale readings wrong.

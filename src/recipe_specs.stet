@@ -1,5 +1,5 @@
-// What a recipe has to be, in terms of the saved rows. Only claims use these. They call none of the
-// code that they judge, so that one slip can't change both.
+// What a recipe has to be, in terms of the saved rows. Only claims use these. All that they share
+// with the code that they judge is `mixing.identity`, so that one slip can't change both.
 import server/private_rows
 import ../share/formulas { Formula, Ingredient, Weight }
 import ../share/labels { LabeledLine }
