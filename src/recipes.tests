@@ -201,3 +201,19 @@ test "a maker closes a blend at once, and is asked before she opens it" with sce
     expect tab.texts(css(".retired .tile .row")) == ["Ember Open"]
   })
 }
+
+test "a lightener and a developer that share a name are weighed apart" with scenarios, test_tabs {
+  play(() => {
+    ana = colorist("Ana")
+    powder = Product { name: "Freelift", brand: "Lumo", kind: :lightener }
+    lines = [
+      Line { ingredient: :product(powder), parts: 1 },
+      Line { ingredient: :product(Product { ..powder, kind: :developer }), parts: 2 },
+    ]
+
+    tab = ana.open_tab("/blends/{add_blend(ana, "Balayage", lines, true)}")
+    expect shown_steps(tab) == ["Freelift 40.0 g", "Freelift 80.0 g"]
+    expect tab.texts(css(".totals div")) == ["Lightener 40.0 g", "Developer 80.0 g"]
+    expect tab.texts(css(".steps .named small")) == ["Lumo · Lightener", "Lumo · Developer"]
+  })
+}
