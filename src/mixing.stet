@@ -185,3 +185,15 @@ pub fn identity(ingredient: Ingredient) -> Identity {
     :blend(id) => :blend(id)
   }
 }
+
+// The claims above go by `identity` too, so this says what it may never do: have one product
+// weighed out as another.
+pub proof fn different_products_stay_apart(a: Product, b: Product) {
+  claim if identity(:product(a)) returns first
+      and identity(:product(b)) returns second
+      and first == second {
+    a.kind == b.kind
+      and unicode.name_key(a.brand) == unicode.name_key(b.brand)
+      and unicode.name_key(a.name) == unicode.name_key(b.name)
+  }
+}

@@ -1,4 +1,5 @@
 import ../share/formulas { Line, Parts }
+import ../share/products { Kind, Swatch }
 
 pub fn product(name: Str, parts: Parts) -> Line {
   Line { ingredient: :product(Product { name }), parts }
@@ -58,14 +59,32 @@ test "blends that are nested 200 deep, each holding the two before it, take no t
 // ## Against a plain model
 
 type Drawn = Int where 0 <= it <= 6
-data DrawnBlend { is_open: Bool, first: Parts, lines: List<(Drawn, Parts)> }
+data DrawnBlend { is_open: Bool, first: Parts, lines: List<(Drawn, Variety, Parts)> }
+
+// How products with one name can differ.
+data Variety { kind: Kind, has_brand: Bool, in_capitals: Bool, swatch: Swatch }
+
+fn drawn_product(choice: Drawn, variety: Variety) -> Product {
+  Variety { kind, has_brand, in_capitals, swatch } = variety
+  (shade, brand) = if in_capitals { ("SHADE", "LUMO") } else { ("Shade", "Lumo") }
+  Product { name: "{shade} {choice}", brand: if has_brand { brand } else { "" }, kind, swatch }
+}
+
+// What a colorist would take from her shelf. Capitals and the swatch make no difference to that.
+fn container_of(ingredient: Ingredient) -> Text {
+  :product(it) = ingredient else return name_of(ingredient)
+  "{it.title().lower_ascii()}, {it.kind.name}"
+}
 
 // Each line is one of the earlier blends, or else a product.
 fn formula_of(drawn: DrawnBlend, earlier: Int) -> Formula {
   var lines: List<Line> = [product("base", drawn.first)]
-  for (choice, parts) in drawn.lines {
-    line = if choice < earlier { blend("{choice}", parts) } else { product("{choice}", parts) }
-    if lines.all(other => other.ingredient != line.ingredient) { lines.push(line) }
+  for (choice, variety, parts) in drawn.lines {
+    bought = Line { ingredient: :product(drawn_product(choice, variety)), parts }
+    line = if choice < earlier { blend("{choice}", parts) } else { bought }
+    if lines.size < 40 and lines.all(other => other.ingredient != line.ingredient) {
+      lines.push(line)
+    }
   }
 
   lines
@@ -84,7 +103,7 @@ fn add_exact(
     if line.ingredient is :blend(id) and opened.get(id) is some(inner) {
       add_exact(edit exact, inner, opened, share)
     } else {
-      exact.get_or_insert(name_of(line.ingredient), 0.0) += share
+      exact.get_or_insert(container_of(line.ingredient), 0.0) += share
     }
   }
 }
@@ -102,10 +121,10 @@ test "each amount is less than a tenth of a gram from its true share" (
   formula = formula_of(top, blends.size)
   add_exact(edit exact, formula, opened, F64(weight.units))
   amounts = scale(formula, opened, weight)
-  expect amounts.map(amount => name_of(amount.ingredient)).sorted() == exact.keys().sorted()
+  expect amounts.map(amount => container_of(amount.ingredient)).sorted() == exact.keys().sorted()
   expect amounts.sum(amount => amount.grams) == weight
   for amount in amounts {
-    expect (F64(amount.grams.units) - (exact.get(name_of(amount.ingredient)) else never)).abs()
+    expect (F64(amount.grams.units) - (exact.get(container_of(amount.ingredient)) else never)).abs()
       < 1.0
   }
 }
