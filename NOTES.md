@@ -47,13 +47,13 @@ The brief is silent on these. Each says what the app does until the owner decide
 
 ## Other rules that a user would notice
 - A weight is from 0.1 to 5,000 grams. A formula has 1 to 40 lines, each of 0.1 to 5,000 parts.
-- A product that comes from several blends is one line in a recipe. Products are the same if their brand and name are, whatever the capitals.
+- A product that comes from several blends is one line in a recipe. Products are the same if their brand, name and kind are, whatever the capitals. Any kind but a color is shown beside the brand.
 - Amounts are rounded once, at the end. The spare tenths go to the amounts that lost most, and one that comes to 0.0 g is marked as too little to weigh.
 - A recipe lists premixes first and developer last. In its totals, a premix counts only as "Premix".
 - A new blend starts closed. Open or closed covers all of its versions, and its name, swatch, maker and version number are shown either way.
 - A blend that holds another keeps the version that it was written with, until it's revised too.
 - A blend is retired and never deleted. One colorist's blends can't share a name.
-- Removing a product from the shelf changes no formula.
+- A shelf has each brand and name once, whatever its kind. Removing a product from it changes no formula.
 - A visit can't be dated after today, wherever in the world today is latest.
 - A colorist keeps the visits that she recorded after their client has left her. Leaving a colorist doesn't stop a share with her.
 - Sharing a visit with the same colorist again replaces the date. If the client's time zone isn't known, the share ends at midnight UTC.

@@ -24,7 +24,7 @@ The proofs take Stet's store and sign-in on trust, and end at what the server re
 Of a visit's recipe, whatever the weight or if none is entered, and of a blend's:
 - The amounts are never negative, and add up to exactly the weight (1). Scaling succeeds for every formula and weight, and taking blends apart always ends (6).
 - It takes apart every blend that it comes to which is open or is the reader's own, and no other. If she asks to see it as others do, her own closed blends stay whole too (3).
-- Each remaining ingredient is listed once, and its amount is less than a tenth of a gram from its true share (2). The tenth is proved for recipes that take apart up to 3,000 blends. Which spellings are the same product is only tested.
+- Each remaining ingredient is listed once, and its amount is less than a tenth of a gram from its true share (2). The tenth is proved for recipes that take apart up to 3,000 blends. Products that differ in brand, name or kind are never weighed as one. That two spellings of one product are is only tested.
 - The last two rest on the order of ids, which is checked as below. That a closed blend stays whole doesn't.
 
 Of who sees what:

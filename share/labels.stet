@@ -2,7 +2,7 @@
 import ./formulas { Ingredient, Parts }
 import ./products { Product, Swatch }
 
-// `detail` is a product's brand, or a blend's maker and version.
+// `detail` is a product's brand and kind, or a blend's maker and version.
 pub data Label {
   key ingredient: Ingredient,
   name: Text,
@@ -17,9 +17,16 @@ pub fn Label.of_product(product: Product) -> Label {
   Label {
     ingredient: :product(product),
     name: product.name,
-    detail: product.brand,
+    detail: brand_and_kind(product),
     swatch: product.swatch,
   }
+}
+
+// Most products are colors, so only the other kinds are named.
+fn brand_and_kind(product: Product) -> Text {
+  if product.kind is :color { return product.brand }
+  if product.brand.is_blank() { return product.kind.label }
+  "{product.brand} · {product.kind.label}"
 }
 
 // The id of the blend's version, or none for a product.

@@ -4,7 +4,7 @@ part mixing_proofs
 
 import unicode
 import ../share/formulas { Formula, Ingredient, Line, Weight }
-import ../share/products { Product }
+import ../share/products { Kind, Product }
 import ./rounding { Amount, Fraction, Portion, whole_bowl }
 import ./true_shares { Gauge, gauge_for, identity_of, is_layered, is_near_true_share, total_parts }
 
@@ -176,12 +176,14 @@ pub spec fn lists_each_once(
     }
 }
 
-// What makes two ingredients the same thing, even if two colorists typed it differently.
-pub type Identity = product(brand: Text, name: Text) | blend(Text)
+// What makes two ingredients the same thing, even if two colorists typed it differently. A
+// brand may sell a lightener and its developer under one name, so the kind counts too.
+pub type Identity = product(brand: Text, name: Text, kind: Kind) | blend(Text)
 
 pub fn identity(ingredient: Ingredient) -> Identity {
   match ingredient {
-    :product(product) => :product(unicode.name_key(product.brand), unicode.name_key(product.name))
+    :product(product) =>
+      :product(unicode.name_key(product.brand), unicode.name_key(product.name), product.kind)
     :blend(id) => :blend(id)
   }
 }

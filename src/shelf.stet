@@ -1,11 +1,11 @@
 // The products that a colorist keeps in stock, to pick from when she writes a formula.
 import calls
 import fields
+import unicode
 import server/backend { Tx, User }
 import server/private_rows { Private }
 import ../share/products { Product }
 import ./access
-import ./mixing
 import ./state { ShelfItem, State }
 
 pub data Stocked { key id: Text, product: Product }
@@ -51,7 +51,12 @@ export mutation add_basics(user: User, edit db: State, edit tx: Tx) {
 // The formulas that have this product keep it.
 export mutation remove(user: User, edit db: State, id: Text) { db.products.remove((user.id, id)) }
 
+// The kind doesn't count here, since it's easily left as Color when a product is entered again.
 fn is_stocked(db: State, user: User, product: Product) -> Bool {
-  wanted = mixing.identity(:product(product))
-  access.shelf(db, user).any((_, other) => mixing.identity(:product(other)) == wanted)
+  wanted = spelling(product)
+  access.shelf(db, user).any((_, other) => spelling(other) == wanted)
+}
+
+fn spelling(product: Product) -> (Text, Text) {
+  (unicode.name_key(product.brand), unicode.name_key(product.name))
 }

@@ -160,12 +160,12 @@ proof fn at_most_all_in(gauge: Gauge, lines: [Line]) {
 pub spec fn identity_of(ingredient: Ingredient) -> Identity {
   opaque
 
-  claim if ingredient is :blend(id) { result == :blend(id) } else { result is :product(_, _) }
+  claim if ingredient is :blend(id) { result == :blend(id) } else { result is :product(_, _, _) }
 
   if ingredient is :blend(id) { return :blend(id) }
-  if identity(ingredient) returns _ and identity(ingredient) is :product(brand, name) {
-    :product(brand, name)
+  if identity(ingredient) returns _ and identity(ingredient) is :product(brand, name, kind) {
+    :product(brand, name, kind)
   } else {
-    :product("", "")
+    :product("", "", :color)
   }
 }
