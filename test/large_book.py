@@ -1,7 +1,8 @@
 #!/usr/bin/env python3
 """Starts the built server with no data, and fills a very large formula book.
 
-It checks the deepest recipe against 28-digit arithmetic, for its maker and for a reader.
+It checks the deepest recipe against 28-digit arithmetic, for its maker and for a reader. Then it
+checks that people's lists still load once someone else has crowded them with the largest visits.
 """
 import http.cookiejar
 import json
@@ -13,9 +14,11 @@ import time
 import urllib.request
 import uuid
 from collections import Counter
+from concurrent.futures import ThreadPoolExecutor
 from decimal import Decimal
 
 BLENDS, VISITS, LINES = 200, 1000, 40
+CROWD = 4000  # more of the largest visits than a request has the memory to list
 LOG = "server.log"
 
 
@@ -106,6 +109,28 @@ def fill_and_check():
     assert ana.call("clients/list")[0]["visit_count"] == len(cleo.call("visits/mine")) == VISITS
 
 
+def crowd_and_check():
+    """Mal records visits for Eve, who shares them all with Di. Di has no say in that."""
+    mal, eve, di = Person("mal"), Person("eve"), Person("di")
+    for colorist in [mal, di]:
+        colorist.call("colorists/set_salon", change={"was": None, "now": "Studio"})
+    eve.call("clients/choose", colorist_id=mal.id)
+    products = [{"name": chr(0x1F600 + number) * 60, "brand": "💇" * 60} for number in range(LINES)]
+    formula = [{"ingredient": {"product": product}, "parts": 1} for product in products]
+    details = {"date": "2020-01-01", "service": "Gloss", "weight": 60, "formula": formula}
+
+    def record_and_share(_):
+        visit = mal.call("visits/record", client_id=eve.id, details=details)
+        eve.call("sharing/share", visit_id=visit, time_zone="UTC", reader_id=di.id, last_day="9000-01-01")
+
+    with ThreadPoolExecutor(4) as pool:
+        list(pool.map(record_and_share, range(CROWD)))
+
+    for reply in [di.call("sharing/with_me"), di.call("clients/page", id=eve.id), eve.call("visits/mine")]:
+        assert "💇" in str(reply) and len(str(reply)) < 1_000_000
+    assert len(eve.call("sharing/current_readers")) == mal.call("clients/list")[0]["visit_count"] == CROWD
+
+
 random.seed(1)
 with open(LOG, "w") as log:
     server = subprocess.Popen(
@@ -113,6 +138,7 @@ with open(LOG, "w") as log:
 try:
     wait_for("the server", lambda: urllib.request.urlopen(f"{os.environ['URL']}/healthz"))
     fill_and_check()
+    crowd_and_check()
 finally:
     server.terminate()
     server.wait()
