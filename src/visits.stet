@@ -49,6 +49,9 @@ pub fn summary(db: State, readable: Readable) -> Summary {
 }
 
 pub fn newest_first(db: State, visits: [Readable]) -> List<Summary> {
+  // Other people decide how many visits there are, so that mustn't decide how large a reply is.
+  claim result.size <= 30
+
   visits.map(visit => summary(db, visit)).sorted_by(it => (it.date, it.id[..])).reversed()
 }
 
