@@ -55,6 +55,7 @@ The brief is silent on these. Each says what the app does until the owner decide
 - A blend is retired and never deleted. One colorist's blends can't share a name.
 - A shelf has each brand and name once, whatever its kind. Removing a product from it changes no formula.
 - A visit can't be dated after today, wherever in the world today is latest.
+- A list of visits has the newest first, 30 to a page.
 - A colorist keeps the visits that she recorded after their client has left her. Leaving a colorist doesn't stop a share with her.
 - Sharing a visit with the same colorist again replaces the date. If the client's time zone isn't known, the share ends at midnight UTC.
 - A request for a premix names its sender, but no client or visit, though the maker may guess. A colorist has one request waiting for each premix at a time.

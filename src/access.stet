@@ -164,24 +164,28 @@ pub fn visit_to_correct(db: State, user: User, now: Moment, id: Str) -> Readable
   found
 }
 
-pub fn visits_as_colorist(db: State, user: User, now: Moment) -> List<Readable> {
-  db.visits
-    .all_with_key(it => it.colorist, user.id)
-    .keys()
-    .filter_map(id => readable(db, user, now, id))
+// Just enough of a visit to count it and sort it, since there may be too many to hold whole.
+pub data Entry { id: Text, client_id: Text, date: time.Date }
+
+fn entry(db: State, user: User, now: Moment, id: Str) -> Entry? {
+  found = try readable(db, user, now, id)
+  Entry { id, client_id: found.visit.client_id, date: found.details.date }
+}
+
+pub fn visits_as_colorist(db: State, user: User, now: Moment) -> List<Entry> {
+  ids = db.visits.all_with_key(it => it.colorist, user.id).keys()
+  ids.filter_map(id => entry(db, user, now, id))
 }
 
 // Those of one client's visits that the user may read.
-pub fn visits_of(db: State, user: User, now: Moment, client_id: Str) -> List<Readable> {
-  db.visits
-    .all_with_key(it => it.client, client_id)
-    .keys()
-    .filter_map(id => readable(db, user, now, id))
+pub fn visits_of(db: State, user: User, now: Moment, client_id: Str) -> List<Entry> {
+  ids = db.visits.all_with_key(it => it.client, client_id).keys()
+  ids.filter_map(id => entry(db, user, now, id))
 }
 
-pub fn visits_as_reader(db: State, user: User, now: Moment) -> List<Readable> {
+pub fn visits_as_reader(db: State, user: User, now: Moment) -> List<Entry> {
   keys = db.shares.all_with_key(it => it.reader, user.id).keys()
-  keys.filter_map(key => readable(db, user, now, key.0))
+  keys.filter_map(key => entry(db, user, now, key.0))
 }
 
 // ## Shares

@@ -7,7 +7,7 @@ import ./access
 import ./account
 import ./colorists { Card }
 import ./state { State }
-import ./visits { Summary }
+import ./visits { Listing }
 
 // The figures cover only the visits that the user recorded.
 pub data Client {
@@ -20,13 +20,13 @@ pub data Client {
 
 pub Client is fields.Fields
 
-pub data ClientPage { name: Text, is_client: Bool, visits: List<Summary> }
+pub data ClientPage { name: Text, is_client: Bool, listing: Listing }
 
 // Someone who has left stays in the book if the user has recorded a visit of hers.
 export query list(user: User, db: State, now: Now) -> List<Client> {
   var book = Map.of(access.clients(db, user), id => (id, new_entry(db, id, has_left: false)))
-  for found in access.visits_as_colorist(db, user, now) {
-    (id, date) = (found.visit.client_id, found.details.date)
+  for visit in access.visits_as_colorist(db, user, now) {
+    (id, date) = (visit.client_id, visit.date)
     edit client = book.get_or_insert(id, new_entry(db, id, has_left: true))
     client.visit_count += 1
     client.last_visit = max(date, client.last_visit else date)
@@ -39,13 +39,16 @@ fn new_entry(db: State, id: Str, has_left: Bool) -> Client {
   Client { id, name: account.name_of(db, id), has_left }
 }
 
-export query page(user: User, db: State, now: Now, id: Text) -> ClientPage {
+export query page(user: User, db: State, now: Now, id: Text, number: Int = 1) -> ClientPage {
+  claim if succeeds { visits.are_readable(db, user, now, result.listing) }
+
   (readable, is_client) = (access.visits_of(db, user, now, id), access.is_client(db, user, id))
   if readable.is_empty() and not is_client {
     fail calls.not_found("That client isn't in your book.")
   }
 
-  ClientPage { name: account.name_of(db, id), is_client, visits: visits.newest_first(db, readable) }
+  listing = visits.newest_first(db, user, now, readable, number)
+  ClientPage { name: account.name_of(db, id), is_client, listing }
 }
 
 export query my_colorists(user: User, db: State) -> List<Card> {

@@ -33,7 +33,7 @@ test "a new colorist carries a shared recipe on, once she has its premix"
 
     // Her own record outlasts the share.
     cleo.send(Server.sharing.stop(visit, id_of(bea)))
-    expect read(bea, cleo.send(Server.visits.mine())[0].id) == with_premix
+    expect read(bea, cleo.send(Server.visits.mine()).visits[0].id) == with_premix
     expect bea.send(Server.repeats.start_from(visit)) fails e and e.kind is :not_found
   })
 }

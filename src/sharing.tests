@@ -8,8 +8,8 @@ import ./colorists { colorist }
 import ./main { play }
 import ./mixing { product }
 import ./recipes { shown_steps }
-import ./visits { Story, day, gloss, read, story, taken_apart, with_premix }
-import ./clients
+import ./visits { Details, Story, day, gloss, read, story, taken_apart, with_premix }
+import ./clients { client_of }
 
 // A scene starts on 2027-03-01, just after 09:00 UTC.
 pub fn share_with(
@@ -30,8 +30,9 @@ test "a reader gets the one visit that was shared, with its closed blend as a pr
     share_with(cleo, visit, bea)
     expect read(bea, visit) == with_premix
     expect read(bea, other) fails e and e.kind is :not_found
-    expect bea.send(Server.sharing.with_me()).map(shared => shared.id) == [visit]
-    expect bea.send(Server.clients.page(id_of(cleo))).visits.map(shared => shared.id) == [visit]
+    expect bea.send(Server.sharing.with_me()).visits.map(shared => shared.id) == [visit]
+    expect bea.send(Server.clients.page(id_of(cleo))).listing.visits.map(shared => shared.id)
+      == [visit]
 
     open_blend(ana, ember)
     expect read(bea, visit) == taken_apart
@@ -82,7 +83,7 @@ test "a share lasts to the client's midnight, through a restart, and can be rene
     wait(5m)
     expect read(bea, visit) fails e and e.message.contains("That share has ended")
     expect bea.send(Server.visits.one(visit)) fails e and e.kind is :forbidden
-    expect bea.send(Server.sharing.with_me()).is_empty()
+    expect bea.send(Server.sharing.with_me()).visits.is_empty()
     expect bea.send(Server.clients.page(id_of(cleo))) fails e and e.kind is :not_found
     expect cleo.send(Server.sharing.readers(visit))[0].has_ended
 
@@ -159,7 +160,7 @@ test "a visit that's deleted while it's being shared leaves its reader nothing" 
     })
 
     expect read(bea, visit) fails e and e.kind is :not_found
-    expect bea.send(Server.sharing.with_me()).is_empty()
+    expect bea.send(Server.sharing.with_me()).visits.is_empty()
   })
 }
 
@@ -217,6 +218,40 @@ test "a recipe that's on the screen goes at the client's midnight" with scenario
     expect becomes_true(10s, () => tab.has_text(css("h1"), "That share has ended."))
     expect cleo.open_tab("/visits/{visit}").texts(css(".sharing .person"))
       == ["Bea Ended Mar 1, 2027"]
+  })
+}
+
+test "a long list of visits has each on one page, newest first, for all who list them"
+    with scenarios, test_tabs {
+  set_time_limit(3m)
+  play(() => {
+    (ana, bea) = (colorist("Ana"), colorist("Bea"))
+    cleo = client_of(ana, "Cleo")
+
+    // They're recorded out of order.
+    for n in List.filled_by(61, i => i * 7 % 61) {
+      date = day("2026-01-01").plus_days(n) else never
+      details = Details { ..gloss([product("6N", 1)]), service: "Gloss {n}", date }
+      share_with(cleo, ana.send(Server.visits.record(id_of(cleo), details)), bea)
+    }
+
+    for tab in [cleo.open_tab("/"), bea.open_tab("/"), ana.open_tab("/clients/{id_of(cleo)}")] {
+      var services = List<Text>()
+      for page in 1..=3 {
+        if page > 1 { tab.click("Older") }
+        expect tab.is_visible("Page {page} of 3") and tab.is_visible("Newer") == (page > 1)
+        services += tab.texts(css(".visits h3")).map(title => title.replace("Cleo: ", ""))
+      }
+
+      expect services == List.filled_by(61, i => "Gloss {60 - i}") and not tab.is_visible("Older")
+      tab.click("Newer")
+      expect tab.is_visible("Page 2 of 3")
+    }
+
+    for (asked, given) in [(Int.min_value(), 1), (0, 1), (4, 3), (Int.max_value(), 3)] {
+      listing = bea.send(Server.sharing.with_me(asked))
+      expect listing.page == given and listing.total == 61
+    }
   })
 }
 

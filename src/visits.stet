@@ -5,7 +5,7 @@ import server/backend { Now, Tx, User }
 import server/private_rows { Private }
 import ../share/formulas { Weight }
 import ../share/labels { LabeledLine }
-import ./access { Readable, Standing }
+import ./access { Entry, Readable, Standing }
 import ./account
 import ./colorists { Card }
 import ./recipe_specs { adds_up_to, is_recipe_for, shows_no_secret }
@@ -26,6 +26,9 @@ pub data Summary {
   standing: Standing,
 }
 
+// One page of a list of visits. `total` counts those on every page.
+pub data Listing { visits: List<Summary>, total: Int, page: Int, page_count: Int }
+
 pub data Shown {
   summary: Summary,
   details: Details,
@@ -34,7 +37,7 @@ pub data Shown {
   may_record: Bool,  // another visit for this client
 }
 
-pub fn summary(db: State, readable: Readable) -> Summary {
+fn summary(db: State, readable: Readable) -> Summary {
   Readable { id, visit, details, standing } = readable
   Summary {
     id,
@@ -48,15 +51,33 @@ pub fn summary(db: State, readable: Readable) -> Summary {
   }
 }
 
-pub fn newest_first(db: State, visits: [Readable]) -> List<Summary> {
-  // Other people decide how many visits there are, so that mustn't decide how large a reply is.
-  claim result.size <= 30
+const page_size = 30
 
-  visits.map(visit => summary(db, visit)).sorted_by(it => (it.date, it.id[..])).reversed()
+// If there's no such page, as when a share has just ended, this gives the nearest.
+pub fn newest_first(db: State, user: User, now: Moment, entries: [Entry], page: Int) -> Listing {
+  // Other people decide how many visits there are, so that mustn't decide how large a reply is.
+  claim result.visits.size <= 30
+  claim are_readable(db, user, now, result)
+
+  page_count = max(1, entries.size.ceil_div(page_size))
+  shown = page.clamp(1, page_count)
+  sorted = entries.sorted_by(it => (it.date, it.id[..])).reversed()
+  visits = sorted[(shown - 1) * page_size..min(shown * page_size, sorted.size)].map(entry => {
+    summary(db, access.readable(db, user, now, entry.id) else panic("it was readable just now"))
+  })
+
+  Listing { visits, total: entries.size, page: shown, page_count }
 }
 
-export query mine(user: User, db: State, now: Now) -> List<Summary> {
-  newest_first(db, access.visits_of(db, user, now, user.id))
+// Rules 10 and 12, for a list.
+pub spec fn are_readable(db: State, user: User, now: Moment, listing: Listing) -> Bool {
+  every listed in listing.visits { access.readable(db, user, now, listed.id) is not none }
+}
+
+export query mine(user: User, db: State, now: Now, page: Int = 1) -> Listing {
+  claim if succeeds { are_readable(db, user, now, result) }
+
+  newest_first(db, user, now, access.visits_of(db, user, now, user.id), page)
 }
 
 export query one(user: User, db: State, now: Now, id: Text) -> Shown {

@@ -127,7 +127,7 @@ test "a visit is recorded once, even if the server crashes or its disk fails" wi
     recording = Server.visits.record(id_of(cleo), gloss([use_blend(ana, "Ember", 1)]))
     _ = simulate(() => same_call.post_call(recording))
     id = same_call.send(recording)
-    expect cleo.send(Server.visits.mine()).size == 2 and read(cleo, id) == ["Ember 60.0"]
+    expect cleo.send(Server.visits.mine()).total == 2 and read(cleo, id) == ["Ember 60.0"]
   })
 }
 
@@ -215,7 +215,7 @@ test "a visit is repeated with its blends whole, and saved once if the reply is 
     tab.set_network(:lost_reply(1))
     tab.click("Save visit")
     wait(45s)
-    hers = cleo.send(Server.visits.mine())
+    hers = cleo.send(Server.visits.mine()).visits
     expect hers.size == 2 and hers[0].id != visit and read(cleo, hers[0].id) == with_premix
   })
 }

@@ -106,7 +106,7 @@ def fill_and_check():
     check_recipe(ana, visit, true_shares(formula, for_maker))
     check_recipe(bea, visit, true_shares(formula, for_reader))
     assert "Secret" not in str(bea.call("visits/recipe", id=visit, weight=None, as_outsider=False))
-    assert ana.call("clients/list")[0]["visit_count"] == len(cleo.call("visits/mine")) == VISITS
+    assert ana.call("clients/list")[0]["visit_count"] == cleo.call("visits/mine")["total"] == VISITS
 
 
 def crowd_and_check():

@@ -6,10 +6,10 @@ import locale
 import extra/data_table
 import widgets/toasts
 import ../../src/clients { Client }
-import ../../src/visits { Summary }
+import ../../src/visits { Listing }
 import ./visit_list { VisitList }
 
-pub view Book(id: Str, salon: Str, my_clients: List<Client>, shared: [Summary]) {
+pub view Book(id: Str, salon: Str, my_clients: List<Client>, shared: Listing) {
   action copy_link() {
     skip if running
 
@@ -29,10 +29,10 @@ pub view Book(id: Str, salon: Str, my_clients: List<Client>, shared: [Summary]) 
     </hgroup>
     <button on.click={copy_link()}><Icon name={icons.link}/>"Copy my link"</button>
   </header>
-  if not shared.is_empty() {
+  if shared.total > 0 {
     <section>
       <h2>"Shared with you"</h2>
-      <VisitList visits={shared} names_client={true}/>
+      <VisitList listing={shared} names_client={true}/>
     </section>
   }
   <section class="clients">

@@ -5,30 +5,30 @@ import ../../src/clients
 import ./layout { Shell }
 import ./visit_list { VisitList }
 
-view ClientScreen(id: Text) at "/clients/{id}" in Shell {
-  live page = await Server.clients.page(id)
+view ClientScreen(id: Text, page: Int = 1) at "/clients/{id}" in Shell {
+  live client = await Server.clients.page(id, page)
 
-  <title>{@page.name}</title>
+  <title>{@client.name}</title>
   <header>
     <hgroup>
-      <h1 class="named"><Avatar name={@page.name}/>{@page.name}</h1>
+      <h1 class="named"><Avatar name={@client.name}/>{@client.name}</h1>
       <p>
-        if not @page.is_client {
+        if not @client.is_client {
           "You aren't one of her chosen colorists, so you can't record a visit."
         } else {
-          {@page.visits.size.with_noun("visit", "visits")}
+          {@client.listing.total.with_noun("visit", "visits")}
         }
       </p>
     </hgroup>
-    if @page.is_client {
+    if @client.is_client {
       <a class="button primary" href="/clients/{id}/new-visit">
         <Icon name={icons.plus}/>"Record a visit"
       </a>
     }
   </header>
-  if @page.visits.is_empty() {
+  if @client.listing.total == 0 {
     <p class="empty">"No visits yet. Record one, and its formula will be here next time."</p>
   } else {
-    <VisitList visits={@page.visits}/>
+    <VisitList listing={@client.listing}/>
   }
 }

@@ -7,12 +7,12 @@ import ./book { Book }
 import ./layout { Shell }
 import ./my_color { MyColor }
 
-view HomeScreen() at "/" in Shell {
+view HomeScreen(page: Int = 1) at "/" in Shell {
   live me = await Server.account.me()
   live my_clients = await Server.clients.list()
   live my_colorists = await Server.clients.my_colorists()
-  live my_visits = await Server.visits.mine()
-  live shared = await Server.sharing.with_me()
+  live my_visits = await Server.visits.mine(page)
+  live shared = await Server.sharing.with_me(page)
 
   if @me.salon is some(salon) {
     <Book id={@me.id} salon={salon} my_clients={@my_clients} shared={@shared}/>
@@ -23,9 +23,9 @@ view HomeScreen() at "/" in Shell {
 }
 
 // Colorists have their hair colored too.
-view MyColorScreen() at "/my-color" in Shell {
+view MyColorScreen(page: Int = 1) at "/my-color" in Shell {
   live my_colorists = await Server.clients.my_colorists()
-  live my_visits = await Server.visits.mine()
+  live my_visits = await Server.visits.mine(page)
 
   <MyColor my_visits={@my_visits} my_colorists={@my_colorists}/>
 }

@@ -3,11 +3,11 @@ import widgets/dialog
 import ../../src/clients
 import ../../src/colorists { Card }
 import ../../src/sharing
-import ../../src/visits { Summary }
+import ../../src/visits { Listing }
 import ./colorists_screen { Person }
 import ./visit_list { VisitList }
 
-pub view MyColor(my_visits: [Summary], my_colorists: [Card]) {
+pub view MyColor(my_visits: Listing, my_colorists: [Card]) {
   live readers = Server.sharing.current_readers()
 
   <title>"My color"</title>
@@ -18,10 +18,10 @@ pub view MyColor(my_visits: [Summary], my_colorists: [Card]) {
     </hgroup>
   </header>
   <div class="panels">
-    if my_visits.is_empty() {
+    if my_visits.total == 0 {
       <p class="empty">"When your colorist records a visit, its formula will be here."</p>
     } else {
-      <VisitList visits={my_visits} readers={@readers else []}/>
+      <VisitList listing={my_visits} readers={@readers else []}/>
     }
     <MyColorists my_colorists={my_colorists}/>
   </div>

@@ -1,12 +1,28 @@
 // Visits in a list, each of which leads to its recipe.
 import locale
 import ../../src/sharing { Reader }
-import ../../src/visits { Summary }
+import ../../src/visits { Listing, Summary }
 import ./swatches { Strip }
 
 // With `names_client`, a visit is headed by its client, for a list that has several. `readers` is
 // for a client's own list.
-pub view VisitList(visits: [Summary], names_client: Bool = false, readers: [Reader] = []) {
+pub view VisitList(listing: Listing, names_client: Bool = false, readers: [Reader] = []) {
+  <div class="stack">
+    <Tiles visits={listing.visits} names_client={names_client} readers={readers}/>
+    if listing.page_count > 1 { <Pager page={listing.page} count={listing.page_count}/> }
+  </div>
+}
+
+// A screen that lists visits has `page` in its address.
+view Pager(page: Int, count: Int) {
+  <nav class="row" aria-label="Pages">
+    if page > 1 { <a class="button small" href="?page={page - 1}">"Newer"</a> }
+    <span class="muted">"Page {page} of {count}"</span>
+    if page < count { <a class="button small" href="?page={page + 1}">"Older"</a> }
+  </nav>
+}
+
+view Tiles(visits: [Summary], names_client: Bool, readers: [Reader]) {
   <ul class="tiles visits">
     for visit in visits {
       title = if names_client { "{visit.client}: {visit.service}" } else { visit.service }
