@@ -217,3 +217,12 @@ test "a lightener and a developer that share a name are weighed apart" with scen
     expect tab.texts(css(".steps .named small")) == ["Lumo · Lightener", "Lumo · Developer"]
   })
 }
+
+test "a weight that's typed as 1,000 is a thousand grams, as it is in a visit's form"
+    with scenarios, test_tabs {
+  play(() => {
+    tab = open_glow()
+    tab.type("Weight to mix", "1,000")
+    expect tab.texts(css(".total strong")) == ["1000.0 g"]
+  })
+}
