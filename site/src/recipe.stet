@@ -59,7 +59,15 @@ pub view RecipeView(
   </div>
 }
 
-fn read_weight(text: Str) -> Weight? { Weight.of(try Grams.read(text.trim().replace(",", "."))) }
+// A comma is a decimal point, unless it marks the thousands. "1.000" could be either, so it's none.
+fn read_weight(typed: Str) -> Weight? {
+  text = typed.trim()
+  plain = text.replace(",", if marks_thousands(text) { "" } else { "." })
+  if plain.cut('.').1 is some(decimals) and decimals.size > 2 { return none }
+  Weight.of(try Grams.read(plain))
+}
+
+fn marks_thousands(text: Str) -> Bool { text.cut('.').0.bytes is ['1'..='9', ',', _, _, _] }
 
 view WeightField(typed: Str, on.enter: Text) {
   <div class="weight">
