@@ -226,3 +226,21 @@ test "a weight that's typed as 1,000 is a thousand grams, as it is in a visit's 
     expect tab.texts(css(".total strong")) == ["1000.0 g"]
   })
 }
+
+fn open_revised_ember() -> BrowserTab {
+  ana = colorist("Ana")
+  ember = add_blend(ana, "Ember", [product("7C", 1)], true)
+  revise_blend(ana, ember, [product("5R", 1)])
+  ana.open_tab("/blends/{ember}")
+}
+
+test "Back to another version brings back the weight that it had" with scenarios, test_tabs {
+  play(() => {
+    tab = open_revised_ember()
+    tab.type("Weight to mix", "50")
+    tab.click("Version 1")
+    tab.type("Weight to mix", "80")
+    tab.back()
+    expect shown_steps(tab) == ["5R 50.0 g"] and tab.value("Weight to mix") == "50"
+  })
+}
