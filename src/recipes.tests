@@ -244,3 +244,34 @@ test "Back to another version brings back the weight that it had" with scenarios
     expect shown_steps(tab) == ["5R 50.0 g"] and tab.value("Weight to mix") == "50"
   })
 }
+
+type Move = type_50 | type_80 | press_30 | other_version | back_and_forward
+
+test "however she moves about, the amounts are for the weight in the field" (moves: [Move; 6])
+    with scenarios, test_tabs {
+  set_time_limit(3m)
+  play(() => {
+    tab = open_revised_ember()
+    tab.click("Version 1")
+    for move in moves {
+      match move {
+        :type_50 => tab.type("Weight to mix", "50")
+        :type_80 => tab.type("Weight to mix", "80")
+        :press_30 => tab.click("30 g")
+        :other_version => tab.click(css(".versions a:not([aria-current])"))
+        :back_and_forward => {
+          tab.back()
+          expect_weight_in_field(tab)
+          tab.forward()
+        }
+      }
+
+      expect_weight_in_field(tab)
+    }
+  })
+}
+
+fn expect_weight_in_field(tab: BrowserTab) {
+  expect tab.texts(css(".total strong")) == ["{tab.value("Weight to mix")}.0 g"]
+  expect tab.count(css(".is-behind")) == 0
+}
