@@ -8,6 +8,9 @@ import ./swatches { Named }
 
 const usual_weights: List<Weight> = [30, 60, 90, 120]
 
+// What was typed, and the weight that was in force after that.
+data Entry { text: Text, weight: Weight? }
+
 // `recipe` follows `weight` once the server has answered, and has its usual weight while that's
 // none. `premix` is drawn under each premix, and `children` at the top of the side column.
 pub view RecipeView(
@@ -17,13 +20,20 @@ pub view RecipeView(
   premix: view(Step),
   children: view(),
 ) {
-  var entry: Text? = none
-  live typed = @entry else (@weight else recipe.weight).text().without_trailing_zeros()
+  var entry: Entry? = none
+
+  // The address can change the weight too, as Back does.
+  live typed = if @entry is some(last) and last.weight == @weight {
+    last.text
+  } else {
+    (@weight else recipe.weight).text().without_trailing_zeros()
+  }
+
   live wanted = read_weight(@typed)
 
   fn enter(text: Str) {
-    @entry = text
     if read_weight(text) is some(entered) { @weight = entered }
+    @entry = Entry { text, weight: @weight }
   }
 
   <div class="panels">
