@@ -139,3 +139,22 @@ test "a formula's mistakes are explained, and what was typed stays" with scenari
     expect ana.send(Server.blends.list()).map(saved => saved.is_closed) == [false]
   })
 }
+
+test "a blend that's half written is still there after a look at the shelf"
+    with scenarios, test_tabs {
+  set_time_limit(2m)
+  play(() => {
+    ana = colorist("Ana")
+    ana.send(Server.shelf.add_basics())
+    tab = ana.open_tab("/new-blend")
+    tab.type("Name", "Ember")
+    add_ingredient(tab, "7C Copper", "3")
+    add_ingredient(tab, "6R Red", "1")
+    tab.click("Shelf")
+    tab.back()
+    expect tab.texts(css(".formula li .name")) == ["7C Copper", "6R Red"]
+
+    tab.click("Save blend")
+    expect shown_steps(tab) == ["7C Copper 90.0 g", "6R Red 30.0 g"] and tab.is_visible("Closed")
+  })
+}
