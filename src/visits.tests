@@ -1,7 +1,7 @@
-import test_tabs { css }
+import test_tabs { BrowserTab, css }
 import server/scenarios { TestClient, anonymous, becomes_true, kill, start, wait }
 import ../share/formulas { Formula }
-import ./account { id_of }
+import ./account { id_of, sign_in_by_form }
 import ./blends { add_blend, add_ingredient, open_blend, revise_blend, use_blend }
 import ./clients { client_of }
 import ./colorists { colorist }
@@ -217,6 +217,52 @@ test "a visit is repeated with its blends whole, and saved once if the reply is 
     wait(45s)
     hers = cleo.send(Server.visits.mine()).visits
     expect hers.size == 2 and hers[0].id != visit and read(cleo, hers[0].id) == with_premix
+  })
+}
+
+type FormulaForm = new_blend | revised_blend | new_visit | corrected_visit
+
+fn path_of(form: FormulaForm, told: Story) -> Text {
+  match form {
+    :new_blend => "/new-blend"
+    :revised_blend => "/blends/{told.ember}/revise"
+    :new_visit => "/clients/{id_of(told.cleo)}/new-visit"
+    :corrected_visit => "/visits/{told.visit}/correct"
+  }
+}
+
+fn written(tab: BrowserTab) -> List<Text> {
+  tab.texts(css(".formula li .name")).map(name => "{name} {tab.value("Parts of {name}")}")
+}
+
+test "every form keeps an unsaved formula, until it's canceled or its writer signs out"
+    with scenarios, test_tabs {
+  set_time_limit(3m)
+  form = FormulaForm.all[each(0..FormulaForm.all.size)]
+  play(() => {
+    told = story()
+    told.ana.send(Server.shelf.add_basics())
+    path = path_of(form, told)
+    tab = told.ana.open_tab(path)
+    saved = written(tab)
+    add_ingredient(tab, "6R Red", "2.5")
+    tab.reload()
+    expect written(tab) == saved + ["6R Red 2.5"]
+    tab.click("Shelf")
+    tab.back()
+    expect written(tab) == saved + ["6R Red 2.5"]
+
+    tab.click("Cancel")
+    tab.visit(path)
+    expect written(tab) == saved
+
+    // A salon's tablet is shared, and this may be a closed blend.
+    add_ingredient(tab, "6R Red", "2.5")
+    wait(5s)
+    tab.click("Sign out")
+    sign_in_by_form(tab, "Ana", "a-password")
+    tab.visit(path)
+    expect written(tab) == saved and not tab.screen().contains("2.5")
   })
 }
 
