@@ -17,7 +17,8 @@ import ./visit_forms
 import ./visit_screen
 import ./welcome { Welcome }
 
-const config = site.Config {}
+// A draft may have a closed blend's ingredients, and a salon's devices are often shared.
+const config = site.Config { erase_unsent_at_sign_out: true }
 
 // This takes a screen's place if there's no such address, or if a query that the screen awaits is
 // refused.

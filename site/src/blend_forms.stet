@@ -1,4 +1,5 @@
 // Writing a new blend, and revising one.
+import drafts
 import editing { Draft }
 import router
 import ../../src/blends { Details }
@@ -24,6 +25,7 @@ view NewBlendScreen() at "/new-blend" in Shell {
       router.replace("/blends/{id}")
     }
   >
+    <drafts.Autosave name="blend"/>
     <BlendFields draft={edit @draft} stock={@stock} on.new_product={@is_adding_product = true}>
       <label>
         <input type="checkbox" role="switch" name="is_closed" checked/>
@@ -76,6 +78,7 @@ view ReviseBlendScreen(id: Text) at "/blends/{id}/revise" in Shell {
       router.replace("/blends/{id}")
     }
   >
+    <drafts.Autosave name="blend"/>
     <BlendFields draft={edit @draft} stock={@stock} on.new_product={@is_adding_product = true}>
       if not @blend.is_closed {
         <p class="alert">"This blend is open, so its readers will see the new formula too."</p>

@@ -85,6 +85,7 @@ view CorrectVisitScreen(id: Text) at "/visits/{id}/correct" in Shell {
       router.replace("/visits/{id}")
     }
   >
+    <drafts.Autosave name="correction"/>
     <VisitFields draft={edit @draft} stock={@stock} on.new_product={@is_adding_product = true}/>
     <footer>
       <button
