@@ -221,6 +221,25 @@ test "a recipe that's on the screen goes at the client's midnight" with scenario
   })
 }
 
+test "a change of date that arrives late doesn't bring back a stopped share"
+    with scenarios, test_tabs {
+  set_time_limit(2m)
+  play(() => {
+    (Story { cleo, visit, .. }, bea) = (story(), colorist("Bea"))
+    share_with(cleo, visit, bea)
+    phone = cleo.open_tab("/visits/{visit}")
+    phone.click("Change date for Bea")
+    phone.type("Last day", "2027-06-30")
+    phone.set_network(:offline)
+    phone.click("Share")
+
+    cleo.send(Server.sharing.stop(visit, id_of(bea)))
+    phone.set_network(:ok)
+    wait(45s)
+    expect read(bea, visit) fails e and e.kind is :not_found
+  })
+}
+
 test "a long list of visits has each on one page, newest first, for all who list them"
     with scenarios, test_tabs {
   set_time_limit(3m)
