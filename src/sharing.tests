@@ -240,6 +240,37 @@ test "a change of date that arrives late doesn't bring back a stopped share"
   })
 }
 
+type Meanwhile = nothing_else | stopped | shortened | lengthened
+
+test "a change of date that's held up is saved only if nothing newer has been decided"
+    with scenarios, test_tabs {
+  set_time_limit(3m)
+  (meanwhile, has_ended) = (Meanwhile.all[each(0..Meanwhile.all.size)], each(false, true))
+  play(() => {
+    (Story { cleo, visit, .. }, bea) = (story(), colorist("Bea"))
+    share_with(cleo, visit, bea, until: if has_ended { "2027-03-01" } else { "2027-03-31" })
+    wait(24h)
+    phone = cleo.open_tab("/visits/{visit}")
+    phone.click("Change date for Bea")
+    phone.type("Last day", "2027-06-30")
+    phone.set_network(:offline)
+    phone.click("Share")
+
+    match meanwhile {
+      :nothing_else => {}
+      :stopped => cleo.send(Server.sharing.stop(visit, id_of(bea)))
+      :shortened => share_with(cleo, visit, bea, until: "2027-03-05")
+      :lengthened => share_with(cleo, visit, bea, until: "2027-12-31")
+    }
+
+    last_days = cleo.send(Server.sharing.readers(visit)).map(reader => reader.last_day)
+    phone.set_network(:ok)
+    wait(45s)
+    expected = if meanwhile is :nothing_else { [day("2027-06-30")] } else { last_days }
+    expect cleo.send(Server.sharing.readers(visit)).map(reader => reader.last_day) == expected
+  })
+}
+
 test "a long list of visits has each on one page, newest first, for all who list them"
     with scenarios, test_tabs {
   set_time_limit(3m)
