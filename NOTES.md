@@ -57,7 +57,7 @@ The brief is silent on these. Each says what the app does until the owner decide
 - A visit can't be dated after today, wherever in the world today is latest.
 - A list of visits has the newest first, 30 to a page.
 - A colorist keeps the visits that she recorded after their client has left her. Leaving a colorist doesn't stop a share with her.
-- Sharing a visit with the same colorist again replaces the date. If the client's time zone isn't known, the share ends at midnight UTC.
+- Sharing a visit with the same colorist again replaces the date. "Change date" is refused if the share has been stopped or changed while that was on its way. If the client's time zone isn't known, the share ends at midnight UTC.
 - A request for a premix names its sender, but no client or visit, though the maker may guess. A colorist has one request waiting for each premix at a time.
 - "Use for a new visit" copies the formula as written if the colorist may mix all of its blends. Otherwise it copies the recipe's grams as parts, leaving out any that are 0.0, and keeps every closed blend whole. The copy is hers, and outlasts the share and any later closing of an open blend.
 - A visit or a blend that isn't saved yet is kept on the device until it's saved or canceled, or its writer is signed out. "Keep it closed" is switched on again when a new blend comes back.

@@ -11,7 +11,7 @@ import ./colorists { colorist }
 import ./main { play }
 import ./mixing { blend, product }
 import ./premixes { ask, version_of }
-import ./sharing { share_with }
+import ./sharing { extend_share, share_with }
 import ./visits { Story, day, gloss, read, story, taken_apart }
 import ../share/formulas { Line }
 import ../share/products { Kind, Product }
@@ -56,6 +56,7 @@ fn set_up_circle(name: Str) -> Customer {
   share_with(client, visit, reader)
   client.send(Server.sharing.stop(visit, id_of(reader)))
   share_with(client, visit, reader)
+  extend_share(client, visit, reader, "2027-04-30")
   _ = reader.send(Server.repeats.start_from(visit))
   reader.send(Server.premixes.withdraw(ask(reader, visit, version_of(maker, "{name} ember"))))
   _ = ask(reader, visit, version_of(maker, "{name} ember"))

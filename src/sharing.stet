@@ -1,5 +1,5 @@
 // A client lets another colorist read one of her visits, until a day that she chooses.
-import calls
+import calls { Seen }
 import time
 import tzdata
 import zone { Zone }
@@ -10,6 +10,9 @@ import ./state { Share, State }
 import ./visits { Listing }
 
 pub data Reader { visit_id: Text, colorist: Card, last_day: time.Date, has_ended: Bool }
+
+// What a client saw of a share when she chose another date for it.
+pub data Term { visit_id: Text, reader_id: Text, last_day: time.Date }
 
 export query readers(user: User, db: State, now: Now, visit_id: Text) -> List<Reader> {
   claim succeeds == (db.visits.row(visit_id)?.client_id == user.id)
@@ -82,6 +85,31 @@ export mutation share(
   }
 
   db.shares.put((visit_id, reader_id), Share { last_day, ends_at })
+}
+
+// This may arrive late, so it's refused if the share has been stopped or changed since she saw it.
+export mutation change_date(
+  user: User,
+  edit db: State,
+  now: Now,
+  seen: Seen<Term>,
+  time_zone: Text,
+  last_day: time.Date,
+) {
+  spec key = (seen.value.visit_id, seen.value.reader_id)
+  claim if succeeds {
+    (old db).shares.row(key)?.last_day == seen.value.last_day
+      and db.shares.row(key)?.last_day == last_day
+  }
+
+  claim db.shares.differs_only_at(old db.shares, key)
+
+  Term { visit_id, reader_id, .. } = seen.value
+  _ = access.visit_to_share(db, user, now, visit_id)
+  saved = db.shares.get((visit_id, reader_id))
+    else fail calls.not_found("That share has been stopped, so its date wasn't changed.")
+  seen.check_unchanged(Term { visit_id, reader_id, last_day: saved.last_day })
+  share(user, edit db, now, visit_id, time_zone, reader_id, last_day)
 }
 
 export mutation stop(user: User, edit db: State, now: Now, visit_id: Text, reader_id: Text) {

@@ -22,6 +22,12 @@ pub fn share_with(
   client.send(Server.sharing.share(visit, time_zone, id_of(reader), day(until)))
 }
 
+// For a share that has share_with's usual date.
+pub fn extend_share(client: TestClient, visit: Str, reader: TestClient, until: Str) {
+  seen = Term { visit_id: visit, reader_id: id_of(reader), last_day: day("2027-03-31") }
+  client.send(Server.sharing.change_date(Seen.of(seen), "UTC", day(until)))
+}
+
 test "a reader gets the one visit that was shared, with its closed blend as a premix"
     with scenarios {
   play(() => {
@@ -50,6 +56,8 @@ test "only the client shares a visit, stops a share or sees who has it" with sce
     ] {
       expect share_with(person, visit, di) fails e and e.kind == kind
       expect share_with(person, visit, bea, until: "2030-01-01") fails e and e.kind == kind
+      expect extend_share(person, visit, bea, "2030-01-01") fails e and e.kind == kind
+      expect extend_share(person, visit, di, "2030-01-01") fails e and e.kind == kind
       expect person.send(Server.sharing.stop(visit, id_of(bea))) fails e and e.kind == kind
       expect person.send(Server.sharing.readers(visit)) fails e and e.kind == kind
     }

@@ -1,4 +1,5 @@
 // Where a client sees who can read a visit, and changes that.
+import calls
 import icons { Icon }
 import locale
 import time
@@ -6,11 +7,15 @@ import widgets/combobox { Option }
 import widgets/dialog
 import widgets/toasts
 import ../../src/colorists { Card }
-import ../../src/sharing { Reader }
+import ../../src/sharing { Reader, Term }
 import ../../src/visits { Summary }
 import ./layout { Field }
 
 const usual_days = 30
+
+data Choice { reader_id: Text, last_day: time.Date }
+
+fn time_zone() -> Text { locale.zone_name() else "UTC" }
 
 pub view ShareButton(visit: Summary) {
   var is_sharing = false
@@ -19,13 +24,17 @@ pub view ShareButton(visit: Summary) {
     <Icon name={icons.share_2}/>"Share with a colorist"
   </button>
   if @is_sharing {
-    <ShareDialog visit={visit} renewing={none} on.close={@is_sharing = false}/>
+    <ShareDialog
+      visit={visit}
+      renewing={none}
+      on.share={await Server.sharing.share(visit.id, time_zone(), value.reader_id, value.last_day)}
+      on.close={@is_sharing = false}
+    />
   }
 }
 
 pub view SharePanel(visit: Summary) {
   live readers = Server.sharing.readers(visit.id)
-  var renewing: Reader? = none
 
   <section class="card stack sharing" aria-label="Sharing">
     <h2>"Who can see this"</h2>
@@ -39,18 +48,22 @@ pub view SharePanel(visit: Summary) {
       </p>
       <ul class="list">
         for reader in all key reader.colorist.id {
-          <ReaderRow reader={reader} on.change_date={@renewing = reader}/>
+          <ReaderRow visit={visit} reader={reader}/>
         }
       </ul>
     }
   </section>
-  if @renewing is not none {
-    <ShareDialog visit={visit} renewing={@renewing} on.close={@renewing = none}/>
-  }
 }
 
-view ReaderRow(reader: Reader, on.change_date) {
+// The dialog is part of the row, so that it follows the share, and goes if that's stopped.
+view ReaderRow(visit: Summary, reader: Reader) {
+  var is_renewing = false
   live name = reader.colorist.name
+  live decision = calls.deciding_on(Term {
+    visit_id: visit.id,
+    reader_id: reader.colorist.id,
+    last_day: reader.last_day,
+  })
 
   <li>
     <div class="person">
@@ -60,7 +73,7 @@ view ReaderRow(reader: Reader, on.change_date) {
         {locale.date(reader.last_day)}
       </small>
     </div>
-    <button class="ghost small" aria-label="Change date for {@name}" on.click={on.change_date()}>
+    <button class="ghost small" aria-label="Change date for {@name}" on.click={@is_renewing = true}>
       "Change date"
     </button>
     verb = if reader.has_ended { "Remove" } else { "Stop" }
@@ -71,15 +84,23 @@ view ReaderRow(reader: Reader, on.change_date) {
     >
       {verb}
     </button>
+    if @is_renewing {
+      <ShareDialog
+        visit={visit}
+        renewing={reader}
+        on.share={await Server.sharing.change_date(@decision.seen, time_zone(), value.last_day)}
+        on.close={@is_renewing = false}
+      />
+    }
   </li>
 }
 
-view ShareDialog(visit: Summary, renewing: Reader?, on.close) {
+view ShareDialog(visit: Summary, renewing: Reader?, on.share: Choice, on.close) {
   var today = locale.local_date(Clock.now())
 
-  fn share(reader_id: Text, last_day: time.Date) {
-    await Server.sharing.share(visit.id, locale.zone_name() else "UTC", reader_id, last_day)
-    toasts.show("Shared through {locale.date(last_day)}.", kind: :success)
+  fn share(choice: Choice) {
+    await on.share(choice)
+    toasts.show("Shared through {locale.date(choice.last_day)}.", kind: :success)
     await on.close()
   }
 
