@@ -51,3 +51,12 @@ test "a colorist's link leads a client straight to her" with scenarios, test_tab
     expect cleo.texts(css(".person strong")) == ["Ana"]
   })
 }
+
+test "a colorist's link doesn't lead to someone who has copied it" with scenarios, test_tabs {
+  play(() => {
+    id = id_of(colorist("Ana"))
+    _ = colorist("Mal", "Studio Nine {id}")
+    cleo = joined("Cleo").open_tab("/colorists?search={id}")
+    expect cleo.texts(css(".person strong")) == ["Ana"]
+  })
+}
