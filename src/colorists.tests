@@ -1,6 +1,6 @@
 import test_tabs { css }
 import server/scenarios { TestClient, anonymous }
-import ./account { joined }
+import ./account { id_of, joined }
 import ./main { play }
 
 pub fn colorist(name: Str, salon: Salon = "Studio Nine") -> TestClient {
@@ -30,5 +30,20 @@ test "the directory is closed to visitors, and leaves out whoever asks" with sce
   play(() => {
     expect colorist("Ana").send(Server.colorists.search("")).colorists.is_empty()
     expect anonymous().send(Server.colorists.search("")) fails e and e.kind is :signed_out
+  })
+}
+
+test "a search for a colorist's id or address finds only her, whatever others call themselves"
+    with scenarios {
+  play(() => {
+    (ana, cleo) = (colorist("Ana"), joined("Cleo"))
+    hers = each(id_of(ana), "ana@example.com", " Ana@Example.com ")
+    _ = colorist("Mal", "Studio Nine {hers}")
+    _ = colorist("Max").send(Server.account.rename(Edit.of("Max", "Ana {hers}")))
+    _ = colorist("Diana")
+    _ = colorist(id_of(ana))
+
+    expect cleo.send(Server.colorists.search(hers)).colorists.map(it => it.id) == [id_of(ana)]
+    expect ana.send(Server.colorists.search(hers)).colorists.is_empty()
   })
 }
