@@ -1,6 +1,7 @@
 // The directory of colorists, and how someone gets into it.
 import calls { Edit }
 import text_search
+import unicode
 import server/backend { Tx, User }
 import ./account
 import ./state { Colorist, State }
@@ -21,10 +22,14 @@ pub fn card(db: State, id: Str) -> Card {
 }
 
 // Finds the other colorists whose name, salon or address has every word of the search. A
-// colorist's own link searches for her id.
+// colorist's own link searches for her id. That or her whole address finds only her, since anyone
+// can put those in a name.
 export query search(user: User, db: State, words: Text) -> Found {
-  var found = db.colorists.all().keys().filter(id => id != user.id).map(id => card(db, id))
-  found.retain(colorist => colorist.matches(words))
+  (all, wanted) = (db.colorists.all().keys().map(id => card(db, id)), unicode.name_key(words))
+  var found =
+    all.filter(colorist => colorist.id == words or unicode.name_key(colorist.email) == wanted)
+  if found.is_empty() { found = all.filter(colorist => colorist.matches(words)) }
+  found.retain(colorist => colorist.id != user.id)
   found.sort_by(colorist => text_search.fold(colorist.name))
   has_more = found.size > max_found
   found.truncate(max_found)
@@ -33,7 +38,7 @@ export query search(user: User, db: State, words: Text) -> Found {
 
 fn Card.matches(self, words: Str) -> Bool {
   text: Text = "{@name} {@salon} {@email}"
-  words == @id or words.words().list().all(word => text_search.contains(text, word))
+  words.words().list().all(word => text_search.contains(text, word))
 }
 
 // Makes the user a colorist, or moves them to another salon.
