@@ -47,3 +47,17 @@ test "a search for a colorist's id or address finds only her, whatever others ca
     expect ana.send(Server.colorists.search(hers)).colorists.is_empty()
   })
 }
+
+test "a search can be as long as all that's listed of a colorist, but not much longer"
+    with scenarios {
+  play(() => {
+    (name, salon) = ("n".repeat(50), "é".repeat(100))
+    (longest, cleo) = (colorist(name, salon), joined("Cleo"))
+    _ = longest.send(Server.account.rename(Edit.of(name, name.repeat(2))))
+    for (padding, status) in [(200, 200), (1_000, 400)] {
+      words: Text = "{name.repeat(2)} {salon} {name}@example.com{" n".repeat(padding / 2)}"
+      reply = cleo.post("/_calls/colorists/search", "\{\"words\":\"{words}\"}")
+      expect reply.status() == status and reply.contains(id_of(longest)) == (status == 200)
+    }
+  })
+}
