@@ -14,6 +14,9 @@ pub data Card { key id: Text, name: Text, salon: Text, email: Text }
 // `has_more` says that a longer search would find others.
 pub data Found { colorists: List<Card>, has_more: Bool }
 
+// Each word is looked for in each colorist. A name, a salon and an address all fit in this.
+pub type Words = Text where it.char_count() <= 500, "Search for up to 500 characters."
+
 const max_found = 30
 
 pub fn card(db: State, id: Str) -> Card {
@@ -36,7 +39,7 @@ export query search(user: User, db: State, words: Text) -> Found {
   Found { colorists: found, has_more }
 }
 
-fn Card.matches(self, words: Str) -> Bool {
+fn Card.matches(self, words: Words) -> Bool {
   text: Text = "{@name} {@salon} {@email}"
   words.words().list().all(word => text_search.contains(text, word))
 }
