@@ -46,7 +46,7 @@ The brief is silent on these. Each says what the app does until the owner decide
 15. Only a blend's maker answers a request for it, and her answer is final.
 
 ## Other rules that a user would notice
-- A colorist's link, or a search for her whole email address, finds only her.
+- A colorist's link, or a search for her whole email address, finds only her. A search has up to 500 characters.
 - A weight is from 0.1 to 5,000 grams. A recipe's field reads 50,5 as 50.5 and 1,000 as a thousand, and refuses 1.000. A formula has 1 to 40 lines, each of 0.1 to 5,000 parts.
 - A product that comes from several blends is one line in a recipe. Products are the same if their brand, name and kind are, whatever the capitals. Any kind but a color is shown beside the brand.
 - Amounts are rounded once, at the end. The spare tenths go to the amounts that lost most, and one that comes to 0.0 g is marked as too little to weigh.

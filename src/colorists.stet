@@ -27,7 +27,7 @@ pub fn card(db: State, id: Str) -> Card {
 // Finds the other colorists whose name, salon or address has every word of the search. A
 // colorist's own link searches for her id. That or her whole address finds only her, since anyone
 // can put those in a name.
-export query search(user: User, db: State, words: Text) -> Found {
+export query search(user: User, db: State, words: Words) -> Found {
   (all, wanted) = (db.colorists.all().keys().map(id => card(db, id)), unicode.name_key(words))
   var found =
     all.filter(colorist => colorist.id == words or unicode.name_key(colorist.email) == wanted)

@@ -1,10 +1,10 @@
 // The directory of colorists.
 import avatar { Avatar }
 import ../../src/clients
-import ../../src/colorists { Card }
+import ../../src/colorists { Card, Words }
 import ./layout { Shell }
 
-view ColoristsScreen(edit search: Text = "") at "/colorists" in Shell {
+view ColoristsScreen(edit search: Words = "") at "/colorists" in Shell {
   live found = await Server.colorists.search(@search)
   live chosen = await Server.clients.my_colorists()
 

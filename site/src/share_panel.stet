@@ -6,7 +6,7 @@ import time
 import widgets/combobox { Option }
 import widgets/dialog
 import widgets/toasts
-import ../../src/colorists { Card }
+import ../../src/colorists { Card, Words }
 import ../../src/sharing { Reader, Term }
 import ../../src/visits { Summary }
 import ./layout { Field }
@@ -134,7 +134,7 @@ view ShareDialog(visit: Summary, renewing: Reader?, on.share: Choice, on.close) 
 }
 
 view ColoristField(except_id: Str) {
-  var words = ""
+  var words: Words = ""
   live found = Server.colorists.search(@words)
   live options = @found?.colorists.filter(colorist => colorist.id != except_id).map(option_for)
 
@@ -147,7 +147,7 @@ view ColoristField(except_id: Str) {
       options={@options}
       no_options="No colorist matches. They need to join Swatchbook first."
       not_an_option="Choose a colorist from the list."
-      on.search={@words = value}
+      on.search={if Words.of(value) is some(typed) { @words = typed }}
       required
     />
   </div>
