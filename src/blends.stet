@@ -105,6 +105,11 @@ export mutation add(
   details: Details,
   is_closed: Bool,
 ) -> Text {
+  claim if succeeds {
+    db.blends.row(result)?.is_closed == is_closed
+      and db.blends.differs_only_at(old db.blends, result)
+  }
+
   access.check_colorist(db, user)
   (id, Details { name, swatch, formula }) = (tx.new_id(), details)
   check_name_is_free(db, user, id, name)
@@ -120,6 +125,8 @@ export mutation revise(
   id: Text,
   change: Edit<Details>,
 ) -> Details {
+  claim has_same_closed_blends(old db, db)
+
   var blend = access.own_blend(db, user, id)
   saved = details_of(db, user, blend)
   details = change.over(saved)
@@ -135,6 +142,11 @@ export mutation revise(
 
 // What's been read can't be unread, so this is refused if the blend has changed since she saw it.
 export mutation open(user: User, edit db: State, seen: Seen<Revision>) {
+  claim db.blends.differs_only_at(old db.blends, seen.value.id)
+  claim if succeeds {
+    (old db).blends.row(seen.value.id)?.revision == seen.value.number
+  }
+
   id = seen.value.id
   blend = access.own_blend(db, user, id)
   seen.check_unchanged(Revision { id, number: blend.revision })
@@ -142,12 +154,25 @@ export mutation open(user: User, edit db: State, seen: Seen<Revision>) {
 }
 
 export mutation close(user: User, edit db: State, id: Text) {
+  claim succeeds == ((old db).blends.row(id)?.maker_id == user.id)
+  claim if succeeds { db.blends.row(id)?.is_closed == true }
+  claim db.blends.differs_only_at(old db.blends, id)
+
   save(edit db, id, Blend { ..access.own_blend(db, user, id), is_closed: true })
 }
 
 // A retired blend isn't offered for new formulas.
 export mutation set_retired(user: User, edit db: State, id: Text, is_retired: Bool) {
+  claim has_same_closed_blends(old db, db)
+
   save(edit db, id, Blend { ..access.own_blend(db, user, id), is_retired })
+}
+
+// Rule 3 is about the blends that are saved as closed, so nothing may open one in passing.
+spec fn has_same_closed_blends(before: State, after: State) -> Bool {
+  every id: Text {
+    after.blends.row(id)?.is_closed == before.blends.row(id)?.is_closed
+  }
 }
 
 fn save(edit db: State, id: Str, blend: Blend) {
