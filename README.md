@@ -29,7 +29,7 @@ Of a visit's recipe, whatever the weight or if none is entered, and of a blend's
 
 Of who sees what:
 - Outside the server's own rules, which show nothing to anyone, one function can read a blend's saved ingredients. It gives them exactly when the blend is open or is the caller's own.
-- Likewise, one function can read a visit's saved details. It gives them exactly to the client, the colorist who recorded it, and a reader whose share hasn't reached its end time (10). That the queries other than the recipe's pass it the real time is only tested.
+- Likewise, one function can read a visit's saved details. It gives them exactly to the client, the colorist who recorded it, and a reader whose share hasn't reached its end time (10). A visit, its recipe and every list of visits go by the real time, and a page of a list has at most 30. That a list leaves none out is only tested.
 - Changing what's in another colorist's closed blend makes no difference to a visit, to either kind of recipe, or to what happens to a premix request, even in a refusal (3). "Use for a new visit" doesn't depend on what's in any closed blend, not even the copier's own.
 - Only a visit's client gets the list of its readers, and a share with someone else makes no difference to the visit or its recipe (13).
 - A saved premix request has only who sent it and when, the blend and its maker, and the weight and message that she sent. The lists of requests don't depend on any visit, share or choice of colorist.
@@ -51,7 +51,7 @@ These are checked on every change, and of all the saved rows at a start if anoth
 - However a share is saved, it ends from 14 hours before the end of its last day in UTC to 12 hours after.
 
 ### Only tested
-- A call that's allowed is accepted. Apart from reading a visit's recipe or its readers, and stopping a share, the proofs would pass a server that refused everything. So generated runs of adding, revising, closing, recording, sharing, requesting and waiting are compared with a plain model. The built server is checked with blends nested 200 deep.
+- A call that's allowed is accepted. Apart from reading a visit, its recipe or its readers, stopping a share and closing a blend, the proofs would pass a server that refused everything. So generated runs of adding, revising, closing, recording, sharing, requesting and waiting are compared with a plain model. The built server is checked with blends nested 200 deep.
 - A secret doesn't leak by another route, as through a list, a count or a refusal, or by being copied when it's saved. Scenes are played twice with different secrets, and outsiders' replies are compared. How long a reply takes isn't. The secrets are what's in a closed blend (also one that's revised, was once open or holds another's premix), a visit's other readers, a client's other visits, and which visit a premix is for.
 - The names and swatches on a recipe, and all that the page shows or sends, including its totals and the client's time zone.
 

@@ -58,6 +58,10 @@ pub State is saved_state.Stored {
       tx.keeps_rule("only the client shares her visits, and only with a colorist", is_hers)
     proved require kept_shares
 
+    none_is_left = leaves_no_share_behind(before, after)
+    kept_deletes = tx.keeps_rule("a deleted visit takes its shares with it", none_is_left)
+    proved require kept_deletes
+
     ends_later =
       shares.all_new_values(before.shares, share => share.ends_at, ends_at => tx.now < ends_at)
     kept_ends = tx.keeps_rule("a share is saved with time left to run", ends_later)
@@ -165,11 +169,17 @@ fn changes_only_recent_visits(before: State, after: State, now: Moment) -> Bool 
   })
 }
 
-// A share also goes when its visit does.
+// Whoever deletes a visit may remove its shares.
 fn shares_only_own_visits(before: State, after: State, user_id: Str) -> Bool {
   after.shares.all_changes(before.shares, (key, _, share) => {
     visit = after.visits.get(key.0) else return share is none
     visit.client_id == user_id and (share is none or after.colorists.has(key.1))
+  })
+}
+
+fn leaves_no_share_behind(before: State, after: State) -> Bool {
+  after.visits.all_changes(before.visits, (id, _, visit) => {
+    visit is not none or after.shares.count_under(id) == 0
   })
 }
 

@@ -72,6 +72,11 @@ fn is_allowed(
   tx.broken_rule is none
 }
 
+fn delete_gloss(edit db: State) {
+  db.visits.remove("gloss")
+  db.shares.remove(("gloss", "cy"))
+}
+
 test "only they can change someone's name or salon" {
   moved = Colorist { salon: "Elsewhere", email: "" }
   user = each("ana", "bea")
@@ -145,14 +150,14 @@ test "another's blend can be mixed once it's been supplied, but only that versio
 test "only a colorist whom the client has chosen writes her visits" {
   expect is_allowed("ana", db => db.visits.put("new", visit("ana", "cleo")))
   expect not is_allowed("bea", db => db.visits.put("new", visit(each("ana", "bea"), "cleo")))
-  expect not is_allowed(each("cleo", "cy"), db => db.visits.remove("gloss"))
+  expect not is_allowed(each("cleo", "cy"), db => delete_gloss(edit db))
 }
 
 test "a visit is fixed after seven days, and never changes hands" {
   (hours, corrected) = (each(167, 168), visit("ana", "cleo", line: product("6N", 1)))
   expect is_allowed("ana", after_hours: hours, db => db.visits.put("gloss", corrected))
     == (hours < 168)
-  expect is_allowed("ana", after_hours: hours, db => db.visits.remove("gloss")) == (hours < 168)
+  expect is_allowed("ana", after_hours: hours, db => delete_gloss(edit db)) == (hours < 168)
   expect not is_allowed("ana", db => db.visits.put("gloss", visit("ana", "bea")))
   expect not is_allowed("ana", db => db.visits.put("gloss", visit("cy", "cleo")))
   postdated = Visit { ..corrected, recorded_at: Moment.epoch() + 1h }
@@ -172,6 +177,11 @@ test "only the client shares her visits, and only with a colorist" {
   expect is_allowed(user, db => db.shares.remove(("gloss", "cy"))) == (user == "cleo")
   expect not is_allowed(user, db => db.shares.put(("gloss", "dara"), until(24)))
   expect not is_allowed(user, db => db.shares.put(("nothing", "bea"), until(24)))
+}
+
+test "a deleted visit takes its shares with it" {
+  expect is_allowed("ana", db => delete_gloss(edit db))
+  expect not is_allowed("ana", db => db.visits.remove("gloss"))
 }
 
 test "a share is saved with time left to run" {

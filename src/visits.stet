@@ -81,6 +81,8 @@ export query mine(user: User, db: State, now: Now, page: Int = 1) -> Listing {
 }
 
 export query one(user: User, db: State, now: Now, id: Text) -> Shown {
+  claim succeeds == (access.readable(db, user, now, id) is not none)
+
   readable = access.visit(db, user, now, id)
   Shown {
     summary: summary(db, readable),
@@ -153,7 +155,7 @@ export mutation correct(
 export mutation delete(user: User, edit db: State, now: Now, id: Text, seen: Seen<Details>) {
   seen.check_unchanged(access.visit_to_correct(db, user, now, id).details)
   db.visits.remove(id)
-  for key in db.shares.keys_in(:under(id)) { db.shares.remove(key) }
+  _ = db.shares.remove_range(:under(id))
 }
 
 fn check_details(db: State, user: User, now: Moment, details: Details) {
