@@ -33,7 +33,7 @@ Of who sees what:
 - Changing what's in another colorist's closed blend makes no difference to a visit, to either kind of recipe, or to what happens to a premix request, even in a refusal (3). "Use for a new visit" doesn't depend on what's in any closed blend, not even the copier's own.
 - Only a visit's client gets the list of its readers, and a share with someone else makes no difference to the visit or its recipe (13).
 - A saved premix request has only who sent it and when, the blend and its maker, and the weight and message that she sent. The lists of requests don't depend on any visit, share or choice of colorist.
-- Sharing a visit saves an end time that's the first moment after its last day, in the time zone that was sent, and stopping a share removes it (12). For a last day from the year 9998 on, the end time is only tested.
+- Sharing a visit or changing its date saves an end time that's the first moment after its last day, in the time zone that was sent, and stopping a share removes it (12). A date is changed only if the share is still there, with the date that she saw. For a last day from the year 9998 on, the end time is only tested.
 - A new blend is closed if its maker says so, and she can always close one. Revising or retiring a blend never opens one, and an Open is refused unless the blend's revision is the one that she saw. That no other mutation opens her blends is only tested.
 
 Whichever mutation is called:

@@ -99,7 +99,11 @@ export mutation change_date(
   spec key = (seen.value.visit_id, seen.value.reader_id)
   claim if succeeds {
     (old db).shares.row(key)?.last_day == seen.value.last_day
-      and db.shares.row(key)?.last_day == last_day
+      and db.shares.row(key) is some(changed)
+      and changed.last_day == last_day
+      and if 0 < last_day.year < 9998 {
+        ends_with_its_day(changed, tzdata.load(time_zone) else Zone.new_utc())
+      }
   }
 
   claim db.shares.differs_only_at(old db.shares, key)
