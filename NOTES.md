@@ -3,11 +3,16 @@
 ## Open questions
 The brief is silent on these. Each says what the app does until the owner decides otherwise.
 
-- **Who counts as a colorist?** Anyone who says so and names a salon. Nobody is in charge, and nobody checks a license. The directory shows each colorist's confirmed email address, so that a client can tell namesakes apart.
+- **Should closing a blend reach the copies made while it was open?** It doesn't. "Use for a new visit" writes another's open blend into the copy as plain products, and they stay there for the copy's readers once the blend is closed. The copy could keep the blend whole instead, but its maker could then turn another colorist's own records into premixes.
+- **May a copy lose a trace of an ingredient?** It does, with no warning. It's made from the grams mixed that day, so what came to 0.0 g in 60 g is missing even when the copy is scaled to 600 g. It could keep the smallest amount, or say what it left out.
+- **Can a colorist decline a share, or block someone?** No. A stranger can share any number of visits with her, which push real ones to later pages of her list. Nor can a client remove what a colorist has recorded for her.
+- **Is there a limit on what one account saves?** No. One person can fill the server's memory, at about 20 KB a visit. And each request for a premix from a recipe of 4,000 nested blends holds up everyone's saves for a third of a second. A quota would need the size of the largest real salon.
+- **May a premix request give a share away?** It can. If a maker has used a blend for only one client, a request for it tells her who has that client's recipe, though the Share dialog says that she isn't told. The dialog could warn of this.
+- **Who counts as a colorist?** Anyone who says so and names a salon. Nobody is in charge, and nobody checks a license. The directory shows each colorist's confirmed email address, so that a client can tell namesakes apart, but nothing stops a salon's name from looking like another's address.
 - **Can a colorist record a visit for someone with no account?** No. The client joins and chooses her colorist first, so a stranger can't write in her history.
 - **Is the client "another reader" of a closed blend?** Yes. Only its maker sees inside it.
-- **Can a colorist take a recipe back?** Only to mend a mistake: for seven days, and not once the client has left her. But she can close a blend at any time, and earlier visits then list it as a premix too.
-- **Does "until" include the chosen date?** Yes, to midnight in the time zone where the client was when she chose it.
+- **Can a colorist take a recipe back?** Only to mend a mistake: for seven days, and not once the client has left her. But she can close a blend at any time, and earlier visits then list it as a premix too. So a client who shares her latest visit before she leaves can still lose it, or have it changed.
+- **Does "until" include the chosen date?** Yes, to midnight in the time zone where the client was when she chose it. If her browser names no zone that the server knows, it's midnight UTC, which can be up to 14 hours late or 12 early.
 - **What if the server's clock is set back?** Shares and the seven days go by that clock. So a share that had run out works again until the clock gets back to its end, though one that was stopped stays stopped. Blends and recipes aren't affected.
 
 ## Rules that must always hold
@@ -58,7 +63,7 @@ The brief is silent on these. Each says what the app does until the owner decide
 - A visit can't be dated after today, wherever in the world today is latest.
 - A list of visits has the newest first, 30 to a page.
 - A colorist keeps the visits that she recorded after their client has left her. Leaving a colorist doesn't stop a share with her.
-- Sharing a visit with the same colorist again replaces the date. "Change date" is refused if the share has been stopped or changed while that was on its way. If the client's time zone isn't known, the share ends at midnight UTC.
+- Sharing a visit with the same colorist again replaces the date. "Change date" is refused if the share has been stopped or changed while that was on its way.
 - A request for a premix names its sender, but no client or visit, though the maker may guess. A colorist has one request waiting for each premix at a time.
 - "Use for a new visit" copies the formula as written if the colorist may mix all of its blends. Otherwise it copies the recipe's grams as parts, leaving out any that are 0.0, and keeps every closed blend whole. The copy is hers, and outlasts the share and any later closing of an open blend.
 - A visit or a blend that isn't saved yet is kept on the device until it's saved or canceled, or its writer is signed out. "Keep it closed" is switched on again when a new blend comes back.

@@ -51,9 +51,10 @@ These are checked on every change, and of all the saved rows at a start if anoth
 - However a share is saved, it ends from 14 hours before the end of its last day in UTC to 12 hours after.
 
 ### Only tested
-- A call that's allowed is accepted. Apart from reading a visit, its recipe or its readers, stopping a share and closing a blend, the proofs would pass a server that refused everything. So generated runs of adding, revising, closing, recording, sharing, requesting and waiting are compared with a plain model. The built server is checked with blends nested 200 deep.
+- A call that's allowed is accepted. Apart from reading a visit, its recipe or its readers, stopping a share and closing a blend, the proofs would pass a server that refused everything. So generated runs of adding, revising, closing, recording, sharing, requesting and waiting are compared with a plain model. The built server is checked with blends nested 200 deep, and with 4,000 of the largest visits in one person's lists.
 - A secret doesn't leak by another route, as through a list, a count or a refusal, or by being copied when it's saved. Scenes are played twice with different secrets, and outsiders' replies are compared. How long a reply takes isn't. The secrets are what's in a closed blend (also one that's revised, was once open or holds another's premix), a visit's other readers, a client's other visits, and which visit a premix is for.
-- The names and swatches on a recipe, and all that the page shows or sends, including its totals and the client's time zone.
+- The names and swatches on a recipe, and all that the page shows or sends, including its totals, how it reads a typed weight, its drafts and the client's time zone.
+- Whom a search of the directory finds.
 
 Nothing stops a colorist from writing a secret in a visit's notes, or a reader from copying a recipe down while it's shared.
 
