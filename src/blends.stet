@@ -4,7 +4,7 @@ import calls { Edit, Seen }
 import unicode
 import server/backend { Tx, User }
 import server/private_rows { Private }
-import ../share/formulas { Formula, Weight }
+import ../share/formulas { Formula, Weight, blends_in }
 import ../share/labels { LabeledLine }
 import ../share/products { Name, Swatch }
 import ./access
@@ -187,6 +187,15 @@ fn add_version(
   number: Int,
   formula: Formula,
 ) -> Text {
+  // The proof of rule 7 for `revise` isn't found without this.
+  claim if succeeds {
+    db.versions.differs_only_at(old db.versions, result)
+      and saved_formula(db, result) is some(saved)
+      and identical(saved, formula)
+      and blends_in(saved)
+        .all(inner => (old db).versions.has(inner) and (old db).may_mix(user.id, inner))
+  }
+
   access.check_may_mix(db, user, formula)
   id = tx.new_id()
   db.versions.insert(id, Version { blend_id, number, formula: Private(user.id, formula) })
