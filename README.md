@@ -24,12 +24,12 @@ The proofs take Stet's store and sign-in on trust, and end at what the server re
 Of a visit's recipe, whatever the weight or if none is entered, and of a blend's:
 - The amounts are never negative, and add up to exactly the weight (1). Scaling succeeds for every formula and weight, and taking blends apart always ends (6).
 - It takes apart every blend that it comes to which is open or is the reader's own, and no other. If she asks to see it as others do, her own closed blends stay whole too (3).
-- Each remaining ingredient is listed once, and its amount is less than a tenth of a gram from its true share (2). The tenth is proved for recipes that take apart up to 3,000 blends. Products that differ in brand, name or kind are never weighed as one. That two spellings of one product are is only tested.
+- Each remaining ingredient is listed once, and its amount is less than a tenth of a gram from its true share (2). The tenth is proved for recipes that take apart up to 3,000 blends. Products that differ in brand, name or kind are never weighed as one. That two spellings of one product make one line is only tested.
 - The last two rest on the order of ids, which is checked as below. That a closed blend stays whole doesn't.
 
 Of who sees what:
 - Outside the server's own rules, which show nothing to anyone, one function can read a blend's saved ingredients. It gives them exactly when the blend is open or is the caller's own.
-- Likewise, one function can read a visit's saved details. It gives them exactly to the client, the colorist who recorded it, and a reader whose share hasn't reached its end time (10). A visit, its recipe and every list of visits go by the real time, and a page of a list has at most 30. That a list leaves none out is only tested.
+- Likewise, one function can read a visit's saved details. It gives them exactly to the client, the colorist who recorded it, and a reader whose share hasn't reached its end time (10). A visit and its recipe are given, and a visit is listed, only to someone who may read it at that moment. A list has at most 30 to a page. Its counts, and that it leaves none out, are only tested.
 - Changing what's in another colorist's closed blend makes no difference to a visit, to either kind of recipe, or to what happens to a premix request, even in a refusal (3). "Use for a new visit" doesn't depend on what's in any closed blend, not even the copier's own.
 - Only a visit's client gets the list of its readers, and a share with someone else makes no difference to the visit or its recipe (13).
 - A saved premix request has only who sent it and when, the blend and its maker, and the weight and message that she sent. The lists of requests don't depend on any visit, share or choice of colorist.
