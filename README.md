@@ -6,7 +6,7 @@ A salon formula book in which a client's hair color travels with her, and house 
 - **A client** chooses her colorists, sees her own visits, and shares one with another colorist until a date.
 - **That reader** enters a weight and gets a recipe to measure out. A closed blend is listed as a premix, which she requests from its maker. She can then carry the recipe on in her own book.
 
-[NOTES.md](NOTES.md) has the rules, and the questions that the brief left open.
+[NOTES.md](NOTES.md) has the rules.
 
 ## Starting it
 
@@ -75,3 +75,7 @@ For a hosting service, run `stet release --verify --target x86_64-linux-gnu` and
 - STET_BEHIND_PROXY=https says that a proxy in front of it handles TLS. With no proxy, as on a local network, set it to `none`. Passwords and cookies then travel unencrypted.
 - DATA is the folder that it saves in, which has to be on a disk that lasts. After the first start, set DATA_THERE=1, so that it won't start empty if that disk is missing. Back it up with `out/backup --from FOLDER --to NEW_FOLDER`, and never with cp.
 - SMTP is the mail relay's HOST:PORT, and SMTP_LOGIN is user:password@HOST if it needs a login. MAIL_FROM is the sender's address, and SITE_URL is where a mail's links lead. Nobody can join until mail can be sent. To try the built server without a relay, set SMTP=log, which prints each mail.
+
+Before you let the public in, know that:
+- **One account can crowd a list or fill the server.** Anyone can join, there are no quotas, and nobody can decline a share or block someone. A stranger's shares push a colorist's real ones to later pages, and every visit is held in memory, at up to about 20 KB each. A recipe of thousands of nested blends also holds up everyone's saves, for about a third of a second, whenever one of its premixes is requested.
+- **Setting the server's clock back brings back what had run out.** A share that had ended works again, and a visit whose seven days were over can be corrected or deleted again, until the clock gets back to their end. Those that are still running last that much longer. A share that was stopped stays stopped, and blends and recipes aren't affected.
