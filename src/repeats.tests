@@ -1,5 +1,7 @@
-import test_tabs { css }
-import server/scenarios { becomes_true, wait }
+import test_tabs { BrowserTab, css }
+import server/scenarios { TestClient, becomes_true, wait }
+import ../share/formulas { Weight }
+import ../share/products { Product }
 import ./account { id_of }
 import ./blends { add_blend, use_blend }
 import ./colorists { colorist }
@@ -8,8 +10,8 @@ import ./mixing { product }
 import ./premixes { ask, version_of }
 import ./recipes { shown_steps }
 import ./sharing { share_with }
-import ./visits { Story, gloss, read, story, with_premix }
-import ./clients
+import ./visits { Story, gloss, read, story, with_premix, written }
+import ./clients { client_of }
 
 test "a new colorist carries a shared recipe on, once she has its premix"
     with scenarios, test_tabs {
@@ -52,5 +54,59 @@ test "copying another colorist's recipe doesn't spell out the copier's own close
     start = ana.send(Server.repeats.start_from(beas)) else panic("there's a visit to start from")
     expect start.details.formula == [use_blend(ana, "Ember", 20), product("9V", 40)]
     expect start.unsupplied.is_empty()
+  })
+}
+
+// ## Traces
+
+type Toned { ana: TestClient, bea: TestClient, cleo: TestClient, tone: Text, visit: Text }
+
+// Ana has mixed 1 part of her open blend Tone with developer. Cleo has chosen Bea too, and has
+// shared that visit with her.
+fn toned(violet: Parts, blue: Parts, weight: Weight, developer: Parts = 2) -> Toned {
+  (ana, bea) = (colorist("Ana"), colorist("Bea"))
+  cleo = client_of(ana, "Cleo")
+  tone = add_blend(ana, "Tone", [product("9V", violet), product("Blue", blue)], false)
+  ten_vol = Product { name: "10 vol", kind: :developer }
+  formula = [use_blend(ana, "Tone", 1), Line { ingredient: :product(ten_vol), parts: developer }]
+  visit = ana.send(Server.visits.record(id_of(cleo), Details { ..gloss(formula), weight }))
+  cleo.send(Server.clients.choose(id_of(bea)))
+  share_with(cleo, visit, bea)
+  Toned { ana, bea, cleo, tone, visit }
+}
+
+fn open_copy(reader: TestClient, visit: Str) -> BrowserTab {
+  tab = reader.open_tab("/visits/{visit}")
+  tab.click("Use for a new visit")
+  tab
+}
+
+// Returns the new visit's id.
+fn save_copy(tab: BrowserTab) -> Text {
+  tab.click("Save visit")
+  tab.address().cut_last('/').1 else panic("a visit's address ends with its id")
+}
+
+test "a copy has as much of a trace as the shared recipe does" with scenarios, test_tabs {
+  set_time_limit(2m)
+  play(() => {
+    Toned { bea, visit, .. } = toned(30, 0.2, 20)
+    tab = open_copy(bea, visit)
+    expect written(tab) == ["9V 662.3", "Blue 4.4", "10 vol 1333.3"]
+    expect tab.value("Grams mixed") == "20.0" and not tab.screen().contains("left out")
+    for id in [visit, save_copy(tab)] {
+      expect read(bea, id, weight: 120) == ["9V 39.7", "Blue 0.3", "10 vol 80.0"]
+    }
+  })
+}
+
+test "a copy keeps a trace that was too little to weigh that day" with scenarios, test_tabs {
+  set_time_limit(2m)
+  play(() => {
+    Toned { bea, visit, .. } = toned(30, 0.1, 30)
+    tab = open_copy(bea, visit)
+    expect written(tab) == ["9V 996.7", "Blue 3.3", "10 vol 2000.0"]
+    expect not tab.screen().contains("left out")
+    expect read(bea, save_copy(tab), weight: 600) == ["9V 199.3", "Blue 0.7", "10 vol 400.0"]
   })
 }

@@ -231,7 +231,7 @@ fn path_of(form: FormulaForm, told: Story) -> Text {
   }
 }
 
-fn written(tab: BrowserTab) -> List<Text> {
+pub fn written(tab: BrowserTab) -> List<Text> {
   tab.texts(css(".formula li .name")).map(name => "{name} {tab.value("Parts of {name}")}")
 }
 
