@@ -2,7 +2,7 @@
 // proofs would mostly pass a server that refused everything, and this wouldn't.
 import calls { CallError }
 import server/scenarios { TestClient, kill, start, wait }
-import ../share/formulas { Formula, Grams, Ingredient, Parts }
+import ../share/formulas { Formula, Grams, Ingredient, Parts, Weight }
 import ./account { id_of, joined }
 import ./blends { add_blend, open_blend, revise_blend, use_blend }
 import ./clients { client_of }
@@ -11,8 +11,8 @@ import ./main { play }
 import ./mixing { blend, product }
 import ./premixes { ask, version_of }
 import ./sharing { share_with }
-import ./visits { day, gloss }
-import ./repeats
+import ./visits { Details, day, gloss }
+import ./repeats { Start }
 
 type Colorist = ana | bea | di
 
@@ -214,8 +214,34 @@ fn expect_amounts(shown: [(Ingredient, Grams)], expected: Map<Text, F64>) {
 }
 
 fn recipe_for(person: TestClient, visit: Visit, as_outsider: Bool) -> List<(Ingredient, Grams)> {
-  person.send(Server.visits.recipe(visit.id, none, as_outsider)).steps
+  amounts_at(person, visit.id, none, as_outsider)
+}
+
+fn amounts_at(
+  person: TestClient,
+  visit_id: Str,
+  weight: Weight?,
+  as_outsider: Bool,
+) -> List<(Ingredient, Grams)> {
+  person.send(Server.visits.recipe(visit_id, weight, as_outsider)).steps
     .map(step => (step.label.ingredient, step.grams))
+}
+
+// For a visit that can't be copied as it was written. `client` has no blends, so her recipes are an
+// outsider's.
+fn expect_weighed_copy(start: Start, client: TestClient, visit_id: Str) {
+  mixed = client.send(Server.visits.one(visit_id)).details.weight
+  weights = [1, 10, 100, 1_000, 10_000].filter_map(times => Weight.of(mixed * times))
+  expected = weights
+      .map(weight => amounts_at(client, visit_id, weight, false))
+      .first_where(amounts => amounts.all(it => it.1 >= 2))
+    else amounts_at(client, visit_id, 5_000, false)
+
+  expect start.details.formula.map(line => (line.ingredient, Grams.units(line.parts.units)))
+    == expected.filter(it => it.1 > 0)
+  expect start.left_out.map(label => (label.ingredient, Grams.units(0)))
+    == expected.filter(it => it.1 == 0)
+  expect start.details.weight == mixed
 }
 
 fn Salon.expect_same_recipes(self) {
@@ -233,14 +259,13 @@ fn Salon.expect_same_recipes(self) {
       expect_amounts(recipe_for(person, visit, true), for_outsiders)
 
       // A copy is as it was written, or else has only what an outsider is shown.
-      copied = (person.send(Server.repeats.start_from(visit.id)) else never).details.formula
+      copied = person.send(Server.repeats.start_from(visit.id)) else never
       if @model.versions.all(
         it => @model.may_mix(who, it) or not visit.lines.any(line => line.0 == it.id)
       ) {
-        expect copied == formula_of(visit.lines)
+        expect copied.details.formula == formula_of(visit.lines) and copied.left_out.is_empty()
       } else {
-        expect copied.map(line => (line.ingredient, Grams.units(line.parts.units)))
-          == recipe_for(@cleo, visit, false).filter(it => it.1 > 0)
+        expect_weighed_copy(copied, @cleo, visit.id)
       }
     }
   }
@@ -276,6 +301,30 @@ test "the server agrees with a plain model of who gets which recipe" (actions: [
     for action in actions {
       salon.act(action)
       salon.expect_same_recipes()
+    }
+  })
+}
+
+// The runs above always mix 60 g, and have no ingredient that's much scarcer than the others.
+data Mix { outer: [Parts; 2], inner: [Parts; 2], is_inner_closed: Bool, weight: Weight }
+
+test "a copy agrees with the model, however little was mixed or a blend has of something" (
+  mixes: [Mix; 8],
+) with scenarios {
+  set_time_limit(3m)
+  play(() => {
+    (ana, bea) = (colorist("Ana"), colorist("Bea"))
+    cleo = client_of(ana, "Cleo")
+    for n, mix in mixes {
+      inner = [product("9V", mix.inner[0]), product("Blue", mix.inner[1])]
+      _ = add_blend(ana, "Inner {n}", inner, mix.is_inner_closed)
+      outer = [product("9V", mix.outer[0]), use_blend(ana, "Inner {n}", mix.outer[1])]
+      _ = add_blend(ana, "Outer {n}", outer, false)
+      formula = [use_blend(ana, "Outer {n}", 1), product("10 vol", 2)]
+      details = Details { ..gloss(formula), weight: mix.weight }
+      visit = ana.send(Server.visits.record(id_of(cleo), details))
+      share_with(cleo, visit, bea)
+      expect_weighed_copy(bea.send(Server.repeats.start_from(visit)) else never, cleo, visit)
     }
   })
 }
