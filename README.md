@@ -27,10 +27,16 @@ Of a visit's recipe, whatever the weight or if none is entered, and of a blend's
 - Each remaining ingredient is listed once, and its amount is less than a tenth of a gram from its true share (2). The tenth is proved for recipes that take apart up to 3,000 blends. Products that differ in brand, name or kind are never weighed as one. That two spellings of one product make one line is only tested.
 - The last two rest on the order of ids, which is checked as below. That a closed blend stays whole doesn't.
 
+Of what the server replies to "Use for a new visit":
+- The copy has the weight that was mixed that day. Its formula is either as it was written, or the recipe's grams at some weight, each less than a tenth of a gram from its true share. Unless that weight is 5,000 g, every part is at least 2.0 and nothing is left out.
+- Each of the recipe's ingredients is in the copy, or is listed as left out (16). What's left out is less than a tenth of a gram in 5,000 g. As above, these rest on the order of ids, and the tenth is proved for up to 3,000 blends.
+- Neither the copy, that list nor a refusal depends on what's in any closed blend, not even the copier's own (17).
+- Which formulas are copied as written, which weight is chosen, and that the form names what's on the list, are only tested.
+
 Of who sees what:
 - Outside the server's own rules, which show nothing to anyone, one function can read a blend's saved ingredients. It gives them exactly when the blend is open or is the caller's own.
 - Likewise, one function can read a visit's saved details. It gives them exactly to the client, the colorist who recorded it, and a reader whose share hasn't reached its end time (10). A visit and its recipe are given, and a visit is listed, only to someone who may read it at that moment. A list has at most 30 to a page. Its counts, and that it leaves none out, are only tested.
-- Changing what's in another colorist's closed blend makes no difference to a visit, to either kind of recipe, or to what happens to a premix request, even in a refusal (3). "Use for a new visit" doesn't depend on what's in any closed blend, not even the copier's own.
+- Changing what's in another colorist's closed blend makes no difference to a visit, to either kind of recipe, or to what happens to a premix request, even in a refusal (3).
 - Only a visit's client gets the list of its readers, and a share with someone else makes no difference to the visit or its recipe (13).
 - A saved premix request has only who sent it and when, the blend and its maker, and the weight and message that she sent. The lists of requests don't depend on any visit, share or choice of colorist.
 - Sharing a visit or changing its date saves an end time that's the first moment after its last day, in the time zone that was sent, and stopping a share removes it (12). A date is changed only if the share is still there, with the date that she saw. For a last day from the year 9998 on, the end time is only tested.

@@ -95,7 +95,7 @@ pub fn copy_hides_closed_blends(
   swap_secret(edit db, user, true, swap)
   after = outcome(() => repeats.start_from(user, db, now, id))
   proof if access.readable(db, user, now, id) is some(found) {
-    recipes.same_recipe(was, db, user, found.details.formula, found.details.weight, true)
+    repeats.same_fine_recipe(was, db, user, found.details.formula, found.details.weight)
   }
 
   prove every version_id: Text {

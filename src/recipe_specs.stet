@@ -180,7 +180,37 @@ pub spec fn has_true_parts(
   (every line in lines {
     is_near_true_share(formula, opened, weight, line.ingredient, Grams.units(line.parts.units))
   })
-    and every label in left_out { is_near_true_share(formula, opened, weight, label.ingredient, 0) }
+    and every label in left_out {
+      is_near_true_share(formula, opened, weight, label.ingredient, 0)
+    }
+}
+
+pub proof fn fine_recipe_is_true_copy(
+  recipe: Recipe,
+  db: State,
+  user_id: Str,
+  formula: Formula,
+  lines: Formula,
+  left_out: [Label],
+) {
+  require is_recipe_for(recipe, db, user_id, true, formula)
+  require total_parts(lines) == recipe.weight.units
+  require recipe.weight == 5_000 or every step in recipe.steps { step.grams >= 2 }
+  require every line in lines {
+    any step in recipe.steps {
+      step.label.ingredient == line.ingredient and step.grams.units == line.parts.units
+    }
+  }
+
+  require every label in left_out {
+    any step in recipe.steps { step.label == label and step.grams == 0 }
+  }
+
+  require every step in recipe.steps {
+    left_out.has(step.label) or any line in lines { line.ingredient == step.label.ingredient }
+  }
+
+  claim is_true_copy(db, user_id, formula, lines, left_out)
 }
 
 // ## Premixes

@@ -1,11 +1,11 @@
 // Starting a new visit from an earlier one, which may be another colorist's.
 import calls
 import server/backend { Now, User }
-import ../share/formulas { Formula, Line, Parts, blends_in }
+import ../share/formulas { Formula, Grams, Line, Parts, Weight, blends_in }
 import ../share/labels { Label }
 import ./access
-import ./recipe_specs { is_no_secret, is_true_copy }
-import ./recipes
+import ./recipe_specs { adds_up_to, is_no_secret, is_recipe_for, is_true_copy, shows_no_secret }
+import ./recipes { Recipe }
 import ./state { State }
 import ./visits { Details }
 
@@ -34,24 +34,73 @@ export query start_from(user: User, db: State, now: Now, visit_id: Text?) -> Sta
 
   earlier = access.visit(db, user, now, try visit_id).details
   can_copy = blends_in(earlier.formula).all(id => db.may_mix(user.id, id))
-  formula = if can_copy { earlier.formula } else { as_weighed(db, user, earlier) }
+  (formula, left_out) = if can_copy { (earlier.formula, []) } else { as_weighed(db, user, earlier) }
   unsupplied = blends_in(formula).filter(id => not db.may_mix(user.id, id))
   Start {
     details: Details { ..earlier, formula, notes: "" },
     unsupplied: unsupplied.map(id => recipes.label(db, :blend(id))),
-    left_out: [],
+    left_out,
   }
 }
 
-// The recipe's grams, as parts. The user's own closed blends stay whole, or saving the new visit
-// would show the client what's in them.
-fn as_weighed(db: State, user: User, earlier: Details) -> Formula {
-  recipe = recipes.work_out(db, user, earlier.formula, earlier.weight, as_outsider: true)
-  weighed = recipe.steps.filter(step => step.grams > 0)
-  lines = weighed.map(step => Line {
-    ingredient: step.label.ingredient,
-    parts: Parts.units(step.grams.units),
-  })
+// The recipe's grams as parts, and the ingredients that come to none.
+fn as_weighed(db: State, user: User, earlier: Details) -> (Formula, List<Label>) {
+  claim if succeeds {
+    is_true_copy(db, user.id, earlier.formula, result.0, result.1)
+  }
 
-  Formula.of(lines) else fail calls.invalid("That recipe has too many ingredients to copy.")
+  claim if succeeds {
+    every line in result.0 {
+      is_no_secret(db, user.id, true, earlier.formula, line.ingredient)
+    }
+  }
+
+  recipe = fine_recipe(db, user, earlier.formula, earlier.weight)
+  lines = recipe.steps
+    .filter(step => step.grams > 0)
+    .map(step => Line { ingredient: step.label.ingredient, parts: Parts.units(step.grams.units) })
+
+  formula =
+    Formula.of(lines) else fail calls.invalid("That recipe has too many ingredients to copy.")
+  left_out = recipe.steps.filter(step => step.grams == 0).map(step => step.label)
+  proof recipe_specs.fine_recipe_is_true_copy(
+    recipe, db, user.id, earlier.formula, formula, left_out,
+  )
+  (formula, left_out)
+}
+
+const least_fine_amount: Grams = 2
+const largest_weight: Weight = 5_000
+
+// Rounding to a tenth would change a small amount by much of itself, so this scales the recipe up
+// until it has none, or can go no further. The user's own closed blends stay whole, or saving the
+// new visit would show the client what's in them.
+fn fine_recipe(db: State, user: User, formula: Formula, weight: Weight) -> Recipe {
+  decreases largest_weight.units - weight.units
+  claim adds_up_to(result, result.weight) and is_recipe_for(result, db, user.id, true, formula)
+  claim shows_no_secret(result, db, user.id, true, formula)
+  claim result.weight == 5_000 or every step in result.steps { step.grams >= 2 }
+
+  recipe = recipes.work_out(db, user, formula, weight, as_outsider: true)
+  if weight == largest_weight or recipe.steps.all(step => step.grams >= least_fine_amount) {
+    return recipe
+  }
+
+  // allow(deep-input): The weight grows tenfold, so even 0.1 g is tried only six times.
+  fine_recipe(db, user, formula, Weight.of(weight * 10) else largest_weight)
+}
+
+// For privacy.stet.
+pub proof fn same_fine_recipe(a: State, b: State, user: User, formula: Formula, weight: Weight) {
+  require recipes.look_alike(a, b, user.id, true)
+  decreases largest_weight.units - weight.units
+  claim if fine_recipe(a, user, formula, weight) returns first
+      and fine_recipe(b, user, formula, weight) returns second {
+    identical(first, second)
+  }
+
+  recipes.same_recipe(a, b, user, formula, weight, true)
+  if weight < largest_weight {
+    same_fine_recipe(a, b, user, formula, Weight.of(weight * 10) else largest_weight)
+  }
 }

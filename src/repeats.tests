@@ -110,3 +110,72 @@ test "a copy keeps a trace that was too little to weigh that day" with scenarios
     expect read(bea, save_copy(tab), weight: 600) == ["9V 199.3", "Blue 0.7", "10 vol 400.0"]
   })
 }
+
+test "a copy's parts are that day's grams only if each is at least 2.0" with scenarios, test_tabs {
+  set_time_limit(2m)
+  (mixed, parts) =
+    each((60, "9V 18.0, Blue 2.0, 10 vol 40.0"), (57, "9V 171.0, Blue 19.0, 10 vol 380.0"))
+  play(() => {
+    Toned { bea, visit, .. } = toned(9, 1, Weight.units(mixed * 10))
+    tab = open_copy(bea, visit)
+    expect written(tab).join(", ") == parts and tab.value("Grams mixed") == "{mixed}.0"
+    expect not tab.screen().contains("left out")
+  })
+}
+
+const lacks_blue = "Blue was left out of this copy, as too little to weigh even in 5,000 g."
+
+test "a copy's form names what's too little to weigh even in 5,000 g" with scenarios, test_tabs {
+  set_time_limit(2m)
+  play(() => {
+    Toned { bea, visit, .. } = toned(5_000, 0.1, 60, developer: 4)
+    tab = open_copy(bea, visit)
+    expect written(tab) == ["9V 1000.0", "10 vol 4000.0"] and tab.is_visible(lacks_blue)
+    expect read(bea, save_copy(tab)) == ["9V 12.0", "10 vol 48.0"]
+  })
+}
+
+test "the form names every trace that's left out, and a closed blend only as a whole"
+    with scenarios, test_tabs {
+  set_time_limit(2m)
+  play(() => {
+    Toned { ana, bea, cleo, .. } = toned(5_000, 0.1, 60)
+    _ = add_blend(ana, "Ember", [product("Secret red", 1)], true)
+    formula = ["6N", "7N", "8N"].map(name => product(name, 5_000))
+      + [use_blend(ana, "Tone", 5_000), use_blend(ana, "Ember", 0.1)]
+    visit = ana.send(Server.visits.record(id_of(cleo), gloss(formula)))
+    share_with(cleo, visit, bea)
+    tab = open_copy(bea, visit)
+    expect tab.has_text(css(".left-out"), "Ember (Ana · version 1), Blue were left out")
+    expect not tab.received_text().contains("Secret red")
+  })
+}
+
+test "closing a blend leaves a saved copy as it was, and keeps the blend whole in a new one"
+    with scenarios, test_tabs {
+  set_time_limit(2m)
+  play(() => {
+    Toned { ana, bea, tone, visit, .. } = toned(30, 0.2, 20)
+    saved = save_copy(open_copy(bea, visit))
+    ana.send(Server.blends.close(tone))
+    expect read(bea, saved, weight: 120) == ["9V 39.7", "Blue 0.3", "10 vol 80.0"]
+    expect written(open_copy(bea, visit)) == ["Tone 6.7", "10 vol 13.3"]
+  })
+}
+
+test "a copy may have 40 lines but no more, counting the traces that it keeps" with scenarios {
+  play(() => {
+    Toned { ana, bea, cleo, .. } = toned(30, 0.1, 60)
+    for count in [38, 39] {
+      formula = [use_blend(ana, "Tone", 1)] + List.filled_by(count, n => product("Shade {n}", 1))
+      visit = ana.send(Server.visits.record(id_of(cleo), gloss(formula)))
+      share_with(cleo, visit, bea)
+      if count == 38 {
+        expect bea.send(Server.repeats.start_from(visit))?.details.formula.size == 40
+      } else {
+        expect bea.send(Server.repeats.start_from(visit)) fails e
+          and e.message == "That recipe has too many ingredients to copy."
+      }
+    }
+  })
+}

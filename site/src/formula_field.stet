@@ -11,11 +11,13 @@ import ./swatches { Named, Strip }
 
 const max_options = 60
 
-// `unsupplied` has any premixes that came with a copied formula, but can't be saved yet.
+// `unsupplied` has any premixes that came with a copied formula, but can't be saved yet, and
+// `left_out` has what the copy lacks.
 pub view FormulaField(
   edit lines: Draft<Formula>,
   pantry: Pantry,
   unsupplied: [Label] = [],
+  left_out: [Label] = [],
   on.new_product,
 ) {
   var search = ""
@@ -74,6 +76,13 @@ pub view FormulaField(
         "You haven't been supplied {label.name} yet. Request it from the shared recipe, or replace it with a mix of your own."
       </p>
     }
+    if not left_out.is_empty() {
+      <p class="alert warning left-out">
+        "{left_out.map(full_name).join(", ")} "
+        if left_out.size == 1 { "was" } else { "were" }
+        " left out of this copy, as too little to weigh even in 5,000 g."
+      </p>
+    }
     <div class="adding">
       <combobox.Combobox
         aria-label="Add an ingredient"
@@ -100,6 +109,10 @@ pub view FormulaField(
 pub fn add_line(edit lines: Draft<Formula>, ingredient: Ingredient) {
   if lines.any(line => line.ingredient.value() == ingredient) { return }
   lines.push(Draft.of(Line { ingredient, parts: 1 }))
+}
+
+fn full_name(label: Label) -> Text {
+  if label.detail.is_blank() { label.name } else { "{label.name} ({label.detail})" }
 }
 
 fn label_of(known: [Label], ingredient: Ingredient) -> Label {

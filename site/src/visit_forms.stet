@@ -41,6 +41,7 @@ view NewVisitScreen(id: Text, like: Text? = none) at "/clients/{id}/new-visit" i
       draft={edit @draft}
       stock={@stock}
       unsupplied={@earlier?.unsupplied else []}
+      left_out={@earlier?.left_out else []}
       on.new_product={@is_adding_product = true}
     />
     <footer>
@@ -112,6 +113,7 @@ view VisitFields(
   edit draft: Draft<Details>,
   stock: Pantry,
   unsupplied: [Label] = [],
+  left_out: [Label] = [],
   on.new_product,
 ) {
   <div class="panels">
@@ -134,6 +136,7 @@ view VisitFields(
       lines={edit @draft.formula}
       pantry={stock}
       unsupplied={unsupplied}
+      left_out={left_out}
       on.new_product={on.new_product()}
     />
   </div>
