@@ -66,5 +66,5 @@
 - A request for a premix names its sender, but no client or visit, though the maker may guess. A colorist has one request waiting for each premix at a time.
 - "Use for a new visit" copies the formula as written if the colorist may mix all of its blends. Otherwise its parts are the recipe's grams, with every closed blend whole. The copy is hers, and outlasts the share.
 - Those grams are at the weight mixed that day, or 10 times that, or 100 times, and so on: the first at which every amount is at least 2.0 g. If that would pass 5,000 g, they're at 5,000 g. Whatever is still 0.0 g there is left out, and the form names it. "Grams mixed" is that day's weight either way, and a copy of more than 40 lines is refused.
-- A visit or a blend that isn't saved yet is kept on the device until it's saved or canceled, or its writer is signed out. "Keep it closed" is switched on again when a new blend comes back.
+- A visit or a blend that isn't saved yet is kept on the device until it's saved or canceled, or its writer is signed out. "Keep it closed" is switched on again when a new blend comes back. If a copy would now leave out other ingredients than its draft did, as when a blend has been closed, the draft doesn't come back, and what was typed in it is listed under the form.
 - Someone who has become a colorist stays one. Nothing but a code to join or a link to reset a password is sent by mail.

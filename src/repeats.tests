@@ -3,7 +3,7 @@ import server/scenarios { TestClient, becomes_true, wait }
 import ../share/formulas { Weight }
 import ../share/products { Product }
 import ./account { id_of }
-import ./blends { add_blend, use_blend }
+import ./blends { add_blend, open_blend, use_blend }
 import ./colorists { colorist }
 import ./main { play }
 import ./mixing { product }
@@ -131,7 +131,13 @@ test "a copy's form names what's too little to weigh even in 5,000 g" with scena
     Toned { bea, visit, .. } = toned(5_000, 0.1, 60, developer: 4)
     tab = open_copy(bea, visit)
     expect written(tab) == ["9V 1000.0", "10 vol 4000.0"] and tab.is_visible(lacks_blue)
-    expect read(bea, save_copy(tab)) == ["9V 12.0", "10 vol 48.0"]
+
+    // A draft of it comes back with that, and isn't left behind once it's saved.
+    tab.type("Parts of 10 vol", "2000")
+    tab.reload()
+    expect tab.value("Parts of 10 vol") == "2000" and tab.is_visible(lacks_blue)
+    expect read(bea, save_copy(tab)) == ["9V 20.0", "10 vol 40.0"]
+    expect written(open_copy(bea, visit)) == ["9V 1000.0", "10 vol 4000.0"]
   })
 }
 
@@ -176,6 +182,34 @@ test "a copy may have 40 lines but no more, counting the traces that it keeps" w
         expect bea.send(Server.repeats.start_from(visit)) fails e
           and e.message == "That recipe has too many ingredients to copy."
       }
+    }
+  })
+}
+
+test "what the form calls left out stays true of its lines when the blend is closed or opened"
+    with scenarios, test_tabs {
+  set_time_limit(5m)
+  (was_closed, has_begun) = (each(false, true), each(false, true))
+  play(() => {
+    Toned { ana, bea, tone, visit, .. } = toned(5_000, 0.1, 60, developer: 4)
+    if was_closed { ana.send(Server.blends.close(tone)) }
+    tab = open_copy(bea, visit)
+    if has_begun { tab.type("Parts of 10 vol", "50") }
+    if was_closed { open_blend(ana, tone) } else { ana.send(Server.blends.close(tone)) }
+    wait(5s)
+    expect tab.is_visible("Parts of 9V") == (was_closed != has_begun)
+    expect (tab.value("Parts of 10 vol") == "50") == has_begun
+    expect tab.is_visible(lacks_blue) == tab.is_visible("Parts of 9V")
+
+    // A draft of the other copy is only listed.
+    tab.type("Notes", "Start at the crown.")
+    tab.reload()
+    expect not tab.is_visible("Continue here")
+    expect tab.is_visible("Parts of 9V") == was_closed and tab.is_visible(lacks_blue) == was_closed
+    expect if has_begun {
+      tab.has_text(css("main"), "Start at the crown.")
+    } else {
+      tab.value("Notes") == "Start at the crown."
     }
   })
 }

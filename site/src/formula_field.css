@@ -5,7 +5,7 @@ li { display: flex; align-items: center; gap: 0.625rem; margin: 0 }
 li > div { flex: none; width: 5.5rem }
 li input { width: 100%; text-align: end; font-variant-numeric: tabular-nums }
 li > :global(svg) { flex: none }
-.alert { max-width: none; margin: 0 }
+.alert { max-width: none; margin: 0; overflow-wrap: anywhere }
 .percent { margin-inline-start: auto; font-variant-numeric: tabular-nums }
 .adding { display: flex; flex-wrap: wrap; gap: 0.5rem }
 .adding :global(input) { flex: 1 1 12rem; width: auto }

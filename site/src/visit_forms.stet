@@ -23,7 +23,21 @@ view NewVisitScreen(id: Text, like: Text? = none) at "/clients/{id}/new-visit" i
     if @today is some(date) { new.date.set(date) }
   })
 
+  var left_out: List<Label> = @earlier?.left_out else []
   var is_adding_product = false
+
+  // A stored draft comes back only to a form that names the same ingredients as left out.
+  live draft_name = "visit {like else ""}" + @left_out.map(label => " {label.name}").join("")
+
+  // A draft that has been begun keeps its lines when the copy changes, as when a blend is closed.
+  // So what's left out follows the copy only while the form has the copy's lines.
+  task follow_copy {
+    restart on @earlier, @draft
+
+    if @draft.formula.value() == @earlier?.details.formula {
+      @left_out = @earlier?.left_out else []
+    }
+  }
 
   <title>"New visit"</title>
   <h1>"New visit for {@client.name}"</h1>
@@ -36,12 +50,12 @@ view NewVisitScreen(id: Text, like: Text? = none) at "/clients/{id}/new-visit" i
       router.replace("/visits/{visit_id}")
     }
   >
-    <drafts.Autosave name="visit {like else ""}"/>
+    <drafts.Autosave name={@draft_name}/>
     <VisitFields
       draft={edit @draft}
       stock={@stock}
       unsupplied={@earlier?.unsupplied else []}
-      left_out={@earlier?.left_out else []}
+      left_out={@left_out}
       on.new_product={@is_adding_product = true}
     />
     <footer>
