@@ -157,7 +157,7 @@ test "the form names every trace that's left out, and a closed blend only as a w
   })
 }
 
-test "closing a blend leaves a saved copy as it was, and keeps the blend whole in a new one"
+test "closing a blend reaches only new copies, and its maker is told so before she opens it"
     with scenarios, test_tabs {
   set_time_limit(2m)
   play(() => {
@@ -166,6 +166,13 @@ test "closing a blend leaves a saved copy as it was, and keeps the blend whole i
     ana.send(Server.blends.close(tone))
     expect read(bea, saved, weight: 120) == ["9V 39.7", "Blue 0.3", "10 vol 80.0"]
     expect written(open_copy(bea, visit)) == ["Tone 6.7", "10 vol 13.3"]
+
+    tab = ana.open_tab("/blends/{tone}")
+    tab.click("Open this blend")
+    expect tab.has_text(
+      css("dialog"),
+      "Another colorist can copy its ingredients into her own book, and keeps them if you close it again.",
+    )
   })
 }
 
