@@ -325,3 +325,19 @@ test "a client's list says who has each visit today" with scenarios, test_tabs {
     expect tab.count(css(".visits li:last-child .until")) == 1
   })
 }
+
+const may_guess = "Ana isn't told. But Ana may guess if they ask her for a premix."
+
+test "the Share dialog says that a premix request may give a share away, whatever the visit has"
+    with scenarios, test_tabs {
+  set_time_limit(2m)
+  play(() => {
+    Story { ana, cleo, visit, .. } = story()
+    plain = ana.send(Server.visits.record(id_of(cleo), gloss([product("6N", 1)])))
+    for id in [visit, plain] {
+      tab = cleo.open_tab("/visits/{id}")
+      tab.click("Share with a colorist")
+      expect tab.has_text(css("dialog"), may_guess)
+    }
+  })
+}

@@ -109,7 +109,7 @@ view ShareDialog(visit: Summary, renewing: Reader?, on.share: Choice, on.close) 
     <form on.submit={await share(form)}>
       <h2>"Share this visit"</h2>
       <p class="muted">
-        "They'll see this one visit, with its notes, and can scale its recipe. They can't pass it on, and {visit.colorist.name} isn't told."
+        "They'll see this one visit, with its notes, and can scale its recipe. They can't pass it on, and {visit.colorist.name} isn't told. But {visit.colorist.name} may guess if they ask her for a premix."
       </p>
       if renewing is some(reader) {
         <p><strong>{option_for(reader.colorist).label}</strong></p>
