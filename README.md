@@ -38,6 +38,7 @@ Of who sees what:
 - Likewise, one function can read a visit's saved details. It gives them exactly to the client, the colorist who recorded it, and a reader whose share hasn't reached its end time (10). A visit and its recipe are given, and a visit is listed, only to someone who may read it at that moment. A list has at most 30 to a page. Its counts, and that it leaves none out, are only tested.
 - Changing what's in another colorist's closed blend makes no difference to a visit, to either kind of recipe, or to what happens to a premix request, even in a refusal (3).
 - Only a visit's client gets the list of its readers, and a share with someone else makes no difference to the visit or its recipe (13).
+- A visit comes with the end of its seven days exactly when it's the client who reads it, they aren't over, and she still has that colorist (9). That the Share dialog shows this is only tested.
 - A saved premix request has only who sent it and when, the blend and its maker, and the weight and message that she sent. The lists of requests don't depend on any visit, share or choice of colorist.
 - Sharing a visit or changing its date saves an end time that's the first moment after its last day, in the time zone that was sent, and stopping a share removes it (12). A date is changed only if the share is still there, with the date that she saw. For a last day from the year 9998 on, the end time is only tested.
 - A new blend is closed if its maker says so, and she can always close one. Revising or retiring a blend never opens one, and an Open is refused unless the blend's revision is the one that she saw. That no other mutation opens her blends is only tested.
@@ -58,8 +59,8 @@ These are checked on every change, and of all the saved rows at a start if anoth
 
 ### Only tested
 - A call that's allowed is accepted. Apart from reading a visit, its recipe or its readers, stopping a share and closing a blend, the proofs would pass a server that refused everything. So generated runs of adding, revising, closing, recording, sharing, requesting and waiting are compared with a plain model. The built server is checked with blends nested 200 deep, and with 4,000 of the largest visits in one person's lists.
-- A secret doesn't leak by another route, as through a list, a count or a refusal, or by being copied when it's saved. Scenes are played twice with different secrets, and outsiders' replies are compared. How long a reply takes isn't. The secrets are what's in a closed blend (also one that's revised, was once open or holds another's premix), a visit's other readers, a client's other visits, and which visit a premix is for.
-- The names and swatches on a recipe, and all that the page shows or sends, including its totals, how it reads a typed weight, its drafts and the client's time zone.
+- A secret doesn't leak by another route, as through a list, a count or a refusal, or by being copied when it's saved. Scenes are played twice with different secrets, and outsiders' replies are compared. How long a reply takes isn't. The secrets are what's in a closed blend (also one that's revised, was once open or holds another's premix), a visit's other readers, a client's other visits, whether she has left a visit's colorist, and which visit a premix is for.
+- The names and swatches on a recipe, and all that the page shows or sends, including its totals, how it reads a typed weight, its drafts, its warnings and the client's time zone.
 - Whom a search of the directory finds.
 
 Nothing stops a colorist from writing a secret in a visit's notes, or a reader from copying a recipe down while it's shared.

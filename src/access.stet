@@ -147,11 +147,23 @@ pub fn correction_refusal(db: State, user: User, now: Moment, saved: Visit) -> S
     return "Only the colorist who recorded a visit can change it."
   }
 
+  why_fixed(db, now, saved)
+}
+
+// When the visit's colorist can no longer correct or delete it, or none if she already can't. Only
+// the client is told, since a reader could tell from this whether she has left that colorist.
+pub fn correctable_until(db: State, user: User, now: Moment, saved: Visit) -> Moment? {
+  if saved.client_id != user.id or why_fixed(db, now, saved) is not none { return none }
+  saved.recorded_at + time_to_correct
+}
+
+// Returns why not even its colorist may change a visit, or none if she may.
+fn why_fixed(db: State, now: Moment, saved: Visit) -> Str? {
   if now >= saved.recorded_at + time_to_correct {
     return "A visit can't be changed once seven days have passed."
   }
 
-  if not is_client(db, user, saved.client_id) {
+  if not db.clients.has((saved.colorist_id, saved.client_id)) {
     return "This client has left, so her visits stay as they are."
   }
 

@@ -172,6 +172,18 @@ test "a reader can't tell that the client has other visits" with scenarios {
   })
 }
 
+test "a reader can't tell that the client has left the visit's colorist" with scenarios {
+  set_time_limit(10m)
+  two_worlds.run(play, worlds => {
+    (Story { ana, cleo, visit, .. }, bea) = (story(), colorist("Bea"))
+    share_with(cleo, visit, bea)
+    leaving = Server.clients.leave(id_of(ana))
+    _ = worlds.secretly(owner: cleo, outsiders: [bea], () => cleo.post_call(leaving))
+    guess_by_correcting(bea, cleo, visit, [version_of(ana, "Ember")])
+    use_accounts([bea])
+  })
+}
+
 test "a maker can't tell which client or visit a premix is requested for" with scenarios {
   set_time_limit(10m)
   two_worlds.run(play, worlds => {

@@ -1,4 +1,4 @@
-import calls { Seen }
+import calls { Edit, Seen }
 import tasks
 import test_tabs { css, open_blank_tab, role }
 import server/scenarios { TestClient, becomes_true, kill, move_clock, start, wait }
@@ -339,5 +339,37 @@ test "the Share dialog says that a premix request may give a share away, whateve
       tab.click("Share with a colorist")
       expect tab.has_text(css("dialog"), may_guess)
     }
+  })
+}
+
+type Ending = leaving | seven_days
+
+test "the Share dialog says until when the colorist can change the visit, while she can"
+    with scenarios, test_tabs {
+  set_time_limit(3m)
+  (ending, button) =
+    (each(Ending.leaving, Ending.seven_days), each("Share with a colorist", "Change date for Bea"))
+  play(() => {
+    (Story { ana, cleo, visit, .. }, bea) = (story(), colorist("Bea"))
+    share_with(cleo, visit, bea)
+
+    // A correction doesn't start the seven days again.
+    wait(167h + 58m)
+    saved = ana.send(Server.visits.one(visit)).details
+    _ = ana.send(Server.visits.correct(visit, Edit.of(saved, Details { ..saved, minutes: 20 })))
+
+    tokyo = open_blank_tab()
+    tokyo.set_time_zone("Asia/Tokyo")
+    tokyo.visit("/visits/{visit}")
+    sign_in_by_form(tokyo, "Cleo", "a-password")
+    tokyo.click(button)
+    expect tokyo.texts(css("dialog .alert")) == [
+      "Ana can still correct or delete this visit until Mar 8, 2027, 6:00 PM, even if it's shared. She can't once you've left her.",
+    ]
+
+    if ending is :leaving { cleo.send(Server.clients.leave(id_of(ana))) } else { wait(2m) }
+    expect becomes_true(5s, () => not tokyo.has_text(css("dialog"), "correct or delete"))
+    expect tokyo.has_text(css("dialog"), may_guess)
+    expect not ana.send(Server.visits.one(visit)).may_correct
   })
 }

@@ -34,7 +34,8 @@ pub data Shown {
   details: Details,
   corrected_at: Moment?,
   may_correct: Bool,
-  may_record: Bool,  // another visit for this client
+  correctable_until: Moment?,  // by its colorist. It's none for anyone but the client.
+  may_record: Bool,            // another visit for this client
 }
 
 fn summary(db: State, readable: Readable) -> Summary {
@@ -83,12 +84,25 @@ export query mine(user: User, db: State, now: Now, page: Int = 1) -> Listing {
 export query one(user: User, db: State, now: Now, id: Text) -> Shown {
   claim succeeds == (access.readable(db, user, now, id) is not none)
 
+  // Rule 9, as the client is told it. Nobody else is.
+  claim if succeeds {
+    db.visits.row(id) is some(saved)
+      and if saved.client_id == user.id
+          and db.clients.has((saved.colorist_id, user.id))
+          and now < saved.recorded_at + 24h * 7 {
+            result.correctable_until == saved.recorded_at + 24h * 7
+          } else {
+            result.correctable_until is none
+          }
+  }
+
   readable = access.visit(db, user, now, id)
   Shown {
     summary: summary(db, readable),
     details: readable.details,
     corrected_at: readable.visit.corrected_at,
     may_correct: access.correction_refusal(db, user, now, readable.visit) is none,
+    correctable_until: access.correctable_until(db, user, now, readable.visit),
     may_record: access.is_client(db, user, readable.visit.client_id),
   }
 }

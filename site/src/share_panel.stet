@@ -8,7 +8,7 @@ import widgets/dialog
 import widgets/toasts
 import ../../src/colorists { Card, Words }
 import ../../src/sharing { Reader, Term }
-import ../../src/visits { Summary }
+import ../../src/visits { Shown }
 import ./layout { Field }
 
 const usual_days = 30
@@ -17,7 +17,7 @@ data Choice { reader_id: Text, last_day: time.Date }
 
 fn time_zone() -> Text { locale.zone_name() else "UTC" }
 
-pub view ShareButton(visit: Summary) {
+pub view ShareButton(visit: Shown) {
   var is_sharing = false
 
   <button class="primary" on.click={@is_sharing = true}>
@@ -27,23 +27,25 @@ pub view ShareButton(visit: Summary) {
     <ShareDialog
       visit={visit}
       renewing={none}
-      on.share={await Server.sharing.share(visit.id, time_zone(), value.reader_id, value.last_day)}
+      on.share={
+        await Server.sharing.share(visit.summary.id, time_zone(), value.reader_id, value.last_day)
+      }
       on.close={@is_sharing = false}
     />
   }
 }
 
-pub view SharePanel(visit: Summary) {
-  live readers = Server.sharing.readers(visit.id)
+pub view SharePanel(visit: Shown) {
+  live readers = Server.sharing.readers(visit.summary.id)
 
   <section class="card stack sharing" aria-label="Sharing">
     <h2>"Who can see this"</h2>
     if @readers is some(all) {
       <p class="muted">
         if all.any(reader => not reader.has_ended) {
-          "You, {visit.colorist.name}, and those you've shared it with."
+          "You, {visit.summary.colorist.name}, and those you've shared it with."
         } else {
-          "Only you and {visit.colorist.name}."
+          "Only you and {visit.summary.colorist.name}."
         }
       </p>
       <ul class="list">
@@ -56,11 +58,11 @@ pub view SharePanel(visit: Summary) {
 }
 
 // The dialog is part of the row, so that it follows the share, and goes if that's stopped.
-view ReaderRow(visit: Summary, reader: Reader) {
+view ReaderRow(visit: Shown, reader: Reader) {
   var is_renewing = false
   live name = reader.colorist.name
   live decision = calls.deciding_on(Term {
-    visit_id: visit.id,
+    visit_id: visit.summary.id,
     reader_id: reader.colorist.id,
     last_day: reader.last_day,
   })
@@ -95,8 +97,9 @@ view ReaderRow(visit: Summary, reader: Reader) {
   </li>
 }
 
-view ShareDialog(visit: Summary, renewing: Reader?, on.share: Choice, on.close) {
+view ShareDialog(visit: Shown, renewing: Reader?, on.share: Choice, on.close) {
   var today = locale.local_date(Clock.now())
+  live colorist = visit.summary.colorist
 
   fn share(choice: Choice) {
     await on.share(choice)
@@ -109,13 +112,18 @@ view ShareDialog(visit: Summary, renewing: Reader?, on.share: Choice, on.close) 
     <form on.submit={await share(form)}>
       <h2>"Share this visit"</h2>
       <p class="muted">
-        "They'll see this one visit, with its notes, and can scale its recipe. They can't pass it on, and {visit.colorist.name} isn't told. But {visit.colorist.name} may guess if they ask her for a premix."
+        "They'll see this one visit, with its notes, and can scale its recipe. They can't pass it on, and {@colorist.name} isn't told. But {@colorist.name} may guess if they ask her for a premix."
       </p>
+      if visit.correctable_until is some(end) {
+        <p class="alert warning">
+          "{@colorist.name} can still correct or delete this visit until {locale.date_time(end)}, even if it's shared. She can't once you've left her."
+        </p>
+      }
       if renewing is some(reader) {
         <p><strong>{option_for(reader.colorist).label}</strong></p>
         <input type="hidden" name="reader_id" value={reader.colorist.id}/>
       } else {
-        <ColoristField except_id={visit.colorist.id}/>
+        <ColoristField except_id={@colorist.id}/>
       }
       <Field
         label="Last day"

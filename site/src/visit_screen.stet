@@ -42,7 +42,7 @@ view VisitScreen(
         <SharedUntil visit={@summary}/>
       </p>
     </hgroup>
-    if @summary.standing is :client { <ShareButton visit={@summary}/> }
+    if @summary.standing is :client { <ShareButton visit={@visit}/> }
     if @visit.may_correct {
       <DeleteButton visit={@visit}/>
       <a class="button ghost" href="/visits/{id}/correct">"Correct"</a>
@@ -61,7 +61,7 @@ view VisitScreen(
         <RequestButton label={step.label} grams={step.grams} visit_id={id} sent={@requests.sent}/>
       }
     }
-    if @summary.standing is :client { <SharePanel visit={@summary}/> }
+    if @summary.standing is :client { <SharePanel visit={@visit}/> }
     <About visit={@visit}/>
   </RecipeView>
 }
