@@ -1,8 +1,9 @@
 #!/usr/bin/env python3
 """Starts the built server with no data, and fills a very large formula book.
 
-It checks the deepest recipe against 28-digit arithmetic, for its maker and for a reader. Then it
-checks that people's lists still load once someone else has crowded them with the largest visits.
+It checks the deepest recipe against 28-digit arithmetic, for its maker and for a reader, and
+likewise a reader's copy of one that's as deep. Then it checks that people's lists still load once
+someone else has crowded them with the largest visits.
 """
 import http.cookiejar
 import json
@@ -109,6 +110,33 @@ def fill_and_check():
     assert ana.call("clients/list")[0]["visit_count"] == cleo.call("visits/mine")["total"] == VISITS
 
 
+def copy_and_check():
+    """Every blend has a trace of its own, and the least weight was mixed."""
+    flo, gia, hal = Person("flo"), Person("gia"), Person("hal")
+    for colorist in [flo, gia]:
+        colorist.call("colorists/set_salon", change={"was": None, "now": "Studio"})
+    hal.call("clients/choose", colorist_id=flo.id)
+
+    versions, shares = [], {}
+    for number in range(BLENDS):
+        formula = [{"ingredient": {"blend": id}, "parts": 5000} for id in versions[-LINES // 2:]]
+        for name, parts in [(f"Shade {it}", 100 + it) for it in range(19)] + [(f"Trace {number}", 0.1)]:
+            formula.append({"ingredient": {"product": {"name": name}}, "parts": parts})
+        flo.call("blends/add", details={"name": f"Blend {number}", "formula": formula}, is_closed=False)
+        versions.append(flo.call("pantry/contents")["offered"][-1]["ingredient"]["blend"])
+        shares[versions[-1]] = true_shares(formula, shares)
+
+    details = {"date": "2020-01-01", "service": "Gloss", "weight": 0.1, "formula": formula}
+    visit = flo.call("visits/record", client_id=hal.id, details=details)
+    hal.call("sharing/share", visit_id=visit, time_zone="UTC", reader_id=gia.id, last_day="9000-01-01")
+    start = gia.call("repeats/start_from", visit_id=visit)
+    parts = {line["ingredient"]["product"]["name"]: line["parts"] for line in start["details"]["formula"]}
+    parts |= {label["name"]: 0 for label in start["left_out"]}
+    assert sum(parts.values()) == 5000 and parts.keys() == shares[versions[-1]].keys()
+    for name, share in shares[versions[-1]].items():
+        assert abs(parts[name] - share * 5000) < Decimal("0.1"), name
+
+
 def crowd_and_check():
     """Mal records visits for Eve, who shares them all with Di. Di has no say in that."""
     mal, eve, di = Person("mal"), Person("eve"), Person("di")
@@ -138,6 +166,7 @@ with open(LOG, "w") as log:
 try:
     wait_for("the server", lambda: urllib.request.urlopen(f"{os.environ['URL']}/healthz"))
     fill_and_check()
+    copy_and_check()
     crowd_and_check()
 finally:
     server.terminate()
