@@ -1,7 +1,7 @@
 # Notes
 
 ## Open questions
-- **Should a blend that's open from the start be warned about too?** It isn't. The warning about copies is in the dialog that opens a blend, and a new one that's saved with "Keep it closed" off never comes to that.
+- **Which developer comes first in "What you'll need"?** The ticket says that the list is ordered as a recipe is, and a recipe has the larger of two developers first. But its cases 1 and 2 have 20 vol 30.0 before 10 vol 80.0. The list follows the cases: developers are in the order of their bowls, and all else is as in a recipe.
 
 ## Rules that must always hold
 
@@ -42,29 +42,39 @@
 16. A copy never loses an ingredient without saying so.
 17. Nothing in a copy, or in what its form says, depends on what's inside a blend that's closed when it's made.
 
+### Bowls
+18. A visit has 1 to 8 bowls. With more than one, each has a name, and no two match, ignoring capitals and outer spaces.
+19. Every rule about a recipe, a formula or a copy holds for each bowl. One share covers them all.
+20. The bowls' weights add up to exactly the weight for the whole visit, and so does "What you'll need". Each amount there is exactly the sum of what the bowls show.
+
 ## Other rules that a user would notice
 - Anyone may be a colorist, under any salon name. The directory shows each one's confirmed email address, so that a client can tell namesakes apart.
 - Nobody can decline a share or block someone, and there are no quotas.
 - A colorist's link, or a search for her whole email address, finds only her. A search has up to 500 characters.
 - A weight is from 0.1 to 5,000 grams. A recipe's field reads 50,5 as 50.5 and 1,000 as a thousand, and refuses 1.000. A formula has 1 to 40 lines, each of 0.1 to 5,000 parts.
+- A bowl has a name of up to 40 characters, a formula, its grams mixed and optional minutes. The date, service and notes are the visit's. Bowls are in the order that they go on, and a form shows a mistake at its bowl.
+- A visit that was saved before there were bowls has one, with no name.
+- Each bowl has its own recipe, weight and ticks, and its scale starts from zero. Entered weights survive a reload, and stay with their bowls if those are reordered. "Keep my closed blends whole" is one switch for the page.
+- With two bowls or more, "Weight for the whole visit" shows the sum of their weights. Entering one divides it by the grams mixed that day, with the spare tenths going to the bowls that lost most, and on a tie to the earlier. It may pass 5,000 g. If a bowl would get 0.0 g or more than 5,000 g, the page names the first, and shows no amounts until another weight is entered, for the visit or for a bowl.
+- With two bowls or more, "What you'll need" lists each product and premix once, spelled as in the first bowl that has it. Two versions of a blend are two premixes. While a bowl's field has no valid weight, there's no list and no sum.
 - A product that comes from several blends is one line in a recipe. Products are the same if their brand, name and kind are, whatever the capitals. Any kind but a color is shown beside the brand.
 - Amounts are rounded once, at the end. The spare tenths go to the amounts that lost most, and one that comes to 0.0 g is marked as too little to weigh.
-- A recipe lists premixes first and developer last. In its totals, a premix counts only as "Premix".
+- A recipe lists premixes first and developer last, and within a kind the largest amount first. In its totals, a premix counts only as "Premix".
 - A new blend starts closed. Open or closed covers all of its versions, and its name, swatch, maker and version number are shown either way.
-- The dialog that opens a blend says that another colorist can copy its ingredients into her own book, and keeps them if it's closed again.
+- The dialog that opens a blend says that another colorist can copy its ingredients into her own book, and keeps them if it's closed again. The form for a new blend says so too, while "Keep it closed" is off.
 - A blend that holds another keeps the version that it was written with, until it's revised too.
 - A blend is retired and never deleted. One colorist's blends can't share a name.
 - A shelf has each brand and name once, whatever its kind. Removing a product from it changes no formula.
 - A visit can't be dated after today, wherever in the world today is latest.
-- A list of visits has the newest first, 30 to a page.
+- A list of visits has the newest first, 30 to a page, and shows each bowl's name and colors.
 - A colorist keeps the visits that she recorded after their client has left her. Leaving a colorist doesn't stop a share with her.
 - A share ends at midnight in the time zone where the client was when she chose its last day. An unknown time zone means UTC.
 - Shares and the seven days go by the server's clock, even if it's set back.
 - The Share dialog says, for every visit, that its colorist isn't told, but may guess if the reader asks her for a premix.
 - While the visit's colorist can still correct or delete it, the Share dialog says so, gives the day and time when that ends, and says that she can't once the client has left her. Otherwise it says nothing of this. Only the client is sent that time, since it would tell a reader whether she has left.
 - Sharing a visit with the same colorist again replaces the date. "Change date" is refused if the share has been stopped or changed while that was on its way.
-- A request for a premix names its sender, but no client or visit, though the maker may guess. A colorist has one request waiting for each premix at a time.
-- "Use for a new visit" copies the formula as written if the colorist may mix all of its blends. Otherwise its parts are the recipe's grams, with every closed blend whole. The copy is hers, and outlasts the share.
-- Those grams are at the weight mixed that day, or 10 times that, or 100 times, and so on: the first at which every amount is at least 2.0 g. If that would pass 5,000 g, they're at 5,000 g. Whatever is still 0.0 g there is left out, and the form names it. "Grams mixed" is that day's weight either way, and a copy of more than 40 lines is refused.
-- A visit or a blend that isn't saved yet is kept on the device until it's saved or canceled, or its writer is signed out. "Keep it closed" is switched on again when a new blend comes back. If a copy would now leave out other ingredients than its draft did, as when a blend has been closed, the draft doesn't come back, and what was typed in it is listed under the form.
+- A request for a premix names its sender, but no client, visit or bowl, though the maker may guess. It suggests what the whole visit needs, kept within 0.1 to 5,000 g. A colorist has one request waiting for each premix at a time.
+- "Use for a new visit" copies every bowl, with its name, place, grams mixed and minutes. A bowl's formula is copied as written if the colorist may mix all of its blends. Otherwise its parts are that bowl's recipe in grams, with every closed blend whole. The copy is hers, and outlasts the share.
+- Those grams are at the weight mixed that day, or 10 times that, or 100 times, and so on: the first at which every amount is at least 2.0 g. If that would pass 5,000 g, they're at 5,000 g. Whatever is still 0.0 g there is left out, and the form names it at that bowl, wherever that's moved. "Grams mixed" is that day's weight either way. If a bowl would have more than 40 lines, the whole copy is refused, and the bowl is named.
+- A visit or a blend that isn't saved yet is kept on the device until it's saved or canceled, or its writer is signed out. "Keep it closed" is switched on again when a new blend comes back. If a bowl of a copy would now leave out other ingredients than it did in the draft, as when a blend has been closed, the draft doesn't come back, and what was typed in it is listed under the form.
 - Someone who has become a colorist stays one. Nothing but a code to join or a link to reset a password is sent by mail.
