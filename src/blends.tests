@@ -158,3 +158,26 @@ test "a blend that's half written is still there after a look at the shelf"
     expect shown_steps(tab) == ["7C Copper 90.0 g", "6R Red 30.0 g"] and tab.is_visible("Closed")
   })
 }
+
+test "the form for a new blend warns about copies just while it would be saved as open"
+    with scenarios, test_tabs {
+  set_time_limit(2m)
+  play(() => {
+    ana = colorist("Ana")
+    ana.send(Server.shelf.add_basics())
+    (tab, switch) = (ana.open_tab("/new-blend"), css("[name=is_closed]"))
+    warning = "Another colorist can copy its ingredients into her own book, and keeps them if you close it again."
+    tab.type("Name", "Ember")
+    add_ingredient(tab, "7C Copper", "3")
+    for is_closed in [true, false, true] {
+      expect tab.is_checked(switch) == is_closed and tab.is_visible(warning) != is_closed
+      tab.click(switch)
+    }
+
+    // A draft comes back closed.
+    tab.reload()
+    expect tab.is_checked(switch) and not tab.is_visible(warning)
+    tab.click("Save blend")
+    expect tab.is_visible("Closed")
+  })
+}

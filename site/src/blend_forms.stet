@@ -4,6 +4,7 @@ import editing { Draft }
 import router
 import ../../src/blends { Details }
 import ../../src/pantry { Pantry }
+import ./blend_screen { copy_warning }
 import ./formula_field { FormulaField, add_line }
 import ./layout { Field, Shell }
 import ./shelf_screen { NewProductDialog }
@@ -12,6 +13,7 @@ import ./swatches { SwatchField }
 view NewBlendScreen() at "/new-blend" in Shell {
   live stock = await Server.pantry.contents()
   var draft = Draft<Details>.blank()
+  var is_closed = true
   var is_adding_product = false
 
   <title>"New blend"</title>
@@ -28,11 +30,12 @@ view NewBlendScreen() at "/new-blend" in Shell {
     <drafts.Autosave name="blend"/>
     <BlendFields draft={edit @draft} stock={@stock} on.new_product={@is_adding_product = true}>
       <label>
-        <input type="checkbox" role="switch" name="is_closed" checked/>
+        <input type="checkbox" role="switch" name="is_closed" checked={edit @is_closed}/>
         <span>
           "Keep it closed" <small>"Others see only its name, as a premix to request."</small>
         </span>
       </label>
+      if not @is_closed { <p class="alert warning" role="status">{copy_warning}</p> }
     </BlendFields>
     <footer>
       <button

@@ -10,6 +10,9 @@ import ./swatches { Dot }
 
 const usual_batch: Weight = 120
 
+pub const copy_warning =
+  "Another colorist can copy its ingredients into her own book, and keeps them if you close it again."
+
 view BlendScreen(
   id: Text,
   version: Int? = none,
@@ -58,7 +61,7 @@ view Privacy(blend: OwnBlend) {
   action open() {
     skip if running
 
-    detail = "Everyone who can read a formula with this blend will see what's in it, in every version. Another colorist can copy its ingredients into her own book, and keeps them if you close it again. Any closed blend inside it stays closed."
+    detail = "Everyone who can read a formula with this blend will see what's in it, in every version. {copy_warning} Any closed blend inside it stays closed."
     if await dialog.confirm("Open {blend.details.name}?", detail: detail, accept: "Open it") {
       await Server.blends.open(@decision.seen)
     }
