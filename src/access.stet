@@ -90,9 +90,12 @@ pub fn inside(db: State, user: User, version_id: Str) -> Formula? {
   version.formula.read(private_rows.read_as(version.formula.owner))
 }
 
-pub fn check_may_mix(db: State, user: User, formula: Formula) {
+pub fn check_may_mix(db: State, user: User, formula: Formula, field: Str? = none) {
   if blends_in(formula).any(id => not db.may_mix(user.id, id)) {
-    fail calls.invalid("You can only use your own blends, and premixes that you've been supplied.")
+    fail calls.invalid(
+      "You can only use your own blends, and premixes that you've been supplied.",
+      field: field,
+    )
   }
 }
 

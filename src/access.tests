@@ -12,7 +12,7 @@ import ./main { play }
 import ./mixing { blend, product }
 import ./premixes { ask, version_of }
 import ./sharing { extend_share, share_with }
-import ./visits { Story, day, gloss, read, story, taken_apart }
+import ./visits { Story, day, gloss, read, story, taken_apart, timed }
 import ../share/formulas { Line }
 import ../share/products { Kind, Product }
 import ./shelf
@@ -51,7 +51,7 @@ fn set_up_circle(name: Str) -> Customer {
   revise_blend(maker, glow, [ember, product("{name} gold", 1)])
   first = gloss([ember, product("{name} gold", 2)])
   visit = maker.send(Server.visits.record(id_of(client), first))
-  corrected = VisitDetails { ..first, service: "{name} gloss", minutes: 35 }
+  corrected = VisitDetails { ..timed(first, 35), service: "{name} gloss" }
   _ = maker.send(Server.visits.correct(visit, Edit.of(first, corrected)))
   share_with(client, visit, reader)
   client.send(Server.sharing.stop(visit, id_of(reader)))
@@ -84,11 +84,7 @@ test "no form of correction by anyone else changes a visit, or tests a guess at 
     share_with(cleo, visit, bea)
     for chosen in [copy bea, copy di] { cleo.send(Server.clients.choose(id_of(chosen))) }
     saved = ana.send(Server.visits.one(visit)).details
-    var guesses: List<VisitDetails> = [
-      saved,
-      VisitDetails { ..saved, minutes: 20 },
-      gloss([use_blend(ana, "Ember", 1)]),
-    ]
+    var guesses: List<VisitDetails> = [saved, timed(saved, 20), gloss([use_blend(ana, "Ember", 1)])]
     for kind in Kind.all {
       guesses.push(gloss([Line { ingredient: :product(Product { name: "7C", kind }), parts: 1 }]))
     }
@@ -322,16 +318,16 @@ test "a maker can't tell that her premix is in another colorist's closed blend" 
 // corrects a visit of her own, to have each of these blends.
 fn guess_by_correcting(outsider: TestClient, client: TestClient, target: Str, versions: [Text]) {
   plain = gloss([product("6N", 1)])
-  timed = VisitDetails { ..plain, minutes: 20 }
-  _ = outsider.post_call(Server.visits.correct(target, Edit.of(plain, timed)))
-  _ = outsider.post_call(Server.visits.correct(target, Edit.of(timed, plain)))
+  longer = timed(plain, 20)
+  _ = outsider.post_call(Server.visits.correct(target, Edit.of(plain, longer)))
+  _ = outsider.post_call(Server.visits.correct(target, Edit.of(longer, plain)))
 
   client.send(Server.clients.choose(id_of(outsider)))
   hers = outsider.send(Server.visits.record(id_of(client), plain))
-  _ = outsider.send(Server.visits.correct(hers, Edit.of(plain, timed)))
+  _ = outsider.send(Server.visits.correct(hers, Edit.of(plain, longer)))
   for id in versions {
     saved = outsider.send(Server.visits.one(hers)).details
-    guess = VisitDetails { ..saved, formula: [blend(id, 1)] }
+    guess = timed(gloss([blend(id, 1)]), 20)
     _ = outsider.post_call(Server.visits.correct(hers, Edit.of(saved, guess)))
   }
 }

@@ -230,18 +230,19 @@ fn amounts_at(
 // For a visit that can't be copied as it was written. `client` has no blends, so her recipes are an
 // outsider's.
 fn expect_weighed_copy(start: Start, client: TestClient, visit_id: Str) {
-  mixed = client.send(Server.visits.one(visit_id)).details.weight
+  mixed = client.send(Server.visits.one(visit_id)).details.bowls[0].weight
   weights = [1, 10, 100, 1_000, 10_000].filter_map(times => Weight.of(mixed * times))
   expected = weights
       .map(weight => amounts_at(client, visit_id, weight, false))
       .first_where(amounts => amounts.all(it => it.1 >= 2))
     else amounts_at(client, visit_id, 5_000, false)
 
-  expect start.details.formula.map(line => (line.ingredient, Grams.units(line.parts.units)))
-    == expected.filter(it => it.1 > 0)
+  expect start.details.bowls[0].formula.map(
+    line => (line.ingredient, Grams.units(line.parts.units))
+  ) == expected.filter(it => it.1 > 0)
   expect start.left_out.map(label => (label.ingredient, Grams.units(0)))
     == expected.filter(it => it.1 == 0)
-  expect start.details.weight == mixed
+  expect start.details.bowls[0].weight == mixed
 }
 
 fn Salon.expect_same_recipes(self) {
@@ -263,7 +264,8 @@ fn Salon.expect_same_recipes(self) {
       if @model.versions.all(
         it => @model.may_mix(who, it) or not visit.lines.any(line => line.0 == it.id)
       ) {
-        expect copied.details.formula == formula_of(visit.lines) and copied.left_out.is_empty()
+        expect copied.details.bowls[0].formula == formula_of(visit.lines)
+          and copied.left_out.is_empty()
       } else {
         expect_weighed_copy(copied, @cleo, visit.id)
       }
@@ -321,7 +323,7 @@ test "a copy agrees with the model, however little was mixed or a blend has of s
       outer = [product("9V", mix.outer[0]), use_blend(ana, "Inner {n}", mix.outer[1])]
       _ = add_blend(ana, "Outer {n}", outer, false)
       formula = [use_blend(ana, "Outer {n}", 1), product("10 vol", 2)]
-      details = Details { ..gloss(formula), weight: mix.weight }
+      details = gloss(formula, weight: mix.weight)
       visit = ana.send(Server.visits.record(id_of(cleo), details))
       share_with(cleo, visit, bea)
       expect_weighed_copy(bea.send(Server.repeats.start_from(visit)) else never, cleo, visit)

@@ -122,8 +122,14 @@ fn is_premix_in(db: State, user: User, now: Moment, visit_id: Text?, version_id:
   }
 
   details = access.visit(db, user, now, visit_id else return false).details
-  recipe = recipes.work_out(db, user, details.formula, details.weight, as_outsider: false)
-  proof recipe_specs.blend_step_is_premix(recipe, db, user.id, details.formula, version_id)
+  recipe = recipes.work_out(
+    db,
+    user,
+    details.bowls[0].formula,
+    details.bowls[0].weight,
+    as_outsider: false,
+  )
+  proof recipe_specs.blend_step_is_premix(recipe, db, user.id, details.bowls[0].formula, version_id)
   recipe.steps.any(step => step.label.version_id() == version_id)
 }
 

@@ -71,8 +71,8 @@ pub fn recipe_hides_closed_blends(
       was,
       db,
       user,
-      found.details.formula,
-      weight else found.details.weight,
+      found.details.bowls[0].formula,
+      weight else found.details.bowls[0].weight,
       as_outsider,
     )
   }
@@ -95,7 +95,13 @@ pub fn copy_hides_closed_blends(
   swap_secret(edit db, user, true, swap)
   after = outcome(() => repeats.start_from(user, db, now, id))
   proof if access.readable(db, user, now, id) is some(found) {
-    repeats.same_fine_recipe(was, db, user, found.details.formula, found.details.weight)
+    repeats.same_fine_recipe(
+      was,
+      db,
+      user,
+      found.details.bowls[0].formula,
+      found.details.bowls[0].weight,
+    )
   }
 
   prove every version_id: Text {
@@ -109,7 +115,7 @@ pub fn copy_hides_closed_blends(
 
   proof if before is :replied(some(start)) {
     filter_same(
-      blends_in(start.details.formula),
+      blends_in(start.details.bowls[0].formula),
       it => not was.may_mix(user.id, it),
       it => not db.may_mix(user.id, it),
     )
@@ -169,7 +175,14 @@ pub fn request_hides_closed_blends(
   )
   swap_secret(edit db, user, false, swap)
   proof if visit_id is some(id) and access.readable(db, user, tx.now, id) is some(found) {
-    recipes.same_recipe(was, db, user, found.details.formula, found.details.weight, false)
+    recipes.same_recipe(
+      was,
+      db,
+      user,
+      found.details.bowls[0].formula,
+      found.details.bowls[0].weight,
+      false,
+    )
   }
 
   after =

@@ -237,7 +237,7 @@ pub spec fn readable_formula(db: State, user_id: Str, now: Moment, visit_id: Tex
   visit = try db.visits.row(visit_id)
   is_shared = db.shares.row((visit_id, user_id)) is some(share) and now < share.ends_at
   if not (user_id == visit.client_id or user_id == visit.colorist_id or is_shared) { return none }
-  visit.details.read(private_rows.read_as(visit.details.owner))?.formula
+  visit.details.read(private_rows.read_as(visit.details.owner))?.bowls[0].formula
 }
 
 // Whether the user's recipe for this formula comes to this blend, and has to leave it whole.

@@ -1,6 +1,7 @@
 // Starting a new visit from an earlier one, which may be another colorist's.
 import calls
 import server/backend { Now, User }
+import ../share/bowls { Bowl }
 import ../share/formulas { Formula, Grams, Line, Parts, Weight, blends_in }
 import ../share/labels { Label }
 import ./access
@@ -18,8 +19,8 @@ export query start_from(user: User, db: State, now: Now, visit_id: Text?) -> Sta
   claim if succeeds and result is some(start) {
     visit_id is some(id)
       and access.readable(db, user, now, id) is some(found)
-      and every line in start.details.formula {
-        is_no_secret(db, user.id, true, found.details.formula, line.ingredient)
+      and every line in start.details.bowls[0].formula {
+        is_no_secret(db, user.id, true, found.details.bowls[0].formula, line.ingredient)
       }
   }
 
@@ -27,24 +28,32 @@ export query start_from(user: User, db: State, now: Now, visit_id: Text?) -> Sta
   claim if succeeds and result is some(start) {
     visit_id is some(id)
       and access.readable(db, user, now, id) is some(found)
-      and start.details.weight == found.details.weight
-      and ((identical(start.details.formula, found.details.formula) and start.left_out.is_empty())
-        or is_true_copy(db, user.id, found.details.formula, start.details.formula, start.left_out))
+      and start.details.bowls[0].weight == found.details.bowls[0].weight
+      and ((identical(start.details.bowls[0].formula, found.details.bowls[0].formula)
+          and start.left_out.is_empty())
+        or is_true_copy(
+          db,
+          user.id,
+          found.details.bowls[0].formula,
+          start.details.bowls[0].formula,
+          start.left_out,
+        ))
   }
 
-  earlier = access.visit(db, user, now, try visit_id).details
+  details = access.visit(db, user, now, try visit_id).details
+  earlier = details.bowls[0]
   can_copy = blends_in(earlier.formula).all(id => db.may_mix(user.id, id))
   (formula, left_out) = if can_copy { (earlier.formula, []) } else { as_weighed(db, user, earlier) }
   unsupplied = blends_in(formula).filter(id => not db.may_mix(user.id, id))
   Start {
-    details: Details { ..earlier, formula, notes: "" },
+    details: Details { ..details, bowls: [Bowl { ..earlier, formula }], notes: "" },
     unsupplied: unsupplied.map(id => recipes.label(db, :blend(id))),
     left_out,
   }
 }
 
 // The recipe's grams as parts, and the ingredients that come to none.
-fn as_weighed(db: State, user: User, earlier: Details) -> (Formula, List<Label>) {
+fn as_weighed(db: State, user: User, earlier: Bowl) -> (Formula, List<Label>) {
   claim if succeeds {
     is_true_copy(db, user.id, earlier.formula, result.0, result.1)
   }

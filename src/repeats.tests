@@ -52,7 +52,7 @@ test "copying another colorist's recipe doesn't spell out the copier's own close
 
     share_with(cleo, beas, ana)
     start = ana.send(Server.repeats.start_from(beas)) else panic("there's a visit to start from")
-    expect start.details.formula == [use_blend(ana, "Ember", 20), product("9V", 40)]
+    expect start.details.bowls[0].formula == [use_blend(ana, "Ember", 20), product("9V", 40)]
     expect start.unsupplied.is_empty()
   })
 }
@@ -69,7 +69,7 @@ fn toned(violet: Parts, blue: Parts, weight: Weight, developer: Parts = 2) -> To
   tone = add_blend(ana, "Tone", [product("9V", violet), product("Blue", blue)], false)
   ten_vol = Product { name: "10 vol", kind: :developer }
   formula = [use_blend(ana, "Tone", 1), Line { ingredient: :product(ten_vol), parts: developer }]
-  visit = ana.send(Server.visits.record(id_of(cleo), Details { ..gloss(formula), weight }))
+  visit = ana.send(Server.visits.record(id_of(cleo), gloss(formula, weight: weight)))
   cleo.send(Server.clients.choose(id_of(bea)))
   share_with(cleo, visit, bea)
   Toned { ana, bea, cleo, tone, visit }
@@ -184,7 +184,7 @@ test "a copy may have 40 lines but no more, counting the traces that it keeps" w
       visit = ana.send(Server.visits.record(id_of(cleo), gloss(formula)))
       share_with(cleo, visit, bea)
       if count == 38 {
-        expect bea.send(Server.repeats.start_from(visit))?.details.formula.size == 40
+        expect bea.send(Server.repeats.start_from(visit))?.details.bowls[0].formula.size == 40
       } else {
         expect bea.send(Server.repeats.start_from(visit)) fails e
           and e.message == "That recipe has too many ingredients to copy."

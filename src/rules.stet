@@ -83,7 +83,7 @@ pub State is saved_state.Stored {
       }
     }
 
-    // The last two look inside private rows, which main.stet doesn't let a helper do.
+    // The last three look inside private rows, which main.stet doesn't let a helper do.
     is_made_of_earlier = versions.all_changes(before.versions, (id, _, version) => {
       formula = version?.formula.read(private_rows.read_as(user_id)) else return false
       after.blend_of(id)?.maker_id == user_id
@@ -100,12 +100,21 @@ pub State is saved_state.Stored {
     mixes_own = visits.all_changes(before.visits, (_, _, new_visit) => {
       visit = new_visit else return true
       details = visit.details.read(private_rows.read_as(visit.client_id)) else return false
-      blends_in(details.formula).all(id => before.may_mix(user_id, id))
+      details.bowls.all(bowl => blends_in(bowl.formula).all(id => before.may_mix(user_id, id)))
     })
 
     kept_mixes =
       tx.keeps_rule("a visit's formula has only blends that its colorist may mix", mixes_own)
     proved require kept_mixes
+
+    has_names = visits.all_changes(before.visits, (_, _, new_visit) => {
+      visit = new_visit else return true
+      details = visit.details.read(private_rows.read_as(visit.client_id)) else return false
+      are_told_apart(details.bowls)
+    })
+
+    kept_names = tx.keeps_rule("each of several bowls has a name of its own", has_names)
+    proved require kept_names
   }
 
   // These are also tested of all the saved rows, whenever another build may have saved them.
@@ -167,6 +176,11 @@ fn changes_only_recent_visits(before: State, after: State, now: Moment) -> Bool 
       and (kept.colorist_id, kept.client_id, kept.recorded_at)
         == (was.colorist_id, was.client_id, was.recorded_at)
   })
+}
+
+pub fn are_told_apart(bowls: [Bowl]) -> Bool {
+  names = bowls.map(bowl => unicode.name_key(bowl.name))
+  names.size == 1 or names.all(name => name != "" and names.count(other => other == name) == 1)
 }
 
 // Whoever deletes a visit may remove its shares.

@@ -8,7 +8,7 @@ import ./colorists { colorist }
 import ./main { play }
 import ./mixing { product }
 import ./recipes { shown_steps }
-import ./visits { Details, Story, day, gloss, read, story, taken_apart, with_premix }
+import ./visits { Details, Story, day, gloss, read, story, taken_apart, timed, with_premix }
 import ./clients { client_of }
 
 // A scene starts on 2027-03-01, just after 09:00 UTC.
@@ -356,7 +356,7 @@ test "the Share dialog says until when the colorist can change the visit, while 
     // A correction doesn't start the seven days again.
     wait(167h + 58m)
     saved = ana.send(Server.visits.one(visit)).details
-    _ = ana.send(Server.visits.correct(visit, Edit.of(saved, Details { ..saved, minutes: 20 })))
+    _ = ana.send(Server.visits.correct(visit, Edit.of(saved, timed(saved, 20))))
 
     tokyo = open_blank_tab()
     tokyo.set_time_zone("Asia/Tokyo")

@@ -3,10 +3,12 @@
 part rules
 
 import time
+import unicode
 import server/members
 import server/private_rows { Private }
 import server/saved_state
 import server/store
+import ../share/bowls { Bowl, Bowls, Minutes }
 import ../share/formulas { Formula, Weight, blends_in }
 import ../share/products { Name, Product, Swatch }
 import ./recipe_specs { has_been_supplied, is_made_by }
@@ -59,11 +61,22 @@ pub data Version { blend_id: Text, number: Int, formula: Private<Formula> }
 pub type Service = Text
   where not it.is_blank() and it.char_count() <= 80, "Say what was done, in up to 80 characters."
 
-pub type Minutes = Int where 1 <= it <= 600, "Enter from 1 to 600 minutes."
 pub type Notes = Text where it.char_count() <= 2_000, "Keep the notes to 2,000 characters."
 
 // What a colorist writes about a visit. All of it is shown to whoever may read that.
-pub data VisitDetails {
+pub data VisitDetails { date: time.Date, service: Service, bowls: Bowls, notes: Notes = "" }
+
+pub VisitDetails is store.Row {
+  version = 2
+
+  fn upgrade(take old: VisitDetailsV1) -> VisitDetails {
+    bowl = Bowl { formula: old.formula, weight: old.weight, minutes: old.minutes }
+    VisitDetails { date: old.date, service: old.service, bowls: [bowl], notes: old.notes }
+  }
+}
+
+// A visit as it was saved before there were bowls.
+data VisitDetailsV1 {
   date: time.Date,
   service: Service,
   formula: Formula,
@@ -71,6 +84,8 @@ pub data VisitDetails {
   minutes: Minutes? = none,
   notes: Notes = "",
 }
+
+pub VisitDetailsV1 is store.Row
 
 pub data Visit {
   colorist_id: Text,

@@ -2,7 +2,7 @@
 // would notice if a rule were weakened or removed.
 import ../share/formulas { Line }
 import ./mixing { blend, product }
-import ./visits { gloss }
+import ./visits { gloss, gloss_of }
 
 // Ana, Bea and Cy are colorists, and Cleo has chosen Ana and Cy. Ana has a closed blend, and has
 // just recorded a visit, which Cleo has shared with Cy. Cy has asked for the blend twice.
@@ -168,6 +168,25 @@ test "a visit's formula has only blends that its colorist may mix" {
   user = each("ana", "cy")
   with_ember = visit(user, "cleo", line: blend("2", 1))
   expect is_allowed(user, db => db.visits.put("new", with_ember)) == (user == "ana")
+}
+
+fn visit_of(colorist_id: Str, first: Bowl, second: Bowl) -> Visit {
+  Visit { ..visit(colorist_id, "cleo"), details: Private("cleo", gloss_of([first, second])) }
+}
+
+const roots = Bowl { name: "Roots", formula: [product("7C", 1)], weight: 60 }
+
+test "a later bowl has only blends that its colorist may mix too" {
+  user = each("ana", "cy")
+  toner = Bowl { id: 1, name: "Toner", formula: [blend("2", 1)], weight: 30 }
+  expect is_allowed(user, db => db.visits.put("new", visit_of(user, roots, toner)))
+    == (user == "ana")
+}
+
+test "each of several bowls has a name of its own" {
+  name = each("Toner", " ROOTS", " ", "")
+  both = visit_of("ana", roots, Bowl { ..roots, id: 1, name })
+  expect is_allowed("ana", db => db.visits.put(each("new", "gloss"), both)) == (name == "Toner")
 }
 
 test "only the client shares her visits, and only with a colorist" {

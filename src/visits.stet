@@ -1,8 +1,10 @@
 // Recording a client's visit, and reading it back as a recipe.
 import calls { Edit, Seen }
 import time
+import unicode
 import server/backend { Now, Tx, User }
 import server/private_rows { Private }
+import ../share/bowls { Bowl }
 import ../share/formulas { Weight }
 import ../share/labels { LabeledLine }
 import ./access { Entry, Readable, Standing }
@@ -47,7 +49,7 @@ fn summary(db: State, readable: Readable) -> Summary {
     client_id: visit.client_id,
     client: account.name_of(db, visit.client_id),
     colorist: colorists.card(db, visit.colorist_id),
-    lines: recipes.labeled(db, details.formula),
+    lines: recipes.labeled(db, details.bowls[0].formula),
     standing,
   }
 }
@@ -119,13 +121,19 @@ export query recipe(
   claim succeeds == (access.readable(db, user, now, id) is not none)
   claim if succeeds {
     access.readable(db, user, now, id) is some(found)
-      and adds_up_to(result, weight else found.details.weight)
-      and is_recipe_for(result, db, user.id, as_outsider, found.details.formula)
-      and shows_no_secret(result, db, user.id, as_outsider, found.details.formula)
+      and adds_up_to(result, weight else found.details.bowls[0].weight)
+      and is_recipe_for(result, db, user.id, as_outsider, found.details.bowls[0].formula)
+      and shows_no_secret(result, db, user.id, as_outsider, found.details.bowls[0].formula)
   }
 
   details = access.visit(db, user, now, id).details
-  recipes.work_out(db, user, details.formula, weight else details.weight, as_outsider)
+  recipes.work_out(
+    db,
+    user,
+    details.bowls[0].formula,
+    weight else details.bowls[0].weight,
+    as_outsider,
+  )
 }
 
 export mutation record(
@@ -173,10 +181,30 @@ export mutation delete(user: User, edit db: State, now: Now, id: Text, seen: See
 }
 
 fn check_details(db: State, user: User, now: Moment, details: Details) {
-  access.check_may_mix(db, user, details.formula)
+  check_names(details.bowls)
+  for at, bowl in details.bowls {
+    access.check_may_mix(db, user, bowl.formula, field: "bowls[{at}].formula")
+  }
 
   // No clock in the world is more than 14 hours ahead of UTC.
   if details.date > time.date(now + 14h) {
     fail calls.invalid("That day hasn't come yet.", field: "date")
+  }
+}
+
+fn check_names(bowls: [Bowl]) {
+  claim succeeds == state.are_told_apart(bowls)
+
+  if bowls.size == 1 { return }
+  names = bowls.map(bowl => unicode.name_key(bowl.name))
+  for at, name in names {
+    field: Text = "bowls[{at}].name"
+    if name.is_empty() {
+      fail calls.invalid("Name this bowl, since there are several.", field: field)
+    }
+
+    if names[..at].has(name) {
+      fail calls.invalid("Another bowl has that name.", field: field)
+    }
   }
 }

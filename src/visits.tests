@@ -1,5 +1,6 @@
 import test_tabs { BrowserTab, css }
 import server/scenarios { TestClient, anonymous, becomes_true, kill, start, wait }
+import ../share/bowls { Bowls, Minutes }
 import ../share/formulas { Formula }
 import ./account { id_of, sign_in_by_form }
 import ./blends { add_blend, add_ingredient, open_blend, revise_blend, use_blend }
@@ -12,8 +13,18 @@ import ./shelf
 
 pub fn day(text: Str) -> time.Date { time.Date.parse(text) else panic("that isn't a date") }
 
-pub fn gloss(formula: Formula) -> Details {
-  Details { date: day("2027-02-20"), service: "Gloss", weight: 60, formula }
+pub fn gloss(formula: Formula, weight: Weight = 60) -> Details {
+  gloss_of([Bowl { formula, weight }])
+}
+
+pub fn gloss_of(bowls: Bowls) -> Details {
+  Details { date: day("2027-02-20"), service: "Gloss", bowls }
+}
+
+// The same visit, with these minutes for its first bowl.
+pub fn timed(take details: Details, minutes: Minutes) -> Details {
+  details.bowls[0].minutes = minutes
+  details
 }
 
 // Ana has recorded a visit of Cleo's. A third of it is her open blend Glow, and a quarter of that

@@ -100,7 +100,7 @@ def fill_and_check():
 
     for _ in range(VISITS):
         formula = random_formula(versions, "Shade")
-        details = {"date": "2020-01-01", "service": "Gloss", "weight": 60, "formula": formula}
+        details = {"date": "2020-01-01", "service": "Gloss", "bowls": [{"weight": 60, "formula": formula}]}
         visit = ana.call("visits/record", client_id=cleo.id, details=details)
     cleo.call("sharing/share", visit_id=visit, time_zone="UTC", reader_id=bea.id, last_day="9000-01-01")
 
@@ -126,11 +126,11 @@ def copy_and_check():
         versions.append(flo.call("pantry/contents")["offered"][-1]["ingredient"]["blend"])
         shares[versions[-1]] = true_shares(formula, shares)
 
-    details = {"date": "2020-01-01", "service": "Gloss", "weight": 0.1, "formula": formula}
+    details = {"date": "2020-01-01", "service": "Gloss", "bowls": [{"weight": 0.1, "formula": formula}]}
     visit = flo.call("visits/record", client_id=hal.id, details=details)
     hal.call("sharing/share", visit_id=visit, time_zone="UTC", reader_id=gia.id, last_day="9000-01-01")
     start = gia.call("repeats/start_from", visit_id=visit)
-    parts = {line["ingredient"]["product"]["name"]: line["parts"] for line in start["details"]["formula"]}
+    parts = {line["ingredient"]["product"]["name"]: line["parts"] for line in start["details"]["bowls"][0]["formula"]}
     parts |= {label["name"]: 0 for label in start["left_out"]}
     assert sum(parts.values()) == 5000 and parts.keys() == shares[versions[-1]].keys()
     for name, share in shares[versions[-1]].items():
@@ -145,7 +145,7 @@ def crowd_and_check():
     eve.call("clients/choose", colorist_id=mal.id)
     products = [{"name": chr(0x1F600 + number) * 60, "brand": "💇" * 60} for number in range(LINES)]
     formula = [{"ingredient": {"product": product}, "parts": 1} for product in products]
-    details = {"date": "2020-01-01", "service": "Gloss", "weight": 60, "formula": formula}
+    details = {"date": "2020-01-01", "service": "Gloss", "bowls": [{"weight": 60, "formula": formula}]}
 
     def record_and_share(_):
         visit = mal.call("visits/record", client_id=eve.id, details=details)

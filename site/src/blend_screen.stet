@@ -10,8 +10,7 @@ import ./swatches { Dot }
 
 const usual_batch: Weight = 120
 
-pub const copy_warning =
-  "Another colorist can copy its ingredients into her own book, and keeps them if you close it again."
+pub const copy_warning = "Another colorist can copy its ingredients into her own book, and keeps them if you close it again."
 
 view BlendScreen(
   id: Text,

@@ -12,10 +12,11 @@ import ./swatches { Named, Strip }
 const max_options = 60
 
 // `unsupplied` has any premixes that came with a copied formula, but can't be saved yet, and
-// `left_out` has what the copy lacks.
+// `left_out` has what the copy lacks. `name` is the formula's place in the form, for its messages.
 pub view FormulaField(
   edit lines: Draft<Formula>,
   pantry: Pantry,
+  name: HtmlName = "formula",
   unsupplied: [Label] = [],
   left_out: [Label] = [],
   on.new_product,
@@ -29,7 +30,7 @@ pub view FormulaField(
       and not @lines.any(line => line.ingredient.value() == label.ingredient)
   })
 
-  <fieldset class="card formula" name="formula">
+  <fieldset class="card formula" name={name}>
     <div class="row"><h2>"Formula"</h2><span class="end muted">"in parts"</span></div>
     if @lines.is_empty() {
       <p class="muted">"Add each product or blend. Grams work as parts too."</p>

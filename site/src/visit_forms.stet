@@ -19,7 +19,7 @@ view NewVisitScreen(id: Text, like: Text? = none) at "/clients/{id}/new-visit" i
   live earlier = await Server.repeats.start_from(like)
   var today = locale.local_date(Clock.now())
   var draft = Draft<Details>.blank().preset((edit new) => {
-    if @earlier is some(start) { new.set(start.details) } else { new.weight.set(60) }
+    if @earlier is some(start) { new.set(start.details) } else { new.bowls.add().weight.set(60) }
     if @today is some(date) { new.date.set(date) }
   })
 
@@ -34,7 +34,7 @@ view NewVisitScreen(id: Text, like: Text? = none) at "/clients/{id}/new-visit" i
   task follow_copy {
     restart on @earlier, @draft
 
-    if @draft.formula.value() == @earlier?.details.formula {
+    if @draft.bowls[0].formula.value() == @earlier?.details.bowls[0].formula {
       @left_out = @earlier?.left_out else []
     }
   }
@@ -73,7 +73,7 @@ view NewVisitScreen(id: Text, like: Text? = none) at "/clients/{id}/new-visit" i
   </form>
   if @is_adding_product {
     <NewProductDialog
-      on.add={add_line(edit @draft.formula, :product(value))}
+      on.add={add_line(edit @draft.bowls[0].formula, :product(value))}
       on.close={@is_adding_product = false}
     />
   }
@@ -117,7 +117,7 @@ view CorrectVisitScreen(id: Text) at "/visits/{id}/correct" in Shell {
   </form>
   if @is_adding_product {
     <NewProductDialog
-      on.add={add_line(edit @draft.formula, :product(value))}
+      on.add={add_line(edit @draft.bowls[0].formula, :product(value))}
       on.close={@is_adding_product = false}
     />
   }
@@ -135,8 +135,13 @@ view VisitFields(
       <Field label="Service" value={edit @draft.service} placeholder="Root touch-up" required/>
       <Field label="Date" type="date" value={edit @draft.date} required/>
       <div class="pair">
-        <Field label="Grams mixed" inputmode="decimal" value={edit @draft.weight} required/>
-        <Field label="Processing minutes" inputmode="numeric" value={edit @draft.minutes}/>
+        <Field
+          label="Grams mixed"
+          inputmode="decimal"
+          value={edit @draft.bowls[0].weight}
+          required
+        />
+        <Field label="Processing minutes" inputmode="numeric" value={edit @draft.bowls[0].minutes}/>
       </div>
       <label>
         "Notes"
@@ -147,8 +152,9 @@ view VisitFields(
       </label>
     </div>
     <FormulaField
-      lines={edit @draft.formula}
+      lines={edit @draft.bowls[0].formula}
       pantry={stock}
+      name="bowls[0].formula"
       unsupplied={unsupplied}
       left_out={left_out}
       on.new_product={on.new_product()}

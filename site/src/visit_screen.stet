@@ -92,8 +92,8 @@ view About(visit: Shown) {
   <section class="card stack" aria-label="About this visit">
     <div class="row by"><Person colorist={visit.summary.colorist}/></div>
     <dl class="facts">
-      <div><dt>"Mixed that day"</dt><dd>"{@details.weight} g"</dd></div>
-      if @details.minutes is some(minutes) {
+      <div><dt>"Mixed that day"</dt><dd>"{@details.bowls[0].weight} g"</dd></div>
+      if @details.bowls[0].minutes is some(minutes) {
         <div><dt>"Processing"</dt><dd>"{minutes} min"</dd></div>
       }
     </dl>

@@ -1,0 +1,2 @@
+
+2512477859 14415 24 2 5873

@@ -1,0 +1,176 @@
+// Visits that have several bowls.
+import calls { Edit }
+import test_tabs { css }
+import server/scenarios { TestClient, wait }
+import ../share/bowls { Bowl }
+import ../share/formulas { Line, Parts }
+import ../share/products { Product }
+import ./account { id_of, signed_in_again }
+import ./blends { add_blend, use_blend }
+import ./clients { client_of }
+import ./colorists { colorist }
+import ./main { play, play_on }
+import ./mixing { product }
+import ./recipes { developer, shown_steps }
+import ./sharing { share_with }
+import ./visits { Details, gloss_of, with_premix }
+
+pub fn ten_vol(parts: Parts) -> Line {
+  Line { ingredient: :product(Product { name: "10 vol", kind: :developer, swatch: :cream }), parts }
+}
+
+pub type Appointment {
+  pub ana: TestClient,
+  pub bea: TestClient,
+  pub cleo: TestClient,
+  pub ember: Text,
+  pub details: Details,
+  pub visit: Text,
+}
+
+// Ana has mixed three bowls for Cleo, who has chosen Bea too and shared the visit with her. Ember
+// is closed, and is also inside Glow, which is open.
+pub fn appointment() -> Appointment {
+  (ana, bea) = (colorist("Ana"), colorist("Bea"))
+  cleo = client_of(ana, "Cleo")
+  cleo.send(Server.clients.choose(id_of(bea)))
+  ember = add_blend(ana, "Ember", [product("6R", 4), product("Gold", 1)], true)
+  _ = add_blend(ana, "Glow", [use_blend(ana, "Ember", 1), product("8N", 3)], false)
+  roots = [use_blend(ana, "Glow", 2), product("7C", 1), developer(3)]
+  lengths = [use_blend(ana, "Ember", 1), product("8N", 2), ten_vol(6)]
+  details = gloss_of([
+    Bowl { id: 7, name: "Roots", formula: roots, weight: 60, minutes: 35 },
+    Bowl { id: 0, name: "Lengths", formula: lengths, weight: 90, minutes: 20 },
+    Bowl { id: 1, name: "Toner", formula: [product("9V", 1), ten_vol(2)], weight: 30 },
+  ])
+
+  visit = ana.send(Server.visits.record(id_of(cleo), details))
+  share_with(cleo, visit, bea)
+  Appointment { ana, bea, cleo, ember, details, visit }
+}
+
+// ## Saving
+
+fn plain_bowl(id: Int, name: Str) -> Text {
+  line = `{"ingredient":{"product":{"name":"6N"}},"parts":1}`
+  "\{\"id\":{id},\"name\":\"{name}\",\"weight\":10,\"formula\":[{line}]}"
+}
+
+fn plain_bowls(names: [Str]) -> List<Text> {
+  List.filled_by(names.size, i => plain_bowl(i, names[i]))
+}
+
+test "a visit has 1 to 8 bowls, and each of several has a name of its own" with scenarios {
+  play(() => {
+    ana = colorist("Ana")
+    cleo = client_of(ana, "Cleo")
+    nine: [Str] = ["a", "b", "c", "d", "e", "f", "g", "h", "i"]
+    no_ingredients: Text = `{"id":2,"name":"c","weight":10,"formula":[]}`
+
+    // The types can't hold most of these, so they're written out as a browser might send them.
+    cases: List<(List<Text>, Text?)> = [
+      (plain_bowls([]), "from 1 to 8 bowls"),
+      (plain_bowls(nine), "from 1 to 8 bowls"),
+      (plain_bowls(["Roots", " roots"]), "bowls[1].name"),
+      (plain_bowls(["Écru", "Toner", "éCRU\u{a0}"]), "bowls[2].name"),
+      (plain_bowls(["", "Toner"]), "bowls[0].name"),
+      (plain_bowls(["Roots", "\u{3000}"]), "bowls[1].name"),
+      (plain_bowls(["é".repeat(41)]), "40 characters"),
+      (plain_bowls(["a", "b"]) + [no_ingredients], "bowls[2].formula"),
+      ([plain_bowl(3, "a"), plain_bowl(3, "b")], "from 1 to 8 bowls"),
+      (plain_bowls(nine[..8]), none),
+      (plain_bowls([""]), none),
+      (plain_bowls(["é".repeat(40)]), none),
+    ]
+
+    for (bowls, refusal) in cases {
+      details: Text =
+        "\{\"date\":\"2027-02-20\",\"service\":\"Gloss\",\"bowls\":[{bowls.join(",")}]}"
+      before = cleo.send(Server.visits.mine()).total
+      reply = ana.post(
+        "/_calls/visits/record",
+        "\{\"client_id\":\"{id_of(cleo)}\",\"details\":{details}}",
+      )
+      if refusal is some(words) {
+        expect reply.status() == 400 and reply.contains(words)
+      } else {
+        expect ana.send(Server.visits.one(reply.body.replace("\"", ""))).details.bowls.size
+          == bowls.size
+      }
+
+      expect cleo.send(Server.visits.mine()).total == before + if refusal is none { 1 } else { 0 }
+    }
+  })
+}
+
+test "any bowl with a blend that its writer may not mix stops a visit or a correction"
+    with scenarios {
+  play(() => {
+    Appointment { bea, cleo, details, .. } = appointment()
+    [roots, lengths, toner] = details.bowls else never
+    allowed = gloss_of([toner, Bowl { ..roots, formula: toner.formula }])
+    refused = gloss_of(allowed.bowls + [lengths])
+    expect bea.send(Server.visits.record(id_of(cleo), refused)) fails e
+      and e.field == "bowls[2].formula"
+
+    hers = bea.send(Server.visits.record(id_of(cleo), allowed))
+    expect bea.send(Server.visits.correct(hers, Edit.of(allowed, refused))) fails e
+      and e.field == "bowls[2].formula"
+    expect bea.send(Server.visits.one(hers)).details == allowed
+  })
+}
+
+// ## Data from before there were bowls
+
+// The last release without bowls wrote these in the first second of a scene. Ana had recorded 60 g
+// of the formula of Roots, with 35 minutes, and Cleo had shared it with Bea.
+const old_empty_journal: [u8] = embed "before_bowls/state.0"
+const old_journal: [u8] = embed "before_bowls/state.1"
+const old_end: [u8] = embed "before_bowls/state.end"
+
+fn play_on_old_data(scene: fn()) {
+  play_on(
+    [
+      ("data/state.0", old_empty_journal),
+      ("data/state.1", old_journal),
+      ("data/state.end", old_end),
+    ],
+    scene,
+  )
+}
+
+// A scene's password hashes match only each other, so she sets her password afresh.
+fn returning(name: Str) -> TestClient {
+  account.reset_password(name)
+  signed_in_again(name)
+}
+
+test "a visit from before there were bowls keeps its recipe, its share and its seven days"
+    with scenarios, test_tabs {
+  set_time_limit(2m)
+  play_on_old_data(() => {
+    (ana, bea) = (returning("Ana"), returning("Bea"))
+    visit = copy bea.send(Server.sharing.with_me()).visits[0].id
+    tab = bea.open_tab("/visits/{visit}")
+    expect shown_steps(tab) == with_premix.map(step => "{step} g")
+    expect tab.texts(css(".facts dd")) == ["60.0 g", "35 min"]
+      and tab.is_visible("Start at the crown.")
+    expect not tab.screen().contains("whole visit")
+      and not tab.screen().contains("What you'll need")
+    tab.visit("/visits/{visit}?weight=120")
+    expect tab.texts(css(".total strong")) == ["120.0 g"]
+    tab.close()
+
+    wait(167h)
+    saved = ana.send(Server.visits.one(visit)).details
+    expect saved.bowls.map(bowl => bowl.name) == [""]
+    toner = Bowl { id: 1, name: "Toner", formula: [product("9V", 1)], weight: 30 }
+    two = Details { ..saved, bowls: [Bowl { ..saved.bowls[0], name: "Roots" }, toner] }
+    _ = ana.send(Server.visits.correct(visit, Edit.of(saved, two)))
+    expect bea.send(Server.visits.one(visit)).details == two
+    until = returning("Cleo").send(Server.visits.one(visit)).correctable_until else never
+    expect "{until}".starts_with("2027-03-08T09:00:00.")
+    wait(1h + 1s)
+    expect not ana.send(Server.visits.one(visit)).may_correct
+  })
+}
