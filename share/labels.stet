@@ -13,6 +13,13 @@ pub data Label {
 
 pub data LabeledLine { label: Label, parts: Parts }
 
+// Just enough of a line to draw its color.
+pub data Band { swatch: Swatch, is_closed: Bool, parts: Parts }
+
+pub fn LabeledLine.band(self) -> Band {
+  Band { swatch: @label.swatch, is_closed: @label.is_closed, parts: @parts }
+}
+
 pub fn Label.of_product(product: Product) -> Label {
   Label {
     ingredient: :product(product),

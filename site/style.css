@@ -137,6 +137,8 @@ h1 .dot { --dot-size: 2rem }
 .written .dot { margin-inline-end: 0.25rem }
 
 /* Visits */
+.listed-bowl { display: grid; gap: 0.125rem; overflow-wrap: anywhere }
+.listed-bowl small + .strip { height: 1rem }
 .by { flex-wrap: nowrap }
 .person { display: grid; min-width: 0; overflow-wrap: anywhere }
 .person small { color: var(--muted-foreground) }

@@ -4,6 +4,7 @@ import test_tabs { css }
 import server/scenarios { TestClient, wait }
 import ../share/bowls { Bowl }
 import ../share/formulas { Line, Parts }
+import ../share/labels { Band }
 import ../share/products { Product }
 import ./account { id_of, signed_in_again }
 import ./blends { add_blend, use_blend }
@@ -117,6 +118,25 @@ test "any bowl with a blend that its writer may not mix stops a visit or a corre
     expect bea.send(Server.visits.correct(hers, Edit.of(allowed, refused))) fails e
       and e.field == "bowls[2].formula"
     expect bea.send(Server.visits.one(hers)).details == allowed
+  })
+}
+
+// ## Reading
+
+test "a visit in a list shows each bowl's name and colors" with scenarios, test_tabs {
+  play(() => {
+    Appointment { bea, cleo, .. } = appointment()
+    for person in [bea, cleo] {
+      tab = person.open_tab("/")
+      expect tab.texts(css(".visits .listed-bowl")) == ["Roots", "Lengths", "Toner"]
+      expect tab.count(css(".strip")) == 3 and tab.count(css(".strip span")) == 8
+      expect tab.count(css(".strip .is-closed")) == 1
+    }
+
+    expect cleo.send(Server.visits.mine()).visits[0].bowls[2].bands == [
+      Band { swatch: :chestnut, is_closed: false, parts: 1 },
+      Band { swatch: :cream, is_closed: false, parts: 2 },
+    ]
   })
 }
 

@@ -6,7 +6,7 @@ import server/backend { Now, Tx, User }
 import server/private_rows { Private }
 import ../share/bowls { Bowl }
 import ../share/formulas { Weight }
-import ../share/labels { LabeledLine }
+import ../share/labels { Band }
 import ./access { Entry, Readable, Standing }
 import ./account
 import ./colorists { Card }
@@ -16,7 +16,10 @@ import ./state { State, Visit }
 
 pub type Details = state.VisitDetails
 
-// A visit as it's listed. `lines` names its blends, and has nothing of what's in them.
+// A page may list 240 bowls, so this has only their colors. A blend is one band, whatever is in it.
+pub data ListedBowl { key id: Int, name: Text, bands: List<Band> }
+
+// A visit as it's listed.
 pub data Summary {
   key id: Text,
   date: time.Date,
@@ -24,7 +27,7 @@ pub data Summary {
   client_id: Text,
   client: Text,
   colorist: Card,
-  lines: List<LabeledLine>,
+  bowls: List<ListedBowl>,
   standing: Standing,
 }
 
@@ -49,7 +52,11 @@ fn summary(db: State, readable: Readable) -> Summary {
     client_id: visit.client_id,
     client: account.name_of(db, visit.client_id),
     colorist: colorists.card(db, visit.colorist_id),
-    lines: recipes.labeled(db, details.bowls[0].formula),
+    bowls: details.bowls.map(bowl => ListedBowl {
+      id: bowl.id,
+      name: bowl.name,
+      bands: recipes.labeled(db, bowl.formula).map(line => line.band()),
+    }),
     standing,
   }
 }

@@ -145,7 +145,7 @@ def crowd_and_check():
     eve.call("clients/choose", colorist_id=mal.id)
     products = [{"name": chr(0x1F600 + number) * 60, "brand": "💇" * 60} for number in range(LINES)]
     formula = [{"ingredient": {"product": product}, "parts": 1} for product in products]
-    details = {"date": "2020-01-01", "service": "Gloss", "bowls": [{"weight": 60, "formula": formula}]}
+    details = {"date": "2020-01-01", "service": "Gloss", "bowls": [{"name": "💇" * 40, "weight": 60, "formula": formula}]}
 
     def record_and_share(_):
         visit = mal.call("visits/record", client_id=eve.id, details=details)

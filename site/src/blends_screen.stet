@@ -40,7 +40,7 @@ view BlendCards(listed: [Listed]) {
             <h3>{blend.name}</h3>
             <Visibility is_closed={blend.is_closed}/>
           </span>
-          <Strip lines={blend.lines}/>
+          <Strip bands={blend.lines.map(line => line.band())}/>
           <small class="muted">{blend.lines.map(line => line.label.name).join(", ")}</small>
         </a>
       </li>

@@ -1,6 +1,6 @@
 // The colors of products and blends, and the field that chooses one.
 import editing { Draft }
-import ../../share/labels { Label, LabeledLine }
+import ../../share/labels { Band, Label }
 import ../../share/products { Swatch }
 
 pub view Dot(swatch: Swatch, ...span) {
@@ -18,13 +18,13 @@ pub view Named(label: Label) {
 }
 
 // A formula at a glance, with a band for each line that's as wide as its parts.
-pub view Strip(lines: [LabeledLine]) {
+pub view Strip(bands: [Band]) {
   <span class="strip" aria-hidden="true">
-    for line in lines key line.label.ingredient {
+    for i, band in bands key i {
       <span
-        class.is-closed={line.label.is_closed}
-        style.flex-grow="{line.parts.units}"
-        style.background-color={line.label.swatch.color}
+        class.is-closed={band.is_closed}
+        style.flex-grow="{band.parts.units}"
+        style.background-color={band.swatch.color}
       ></span>
     }
   </span>

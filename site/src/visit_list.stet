@@ -38,7 +38,12 @@ view Tiles(visits: [Summary], names_client: Bool, readers: [Reader]) {
               "{locale.date(visit.date)} · {visit.colorist.name}, {visit.colorist.salon}"
             </small>
           </span>
-          <Strip lines={visit.lines}/>
+          for bowl in visit.bowls {
+            <span class="listed-bowl">
+              if not bowl.name.is_blank() { <small>{bowl.name}</small> }
+              <Strip bands={bowl.bands}/>
+            </span>
+          }
           <SharedUntil visit={visit}/>
           for reader in readers if reader.visit_id == visit.id key reader.colorist.id {
             <span class="badge primary until">
