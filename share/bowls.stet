@@ -1,5 +1,5 @@
 // A visit's bowls, each of which is mixed by itself.
-import ./formulas { Formula, Weight }
+import ./formulas { Formula, Grams, Weight }
 
 pub type BowlName = Text where it.char_count() <= 40, "Keep the name to 40 characters."
 pub type Minutes = Int where 1 <= it <= 600, "Enter from 1 to 600 minutes."
@@ -21,4 +21,25 @@ pub type Bowls = List<Bowl>
 
 fn have_own_ids(bowls: [Bowl]) -> Bool {
   bowls.all(bowl => bowls.count(other => other.id == bowl.id) == 1)
+}
+
+// A weight that a reader has entered for one bowl.
+pub data BowlWeight { bowl_id: Int, weight: Weight }
+
+// In an address it's "7:120.0". A visit's original bowl has the id 0, and is just "120.0".
+pub BowlWeight is Shown {
+  fn text(self) -> Text {
+    if @bowl_id == 0 { "{@weight}" } else { "{@bowl_id}:{@weight}" }
+  }
+}
+
+pub BowlWeight is FromText {
+  fn read(text: Str) -> BowlWeight? {
+    (id, grams) = if text.cut(':') is (before, some(after)) { (before, after) } else { ("0", text) }
+    BowlWeight { bowl_id: try id.to_int(), weight: try Weight.of(try Grams.read(grams)) }
+  }
+}
+
+pub fn weight_of(weights: [BowlWeight], bowl_id: Int) -> Weight? {
+  weights.first_where(it => it.bowl_id == bowl_id)?.weight
 }

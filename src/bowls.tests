@@ -1,8 +1,8 @@
 // Visits that have several bowls.
 import calls { Edit }
-import test_tabs { css }
-import server/scenarios { TestClient, wait }
-import ../share/bowls { Bowl }
+import test_tabs { BrowserTab, css }
+import server/scenarios { TestClient, becomes_true, wait }
+import ../share/bowls { Bowl, BowlWeight }
 import ../share/formulas { Line, Parts }
 import ../share/labels { Band }
 import ../share/products { Product }
@@ -12,6 +12,7 @@ import ./clients { client_of }
 import ./colorists { colorist }
 import ./main { play, play_on }
 import ./mixing { product }
+import ./premixes { ask, version_of }
 import ./recipes { developer, shown_steps }
 import ./sharing { share_with }
 import ./visits { Details, gloss_of, with_premix }
@@ -137,6 +138,94 @@ test "a visit in a list shows each bowl's name and colors" with scenarios, test_
       Band { swatch: :chestnut, is_closed: false, parts: 1 },
       Band { swatch: :cream, is_closed: false, parts: 2 },
     ]
+  })
+}
+
+fn open_visit(person: TestClient, visit: Str) -> BrowserTab { person.open_tab("/visits/{visit}") }
+
+// The names and amounts in the part of the page that this selector finds.
+fn amounts_in(tab: BrowserTab, part: Str) -> Text {
+  (names, grams) = (tab.texts(css("{part} .name")), tab.texts(css("{part} .amount strong")))
+  List.filled_by(names.size, i => "{names[i]} {grams[i].replace(" g", "")}").join(", ")
+}
+
+fn steps_of(tab: BrowserTab, bowl: Str) -> Text { amounts_in(tab, "[aria-label='{bowl}'] .steps") }
+fn totals(tab: BrowserTab) -> Text { tab.texts(css(".recipe .total strong")).join(", ") }
+
+const keep_whole = "Keep my closed blends whole, as others see them"
+
+test "each bowl has its own recipe, and only its maker is sent what's in a closed blend"
+    with scenarios, test_tabs {
+  set_time_limit(2m)
+  play(() => {
+    Appointment { ana, bea, cleo, visit, .. } = appointment()
+    for person in [bea, cleo] {
+      tab = open_visit(person, visit)
+      expect tab.texts(css(".bowl-name")) == ["Roots", "Lengths", "Toner"]
+      expect tab.texts(css(".facts dd")) == ["60.0 g", "35 min", "90.0 g", "20 min", "30.0 g"]
+      expect steps_of(tab, "Roots") == "Ember 5.0, 8N 15.0, 7C 10.0, 20 vol 30.0"
+      expect steps_of(tab, "Lengths") == "Ember 10.0, 8N 20.0, 10 vol 60.0"
+      expect steps_of(tab, "Toner") == "9V 10.0, 10 vol 20.0"
+      expect tab.texts(css("[aria-label=Toner] .amount small"))
+        == ["scale reads 10.0", "scale reads 30.0"]
+      expect tab.texts(css("[aria-label=Toner] .totals div"))
+        == ["Color 10.0 g", "Developer 20.0 g"]
+      expect tab.texts(css("[aria-label=Toner] [role=treeitem]")) == ["9V 1 part", "10 vol 2 parts"]
+      expect not tab.is_visible(keep_whole)
+      for secret in [`"6R"`, `"Gold"`] { expect not tab.received_text().contains(secret) }
+    }
+
+    hers = open_visit(ana, visit)
+    expect steps_of(hers, "Roots") == "8N 15.0, 7C 10.0, 6R 4.0, Gold 1.0, 20 vol 30.0"
+    expect steps_of(hers, "Lengths") == "8N 20.0, 6R 8.0, Gold 2.0, 10 vol 60.0"
+    expect hers.received_text().contains(`"6R"`)
+    hers.click(keep_whole)
+    expect steps_of(hers, "Roots") == "Ember 5.0, 8N 15.0, 7C 10.0, 20 vol 30.0"
+    expect steps_of(hers, "Lengths") == "Ember 10.0, 8N 20.0, 10 vol 60.0"
+  })
+}
+
+test "a bowl's weight leaves the others and their ticks alone, and stays with it"
+    with scenarios, test_tabs {
+  set_time_limit(2m)
+  play(() => {
+    Appointment { ana, bea, details, visit, .. } = appointment()
+    tab = open_visit(bea, visit)
+    tab.click("Weighed 9V for Toner")
+    tab.click("Weighed 8N for Roots")
+    tab.type("Weight to mix for Roots", "")
+    expect totals(tab) == "90.0 g, 30.0 g"
+      and tab.has_text(css("[aria-label=Roots]"), "Enter a weight")
+    tab.set_network(:offline)
+    tab.type("Weight to mix for Roots", "120")
+    expect tab.count(css(".is-behind .steps")) == 1
+      and tab.count(css("[aria-label=Roots] .is-behind .steps")) == 1
+    tab.set_network(:ok)
+    expect becomes_true(30s, () => totals(tab) == "120.0 g, 90.0 g, 30.0 g")
+    expect steps_of(tab, "Roots") == "Ember 10.0, 8N 30.0, 7C 20.0, 20 vol 60.0"
+    expect tab.is_checked("Weighed 9V for Toner") and not tab.is_checked("Weighed 8N for Roots")
+
+    tab.type("Weight to mix for Lengths", "45,5")
+    _ = ana.send(Server.visits.correct(visit, Edit.of(details, gloss_of(details.bowls.reversed()))))
+    expect becomes_true(5s, () => totals(tab) == "30.0 g, 45.5 g, 120.0 g")
+    expect tab.is_checked("Weighed 9V for Toner")
+    tab.reload()
+    expect totals(tab) == "30.0 g, 45.5 g, 120.0 g"
+      and tab.value("Weight to mix for Lengths") == "45.5"
+  })
+}
+
+test "a bowl's weight reads back from an address as it was written" (entered: BowlWeight) {
+  expect BowlWeight.read("{entered}") == entered
+}
+
+test "a premix can be requested if it's only in a later bowl" with scenarios {
+  play(() => {
+    Appointment { ana, bea, details, visit, .. } = appointment()
+    [_, lengths, toner] = details.bowls else never
+    _ = ana.send(Server.visits.correct(visit, Edit.of(details, gloss_of([toner, lengths]))))
+    _ = ask(bea, visit, version_of(ana, "Ember"))
+    expect ask(bea, visit, version_of(ana, "Glow")) fails e and e.kind is :invalid
   })
 }
 

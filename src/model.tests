@@ -11,7 +11,7 @@ import ./main { play }
 import ./mixing { blend, product }
 import ./premixes { ask, version_of }
 import ./sharing { share_with }
-import ./visits { Details, day, gloss }
+import ./visits { day, gloss, lone_recipe }
 import ./repeats { Start }
 
 type Colorist = ana | bea | di
@@ -223,7 +223,7 @@ fn amounts_at(
   weight: Weight?,
   as_outsider: Bool,
 ) -> List<(Ingredient, Grams)> {
-  person.send(Server.visits.recipe(visit_id, weight, as_outsider)).steps
+  lone_recipe(person, visit_id, weight: weight, as_outsider: as_outsider).steps
     .map(step => (step.label.ingredient, step.grams))
 }
 

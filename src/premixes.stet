@@ -1,12 +1,13 @@
 // A colorist asks a closed blend's maker for some of it, ready mixed. The maker isn't told which
-// visit or client it's for.
+// bowl, visit or client it's for.
 import calls
 import server/backend { Now, Tx, User }
+import ../share/bowls { Bowl }
 import ../share/formulas { Weight }
 import ../share/labels { Label }
 import ./access
 import ./colorists { Card }
-import ./recipe_specs { lists_premix, readable_formula }
+import ./recipe_specs { lists_premix, readable_bowls }
 import ./recipes
 import ./state { Request, State }
 
@@ -117,19 +118,19 @@ export mutation request(
 fn is_premix_in(db: State, user: User, now: Moment, visit_id: Text?, version_id: Str) -> Bool {
   claim if succeeds and result and db.has_ordered_ids() {
     visit_id is some(id)
-      and readable_formula(db, user.id, now, id) is some(formula)
-      and lists_premix(db, user.id, formula, version_id)
+      and readable_bowls(db, user.id, now, id) is some(bowls)
+      and any bowl in bowls { lists_premix(db, user.id, bowl.formula, version_id) }
   }
 
   details = access.visit(db, user, now, visit_id else return false).details
-  recipe = recipes.work_out(
-    db,
-    user,
-    details.bowls[0].formula,
-    details.bowls[0].weight,
-    as_outsider: false,
-  )
-  proof recipe_specs.blend_step_is_premix(recipe, db, user.id, details.bowls[0].formula, version_id)
+  details.bowls.any(bowl => is_premix_in_bowl(db, user, bowl, version_id))
+}
+
+fn is_premix_in_bowl(db: State, user: User, bowl: Bowl, version_id: Str) -> Bool {
+  claim if result and db.has_ordered_ids() { lists_premix(db, user.id, bowl.formula, version_id) }
+
+  recipe = recipes.work_out(db, user, bowl.formula, bowl.weight, as_outsider: false)
+  proof recipe_specs.blend_step_is_premix(recipe, db, user.id, bowl.formula, version_id)
   recipe.steps.any(step => step.label.version_id() == version_id)
 }
 
@@ -151,5 +152,25 @@ export mutation withdraw(user: User, edit db: State, id: Text) {
 fn check_is_waiting(saved: Request) {
   if saved.status is not :waiting {
     fail calls.invalid("That request has already been {saved.status.name}.")
+  }
+}
+
+// For privacy.stet.
+pub proof fn same_premixes(a: State, b: State, user: User, bowls: List<Bowl>, version_id: Text) {
+  require recipes.look_alike(a, b, user.id, false)
+  claim every bowl in bowls {
+    if is_premix_in_bowl(a, user, bowl, version_id) returns first
+        and is_premix_in_bowl(b, user, bowl, version_id) returns second {
+      first == second
+    }
+  }
+
+  prove every bowl in bowls {
+    if is_premix_in_bowl(a, user, bowl, version_id) returns first
+        and is_premix_in_bowl(b, user, bowl, version_id) returns second {
+      first == second
+    }
+  } by {
+    recipes.same_recipe(a, b, user, bowl.formula, bowl.weight, false)
   }
 }

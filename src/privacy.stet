@@ -2,6 +2,7 @@
 // and makes the reply again. Nothing calls them. access.tests covers the other routes.
 import server/backend { Now, Tx, User }
 import server/private_rows { Private }
+import ../share/bowls { BowlWeight }
 import ../share/formulas { Formula, Weight, blends_in }
 import ./access
 import ./blends
@@ -56,25 +57,18 @@ pub fn recipe_hides_closed_blends(
   user: User,
   now: Now,
   id: Text,
-  weight: Weight?,
+  weights: List<BowlWeight>,
   as_outsider: Bool,
   swap: Swap,
 ) -> ProofOnly<Bool> fails nothing {
   claim result
 
   spec was = db
-  before = outcome(() => visits.recipe(user, db, now, id, weight, as_outsider))
+  before = outcome(() => visits.recipe(user, db, now, id, weights, as_outsider))
   swap_secret(edit db, user, as_outsider, swap)
-  after = outcome(() => visits.recipe(user, db, now, id, weight, as_outsider))
+  after = outcome(() => visits.recipe(user, db, now, id, weights, as_outsider))
   proof if access.readable(db, user, now, id) is some(found) {
-    recipes.same_recipe(
-      was,
-      db,
-      user,
-      found.details.bowls[0].formula,
-      weight else found.details.bowls[0].weight,
-      as_outsider,
-    )
+    visits.same_bowl_recipes(was, db, user, found.details.bowls, weights, as_outsider)
   }
 
   proof_only(identical(before, after))
@@ -175,14 +169,7 @@ pub fn request_hides_closed_blends(
   )
   swap_secret(edit db, user, false, swap)
   proof if visit_id is some(id) and access.readable(db, user, tx.now, id) is some(found) {
-    recipes.same_recipe(
-      was,
-      db,
-      user,
-      found.details.bowls[0].formula,
-      found.details.bowls[0].weight,
-      false,
-    )
+    premixes.same_premixes(was, db, user, found.details.bowls, version_id)
   }
 
   after =
@@ -197,7 +184,7 @@ pub fn visit_hides_other_readers(
   user: User,
   now: Now,
   id: Text,
-  weight: Weight?,
+  weights: List<BowlWeight>,
   as_outsider: Bool,
   key: (Text, Text),
   share: Share?,
@@ -207,12 +194,12 @@ pub fn visit_hides_other_readers(
   if key.1 == user.id { return proof_only(true) }
   before = (
     outcome(() => visits.one(user, db, now, id)),
-    outcome(() => visits.recipe(user, db, now, id, weight, as_outsider)),
+    outcome(() => visits.recipe(user, db, now, id, weights, as_outsider)),
   )
   if share is some(new_share) { db.shares.put(key, new_share) } else { db.shares.remove(key) }
   after = (
     outcome(() => visits.one(user, db, now, id)),
-    outcome(() => visits.recipe(user, db, now, id, weight, as_outsider)),
+    outcome(() => visits.recipe(user, db, now, id, weights, as_outsider)),
   )
   proof_only(identical(before, after))
 }

@@ -1,12 +1,14 @@
 // What a recipe has to be, in terms of the saved rows. Only claims use these. All that they share
 // with the code that they judge is `mixing.identity`, so that one slip can't change both.
 import server/private_rows
+import ../share/bowls { Bowl, BowlWeight, Bowls }
 import ../share/formulas { Formula, Grams, Ingredient, Weight }
 import ../share/labels { Label, LabeledLine }
 import ./mixing { mentions }
 import ./recipes { Recipe }
 import ./state { State }
 import ./true_shares { identity_of, is_near_true_share, total_parts }
+import ./visits { BowlRecipe }
 
 // ## The amounts
 
@@ -128,6 +130,27 @@ pub spec fn is_no_secret(
   }
 }
 
+// ## Bowls
+
+// Rule 19. The weight is the first that was entered for this bowl, or else what was mixed that day.
+pub spec fn is_recipe_for_bowl(
+  shown: BowlRecipe,
+  db: State,
+  user_id: Str,
+  as_outsider: Bool,
+  bowl: Bowl,
+  weights: [BowlWeight],
+) -> Bool {
+  weight = weights.first_where(it => it.bowl_id == bowl.id)?.weight else bowl.weight
+  shown.id == bowl.id
+    and shown.name == bowl.name
+    and shown.mixed == bowl.weight
+    and shown.minutes == bowl.minutes
+    and adds_up_to(shown.recipe, weight)
+    and is_recipe_for(shown.recipe, db, user_id, as_outsider, bowl.formula)
+    and shows_no_secret(shown.recipe, db, user_id, as_outsider, bowl.formula)
+}
+
 // ## Copies
 
 // Whether `lines` make the color that `formula` does, with every closed blend whole. They're its
@@ -218,8 +241,8 @@ pub proof fn fine_recipe_is_true_copy(
 // Rule 14.
 pub spec fn may_request(db: State, user_id: Str, now: Moment, version_id: Str) -> Bool {
   has_been_supplied(db, user_id, version_id) or any visit_id: Text {
-    readable_formula(db, user_id, now, visit_id) is some(formula)
-      and lists_premix(db, user_id, formula, version_id)
+    readable_bowls(db, user_id, now, visit_id) is some(bowls)
+      and any bowl in bowls { lists_premix(db, user_id, bowl.formula, version_id) }
   }
 }
 
@@ -232,12 +255,12 @@ pub spec fn has_been_supplied(db: State, user_id: Str, version_id: Str) -> Bool 
   }
 }
 
-// A visit's formula, if the user may read it now.
-pub spec fn readable_formula(db: State, user_id: Str, now: Moment, visit_id: Text) -> Formula? {
+// A visit's bowls, if the user may read it now.
+pub spec fn readable_bowls(db: State, user_id: Str, now: Moment, visit_id: Text) -> Bowls? {
   visit = try db.visits.row(visit_id)
   is_shared = db.shares.row((visit_id, user_id)) is some(share) and now < share.ends_at
   if not (user_id == visit.client_id or user_id == visit.colorist_id or is_shared) { return none }
-  visit.details.read(private_rows.read_as(visit.details.owner))?.bowls[0].formula
+  visit.details.read(private_rows.read_as(visit.details.owner))?.bowls
 }
 
 // Whether the user's recipe for this formula comes to this blend, and has to leave it whole.

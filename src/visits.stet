@@ -4,13 +4,13 @@ import time
 import unicode
 import server/backend { Now, Tx, User }
 import server/private_rows { Private }
-import ../share/bowls { Bowl }
+import ../share/bowls { Bowl, BowlWeight, Minutes, weight_of }
 import ../share/formulas { Weight }
 import ../share/labels { Band }
 import ./access { Entry, Readable, Standing }
 import ./account
 import ./colorists { Card }
-import ./recipe_specs { adds_up_to, is_recipe_for, shows_no_secret }
+import ./recipe_specs { is_recipe_for_bowl }
 import ./recipes { Recipe }
 import ./state { State, Visit }
 
@@ -116,31 +116,52 @@ export query one(user: User, db: State, now: Now, id: Text) -> Shown {
   }
 }
 
-// With no `weight`, this gives what was mixed at the visit.
+// `mixed` is the weight that was mixed that day, and `recipe` has the one that was asked for.
+pub data BowlRecipe { key id: Int, name: Text, mixed: Weight, minutes: Minutes?, recipe: Recipe }
+
+pub data VisitRecipe { bowls: List<BowlRecipe> }
+
+// A bowl that isn't in `weights` has what was mixed at the visit.
 export query recipe(
   user: User,
   db: State,
   now: Now,
   id: Text,
-  weight: Weight?,
+  weights: List<BowlWeight>,
   as_outsider: Bool,
-) -> Recipe {
+) -> VisitRecipe {
   claim succeeds == (access.readable(db, user, now, id) is not none)
   claim if succeeds {
     access.readable(db, user, now, id) is some(found)
-      and adds_up_to(result, weight else found.details.bowls[0].weight)
-      and is_recipe_for(result, db, user.id, as_outsider, found.details.bowls[0].formula)
-      and shows_no_secret(result, db, user.id, as_outsider, found.details.bowls[0].formula)
+      and result.bowls.size == found.details.bowls.size
+      and every at, bowl in found.details.bowls {
+        is_recipe_for_bowl(result.bowls[at], db, user.id, as_outsider, bowl, weights)
+      }
   }
 
   details = access.visit(db, user, now, id).details
-  recipes.work_out(
-    db,
-    user,
-    details.bowls[0].formula,
-    weight else details.bowls[0].weight,
-    as_outsider,
-  )
+  VisitRecipe {
+    bowls: details.bowls.map(bowl => bowl_recipe(db, user, bowl, weights, as_outsider)),
+  }
+}
+
+fn bowl_recipe(
+  db: State,
+  user: User,
+  bowl: Bowl,
+  weights: [BowlWeight],
+  as_outsider: Bool,
+) -> BowlRecipe {
+  claim is_recipe_for_bowl(result, db, user.id, as_outsider, bowl, weights)
+
+  weight = weight_of(weights, bowl.id) else bowl.weight
+  BowlRecipe {
+    id: bowl.id,
+    name: bowl.name,
+    mixed: bowl.weight,
+    minutes: bowl.minutes,
+    recipe: recipes.work_out(db, user, bowl.formula, weight, as_outsider),
+  }
 }
 
 export mutation record(
@@ -213,5 +234,39 @@ fn check_names(bowls: [Bowl]) {
     if names[..at].has(name) {
       fail calls.invalid("Another bowl has that name.", field: field)
     }
+  }
+}
+
+// For privacy.stet.
+pub proof fn same_bowl_recipes(
+  a: State,
+  b: State,
+  user: User,
+  bowls: List<Bowl>,
+  weights: List<BowlWeight>,
+  as_outsider: Bool,
+) {
+  require recipes.look_alike(a, b, user.id, as_outsider)
+  claim every bowl in bowls {
+    if bowl_recipe(a, user, bowl, weights, as_outsider) returns first
+        and bowl_recipe(b, user, bowl, weights, as_outsider) returns second {
+      identical(first, second)
+    }
+  }
+
+  prove every bowl in bowls {
+    if bowl_recipe(a, user, bowl, weights, as_outsider) returns first
+        and bowl_recipe(b, user, bowl, weights, as_outsider) returns second {
+      identical(first, second)
+    }
+  } by {
+    recipes.same_recipe(
+      a,
+      b,
+      user,
+      bowl.formula,
+      weight_of(weights, bowl.id) else bowl.weight,
+      as_outsider,
+    )
   }
 }

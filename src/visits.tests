@@ -1,6 +1,6 @@
 import test_tabs { BrowserTab, css }
 import server/scenarios { TestClient, anonymous, becomes_true, kill, start, wait }
-import ../share/bowls { Bowls, Minutes }
+import ../share/bowls { Bowls }
 import ../share/formulas { Formula }
 import ./account { id_of, sign_in_by_form }
 import ./blends { add_blend, add_ingredient, open_blend, revise_blend, use_blend }
@@ -47,8 +47,26 @@ pub fn story() -> Story {
   Story { ana, cleo, ember, glow, visit }
 }
 
+// For a visit that has one bowl, as `gloss` makes.
+pub fn lone_recipe(
+  person: TestClient,
+  visit: Str,
+  weight: Weight? = none,
+  as_outsider: Bool = false,
+) -> Recipe {
+  weights: List<BowlWeight> = if weight is some(grams) {
+    [BowlWeight { bowl_id: 0, weight: grams }]
+  } else {
+    []
+  }
+
+  [lone] = person.send(Server.visits.recipe(visit, weights, as_outsider)).bowls
+    else panic("it has several bowls")
+  lone.recipe
+}
+
 pub fn read(person: TestClient, visit: Str, weight: Weight? = none) -> List<Text> {
-  amounts(person.send(Server.visits.recipe(visit, weight, false)))
+  amounts(lone_recipe(person, visit, weight: weight))
 }
 
 pub const taken_apart: List<Text> = ["8N 15.0", "7C 13.0", "Secret red 2.0", "20 vol 30.0"]
@@ -64,10 +82,10 @@ test "a closed blend inside an open one is a premix for the client, but not for 
     expect read(cleo, visit, weight: 100) == ["Ember 8.3", "8N 25.0", "7C 16.7", "20 vol 50.0"]
 
     // Ana's preview differs from what Cleo gets only in knowing that the premix is her own.
-    var preview = ana.send(Server.visits.recipe(visit, none, true))
+    var preview = lone_recipe(ana, visit, as_outsider: true)
     expect preview.steps[0].is_own_blend
     preview.steps[0].is_own_blend = false
-    expect preview == cleo.send(Server.visits.recipe(visit, none, false))
+    expect preview == lone_recipe(cleo, visit)
   })
 }
 
@@ -81,7 +99,7 @@ test "opening and closing apply to earlier visits, and revising doesn't" with sc
     // Ember is still open, but that it's in Glow is now part of Glow's secret.
     ana.send(Server.blends.close(glow))
     expect read(cleo, visit) == ["Glow 20.0", "7C 10.0", "20 vol 30.0"]
-    expect cleo.send(Server.visits.recipe(visit, none, false)).opened.is_empty()
+    expect lone_recipe(cleo, visit).opened.is_empty()
   })
 }
 

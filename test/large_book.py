@@ -75,7 +75,7 @@ def true_shares(formula, shares_by_version):
 
 def check_recipe(person, visit, shares):
     for weight in ["0.1", "77.7", "5000"]:
-        steps = person.call("visits/recipe", id=visit, weight=float(weight), as_outsider=False)["steps"]
+        steps = person.call("visits/recipe", id=visit, weights=[weight], as_outsider=False)["bowls"][0]["recipe"]["steps"]
         grams = {step["label"]["name"]: step["grams"] for step in steps}
         assert sum(grams.values()) == Decimal(weight) and grams.keys() == shares.keys()
         for name, share in shares.items():
@@ -106,7 +106,7 @@ def fill_and_check():
 
     check_recipe(ana, visit, true_shares(formula, for_maker))
     check_recipe(bea, visit, true_shares(formula, for_reader))
-    assert "Secret" not in str(bea.call("visits/recipe", id=visit, weight=None, as_outsider=False))
+    assert "Secret" not in str(bea.call("visits/recipe", id=visit, weights=[], as_outsider=False))
     assert ana.call("clients/list")[0]["visit_count"] == cleo.call("visits/mine")["total"] == VISITS
 
 

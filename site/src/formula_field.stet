@@ -36,10 +36,9 @@ pub view FormulaField(
       <p class="muted">"Add each product or blend. Grams work as parts too."</p>
     } else {
       <Strip
-        bands={@written.map(line => LabeledLine {
-          label: label_of(@known, line.ingredient),
-          parts: line.parts,
-        }.band())}
+        bands={@written.map(
+          line => LabeledLine { label: label_of(@known, line.ingredient), parts: line.parts }.band()
+        )}
       />
     }
     <ul>

@@ -9,42 +9,67 @@ import ./swatches { Named }
 const usual_weights: List<Weight> = [30, 60, 90, 120]
 
 // What was typed, and the weight that was in force after that.
-data Entry { text: Text, weight: Weight? }
+pub data Entry { text: Text, weight: Weight }
 
-// `recipe` follows `weight` once the server has answered, and has its usual weight while that's
-// none. `premix` is drawn under each premix, and `children` at the top of the side column.
+// What a weight's field shows. The address can change the weight too, as Back does.
+pub fn field_text(entry: Entry?, weight: Weight) -> Text {
+  if entry is some(last) and last.weight == weight { return last.text }
+  weight.text().without_trailing_zeros()
+}
+
+// A recipe by itself. `recipe` follows `weight` once the server has answered, and has its usual
+// weight while that's none.
 pub view RecipeView(
   recipe: Recipe,
   edit weight: Weight?,
   edit keeps_whole: Bool,
-  premix: view(Step),
   children: view(),
 ) {
   var entry: Entry? = none
 
-  // The address can change the weight too, as Back does.
-  live typed = if @entry is some(last) and last.weight == @weight {
-    last.text
-  } else {
-    (@weight else recipe.weight).text().without_trailing_zeros()
-  }
-
-  live wanted = read_weight(@typed)
-
   fn enter(text: Str) {
     if read_weight(text) is some(entered) { @weight = entered }
-    @entry = Entry { text, weight: @weight }
+    @entry = Entry { text, weight: @weight else recipe.weight }
   }
 
-  <div class="panels">
-    <section class="card stack recipe" aria-label="Recipe">
-      <WeightField typed={@typed} on.enter={enter(value)}/>
+  <RecipePanels
+    recipe={recipe}
+    typed={field_text(@entry, @weight else recipe.weight)}
+    on.enter={enter(value)}
+  >
+    view under_weight() {
       if @keeps_whole or recipe.opens_closed_blend {
-        <label>
-          <input type="checkbox" role="switch" checked={edit @keeps_whole}/>
-          "Keep my closed blends whole, as others see them"
-        </label>
+        <WholeSwitch keeps_whole={edit @keeps_whole}/>
       }
+    }
+    children()
+  </RecipePanels>
+}
+
+pub view WholeSwitch(edit keeps_whole: Bool) {
+  <label>
+    <input type="checkbox" role="switch" checked={edit @keeps_whole}/>
+    "Keep my closed blends whole, as others see them"
+  </label>
+}
+
+// `typed` is what's in the weight's field, and `purpose` ends the controls' names, as " for Roots"
+// does. `premix` is drawn under each premix, and `children` at the top of the side column.
+pub view RecipePanels(
+  recipe: Recipe,
+  typed: Str,
+  purpose: Str = "",
+  on.enter: Text,
+  under_weight: view(),
+  premix: view(Step),
+  children: view(),
+) {
+  live wanted = read_weight(typed)
+
+  <div class="panels">
+    <section class="card stack recipe" aria-label="Recipe{purpose}">
+      <WeightField typed={typed} purpose={purpose} on.enter={on.enter(value)}/>
+      under_weight()
       if @wanted is none {
         <p class="alert warning" role="alert">
           "Enter a weight from 0.1 to 5,000 grams, with at most one decimal."
@@ -52,7 +77,7 @@ pub view RecipeView(
       } else {
         // Amounts for another weight mustn't be mixed by mistake, as when the network is down.
         <div class="stack" class.is-behind={@wanted != recipe.weight}>
-          <Steps steps={recipe.steps} premix={premix}/>
+          <Steps steps={recipe.steps} purpose={purpose} premix={premix}/>
           <p class="total">
             <span>"Total"</span><strong>"{recipe.steps.sum(step => step.grams)} g"</strong>
           </p>
@@ -70,7 +95,7 @@ pub view RecipeView(
 }
 
 // A comma is a decimal point, unless it marks the thousands. "1.000" could be either, so it's none.
-fn read_weight(typed: Str) -> Weight? {
+pub fn read_weight(typed: Str) -> Weight? {
   text = typed.trim()
   plain = text.replace(",", if marks_thousands(text) { "" } else { "." })
   if plain.cut('.').1 is some(decimals) and decimals.size > 2 { return none }
@@ -79,14 +104,14 @@ fn read_weight(typed: Str) -> Weight? {
 
 fn marks_thousands(text: Str) -> Bool { text.cut('.').0.bytes is ['1'..='9', ',', _, _, _] }
 
-view WeightField(typed: Str, on.enter: Text) {
+view WeightField(typed: Str, purpose: Str, on.enter: Text) {
   <div class="weight">
     <label>
       "Weight to mix"
       <span class="input">
         <input
           inputmode="decimal"
-          aria-label="Weight to mix"
+          aria-label="Weight to mix{purpose}"
           data-never-store=""
           value={typed}
           on.input={on.enter(value)}
@@ -107,12 +132,16 @@ view WeightField(typed: Str, on.enter: Text) {
 
 // Colorists weigh everything into one bowl, so each step says what the scale should then read.
 // A step's tick goes if its amount changes.
-view Steps(steps: [Step], premix: view(Step)) {
+view Steps(steps: [Step], purpose: Str, premix: view(Step)) {
   <ol class="steps">
     for i, step in steps key (step.label.ingredient, step.grams.units) {
       <li>
         <label>
-          <input type="checkbox" data-never-store="" aria-label="Weighed {step.label.name}"/>
+          <input
+            type="checkbox"
+            data-never-store=""
+            aria-label="Weighed {step.label.name}{purpose}"
+          />
           <Named label={step.label}/>
           <span class="amount">
             <strong>"{step.grams} g"</strong>

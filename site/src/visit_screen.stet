@@ -4,20 +4,20 @@ import icons { Icon }
 import locale
 import router
 import widgets/dialog
-import ../../share/formulas { Weight }
+import ../../share/bowls { BowlWeight }
 import ../../src/account
 import ../../src/premixes
 import ../../src/visits { Shown, Summary }
+import ./bowl_recipes { BowlFacts, BowlRecipes }
 import ./colorists_screen { Person }
 import ./layout { Shell }
 import ./premix_request { RequestButton }
-import ./recipe { RecipeView }
 import ./share_panel { ShareButton, SharePanel }
 import ./visit_list { SharedUntil }
 
 view VisitScreen(
   id: Text,
-  edit weight: Weight? = none,
+  edit weight: List<BowlWeight> = [],
   edit whole: Bool = false,
 ) at "/visits/{id}" in Shell {
   live visit = await Server.visits.one(id)
@@ -53,7 +53,7 @@ view VisitScreen(
       </a>
     }
   </header>
-  <RecipeView recipe={@recipe} weight={edit @weight} keeps_whole={edit @whole}>
+  <BowlRecipes recipe={@recipe} weights={edit @weight} keeps_whole={edit @whole}>
     view premix(step) {
       if @me.salon is none {
         <small class="muted">"A colorist can request this from its maker."</small>
@@ -62,8 +62,11 @@ view VisitScreen(
       }
     }
     if @summary.standing is :client { <SharePanel visit={@visit}/> }
-    <About visit={@visit}/>
-  </RecipeView>
+    <About visit={@visit}>
+      // A bowl with a name has these in its heading.
+      if @recipe.bowls is [lone] and lone.name.is_blank() { <BowlFacts bowl={lone}/> }
+    </About>
+  </BowlRecipes>
 }
 
 view DeleteButton(visit: Shown) {
@@ -86,17 +89,12 @@ view DeleteButton(visit: Shown) {
   <button class="ghost" on.click={await delete()}>"Delete"</button>
 }
 
-view About(visit: Shown) {
+view About(visit: Shown, children: view()) {
   live details = visit.details
 
   <section class="card stack" aria-label="About this visit">
     <div class="row by"><Person colorist={visit.summary.colorist}/></div>
-    <dl class="facts">
-      <div><dt>"Mixed that day"</dt><dd>"{@details.bowls[0].weight} g"</dd></div>
-      if @details.bowls[0].minutes is some(minutes) {
-        <div><dt>"Processing"</dt><dd>"{minutes} min"</dd></div>
-      }
-    </dl>
+    children()
     if not @details.notes.is_blank() { <p class="notes">{@details.notes}</p> }
     if visit.corrected_at is some(at) {
       <small class="muted">"Corrected {locale.date_time(at)}"</small>
