@@ -132,6 +132,7 @@ h1 .dot { --dot-size: 2rem }
 .tile h3 { overflow-wrap: anywhere }
 .retired .tile { opacity: 0.7 }
 
+.is-behind { opacity: 0.25; filter: blur(3px); transition: opacity 0s 0.3s, filter 0s 0.3s }
 .versions [aria-current] { border-color: var(--primary); color: var(--primary-text) }
 .written [role=tree] { max-height: 30rem; --dot-size: 1rem }
 .written .dot { margin-inline-end: 0.25rem }

@@ -7,7 +7,7 @@ import ../share/formulas { Line, Parts }
 import ../share/labels { Band }
 import ../share/products { Product }
 import ./account { id_of, signed_in_again }
-import ./blends { add_blend, use_blend }
+import ./blends { add_blend, add_ingredient, revise_blend, use_blend }
 import ./clients { client_of }
 import ./colorists { colorist }
 import ./main { play, play_on }
@@ -15,7 +15,7 @@ import ./mixing { product }
 import ./premixes { ask, version_of }
 import ./recipes { developer, shown_steps }
 import ./sharing { share_with }
-import ./visits { Details, gloss_of, with_premix }
+import ./visits { Details, gloss, gloss_of, with_premix }
 
 pub fn ten_vol(parts: Parts) -> Line {
   Line { ingredient: :product(Product { name: "10 vol", kind: :developer, swatch: :cream }), parts }
@@ -226,6 +226,118 @@ test "a premix can be requested if it's only in a later bowl" with scenarios {
     _ = ana.send(Server.visits.correct(visit, Edit.of(details, gloss_of([toner, lengths]))))
     _ = ask(bea, visit, version_of(ana, "Ember"))
     expect ask(bea, visit, version_of(ana, "Glow")) fails e and e.kind is :invalid
+  })
+}
+
+// ## What you'll need
+
+fn needs(tab: BrowserTab) -> Text { amounts_in(tab, ".needs") }
+
+// What the request's dialog suggests, when it's opened from this part of the page.
+fn suggested(tab: BrowserTab, part: Str) -> Text {
+  tab.click(css("{part} .premix button"))
+  grams = tab.value("Grams")
+  tab.click("Cancel")
+  grams
+}
+
+test "the list adds up the bowls, and a request suggests its total from anywhere"
+    with scenarios, test_tabs {
+  set_time_limit(2m)
+  play(() => {
+    Appointment { ana, bea, visit, .. } = appointment()
+    hers = open_visit(ana, visit)
+    expect needs(hers) == "8N 35.0, 6R 12.0, 7C 10.0, 9V 10.0, Gold 3.0, 20 vol 30.0, 10 vol 80.0"
+    hers.click(keep_whole)
+    tab = open_visit(bea, visit)
+    for page in [hers, tab] {
+      expect needs(page) == "Ember 15.0, 8N 35.0, 7C 10.0, 9V 10.0, 20 vol 30.0, 10 vol 80.0"
+      expect page.texts(css(".whole-visit .total strong")) == ["180.0 g"]
+    }
+
+    tab.type("Weight to mix for Roots", "lots")
+    expect needs(tab) == ""
+    tab.set_network(:offline)
+    tab.type("Weight to mix for Roots", "120")
+    expect tab.count(css(".is-behind .needs")) == 1
+    tab.set_network(:ok)
+    expect becomes_true(30s, () => tab.count(css(".is-behind")) == 0)
+    for part in ["[aria-label=Roots]", "[aria-label=Lengths]", ".needs"] {
+      expect suggested(tab, part) == "20.0"
+    }
+
+    tab.click(css(".needs .premix button"))
+    tab.click("Send request")
+    expect tab.texts(css(".premix .warning")) == ["Requested", "Requested", "Requested"]
+    asked = ana.post_call(Server.premixes.list())
+    expect asked.contains("20.0") and not asked.contains("Roots") and not asked.contains("Lengths")
+  })
+}
+
+test "a request suggests from 0.1 to 5,000 g, however little or much is needed"
+    with scenarios, test_tabs {
+  set_time_limit(2m)
+  play(() => {
+    Appointment { ana, bea, details, visit, .. } = appointment()
+    formula = [use_blend(ana, "Ember", 2), ten_vol(3)]
+    three = gloss_of(details.bowls.map(bowl => Bowl { ..bowl, formula }))
+    _ = ana.send(Server.visits.correct(visit, Edit.of(details, three)))
+    for (weight, needed, grams) in [("0.1", "0.0", "0.1"), ("5000", "6000.0", "5000.0")] {
+      tab = bea.open_tab("/visits/{visit}?weight={weight}&weight=7:{weight}&weight=1:{weight}")
+      expect needs(tab).starts_with("Ember {needed},") and suggested(tab, ".needs") == grams
+    }
+  })
+}
+
+// Three bowls of 10 g, each a third 6N, which the second spells another way.
+fn thirds(ana: TestClient, cleo: TestClient) -> Text {
+  spellings = ["6N", "6n", "6N"]
+  bowls = List.filled_by(3, id => Bowl {
+    id,
+    name: "Bowl {id}",
+    formula: [product(spellings[id], 1), developer(2)],
+    weight: 10,
+  })
+
+  ana.send(Server.visits.record(id_of(cleo), gloss_of(bowls)))
+}
+
+test "the list isn't rounded afresh, and has two spellings of a product as one"
+    with scenarios, test_tabs {
+  play(() => {
+    Appointment { ana, cleo, .. } = appointment()
+    tab = open_visit(cleo, thirds(ana, cleo))
+    expect amounts_in(tab, ".steps") == "6N 3.3, 20 vol 6.7, 6n 3.3, 20 vol 6.7, 6N 3.3, 20 vol 6.7"
+    expect needs(tab) == "6N 9.9, 20 vol 20.1"
+  })
+}
+
+test "two versions of a blend are two premixes, and one share covers every bowl"
+    with scenarios, test_tabs {
+  set_time_limit(2m)
+  play(() => {
+    Appointment { ana, bea, cleo, ember, details, visit } = appointment()
+    revise_blend(ana, ember, [product("5R", 1)])
+    [roots, lengths, toner] = details.bowls else never
+    newer = Bowl { ..lengths, formula: [use_blend(ana, "Ember", 1), product("8N", 2), ten_vol(6)] }
+    _ = ana.send(Server.visits.correct(visit, Edit.of(details, gloss_of([toner, roots, newer]))))
+
+    tab = open_visit(bea, visit)
+    expect tab.texts(css(".bowl-name")) == ["Toner", "Roots", "Lengths"]
+    expect needs(tab).starts_with("Ember 10.0, Ember 5.0, 8N 35.0,")
+    expect tab.texts(css(".needs .named small"))[..2] == ["Ana · version 2", "Ana · version 1"]
+    for place in 1..=2 {
+      tab.click(css(".needs li:nth-child({place}) button"))
+      tab.click("Send request")
+      wait(1s)
+    }
+
+    expect ana.send(Server.premixes.list()).received.map(it => "{it.version}: {it.weight}")
+      == ["1: 5.0", "2: 10.0"]
+    cleo.send(Server.sharing.stop(visit, id_of(bea)))
+    expect becomes_true(5s, () => tab.count(css(".bowl-recipe, .needs")) == 0)
+    expect bea.send(Server.visits.recipe(visit, [], false)) fails e and e.kind is :not_found
+    expect bea.send(Server.visits.one(visit)) fails e and e.kind is :not_found
   })
 }
 

@@ -4,8 +4,8 @@ import server/private_rows
 import ../share/bowls { Bowl, BowlWeight, Bowls }
 import ../share/formulas { Formula, Grams, Ingredient, Weight }
 import ../share/labels { Label, LabeledLine }
-import ./mixing { mentions }
-import ./recipes { Recipe }
+import ./mixing { Identity, mentions }
+import ./recipes { Recipe, Step }
 import ./state { State }
 import ./true_shares { identity_of, is_near_true_share, total_parts }
 import ./visits { BowlRecipe }
@@ -149,6 +149,26 @@ pub spec fn is_recipe_for_bowl(
     and adds_up_to(shown.recipe, weight)
     and is_recipe_for(shown.recipe, db, user_id, as_outsider, bowl.formula)
     and shows_no_secret(shown.recipe, db, user_id, as_outsider, bowl.formula)
+}
+
+// Rule 20. Each ingredient of the steps is listed once, with exactly what they use, and nothing
+// else is listed.
+pub spec fn is_sum_of(needs: [Step], steps: [Step]) -> Bool {
+  needs.sum(need => need.grams.units) == steps.sum(step => step.grams.units)
+    and needs.all_distinct(need => identity_of(need.label.ingredient))
+    and (every need in needs {
+      need.grams.units == tenths_of(identity_of(need.label.ingredient), steps)
+        and any step in steps { step.label == need.label }
+    })
+    and every step in steps {
+      any need in needs {
+        identity_of(need.label.ingredient) == identity_of(step.label.ingredient)
+      }
+    }
+}
+
+pub spec fn tenths_of(wanted: Identity, steps: [Step]) -> Int {
+  steps.sum(step => if identity_of(step.label.ingredient) == wanted { step.grams.units } else { 0 })
 }
 
 // ## Copies

@@ -131,7 +131,7 @@ fn open_blends(db: State, user: User, formula: Formula, as_outsider: Bool) -> Ma
 }
 
 // Premixes go in first, and developer last, since that starts the color working.
-fn place_in_bowl(ingredient: Ingredient) -> Int {
+pub fn place_in_bowl(ingredient: Ingredient) -> Int {
   if ingredient is :product(product) { 1 + Int(product.kind) } else { 0 }
 }
 

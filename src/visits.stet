@@ -10,8 +10,9 @@ import ../share/labels { Band }
 import ./access { Entry, Readable, Standing }
 import ./account
 import ./colorists { Card }
-import ./recipe_specs { is_recipe_for_bowl }
-import ./recipes { Recipe }
+import ./needs
+import ./recipe_specs { is_recipe_for_bowl, is_sum_of }
+import ./recipes { Recipe, Step }
 import ./state { State, Visit }
 
 pub type Details = state.VisitDetails
@@ -119,7 +120,8 @@ export query one(user: User, db: State, now: Now, id: Text) -> Shown {
 // `mixed` is the weight that was mixed that day, and `recipe` has the one that was asked for.
 pub data BowlRecipe { key id: Int, name: Text, mixed: Weight, minutes: Minutes?, recipe: Recipe }
 
-pub data VisitRecipe { bowls: List<BowlRecipe> }
+// `needs` has each product and premix once, with its total for all the bowls.
+pub data VisitRecipe { bowls: List<BowlRecipe>, needs: List<Step> }
 
 // A bowl that isn't in `weights` has what was mixed at the visit.
 export query recipe(
@@ -139,10 +141,15 @@ export query recipe(
       }
   }
 
-  details = access.visit(db, user, now, id).details
-  VisitRecipe {
-    bowls: details.bowls.map(bowl => bowl_recipe(db, user, bowl, weights, as_outsider)),
+  claim if succeeds {
+    is_sum_of(result.needs, result.bowls.flat_map(bowl => bowl.recipe.steps))
+      and result.needs.sum(need => need.grams.units)
+        == result.bowls.sum(bowl => bowl.recipe.weight.units)
   }
+
+  details = access.visit(db, user, now, id).details
+  bowls = details.bowls.map(bowl => bowl_recipe(db, user, bowl, weights, as_outsider))
+  VisitRecipe { needs: needs.add_up(bowls.flat_map(bowl => bowl.recipe.steps)), bowls }
 }
 
 fn bowl_recipe(

@@ -2,10 +2,10 @@
 import ../../share/bowls { BowlWeight, weight_of }
 import ../../src/recipes { Step }
 import ../../src/visits { BowlRecipe, VisitRecipe }
-import ./recipe { Entry, RecipePanels, WholeSwitch, field_text, read_weight }
+import ./recipe { Entry, Needs, RecipePanels, WholeSwitch, field_text, read_weight }
 
 // `recipe` follows `weights` once the server has answered. `premix` is drawn under each premix, and
-// `children` at the top of the first side column.
+// is given what the whole visit needs of it. `children` is at the top of the first side column.
 pub view BowlRecipes(
   recipe: VisitRecipe,
   edit weights: List<BowlWeight>,
@@ -19,6 +19,10 @@ pub view BowlRecipes(
   live typed = recipe.bowls.map(bowl => {
     field_text(@entries.get(bowl.id), weight_of(@weights, bowl.id) else bowl.mixed)
   })
+
+  live wanted = @typed.filter_map(text => read_weight(text))
+  live has_all_weights = @wanted.size == recipe.bowls.size
+  live is_behind = @wanted != recipe.bowls.map(bowl => bowl.recipe.weight)
 
   fn enter(bowl: BowlRecipe, text: Str) {
     if read_weight(text) is some(weight) {
@@ -34,6 +38,14 @@ pub view BowlRecipes(
       <div class="panels">
         <section class="card stack whole-visit" aria-label="The whole visit">
           if @has_switch { <WholeSwitch keeps_whole={edit @keeps_whole}/> }
+          if @has_all_weights {
+            <div class="stack" class.is-behind={@is_behind}>
+              <h2>"What you'll need"</h2>
+              <Needs needs={recipe.needs} premix={premix}/>
+            </div>
+          } else {
+            <p class="muted">"Enter a weight for each bowl, to see what you'll need."</p>
+          }
         </section>
         <div class="stack">children()</div>
       </div>
@@ -53,11 +65,17 @@ pub view BowlRecipes(
           recipe={bowl.recipe}
           typed={@typed[at]}
           purpose={if @has_several { " for {bowl.name.trim()}" } else { "" }}
-          premix={premix}
           on.enter={enter(bowl, value)}
         >
           view under_weight() {
             if @has_switch and not @has_several { <WholeSwitch keeps_whole={edit @keeps_whole}/> }
+          }
+          view premix(step) {
+            for need in recipe.needs
+                if need.label.ingredient == step.label.ingredient
+                key need.label.ingredient {
+              premix(need)
+            }
           }
           if not @has_several { children() }
         </RecipePanels>

@@ -8,7 +8,8 @@ import ./layout { Field }
 import ./swatches { Named }
 
 // `sent` is all that the user has asked for, newest first. `visit_id` is the recipe that lists this
-// premix, if there is one.
+// premix, if there is one. `grams` is what's needed, which may be more or less than can be asked
+// for.
 pub view RequestButton(label: Label, grams: Grams, visit_id: Text?, sent: [Listed]) {
   live last = sent.first_where(request => request.label.ingredient == label.ingredient)
   var is_asking = false
@@ -36,7 +37,13 @@ view RequestDialog(label: Label, grams: Grams, visit_id: Text?, on.close) {
     >
       <h2>"Request a premix"</h2>
       <Named label={label}/>
-      <Field label="Grams" name="weight" inputmode="decimal" value={grams.text()} required/>
+      <Field
+        label="Grams"
+        name="weight"
+        inputmode="decimal"
+        value={grams.clamp(0.1, 5_000).text()}
+        required
+      />
       <label>
         "Message"
         <textarea

@@ -1,7 +1,6 @@
 .weight { display: flex; flex-wrap: wrap; align-items: end; justify-content: space-between; gap: 1rem }
 .weight .input { width: 9.5rem; font-size: 1.5rem }
 .weight input { font-size: inherit; font-weight: 600; font-variant-numeric: tabular-nums }
-.is-behind { opacity: 0.25; filter: blur(3px); transition: opacity 0s 0.3s, filter 0s 0.3s }
 
 .steps { margin: 0; padding: 0; list-style: none; --dot-size: 2rem }
 .steps > li { margin: 0; padding-block: 0.75rem; border-top: 1px solid var(--border) }
@@ -13,6 +12,12 @@
 .amount small { font-weight: 400 }
 .amount small:not(.warning) { color: var(--muted-foreground) }
 .premix { display: flex; flex-wrap: wrap; align-items: center; gap: 0.5rem; margin: 0.5rem 0 0 4.625rem }
+
+.needs { margin: 0; padding: 0; list-style: none; --dot-size: 1.25rem }
+.needs > li { margin: 0; padding-block: 0.5rem; border-top: 1px solid var(--border) }
+.need { display: flex; align-items: center; gap: 0.875rem }
+.need strong { font-size: 1.0625rem }
+.needs .premix { margin-inline-start: 1.875rem }
 
 .total {
   display: flex;

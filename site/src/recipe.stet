@@ -78,9 +78,7 @@ pub view RecipePanels(
         // Amounts for another weight mustn't be mixed by mistake, as when the network is down.
         <div class="stack" class.is-behind={@wanted != recipe.weight}>
           <Steps steps={recipe.steps} purpose={purpose} premix={premix}/>
-          <p class="total">
-            <span>"Total"</span><strong>"{recipe.steps.sum(step => step.grams)} g"</strong>
-          </p>
+          <Total steps={recipe.steps}/>
         </div>
       }
     </section>
@@ -152,13 +150,40 @@ view Steps(steps: [Step], purpose: Str, premix: view(Step)) {
             }
           </span>
         </label>
-        if step.label.version_id() is not none {
-          <div class="premix">
-            <span class="badge"><Icon name={icons.lock}/>"Premix"</span>
-            premix(step)
-          </div>
-        }
+        <PremixNote step={step} premix={premix}/>
       </li>
     }
   </ol>
+}
+
+// What to fetch before starting. Nothing is weighed from this, so it has no ticks.
+pub view Needs(needs: [Step], premix: view(Step)) {
+  <ul class="needs">
+    for need in needs key need.label.ingredient {
+      <li>
+        <div class="need">
+          <Named label={need.label}/>
+          <span class="amount">
+            <strong>"{need.grams} g"</strong>
+            if need.grams == 0 { <small class="warning">"too little to weigh"</small> }
+          </span>
+        </div>
+        <PremixNote step={need} premix={premix}/>
+      </li>
+    }
+  </ul>
+  <Total steps={needs}/>
+}
+
+view PremixNote(step: Step, premix: view(Step)) {
+  if step.label.version_id() is not none {
+    <div class="premix">
+      <span class="badge"><Icon name={icons.lock}/>"Premix"</span>
+      premix(step)
+    </div>
+  }
+}
+
+view Total(steps: [Step]) {
+  <p class="total"><span>"Total"</span><strong>"{steps.sum(step => step.grams)} g"</strong></p>
 }
