@@ -341,6 +341,84 @@ test "two versions of a blend are two premixes, and one share covers every bowl"
   })
 }
 
+// ## The weight for the whole visit
+
+const whole_field = "Weight for the whole visit"
+
+test "the whole visit's weight is the bowls' sum, and entering it sets them all"
+    with scenarios, test_tabs {
+  set_time_limit(2m)
+  play(() => {
+    Appointment { ana, bea, cleo, visit, .. } = appointment()
+    tab = open_visit(bea, visit)
+    expect tab.value(whole_field) == "180"
+    tab.type("Weight to mix for Roots", "120")
+    expect tab.value(whole_field) == "240"
+    tab.type("Weight to mix for Toner", "lots")
+    expect tab.value(whole_field) == ""
+
+    tab.type(whole_field, "200")
+    for _ in 0..2 {
+      expect totals(tab) == "66.7 g, 100.0 g, 33.3 g" and tab.value(whole_field) == "200"
+      expect ["Roots", "Lengths", "Toner"].map(name => tab.value("Weight to mix for {name}"))
+        == ["66.7", "100", "33.3"]
+      expect needs(tab) == "Ember 16.7, 8N 38.9, 7C 11.1, 9V 11.1, 20 vol 33.3, 10 vol 88.9"
+      tab.reload()
+    }
+
+    equal = open_visit(cleo, thirds(ana, cleo))
+    equal.type(whole_field, "100")
+    expect totals(equal) == "33.4 g, 33.3 g, 33.3 g"
+  })
+}
+
+test "a whole weight that a bowl can't take names that bowl, and no amounts are shown"
+    with scenarios, test_tabs {
+  set_time_limit(2m)
+  play(() => {
+    Appointment { bea, visit, .. } = appointment()
+    tab = open_visit(bea, visit)
+    for (typed, bowls, problem) in [
+      ("0.4", "0.1 g, 0.2 g, 0.1 g", ""),
+      ("0.3", "", "Toner would get 0.0 g."),
+      ("10,000", "3333.3 g, 5000.0 g, 1666.7 g", ""),
+      ("10000.1", "3333.4 g, 5000.0 g, 1666.7 g", ""),
+      ("10000.2", "", "Lengths would get more than 5,000 g."),
+      ("90,6", "30.2 g, 45.3 g, 15.1 g", ""),
+      ("0", "", "Roots would get 0.0 g."),
+      ("900000000000000", "", "Roots would get more than 5,000 g."),
+      ("99999999999999999999", "", "Enter a weight in grams"),
+      ("10.000", "", "Enter a weight in grams"),
+      ("-180", "", "Enter a weight in grams"),
+      ("", "", "Enter a weight in grams"),
+    ] {
+      tab.type(whole_field, typed)
+      expect totals(tab) == bowls and tab.value(whole_field) == typed
+      expect (tab.count(css(".amount, .total, .totals")) == 0) == (problem != "")
+      expect tab.texts(css(".whole-visit .alert")).join("").starts_with(problem)
+    }
+
+    // A bowl's own weight puts it right too, and the others keep the last that they were given.
+    tab.type(whole_field, "90,6")
+    tab.type(whole_field, "")
+    tab.type("Weight to mix for Toner", "20")
+    expect totals(tab) == "30.2 g, 45.3 g, 20.0 g" and tab.value(whole_field) == "95.5"
+  })
+}
+
+test "the whole weight follows a correction that removes a bowl" with scenarios, test_tabs {
+  set_time_limit(2m)
+  (typed, rest) = each(("360", "300"), ("0.3", "150"))
+  play(() => {
+    Appointment { ana, bea, details, visit, .. } = appointment()
+    tab = open_visit(bea, visit)
+    tab.type(whole_field, typed)
+    _ = ana.send(Server.visits.correct(visit, Edit.of(details, gloss_of(details.bowls[..2]))))
+    expect becomes_true(5s, () => tab.value(whole_field) == rest)
+    expect tab.texts(css(".whole-visit .total strong")) == ["{rest}.0 g"]
+  })
+}
+
 // ## Data from before there were bowls
 
 // The last release without bowls wrote these in the first second of a scene. Ana had recorded 60 g

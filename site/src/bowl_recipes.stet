@@ -1,8 +1,15 @@
 // A visit's bowls, each with its own recipe and weight.
 import ../../share/bowls { BowlWeight, weight_of }
+import ../../share/formulas { Grams }
 import ../../src/recipes { Step }
 import ../../src/visits { BowlRecipe, VisitRecipe }
-import ./recipe { Entry, Needs, RecipePanels, WholeSwitch, field_text, read_weight }
+import ./recipe {
+  Entry, GramsField, Needs, RecipePanels, WholeSwitch, field_text, read_grams, read_weight,
+}
+import ./whole_weight
+
+// What was typed for the whole visit, what's wrong with that, and the bowls' weights after it.
+data WholeEntry { text: Text, problem: Text?, weights: List<BowlWeight> }
 
 // `recipe` follows `weights` once the server has answered. `premix` is drawn under each premix, and
 // is given what the whole visit needs of it. `children` is at the top of the first side column.
@@ -14,15 +21,26 @@ pub view BowlRecipes(
   children: view(),
 ) {
   var entries = Map<Int, Entry>()  // by bowl
+  var whole_entry: WholeEntry? = none
   live has_several = recipe.bowls.size > 1
   live has_switch = @keeps_whole or recipe.bowls.any(bowl => bowl.recipe.opens_closed_blend)
-  live typed = recipe.bowls.map(bowl => {
-    field_text(@entries.get(bowl.id), weight_of(@weights, bowl.id) else bowl.mixed)
+  live in_force = recipe.bowls.map(bowl => BowlWeight {
+    bowl_id: bowl.id,
+    weight: weight_of(@weights, bowl.id) else bowl.mixed,
   })
 
-  live wanted = @typed.filter_map(text => read_weight(text))
-  live has_all_weights = @wanted.size == recipe.bowls.size
-  live is_behind = @wanted != recipe.bowls.map(bowl => bowl.recipe.weight)
+  live typed = @in_force.map(it => field_text(@entries.get(it.bowl_id), it.weight))
+  live has_all_weights = @typed.all(text => read_weight(text) is not none)
+  live is_behind = @in_force.map(it => it.weight) != recipe.bowls.map(bowl => bowl.recipe.weight)
+
+  // The address or a correction can change the bowls' weights too, and then the field has their
+  // sum.
+  live whole = if @whole_entry is some(last) and last.weights == @in_force {
+    last
+  } else {
+    sum = Grams.units(@in_force.sum(it => it.weight.units)).text().without_trailing_zeros()
+    WholeEntry { text: if @has_all_weights { sum } else { "" }, problem: none, weights: @in_force }
+  }
 
   fn enter(bowl: BowlRecipe, text: Str) {
     if read_weight(text) is some(weight) {
@@ -31,14 +49,33 @@ pub view BowlRecipes(
     }
 
     @entries[bowl.id] = Entry { text, weight: weight_of(@weights, bowl.id) else bowl.mixed }
+    @whole_entry = none
+  }
+
+  fn enter_whole(text: Str) {
+    divided = divide_typed(text, recipe.bowls) catch refusal {
+      @whole_entry = WholeEntry { text, problem: refusal.message, weights: @in_force }
+      return
+    }
+
+    @weights = divided
+    @entries.clear()
+    @whole_entry = WholeEntry { text, problem: none, weights: divided }
   }
 
   <div class="stack bowls">
     if @has_several {
       <div class="panels">
         <section class="card stack whole-visit" aria-label="The whole visit">
+          <GramsField
+            label="Weight for the whole visit"
+            typed={@whole.text}
+            on.enter={enter_whole(value)}
+          />
           if @has_switch { <WholeSwitch keeps_whole={edit @keeps_whole}/> }
-          if @has_all_weights {
+          if @whole.problem is some(problem) {
+            <p class="alert warning" role="alert">{problem}</p>
+          } else if @has_all_weights {
             <div class="stack" class.is-behind={@is_behind}>
               <h2>"What you'll need"</h2>
               <Needs needs={recipe.needs} premix={premix}/>
@@ -65,6 +102,7 @@ pub view BowlRecipes(
           recipe={bowl.recipe}
           typed={@typed[at]}
           purpose={if @has_several { " for {bowl.name.trim()}" } else { "" }}
+          hides_amounts={@whole.problem is not none}
           on.enter={enter(bowl, value)}
         >
           view under_weight() {
@@ -82,6 +120,21 @@ pub view BowlRecipes(
       </section>
     }
   </div>
+}
+
+data Refusal { message: Text }
+
+fn divide_typed(text: Str, bowls: [BowlRecipe]) -> List<BowlWeight> fails Refusal {
+  grams = read_grams(text)
+    else fail Refusal { message: "Enter a weight in grams, with at most one decimal." }
+  divided = whole_weight.divide(grams, bowls.map(bowl => bowl.mixed)) catch misfit {
+    share = if misfit.grams == 0 { "0.0 g" } else { "more than 5,000 g" }
+    fail Refusal {
+      message: "{bowls[misfit.at].name.trim()} would get {share}. Each bowl needs from 0.1 to 5,000 grams.",
+    }
+  }
+
+  List.filled_by(bowls.size, at => BowlWeight { bowl_id: bowls[at].id, weight: divided[at] })
 }
 
 pub view BowlFacts(bowl: BowlRecipe) {

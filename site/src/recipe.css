@@ -1,6 +1,6 @@
 .weight { display: flex; flex-wrap: wrap; align-items: end; justify-content: space-between; gap: 1rem }
-.weight .input { width: 9.5rem; font-size: 1.5rem }
-.weight input { font-size: inherit; font-weight: 600; font-variant-numeric: tabular-nums }
+.grams { width: 9.5rem; font-size: 1.5rem }
+.grams input { font-size: inherit; font-weight: 600; font-variant-numeric: tabular-nums }
 
 .steps { margin: 0; padding: 0; list-style: none; --dot-size: 2rem }
 .steps > li { margin: 0; padding-block: 0.75rem; border-top: 1px solid var(--border) }

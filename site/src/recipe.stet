@@ -59,6 +59,7 @@ pub view RecipePanels(
   recipe: Recipe,
   typed: Str,
   purpose: Str = "",
+  hides_amounts: Bool = false,
   on.enter: Text,
   under_weight: view(),
   premix: view(Step),
@@ -74,7 +75,7 @@ pub view RecipePanels(
         <p class="alert warning" role="alert">
           "Enter a weight from 0.1 to 5,000 grams, with at most one decimal."
         </p>
-      } else {
+      } else if not hides_amounts {
         // Amounts for another weight mustn't be mixed by mistake, as when the network is down.
         <div class="stack" class.is-behind={@wanted != recipe.weight}>
           <Steps steps={recipe.steps} purpose={purpose} premix={premix}/>
@@ -84,7 +85,7 @@ pub view RecipePanels(
     </section>
     <div class="stack beside">
       children()
-      if @wanted is not none {
+      if @wanted is not none and not hides_amounts {
         <div class.is-behind={@wanted != recipe.weight}><Beaker steps={recipe.steps}/></div>
       }
     </div>
@@ -92,31 +93,41 @@ pub view RecipePanels(
   </div>
 }
 
+pub fn read_weight(typed: Str) -> Weight? { Weight.of(try read_grams(typed)) }
+
 // A comma is a decimal point, unless it marks the thousands. "1.000" could be either, so it's none.
-pub fn read_weight(typed: Str) -> Weight? {
+pub fn read_grams(typed: Str) -> Grams? {
   text = typed.trim()
   plain = text.replace(",", if marks_thousands(text) { "" } else { "." })
   if plain.cut('.').1 is some(decimals) and decimals.size > 2 { return none }
-  Weight.of(try Grams.read(plain))
+  grams = try Grams.read(plain)
+  if grams < 0 { none } else { grams }
 }
 
-fn marks_thousands(text: Str) -> Bool { text.cut('.').0.bytes is ['1'..='9', ',', _, _, _] }
+fn marks_thousands(text: Str) -> Bool {
+  (first, some(rest)) = text.cut('.').0.cut(',') else return false
+  first.size <= 3 and first.bytes is ['1'..='9', ..] and rest.size == 3
+}
+
+pub view GramsField(label: Str, purpose: Str = "", typed: Str, on.enter: Text) {
+  <label>
+    {label}
+    <span class="input grams">
+      <input
+        inputmode="decimal"
+        aria-label="{label}{purpose}"
+        data-never-store=""
+        value={typed}
+        on.input={on.enter(value)}
+      />
+      <span>"g"</span>
+    </span>
+  </label>
+}
 
 view WeightField(typed: Str, purpose: Str, on.enter: Text) {
   <div class="weight">
-    <label>
-      "Weight to mix"
-      <span class="input">
-        <input
-          inputmode="decimal"
-          aria-label="Weight to mix{purpose}"
-          data-never-store=""
-          value={typed}
-          on.input={on.enter(value)}
-        />
-        <span>"g"</span>
-      </span>
-    </label>
+    <GramsField label="Weight to mix" purpose={purpose} typed={typed} on.enter={on.enter(value)}/>
     <div class="segmented">
       for usual in usual_weights key usual.units {
         text = usual.text().without_trailing_zeros()

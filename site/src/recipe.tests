@@ -9,6 +9,18 @@ test "a weight reads as itself, however it's usually written" (weight: Weight) {
   expect read_weight("{whole},{tenth}") == weight
 }
 
+test "a whole visit's weight reads as itself too, up to that of eight full bowls" (
+  bowls: [Weight; 8],
+) {
+  grams = Grams.units(bowls.sum(weight => weight.units))
+  expect read_grams("{(grams.units / 10).with_commas()}.{grams.units % 10}") == grams
+  expect read_grams("{grams.units / 10},{grams.units % 10}") == grams
+}
+
+expect read_grams("10,000") == 10_000
+  and read_grams("10.000") is none
+  and read_weight("10,000") is none
+
 type Digit = Int where 0 <= it <= 9
 
 test "a mark before three digits is never taken for a decimal point" (first: Digit, second: Digit) {
