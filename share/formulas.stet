@@ -10,7 +10,9 @@ pub type Parts = Decimal(1) where 0.1 <= it <= 5_000, "Enter from 0.1 to 5,000 p
 // A blend is named by the id of one of its versions, which never changes.
 pub type Ingredient = product(Product) | blend(Text)
 
-pub data Line { key ingredient: Ingredient, parts: Parts }
+// A form needs a key for each line that no other in the form has, or it can't keep its draft. Two
+// bowls may have the same ingredient, so a visit's line has its bowl's id too. A blend's has 0.
+pub data Line { key ingredient: Ingredient, parts: Parts, key bowl_id: Int = 0 }
 
 pub type Formula = List<Line>
   where 1 <= it.size <= 40 and has_no_repeats(it), "Add from 1 to 40 ingredients, each only once."

@@ -5,7 +5,7 @@ import unicode
 import server/backend { Now, Tx, User }
 import server/private_rows { Private }
 import ../share/bowls { Bowl, BowlWeight, Minutes, weight_of }
-import ../share/formulas { Weight }
+import ../share/formulas { Line, Weight }
 import ../share/labels { Band }
 import ./access { Entry, Readable, Standing }
 import ./account
@@ -179,13 +179,14 @@ export mutation record(
   details: Details,
 ) -> Text {
   access.check_client(db, user, client_id)
-  check_details(db, user, tx.now, details)
+  keyed = with_keyed_lines(details)
+  check_details(db, user, tx.now, keyed)
   id = tx.new_id()
   db.visits.insert(id, Visit {
     colorist_id: user.id,
     client_id,
     recorded_at: tx.now,
-    details: Private(client_id, details),
+    details: Private(client_id, keyed),
   })
 
   id
@@ -199,7 +200,7 @@ export mutation correct(
   change: Edit<Details>,
 ) -> Details {
   saved = access.visit_to_correct(db, user, now, id)
-  details = change.over(saved.details)
+  details = with_keyed_lines(change.over(saved.details))
   check_details(db, user, now, details)
   if details != saved.details {
     corrected = Private(saved.visit.client_id, details)
@@ -213,6 +214,15 @@ export mutation delete(user: User, edit db: State, now: Now, id: Text, seen: See
   seen.check_unchanged(access.visit_to_correct(db, user, now, id).details)
   db.visits.remove(id)
   _ = db.shares.remove_range(:under(id))
+}
+
+// The page sends them so, but a visit may be copied into someone else's form, whatever was sent.
+fn with_keyed_lines(take details: Details) -> Details {
+  for edit bowl in details.bowls {
+    bowl.formula = bowl.formula.map(line => Line { ..line, bowl_id: bowl.id })
+  }
+
+  details
 }
 
 fn check_details(db: State, user: User, now: Moment, details: Details) {

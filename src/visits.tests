@@ -18,7 +18,7 @@ pub fn gloss(formula: Formula, weight: Weight = 60) -> Details {
 }
 
 pub fn gloss_of(bowls: Bowls) -> Details {
-  Details { date: day("2027-02-20"), service: "Gloss", bowls }
+  with_keyed_lines(Details { date: day("2027-02-20"), service: "Gloss", bowls })
 }
 
 // The same visit, with these minutes for its first bowl.

@@ -115,6 +115,8 @@ view BlendFields(edit draft: Draft<Details>, stock: Pantry, on.new_product, chil
       <SwatchField value={edit @draft.swatch}/>
       children()
     </div>
-    <FormulaField lines={edit @draft.formula} pantry={stock} on.new_product={on.new_product()}/>
+    <div class="card">
+      <FormulaField lines={edit @draft.formula} pantry={stock} on.new_product={on.new_product()}/>
+    </div>
   </div>
 }

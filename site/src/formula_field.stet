@@ -17,6 +17,7 @@ pub view FormulaField(
   edit lines: Draft<Formula>,
   pantry: Pantry,
   name: HtmlName = "formula",
+  bowl_id: Int = 0,
   unsupplied: [Label] = [],
   left_out: [Label] = [],
   on.new_product,
@@ -30,7 +31,7 @@ pub view FormulaField(
       and not @lines.any(line => line.ingredient.value() == label.ingredient)
   })
 
-  <fieldset class="card formula" name={name}>
+  <fieldset class="formula" name={name}>
     <div class="row"><h2>"Formula"</h2><span class="end muted">"in parts"</span></div>
     if @lines.is_empty() {
       <p class="muted">"Add each product or blend. Grams work as parts too."</p>
@@ -93,7 +94,7 @@ pub view FormulaField(
         mode={:auto_highlight}
         on.input={@search = value}
         on.pick={
-          add_line(edit @lines, value.ingredient)
+          add_line(edit @lines, value.ingredient, bowl_id: bowl_id)
           @search = ""
         }
       >
@@ -106,9 +107,9 @@ pub view FormulaField(
   </fieldset>
 }
 
-pub fn add_line(edit lines: Draft<Formula>, ingredient: Ingredient) {
+pub fn add_line(edit lines: Draft<Formula>, ingredient: Ingredient, bowl_id: Int = 0) {
   if lines.any(line => line.ingredient.value() == ingredient) { return }
-  lines.push(Draft.of(Line { ingredient, parts: 1 }))
+  lines.push(Draft.of(Line { ingredient, parts: 1, bowl_id }))
 }
 
 fn full_name(label: Label) -> Text {

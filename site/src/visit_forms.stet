@@ -8,7 +8,7 @@ import ../../src/clients
 import ../../src/pantry { Pantry }
 import ../../src/repeats
 import ../../src/visits { Details }
-import ./formula_field { FormulaField, add_line }
+import ./bowl_fields { BowlFields, BowlOrder, add_bowl, add_product }
 import ./layout { Field, Shell }
 import ./shelf_screen { NewProductDialog }
 
@@ -19,15 +19,15 @@ view NewVisitScreen(id: Text, like: Text? = none) at "/clients/{id}/new-visit" i
   live earlier = await Server.repeats.start_from(like)
   var today = locale.local_date(Clock.now())
   var draft = Draft<Details>.blank().preset((edit new) => {
-    if @earlier is some(start) { new.set(start.details) } else { new.bowls.add().weight.set(60) }
+    if @earlier is some(start) { new.set(start.details) } else { add_bowl(edit new.bowls, 0) }
     if @today is some(date) { new.date.set(date) }
   })
 
   var left_out: List<Label> = @earlier?.left_out else []
-  var is_adding_product = false
+  var stocking_for: Int? = none  // the bowl that a new product will go in
 
   // A stored draft comes back only to a form that names the same ingredients as left out.
-  live draft_name = "visit {like else ""}" + @left_out.map(label => " {label.name}").join("")
+  live draft_name = "bowls {like else ""}" + @left_out.map(label => " {label.name}").join("")
 
   // A draft that has been begun keeps its lines when the copy changes, as when a blend is closed.
   // So what's left out follows the copy only while the form has the copy's lines.
@@ -56,7 +56,7 @@ view NewVisitScreen(id: Text, like: Text? = none) at "/clients/{id}/new-visit" i
       stock={@stock}
       unsupplied={@earlier?.unsupplied else []}
       left_out={@left_out}
-      on.new_product={@is_adding_product = true}
+      on.new_product={@stocking_for = value}
     />
     <footer>
       <button
@@ -71,10 +71,10 @@ view NewVisitScreen(id: Text, like: Text? = none) at "/clients/{id}/new-visit" i
       <button class="primary">"Save visit"</button>
     </footer>
   </form>
-  if @is_adding_product {
+  if @stocking_for is some(bowl_id) {
     <NewProductDialog
-      on.add={add_line(edit @draft.bowls[0].formula, :product(value))}
-      on.close={@is_adding_product = false}
+      on.add={add_product(edit @draft.bowls, bowl_id, value)}
+      on.close={@stocking_for = none}
     />
   }
 }
@@ -83,7 +83,7 @@ view CorrectVisitScreen(id: Text) at "/visits/{id}/correct" in Shell {
   live stock = await Server.pantry.contents()
   live visit = await Server.visits.one(id)
   var draft = Draft.of(@visit.details)
-  var is_adding_product = false
+  var stocking_for: Int? = none  // the bowl that a new product will go in
 
   <title>"Correct a visit"</title>
   <header>
@@ -100,8 +100,8 @@ view CorrectVisitScreen(id: Text) at "/visits/{id}/correct" in Shell {
       router.replace("/visits/{id}")
     }
   >
-    <drafts.Autosave name="correction"/>
-    <VisitFields draft={edit @draft} stock={@stock} on.new_product={@is_adding_product = true}/>
+    <drafts.Autosave name="corrected bowls"/>
+    <VisitFields draft={edit @draft} stock={@stock} on.new_product={@stocking_for = value}/>
     <footer>
       <button
         type="button"
@@ -115,10 +115,10 @@ view CorrectVisitScreen(id: Text) at "/visits/{id}/correct" in Shell {
       <button class="primary">"Save visit"</button>
     </footer>
   </form>
-  if @is_adding_product {
+  if @stocking_for is some(bowl_id) {
     <NewProductDialog
-      on.add={add_line(edit @draft.bowls[0].formula, :product(value))}
-      on.close={@is_adding_product = false}
+      on.add={add_product(edit @draft.bowls, bowl_id, value)}
+      on.close={@stocking_for = none}
     />
   }
 }
@@ -128,36 +128,29 @@ view VisitFields(
   stock: Pantry,
   unsupplied: [Label] = [],
   left_out: [Label] = [],
-  on.new_product,
+  on.new_product: Int,
 ) {
   <div class="panels">
-    <div class="card stack">
-      <Field label="Service" value={edit @draft.service} placeholder="Root touch-up" required/>
-      <Field label="Date" type="date" value={edit @draft.date} required/>
-      <div class="pair">
-        <Field
-          label="Grams mixed"
-          inputmode="decimal"
-          value={edit @draft.bowls[0].weight}
-          required
-        />
-        <Field label="Processing minutes" inputmode="numeric" value={edit @draft.bowls[0].minutes}/>
+    <div class="stack">
+      <div class="card stack">
+        <Field label="Service" value={edit @draft.service} placeholder="Root touch-up" required/>
+        <Field label="Date" type="date" value={edit @draft.date} required/>
+        <label>
+          "Notes"
+          <textarea aria-label="Notes" rows="3" value={edit @draft.notes}></textarea>
+          <small>
+            "The client sees these, and so does anyone she shares with. Keep blend secrets out."
+          </small>
+        </label>
       </div>
-      <label>
-        "Notes"
-        <textarea aria-label="Notes" rows="3" value={edit @draft.notes}></textarea>
-        <small>
-          "The client sees these, and so does anyone she shares with. Keep blend secrets out."
-        </small>
-      </label>
+      <BowlOrder bowls={edit @draft.bowls}/>
     </div>
-    <FormulaField
-      lines={edit @draft.bowls[0].formula}
-      pantry={stock}
-      name="bowls[0].formula"
+    <BowlFields
+      bowls={edit @draft.bowls}
+      stock={stock}
       unsupplied={unsupplied}
       left_out={left_out}
-      on.new_product={on.new_product()}
+      on.new_product={on.new_product(value)}
     />
   </div>
 }

@@ -7,7 +7,7 @@ import ../share/formulas { Line, Parts }
 import ../share/labels { Band }
 import ../share/products { Product }
 import ./account { id_of, signed_in_again }
-import ./blends { add_blend, add_ingredient, revise_blend, use_blend }
+import ./blends { add_blend, revise_blend, use_blend }
 import ./clients { client_of }
 import ./colorists { colorist }
 import ./main { play, play_on }
@@ -15,7 +15,7 @@ import ./mixing { product }
 import ./premixes { ask, version_of }
 import ./recipes { developer, shown_steps }
 import ./sharing { share_with }
-import ./visits { Details, gloss, gloss_of, with_premix }
+import ./visits { Details, gloss_of, with_premix }
 
 pub fn ten_vol(parts: Parts) -> Line {
   Line { ingredient: :product(Product { name: "10 vol", kind: :developer, swatch: :cream }), parts }
@@ -141,7 +141,9 @@ test "a visit in a list shows each bowl's name and colors" with scenarios, test_
   })
 }
 
-fn open_visit(person: TestClient, visit: Str) -> BrowserTab { person.open_tab("/visits/{visit}") }
+pub fn open_visit(person: TestClient, visit: Str) -> BrowserTab {
+  person.open_tab("/visits/{visit}")
+}
 
 // The names and amounts in the part of the page that this selector finds.
 fn amounts_in(tab: BrowserTab, part: Str) -> Text {
@@ -149,7 +151,10 @@ fn amounts_in(tab: BrowserTab, part: Str) -> Text {
   List.filled_by(names.size, i => "{names[i]} {grams[i].replace(" g", "")}").join(", ")
 }
 
-fn steps_of(tab: BrowserTab, bowl: Str) -> Text { amounts_in(tab, "[aria-label='{bowl}'] .steps") }
+pub fn steps_of(tab: BrowserTab, bowl: Str) -> Text {
+  amounts_in(tab, "[aria-label='{bowl}'] .steps")
+}
+
 fn totals(tab: BrowserTab) -> Text { tab.texts(css(".recipe .total strong")).join(", ") }
 
 const keep_whole = "Keep my closed blends whole, as others see them"
@@ -466,7 +471,9 @@ test "a visit from before there were bowls keeps its recipe, its share and its s
     toner = Bowl { id: 1, name: "Toner", formula: [product("9V", 1)], weight: 30 }
     two = Details { ..saved, bowls: [Bowl { ..saved.bowls[0], name: "Roots" }, toner] }
     _ = ana.send(Server.visits.correct(visit, Edit.of(saved, two)))
-    expect bea.send(Server.visits.one(visit)).details == two
+    expect bea.send(Server.visits.one(visit)).details.bowls.map(bowl => bowl.name)
+      == ["Roots", "Toner"]
+    expect bea.send(Server.visits.one(visit)).details.bowls[1].formula[0].bowl_id == 1
     until = returning("Cleo").send(Server.visits.one(visit)).correctable_until else never
     expect "{until}".starts_with("2027-03-08T09:00:00.")
     wait(1h + 1s)

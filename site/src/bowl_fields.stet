@@ -1,0 +1,119 @@
+// The part of a visit's form where its bowls are written and put in order.
+import editing { Draft }
+import icons { Icon }
+import extra/sortable { Sortable }
+import ../../share/bowls { Bowls, max_bowls }
+import ../../share/labels { Label }
+import ../../share/products { Product }
+import ../../src/pantry { Pantry }
+import ./formula_field { FormulaField, add_line }
+import ./layout { Field }
+
+// `on.new_product` is given the id of the bowl that it's for.
+pub view BowlFields(
+  edit bowls: Draft<Bowls>,
+  stock: Pantry,
+  unsupplied: [Label],
+  left_out: [Label],
+  on.new_product: Int,
+) {
+  live has_several = @bowls.size > 1
+
+  <div class="stack" tabindex="-1">
+    for at, bowl in @bowls {
+      id = bowl.id.value() else continue
+      <fieldset class="card stack bowl-fields" aria-label="Bowl {at + 1}">
+        <div class="row">
+          <h2>
+            if @has_several { "Bowl {at + 1}" } else { "Bowl" }
+          </h2>
+          if @has_several {
+            <button
+              type="button"
+              class="ghost small end"
+              aria-label="Remove bowl {at + 1}"
+              on.click={_ = @bowls.remove(at)}
+            >
+              "Remove"
+            </button>
+          }
+        </div>
+        <Field
+          label="Bowl name"
+          value={edit @bowls[at].name}
+          placeholder={if @has_several { "Roots, lengths, toner…" } else { "Optional" }}
+          required={@has_several}
+        />
+        <div class="pair">
+          <Field label="Grams mixed" inputmode="decimal" value={edit @bowls[at].weight} required/>
+          <Field label="Processing minutes" inputmode="numeric" value={edit @bowls[at].minutes}/>
+        </div>
+        <FormulaField
+          lines={edit @bowls[at].formula}
+          pantry={stock}
+          name="bowls[{at}].formula"
+          bowl_id={id}
+          unsupplied={unsupplied}
+          left_out={left_out}
+          on.new_product={on.new_product(id)}
+        />
+      </fieldset>
+    }
+    if @bowls.size < max_bowls {
+      // A draft matches bowls by id, so a new one mustn't have that of one that was removed.
+      <button type="button" on.click={add_bowl(edit @bowls, 1 + Random.below(1 << 40))}>
+        <Icon name={icons.plus}/>"Add a bowl"
+      </button>
+    }
+  </div>
+}
+
+data Placed { id: Int, name: Text }
+
+// Only the names are dragged, since a bowl's fields can be taller than a phone.
+pub view BowlOrder(edit bowls: Draft<Bowls>) {
+  live placed = List.filled_by(@bowls.size, at => {
+    name = @bowls[at].name.text().trim()
+    Placed {
+      id: @bowls[at].id.value() else panic("a bowl is added with its id"),
+      name: if name.is_empty() { "Bowl {at + 1}" } else { name },
+    }
+  })
+
+  fn move(from: Size, to: Size) {
+    moved = @bowls.remove(from)
+    @bowls.insert(to, moved)
+  }
+
+  if @bowls.size > 1 {
+    <section class="card stack bowl-order" aria-label="Order">
+      <hgroup>
+        <h2>"Order"</h2>
+        <p>"The first goes on first. Drag a bowl, or tap its handle and then its new place."</p>
+      </hgroup>
+      <Sortable
+        items={@placed}
+        id={bowl => bowl.id}
+        name={bowl => bowl.name}
+        label="Bowls"
+        on.move={move(value.from.index, value.to.index)}
+      >
+        view row(bowl) { <span class="placed">{bowl.name}</span> }
+      </Sortable>
+    </section>
+  }
+}
+
+pub fn add_bowl(edit bowls: Draft<Bowls>, id: Int) {
+  edit bowl = bowls.add()
+  bowl.id.set(id)
+  bowl.weight.set(60)
+}
+
+pub fn add_product(edit bowls: Draft<Bowls>, bowl_id: Int, product: Product) {
+  for edit bowl in bowls {
+    if bowl.id.value() == bowl_id {
+      add_line(edit bowl.formula, :product(product), bowl_id: bowl_id)
+    }
+  }
+}
