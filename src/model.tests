@@ -240,7 +240,7 @@ fn expect_weighed_copy(start: Start, client: TestClient, visit_id: Str) {
   expect start.details.bowls[0].formula.map(
     line => (line.ingredient, Grams.units(line.parts.units))
   ) == expected.filter(it => it.1 > 0)
-  expect start.left_out.map(label => (label.ingredient, Grams.units(0)))
+  expect start.lacks[0].left_out.map(label => (label.ingredient, Grams.units(0)))
     == expected.filter(it => it.1 == 0)
   expect start.details.bowls[0].weight == mixed
 }
@@ -265,7 +265,7 @@ fn Salon.expect_same_recipes(self) {
         it => @model.may_mix(who, it) or not visit.lines.any(line => line.0 == it.id)
       ) {
         expect copied.details.bowls[0].formula == formula_of(visit.lines)
-          and copied.left_out.is_empty()
+          and copied.lacks[0].left_out.is_empty()
       } else {
         expect_weighed_copy(copied, @cleo, visit.id)
       }

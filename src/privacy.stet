@@ -3,7 +3,7 @@
 import server/backend { Now, Tx, User }
 import server/private_rows { Private }
 import ../share/bowls { BowlWeight }
-import ../share/formulas { Formula, Weight, blends_in }
+import ../share/formulas { Formula, Weight }
 import ./access
 import ./blends
 import ./premixes
@@ -89,34 +89,7 @@ pub fn copy_hides_closed_blends(
   swap_secret(edit db, user, true, swap)
   after = outcome(() => repeats.start_from(user, db, now, id))
   proof if access.readable(db, user, now, id) is some(found) {
-    repeats.same_fine_recipe(
-      was,
-      db,
-      user,
-      found.details.bowls[0].formula,
-      found.details.bowls[0].weight,
-    )
-  }
-
-  prove every version_id: Text {
-    was.may_mix(user.id, version_id) == db.may_mix(user.id, version_id)
-  }
-
-  prove (before is :replied(_)) == (after is :replied(_))
-  prove if before is :replied(some(first)) and after is :replied(some(second)) {
-    identical(first.details, second.details)
-  }
-
-  proof if before is :replied(some(start)) {
-    filter_same(
-      blends_in(start.details.bowls[0].formula),
-      it => not was.may_mix(user.id, it),
-      it => not db.may_mix(user.id, it),
-    )
-  }
-
-  prove if before is :replied(some(first)) and after is :replied(some(second)) {
-    identical(first.unsupplied, second.unsupplied)
+    repeats.same_copies(was, db, user, found.details.bowls)
   }
 
   proof_only(identical(before, after))

@@ -6,6 +6,7 @@ import ../share/formulas { Formula, Grams, Ingredient, Weight }
 import ../share/labels { Label, LabeledLine }
 import ./mixing { Identity, mentions }
 import ./recipes { Recipe, Step }
+import ./repeats { Lack }
 import ./state { State }
 import ./true_shares { identity_of, is_near_true_share, total_parts }
 import ./visits { BowlRecipe }
@@ -172,6 +173,27 @@ pub spec fn tenths_of(wanted: Identity, steps: [Step]) -> Int {
 }
 
 // ## Copies
+
+// The copy makes the same color, and names anything that it lacks. The client will read it, so
+// nothing in it comes out of a closed blend, whoever made that.
+pub spec fn is_copy_of_bowl(
+  db: State,
+  user_id: Str,
+  earlier: Bowl,
+  copied: Bowl,
+  lack: Lack,
+) -> Bool {
+  copied.id == earlier.id
+    and lack.bowl_id == earlier.id
+    and copied.name == earlier.name
+    and copied.weight == earlier.weight
+    and copied.minutes == earlier.minutes
+    and ((identical(copied.formula, earlier.formula) and lack.left_out.is_empty())
+      or is_true_copy(db, user_id, earlier.formula, copied.formula, lack.left_out))
+    and every line in copied.formula {
+      is_no_secret(db, user_id, true, earlier.formula, line.ingredient)
+    }
+}
 
 // Whether `lines` make the color that `formula` does, with every closed blend whole. They're its
 // grams at a weight where a tenth is little beside any of them, or else at the most that's allowed.

@@ -5,51 +5,50 @@ import ../share/bowls { Bowl }
 import ../share/formulas { Formula, Grams, Line, Parts, Weight, blends_in }
 import ../share/labels { Label }
 import ./access
-import ./recipe_specs { adds_up_to, is_no_secret, is_recipe_for, is_true_copy, shows_no_secret }
+import ./recipe_specs {
+  adds_up_to, is_copy_of_bowl, is_no_secret, is_recipe_for, is_true_copy, shows_no_secret,
+}
 import ./recipes { Recipe }
 import ./state { State }
 import ./visits { Details }
 
-// `unsupplied` has the premixes in the formula that the user has to request, or else replace.
-// `left_out` has the ingredients that there was too little of to copy.
-pub data Start { details: Details, unsupplied: List<Label>, left_out: List<Label> }
+// What one bowl of a copy lacks. `unsupplied` has the premixes in its formula that the user has to
+// request, or else replace. `left_out` has the ingredients that there was too little of to copy.
+pub data Lack { bowl_id: Int, unsupplied: List<Label>, left_out: List<Label> }
+
+// `lacks` has one for each bowl.
+pub data Start { details: Details, lacks: List<Lack> }
 
 export query start_from(user: User, db: State, now: Now, visit_id: Text?) -> Start? {
-  // The client will read the copy, so nothing in it comes out of a closed blend, whoever made that.
   claim if succeeds and result is some(start) {
     visit_id is some(id)
       and access.readable(db, user, now, id) is some(found)
-      and every line in start.details.bowls[0].formula {
-        is_no_secret(db, user.id, true, found.details.bowls[0].formula, line.ingredient)
+      and start.details.bowls.size == found.details.bowls.size
+      and start.lacks.size == found.details.bowls.size
+      and every at, earlier in found.details.bowls {
+        is_copy_of_bowl(db, user.id, earlier, start.details.bowls[at], start.lacks[at])
       }
   }
 
-  // The copy makes the same color, and names anything that it lacks.
-  claim if succeeds and result is some(start) {
-    visit_id is some(id)
-      and access.readable(db, user, now, id) is some(found)
-      and start.details.bowls[0].weight == found.details.bowls[0].weight
-      and ((identical(start.details.bowls[0].formula, found.details.bowls[0].formula)
-          and start.left_out.is_empty())
-        or is_true_copy(
-          db,
-          user.id,
-          found.details.bowls[0].formula,
-          start.details.bowls[0].formula,
-          start.left_out,
-        ))
-  }
+  earlier = access.visit(db, user, now, try visit_id).details
+  copies = earlier.bowls.map(bowl => copy_bowl(db, user, bowl))
+  (bowls, lacks) = (copies.map(it => it.0), copies.map(it => it.1))
+  Start { details: Details { ..earlier, bowls, notes: "" }, lacks }
+}
 
-  details = access.visit(db, user, now, try visit_id).details
-  earlier = details.bowls[0]
+fn copy_bowl(db: State, user: User, earlier: Bowl) -> (Bowl, Lack) {
+  claim if succeeds { is_copy_of_bowl(db, user.id, earlier, result.0, result.1) }
+
   can_copy = blends_in(earlier.formula).all(id => db.may_mix(user.id, id))
   (formula, left_out) = if can_copy { (earlier.formula, []) } else { as_weighed(db, user, earlier) }
   unsupplied = blends_in(formula).filter(id => not db.may_mix(user.id, id))
-  Start {
-    details: Details { ..details, bowls: [Bowl { ..earlier, formula }], notes: "" },
+  lack = Lack {
+    bowl_id: earlier.id,
     unsupplied: unsupplied.map(id => recipes.label(db, :blend(id))),
     left_out,
   }
+
+  (Bowl { ..earlier, formula }, lack)
 }
 
 // The recipe's grams as parts, and the ingredients that come to none.
@@ -65,12 +64,19 @@ fn as_weighed(db: State, user: User, earlier: Bowl) -> (Formula, List<Label>) {
   }
 
   recipe = fine_recipe(db, user, earlier.formula, earlier.weight)
-  lines = recipe.steps
-    .filter(step => step.grams > 0)
-    .map(step => Line { ingredient: step.label.ingredient, parts: Parts.units(step.grams.units) })
+  lines = recipe.steps.filter(step => step.grams > 0).map(step => Line {
+    ingredient: step.label.ingredient,
+    parts: Parts.units(step.grams.units),
+    bowl_id: earlier.id,
+  })
 
-  formula =
-    Formula.of(lines) else fail calls.invalid("That recipe has too many ingredients to copy.")
+  subject: Text = if earlier.name.is_blank() {
+    "That recipe"
+  } else {
+    "The bowl “{earlier.name.trim()}”"
+  }
+
+  formula = Formula.of(lines) else fail calls.invalid("{subject} has too many ingredients to copy.")
   left_out = recipe.steps.filter(step => step.grams == 0).map(step => step.label)
   proof recipe_specs.fine_recipe_is_true_copy(
     recipe, db, user.id, earlier.formula, formula, left_out,
@@ -100,7 +106,25 @@ fn fine_recipe(db: State, user: User, formula: Formula, weight: Weight) -> Recip
 }
 
 // For privacy.stet.
-pub proof fn same_fine_recipe(a: State, b: State, user: User, formula: Formula, weight: Weight) {
+pub proof fn same_copies(a: State, b: State, user: User, bowls: List<Bowl>) {
+  require recipes.look_alike(a, b, user.id, true), identical(a.requests, b.requests)
+  claim every bowl in bowls { is_copied_alike(a, b, user, bowl) }
+
+  prove every bowl in bowls { is_copied_alike(a, b, user, bowl) } by {
+    same_fine_recipe(a, b, user, bowl.formula, bowl.weight)
+  }
+}
+
+spec fn is_copied_alike(a: State, b: State, user: User, bowl: Bowl) -> Bool {
+  (if copy_bowl(a, user, bowl) returns first {
+    copy_bowl(b, user, bowl) returns second and identical(first, second)
+  })
+    and if copy_bowl(a, user, bowl) fails first {
+      copy_bowl(b, user, bowl) fails second and identical(first, second)
+    }
+}
+
+proof fn same_fine_recipe(a: State, b: State, user: User, formula: Formula, weight: Weight) {
   require recipes.look_alike(a, b, user.id, true)
   decreases largest_weight.units - weight.units
   claim if fine_recipe(a, user, formula, weight) returns first

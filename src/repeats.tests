@@ -1,16 +1,19 @@
+import calls { Edit }
 import test_tabs { BrowserTab, css }
 import server/scenarios { TestClient, becomes_true, wait }
 import ../share/formulas { Weight }
 import ../share/products { Product }
 import ./account { id_of }
+import ./appointments { Appointment, appointment, steps_of, ten_vol }
 import ./blends { add_blend, open_blend, use_blend }
+import ./bowl_forms { bowl_part, expect_mistake_at, in_bowl, move_up, written_bowls }
 import ./colorists { colorist }
 import ./main { play }
 import ./mixing { product }
 import ./premixes { ask, version_of }
 import ./recipes { shown_steps }
 import ./sharing { share_with }
-import ./visits { Story, gloss, read, story, with_premix, written }
+import ./visits { Story, gloss, gloss_of, read, story, with_premix, written }
 import ./clients { client_of }
 
 test "a new colorist carries a shared recipe on, once she has its premix"
@@ -53,7 +56,7 @@ test "copying another colorist's recipe doesn't spell out the copier's own close
     share_with(cleo, beas, ana)
     start = ana.send(Server.repeats.start_from(beas)) else panic("there's a visit to start from")
     expect start.details.bowls[0].formula == [use_blend(ana, "Ember", 20), product("9V", 40)]
-    expect start.unsupplied.is_empty()
+    expect start.lacks[0].unsupplied.is_empty()
   })
 }
 
@@ -218,5 +221,122 @@ test "what the form calls left out stays true of its lines when the blend is clo
     } else {
       tab.value("Notes") == "Start at the crown."
     }
+  })
+}
+
+// ## Several bowls
+
+fn supply_ember(told: Appointment) {
+  asked = ask(told.bea, told.visit, version_of(told.ana, "Ember"))
+  told.ana.send(Server.premixes.answer(asked, true, ""))
+}
+
+test "each bowl is copied by itself, as written or as grams" with scenarios, test_tabs {
+  set_time_limit(3m)
+  play(() => {
+    told = appointment()
+    early = open_copy(told.bea, told.visit)
+    for place, count in [1, 1, 0] {
+      expect early.count(bowl_part(place + 1, ".alert"), showing: "You haven't been supplied Ember")
+        == count
+    }
+
+    move_up(early, 3, 2)
+    expect_mistake_at(early, 2, "premixes that you've been supplied")
+    early.click("Cancel")
+
+    supply_ember(told)
+    tab = open_copy(told.bea, told.visit)
+    expect written_bowls(tab) == [
+      "Roots/60.0/35: Ember 5.0, 8N 15.0, 7C 10.0, 20 vol 30.0",
+      "Lengths/90.0/20: Ember 1.0, 8N 2.0, 10 vol 6.0",
+      "Toner/30.0/: 9V 1.0, 10 vol 2.0",
+    ]
+    expect tab.count(css("form .alert")) == 0 and save_copy(tab) != told.visit
+    expect steps_of(tab, "Lengths") == "Ember 10.0, 8N 20.0, 10 vol 60.0"
+    for secret in [`"6R"`, `"Gold"`] { expect not tab.received_text().contains(secret) }
+  })
+}
+
+// Ana changes Toner to this formula.
+fn retone(told: Appointment, formula: Formula) {
+  var toned = copy told.details
+  toned.bowls[2].formula = formula
+  _ = told.ana.send(Server.visits.correct(told.visit, Edit.of(told.details, toned)))
+}
+
+fn bowls_that_lack_blue(tab: BrowserTab) -> List<Text> {
+  places = List.filled_by(tab.count(css(".bowl-fields")), at => at + 1)
+  expect tab.texts(css(".left-out")).all(text => text == lacks_blue)
+  places
+    .filter(place => tab.count(bowl_part(place, ".left-out")) > 0)
+    .map(place => tab.value(in_bowl(place, "Bowl name")))
+}
+
+test "the form says what a bowl lacks at that bowl, however it's moved, renamed or replaced"
+    with scenarios, test_tabs {
+  set_time_limit(3m)
+  play(() => {
+    told = appointment()
+    supply_ember(told)
+    _ = add_blend(told.ana, "Tone", [product("9V", 5_000), product("Blue", 0.1)], false)
+    retone(told, [use_blend(told.ana, "Tone", 1), ten_vol(4)])
+    tab = open_copy(told.bea, told.visit)
+    expect written_bowls(tab)[2] == "Toner/30.0/: 9V 1000.0, 10 vol 4000.0"
+    expect bowls_that_lack_blue(tab) == ["Toner"]
+
+    move_up(tab, 3, 2)
+    expect written_bowls(tab)[0].starts_with("Toner") and bowls_that_lack_blue(tab) == ["Toner"]
+    tab.type(in_bowl(1, "Bowl name"), "Glaze")
+    tab.type(in_bowl(1, "Parts of 10 vol"), "2000")
+    tab.reload()
+    expect written_bowls(tab)[0] == "Glaze/30.0/: 9V 1000.0, 10 vol 2000"
+      and bowls_that_lack_blue(tab) == ["Glaze"]
+
+    // Bea has begun, so Ana's correction changes neither her bowls nor what they lack.
+    saved = told.ana.send(Server.visits.one(told.visit)).details
+    _ = told.ana.send(
+      Server.visits.correct(told.visit, Edit.of(saved, gloss_of(saved.bowls[..2].reversed())))
+    )
+    wait(5s)
+    expect written_bowls(tab).size == 3 and bowls_that_lack_blue(tab) == ["Glaze"]
+
+    tab.click("Remove bowl 1")
+    tab.click("Add a bowl")
+    expect bowls_that_lack_blue(tab).is_empty()
+  })
+}
+
+test "a copy that isn't begun follows a correction, and its draft then comes back"
+    with scenarios, test_tabs {
+  set_time_limit(2m)
+  play(() => {
+    told = appointment()
+    _ = add_blend(told.ana, "Tone", [product("9V", 5_000), product("Blue", 0.1)], false)
+    tab = open_copy(told.bea, told.visit)
+    retone(told, [use_blend(told.ana, "Tone", 1), ten_vol(4)])
+    expect becomes_true(5s, () => bowls_that_lack_blue(tab) == ["Toner"])
+
+    saved = told.ana.send(Server.visits.one(told.visit)).details
+    _ = told.ana.send(Server.visits.correct(told.visit, Edit.of(saved, gloss_of(saved.bowls[..2]))))
+    expect becomes_true(5s, () => written_bowls(tab).size == 2)
+    tab.type("Notes", "Start at the crown.")
+    tab.reload()
+    expect tab.value("Notes") == "Start at the crown." and bowls_that_lack_blue(tab).is_empty()
+  })
+}
+
+test "if one bowl would pass 40 lines, the copy is refused and names it" with scenarios, test_tabs {
+  set_time_limit(2m)
+  count = each(38, 39)
+  play(() => {
+    told = appointment()
+    retone(
+      told,
+      [use_blend(told.ana, "Glow", 1)] + List.filled_by(count, n => product("Shade {n}", 1)),
+    )
+    tab = open_copy(told.bea, told.visit)
+    expect tab.is_visible("The bowl “Toner” has too many ingredients to copy.") == (count == 39)
+    expect tab.count(bowl_part(3, ".formula li")) == if count == 39 { 0 } else { 40 }
   })
 }

@@ -131,7 +131,7 @@ def copy_and_check():
     hal.call("sharing/share", visit_id=visit, time_zone="UTC", reader_id=gia.id, last_day="9000-01-01")
     start = gia.call("repeats/start_from", visit_id=visit)
     parts = {line["ingredient"]["product"]["name"]: line["parts"] for line in start["details"]["bowls"][0]["formula"]}
-    parts |= {label["name"]: 0 for label in start["left_out"]}
+    parts |= {label["name"]: 0 for label in start["lacks"][0]["left_out"]}
     assert sum(parts.values()) == 5000 and parts.keys() == shares[versions[-1]].keys()
     for name, share in shares[versions[-1]].items():
         assert abs(parts[name] - share * 5000) < Decimal("0.1"), name

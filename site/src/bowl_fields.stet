@@ -9,12 +9,13 @@ import ../../src/pantry { Pantry }
 import ./formula_field { FormulaField, add_line }
 import ./layout { Field }
 
-// `on.new_product` is given the id of the bowl that it's for.
+// `left_out` has what a copy lacks, by the id of its bowl. `on.new_product` is given the id of the
+// bowl that it's for.
 pub view BowlFields(
   edit bowls: Draft<Bowls>,
   stock: Pantry,
   unsupplied: [Label],
-  left_out: [Label],
+  left_out: Map<Int, List<Label>>,
   on.new_product: Int,
 ) {
   live has_several = @bowls.size > 1
@@ -54,7 +55,7 @@ pub view BowlFields(
           name="bowls[{at}].formula"
           bowl_id={id}
           unsupplied={unsupplied}
-          left_out={left_out}
+          left_out={left_out.get(id) else []}
           on.new_product={on.new_product(id)}
         />
       </fieldset>

@@ -23,19 +23,45 @@ view NewVisitScreen(id: Text, like: Text? = none) at "/clients/{id}/new-visit" i
     if @today is some(date) { new.date.set(date) }
   })
 
-  var left_out: List<Label> = @earlier?.left_out else []
+  var left_out = Map.of(@earlier?.lacks else [], lack => (lack.bowl_id, lack.left_out))  // by bowl
   var stocking_for: Int? = none  // the bowl that a new product will go in
 
-  // A stored draft comes back only to a form that names the same ingredients as left out.
-  live draft_name = "bowls {like else ""}" + @left_out.map(label => " {label.name}").join("")
+  live unsupplied = Map
+    .of(
+      (@earlier?.lacks else []).flat_map(lack => lack.unsupplied),
+      label => (label.ingredient, label),
+    )
+    .values()
+
+  // A stored draft comes back only to a form that names the same ingredients as left out of the
+  // same bowls.
+  live draft_name = "bowls {like else ""}"
+    + @left_out
+      .map((bowl_id, labels) => labels.map(label => " {bowl_id} {label.name}").join(""))
+      .sorted()
+      .join("")
 
   // A draft that has been begun keeps its lines when the copy changes, as when a blend is closed.
-  // So what's left out follows the copy only while the form has the copy's lines.
+  // So what's left out of a bowl follows the copy only while the bowl has the copy's lines.
   task follow_copy {
     restart on @earlier, @draft
 
-    if @draft.bowls[0].formula.value() == @earlier?.details.bowls[0].formula {
-      @left_out = @earlier?.left_out else []
+    start = @earlier else {
+      @left_out.clear()
+      return
+    }
+
+    @left_out.retain((bowl_id, _) => {
+      start.lacks.any(lack => lack.bowl_id == bowl_id)
+        or @draft.bowls.any(bowl => bowl.id.value() == bowl_id)
+    })
+
+    for at, copied in start.details.bowls {
+      if @draft.bowls.any(
+        bowl => bowl.id.value() == copied.id and bowl.formula.value() == copied.formula
+      ) {
+        @left_out[copied.id] = start.lacks[at].left_out
+      }
     }
   }
 
@@ -54,7 +80,7 @@ view NewVisitScreen(id: Text, like: Text? = none) at "/clients/{id}/new-visit" i
     <VisitFields
       draft={edit @draft}
       stock={@stock}
-      unsupplied={@earlier?.unsupplied else []}
+      unsupplied={@unsupplied}
       left_out={@left_out}
       on.new_product={@stocking_for = value}
     />
@@ -127,7 +153,7 @@ view VisitFields(
   edit draft: Draft<Details>,
   stock: Pantry,
   unsupplied: [Label] = [],
-  left_out: [Label] = [],
+  left_out: Map<Int, List<Label>> = Map(),
   on.new_product: Int,
 ) {
   <div class="panels">
