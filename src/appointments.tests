@@ -220,6 +220,30 @@ test "a bowl's weight leaves the others and their ticks alone, and stays with it
   })
 }
 
+test "on a phone, a bowl's name stays in sight above its steps" with scenarios, test_tabs {
+  set_time_limit(2m)
+  play(() => {
+    Appointment { ana, bea, details, visit, .. } = appointment()
+    var long = copy details
+    long.bowls[0].name = "W".repeat(40)
+    long.bowls[1].formula = List.filled_by(40, n => product("Shade {n}", 1))
+    _ = ana.send(Server.visits.correct(visit, Edit.of(details, long)))
+    tab = open_visit(bea, visit)
+    for width in [360, 768] {
+      tab.resize(width, 640)
+      tab.click("Weighed Shade 9 for Lengths")
+      bar = tab.bounding_box(css(".shell > header"))
+      name = tab.bounding_box(css("[aria-label=Lengths] .bowl-name"))
+      expect bar.y + bar.height <= name.y < bar.y + bar.height + 50.0
+      expect not tab.overflows_horizontally(css("html"))
+    }
+
+    form = ana.open_tab("/visits/{visit}/correct")
+    form.resize(360, 640)
+    expect not form.overflows_horizontally(css("html"))
+  })
+}
+
 test "a bowl's weight reads back from an address as it was written" (entered: BowlWeight) {
   expect BowlWeight.read("{entered}") == entered
 }

@@ -1,5 +1,6 @@
 // What a recipe has to be, in terms of the saved rows. Only claims use these. All that they share
 // with the code that they judge is `mixing.identity`, so that one slip can't change both.
+import unicode
 import server/private_rows
 import ../share/bowls { Bowl, BowlWeight, Bowls }
 import ../share/formulas { Formula, Grams, Ingredient, Weight }
@@ -132,6 +133,15 @@ pub spec fn is_no_secret(
 }
 
 // ## Bowls
+
+// Rule 18.
+pub spec fn have_own_names(bowls: [Bowl]) -> Bool {
+  bowls.size == 1 or every at, bowl in bowls {
+    unicode.name_key(bowl.name) != "" and every earlier in 0..at {
+      unicode.name_key(bowls[earlier].name) != unicode.name_key(bowl.name)
+    }
+  }
+}
 
 // Rule 19. The weight is the first that was entered for this bowl, or else what was mixed that day.
 pub spec fn is_recipe_for_bowl(

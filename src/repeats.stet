@@ -32,15 +32,39 @@ export query start_from(user: User, db: State, now: Now, visit_id: Text?) -> Sta
 
   earlier = access.visit(db, user, now, try visit_id).details
   copies = earlier.bowls.map(bowl => copy_bowl(db, user, bowl))
-  (bowls, lacks) = (copies.map(it => it.0), copies.map(it => it.1))
+  start_with(earlier, copies)
+}
+
+fn start_with(earlier: Details, copies: [(Bowl, Lack)?]) -> Start {
+  var bowls = List<Bowl>(), lacks = List<Lack>()
+  for at, copied in copies {
+    invariant bowls.size == at and lacks.size == at
+    invariant every done in 0..at { identical(copies[done], some((bowls[done], lacks[done]))) }
+
+    (bowl, lack) = copied else fail too_long(earlier.bowls[at].name.trim())
+    bowls.push(bowl)
+    lacks.push(lack)
+  }
+
   Start { details: Details { ..earlier, bowls, notes: "" }, lacks }
 }
 
-fn copy_bowl(db: State, user: User, earlier: Bowl) -> (Bowl, Lack) {
-  claim if succeeds { is_copy_of_bowl(db, user.id, earlier, result.0, result.1) }
+fn too_long(bowl_name: Str) -> calls.CallError {
+  subject: Text = if bowl_name.is_empty() { "That recipe" } else { "The bowl “{bowl_name}”" }
+  calls.invalid("{subject} has too many ingredients to copy.")
+}
+
+// Returns none if the copy would have more lines than a formula may.
+fn copy_bowl(db: State, user: User, earlier: Bowl) -> (Bowl, Lack)? {
+  claim if result is some((copied, lack)) { is_copy_of_bowl(db, user.id, earlier, copied, lack) }
 
   can_copy = blends_in(earlier.formula).all(id => db.may_mix(user.id, id))
-  (formula, left_out) = if can_copy { (earlier.formula, []) } else { as_weighed(db, user, earlier) }
+  (formula, left_out) = if can_copy {
+    (earlier.formula, [])
+  } else {
+    try as_weighed(db, user, earlier)
+  }
+
   unsupplied = blends_in(formula).filter(id => not db.may_mix(user.id, id))
   lack = Lack {
     bowl_id: earlier.id,
@@ -52,13 +76,13 @@ fn copy_bowl(db: State, user: User, earlier: Bowl) -> (Bowl, Lack) {
 }
 
 // The recipe's grams as parts, and the ingredients that come to none.
-fn as_weighed(db: State, user: User, earlier: Bowl) -> (Formula, List<Label>) {
-  claim if succeeds {
-    is_true_copy(db, user.id, earlier.formula, result.0, result.1)
+fn as_weighed(db: State, user: User, earlier: Bowl) -> (Formula, List<Label>)? {
+  claim if result is some((lines, left_out)) {
+    is_true_copy(db, user.id, earlier.formula, lines, left_out)
   }
 
-  claim if succeeds {
-    every line in result.0 {
+  claim if result is some((lines, _)) {
+    every line in lines {
       is_no_secret(db, user.id, true, earlier.formula, line.ingredient)
     }
   }
@@ -70,13 +94,7 @@ fn as_weighed(db: State, user: User, earlier: Bowl) -> (Formula, List<Label>) {
     bowl_id: earlier.id,
   })
 
-  subject: Text = if earlier.name.is_blank() {
-    "That recipe"
-  } else {
-    "The bowl “{earlier.name.trim()}”"
-  }
-
-  formula = Formula.of(lines) else fail calls.invalid("{subject} has too many ingredients to copy.")
+  formula = try Formula.of(lines)
   left_out = recipe.steps.filter(step => step.grams == 0).map(step => step.label)
   proof recipe_specs.fine_recipe_is_true_copy(
     recipe, db, user.id, earlier.formula, formula, left_out,
@@ -108,20 +126,39 @@ fn fine_recipe(db: State, user: User, formula: Formula, weight: Weight) -> Recip
 // For privacy.stet.
 pub proof fn same_copies(a: State, b: State, user: User, bowls: List<Bowl>) {
   require recipes.look_alike(a, b, user.id, true), identical(a.requests, b.requests)
-  claim every bowl in bowls { is_copied_alike(a, b, user, bowl) }
+  claim every bowl in bowls {
+    if copy_bowl(a, user, bowl) returns first and copy_bowl(b, user, bowl) returns second {
+      identical(first, second)
+    }
+  }
 
-  prove every bowl in bowls { is_copied_alike(a, b, user, bowl) } by {
-    same_fine_recipe(a, b, user, bowl.formula, bowl.weight)
+  prove every bowl in bowls {
+    if copy_bowl(a, user, bowl) returns first and copy_bowl(b, user, bowl) returns second {
+      identical(first, second)
+    }
+  } by {
+    same_copy(a, b, user, bowl)
   }
 }
 
-spec fn is_copied_alike(a: State, b: State, user: User, bowl: Bowl) -> Bool {
-  (if copy_bowl(a, user, bowl) returns first {
-    copy_bowl(b, user, bowl) returns second and identical(first, second)
-  })
-    and if copy_bowl(a, user, bowl) fails first {
-      copy_bowl(b, user, bowl) fails second and identical(first, second)
+proof fn same_copy(a: State, b: State, user: User, bowl: Bowl) {
+  require recipes.look_alike(a, b, user.id, true), identical(a.requests, b.requests)
+  claim if copy_bowl(a, user, bowl) returns first and copy_bowl(b, user, bowl) returns second {
+    identical(first, second)
+  }
+
+  same_fine_recipe(a, b, user, bowl.formula, bowl.weight)
+  prove every id: Text { a.may_mix(user.id, id) == b.may_mix(user.id, id) }
+  if copy_bowl(a, user, bowl) returns first and copy_bowl(b, user, bowl) returns second {
+    prove identical(first?.0, second?.0)
+    if first is some((copied, _)) {
+      filter_same(
+        blends_in(copied.formula),
+        it => not a.may_mix(user.id, it),
+        it => not b.may_mix(user.id, it),
+      )
     }
+  }
 }
 
 proof fn same_fine_recipe(a: State, b: State, user: User, formula: Formula, weight: Weight) {

@@ -178,9 +178,15 @@ fn changes_only_recent_visits(before: State, after: State, now: Moment) -> Bool 
   })
 }
 
-pub fn are_told_apart(bowls: [Bowl]) -> Bool {
+fn are_told_apart(bowls: [Bowl]) -> Bool {
+  claim result == recipe_specs.have_own_names(bowls)
+
   names = bowls.map(bowl => unicode.name_key(bowl.name))
-  names.size == 1 or names.all(name => name != "" and names.count(other => other == name) == 1)
+  for at, name in names {
+    if names.size > 1 and (name == "" or names[..at].has(name)) { return false }
+  }
+
+  true
 }
 
 // Whoever deletes a visit may remove its shares.

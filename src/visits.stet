@@ -5,7 +5,7 @@ import unicode
 import server/backend { Now, Tx, User }
 import server/private_rows { Private }
 import ../share/bowls { Bowl, BowlWeight, Minutes, weight_of }
-import ../share/formulas { Line, Weight }
+import ../share/formulas { Line, Weight, blends_in }
 import ../share/labels { Band }
 import ./access { Entry, Readable, Standing }
 import ./account
@@ -149,7 +149,19 @@ export query recipe(
 
   details = access.visit(db, user, now, id).details
   bowls = details.bowls.map(bowl => bowl_recipe(db, user, bowl, weights, as_outsider))
+  proof steps_add_up(bowls)
   VisitRecipe { needs: needs.add_up(bowls.flat_map(bowl => bowl.recipe.steps)), bowls }
+}
+
+proof fn steps_add_up(bowls: [BowlRecipe]) {
+  require every bowl in bowls {
+    bowl.recipe.steps.sum(step => step.grams.units) == bowl.recipe.weight.units
+  }
+
+  claim bowls.flat_map(bowl => bowl.recipe.steps).sum(step => step.grams.units)
+    == bowls.sum(bowl => bowl.recipe.weight.units)
+
+  if bowls.size > 0 { steps_add_up(bowls[..bowls.size - 1]) }
 }
 
 fn bowl_recipe(
@@ -226,6 +238,10 @@ fn with_keyed_lines(take details: Details) -> Details {
 }
 
 fn check_details(db: State, user: User, now: Moment, details: Details) {
+  claim if succeeds {
+    details.bowls.all(bowl => blends_in(bowl.formula).all(id => db.may_mix(user.id, id)))
+  }
+
   check_names(details.bowls)
   for at, bowl in details.bowls {
     access.check_may_mix(db, user, bowl.formula, field: "bowls[{at}].formula")
@@ -238,17 +254,17 @@ fn check_details(db: State, user: User, now: Moment, details: Details) {
 }
 
 fn check_names(bowls: [Bowl]) {
-  claim succeeds == state.are_told_apart(bowls)
+  claim succeeds == recipe_specs.have_own_names(bowls)
 
   if bowls.size == 1 { return }
-  names = bowls.map(bowl => unicode.name_key(bowl.name))
-  for at, name in names {
+  for at, bowl in bowls {
+    name = unicode.name_key(bowl.name)
     field: Text = "bowls[{at}].name"
     if name.is_empty() {
       fail calls.invalid("Name this bowl, since there are several.", field: field)
     }
 
-    if names[..at].has(name) {
+    if bowls[..at].any(earlier => unicode.name_key(earlier.name) == name) {
       fail calls.invalid("Another bowl has that name.", field: field)
     }
   }

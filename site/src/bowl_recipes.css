@@ -1,12 +1,13 @@
-.bowls { --gap: 2rem }
-.bowls .stack, .bowls :global(.stack) { --gap: initial }
+.bowls { display: grid; grid-template-columns: minmax(0, 1fr); gap: 2rem }
+.bowl-recipe { padding-top: 0; border-top: 0 }
 
-/* A bowl's name stays in sight for as long as any of its steps is. */
+/* A bowl's name stays in sight for as long as any of its steps is. It stops under the top bar. */
 .bowl-recipe > header {
   position: sticky;
-  top: 0;
+  top: 3.25rem;
   z-index: 1;
   display: flex;
+  flex-wrap: nowrap;
   align-items: center;
   justify-content: space-between;
   gap: 1rem;
@@ -15,7 +16,7 @@
   border-bottom: 2px solid var(--primary);
   background: var(--background);
 }
-h2:has(.bowl-name) { display: flex; align-items: center; gap: 0.625rem; margin: 0; font-size: 1.5rem; line-height: 1.15 }
+h2:has(.bowl-name) { display: flex; align-items: center; gap: 0.625rem; margin: 0; font-size: clamp(1.25rem, 4vw, 1.5rem); line-height: 1.15 }
 .bowl-name { overflow-wrap: anywhere }
 .place {
   display: grid;
