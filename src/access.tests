@@ -12,7 +12,8 @@ import ./main { play }
 import ./mixing { blend, product }
 import ./premixes { ask, version_of }
 import ./sharing { extend_share, share_with }
-import ./visits { Story, day, gloss, read, story, taken_apart, timed }
+import ./visits { Story, day, gloss, gloss_of, read, story, taken_apart, timed }
+import ../share/bowls { Bowl, BowlWeight }
 import ../share/formulas { Line }
 import ../share/products { Kind, Product }
 import ./shelf
@@ -49,6 +50,8 @@ fn set_up_circle(name: Str) -> Customer {
   ember = use_blend(maker, "{name} ember", 1)
   glow = add_blend(maker, "{name} glow", [ember], false)
   revise_blend(maker, glow, [ember, product("{name} gold", 1)])
+  maker.send(Server.blends.close(glow))
+  open_blend(maker, glow)
   first = gloss([ember, product("{name} gold", 2)])
   visit = maker.send(Server.visits.record(id_of(client), first))
   corrected = VisitDetails { ..timed(first, 35), service: "{name} gloss" }
@@ -139,6 +142,39 @@ test "nobody else can tell what's in a closed blend that's inside an open one" w
     ana.send(Server.premixes.answer(ask(bea, visit, version_of(ana, "Ember")), true, ""))
     _ = add_blend(bea, "Dusk", [use_blend(bea, "Ember", 1), product("7C", 1)], false)
     guess_by_correcting(bea, cleo, visit, [version_of(ana, "Base"), version_of(ana, "Ember")])
+    weigh_out(anonymous(), visit)
+    use_accounts([bea, cleo])
+  })
+}
+
+test "nobody else can tell whether a closed blend holds what another bowl has" with scenarios {
+  set_time_limit(10m)
+  two_worlds.run(play, worlds => {
+    (ana, bea) = (colorist("Ana"), colorist("Bea"))
+    cleo = client_of(ana, "Cleo")
+    _ = add_blend(ana, "Base", [product("8N", 1)], true)
+    (base, violet) = (use_blend(ana, "Base", 3), product("9V", 1))
+    _ = worlds.secretly_either(
+      owner: ana,
+      outsiders: [bea, cleo],
+      () => ana.post_call(
+        Server.blends.add(Details { name: "Ember", formula: [product("6R", 1)] }, true)
+      ),
+      () => ana.post_call(
+        Server.blends.add(Details { name: "Ember", formula: [base, violet] }, true)
+      ),
+    )
+
+    details = gloss_of([
+      Bowl { id: 0, name: "Toner", formula: [base, violet], weight: 30 },
+      Bowl { id: 1, name: "Lengths", formula: [use_blend(ana, "Ember", 1)], weight: 90 },
+    ])
+
+    visit = ana.send(Server.visits.record(id_of(cleo), details))
+    share_with(cleo, visit, bea)
+    _ = ask(bea, visit, version_of(ana, "Ember"))
+    guess_by_correcting(bea, cleo, visit, [version_of(ana, "Base")])
+    guess_by_revising(bea, version_of(ana, "Base"))
     use_accounts([bea, cleo])
   })
 }
@@ -234,6 +270,10 @@ test "those who have read an open blend can't tell how it's revised once it's cl
     share_with(cleo, second, bea)
     ana.send(Server.premixes.answer(ask(bea, second, version_of(ana, "Ember")), true, ""))
     guess_by_correcting(bea, cleo, second, [old_glow, version_of(ana, "Ember")])
+    for outsider in [copy bea, copy cleo] {
+      _ = outsider.post_call(Server.blends.batch(ember, 2, 120, false))
+    }
+
     use_accounts([bea, cleo])
   })
 }
@@ -317,6 +357,7 @@ test "a maker can't tell that her premix is in another colorist's closed blend" 
 // The outsider tries to correct the target with a right and a wrong guess at what it says. Then she
 // corrects a visit of her own, to have each of these blends.
 fn guess_by_correcting(outsider: TestClient, client: TestClient, target: Str, versions: [Text]) {
+  weigh_out(outsider, target)
   plain = gloss([product("6N", 1)])
   longer = timed(plain, 20)
   _ = outsider.post_call(Server.visits.correct(target, Edit.of(plain, longer)))
@@ -338,8 +379,21 @@ fn guess_by_revising(outsider: TestClient, version_id: Str) {
   expect revise_blend(outsider, hers, [blend(version_id, 1)]) fails e and e.kind is :invalid
 }
 
+// There are too many choices of bowls and weights for two_worlds to try them all.
+fn weigh_out(outsider: TestClient, visit: Str) {
+  entered = [BowlWeight { bowl_id: 0, weight: 5_000 }, BowlWeight { bowl_id: 1, weight: 77.7 }]
+  for as_outsider in [false, true] {
+    _ = outsider.post_call(Server.visits.recipe(visit, [], as_outsider))
+    _ = outsider.post_call(Server.visits.recipe(visit, entered, as_outsider))
+  }
+}
+
 fn use_accounts(outsiders: [TestClient]) {
   for outsider in outsiders {
+    for listing in [outsider.send(Server.visits.mine()), outsider.send(Server.sharing.with_me())] {
+      for visit in listing.visits { weigh_out(outsider, visit.id) }
+    }
+
     name = outsider.send(Server.account.me()).name
     _ = outsider.send(Server.account.rename(Edit.of(name, "{name} Smith")))
   }

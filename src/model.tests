@@ -2,6 +2,7 @@
 // proofs would mostly pass a server that refused everything, and this wouldn't.
 import calls { CallError }
 import server/scenarios { TestClient, kill, start, wait }
+import ../share/bowls { Bowl, BowlWeight, Minutes }
 import ../share/formulas { Formula, Grams, Ingredient, Parts, Weight }
 import ./account { id_of, joined }
 import ./blends { add_blend, open_blend, revise_blend, use_blend }
@@ -11,7 +12,8 @@ import ./main { play }
 import ./mixing { blend, product }
 import ./premixes { ask, version_of }
 import ./sharing { share_with }
-import ./visits { day, gloss, lone_recipe }
+import ./visits { Details, day, gloss_of }
+import ./recipes { Step }
 import ./repeats { Start }
 
 type Colorist = ana | bea | di
@@ -24,7 +26,7 @@ type Action =
   | add_blend(Colorist, is_closed: Bool, holds: Pick)
   | revise(version: Pick, holds: Pick)
   | open_or_close(version: Pick)
-  | record(Colorist, Pick, Pick)
+  | record(Colorist, Pick, Pick, in_two_bowls: Bool)
   | share(visit: Pick, Colorist, Days)
   | stop(visit: Pick, Colorist)
   | request(Colorist, visit: Pick, version: Pick, is_supplied: Bool)
@@ -35,7 +37,7 @@ data Blend { id: Text, name: Text, maker: Colorist, is_closed: Bool }
 
 // Each line is a product's name or a version's id, with its parts.
 data Version { id: Text, blend: Int, lines: List<(Text, Int)> }
-data Visit { id: Text, colorist: Colorist, lines: List<(Text, Int)> }
+data Visit { id: Text, colorist: Colorist, bowls: List<List<(Text, Int)>> }
 
 type Model {
   blends: List<Blend> = [],
@@ -141,14 +143,30 @@ fn Salon.open_or_close(edit self, at: Int) {
   @model.blends[at].is_closed = not is_closed
 }
 
-fn Salon.record(edit self, who: Colorist, first: Version, second: Version) {
-  var id = "", lines: List<(Text, Int)> = [("Shade of all", 1), (first.id, 3)]
-  if second.id != first.id { lines.push((second.id, 7)) }
-  recording = Server.visits.record(id_of(@cleo), gloss(formula_of(lines)))
+// A bowl's id isn't its place, so that one can't be taken for the other.
+fn visit_of(formulas: [Formula], weights: [Weight]) -> Details {
+  gloss_of(List.filled_by(formulas.size, at => Bowl {
+    id: 9 - at,
+    name: "Bowl {at}",
+    formula: formulas[at],
+    weight: weights[at],
+    minutes: Minutes.of(at * 10),
+  }))
+}
+
+fn Salon.record(edit self, who: Colorist, first: Version, second: Version, in_two_bowls: Bool) {
+  var id = "", bowls: List<List<(Text, Int)>> = [[("Shade of all", 1), (first.id, 3)]]
+  if in_two_bowls {
+    bowls.push([("Shade of all", 2), (second.id, 7)])
+  } else if second.id != first.id {
+    bowls[0].push((second.id, 7))
+  }
+
+  recording = Server.visits.record(id_of(@cleo), visit_of(bowls.map(formula_of), [60, 60]))
   if expect_accepted(@model.may_mix(who, first) and @model.may_mix(who, second), () => {
     id = @client(who).send(recording)
   }) {
-    @model.visits.push(Visit { id, colorist: who, lines })
+    @model.visits.push(Visit { id, colorist: who, bowls })
   }
 }
 
@@ -163,7 +181,8 @@ fn Salon.share(edit self, visit: Visit, reader: Colorist, days: Days) {
 }
 
 fn Salon.request(edit self, who: Colorist, visit: Visit, version: Version, is_supplied: Bool) {
-  is_listed = @model.may_read(who, visit) and @model.recipe(who, visit.lines, 1.0).has(version.id)
+  is_listed = @model.may_read(who, visit)
+    and visit.bowls.any(lines => @model.recipe(who, lines, 1.0).has(version.id))
   var id = ""
   if expect_accepted(is_listed or @model.supplied.has((who, version.id)), () => {
     id = ask(@client(who), visit.id, version.id)
@@ -180,7 +199,8 @@ fn Salon.act(edit self, action: Action) {
       @add_blend(maker, is_closed, if holds < 3 { some(pick(versions, holds)) } else { none })
     :revise(version, holds) => @revise(pick(versions, version).blend, pick(versions, holds))
     :open_or_close(version) => @open_or_close(pick(versions, version).blend)
-    :record(who, first, second) => @record(who, pick(versions, first), pick(versions, second))
+    :record(who, first, second, in_two_bowls) =>
+      @record(who, pick(versions, first), pick(versions, second), in_two_bowls)
     :share(visit, reader, days) => @share(pick(visits, visit), reader, days)
     :stop(visit, reader) => {
       id = pick(visits, visit).id
@@ -213,61 +233,70 @@ fn expect_amounts(shown: [(Ingredient, Grams)], expected: Map<Text, F64>) {
   }
 }
 
-fn recipe_for(person: TestClient, visit: Visit, as_outsider: Bool) -> List<(Ingredient, Grams)> {
-  amounts_at(person, visit.id, none, as_outsider)
+fn amounts_of(steps: [Step]) -> List<(Ingredient, Grams)> {
+  steps.map(step => (step.label.ingredient, step.grams))
 }
 
-fn amounts_at(
-  person: TestClient,
-  visit_id: Str,
-  weight: Weight?,
-  as_outsider: Bool,
-) -> List<(Ingredient, Grams)> {
-  lone_recipe(person, visit_id, weight: weight, as_outsider: as_outsider).steps
-    .map(step => (step.label.ingredient, step.grams))
+// `who` is none if the recipe should take no closed blend apart.
+fn Salon.expect_recipe(self, person: TestClient, visit: Visit, who: Colorist?, as_outsider: Bool) {
+  shown = person.send(Server.visits.recipe(visit.id, [], as_outsider))
+  expect shown.bowls.size == visit.bowls.size
+  var needs = Map<Ingredient, Grams>()
+  for at, lines in visit.bowls {
+    amounts = amounts_of(shown.bowls[at].recipe.steps)
+    expect_amounts(amounts, @model.recipe(who, lines, 600.0))
+    for (ingredient, grams) in amounts { needs.get_or_insert(ingredient, 0) += grams }
+  }
+
+  expect shown.needs.size == needs.size and Map.of(amounts_of(shown.needs), it => it) == needs
 }
 
-// For a visit that can't be copied as it was written. `client` has no blends, so her recipes are an
+// For a bowl that can't be copied as it was written. `client` has no blends, so her recipes are an
 // outsider's.
-fn expect_weighed_copy(start: Start, client: TestClient, visit_id: Str) {
-  mixed = client.send(Server.visits.one(visit_id)).details.bowls[0].weight
-  weights = [1, 10, 100, 1_000, 10_000].filter_map(times => Weight.of(mixed * times))
-  expected = weights
-      .map(weight => amounts_at(client, visit_id, weight, false))
-      .first_where(amounts => amounts.all(it => it.1 >= 2))
-    else amounts_at(client, visit_id, 5_000, false)
+fn expect_weighed_copy(start: Start, at: Int, client: TestClient, visit_id: Str) {
+  earlier = client.send(Server.visits.one(visit_id)).details.bowls[at]
+  weights = [1, 10, 100, 1_000, 10_000].filter_map(times => Weight.of(earlier.weight * times))
+  tries = (weights + [5_000]).map(weight => {
+    entered = [BowlWeight { bowl_id: earlier.id, weight }]
+    amounts_of(client.send(Server.visits.recipe(visit_id, entered, false)).bowls[at].recipe.steps)
+  })
 
-  expect start.details.bowls[0].formula.map(
-    line => (line.ingredient, Grams.units(line.parts.units))
-  ) == expected.filter(it => it.1 > 0)
-  expect start.lacks[0].left_out.map(label => (label.ingredient, Grams.units(0)))
+  expected = tries.first_where(amounts => amounts.all(it => it.1 >= 2)) else tries[weights.size]
+  copied = start.details.bowls[at]
+  expect copied.formula.map(line => (line.ingredient, Grams.units(line.parts.units)))
+    == expected.filter(it => it.1 > 0)
+  expect start.lacks[at].left_out.map(label => (label.ingredient, Grams.units(0)))
     == expected.filter(it => it.1 == 0)
-  expect start.details.bowls[0].weight == mixed
+  expect copied == Bowl { ..earlier, formula: copied.formula }
+  expect copied.formula.all(line => line.bowl_id == copied.id)
 }
 
 fn Salon.expect_same_recipes(self) {
   for visit in @model.visits {
-    for_outsiders = @model.recipe(none, visit.lines, 600.0)
-    expect_amounts(recipe_for(@cleo, visit, false), for_outsiders)
+    @expect_recipe(@cleo, visit, none, as_outsider: false)
     for who in Colorist.all {
       person = @client(who)
       if not @model.may_read(who, visit) {
-        expect recipe_for(person, visit, false) fails e and e.kind is :forbidden | :not_found
+        expect person.send(Server.visits.recipe(visit.id, [], false)) fails e
+          and e.kind is :forbidden | :not_found
         continue
       }
 
-      expect_amounts(recipe_for(person, visit, false), @model.recipe(who, visit.lines, 600.0))
-      expect_amounts(recipe_for(person, visit, true), for_outsiders)
+      @expect_recipe(person, visit, who, as_outsider: false)
+      @expect_recipe(person, visit, none, as_outsider: true)
 
-      // A copy is as it was written, or else has only what an outsider is shown.
+      // Each bowl of a copy is as it was written, or else has only what an outsider is shown.
       copied = person.send(Server.repeats.start_from(visit.id)) else never
-      if @model.versions.all(
-        it => @model.may_mix(who, it) or not visit.lines.any(line => line.0 == it.id)
-      ) {
-        expect copied.details.bowls[0].formula == formula_of(visit.lines)
-          and copied.lacks[0].left_out.is_empty()
-      } else {
-        expect_weighed_copy(copied, @cleo, visit.id)
+      written = visit_of(visit.bowls.map(formula_of), [60, 60]).bowls
+      expect copied.details.bowls.size == written.size
+      for at, lines in visit.bowls {
+        if @model.versions.all(
+          it => @model.may_mix(who, it) or not lines.any(line => line.0 == it.id)
+        ) {
+          expect copied.details.bowls[at] == written[at] and copied.lacks[at].left_out.is_empty()
+        } else {
+          expect_weighed_copy(copied, at, @cleo, visit.id)
+        }
       }
     }
   }
@@ -276,11 +305,11 @@ fn Salon.expect_same_recipes(self) {
 // Each colorist has a blend and a visit already, since few generated runs would get so far.
 const opening: List<Action> = [
   :add_blend(:ana, false, 0),
-  :record(:ana, 0, 0),
+  :record(:ana, 0, 0, false),
   :share(0, :bea, 1),
   :request(:bea, 0, 1, true),
   :add_blend(:bea, false, 1),
-  :record(:bea, 0, 0),
+  :record(:bea, 0, 2, true),
   :share(0, :ana, 0),
   :share(0, :di, 1),
 ]
@@ -317,16 +346,19 @@ test "a copy agrees with the model, however little was mixed or a blend has of s
   play(() => {
     (ana, bea) = (colorist("Ana"), colorist("Bea"))
     cleo = client_of(ana, "Cleo")
+    var formulas = List<Formula>()
     for n, mix in mixes {
       inner = [product("9V", mix.inner[0]), product("Blue", mix.inner[1])]
       _ = add_blend(ana, "Inner {n}", inner, mix.is_inner_closed)
       outer = [product("9V", mix.outer[0]), use_blend(ana, "Inner {n}", mix.outer[1])]
       _ = add_blend(ana, "Outer {n}", outer, false)
-      formula = [use_blend(ana, "Outer {n}", 1), product("10 vol", 2)]
-      details = gloss(formula, weight: mix.weight)
-      visit = ana.send(Server.visits.record(id_of(cleo), details))
-      share_with(cleo, visit, bea)
-      expect_weighed_copy(bea.send(Server.repeats.start_from(visit)) else never, cleo, visit)
+      formulas.push([use_blend(ana, "Outer {n}", 1), product("10 vol", 2)])
     }
+
+    visit =
+      ana.send(Server.visits.record(id_of(cleo), visit_of(formulas, mixes.map(mix => mix.weight))))
+    share_with(cleo, visit, bea)
+    copied = bea.send(Server.repeats.start_from(visit)) else never
+    for at in 0..mixes.size { expect_weighed_copy(copied, at, cleo, visit) }
   })
 }
