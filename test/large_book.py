@@ -1,9 +1,9 @@
 #!/usr/bin/env python3
 """Starts the built server with no data, and fills a very large formula book.
 
-It checks the deepest recipe against 28-digit arithmetic, for its maker and for a reader, and
-likewise a reader's copy of one that's as deep. Then it checks that people's lists still load once
-someone else has crowded them with the largest visits.
+It checks eight bowls of the deepest recipes against 28-digit arithmetic, for their maker and for a
+reader, and likewise a reader's copy of eight that are as deep. Then it checks that people's lists
+still load once someone else has crowded them with the largest visits.
 """
 import http.cookiejar
 import json
@@ -18,8 +18,9 @@ from collections import Counter
 from concurrent.futures import ThreadPoolExecutor
 from decimal import Decimal
 
-BLENDS, VISITS, LINES = 200, 1000, 40
-CROWD = 4000  # more of the largest visits than a request has the memory to list
+BLENDS, VISITS, BOWLS, LINES = 200, 1000, 8, 40
+CROWD = 4000  # more visits with the largest bowl than a request has the memory to list
+FULL = 60  # how many more have eight such bowls, and come first in the lists
 LOG = "server.log"
 
 
@@ -48,7 +49,7 @@ class Person:
     def call(self, export, **arguments):
         headers = {"Content-Type": "application/json", "Idempotency-Key": uuid.uuid4().hex}
         request = urllib.request.Request(
-            f"{os.environ['URL']}/_calls/{export}", json.dumps(arguments).encode(), headers)
+            f"{os.environ['URL']}/_calls/{export}", json.dumps(arguments, default=float).encode(), headers)
         with self.opener.open(request, timeout=60) as reply:
             return json.loads(reply.read() or "null", parse_float=Decimal)
 
@@ -73,13 +74,24 @@ def true_shares(formula, shares_by_version):
     return shares
 
 
-def check_recipe(person, visit, shares):
-    for weight in ["0.1", "77.7", "5000"]:
-        steps = person.call("visits/recipe", id=visit, weights=[weight], as_outsider=False)["bowls"][0]["recipe"]["steps"]
-        grams = {step["label"]["name"]: step["grams"] for step in steps}
-        assert sum(grams.values()) == Decimal(weight) and grams.keys() == shares.keys()
-        for name, share in shares.items():
-            assert abs(grams[name] - share * Decimal(weight)) < Decimal("0.1"), name
+def visit_of(formulas, weight, date="2020-01-01"):
+    bowls = [{"id": id, "name": chr(0x1F600 + id) + "💇" * 39, "weight": weight, "formula": formula}
+             for id, formula in enumerate(formulas)]
+    return {"date": date, "service": "Gloss", "bowls": bowls}
+
+
+def check_recipe(person, visit, shares_by_bowl):
+    for turn in range(3):
+        weights = [["0.1", "77.7", "5000"][(id + turn) % 3] for id in range(BOWLS)]
+        entered = [f"{id}:{weight}" for id, weight in enumerate(weights)]
+        reply, used = person.call("visits/recipe", id=visit, weights=entered, as_outsider=False), Counter()
+        for bowl, shares, weight in zip(reply["bowls"], shares_by_bowl, weights, strict=True):
+            grams = {step["label"]["name"]: step["grams"] for step in bowl["recipe"]["steps"]}
+            assert sum(grams.values()) == Decimal(weight) and grams.keys() == shares.keys()
+            for name, share in shares.items():
+                assert abs(grams[name] - share * Decimal(weight)) < Decimal("0.1"), name
+            used.update(grams)
+        assert sorted((need["label"]["name"], need["grams"]) for need in reply["needs"]) == sorted(used.items())
 
 
 def fill_and_check():
@@ -98,14 +110,13 @@ def fill_and_check():
         for_maker[version] = true_shares(formula, for_maker)
         for_reader[version] = {name: 1} if is_closed else true_shares(formula, for_reader)
 
-    for _ in range(VISITS):
-        formula = random_formula(versions, "Shade")
-        details = {"date": "2020-01-01", "service": "Gloss", "bowls": [{"weight": 60, "formula": formula}]}
-        visit = ana.call("visits/record", client_id=cleo.id, details=details)
+    for number in range(1, VISITS + 1):
+        formulas = [random_formula(versions, "Shade") for _ in range(BOWLS if number == VISITS else 1)]
+        visit = ana.call("visits/record", client_id=cleo.id, details=visit_of(formulas, 60))
     cleo.call("sharing/share", visit_id=visit, time_zone="UTC", reader_id=bea.id, last_day="9000-01-01")
 
-    check_recipe(ana, visit, true_shares(formula, for_maker))
-    check_recipe(bea, visit, true_shares(formula, for_reader))
+    check_recipe(ana, visit, [true_shares(formula, for_maker) for formula in formulas])
+    check_recipe(bea, visit, [true_shares(formula, for_reader) for formula in formulas])
     assert "Secret" not in str(bea.call("visits/recipe", id=visit, weights=[], as_outsider=False))
     assert ana.call("clients/list")[0]["visit_count"] == cleo.call("visits/mine")["total"] == VISITS
 
@@ -126,15 +137,16 @@ def copy_and_check():
         versions.append(flo.call("pantry/contents")["offered"][-1]["ingredient"]["blend"])
         shares[versions[-1]] = true_shares(formula, shares)
 
-    details = {"date": "2020-01-01", "service": "Gloss", "bowls": [{"weight": 0.1, "formula": formula}]}
-    visit = flo.call("visits/record", client_id=hal.id, details=details)
+    visit = flo.call("visits/record", client_id=hal.id, details=visit_of([formula] * BOWLS, 0.1))
     hal.call("sharing/share", visit_id=visit, time_zone="UTC", reader_id=gia.id, last_day="9000-01-01")
     start = gia.call("repeats/start_from", visit_id=visit)
-    parts = {line["ingredient"]["product"]["name"]: line["parts"] for line in start["details"]["bowls"][0]["formula"]}
-    parts |= {label["name"]: 0 for label in start["lacks"][0]["left_out"]}
-    assert sum(parts.values()) == 5000 and parts.keys() == shares[versions[-1]].keys()
-    for name, share in shares[versions[-1]].items():
-        assert abs(parts[name] - share * 5000) < Decimal("0.1"), name
+    assert len(start["lacks"]) == BOWLS
+    for bowl, lack in zip(start["details"]["bowls"], start["lacks"], strict=True):
+        parts = {line["ingredient"]["product"]["name"]: line["parts"] for line in bowl["formula"]}
+        parts |= {label["name"]: 0 for label in lack["left_out"]}
+        assert sum(parts.values()) == 5000 and parts.keys() == shares[versions[-1]].keys()
+        for name, share in shares[versions[-1]].items():
+            assert abs(parts[name] - share * 5000) < Decimal("0.1"), name
 
 
 def crowd_and_check():
@@ -145,18 +157,24 @@ def crowd_and_check():
     eve.call("clients/choose", colorist_id=mal.id)
     products = [{"name": chr(0x1F600 + number) * 60, "brand": "💇" * 60} for number in range(LINES)]
     formula = [{"ingredient": {"product": product}, "parts": 1} for product in products]
-    details = {"date": "2020-01-01", "service": "Gloss", "bowls": [{"name": "💇" * 40, "weight": 60, "formula": formula}]}
+    largest = visit_of([formula] * BOWLS, 60, date="2020-01-02")
 
-    def record_and_share(_):
+    def record_and_share(details):
         visit = mal.call("visits/record", client_id=eve.id, details=details)
         eve.call("sharing/share", visit_id=visit, time_zone="UTC", reader_id=di.id, last_day="9000-01-01")
+        return visit
 
     with ThreadPoolExecutor(4) as pool:
-        list(pool.map(record_and_share, range(CROWD)))
+        *_, visit = pool.map(record_and_share, [visit_of([formula], 60)] * CROWD + [largest] * FULL)
+
+    # A correction is the largest request, since it sends the visit twice.
+    saved = mal.call("visits/one", id=visit)["details"]
+    corrected = mal.call("visits/correct", id=visit, change={"was": saved, "now": largest | {"notes": "💇" * 2000}})
+    assert len(corrected["notes"]) == 2000
 
     for reply in [di.call("sharing/with_me"), di.call("clients/page", id=eve.id), eve.call("visits/mine")]:
         assert "💇" in str(reply) and len(str(reply)) < 1_000_000
-    assert len(eve.call("sharing/current_readers")) == mal.call("clients/list")[0]["visit_count"] == CROWD
+    assert len(eve.call("sharing/current_readers")) == mal.call("clients/list")[0]["visit_count"] == CROWD + FULL
 
 
 random.seed(1)
