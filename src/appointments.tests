@@ -248,6 +248,22 @@ test "a bowl's weight reads back from an address as it was written" (entered: Bo
   expect BowlWeight.read("{entered}") == entered
 }
 
+test "whatever ids a stranger gives her bowls, a reader's pages still work"
+    with scenarios, test_tabs {
+  set_time_limit(2m)
+  play(() => {
+    Appointment { ana, bea, details, visit, .. } = appointment()
+    ids = [Int.max_value(), Int.max_value() - 1, Int.min_value()]
+    odd = gloss_of(List.filled_by(3, at => Bowl { ..details.bowls[at], id: ids[at] }))
+    _ = ana.send(Server.visits.correct(visit, Edit.of(details, odd)))
+    tab = bea.open_tab("/")
+    tab.click("Cleo: Gloss, Feb 20, 2027")
+    tab.type("Weight to mix for Lengths", "45")
+    tab.reload()
+    expect totals(tab) == "60.0 g, 45.0 g, 30.0 g"
+  })
+}
+
 test "a premix can be requested if it's only in a later bowl" with scenarios {
   play(() => {
     Appointment { ana, bea, details, visit, .. } = appointment()
