@@ -2,9 +2,9 @@
 
 A salon formula book in which a client's hair color travels with her, and house blends keep their secrets.
 
-- **A colorist** stocks a shelf, writes house blends, which can hold other blends, and marks each open or closed. She records each client's visit as parts of products and blends.
+- **A colorist** stocks a shelf, writes house blends, which can hold other blends, and marks each open or closed. She records each client's visit as up to eight bowls, each in parts of products and blends.
 - **A client** chooses her colorists, sees her own visits, and shares one with another colorist until a date.
-- **That reader** enters a weight and gets a recipe to measure out. A closed blend is listed as a premix, which she requests from its maker. She can then carry the recipe on in her own book.
+- **That reader** enters a weight, for a bowl or for the whole visit, and gets a recipe to measure out for each bowl, with a list of all that she'll need. A closed blend is listed as a premix, which she requests from its maker. She can then carry the recipe on in her own book.
 
 [NOTES.md](NOTES.md) has the rules.
 
@@ -18,25 +18,30 @@ It needs Node 22.15 or later, and Chromium for the tests. It starts with no sett
 
 ## What's proved, and what's only tested
 
-The proofs take Stet's store and sign-in on trust, and end at what the server replies. The numbers are those of the rules in NOTES.md.
+The proofs take Stet's store and sign-in on trust, and end at what the server replies, apart from the one about dividing a weight. The numbers are those of the rules in NOTES.md.
 
 ### Proved
-Of a visit's recipe, whatever the weight or if none is entered, and of a blend's:
+Of the recipe for each of a visit's bowls, whatever the weight or if none is entered, and of a blend's:
 - The amounts are never negative, and add up to exactly the weight (1). Scaling succeeds for every formula and weight, and taking blends apart always ends (6).
 - It takes apart every blend that it comes to which is open or is the reader's own, and no other. If she asks to see it as others do, her own closed blends stay whole too (3).
 - Each remaining ingredient is listed once, and its amount is less than a tenth of a gram from its true share (2). The tenth is proved for recipes that take apart up to 3,000 blends. Products that differ in brand, name or kind are never weighed as one. That two spellings of one product make one line is only tested.
 - The last two rest on the order of ids, which is checked as below. That a closed blend stays whole doesn't.
 
-Of what the server replies to "Use for a new visit":
-- The copy has the weight that was mixed that day. Its formula is either as it was written, or the recipe's grams at some weight, each less than a tenth of a gram from its true share. Unless that weight is 5,000 g, every part is at least 2.0 and nothing is left out.
+Of a whole visit:
+- Its reply has every bowl, in order, with its name, minutes and grams mixed, at the weight that was entered for that bowl (19).
+- "What you'll need" has each of the bowls' ingredients once, and nothing else. Each amount is exactly the sum of the bowls' amounts, and together they're the sum of the bowls' weights (20). Its order is only tested.
+- When the page divides a weight for the whole visit, the bowls' weights add up to exactly that, and each is less than a tenth of a gram from its true share (20). It isn't refused if every true share is from 0.1 to 5,000 g. Which bowls get the spare tenths, which one a refusal names, and that the page uses the answer, are only tested.
+
+Of what the server replies to "Use for a new visit", for each bowl:
+- The copy has the same place, name and minutes, and the weight that was mixed that day. Its formula is either as it was written, or the recipe's grams at some weight, each less than a tenth of a gram from its true share. Unless that weight is 5,000 g, every part is at least 2.0 and nothing is left out.
 - Each of the recipe's ingredients is in the copy, or is listed as left out (16). What's left out is less than a tenth of a gram in 5,000 g. As above, these rest on the order of ids, and the tenth is proved for up to 3,000 blends.
 - Neither the copy, that list nor a refusal depends on what's in any closed blend, not even the copier's own (17).
-- Which formulas are copied as written, which weight is chosen, and that the form names what's on the list, are only tested.
+- Which formulas are copied as written, which weight is chosen, when a copy is refused and which bowl that names, and that the form names what's on the list at the right bowl, are only tested.
 
 Of who sees what:
 - Outside the server's own rules, which show nothing to anyone, one function can read a blend's saved ingredients. It gives them exactly when the blend is open or is the caller's own.
 - Likewise, one function can read a visit's saved details. It gives them exactly to the client, the colorist who recorded it, and a reader whose share hasn't reached its end time (10). A visit and its recipe are given, and a visit is listed, only to someone who may read it at that moment. A list has at most 30 to a page. Its counts, and that it leaves none out, are only tested.
-- Changing what's in another colorist's closed blend makes no difference to a visit, to either kind of recipe, or to what happens to a premix request, even in a refusal (3).
+- Changing what's in another colorist's closed blend makes no difference to a visit, to either kind of recipe, to what a visit needs, or to what happens to a premix request, even in a refusal (3).
 - Only a visit's client gets the list of its readers, and a share with someone else makes no difference to the visit or its recipe (13).
 - A visit comes with the end of its seven days exactly when it's the client who reads it, they aren't over, and she still has that colorist (9). That the Share dialog shows this is only tested.
 - A saved premix request has only who sent it and when, the blend and its maker, and the weight and message that she sent. The lists of requests don't depend on any visit, share or choice of colorist.
@@ -47,9 +52,10 @@ Whichever mutation is called:
 - People change only their own name, salon and shelf.
 - Only the client adds, changes or stops a share, only with a colorist, and never with an end time that has passed. A share also goes when its visit is deleted (11).
 - Only the client chooses or leaves her colorists. Only a colorist whom she has chosen records her visits. Only that one changes them, and for less than seven days (8, 9).
+- If a visit is saved with several bowls, each has a name, and no two match (18). That it has 1 to 8 is checked on every call.
 - Only its maker changes, opens or closes a blend, and a saved version of one never changes (4, 5).
-- A blend holds only versions that were already saved, and a formula has only its writer's own blends and premixes that she's been supplied (6, 7).
-- Only a colorist requests a premix, and only one that she's been supplied before, or that stays whole in a recipe that she can read at that moment (14). This rests on the order of ids too.
+- A blend holds only versions that were already saved, and the formula of a blend or of any bowl has only its writer's own blends and premixes that she's been supplied (6, 7).
+- Only a colorist requests a premix, and only one that she's been supplied before, or that stays whole in a bowl's recipe that she can read at that moment (14). This rests on the order of ids too.
 - Only a blend's maker answers a request for it, and only once (15).
 
 ### Checked as it runs, but not proved
@@ -58,21 +64,22 @@ These are checked on every change, and of all the saved rows at a start if anoth
 - However a share is saved, it ends from 14 hours before the end of its last day in UTC to 12 hours after.
 
 ### Only tested
-- A call that's allowed is accepted. Apart from reading a visit, its recipe or its readers, stopping a share and closing a blend, the proofs would pass a server that refused everything. So generated runs of adding, revising, closing, recording, sharing, requesting and waiting are compared with a plain model. The built server is checked with blends nested 200 deep, and with 4,000 of the largest visits in one person's lists.
-- A secret doesn't leak by another route, as through a list, a count or a refusal, or by being copied when it's saved. Scenes are played twice with different secrets, and outsiders' replies are compared. How long a reply takes isn't. The secrets are what's in a closed blend (also one that's revised, was once open or holds another's premix), a visit's other readers, a client's other visits, whether she has left a visit's colorist, and which visit a premix is for.
-- The names and swatches on a recipe, and all that the page shows or sends, including its totals, how it reads a typed weight, its drafts, its warnings and the client's time zone.
+- A call that's allowed is accepted. Apart from reading a visit, its recipe or its readers, stopping a share and closing a blend, the proofs would pass a server that refused everything. So generated runs of adding, revising, closing, recording, sharing, requesting and waiting are compared with a plain model. The built server is checked with eight bowls of blends nested 200 deep, and with one person's lists holding 4,000 visits of the largest bowl and 60 of eight such bowls.
+- A secret doesn't leak by another route, as through a list, a count or a refusal, or by being copied when it's saved. Scenes are played twice with different secrets, and outsiders' replies are compared. How long a reply takes isn't. The secrets are what's in a closed blend (also one that's revised, was once open or holds another's premix or another bowl's ingredients), a visit's other readers, a client's other visits, whether she has left a visit's colorist, and which visit a premix is for.
+- The names and swatches on a recipe, and all that the page shows or sends, including its totals, how it reads a typed weight, what a request suggests, its drafts, its warnings and the client's time zone.
+- A visit that was saved before there were bowls becomes one unnamed bowl. A scene starts on data that the earlier program wrote, which is in src/before_bowls/.
 - Whom a search of the directory finds.
 
 Nothing stops a colorist from writing a secret in a visit's notes, or a reader from copying a recipe down while it's shared.
 
 ## Finding your way
 - src/state.stet has the saved data, src/rules.stet what every change has to follow, and src/access.stet who may see what.
-- src/mixing.stet scales a formula, and src/recipes.stet decides which blends it takes apart for each reader. src/rounding.stet makes the amounts whole tenths.
+- src/mixing.stet scales a formula, and src/recipes.stet decides which blends it takes apart for each reader. src/rounding.stet makes the amounts whole tenths, and src/needs.stet adds up a visit's bowls.
 - src/recipe_specs.stet and src/true_shares.stet define the words that the claims use, and src/privacy.stet has the proofs that a reply hides a secret. The two files that end in _proofs have only lemmas, and proofs/ has what the prover found.
 - The other files in src/ export what the screens call.
-- site/ is the page, which starts in site/src/app.stet. share/ has what both sides need.
+- site/ is the page, which starts in site/src/app.stet. site/src/whole_weight.stet divides a weight among bowls. share/ has what both sides need.
 
-The page uses Stet's look, data_table, tree_view, combobox, dialog, toasts, avatar and icons. A recipe's steps are a checklist and not a data_table, since sorting or filtering them would make the running scale readings wrong.
+The page uses Stet's look, data_table, tree_view, sortable, combobox, dialog, toasts, avatar and icons. A recipe's steps are a checklist and not a data_table, since sorting or filtering them would make the running scale readings wrong. "What you'll need" isn't one either, since it has a set order and is drawn like those steps. The bowls aren't in tabs, since they're all wanted in order, on paper too.
 
 ## Putting it online
 Stet's pages are experimental.
@@ -83,6 +90,8 @@ For a hosting service, run `stet release --verify --target x86_64-linux-gnu` and
 - DATA is the folder that it saves in, which has to be on a disk that lasts. After the first start, set DATA_THERE=1, so that it won't start empty if that disk is missing. Back it up with `out/backup --from FOLDER --to NEW_FOLDER`, and never with cp.
 - SMTP is the mail relay's HOST:PORT, and SMTP_LOGIN is user:password@HOST if it needs a login. MAIL_FROM is the sender's address, and SITE_URL is where a mail's links lead. Nobody can join until mail can be sent. To try the built server without a relay, set SMTP=log, which prints each mail.
 
+The release that brought bowls converts the saved visits as it starts, and an earlier one can't read them after that. So take a backup first.
+
 Before you let the public in, know that:
-- **One account can crowd a list or fill the server.** Anyone can join, there are no quotas, and nobody can decline a share or block someone. A stranger's shares push a colorist's real ones to later pages, and every visit is held in memory, at up to about 20 KB each. A recipe of thousands of nested blends also holds up everyone's saves, for about a third of a second, whenever one of its premixes is requested.
+- **One account can crowd a list or fill the server.** Anyone can join, there are no quotas, and nobody can decline a share or block someone. A stranger's shares push a colorist's real ones to later pages, and every visit is held in memory, at up to about 20 KB for each bowl. A recipe of thousands of nested blends also holds up everyone's saves whenever one of its premixes is requested, for about a second if eight bowls each have 4,000. Such a visit takes about eight seconds to copy, and its recipes need more memory than a request may have. With 2,000 in each bowl, they still fit.
 - **Setting the server's clock back brings back what had run out.** A share that had ended works again, and a visit whose seven days were over can be corrected or deleted again, until the clock gets back to their end. Those that are still running last that much longer. A share that was stopped stays stopped, and blends and recipes aren't affected.

@@ -161,7 +161,7 @@ proof fn same_copy(a: State, b: State, user: User, bowl: Bowl) {
   }
 }
 
-proof fn same_fine_recipe(a: State, b: State, user: User, formula: Formula, weight: Weight) {
+pub proof fn same_fine_recipe(a: State, b: State, user: User, formula: Formula, weight: Weight) {
   require recipes.look_alike(a, b, user.id, true)
   decreases largest_weight.units - weight.units
   claim if fine_recipe(a, user, formula, weight) returns first

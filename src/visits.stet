@@ -228,7 +228,7 @@ export mutation delete(user: User, edit db: State, now: Now, id: Text, seen: See
   _ = db.shares.remove_range(:under(id))
 }
 
-// The page sends them so, but a visit may be copied into someone else's form, whatever was sent.
+// Gives each line its bowl's id, whatever was sent, since someone else's form may copy this visit.
 fn with_keyed_lines(take details: Details) -> Details {
   for edit bowl in details.bowls {
     bowl.formula = bowl.formula.map(line => Line { ..line, bowl_id: bowl.id })
