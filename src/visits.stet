@@ -239,7 +239,8 @@ fn with_keyed_lines(take details: Details) -> Details {
 
 fn check_details(db: State, user: User, now: Moment, details: Details) {
   claim if succeeds {
-    details.bowls.all(bowl => blends_in(bowl.formula).all(id => db.may_mix(user.id, id)))
+    recipe_specs.have_own_names(details.bowls)
+      and details.bowls.all(bowl => blends_in(bowl.formula).all(id => db.may_mix(user.id, id)))
   }
 
   check_names(details.bowls)
