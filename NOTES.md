@@ -1,7 +1,7 @@
 # Notes
 
 ## Open questions
-- **Which developer comes first in "What you'll need"?** The ticket says that the list is ordered as a recipe is, and a recipe has the larger of two developers first. But its cases 1 and 2 have 20 vol 30.0 before 10 vol 80.0. The list follows the cases: developers are in the order of their bowls, and all else is as in a recipe.
+- **Should a client be able to find an ingredient that's inside a closed blend?** The ticket says that a search follows blends down, and one of its reasons is a scalp's reaction. But anyone could then learn a closed blend's ingredients by guessing them, so rule 3 comes first. A search stops at another colorist's closed blend, and the page says so. Only its maker can find those visits by what's inside.
 
 ## Rules that must always hold
 
@@ -18,7 +18,7 @@
 2. No amount is as much as a tenth of a gram away from its true share.
 
 ### Blends
-3. Nobody but its maker sees what's in a closed blend, not even the client: not in a recipe, not in a total, and not when it sits inside an open blend. Closing a blend doesn't reach the copies made while it was open.
+3. Nobody but its maker sees what's in a closed blend, not even the client: not in a recipe, not in a total, not by a search, and not when it sits inside an open blend. Closing a blend doesn't reach the copies made while it was open.
 4. Only its maker can change, open or close a blend.
 5. Revising a blend never changes a formula that was written with it.
 6. A blend holds only versions of blends that were saved before it, so taking one apart always ends.
@@ -47,6 +47,10 @@
 19. Every rule about a recipe, a formula or a copy holds for each bowl. One share covers them all.
 20. The bowls' weights add up to exactly the weight for the whole visit, and so does "What you'll need". Each amount there is exactly the sum of what the bowls show.
 
+### Finding visits by an ingredient
+21. A search lists and counts each visit once, however many of its bowls match.
+22. A search finds only visits that she could open at that moment.
+
 ## Other rules that a user would notice
 - Anyone may be a colorist, under any salon name. The directory shows each one's confirmed email address, so that a client can tell namesakes apart.
 - Nobody can decline a share or block someone, and there are no quotas.
@@ -56,7 +60,7 @@
 - A visit that was saved before there were bowls has one, with no name.
 - Each bowl has its own recipe, weight and ticks, and its scale starts from zero. Entered weights survive a reload, and stay with their bowls if those are reordered. "Keep my closed blends whole" is one switch for the page.
 - With two bowls or more, "Weight for the whole visit" shows the sum of their weights. Entering one divides it by the grams mixed that day, with the spare tenths going to the bowls that lost most, and on a tie to the earlier. It may pass 5,000 g. If a bowl would get 0.0 g or more than 5,000 g, the page names the first, and shows no amounts until another weight is entered, for the visit or for a bowl.
-- With two bowls or more, "What you'll need" lists each product and premix once, spelled as in the first bowl that has it. Two versions of a blend are two premixes. While a bowl's field has no valid weight, there's no list and no sum.
+- With two bowls or more, "What you'll need" lists each product and premix once, spelled as in the first bowl that has it. It's ordered as a recipe is, except that developers keep the order of their bowls. Two versions of a blend are two premixes. While a bowl's field has no valid weight, there's no list and no sum.
 - A product that comes from several blends is one line in a recipe. Products are the same if their brand, name and kind are, whatever the capitals. Any kind but a color is shown beside the brand.
 - Amounts are rounded once, at the end. The spare tenths go to the amounts that lost most, and one that comes to 0.0 g is marked as too little to weigh.
 - A recipe lists premixes first and developer last, and within a kind the largest amount first. In its totals, a premix counts only as "Premix".
@@ -67,6 +71,9 @@
 - A shelf has each brand and name once, whatever its kind. Removing a product from it changes no formula.
 - A visit can't be dated after today, wherever in the world today is latest.
 - A list of visits has the newest first, 30 to a page, and shows each bowl's name and colors.
+- "Find by ingredient" searches the visits that a colorist recorded and those shared with her in her book, and her own in "My color". It takes the whole name of a product or a blend, or a product's brand, a space and its name. Capitals, outer spaces and a product's kind don't matter. A blend goes by the name that it has today.
+- That search looks in every bowl, and follows blends down at the versions that were written. Any amount counts. It looks inside the blends that are open today and her own closed ones, and finds any other by its name alone.
+- It searches as she types. The visits that it finds take the place of the book's lists, or of hers, with their count, and in a visit with several bowls those that matched are marked. A reload or a change of page keeps the search, and changing it goes to the first page. More than 200 characters, even if they're spaces, is refused at the field, and nothing is listed.
 - A colorist keeps the visits that she recorded after their client has left her. Leaving a colorist doesn't stop a share with her.
 - A share ends at midnight in the time zone where the client was when she chose its last day. An unknown time zone means UTC.
 - Shares and the seven days go by the server's clock, even if it's set back.
