@@ -203,6 +203,13 @@ pub fn visits_as_reader(db: State, user: User, now: Moment) -> List<Entry> {
   keys.filter_map(key => entry(db, user, now, key.0))
 }
 
+// The visits that the user recorded, and those that are shared with her.
+pub fn visits_in_book(db: State, user: User, now: Moment) -> List<Entry> {
+  shared = db.shares.all_with_key(it => it.reader, user.id).keys().map(key => key.0)
+  ids = Set.of(db.visits.all_with_key(it => it.colorist, user.id).keys() + shared)
+  ids.keys().filter_map(id => entry(db, user, now, id))
+}
+
 // ## Shares
 
 pub fn visit_to_share(db: State, user: User, now: Moment, id: Str) -> Visit {

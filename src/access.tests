@@ -11,6 +11,7 @@ import ./colorists { colorist }
 import ./main { play }
 import ./mixing { blend, product }
 import ./premixes { ask, version_of }
+import ./search { Scope }
 import ./sharing { extend_share, share_with }
 import ./visits { Story, day, gloss, gloss_of, read, story, taken_apart, timed }
 import ../share/bowls { Bowl, BowlWeight }
@@ -77,6 +78,10 @@ fn set_up_circle(name: Str) -> Customer {
   hers = reader.send(Server.visits.record(id_of(maker), plain))
   share_with(maker, hers, colorist("next-{name}"))
   share_with(client, reader.send(Server.visits.record(id_of(client), plain)), maker)
+  for scope in Scope.all {
+    _ = maker.send(Server.search.by_ingredient(scope, "{name} ash"))
+  }
+
   Customer { people: [maker, client, reader], refused: [(signed_out, "/_calls/account/me")] }
 }
 
@@ -143,6 +148,7 @@ test "nobody else can tell what's in a closed blend that's inside an open one" w
     _ = add_blend(bea, "Dusk", [use_blend(bea, "Ember", 1), product("7C", 1)], false)
     guess_by_correcting(bea, cleo, visit, [version_of(ana, "Base"), version_of(ana, "Ember")])
     weigh_out(anonymous(), visit)
+    guess_by_searching(anonymous())
     use_accounts([bea, cleo])
   })
 }
@@ -194,12 +200,13 @@ test "a visit's colorist and its other readers can't tell that it's been shared"
 test "a reader can't tell that the client has other visits" with scenarios {
   set_time_limit(10m)
   two_worlds.run(play, worlds => {
-    (Story { ana, cleo, visit, .. }, bea) = (story(), colorist("Bea"))
+    (Story { ana, cleo, ember, visit, .. }, bea) = (story(), colorist("Bea"))
     share_with(cleo, visit, bea)
     cleo.send(Server.clients.choose(id_of(bea)))
     another = Server.visits.record(id_of(cleo), gloss([product("6N", 1)]))
     hidden = worlds.secretly(owner: cleo, outsiders: [bea], () => ana.post_call(another))
     guess_by_correcting(bea, cleo, hidden.body.replace("\"", ""), [version_of(ana, "Ember")])
+    _ = bea.post_call(Server.blends.batch(ember, none, 120, false))
     use_accounts([bea])
   })
 }
@@ -379,6 +386,15 @@ fn guess_by_revising(outsider: TestClient, version_id: Str) {
   expect revise_blend(outsider, hers, [blend(version_id, 1)]) fails e and e.kind is :invalid
 }
 
+// These are the names that the scenes above keep secret.
+fn guess_by_searching(outsider: TestClient) {
+  for guess in "5R,6N,6R,7C,8N,9V,Clear,Secret red,Base,Ember,Glow".split(',') {
+    for scope in Scope.all {
+      _ = outsider.post_call(Server.search.by_ingredient(scope, guess))
+    }
+  }
+}
+
 // There are too many choices of bowls and weights for two_worlds to try them all.
 fn weigh_out(outsider: TestClient, visit: Str) {
   entered = [BowlWeight { bowl_id: 0, weight: 5_000 }, BowlWeight { bowl_id: 1, weight: 77.7 }]
@@ -394,6 +410,7 @@ fn use_accounts(outsiders: [TestClient]) {
       for visit in listing.visits { weigh_out(outsider, visit.id) }
     }
 
+    guess_by_searching(outsider)
     name = outsider.send(Server.account.me()).name
     _ = outsider.send(Server.account.rename(Edit.of(name, "{name} Smith")))
   }

@@ -10,6 +10,7 @@ import ./pantry
 import ./premixes
 import ./repeats
 import ./reset
+import ./search
 import ./sharing
 import ./shelf
 import ./state { database }
@@ -31,6 +32,7 @@ pub fn add(edit router: backend.Router) {
   premixes.add_routes(edit router)
   repeats.add_routes(edit router)
   reset.add_routes(edit router)
+  search.add_routes(edit router)
   sharing.add_routes(edit router)
   shelf.add_routes(edit router)
   visits.add_routes(edit router)

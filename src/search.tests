@@ -1,0 +1,176 @@
+import calls { Edit }
+import server/scenarios { TestClient, anonymous, wait }
+import ../share/bowls { Bowl, Bowls }
+import ../share/formulas { Parts }
+import ./account { id_of }
+import ./appointments { ten_vol }
+import ./blends { add_blend, open_blend, revise_blend, use_blend }
+import ./clients { client_of }
+import ./colorists { colorist }
+import ./main { play }
+import ./mixing { product }
+import ./premixes { ask, version_of }
+import ./recipes { developer }
+import ./sharing { share_with }
+import ./visits { Details, Story, day, gloss_of, story }
+
+fn branded(brand: Str, name: Str, parts: Parts) -> Line {
+  Line { ingredient: :product(Product { brand, name }), parts }
+}
+
+fn lone(formula: Formula) -> Bowls { [Bowl { formula, weight: 60 }] }
+
+fn record(by: TestClient, client: TestClient, service: Str, date: Str, bowls: Bowls) -> Text {
+  details = Details { ..gloss_of(bowls), service, date: day(date) }
+  by.send(Server.visits.record(id_of(client), details))
+}
+
+type Salon {
+  ana: TestClient,
+  bea: TestClient,
+  cleo: TestClient,
+  dee: TestClient,
+  honey: Text,
+  full_head: Text,
+}
+
+// Ana has recorded three visits, and Cleo has shared Full head with Bea. Honey is inside Glow, and
+// both are open.
+fn salon() -> Salon {
+  (ana, bea) = (colorist("Ana"), colorist("Bea"))
+  (cleo, dee) = (client_of(ana, "Cleo"), client_of(ana, "Dee"))
+  honey = add_blend(ana, "Honey", [branded("Acme", "8G", 1), product("8N", 1)], false)
+  _ = add_blend(ana, "Glow", [use_blend(ana, "Honey", 1), product("7C", 3)], false)
+  _ = record(ana, dee, "Gloss", "2027-02-20", lone([use_blend(ana, "Honey", 1), developer(1)]))
+  _ = record(ana, cleo, "Cover", "2027-01-10", lone([product("8N", 1), developer(2)]))
+  full_head = record(ana, cleo, "Full head", "2027-02-10", [
+    Bowl { id: 2, name: "Roots", formula: [use_blend(ana, "Glow", 1), developer(1)], weight: 60 },
+    Bowl { id: 0, name: "Lengths", formula: [product("8NN", 1), ten_vol(2)], weight: 60 },
+    Bowl { id: 1, name: "Toner", formula: [branded("Zed", "8G", 1), ten_vol(2)], weight: 60 },
+  ])
+
+  share_with(cleo, full_head, bea)
+  Salon { ana, bea, cleo, dee, honey, full_head }
+}
+
+// Each visit's service, and then the names of its bowls that matched.
+fn finds(person: TestClient, scope: Scope, sought: Sought) -> List<Text> {
+  Findings { listing, marks, .. } = person.send(Server.search.by_ingredient(scope, sought))
+  expect listing.total == listing.visits.size
+  listing.visits.map(visit => {
+    marked = visit.bowls.filter(bowl => marks.has(Mark { visit_id: visit.id, bowl_id: bowl.id }))
+    expect not marked.is_empty()
+    Text("{visit.service} {marked.map(bowl => bowl.name).join(", ")}".trim())
+  })
+}
+
+test "a search finds a whole name in any bowl, however deep in its blends" with scenarios {
+  play(() => {
+    ana = salon().ana
+    expect finds(ana, :book, " 8n ") == ["Gloss", "Full head Roots", "Cover"]
+    expect finds(ana, :book, "8NN") == ["Full head Lengths"]
+    expect finds(ana, :book, "10 VOL") == ["Full head Lengths, Toner"]
+    for part in ["8", "N", "vol", "Hon", "8N 7C", "Roots", ""] {
+      expect finds(ana, :book, part).is_empty()
+    }
+  })
+}
+
+test "a brand narrows a search, but finds nothing by itself" with scenarios {
+  play(() => {
+    Salon { ana, dee, .. } = salon()
+    expect finds(ana, :book, "8G") == ["Gloss", "Full head Roots, Toner"]
+    expect finds(ana, :book, "acme 8g") == ["Gloss", "Full head Roots"]
+    expect finds(ana, :book, "Zed 8G") == ["Full head Toner"]
+    for miss in ["Acme", "Acme8G", "cme 8G", "Acme 8N", "Ana Honey"] {
+      expect finds(ana, :book, miss).is_empty()
+    }
+
+    // What was saved may have capitals and outer spaces too.
+    _ = record(ana, dee, "Tint", "2027-02-21", lone([branded(" Éclat Pro ", " ÉCRU 2\u{a0}", 1)]))
+    for sought in ["écru 2", "\u{3000}e\u{301}clat pro Écru 2"] {
+      expect finds(ana, :book, sought) == ["Tint"]
+    }
+  })
+}
+
+test "a blend is found by the name that it has today" with scenarios {
+  play(() => {
+    Salon { ana, honey, .. } = salon()
+    expect finds(ana, :book, "Honey") == ["Gloss", "Full head Roots"]
+    expect finds(ana, :book, "Glow") == ["Full head Roots"]
+
+    saved = ana.send(Server.blends.one(honey)).details
+    renamed = blends.Details { ..saved, name: "Amber" }
+    _ = ana.send(Server.blends.revise(honey, Edit.of(saved, renamed)))
+    expect finds(ana, :book, "Amber") == ["Gloss", "Full head Roots"]
+    expect finds(ana, :book, "Honey").is_empty()
+  })
+}
+
+test "a search covers her book or her own color, and a share only while it lasts" with scenarios {
+  play(() => {
+    Salon { ana, bea, cleo, full_head, .. } = salon()
+    expect finds(cleo, :my_color, "8N") == ["Full head Roots", "Cover"]
+    expect finds(ana, :my_color, "8N").is_empty() and finds(bea, :my_color, "8N").is_empty()
+    expect finds(anonymous(), :book, "8N") fails e and e.kind is :signed_out
+
+    // Bea's own color isn't in her book, and nor are her client's other visits.
+    bea.send(Server.clients.choose(id_of(ana)))
+    cleo.send(Server.clients.choose(id_of(bea)))
+    _ = record(ana, bea, "Hers", "2027-02-21", lone([product("8N", 1)]))
+    expect finds(bea, :my_color, "8N") == ["Hers"]
+
+    share_with(cleo, full_head, bea, until: "2027-03-01")
+    wait(14h)
+    expect finds(bea, :book, "8N") == ["Full head Roots"]
+    if each(true, false) { wait(1h) } else { cleo.send(Server.sharing.stop(full_head, id_of(bea))) }
+    expect finds(bea, :book, "8N").is_empty()
+  })
+}
+
+test "a search follows blends at the versions that were written" with scenarios {
+  play(() => {
+    Salon { ana, dee, honey, .. } = salon()
+    revise_blend(ana, honey, [product("9G", 1)])
+    _ = record(ana, dee, "Refresh", "2027-02-25", lone([use_blend(ana, "Honey", 1)]))
+    expect finds(ana, :book, "9G") == ["Refresh"]
+    expect finds(ana, :book, "8N") == ["Gloss", "Full head Roots", "Cover"]
+    expect finds(ana, :book, "Honey") == ["Refresh", "Gloss", "Full head Roots"]
+  })
+}
+
+test "only its maker finds a visit by what's inside a closed blend" with scenarios {
+  play(() => {
+    (Story { ana, cleo, ember, glow, visit }, bea) = (story(), colorist("Bea"))
+    share_with(cleo, visit, bea)
+    ana.send(Server.premixes.answer(ask(bea, visit, version_of(ana, "Ember")), true, ""))
+    for (outsider, scope) in [(cleo, Scope.my_color), (bea, Scope.book)] {
+      expect finds(ana, :book, "Secret red") == ["Gloss"]
+      expect finds(outsider, scope, "Secret red").is_empty()
+      expect finds(outsider, scope, "Ember") == ["Gloss"]
+      open_blend(ana, ember)
+      expect finds(outsider, scope, "Secret red") == ["Gloss"]
+
+      // Ember is still open, but that it's in Glow is now part of Glow's secret.
+      ana.send(Server.blends.close(glow))
+      for hidden in ["Ember", "Secret red", "8N"] {
+        expect finds(outsider, scope, hidden).is_empty()
+      }
+
+      for shown in ["Glow", "7C"] { expect finds(outsider, scope, shown) == ["Gloss"] }
+      open_blend(ana, glow)
+      ana.send(Server.blends.close(ember))
+    }
+  })
+}
+
+test "the server refuses a search of more than 200 characters" with scenarios {
+  play(() => {
+    ana = colorist("Ana")
+    for (count, status) in [(200, 200), (201, 400)] {
+      body: Text = "\{\"scope\":\"book\",\"sought\":\"{"é".repeat(count)}\"}"
+      expect ana.post("/_calls/search/by_ingredient", body).status() == status
+    }
+  })
+}
