@@ -140,6 +140,10 @@ h1 .dot { --dot-size: 2rem }
 /* Visits */
 .listed-bowl { display: grid; gap: 0.125rem; overflow-wrap: anywhere }
 .listed-bowl small + .strip { height: 1rem }
+.marked { display: flex; align-items: center; gap: 0.5rem }
+.marked .badge { flex: none }
+.ingredient-search { display: grid; gap: 0.375rem; max-width: 26rem }
+.findings [role=status] { margin: 0; font-weight: 600; overflow-wrap: anywhere }
 .by { flex-wrap: nowrap }
 .person { display: grid; min-width: 0; overflow-wrap: anywhere }
 .person small { color: var(--muted-foreground) }

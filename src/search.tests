@@ -1,5 +1,6 @@
 import calls { Edit }
-import server/scenarios { TestClient, anonymous, wait }
+import test_tabs { BrowserTab, css }
+import server/scenarios { TestClient, anonymous, becomes_true, wait }
 import ../share/bowls { Bowl, Bowls }
 import ../share/formulas { Parts }
 import ./account { id_of }
@@ -172,5 +173,140 @@ test "the server refuses a search of more than 200 characters" with scenarios {
       body: Text = "\{\"scope\":\"book\",\"sought\":\"{"é".repeat(count)}\"}"
       expect ana.post("/_calls/search/by_ingredient", body).status() == status
     }
+  })
+}
+
+// ## Through the page
+
+const field = "Find by ingredient"
+
+fn titles(tab: BrowserTab) -> List<Text> { tab.texts(css(".visits h3")) }
+fn count_line(tab: BrowserTab) -> Text { tab.texts(css(".findings [role=status]")).join("") }
+
+test "a book counts and lists what's found, and marks the bowls that matched"
+    with scenarios, test_tabs {
+  set_time_limit(2m)
+  play(() => {
+    Salon { ana, full_head, .. } = salon()
+    tab = ana.open_tab("/")
+    tab.type(field, " 8n ")
+    expect count_line(tab) == "3 visits found with “8n”" and not tab.is_visible("Your clients")
+    expect titles(tab) == ["Dee: Gloss", "Cleo: Full head", "Cleo: Cover"]
+    expect tab.texts(css(".listed-bowl")).filter(text => text != "")
+      == ["Roots Match", "Lengths", "Toner"]
+
+    tab.type(field, "8NN")
+    expect count_line(tab) == "1 visit found with “8NN”" and titles(tab) == ["Cleo: Full head"]
+    expect tab.texts(css(".marked strong")) == ["Lengths"]
+    tab.type(field, "8")
+    expect count_line(tab) == "No visits found with “8”" and titles(tab).is_empty()
+
+    tab.type(field, "8G")
+    expect tab.texts(css(".marked strong")) == ["Roots", "Toner"]
+    tab.click("Cleo: Full head, Feb 10, 2027, found in Roots, Toner")
+    expect tab.address() == "/visits/{full_head}"
+    tab.back()
+    expect tab.value(field) == "8G" and titles(tab) == ["Dee: Gloss", "Cleo: Full head"]
+  })
+}
+
+test "My color searches her own visits, and a reader's search follows the share"
+    with scenarios, test_tabs {
+  set_time_limit(2m)
+  play(() => {
+    Salon { ana, bea, cleo, full_head, .. } = salon()
+    (anas, beas, cleos) = (ana.open_tab("/my-color"), bea.open_tab("/"), cleo.open_tab("/"))
+    for tab in [anas, beas, cleos] { tab.type(field, "8N") }
+    expect count_line(anas) == "No visits found with “8N”" and titles(anas).is_empty()
+    expect titles(cleos) == ["Full head", "Cover"]
+    expect cleos.is_visible("Bea has it through Mar 31, 2027")
+    expect cleos.has_text(css(".findings"), "Only its maker can search what's inside it.")
+    expect count_line(beas) == "1 visit found with “8N”" and titles(beas) == ["Cleo: Full head"]
+
+    cleo.send(Server.sharing.stop(full_head, id_of(bea)))
+    expect becomes_true(5s, () => count_line(beas) == "No visits found with “8N”")
+    expect titles(beas).is_empty()
+  })
+}
+
+test "a search lasts through a reload and a change of page, and a new one starts at the first"
+    with scenarios, test_tabs {
+  set_time_limit(3m)
+  play(() => {
+    Salon { ana, dee, .. } = salon()
+    trace = lone([product("Blue", 0.1), branded("R+Co & #1", "5N", 5_000)])
+    for n in 1..=31 {
+      _ = record(ana, dee, "Tint {n}", "2026-12-{n.zero_pad(2)}", trace)
+    }
+
+    (tab, heading) = (ana.open_tab("/"), "Dee: Tint")
+    tab.type(field, "Blue")
+    expect titles(tab) == List.filled_by(30, i => "{heading} {31 - i}")
+    tab.click("Older")
+    for _ in 0..2 {
+      expect count_line(tab) == "31 visits found with “Blue”" and titles(tab) == ["{heading} 1"]
+      expect tab.value(field) == "Blue" and tab.is_visible("Page 2 of 2")
+      tab.reload()
+    }
+
+    tab.type(field, "Glow")
+    expect titles(tab) == ["Cleo: Full head"]
+
+    // An address gives these characters other meanings.
+    tab.type(field, "r+co & #1 5n")
+    expect tab.is_visible("Page 1 of 2")
+    tab.click("Older")
+    tab.reload()
+    expect tab.value(field) == "r+co & #1 5n" and titles(tab) == ["{heading} 1"]
+
+    // No key is lost while the first page is on its way.
+    tab.set_network(:offline)
+    tab.type(field, "B")
+    for key in ["l", "u", "e"] { tab.press_in(field, key) }
+    tab.set_network(:ok)
+    expect becomes_true(30s, () => count_line(tab) == "31 visits found with “Blue”")
+    expect tab.value(field) == "Blue" and tab.is_visible("Page 1 of 2")
+  })
+}
+
+test "a search that's too long is refused at the field, and a blank one leaves the book as it was"
+    with scenarios, test_tabs {
+  set_time_limit(2m)
+  play(() => {
+    Salon { ana, bea, cleo, .. } = salon()
+    cleo.send(Server.clients.choose(id_of(bea)))
+    share_with(cleo, record(bea, cleo, "Toner", "2027-02-21", lone([product("9V", 1)])), ana)
+    tab = ana.open_tab("/")
+    tab.click("Visits")
+    book = tab.texts(css("main section"))
+    expect book.size == 2
+
+    tab.type(field, "é".repeat(200))
+    expect count_line(tab).starts_with("No visits") and tab.count(css(".field-error")) == 0
+    tab.type(field, "é".repeat(201))
+    expect tab.texts(css("search .field-error")) == ["Search for up to 200 characters."]
+    expect count_line(tab) == "" and tab.attribute(field, "aria-invalid") == "true"
+
+    for blank in [" \u{a0}", ""] {
+      tab.type(field, blank)
+      expect tab.texts(css("main section")) == book and tab.is_visible("Your clients")
+      expect count_line(tab) == "" and tab.count(css(".field-error")) == 0
+    }
+
+    expect tab.address() == "/"
+  })
+}
+
+test "what was found is dimmed, and names its own search, while the next is out of reach"
+    with scenarios, test_tabs {
+  set_time_limit(2m)
+  play(() => {
+    tab = salon().ana.open_tab("/?find=8N")
+    tab.set_network(:offline)
+    tab.type(field, "8NN")
+    expect tab.texts(css(".is-behind [role=status]")) == ["3 visits found with “8N”"]
+    tab.set_network(:ok)
+    expect becomes_true(30s, () => count_line(tab) == "1 visit found with “8NN”")
+    expect tab.count(css(".is-behind")) == 0
   })
 }

@@ -7,9 +7,17 @@ import extra/data_table
 import widgets/toasts
 import ../../src/clients { Client }
 import ../../src/visits { Listing }
+import ./ingredient_search { IngredientSearch, is_searching }
 import ./visit_list { VisitList }
 
-pub view Book(id: Str, salon: Str, my_clients: List<Client>, shared: Listing) {
+pub view Book(
+  id: Str,
+  salon: Str,
+  my_clients: List<Client>,
+  shared: Listing,
+  edit find: Text,
+  edit page: Int,
+) {
   action copy_link() {
     skip if running
 
@@ -29,13 +37,16 @@ pub view Book(id: Str, salon: Str, my_clients: List<Client>, shared: Listing) {
     </hgroup>
     <button on.click={copy_link()}><Icon name={icons.link}/>"Copy my link"</button>
   </header>
-  if shared.total > 0 {
+  <IngredientSearch scope={:book} find={edit @find} page={edit @page}/>
+  if shared.total > 0 and not is_searching(@find) {
     <section>
       <h2>"Shared with you"</h2>
       <VisitList listing={shared} names_client={true}/>
     </section>
   }
-  <section class="clients">
+
+  // A hidden table keeps the order that she gave it.
+  <section class="clients" hidden={is_searching(@find)}>
     <h2>"Your clients"</h2>
     <ClientTable my_clients={my_clients}/>
   </section>

@@ -5,9 +5,10 @@ import ../../src/colorists { Card }
 import ../../src/sharing
 import ../../src/visits { Listing }
 import ./colorists_screen { Person }
+import ./ingredient_search { IngredientSearch, is_searching }
 import ./visit_list { VisitList }
 
-pub view MyColor(my_visits: Listing, my_colorists: [Card]) {
+pub view MyColor(my_visits: Listing, my_colorists: [Card], edit find: Text, edit page: Int) {
   live readers = Server.sharing.current_readers()
 
   <title>"My color"</title>
@@ -18,11 +19,21 @@ pub view MyColor(my_visits: Listing, my_colorists: [Card]) {
     </hgroup>
   </header>
   <div class="panels">
-    if my_visits.total == 0 {
-      <p class="empty">"When your colorist records a visit, its formula will be here."</p>
-    } else {
-      <VisitList listing={my_visits} readers={@readers else []}/>
-    }
+    <div class="stack">
+      <IngredientSearch
+        scope={:my_color}
+        find={edit @find}
+        page={edit @page}
+        readers={@readers else []}
+      />
+      if not is_searching(@find) {
+        if my_visits.total == 0 {
+          <p class="empty">"When your colorist records a visit, its formula will be here."</p>
+        } else {
+          <VisitList listing={my_visits} readers={@readers else []}/>
+        }
+      }
+    </div>
     <MyColorists my_colorists={my_colorists}/>
   </div>
 }
