@@ -11,6 +11,7 @@ import ./colorists { colorist }
 import ./main { play }
 import ./mixing { blend, product }
 import ./premixes { ask, version_of }
+import ./search { Findings, Mark, Scope }
 import ./sharing { share_with }
 import ./visits { Details, day, gloss_of }
 import ./recipes { Step }
@@ -72,6 +73,16 @@ fn Model.recipe(self, who: Colorist?, lines: [(Text, Int)], tenths: F64) -> Map<
   }
 
   amounts
+}
+
+// Whether `who` could come to a product or a blend with this name, by opening what she may.
+fn Model.uses(self, who: Colorist?, lines: [(Text, Int)], sought: Str) -> Bool {
+  lines.any(((name, _)) => {
+    version = @versions.first_where(it => it.id == name) else return name == sought
+    its = @blends[version.blend]
+    its.name == sought
+      or ((not its.is_closed or its.maker == who) and @uses(who, version.lines, sought))
+  })
 }
 
 fn pick<T: Copy>(rows: [T], back: Pick) -> T { rows[rows.size - 1 - back % rows.size] }
@@ -302,6 +313,29 @@ fn Salon.expect_same_recipes(self) {
   }
 }
 
+// `who` is none for the client. The visits have one date, so the last to be recorded is first.
+fn Salon.expect_findings(self, person: TestClient, who: Colorist?, scope: Scope, sought: Text) {
+  var ids = List<Text>(), expected = List<Mark>()
+  for visit in @model.visits.reversed() {
+    if who is some(reader) and not @model.may_read(reader, visit) { continue }
+    for at, lines in visit.bowls {
+      if @model.uses(who, lines, sought) {
+        expected.push(Mark { visit_id: visit.id, bowl_id: 9 - at })
+        if not ids.has(visit.id) { ids.push(visit.id) }
+      }
+    }
+  }
+
+  Findings { listing, marks, .. } = person.send(Server.search.by_ingredient(scope, sought))
+  expect listing.visits.map(visit => visit.id) == ids and listing.total == ids.size
+  expect marks == expected
+}
+
+fn Salon.expect_same_findings(self, sought: Text) {
+  @expect_findings(@cleo, none, :my_color, sought)
+  for who in Colorist.all { @expect_findings(@client(who), who, :book, sought) }
+}
+
 // Each colorist has a blend and a visit already, since few generated runs would get so far.
 const opening: List<Action> = [
   :add_blend(:ana, false, 0),
@@ -332,7 +366,12 @@ test "the server agrees with a plain model of who gets which recipe" (actions: [
     for action in actions {
       salon.act(action)
       salon.expect_same_recipes()
+      salon.expect_same_findings("Shade 0")
     }
+
+    for n in 1..salon.model.versions.size { salon.expect_same_findings("Shade {n}") }
+    for it in salon.model.blends { salon.expect_same_findings(it.name) }
+    salon.expect_same_findings("Shade of all")
   })
 }
 

@@ -86,5 +86,6 @@ fn Search.is_in(self, lines: [Line]) -> Bool {
 // A brand or a name may have been saved with outer spaces of its own.
 fn is_called(product: Product, wanted: Str) -> Bool {
   name = unicode.name_key(product.name)
+  if not wanted.ends_with(name) { return false }  // This saves folding nearly every brand.
   wanted == name or wanted == "{unicode.name_key(product.brand)} {name}"
 }

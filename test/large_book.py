@@ -3,7 +3,7 @@
 
 It checks eight bowls of the deepest recipes against 28-digit arithmetic, for their maker and for a
 reader, and likewise a reader's copy of eight that are as deep. Then it checks that people's lists
-still load once someone else has crowded them with the largest visits.
+still load, and can be searched, once someone else has crowded them with the largest visits.
 """
 import http.cookiejar
 import json
@@ -94,6 +94,10 @@ def check_recipe(person, visit, shares_by_bowl):
         assert sorted((need["label"]["name"], need["grams"]) for need in reply["needs"]) == sorted(used.items())
 
 
+def search(person, scope, sought):
+    return person.call("search/by_ingredient", scope=scope, sought=sought)
+
+
 def fill_and_check():
     ana, bea, cleo = Person("ana"), Person("bea"), Person("cleo")
     for colorist in [ana, bea]:
@@ -119,6 +123,14 @@ def fill_and_check():
     check_recipe(bea, visit, [true_shares(formula, for_reader) for formula in formulas])
     assert "Secret" not in str(bea.call("visits/recipe", id=visit, weights=[], as_outsider=False))
     assert ana.call("clients/list")[0]["visit_count"] == cleo.call("visits/mine")["total"] == VISITS
+
+    # Every bowl has the latest blends, and so all that's in the first, and in the first closed one.
+    shade, secret = (next(name for name in for_maker[versions[at]] if name.startswith(prefix))
+                     for at, prefix in [(0, "Shade"), (3, "Secret")])
+    for sought, for_outsiders in [(shade, 1), ("Blend 3", 1), (secret, 0)]:
+        assert search(ana, "book", sought)["listing"]["total"] == VISITS
+        assert search(cleo, "my_color", sought)["listing"]["total"] == VISITS * for_outsiders
+        assert len(search(bea, "book", sought)["marks"]) == BOWLS * for_outsiders
 
 
 def copy_and_check():
@@ -175,6 +187,9 @@ def crowd_and_check():
     for reply in [di.call("sharing/with_me"), di.call("clients/page", id=eve.id), eve.call("visits/mine")]:
         assert "💇" in str(reply) and len(str(reply)) < 1_000_000
     assert len(eve.call("sharing/current_readers")) == mal.call("clients/list")[0]["visit_count"] == CROWD + FULL
+    for person, scope in [(di, "book"), (eve, "my_color")]:
+        found = search(person, scope, "{brand} {name}".format(**products[-1]))
+        assert found["listing"]["total"] == CROWD + FULL and len(found["marks"]) == 30 * BOWLS
 
 
 random.seed(1)
