@@ -182,32 +182,68 @@ pub fn visit_to_correct(db: State, user: User, now: Moment, id: Str) -> Readable
 // Just enough of a visit to count it and sort it, since there may be too many to hold whole.
 pub data Entry { id: Text, client_id: Text, date: time.Date }
 
-fn entry(db: State, user: User, now: Moment, id: Str) -> Entry? {
-  found = try readable(db, user, now, id)
-  Entry { id, client_id: found.visit.client_id, date: found.details.date }
+// Those of these visits that the user may read.
+fn entries(db: State, user: User, now: Moment, ids: [Text]) -> List<Entry> {
+  claim if ids.all_distinct(id => id) { result.all_distinct(entry => entry.id) }
+  claim every id: Text {
+    result.any(entry => entry.id == id) == (ids.has(id) and readable(db, user, now, id) is not none)
+  }
+
+  var found = List<Entry>()
+  for at, id in ids {
+    invariant if ids.all_distinct(it => it) { found.all_distinct(entry => entry.id) }
+    invariant every it: Text {
+      found.any(entry => entry.id == it)
+        == (ids[..at].has(it) and readable(db, user, now, it) is not none)
+    }
+
+    hers = readable(db, user, now, id) else continue
+    found.push(Entry { id, client_id: hers.visit.client_id, date: hers.details.date })
+  }
+
+  found
 }
 
 pub fn visits_as_colorist(db: State, user: User, now: Moment) -> List<Entry> {
-  ids = db.visits.all_with_key(it => it.colorist, user.id).keys()
-  ids.filter_map(id => entry(db, user, now, id))
+  entries(db, user, now, db.visits.all_with_key(it => it.colorist, user.id).keys())
 }
 
 // Those of one client's visits that the user may read.
 pub fn visits_of(db: State, user: User, now: Moment, client_id: Str) -> List<Entry> {
-  ids = db.visits.all_with_key(it => it.client, client_id).keys()
-  ids.filter_map(id => entry(db, user, now, id))
+  entries(db, user, now, db.visits.all_with_key(it => it.client, client_id).keys())
 }
 
 pub fn visits_as_reader(db: State, user: User, now: Moment) -> List<Entry> {
   keys = db.shares.all_with_key(it => it.reader, user.id).keys()
-  keys.filter_map(key => entry(db, user, now, key.0))
+  entries(db, user, now, keys.map(key => key.0))
 }
 
 // The visits that the user recorded, and those that are shared with her.
 pub fn visits_in_book(db: State, user: User, now: Moment) -> List<Entry> {
-  shared = db.shares.all_with_key(it => it.reader, user.id).keys().map(key => key.0)
-  ids = Set.of(db.visits.all_with_key(it => it.colorist, user.id).keys() + shared)
-  ids.keys().filter_map(id => entry(db, user, now, id))
+  entries(db, user, now, ids_in_book(db, user))
+}
+
+fn ids_in_book(db: State, user: User) -> List<Text> {
+  claim result.all_distinct(id => id)
+  claim every id: Text {
+    result.has(id)
+      == (db.visits.row(id)?.colorist_id == user.id or db.shares.row((id, user.id)) is not none)
+  }
+
+  recorded = db.visits.all_with_key(it => it.colorist, user.id).keys()
+  keys = db.shares.all_with_key(it => it.reader, user.id).keys()
+  prove every id: Text {
+    recorded.has(id) == (db.visits.row(id)?.colorist_id == user.id)
+  }
+
+  prove every key in keys { key.1 == user.id and db.shares.row(key) is not none }
+  prove every id: Text {
+    keys.has((id, user.id)) == (db.shares.row((id, user.id)) is not none)
+  }
+
+  shared = keys.map(key => key.0)
+  prove every id: Text { shared.has(id) == keys.has((id, user.id)) }
+  Set.of(recorded + shared).keys()
 }
 
 // ## Shares

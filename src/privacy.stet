@@ -9,6 +9,7 @@ import ./blends
 import ./premixes
 import ./recipes
 import ./repeats
+import ./search { Scope, Sought }
 import ./state { Share, State, Version }
 import ./visits
 
@@ -117,6 +118,26 @@ pub fn batch_hides_closed_blends(
     recipes.same_recipe(was, db, user, formula, weight, as_outsider)
   }
 
+  proof_only(identical(before, after))
+}
+
+// A search can't test a guess at what's in a closed blend.
+pub fn search_hides_closed_blends(
+  edit db: State,
+  user: User,
+  now: Now,
+  scope: Scope,
+  sought: Sought,
+  page: Int,
+  swap: Swap,
+) -> ProofOnly<Bool> fails nothing {
+  claim result
+
+  spec was = db
+  before = outcome(() => search.by_ingredient(user, db, now, scope, sought, page))
+  swap_secret(edit db, user, false, swap)
+  after = outcome(() => search.by_ingredient(user, db, now, scope, sought, page))
+  proof search.same_findings(was, db, user, now, scope, sought, page)
   proof_only(identical(before, after))
 }
 

@@ -69,6 +69,14 @@ pub fn newest_first(db: State, user: User, now: Moment, entries: [Entry], page: 
   // Other people decide how many visits there are, so that mustn't decide how large a reply is.
   claim result.visits.size <= 30
   claim are_readable(db, user, now, result)
+  claim result.total == entries.size
+  claim every listed in result.visits {
+    any entry in entries { entry.id == listed.id }
+  }
+
+  claim if entries.all_distinct(entry => entry.id) {
+    result.visits.all_distinct(listed => listed.id)
+  }
 
   page_count = max(1, entries.size.ceil_div(page_size))
   shown = page.clamp(1, page_count)
@@ -302,5 +310,38 @@ pub proof fn same_bowl_recipes(
       weight_of(weights, bowl.id) else bowl.weight,
       as_outsider,
     )
+  }
+}
+
+// For search_proofs.stet.
+pub proof fn same_listing(
+  a: State,
+  b: State,
+  user: User,
+  now: Moment,
+  entries: List<Entry>,
+  page: Int,
+) {
+  require recipes.look_alike(a, b, user.id, false),
+    identical(b, State { ..a, versions: b.versions })
+  claim if newest_first(a, user, now, entries, page) returns first
+      and newest_first(b, user, now, entries, page) returns second {
+    identical(first, second)
+  }
+
+  prove every readable: Readable {
+    if summary(a, readable) returns first and summary(b, readable) returns second {
+      identical(first, second)
+    }
+  } by {
+    same_summary(a, b, user, readable)
+  }
+}
+
+proof fn same_summary(a: State, b: State, user: User, readable: Readable) {
+  require recipes.look_alike(a, b, user.id, false),
+    identical(b, State { ..a, versions: b.versions })
+  claim if summary(a, readable) returns first and summary(b, readable) returns second {
+    identical(first, second)
   }
 }
