@@ -5,6 +5,7 @@ A salon formula book in which a client's hair color travels with her, and house 
 - **A colorist** stocks a shelf, writes house blends, which can hold other blends, and marks each open or closed. She records each client's visit as up to eight bowls, each in parts of products and blends.
 - **A client** chooses her colorists, sees her own visits, and shares one with another colorist until a date.
 - **That reader** enters a weight, for a bowl or for the whole visit, and gets a recipe to measure out for each bowl, with a list of all that she'll need. A closed blend is listed as a premix, which she requests from its maker. She can then carry the recipe on in her own book.
+- **Each of them** can find her visits by a product or a blend that they used, as when a shade is discontinued. A search can't see into another colorist's closed blend.
 
 [NOTES.md](NOTES.md) has the rules.
 
@@ -38,6 +39,12 @@ Of what the server replies to "Use for a new visit", for each bowl:
 - Neither the copy, that list nor a refusal depends on what's in any closed blend, not even the copier's own (17).
 - Which formulas are copied as written, which weight is chosen, when a copy is refused and which bowl that names, and that the form names what's on the list at the right bowl, are only tested.
 
+Of what the server replies to "Find by ingredient":
+- It counts exactly the visits that have that product or blend in a bowl, at any depth of blends that are open or are the searcher's own. Those are from her book or her own color, as she asked, and she may read each at that moment (22).
+- It counts each once, and a page has only those visits, with none twice (21). It marks exactly those of their bowls that match.
+- Changing what's in another colorist's closed blend makes no difference to it (3).
+- Names are compared by Stet's `unicode.name_key`. That this ignores capitals and outer spaces, the order of the visits, that the pages leave none out, and that a search ends, are only tested.
+
 Of who sees what:
 - Outside the server's own rules, which show nothing to anyone, one function can read a blend's saved ingredients. It gives them exactly when the blend is open or is the caller's own.
 - Likewise, one function can read a visit's saved details. It gives them exactly to the client, the colorist who recorded it, and a reader whose share hasn't reached its end time (10). A visit and its recipe are given, and a visit is listed, only to someone who may read it at that moment. A list has at most 30 to a page. Its counts, and that it leaves none out, are only tested.
@@ -64,7 +71,7 @@ These are checked on every change, and of all the saved rows at a start if anoth
 - However a share is saved, it ends from 14 hours before the end of its last day in UTC to 12 hours after.
 
 ### Only tested
-- A call that's allowed is accepted. Apart from reading a visit, its recipe or its readers, stopping a share and closing a blend, the proofs would pass a server that refused everything. So generated runs of adding, revising, closing, recording, sharing, requesting and waiting are compared with a plain model. The built server is checked with eight bowls of blends nested 200 deep, and with one person's lists holding 4,000 visits of the largest bowl and 60 of eight such bowls.
+- A call that's allowed is accepted. Apart from reading a visit, its recipe or its readers, searching by an ingredient, stopping a share and closing a blend, the proofs would pass a server that refused everything. So generated runs of adding, revising, closing, recording, sharing, requesting and waiting are compared with a plain model, by the recipes, copies and searches that follow. The built server is checked with eight bowls of blends nested 200 deep, and with one person's lists holding 4,000 visits of the largest bowl and 60 of eight such bowls. It searches both.
 - A secret doesn't leak by another route, as through a list, a count or a refusal, or by being copied when it's saved. Scenes are played twice with different secrets, and outsiders' replies are compared. How long a reply takes isn't. The secrets are what's in a closed blend (also one that's revised, was once open or holds another's premix or another bowl's ingredients), a visit's other readers, a client's other visits, whether she has left a visit's colorist, and which visit a premix is for.
 - The names and swatches on a recipe, and all that the page shows or sends, including its totals, how it reads a typed weight, what a request suggests, its drafts, its warnings and the client's time zone.
 - A visit that was saved before there were bowls becomes one unnamed bowl. A scene starts on data that the earlier program wrote, which is in src/before_bowls/.
@@ -75,11 +82,12 @@ Nothing stops a colorist from writing a secret in a visit's notes, or a reader f
 ## Finding your way
 - src/state.stet has the saved data, src/rules.stet what every change has to follow, and src/access.stet who may see what.
 - src/mixing.stet scales a formula, and src/recipes.stet decides which blends it takes apart for each reader. src/rounding.stet makes the amounts whole tenths, and src/needs.stet adds up a visit's bowls.
-- src/recipe_specs.stet and src/true_shares.stet define the words that the claims use, and src/privacy.stet has the proofs that a reply hides a secret. The two files that end in _proofs have only lemmas, and proofs/ has what the prover found.
+- src/search.stet finds visits by an ingredient.
+- src/recipe_specs.stet, src/search_specs.stet and src/true_shares.stet define the words that the claims use, and src/privacy.stet has the proofs that a reply hides a secret. The three files that end in _proofs have only lemmas, and proofs/ has what the prover found.
 - The other files in src/ export what the screens call.
 - site/ is the page, which starts in site/src/app.stet. site/src/whole_weight.stet divides a weight among bowls. share/ has what both sides need.
 
-The page uses Stet's look, data_table, tree_view, sortable, combobox, dialog, toasts, avatar and icons. A recipe's steps are a checklist and not a data_table, since sorting or filtering them would make the running scale readings wrong. "What you'll need" isn't one either, since it has a set order and is drawn like those steps. The bowls aren't in tabs, since they're all wanted in order, on paper too.
+The page uses Stet's look, data_table, tree_view, sortable, combobox, dialog, toasts, avatar and icons. A recipe's steps are a checklist and not a data_table, since sorting or filtering them would make the running scale readings wrong. "What you'll need" isn't one either, since it has a set order and is drawn like those steps. The bowls aren't in tabs, since they're all wanted in order, on paper too. "Find by ingredient" is a plain field and not a combobox, since it suggests no names, and its results are a page of visits.
 
 ## Putting it online
 Stet's pages are experimental.
@@ -93,5 +101,5 @@ For a hosting service, run `stet release --verify --target x86_64-linux-gnu` and
 The release that brought bowls converts the saved visits as it starts, and an earlier one can't read them after that. So take a backup first.
 
 Before you let the public in, know that:
-- **One account can crowd a list or fill the server.** Anyone can join, there are no quotas, and nobody can decline a share or block someone. A stranger's shares push a colorist's real ones to later pages, and every visit is held in memory, at up to about 20 KB for each bowl. A recipe of thousands of nested blends also holds up everyone's saves whenever one of its premixes is requested, for about a second if eight bowls each have 4,000. Such a visit takes about eight seconds to copy, and its recipes need more memory than a request may have. With 2,000 in each bowl, they still fit.
+- **One account can crowd a list or fill the server.** Anyone can join, there are no quotas, and nobody can decline a share or block someone. A stranger's shares push a colorist's real ones to later pages, and every visit is held in memory, at up to about 20 KB for each bowl. A recipe of thousands of nested blends also holds up everyone's saves whenever one of its premixes is requested, for about a second if eight bowls each have 4,000. Such a visit takes about eight seconds to copy, and its recipes need more memory than a request may have. With 2,000 in each bowl, they still fit. A search by ingredient reads all of her visits each time that she types, which takes about three seconds if she has 4,000 of the very largest.
 - **Setting the server's clock back brings back what had run out.** A share that had ended works again, and a visit whose seven days were over can be corrected or deleted again, until the clock gets back to their end. Those that are still running last that much longer. A share that was stopped stays stopped, and blends and recipes aren't affected.
