@@ -19,50 +19,55 @@ It needs Node 22.15 or later, and Chromium for the tests. It starts with no sett
 
 ## What's proved, and what's only tested
 
-The proofs take Stet's store and sign-in on trust, and end at what the server replies, apart from the one about dividing a weight. The numbers are those of the rules in NOTES.md.
+The numbers are those of the rules in NOTES.md. These limits apply throughout:
+- The proofs take Stet's store and sign-in on trust. They start from what's saved and end at what the server replies, apart from the one about dividing a weight. So saving a formula as it was typed, and showing a reply on the page, are only tested.
+- They don't rule out a call that crashes, or runs out of time or memory.
+- A rule marked † needs each blend's id to sort after those of the blends in it, which is checked as the server runs. Its "tenth of a gram" is proved for recipes that take apart up to 3,000 blends.
+- Names match whatever their capitals and outer spaces, but that's only tested. Spaces inside a name have to be the same.
 
 ### Proved
-Of the recipe for each of a visit's bowls, whatever the weight or if none is entered, and of a blend's:
-- The amounts are never negative, and add up to exactly the weight (1). Scaling succeeds for every formula and weight, and taking blends apart always ends (6).
-- It takes apart every blend that it comes to which is open or is the reader's own, and no other. If she asks to see it as others do, her own closed blends stay whole too (3).
-- Each remaining ingredient is listed once, and its amount is less than a tenth of a gram from its true share (2). The tenth is proved for recipes that take apart up to 3,000 blends. Products that differ in brand, name or kind are never weighed as one. That two spellings of one product make one line is only tested.
-- The last two rest on the order of ids, which is checked as below. That a closed blend stays whole doesn't.
+Of the recipe for a bowl or a blend, at any weight:
+- The amounts are never negative, and add up to exactly the weight (1). Any formula can be scaled to any weight, and taking blends apart always ends (6).
+- Another colorist's closed blend is never taken apart. Nor is the reader's own, if she asks to see the recipe as others do (3).
+- Every other blend that the recipe comes to is taken apart.†
+- Each ingredient is listed once, and its amount is less than a tenth of a gram from its true share (2).† Products that differ in brand, name or kind are never weighed as one.
 
 Of a whole visit:
-- Its reply has every bowl, in order, with its name, minutes and grams mixed, at the weight that was entered for that bowl (19).
+- Every bowl is there, in order, with its name, minutes and grams mixed, at the weight that was entered for it (19).
 - "What you'll need" has each of the bowls' ingredients once, and nothing else. Each amount is exactly the sum of the bowls' amounts, and together they're the sum of the bowls' weights (20). Its order is only tested.
-- When the page divides a weight for the whole visit, the bowls' weights add up to exactly that, and each is less than a tenth of a gram from its true share (20). It isn't refused if every true share is from 0.1 to 5,000 g. Which bowls get the spare tenths, which one a refusal names, and that the page uses the answer, are only tested.
+- When a weight for the whole visit is divided, the bowls' weights add up to exactly that, and each is less than a tenth of a gram from its true share (20). It isn't refused if every true share is from 0.1 to 5,000 g. Which bowls get the spare tenths, and which one a refusal names, are only tested.
 
-Of what the server replies to "Use for a new visit", for each bowl:
-- The copy has the same place, name and minutes, and the weight that was mixed that day. Its formula is either as it was written, or the recipe's grams at some weight, each less than a tenth of a gram from its true share. Unless that weight is 5,000 g, every part is at least 2.0 and nothing is left out.
-- Each of the recipe's ingredients is in the copy, or is listed as left out (16). What's left out is less than a tenth of a gram in 5,000 g. As above, these rest on the order of ids, and the tenth is proved for up to 3,000 blends.
+Of each bowl that "Use for a new visit" copies:
+- It keeps its place, name, minutes and grams mixed.
+- Its formula is either as it was written, or the recipe's grams at some weight, each less than a tenth of a gram from its true share.† Unless that weight is 5,000 g, every part is at least 2.0 and nothing is left out.
+- Each of the recipe's ingredients is in the copy, or is listed as left out (16). What's left out is less than a tenth of a gram in 5,000 g.†
 - Neither the copy, that list nor a refusal depends on what's in any closed blend, not even the copier's own (17).
-- Which formulas are copied as written, which weight is chosen, when a copy is refused and which bowl that names, and that the form names what's on the list at the right bowl, are only tested.
+- Which formulas are copied as written, which weight is chosen, when a copy is refused and which bowl that names, are only tested.
 
-Of what the server replies to "Find by ingredient":
-- It counts exactly the visits that have that product or blend in a bowl, at any depth of blends that are open or are the searcher's own. Those are from her book or her own color, as she asked, and she may read each at that moment (22).
-- It counts each once, and a page has only those visits, with none twice (21). It marks exactly those of their bowls that match.
-- Changing what's in another colorist's closed blend makes no difference to it (3).
-- Names are compared by Stet's `unicode.name_key`. That this ignores capitals and outer spaces, the order of the visits, that the pages leave none out, and that a search ends, are only tested.
+Of "Find by ingredient":
+- It searches her book or her own color, as she asked, and only the visits that she may read at that moment (22).
+- It counts exactly those that have the product or blend in a bowl, each once (21). It looks to any depth, but stops at another colorist's closed blend.
+- A page has only those visits, with none twice, and exactly the bowls that match are marked.
+- What's in another colorist's closed blend makes no difference to the result (3).
+- The order of the visits, that the pages leave none out, and that a search ends, are only tested.
 
 Of who sees what:
-- Outside the server's own rules, which show nothing to anyone, one function can read a blend's saved ingredients. It gives them exactly when the blend is open or is the caller's own.
-- Likewise, one function can read a visit's saved details. It gives them exactly to the client, the colorist who recorded it, and a reader whose share hasn't reached its end time (10). A visit and its recipe are given, and a visit is listed, only to someone who may read it at that moment. A list has at most 30 to a page. Its counts, and that it leaves none out, are only tested.
-- Changing what's in another colorist's closed blend makes no difference to a visit, to either kind of recipe, to what a visit needs, or to what happens to a premix request, even in a refusal (3).
-- Only a visit's client gets the list of its readers, and a share with someone else makes no difference to the visit or its recipe (13).
-- A visit comes with the end of its seven days exactly when it's the client who reads it, they aren't over, and she still has that colorist (9). That the Share dialog shows this is only tested.
-- A saved premix request has only who sent it and when, the blend and its maker, and the weight and message that she sent. The lists of requests don't depend on any visit, share or choice of colorist.
-- Sharing a visit or changing its date saves an end time that's the first moment after its last day, in the time zone that was sent, and stopping a share removes it (12). A date is changed only if the share is still there, with the date that she saw. For a last day from the year 9998 on, the end time is only tested.
-- A new blend is closed if its maker says so, and she can always close one. Revising or retiring a blend never opens one, and an Open is refused unless the blend's revision is the one that she saw. That no other mutation opens her blends is only tested.
+- A blend's saved ingredients can be read only if it's open or is the reader's own. What's in another colorist's closed blend makes no difference to a visit, a recipe, "What you'll need" or what happens to a premix request, even in a refusal (3).
+- A visit and its recipe are given to exactly its client, the colorist who recorded it, and a reader whose share hasn't ended (10). It's listed for nobody else. A list has at most 30 to a page. Its counts, and that it leaves none out, are only tested.
+- Only a visit's client gets the list of its readers, and a share with someone else makes no difference to the visit or its recipe (13). That the list names every reader is only tested.
+- The client is told until when a visit can be corrected, exactly while it still can be. Nobody else is told (9).
+- A saved premix request has only who sent it and when, the blend and its maker, and the weight and message that she sent. The lists of requests don't depend on any visit, share or choice of colorist. That only its sender and the maker see a request is only tested.
+- A share ends at the midnight after its last day, in the time zone that the page sent, and stopping it removes it (12). "Change date" works only if the share is still there, with the date that she saw. For a last day from the year 9998 on, the midnight is only tested.
+- A new blend is saved closed if its maker says so, and she can always close one. Revising or retiring a blend never opens it. That nothing else but "Open" does, and that an "Open" which arrives late can't undo a newer "Close", are only tested.
 
-Whichever mutation is called:
+Of every change that anyone can make:
 - People change only their own name, salon and shelf.
-- Only the client adds, changes or stops a share, only with a colorist, and never with an end time that has passed. A share also goes when its visit is deleted (11).
-- Only the client chooses or leaves her colorists. Only a colorist whom she has chosen records her visits. Only that one changes them, and for less than seven days (8, 9).
-- If a visit is saved with several bowls, each has a name, and no two match (18). That it has 1 to 8 is checked on every call.
+- Only the client adds, changes or stops a share. It can only be with a colorist, and can't be saved with an end that has passed. A share also goes when its visit is deleted (11).
+- Only the client chooses or leaves her colorists, and only one whom she has chosen records her visits (8). Only that colorist corrects or deletes them, while she's still chosen, and for less than seven days (9).
+- If a visit has several bowls, each has a name, and no two match (18). That it has 1 to 8 is checked on every call.
 - Only its maker changes, opens or closes a blend, and a saved version of one never changes (4, 5).
-- A blend holds only versions that were already saved, and the formula of a blend or of any bowl has only its writer's own blends and premixes that she's been supplied (6, 7).
-- Only a colorist requests a premix, and only one that she's been supplied before, or that stays whole in a bowl's recipe that she can read at that moment (14). This rests on the order of ids too.
+- A blend holds only versions that were already saved. The formula of a blend or a bowl has no blends but its writer's own, and premixes that she's been supplied (6, 7).
+- Only a colorist requests a premix. It has to be one that she's been supplied before, or that stays whole in a recipe that she can read at that moment (14).†
 - Only a blend's maker answers a request for it, and only once (15).
 
 ### Checked as it runs, but not proved
