@@ -4,13 +4,13 @@ import server/scenarios { wait }
 import ./account { id_of }
 import ./appointments { Appointment, appointment }
 import ./blends { add_ingredient }
-import ./bowl_forms { expect_mistake_at, in_bowl }
+import ./bowl_forms { bowl_part, expect_mistake_at, in_bowl, move_up }
 import ./clients { client_of }
 import ./colorists { colorist }
 import ./main { play }
 import ./recipes { shown_steps }
 import ./shelf
-import ./visits { Story, story, timed, written }
+import ./visits { FormulaForm, Story, story, timed, written }
 
 const field = "Add an ingredient"
 const refusal = "Add this ingredient, or clear the field, before you save."
@@ -84,5 +84,136 @@ test "an ingredient that's waiting makes no blend and no version" with scenarios
     tab.click("Save blend")
     expect tab.texts(css(".field-error, .form-error")) == [refusal] and tab.is_focused(field)
     expect ana.send(Server.blends.list()) == saved and tab.value(field) == "Booster"
+  })
+}
+
+// ## Whatever she presses
+
+type Place = Int where 1 <= it <= 2
+
+table Typed | text: Str       | is_waiting: Bool {
+  stocked   | "Blonde"        | true
+  unknown   | " Developer 30" | true
+  spaces    | " \u{a0}"       | false
+  nothing   | ""              | false
+}
+
+table Key     | keys: Str {
+  enter       | "enter"
+  shift_enter | "shift+enter"
+  ctrl_enter  | "ctrl+enter"
+  escape      | "escape"
+}
+
+type Move =
+  | type_in(Place, Typed)
+  | press(Place, Key)
+  | new_product(Place, is_canceled: Bool)
+  | swap_bowls
+  | save(by_enter: Bool)
+
+// An open form, and what each of its first formulas should have in its field.
+type Writing { tab: BrowserTab, is_visit: Bool, typed: List<Typed>, products: Int = 0 }
+
+fn begin(form: FormulaForm, told: Appointment) -> Writing {
+  tab = told.ana.open_tab(match form {
+    :new_blend => "/new-blend"
+    :revised_blend => "/blends/{told.ember}/revise"
+    :new_visit => "/clients/{id_of(told.cleo)}/new-visit?like={told.visit}"
+    :corrected_visit => "/visits/{told.visit}/correct"
+  })
+
+  is_visit = form is :new_visit | :corrected_visit
+  writing = Writing {
+    tab,
+    is_visit,
+    typed: List.filled(if is_visit { 2 } else { 1 }, Typed.nothing),
+  }
+
+  tab.type(writing.title_field(), "Dusk")
+  if not is_visit { add_ingredient(tab, "Clear Mixer", "1") }
+  writing
+}
+
+fn Writing.title_field(self) -> Str {
+  if @is_visit { "Service" } else { "Name" }
+}
+
+fn Writing.control(self, at: Int, label: Str) -> Text {
+  if @is_visit { in_bowl(at + 1, label) } else { label }
+}
+
+fn Writing.line_count(self, at: Int) -> Int {
+  @tab.count(if @is_visit { bowl_part(at + 1, ".percent") } else { css(".percent") })
+}
+
+// Returns whether this should have saved the form.
+fn Writing.make(edit self, move: Move) -> Bool {
+  match move {
+    :type_in(place, typed) => {
+      at = min(place, @typed.size) - 1
+      @tab.type(@control(at, field), typed.text)
+      @typed[at] = typed
+    }
+    :press(place, key) => {
+      at = min(place, @typed.size) - 1
+      before = @line_count(at)
+      @tab.press_in(@control(at, field), key.keys)
+      if @line_count(at) > before { @typed[at] = :nothing }
+    }
+    :new_product(place, is_canceled) => {
+      at = min(place, @typed.size) - 1
+      @products += 1
+      @tab.press_in(@control(at, "New product"), "enter")
+      @tab.type("Name or shade", "Booster {@products}")
+      if is_canceled {
+        @tab.click(css("dialog button", text: "Cancel"))
+      } else {
+        @tab.click("Add to shelf")
+        expect @tab.is_visible(@control(at, "Parts of Booster {@products}"))
+        @typed[at] = :nothing
+      }
+    }
+    :swap_bowls => if @is_visit {
+      move_up(@tab, 2, 1)
+      @typed.reverse()
+    }
+    :save(by_enter) => {
+      @tab.press_in(if by_enter { @title_field() } else { css("footer .primary") }, "enter")
+      first = @typed.find_where(typed => typed.is_waiting) else return true
+      expect @tab.is_visible(refusal) and @tab.is_focused(@control(first, field))
+    }
+  }
+
+  false
+}
+
+// The name of each of her blends, and the service of each of her client's visits.
+fn saved_titles(told: Appointment) -> List<Text> {
+  told.ana.send(Server.blends.list()).map(blend => blend.name)
+    + told.cleo.send(Server.visits.mine()).visits.map(visit => visit.service)
+}
+
+test "a form is saved just when she asks and nothing is waiting, and never drops what she typed" (
+  form: FormulaForm,
+  first: Typed,
+  moves: [Move; 6],
+) with scenarios, test_tabs {
+  set_time_limit(5m)
+  play(() => {
+    told = appointment()
+    told.ana.send(Server.shelf.add_basics())
+    var writing = begin(form, told)
+    ending: List<Move> = [:save(false), :type_in(1, :nothing), :type_in(2, :spaces), :save(true)]
+    opening: List<Move> = [:type_in(2, first)]
+    for move in opening + moves[..] + ending {
+      should_save = writing.make(move)
+      wait(1s)
+      expect saved_titles(told).has("Dusk") == should_save
+      if should_save { return }
+      for at, typed in writing.typed {
+        expect writing.tab.value(writing.control(at, field)) == typed.text
+      }
+    }
   })
 }

@@ -249,7 +249,7 @@ test "a visit is repeated with its blends whole, and saved once if the reply is 
   })
 }
 
-type FormulaForm = new_blend | revised_blend | new_visit | corrected_visit
+pub type FormulaForm = new_blend | revised_blend | new_visit | corrected_visit
 
 fn path_of(form: FormulaForm, told: Story) -> Text {
   match form {
