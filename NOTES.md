@@ -51,12 +51,16 @@
 21. A search lists and counts each visit once, however many of its bowls match.
 22. A search finds only visits that she could open at that moment.
 
+### Writing a formula
+23. A formula is never saved while an ingredient that was typed is waiting to be added.
+
 ## Other rules that a user would notice
 - Anyone may be a colorist, under any salon name. The directory shows each one's confirmed email address, so that a client can tell namesakes apart.
 - Nobody can decline a share or block someone, and there are no quotas.
 - A colorist's link, or a search for her whole email address, finds only her. A search has up to 500 characters.
 - A weight is from 0.1 to 5,000 grams. A recipe's field reads 50,5 as 50.5 and 1,000 as a thousand, and refuses 1.000. A formula has 1 to 40 lines, each of 0.1 to 5,000 parts.
 - A bowl has a name of up to 40 characters, a formula, its grams mixed and optional minutes. The date, service and notes are the visit's. Bowls are in the order that they go on, and a form shows a mistake at its bowl.
+- Enter in "Add an ingredient" never saves. If nothing matches, the text stays, and the form says so and points to "New product". While that field holds more than spaces, in any bowl, saving is refused there. Adding a line, from the list or by "New product", empties that formula's field and no other.
 - A visit that was saved before there were bowls has one, with no name.
 - Each bowl has its own recipe, weight and ticks, and its scale starts from zero. Entered weights survive a reload, and stay with their bowls if those are reordered. "Keep my closed blends whole" is one switch for the page.
 - With two bowls or more, "Weight for the whole visit" shows the sum of their weights. Entering one divides it by the grams mixed that day, with the spare tenths going to the bowls that lost most, and on a tie to the earlier. It may pass 5,000 g. If a bowl would get 0.0 g or more than 5,000 g, the page names the first, and shows no amounts until another weight is entered, for the visit or for a bowl.
@@ -83,5 +87,5 @@
 - A request for a premix names its sender, but no client, visit or bowl, though the maker may guess. It suggests what the whole visit needs, kept within 0.1 to 5,000 g. A colorist has one request waiting for each premix at a time.
 - "Use for a new visit" copies every bowl, with its name, place, grams mixed and minutes. A bowl's formula is copied as written if the colorist may mix all of its blends. Otherwise its parts are that bowl's recipe in grams, with every closed blend whole. The copy is hers, and outlasts the share.
 - Those grams are at the weight mixed that day, or 10 times that, or 100 times, and so on: the first at which every amount is at least 2.0 g. If that would pass 5,000 g, they're at 5,000 g. Whatever is still 0.0 g there is left out, and the form names it at that bowl, wherever that's moved. "Grams mixed" is that day's weight either way. If a bowl would have more than 40 lines, the whole copy is refused, and the bowl is named.
-- A visit or a blend that isn't saved yet is kept on the device until it's saved or canceled, or its writer is signed out. "Keep it closed" is switched on again when a new blend comes back. If a bowl of a copy would now leave out other ingredients than it did in the draft, as when a blend has been closed, the draft doesn't come back, and what was typed in it is listed under the form.
+- A visit or a blend that isn't saved yet is kept on the device until it's saved or canceled, or its writer is signed out. Text in "Add an ingredient" isn't kept with it. "Keep it closed" is switched on again when a new blend comes back. If a bowl of a copy would now leave out other ingredients than it did in the draft, as when a blend has been closed, the draft doesn't come back, and what was typed in it is listed under the form.
 - Someone who has become a colorist stays one. Nothing but a code to join or a link to reset a password is sent by mail.

@@ -14,6 +14,7 @@ view NewBlendScreen() at "/new-blend" in Shell {
   live stock = await Server.pantry.contents()
   var draft = Draft<Details>.blank()
   var is_closed = true
+  var typed = ""  // in "Add an ingredient"
   var is_adding_product = false
 
   <title>"New blend"</title>
@@ -28,7 +29,12 @@ view NewBlendScreen() at "/new-blend" in Shell {
     }
   >
     <drafts.Autosave name="blend"/>
-    <BlendFields draft={edit @draft} stock={@stock} on.new_product={@is_adding_product = true}>
+    <BlendFields
+      draft={edit @draft}
+      typed={edit @typed}
+      stock={@stock}
+      on.new_product={@is_adding_product = true}
+    >
       <label>
         <input type="checkbox" role="switch" name="is_closed" checked={edit @is_closed}/>
         <span>
@@ -52,7 +58,10 @@ view NewBlendScreen() at "/new-blend" in Shell {
   </form>
   if @is_adding_product {
     <NewProductDialog
-      on.add={add_line(edit @draft.formula, :product(value))}
+      on.add={
+        add_line(edit @draft.formula, :product(value))
+        @typed = ""
+      }
       on.close={@is_adding_product = false}
     />
   }
@@ -62,6 +71,7 @@ view ReviseBlendScreen(id: Text) at "/blends/{id}/revise" in Shell {
   live stock = await Server.pantry.contents()
   live blend = await Server.blends.one(id)
   var draft = Draft.of(@blend.details)
+  var typed = ""  // in "Add an ingredient"
   var is_adding_product = false
 
   <title>"Revise {@blend.details.name}"</title>
@@ -82,7 +92,12 @@ view ReviseBlendScreen(id: Text) at "/blends/{id}/revise" in Shell {
     }
   >
     <drafts.Autosave name="blend"/>
-    <BlendFields draft={edit @draft} stock={@stock} on.new_product={@is_adding_product = true}>
+    <BlendFields
+      draft={edit @draft}
+      typed={edit @typed}
+      stock={@stock}
+      on.new_product={@is_adding_product = true}
+    >
       if not @blend.is_closed {
         <p class="alert">"This blend is open, so its readers will see the new formula too."</p>
       }
@@ -102,13 +117,22 @@ view ReviseBlendScreen(id: Text) at "/blends/{id}/revise" in Shell {
   </form>
   if @is_adding_product {
     <NewProductDialog
-      on.add={add_line(edit @draft.formula, :product(value))}
+      on.add={
+        add_line(edit @draft.formula, :product(value))
+        @typed = ""
+      }
       on.close={@is_adding_product = false}
     />
   }
 }
 
-view BlendFields(edit draft: Draft<Details>, stock: Pantry, on.new_product, children: view()) {
+view BlendFields(
+  edit draft: Draft<Details>,
+  edit typed: Text,
+  stock: Pantry,
+  on.new_product,
+  children: view(),
+) {
   <div class="panels">
     <div class="card stack">
       <Field label="Name" value={edit @draft.name} placeholder="Autumn Ember" required/>
@@ -116,7 +140,13 @@ view BlendFields(edit draft: Draft<Details>, stock: Pantry, on.new_product, chil
       children()
     </div>
     <div class="card">
-      <FormulaField lines={edit @draft.formula} pantry={stock} on.new_product={on.new_product()}/>
+      <FormulaField
+        lines={edit @draft.formula}
+        typed={@typed}
+        pantry={stock}
+        on.type={@typed = value}
+        on.new_product={on.new_product()}
+      />
     </div>
   </div>
 }

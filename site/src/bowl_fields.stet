@@ -9,10 +9,11 @@ import ../../src/pantry { Pantry }
 import ./formula_field { FormulaField, add_line }
 import ./layout { Field }
 
-// `left_out` has what a copy lacks, by the id of its bowl. `on.new_product` is given the id of the
-// bowl that it's for.
+// `typed` has what's in "Add an ingredient", and `left_out` what a copy lacks, by the id of its
+// bowl. `on.new_product` is given the id of the bowl that it's for.
 pub view BowlFields(
   edit bowls: Draft<Bowls>,
+  edit typed: Map<Int, Text>,
   stock: Pantry,
   unsupplied: [Label],
   left_out: Map<Int, List<Label>>,
@@ -51,11 +52,13 @@ pub view BowlFields(
         </div>
         <FormulaField
           lines={edit @bowls[at].formula}
+          typed={@typed.get(id) else ""}
           pantry={stock}
           name="bowls[{at}].formula"
           bowl_id={id}
           unsupplied={unsupplied}
           left_out={left_out.get(id) else []}
+          on.type={@typed[id] = value}
           on.new_product={on.new_product(id)}
         />
       </fieldset>
@@ -111,7 +114,14 @@ pub fn add_bowl(edit bowls: Draft<Bowls>, id: Int) {
   bowl.weight.set(60)
 }
 
-pub fn add_product(edit bowls: Draft<Bowls>, bowl_id: Int, product: Product) {
+// It takes the place of whatever was typed for that bowl.
+pub fn add_product(
+  edit bowls: Draft<Bowls>,
+  edit typed: Map<Int, Text>,
+  bowl_id: Int,
+  product: Product,
+) {
+  typed[bowl_id] = ""
   for edit bowl in bowls {
     if bowl.id.value() == bowl_id {
       add_line(edit bowl.formula, :product(product), bowl_id: bowl_id)

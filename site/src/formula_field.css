@@ -7,5 +7,6 @@ li input { width: 100%; text-align: end; font-variant-numeric: tabular-nums }
 li > :global(svg) { flex: none }
 .alert { max-width: none; margin: 0; overflow-wrap: anywhere }
 .percent { margin-inline-start: auto; font-variant-numeric: tabular-nums }
-.adding { display: flex; flex-wrap: wrap; gap: 0.5rem }
-.adding :global(input) { flex: 1 1 12rem; width: auto }
+.adding { display: flex; flex-wrap: wrap; align-items: start; gap: 0.5rem }
+.adding > div { flex: 1 1 12rem; min-width: 0 }
+.adding :global(input) { width: 100% }

@@ -3,6 +3,7 @@ import editing { Draft }
 import icons { Icon }
 import locale
 import text_search
+import unicode
 import widgets/combobox
 import ../../share/formulas { Formula, Ingredient, Line }
 import ../../share/labels { Label, LabeledLine }
@@ -11,23 +12,26 @@ import ./swatches { Named, Strip }
 
 const max_options = 60
 
-// `unsupplied` has any premixes that came with a copied formula, but can't be saved yet, and
-// `left_out` has what the copy lacks. `name` is the formula's place in the form, for its messages.
+// `typed` is what's in "Add an ingredient". `unsupplied` has any premixes that came with a copied
+// formula, but can't be saved yet, and `left_out` has what the copy lacks. `name` is the formula's
+// place in the form, for its messages.
 pub view FormulaField(
   edit lines: Draft<Formula>,
+  typed: Str,
   pantry: Pantry,
   name: HtmlName = "formula",
   bowl_id: Int = 0,
   unsupplied: [Label] = [],
   left_out: [Label] = [],
+  on.type: Text,
   on.new_product,
 ) {
-  var search = ""
+  live is_waiting = not unicode.trim(typed).is_empty()
   live known = pantry.offered + pantry.earlier + unsupplied
   live written = @lines.filter_map(line => line.value())
   live whole = @written.sum(line => line.parts.units)
   live options = pantry.offered.filter(label => {
-    text_search.contains("{label.detail} {label.name}", @search.trim())
+    text_search.contains("{label.detail} {label.name}", typed.trim())
       and not @lines.any(line => line.ingredient.value() == label.ingredient)
   })
 
@@ -85,25 +89,38 @@ pub view FormulaField(
       </p>
     }
     <div class="adding">
-      <combobox.Combobox
-        aria-label="Add an ingredient"
-        placeholder="Add a product or a blend…"
-        data-never-store=""
-        text={@search}
-        options={@options[..min(@options.size, max_options)]}
-        mode={:auto_highlight}
-        on.input={@search = value}
-        on.pick={
-          add_line(edit @lines, value.ingredient, bowl_id: bowl_id)
-          @search = ""
-        }
-      >
-        view row(label) { <Named label={label}/> }
-      </combobox.Combobox>
+      // An Enter that the list doesn't use would send the form, even with Shift.
+      <div on.keydown={if event.key == "Enter" { event.prevent_default() }}>
+        <combobox.Combobox
+          form-part={edit @lines}
+          form-problem={
+            if @is_waiting { "Add this ingredient, or clear the field, before you save." }
+          }
+          aria-label="Add an ingredient"
+          placeholder="Add a product or a blend…"
+          data-never-store=""
+          text={typed}
+          options={@options[..min(@options.size, max_options)]}
+          mode={:auto_highlight}
+          no_options=""
+          on.input={on.type(value)}
+          on.pick={
+            add_line(edit @lines, value.ingredient, bowl_id: bowl_id)
+            on.type("")
+          }
+        >
+          view row(label) { <Named label={label}/> }
+        </combobox.Combobox>
+      </div>
       <button type="button" on.click={on.new_product()}>
         <Icon name={icons.plus}/>"New product"
       </button>
     </div>
+    if @is_waiting and @options.is_empty() {
+      <p class="alert warning" role="status">
+        "Nothing matches that. If it isn't on your shelf yet, add it with “New product”."
+      </p>
+    }
   </fieldset>
 }
 

@@ -24,6 +24,7 @@ view NewVisitScreen(id: Text, like: Text? = none) at "/clients/{id}/new-visit" i
   })
 
   var left_out = Map.of(@earlier?.lacks else [], lack => (lack.bowl_id, lack.left_out))  // by bowl
+  var typed = Map<Int, Text>()  // in each bowl's "Add an ingredient"
   var stocking_for: Int? = none  // the bowl that a new product will go in
 
   live unsupplied = Map
@@ -79,6 +80,7 @@ view NewVisitScreen(id: Text, like: Text? = none) at "/clients/{id}/new-visit" i
     <drafts.Autosave name={@draft_name}/>
     <VisitFields
       draft={edit @draft}
+      typed={edit @typed}
       stock={@stock}
       unsupplied={@unsupplied}
       left_out={@left_out}
@@ -99,7 +101,7 @@ view NewVisitScreen(id: Text, like: Text? = none) at "/clients/{id}/new-visit" i
   </form>
   if @stocking_for is some(bowl_id) {
     <NewProductDialog
-      on.add={add_product(edit @draft.bowls, bowl_id, value)}
+      on.add={add_product(edit @draft.bowls, edit @typed, bowl_id, value)}
       on.close={@stocking_for = none}
     />
   }
@@ -109,6 +111,7 @@ view CorrectVisitScreen(id: Text) at "/visits/{id}/correct" in Shell {
   live stock = await Server.pantry.contents()
   live visit = await Server.visits.one(id)
   var draft = Draft.of(@visit.details)
+  var typed = Map<Int, Text>()   // in each bowl's "Add an ingredient"
   var stocking_for: Int? = none  // the bowl that a new product will go in
 
   <title>"Correct a visit"</title>
@@ -127,7 +130,12 @@ view CorrectVisitScreen(id: Text) at "/visits/{id}/correct" in Shell {
     }
   >
     <drafts.Autosave name="corrected bowls"/>
-    <VisitFields draft={edit @draft} stock={@stock} on.new_product={@stocking_for = value}/>
+    <VisitFields
+      draft={edit @draft}
+      typed={edit @typed}
+      stock={@stock}
+      on.new_product={@stocking_for = value}
+    />
     <footer>
       <button
         type="button"
@@ -143,7 +151,7 @@ view CorrectVisitScreen(id: Text) at "/visits/{id}/correct" in Shell {
   </form>
   if @stocking_for is some(bowl_id) {
     <NewProductDialog
-      on.add={add_product(edit @draft.bowls, bowl_id, value)}
+      on.add={add_product(edit @draft.bowls, edit @typed, bowl_id, value)}
       on.close={@stocking_for = none}
     />
   }
@@ -151,6 +159,7 @@ view CorrectVisitScreen(id: Text) at "/visits/{id}/correct" in Shell {
 
 view VisitFields(
   edit draft: Draft<Details>,
+  edit typed: Map<Int, Text>,
   stock: Pantry,
   unsupplied: [Label] = [],
   left_out: Map<Int, List<Label>> = Map(),
@@ -173,6 +182,7 @@ view VisitFields(
     </div>
     <BowlFields
       bowls={edit @draft.bowls}
+      typed={edit @typed}
       stock={stock}
       unsupplied={unsupplied}
       left_out={left_out}
