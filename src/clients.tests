@@ -1,3 +1,4 @@
+import calls { Edit }
 import test_tabs { css }
 import server/scenarios { TestClient, becomes_true }
 import ./account { id_of, joined }
@@ -58,5 +59,35 @@ test "a colorist's link doesn't lead to someone who has copied it" with scenario
     _ = colorist("Mal", "Studio Nine {id}")
     cleo = joined("Cleo").open_tab("/colorists?search={id}")
     expect cleo.texts(css(".person strong")) == ["Ana"]
+  })
+}
+
+// ## A client's address
+
+fn choose_in_directory(client: TestClient, name: Str) {
+  tab = client.open_tab("/colorists")
+  expect tab.has_text(css("hgroup"), "A colorist you choose will see your email address")
+  tab.click("Choose {name}")
+  tab.close()
+}
+
+test "two clients with one name are told apart by their addresses" with scenarios, test_tabs {
+  set_time_limit(2m)
+  play(() => {
+    (bea, first, second) = (colorist("Bea"), joined("Cleo"), joined("Cleo B"))
+    _ = second.send(Server.account.rename(Edit.of("Cleo B", "Cleo")))
+    cleos = [(first, "cleo@example.com"), (second, "cleo.b@example.com")]
+    for (cleo, _) in cleos { choose_in_directory(cleo, "Bea") }
+
+    tab = bea.open_tab("/")
+    for (cleo, address) in cleos {
+      link: Text = "[href='/clients/{id_of(cleo)}']"
+      expect tab.texts(css("tr:has({link})")) == ["C Cleo {address} None yet 0"]
+      tab.click(css(link))
+      expect tab.texts(css("hgroup > *")) == ["C Cleo", address, "0 visits"]
+      tab.click("Record a visit")
+      expect tab.texts(css("hgroup > *")) == ["New visit for Cleo", address]
+      tab.click("Book")
+    }
   })
 }
