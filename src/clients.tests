@@ -1,13 +1,23 @@
 import calls { Edit }
 import test_tabs { css }
-import server/scenarios { TestClient, becomes_true }
+import server/scenarios { TestClient, becomes_true, kill, start }
 import ./account { id_of, joined }
 import ./colorists { colorist }
 import ./main { play }
+import ./mixing { product }
+import ./sharing { share_with }
+import ./visits { gloss }
+import ./search
+import ./repeats
+
+// As the directory does it.
+fn choose_as_told(client: TestClient, chosen: TestClient) {
+  client.send(Server.clients.choose(id_of(chosen)))
+}
 
 pub fn client_of(chosen: TestClient, name: Str) -> TestClient {
   client = joined(name)
-  client.send(Server.clients.choose(id_of(chosen)))
+  choose_as_told(client, chosen)
   client
 }
 
@@ -88,6 +98,74 @@ test "two clients with one name are told apart by their addresses" with scenario
       tab.click("Record a visit")
       expect tab.texts(css("hgroup > *")) == ["New visit for Cleo", address]
       tab.click("Book")
+    }
+  })
+}
+
+// All that a person is sent when she reads her lists, this client's page and its visits.
+fn all_read_by(person: TestClient, client_id: Str, visit_ids: [Text]) -> Text {
+  var replies = [
+    person.post_call(Server.clients.list()),
+    person.post_call(Server.clients.page(client_id)),
+    person.post_call(Server.colorists.search("")),
+    person.post_call(Server.sharing.with_me()),
+    person.post_call(Server.search.by_ingredient(:book, "6N")),
+  ].map(reply => reply.body)
+  for id in visit_ids {
+    replies.push(person.post_call(Server.visits.one(id)).body)
+    replies.push(person.post_call(Server.repeats.start_from(id)).body)
+  }
+
+  replies.join("\n")
+}
+
+// The first of a pair is a client's place, and the second a colorist's.
+type Place = Int where 0 <= it <= 1
+type Step = choose(Place, Place) | leave(Place, Place) | record_and_share(Place, Place) | crash
+
+test "a client's address is in the books of the colorists whom she has chosen now, and nowhere else" (
+  steps: [Step; 10],
+) with scenarios {
+  set_time_limit(5m)
+  play(() => {
+    (people, pros) = ([joined("Cleo"), joined("Dara")], [colorist("Bea"), colorist("Di")])
+    addresses = ["cleo@example.com", "dara@example.com"]
+    var chosen = Set<(Int, Int)>(), visit_ids = List<Text>()
+    opening: List<Step> = [:choose(0, 0), :record_and_share(0, 0)]
+    for step in opening + steps[..] {
+      match step {
+        :choose(client, pro) => {
+          choose_as_told(people[client], pros[pro])
+          chosen.add((client, pro))
+        }
+        :leave(client, pro) => {
+          people[client].send(Server.clients.leave(id_of(pros[pro])))
+          _ = chosen.swap_remove((client, pro))
+        }
+        :record_and_share(client, pro) => if chosen.has((client, pro)) {
+          recording = Server.visits.record(id_of(people[client]), gloss([product("6N", 1)]))
+          visit = pros[pro].send(recording)
+          share_with(people[client], visit, pros[1 - pro])
+          visit_ids.push(visit)
+        }
+        :crash => {
+          kill()
+          start([])
+        }
+      }
+
+      for client, address in addresses {
+        id = id_of(people[client])
+        expect not all_read_by(people[1 - client], id, visit_ids).contains(address)
+        for pro, person in pros {
+          if chosen.has((client, pro)) {
+            expect person.post_call(Server.clients.list()).contains(address)
+            expect person.post_call(Server.clients.page(id)).contains(address)
+          } else {
+            expect not all_read_by(person, id, visit_ids).contains(address)
+          }
+        }
+      }
     }
   })
 }
