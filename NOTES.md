@@ -10,7 +10,7 @@
 |-|-|-|
 | A visitor | Nothing | Join, or sign in |
 | A client, which is anyone who has joined | The directory of colorists, her own visits and their recipes, and whom she has shared them with | Choose and leave colorists, share a visit, change a share's date, and stop sharing |
-| A colorist | Her own clients, shelf and blends, the visits that she recorded, and the premix requests that she sent or received | Stock her shelf, make and revise blends, open or close them, record her clients' visits, and answer requests |
+| A colorist | Her own clients and the addresses that they gave her, her shelf and blends, the visits that she recorded, and the premix requests that she sent or received | Stock her shelf, make and revise blends, open or close them, record her clients' visits, and answer requests |
 | A colorist whom a visit is shared with | That one visit and its recipe, until the share ends | Scale it to any weight, and request its premixes |
 
 ### Weights
@@ -54,8 +54,12 @@
 ### Writing a formula
 23. A formula is never saved while an ingredient that was typed is waiting to be added.
 
+### A client's address
+24. The address of a client who isn't a colorist goes only to her and the colorists whom she has chosen now. A share gives it to nobody.
+
 ## Other rules that a user would notice
 - Anyone may be a colorist, under any salon name. The directory shows each one's confirmed email address, so that a client can tell namesakes apart.
+- A colorist sees a client's confirmed email address while she's chosen: in the client's row of her book, on the client's page, and on the form for a new visit. The directory says so before the client chooses. One who chose without being told, on an earlier release or in a tab that was still on one, has no address there until she leaves and chooses again.
 - Nobody can decline a share or block someone, and there are no quotas.
 - A colorist's link, or a search for her whole email address, finds only her. A search has up to 500 characters.
 - A weight is from 0.1 to 5,000 grams. A recipe's field reads 50,5 as 50.5 and 1,000 as a thousand, and refuses 1.000. A formula has 1 to 40 lines, each of 0.1 to 5,000 parts.

@@ -146,6 +146,7 @@ h1 .dot { --dot-size: 2rem }
 .findings [role=status] { margin: 0; font-weight: 600; overflow-wrap: anywhere }
 .by { flex-wrap: nowrap }
 .person { display: grid; min-width: 0; overflow-wrap: anywhere }
+.email { overflow-wrap: anywhere }
 .person small { color: var(--muted-foreground) }
 .facts { display: flex; flex-wrap: wrap; gap: 0.5rem 2rem; margin: 0 }
 .facts div { display: grid }

@@ -6,7 +6,7 @@ import server/backend { User }
 import server/private_rows { Private }
 import ../share/formulas { Formula, blends_in }
 import ../share/products { Product }
-import ./state { Blend, Request, Share, ShelfItem, State, Visit, VisitDetails }
+import ./state { Blend, Contact, Request, Share, ShelfItem, State, Visit, VisitDetails }
 
 pub fn check_colorist(db: State, user: User) {
   if not db.colorists.has(user.id) {
@@ -33,6 +33,19 @@ pub fn check_other_colorist(db: State, user: User, id: Str) {
 }
 
 pub fn is_client(db: State, user: User, id: Str) -> Bool { db.clients.has((user.id, id)) }
+
+// Returns none unless this client has chosen the user, and gave her address when she did. This is
+// the only way to the address in a choice.
+pub fn client_email(db: State, user: User, id: Str) -> Text? {
+  claim every email: Text {
+    (result == email)
+      == (db.clients.row((user.id, id))?.contact is some(given)
+        and identical(given, Private(user.id, Contact { email })))
+  }
+
+  choice = try db.clients.get((user.id, id))
+  choice.contact?.read(private_rows.read_as(user.id))?.email
+}
 
 pub fn check_client(db: State, user: User, id: Str) {
   if not is_client(db, user, id) {

@@ -223,6 +223,33 @@ test "a reader can't tell that the client has left the visit's colorist" with sc
   })
 }
 
+test "a reader and a colorist who has been left can't tell that a client gave her address"
+    with scenarios {
+  set_time_limit(10m)
+  two_worlds.run(play, worlds => {
+    (Story { ana, cleo, visit, .. }, bea, di) = (story(), colorist("Bea"), colorist("Di"))
+    flo = colorist("Flo")
+    (left, kept) = (id_of(bea), id_of(flo))
+    _ = worlds.secretly_either(
+      owner: flo,
+      outsiders: [bea, di],
+      () => choose_both(cleo, left, kept, was_told: true),
+      () => choose_both(cleo, left, kept, was_told: false),
+    )
+
+    beas = bea.send(Server.visits.record(id_of(cleo), gloss([product("6N", 1)])))
+    for shared in [visit, beas] { share_with(cleo, shared, di) }
+    cleo.send(Server.clients.leave(left))
+    guess_by_correcting(di, joined("Dara"), beas, [version_of(ana, "Ember")])
+    use_accounts([bea, di])
+  })
+}
+
+fn choose_both(client: TestClient, first: Str, second: Str, was_told: Bool) -> Reply {
+  client.send(Server.clients.choose(first, was_told: was_told))
+  client.post_call(Server.clients.choose(second, was_told: was_told))
+}
+
 test "a maker can't tell which client or visit a premix is requested for" with scenarios {
   set_time_limit(10m)
   two_worlds.run(play, worlds => {

@@ -472,7 +472,7 @@ const old_empty_journal: [u8] = embed "before_bowls/state.0"
 const old_journal: [u8] = embed "before_bowls/state.1"
 const old_end: [u8] = embed "before_bowls/state.end"
 
-fn play_on_old_data(scene: fn()) {
+pub fn play_on_old_data(scene: fn()) {
   play_on(
     [
       ("data/state.0", old_empty_journal),
@@ -484,7 +484,7 @@ fn play_on_old_data(scene: fn()) {
 }
 
 // A scene's password hashes match only each other, so she sets her password afresh.
-fn returning(name: Str) -> TestClient {
+pub fn returning(name: Str) -> TestClient {
   account.reset_password(name)
   signed_in_again(name)
 }

@@ -1,7 +1,8 @@
 import calls { Edit }
 import test_tabs { css }
-import server/scenarios { TestClient, becomes_true, kill, start }
+import server/scenarios { TestClient, becomes_true, kill, start, wait }
 import ./account { id_of, joined }
+import ./appointments { play_on_old_data, returning }
 import ./colorists { colorist }
 import ./main { play }
 import ./mixing { product }
@@ -12,7 +13,7 @@ import ./repeats
 
 // As the directory does it.
 fn choose_as_told(client: TestClient, chosen: TestClient) {
-  client.send(Server.clients.choose(id_of(chosen)))
+  client.send(Server.clients.choose(id_of(chosen), was_told: true))
 }
 
 pub fn client_of(chosen: TestClient, name: Str) -> TestClient {
@@ -99,6 +100,65 @@ test "two clients with one name are told apart by their addresses" with scenario
       expect tab.texts(css("hgroup > *")) == ["New visit for Cleo", address]
       tab.click("Book")
     }
+  })
+}
+
+test "a share doesn't carry her address, and leaving takes it from the colorist's open page"
+    with scenarios, test_tabs {
+  set_time_limit(2m)
+  play(() => {
+    (bea, di) = (colorist("Bea"), colorist("Di"))
+    cleo = client_of(bea, "Cleo")
+    visit = bea.send(Server.visits.record(id_of(cleo), gloss([product("6N", 1)])))
+    share_with(cleo, visit, di)
+    watching = bea.open_tab("/", browser: "desk")
+    expect watching.is_visible("cleo@example.com")
+    cleo.send(Server.clients.leave(id_of(bea)))
+    expect becomes_true(5s, () => {
+      watching.texts(css(".clients tbody tr")) == ["C Cleo Left Feb 20, 2027 1"]
+    })
+
+    for person in [di, bea] {
+      tab = person.open_tab("/")
+      for path in [
+        "/visits/{visit}",
+        "/clients/{id_of(cleo)}",
+        "/clients/{id_of(cleo)}/new-visit",
+      ] {
+        tab.visit(path)
+        expect tab.has_text(css("main"), "Cleo")
+      }
+
+      expect not tab.received_text().contains("cleo@")
+    }
+  })
+}
+
+test "a client who wasn't told gives no address until she leaves and chooses again"
+    with scenarios, test_tabs {
+  set_time_limit(2m)
+  play_on_old_data(() => {
+    // Until then the server remembers the old scene's calls, whose keys this one repeats.
+    wait(25h)
+    (ana, cleo) = (returning("Ana"), returning("Cleo"))
+    if each(false, true) {
+      // She chooses afresh in a tab that's still on the earlier release.
+      cleo.send(Server.clients.leave(id_of(ana)))
+      _ = cleo.post("/_calls/clients/choose", "\{\"colorist_id\":\"{id_of(ana)}\"}")
+    }
+
+    choose_as_told(cleo, ana)
+    _ = ana.send(Server.visits.record(id_of(cleo), gloss([product("6N", 1)])))
+    tab = ana.open_tab("/")
+    expect tab.texts(css(".clients tbody tr")) == ["C Cleo Feb 20, 2027 2"]
+    tab.click("Cleo")
+    tab.click("Record a visit")
+    expect tab.texts(css("hgroup > *")) == ["New visit for Cleo"]
+    expect not tab.received_text().contains("cleo@")
+
+    cleo.send(Server.clients.leave(id_of(ana)))
+    choose_in_directory(cleo, "Ana")
+    expect becomes_true(5s, () => tab.is_visible("cleo@example.com"))
   })
 }
 

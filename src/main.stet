@@ -20,6 +20,7 @@ import ./state { database }
 // Only these functions can look inside a private row. Those in access.stet each have a claim about
 // whom they do that for, and the rules show nothing to anyone.
 claim never uses private_rows.read_as except [
+  access.client_email,
   access.own_product,
   access.inside,
   access.readable,

@@ -23,8 +23,11 @@ pub type Salon = Text
 // Everyone who has joined can see these, in the directory.
 pub data Colorist { salon: Salon, email: Text }
 
-// A client's choice of a colorist.
-pub data Client { since: Moment }
+pub data Contact { email: Text }
+
+// A client's choice of a colorist, who alone can read `contact`. That's none unless the client was
+// told of it before she chose.
+pub data Client { since: Moment, contact: Private<Contact>? = none }
 
 pub data ClientIndexes { client: store.Index<Text> }
 

@@ -196,7 +196,7 @@ test "a colorist's book counts her own visits, and keeps a client who has left"
     _ = client_of(ana, "Dara")
     tab = ana.open_tab("/")
     expect tab.texts(css(".clients tbody tr"))
-      == ["C Cleo Left Feb 20, 2027 2", "D Dara None yet 0"]
+      == ["C Cleo Left Feb 20, 2027 2", "D Dara dara@example.com None yet 0"]
     tab.click("Cleo")
     expect tab.texts(css(".visits h3")) == ["Gloss", "Roots"]
     expect cleo.open_tab("/").texts(css(".visits h3")) == ["Toner", "Gloss", "Roots"]

@@ -71,7 +71,10 @@ view ClientTable(my_clients: List<Client>) {
         match field {
           "name" => <span class="named">
             <Avatar name={client.name}/>
-            <a class="row-link" href="/clients/{client.id}">{client.name}</a>
+            <span class="person">
+              <a class="row-link" href="/clients/{client.id}">{client.name}</a>
+              if client.email is some(email) { <small>{email}</small> }
+            </span>
             if client.has_left { <span class="badge">"Left"</span> }
           </span>
           "last_visit" => if client.last_visit is some(date) {

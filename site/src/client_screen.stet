@@ -12,6 +12,7 @@ view ClientScreen(id: Text, page: Int = 1) at "/clients/{id}" in Shell {
   <header>
     <hgroup>
       <h1 class="named"><Avatar name={@client.name}/>{@client.name}</h1>
+      if @client.email is some(email) { <p class="email">{email}</p> }
       <p>
         if not @client.is_client {
           "You aren't one of her chosen colorists, so you can't record a visit."

@@ -13,7 +13,7 @@ view ColoristsScreen(edit search: Words = "") at "/colorists" in Shell {
     <hgroup>
       <h1>"Colorists"</h1>
       <p>
-        "A colorist you choose can record your visits. They see no others unless you share them."
+        "A colorist you choose will see your email address until you leave them, and can record your visits. They see no other visits unless you share them."
       </p>
     </hgroup>
   </header>
@@ -38,7 +38,7 @@ view ColoristsScreen(edit search: Words = "") at "/colorists" in Shell {
         } else {
           <button
             aria-label="Choose {colorist.name}"
-            on.click={await Server.clients.choose(colorist.id)}
+            on.click={await Server.clients.choose(colorist.id, was_told: true)}
           >
             "Choose"
           </button>

@@ -67,7 +67,12 @@ view NewVisitScreen(id: Text, like: Text? = none) at "/clients/{id}/new-visit" i
   }
 
   <title>"New visit"</title>
-  <h1>"New visit for {@client.name}"</h1>
+  <header>
+    <hgroup>
+      <h1>"New visit for {@client.name}"</h1>
+      if @client.email is some(email) { <p class="email">{email}</p> }
+    </hgroup>
+  </header>
   <form
     edits={edit @draft}
     key={like else ""}
