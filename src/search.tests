@@ -13,7 +13,8 @@ import ./mixing { product }
 import ./premixes { ask, version_of }
 import ./recipes { developer }
 import ./sharing { share_with }
-import ./visits { Details, Story, day, gloss_of, story }
+import ./visits { Details, Story, day, gloss_of, lone_recipe, story }
+import ./shelf
 
 fn branded(brand: Str, name: Str, parts: Parts) -> Line {
   Line { ingredient: :product(Product { brand, name }), parts }
@@ -92,6 +93,45 @@ test "a brand narrows a search, but finds nothing by itself" with scenarios {
     for sought in ["écru 2", "\u{3000}e\u{301}clat pro Écru 2"] {
       expect finds(ana, :book, sought) == ["Tint"]
     }
+  })
+}
+
+test "a name is found however its apostrophes and spaces were typed" with scenarios {
+  play(() => {
+    ana = colorist("Ana")
+    cleo = client_of(ana, "Cleo")
+    _ = record(ana, cleo, "Curly", "2027-02-03", lone([branded("L’Oréal", "7.43", 1)]))
+    _ = record(ana, cleo, "Straight", "2027-02-02", lone([branded("L'Oréal", "7.43", 1)]))
+    _ = record(ana, cleo, "Spaced", "2027-02-01", lone([product("9N  Light", 1)]))
+    for sought in ["L'Oréal 7.43", "l’oréal   7.43", "L‘ORÉAL\t7.43"] {
+      expect finds(ana, :book, sought) == ["Curly", "Straight"]
+    }
+
+    for sought in ["9N Light", "9N\u{a0}Light"] { expect finds(ana, :book, sought) == ["Spaced"] }
+    for miss in ["L'Oreal 7.43", "LOréal 7.43", "9NLight", "9N Lıght"] {
+      expect finds(ana, :book, miss).is_empty()
+    }
+
+    _ = add_blend(ana, "Ana’s Gold", [branded("D’Or", "8G  Sun", 1)], true)
+    _ = record(ana, cleo, "Gloss", "2027-02-04", lone([use_blend(ana, "Ana’s Gold", 1)]))
+    expect finds(ana, :book, "ana's gold") == ["Gloss"]
+    expect finds(cleo, :my_color, "ana's gold") == ["Gloss"]
+    for hidden in ["D’Or 8G  Sun", "d'or 8g sun", "8G  Sun", "8G\u{a0}Sun"] {
+      expect finds(ana, :book, hidden) == ["Gloss"] and finds(cleo, :my_color, hidden).is_empty()
+    }
+  })
+}
+
+test "names that a search takes for one are still two on a shelf and in a recipe" with scenarios {
+  play(() => {
+    ana = colorist("Ana")
+    for brand in ["L’Oréal", "L'Oréal"] {
+      for name in ["9N  Light", "9N Light"] { ana.send(Server.shelf.add(Product { brand, name })) }
+    }
+
+    lines = ana.send(Server.shelf.list()).map(it => branded(it.product.brand, it.product.name, 1))
+    visit = record(ana, client_of(ana, "Cleo"), "Gloss", "2027-02-04", lone(lines))
+    expect lone_recipe(ana, visit).steps.map(step => step.grams) == [15, 15, 15, 15]
   })
 }
 
