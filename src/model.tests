@@ -3,7 +3,8 @@
 import calls { CallError }
 import server/scenarios { TestClient, kill, start, wait }
 import ../share/bowls { Bowl, BowlWeight, Minutes }
-import ../share/formulas { Formula, Grams, Ingredient, Parts, Weight }
+import ../share/formulas { Formula, Grams, Ingredient, Line, Parts, Weight }
+import ../share/products { Product }
 import ./account { id_of, joined }
 import ./blends { add_blend, open_blend, revise_blend, use_blend }
 import ./clients { client_of }
@@ -13,7 +14,7 @@ import ./mixing { blend, product }
 import ./premixes { ask, version_of }
 import ./search { Findings, Mark, Scope }
 import ./sharing { share_with }
-import ./visits { Details, day, gloss_of }
+import ./visits { Details, day, gloss, gloss_of }
 import ./recipes { Step }
 import ./repeats { Start }
 
@@ -399,5 +400,100 @@ test "a copy agrees with the model, however little was mixed or a blend has of s
     share_with(cleo, visit, bea)
     copied = bea.send(Server.repeats.start_from(visit)) else never
     for at in 0..mixes.size { expect_weighed_copy(copied, at, cleo, visit) }
+  })
+}
+
+// ## Names that look the same
+
+// What a reader takes a character for.
+type Sign = gap | apostrophe | backtick | e | e_acute | i | dotless_i | nine
+
+fn spellings(sign: Sign) -> List<Text> {
+  match sign {
+    :gap => [" ", "  ", "\u{a0}", "\t", "\u{202f} ", "\u{2007}", "\n", "\u{3000}"]
+    :apostrophe => ["'", "‘", "’"]
+    :backtick => ["`"]
+    :e => ["e", "E"]
+    :e_acute => ["é", "É", "e\u{301}"]
+    :i => ["i", "I"]
+    :dotless_i => ["ı"]
+    :nine => ["9"]
+  }
+}
+
+// Each `hand` types the same signs in another way.
+fn spelled(signs: [Sign], hand: Int) -> Text {
+  List
+    .filled_by(signs.size, at => {
+      ways = spellings(signs[at])
+      ways[(hand + at) % ways.size]
+    })
+    .join("")
+}
+
+// The signs with no gap at either end, and one for each run of gaps.
+fn as_read(signs: [Sign]) -> List<Sign> {
+  var kept = List<Sign>()
+  for sign in signs {
+    if sign != :gap or (kept.last() is some(last) and last != :gap) { kept.push(sign) }
+  }
+
+  if kept.last() == :gap { _ = kept.pop() }
+  kept
+}
+
+data Naming { brand: [Sign; 2], start: [Sign; 2], end: [Sign; 2], hand: u8 }
+
+// The nine keeps it from being blank.
+fn Naming.name(self) -> List<Sign> { [@start[0], @start[1], :nine, @end[0], @end[1]] }
+
+fn Naming.title(self) -> List<Sign> {
+  brand: List<Sign> = [@brand[0], @brand[1], :gap]
+  brand + @name()
+}
+
+test "a search finds just the names that read the same, however each was typed" (
+  namings: [Naming; 3],
+  hand: u8,
+) with scenarios {
+  set_time_limit(3m)
+  play(() => {
+    ana = colorist("Ana")
+    cleo = client_of(ana, "Cleo")
+
+    // The first visit has a blend, which holds the product that's in the second.
+    lines = namings.map(it => {
+      (brand, name) = (spelled(it.brand, it.hand), spelled(it.name(), it.hand))
+      Line { ingredient: :product(Product { brand, name }), parts: 1 }
+    })
+
+    blend_name = spelled(namings[0].name(), namings[0].hand)
+    _ = add_blend(ana, blend_name, [lines[1]], false)
+    visits = [use_blend(ana, blend_name, 1), lines[1], lines[2]].map(
+      line => ana.send(Server.visits.record(id_of(cleo), gloss([line])))
+    )
+    names: List<List<List<Sign>>> = [
+      [namings[0].name(), namings[1].name(), namings[1].title()],
+      [namings[1].name(), namings[1].title()],
+      [namings[2].name(), namings[2].title()],
+    ]
+
+    // Each name is sought as it is, and with a gap or another sign in place of one of its own.
+    for signs in namings.flat_map(it => [it.name(), it.title()]) {
+      var tries: List<List<Sign>> = [signs]
+      for at in 0..signs.size {
+        for other in [Sign.gap, Sign.all[(Int(signs[at]) + 1) % Sign.all.size]] {
+          tries.push(signs[..at] + [other] + signs[at + 1..])
+        }
+      }
+
+      for sought in tries {
+        found = cleo.send(Server.search.by_ingredient(:my_color, spelled(sought, hand))).listing
+        for at, id in visits {
+          expect found.visits.any(visit => visit.id == id)
+            == names[at].any(name => as_read(name) == as_read(sought))
+        }
+      }
+    }
   })
 }
