@@ -80,6 +80,7 @@
 - A visit can't be dated after today, wherever in the world today is latest.
 - A list of visits has the newest first, 30 to a page, and shows each bowl's name and colors.
 - "Find by ingredient" searches the visits that a colorist recorded and those shared with her in her book, and her own in "My color". It takes the whole name of a product or a blend, or a product's brand, a space and its name. Capitals, outer spaces and a product's kind don't matter. A blend goes by the name that it has today.
+- In that search, and in the names that it's compared with, ‘ and ’ count as ', and any run of white space, no-break spaces included, counts as one space. Accents matter, and ı isn't i. Recipes and shelves tell those apostrophes and inner spaces apart.
 - That search looks in every bowl, and follows blends down at the versions that were written. Any amount counts. It looks inside the blends that are open today and her own closed ones, and finds any other by its name alone.
 - It searches as she types. The visits that it finds take the place of the book's lists, or of hers, with their count, and in a visit with several bowls those that matched are marked. A reload or a change of page keeps the search, and changing it goes to the first page. More than 200 characters, even if they're spaces, is refused at the field, and nothing is listed.
 - A colorist keeps the visits that she recorded after their client has left her. Leaving a colorist doesn't stop a share with her.

@@ -5,7 +5,7 @@ A salon formula book in which a client's hair color travels with her, and house 
 - **A colorist** stocks a shelf, writes house blends, which can hold other blends, and marks each open or closed. She records each client's visit as up to eight bowls, each in parts of products and blends.
 - **A client** chooses her colorists, sees her own visits, and shares one with another colorist until a date.
 - **That reader** enters a weight, for a bowl or for the whole visit, and gets a recipe to measure out for each bowl, with a list of all that she'll need. A closed blend is listed as a premix, which she requests from its maker. She can then carry the recipe on in her own book.
-- **Each of them** can find her visits by a product or a blend that they used, as when a shade is discontinued. A search can't see into another colorist's closed blend.
+- **Each of them** can find her visits by a product or a blend that they used, as when a shade is discontinued. A search can't see into another colorist's closed blend. It ignores capitals, the kind of apostrophe, and the kind and number of spaces. But accents matter, and ı isn't i: "L'Oreal" doesn't find L'Oréal, nor "ışık" IŞIK.
 
 [NOTES.md](NOTES.md) has the rules.
 
@@ -23,7 +23,7 @@ The numbers are those of the rules in NOTES.md. These limits apply throughout:
 - The proofs take Stet's store and sign-in on trust. They start from what's saved and end at what the server replies, apart from the one about dividing a weight. So saving a formula as it was typed, and showing a reply on the page, are only tested.
 - They don't rule out a call that crashes, or runs out of time or memory.
 - A rule marked † needs each blend's id to sort after those of the blends in it, which is checked as the server runs. Its "tenth of a gram" is proved for recipes that take apart up to 3,000 blends.
-- Names match whatever their capitals and outer spaces, but that's only tested. Spaces inside a name have to be the same.
+- Names match whatever their capitals and outer spaces, but that's only tested. So is that a search by ingredient takes ‘ and ’ for ', and any run of white space for one space. Elsewhere, apostrophes and spaces inside a name have to be the same.
 
 ### Proved
 Of the recipe for a bowl or a blend, at any weight:

@@ -35,14 +35,14 @@ export query by_ingredient(
   sought: Sought,
   page: Int = 1,
 ) -> Findings {
-  spec wanted = unicode.name_key(sought)
+  spec wanted = search_key(sought)
   claim succeeds
     and visits.are_readable(db, user, now, result.listing)
     and lists_matches(result.listing, db, user.id, now, scope, wanted)
     and result.marks
       == result.listing.visits.flat_map(listed => matches_in(db, user.id, now, wanted, listed.id))
 
-  var search = Search { wanted: unicode.name_key(sought) }
+  var search = Search { wanted: search_key(sought) }
   found = search.narrow(db, user, now, searched(db, user, now, scope))
   listing = visits.newest_first(db, user, now, found, page)
   proof lists_what_was_found(listing, db, user.id, now, scope, wanted, found.map(entry => entry.id))
@@ -154,7 +154,7 @@ fn Search.look_into(edit self, db: State, user: User, formula: Formula) {
       blend = db.blend_of(id) else panic("a blend is never removed")
       proof answers_rightly(self, db, user.id, lines)
       proof one_level_down(db, user.id, @wanted, :blend(id))
-      @known[id] = unicode.name_key(blend.name) == @wanted or @is_in(lines)
+      @known[id] = search_key(blend.name) == @wanted or @is_in(lines)
     } else {
       waiting.push(id)
       waiting += unknown
@@ -172,11 +172,28 @@ fn Search.is_in(self, lines: [Line]) -> Bool {
   })
 }
 
+// Phones and laptops type different apostrophes, and a page shows any run of spaces as one. Shelves
+// and recipes don't use this.
+pub fn search_key(name: Str) -> Text {
+  key = unicode.name_key(name)
+  if is_plain(key) { return key }  // Most are, and a search goes through every line of every visit.
+  words = unicode.split_where(key, c => c.is_space()).filter(word => not word.is_empty())
+  words.join(" ").replace("‘", "'").replace("’", "'")
+}
+
+fn is_plain(name: Str) -> Bool {
+  for c in name.chars {
+    if c is '‘' | '’' or (c.is_space() and c != ' ') { return false }
+  }
+
+  not name.contains("  ")
+}
+
 // A brand or a name may have been saved with outer spaces of its own.
 fn is_called(product: Product, wanted: Str) -> Bool {
   claim result == names_product(wanted, product)
 
-  name = unicode.name_key(product.name)
+  name = search_key(product.name)
   if not wanted.ends_with(name) { return false }  // This saves folding nearly every brand.
-  wanted == name or wanted == "{unicode.name_key(product.brand)} {name}"
+  wanted == name or wanted == "{search_key(product.brand)} {name}"
 }

@@ -98,7 +98,7 @@ pub proof fn same_findings(
     identical(first, second)
   }
 
-  wanted = unicode.name_key(sought)
+  wanted = search_key(sought)
   prove every id: Text {
     identical(matches_in(a, user.id, now, wanted, id), matches_in(b, user.id, now, wanted, id))
   } by {

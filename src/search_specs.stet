@@ -1,16 +1,16 @@
 // What a search has to find, in terms of the saved rows. Only claims use these. `wanted` is the
-// name key of what was typed.
-import unicode
+// search key of what was typed. All that they share with the code is `search_key`, which
+// model.tests judges.
 import ../share/formulas { Ingredient, Line }
 import ../share/products { Product }
 import ./recipe_specs { may_open, readable_bowls, saved_formula }
-import ./search { Mark, Scope }
+import ./search { Mark, Scope, search_key }
 import ./state { State }
 import ./visits { Listing }
 
 pub spec fn names_product(wanted: Str, product: Product) -> Bool {
-  wanted == unicode.name_key(product.name)
-    or wanted == "{unicode.name_key(product.brand)} {unicode.name_key(product.name)}"
+  wanted == search_key(product.name)
+    or wanted == "{search_key(product.brand)} {search_key(product.name)}"
 }
 
 pub spec fn goes_by(db: State, wanted: Text, ingredient: Ingredient) -> Bool {
@@ -18,7 +18,7 @@ pub spec fn goes_by(db: State, wanted: Text, ingredient: Ingredient) -> Bool {
     :product(product) => names_product(wanted, product)
     :blend(id) => db.versions.row(id) is some(version)
       and db.blends.row(version.blend_id) is some(blend)
-      and wanted == unicode.name_key(blend.name)
+      and wanted == search_key(blend.name)
   }
 }
 
