@@ -39,3 +39,44 @@ test "the switch stays on at another version" with scenarios, test_tabs {
     expect shown_steps(tab) == ["Ember 30.0 g", "8N 90.0 g"]
   })
 }
+
+type Move = flip | other_version | weigh | back | forward | reload
+
+// How many steps Back and Forward can take and stay at this blend.
+type History { behind: Int = 0, ahead: Int = 0 }
+
+fn History.make(edit self, tab: BrowserTab, move: Move) {
+  match move {
+    :flip => tab.click(switch)
+    :other_version => {
+      tab.click(css(".versions a:not([aria-current])"))
+      self = History { behind: @behind + 1 }
+    }
+    :weigh => tab.click("60 g")
+    :back => if @behind > 0 {
+      tab.back()
+      self = History { behind: @behind - 1, ahead: @ahead + 1 }
+    }
+    :forward => if @ahead > 0 {
+      tab.forward()
+      self = History { behind: @behind + 1, ahead: @ahead - 1 }
+    }
+    :reload => tab.reload()
+  }
+}
+
+test "however she moves among a blend's versions, the switch is as she last set it" (
+  moves: [Move; 6],
+) with scenarios, test_tabs {
+  set_time_limit(3m)
+  play(() => {
+    tab = open_glow()
+    var history = History {}, is_on = false
+    opening: List<Move> = [:other_version, :flip]
+    for move in opening + moves[..] {
+      history.make(tab, move)
+      if move is :flip { is_on = not is_on }
+      expect tab.is_checked(switch) == is_on and shows_inside_ember(tab) != is_on
+    }
+  })
+}
