@@ -66,7 +66,8 @@
 - A bowl has a name of up to 40 characters, a formula, its grams mixed and optional minutes. The date, service and notes are the visit's. Bowls are in the order that they go on, and a form shows a mistake at its bowl.
 - Enter in "Add an ingredient" never saves. If nothing matches, the text stays, and the form says so and points to "New product". While that field holds more than spaces, in any bowl, saving is refused there. Adding a line, from the list or by "New product", empties that formula's field and no other.
 - A visit that was saved before there were bowls has one, with no name.
-- Each bowl has its own recipe, weight and ticks, and its scale starts from zero. Entered weights survive a reload, and stay with their bowls if those are reordered. "Keep my closed blends whole" is one switch for the page.
+- Each bowl has its own recipe, weight and ticks, and its scale starts from zero. Entered weights survive a reload, and stay with their bowls if those are reordered.
+- "Keep my closed blends whole" is one switch for the page. It stays as it was set through a reload and a change of version, by Back and Forward too. It starts off on a page that's opened from another.
 - With two bowls or more, "Weight for the whole visit" shows the sum of their weights. Entering one divides it by the grams mixed that day, with the spare tenths going to the bowls that lost most, and on a tie to the earlier. It may pass 5,000 g. If a bowl would get 0.0 g or more than 5,000 g, the page names the first, and shows no amounts until another weight is entered, for the visit or for a bowl.
 - With two bowls or more, "What you'll need" lists each product and premix once, spelled as in the first bowl that has it. It's ordered as a recipe is, except that developers keep the order of their bowls. Two versions of a blend are two premixes. While a bowl's field has no valid weight, there's no list and no sum.
 - A product that comes from several blends is one line in a recipe. Products are the same if their brand, name and kind are, whatever the capitals. Any kind but a color is shown beside the brand.

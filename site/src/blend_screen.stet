@@ -21,6 +21,14 @@ view BlendScreen(
   live blend = await Server.blends.one(id)
   live batch = await Server.blends.batch(id, version, @weight else usual_batch, @whole)
   live details = @blend.details
+  var keeps_whole = @whole
+
+  // Back can bring an address from before she set the switch, so it's the address that gives way.
+  task follow_switch {
+    restart on @keeps_whole, @whole
+
+    @whole = @keeps_whole
+  }
 
   <title>{@details.name}</title>
   <header>
@@ -41,7 +49,7 @@ view BlendScreen(
       for number in 1..=@blend.version_count {
         <a
           class="button small"
-          href="/blends/{id}?version={number}&weight={@batch.recipe.weight.text()}"
+          href="/blends/{id}?version={number}&weight={@batch.recipe.weight.text()}&whole={@keeps_whole}"
           aria-current={if number == @batch.version { "page" }}
         >
           "Version {number}"
@@ -49,7 +57,7 @@ view BlendScreen(
       }
     </nav>
   }
-  <RecipeView recipe={@batch.recipe} weight={edit @weight} keeps_whole={edit @whole}>
+  <RecipeView recipe={@batch.recipe} weight={edit @weight} keeps_whole={edit @keeps_whole}>
     <Privacy blend={@blend}/>
   </RecipeView>
 }
