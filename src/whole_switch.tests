@@ -2,6 +2,7 @@
 import test_tabs { BrowserTab, css }
 import server/scenarios { TestClient, becomes_true, wait }
 import ./account { id_of }
+import ./appointments { Appointment, appointment }
 import ./blends { add_blend, revise_blend, use_blend }
 import ./clients { client_of }
 import ./colorists { colorist }
@@ -70,43 +71,77 @@ test "with the network down, the switch hides a closed blend at once, and the pa
   })
 }
 
-type Move = flip | other_version | weigh | back | forward | reload
+type Page = blend | one_bowl | several_bowls
+type Move = flip | other_version | weigh | back | forward | reload | cut_or_mend_network
 
-// How many steps Back and Forward can take and stay at this blend.
-type History { behind: Int = 0, ahead: Int = 0 }
+// `behind` and `ahead` are how many steps Back and Forward can take and stay on this page.
+type Showing {
+  tab: BrowserTab,
+  is_on: Bool = false,
+  is_offline: Bool = false,
+  behind: Int = 0,
+  ahead: Int = 0,
+}
 
-fn History.make(edit self, tab: BrowserTab, move: Move) {
+fn open_page(page: Page) -> BrowserTab {
+  if page is :blend { return open_glow() }
+  Appointment { ana, cleo, details, visit, .. } = appointment()
+  if page is :several_bowls { return ana.open_tab("/visits/{visit}") }
+  roots = ana.send(Server.visits.record(id_of(cleo), gloss(details.bowls[0].formula)))
+  ana.open_tab("/visits/{roots}")
+}
+
+fn Showing.make(edit self, move: Move) {
   match move {
-    :flip => tab.click(switch)
-    :other_version => {
-      tab.click(css(".versions a:not([aria-current])"))
-      self = History { behind: @behind + 1 }
+    :flip => {
+      @tab.click(switch)
+      @is_on = not @is_on
     }
-    :weigh => tab.click("60 g")
+    :other_version => if @tab.count(css(".versions")) > 0 {
+      was = @tab.address()
+      @tab.click(css(".versions a:not([aria-current])"))
+      if @tab.address() != was { (@behind, @ahead) = (@behind + 1, 0) }
+    }
+    :weigh => @tab.type(css(".grams input[aria-label$='mix'], .whole-visit .grams input"), "75")
     :back => if @behind > 0 {
-      tab.back()
-      self = History { behind: @behind - 1, ahead: @ahead + 1 }
+      @tab.back()
+      (@behind, @ahead) = (@behind - 1, @ahead + 1)
     }
     :forward => if @ahead > 0 {
-      tab.forward()
-      self = History { behind: @behind + 1, ahead: @ahead - 1 }
+      @tab.forward()
+      (@behind, @ahead) = (@behind + 1, @ahead - 1)
     }
-    :reload => tab.reload()
+    :reload => if not @is_offline { @tab.reload() }
+    :cut_or_mend_network => {
+      @is_offline = not @is_offline
+      @tab.set_network(if @is_offline { :offline } else { :ok }, optional: true)
+      if not @is_offline { wait(15s) }
+    }
   }
 }
 
-test "however she moves among a blend's versions, the switch is as she last set it" (
+test "whatever she and the network do, the switch is as she set it, and hides what it says" (
+  page: Page,
+  starts_offline: Bool,
   moves: [Move; 6],
 ) with scenarios, test_tabs {
-  set_time_limit(3m)
+  set_time_limit(5m)
   play(() => {
-    tab = open_glow()
-    var history = History {}, is_on = false
-    opening: List<Move> = [:other_version, :flip]
+    var showing = Showing { tab: open_page(page) }
+    showing.make(:other_version)
+    if starts_offline { showing.make(:cut_or_mend_network) }
+    opening: List<Move> = [:flip]
     for move in opening + moves[..] {
-      history.make(tab, move)
-      if move is :flip { is_on = not is_on }
-      expect tab.is_checked(switch) == is_on and shows_inside_ember(tab) != is_on
+      showing.make(move)
+      Showing { tab, is_on, is_offline, .. } = showing
+      expect tab.is_checked(switch) == is_on
+      expect not (is_on and shows_inside_ember(tab))
+
+      // Each recipe has its steps or says that it's waiting, which it does only with good reason.
+      waits = tab.count(css(".recipe [role=status]", text: waiting))
+      expect waits + tab.count(css(".recipe .total")) == tab.count(css(".recipe"))
+      expect waits == 0 or (is_on and is_offline)
+      if not is_offline { expect shows_inside_ember(tab) != is_on }
     }
   })
 }
