@@ -57,6 +57,9 @@
 ### A client's address
 24. The address of a client who isn't a colorist goes only to her and the colorists whom she has chosen now. A share gives it to nobody.
 
+### Showing a recipe to someone
+25. While "Keep my closed blends whole" is on, the screen shows nothing from inside a blend that it keeps whole.
+
 ## Other rules that a user would notice
 - Anyone may be a colorist, under any salon name. The directory shows each one's confirmed email address, so that a client can tell namesakes apart.
 - A colorist sees a client's confirmed email address while she's chosen: in the client's row of her book, on the client's page, and on the form for a new visit. The directory says so before the client chooses. One who chose without being told, on an earlier release or in a tab that was still on one, has no address there until she leaves and chooses again.
@@ -68,6 +71,7 @@
 - A visit that was saved before there were bowls has one, with no name.
 - Each bowl has its own recipe, weight and ticks, and its scale starts from zero. Entered weights survive a reload, and stay with their bowls if those are reordered.
 - "Keep my closed blends whole" is one switch for the page. It stays as it was set through a reload and a change of version, by Back and Forward too. It starts off on a page that's opened from another.
+- Turning that switch on takes every bowl's steps, totals and "As written", and "What you'll need", off the screen at once. The page says that it's waiting until the new recipe comes, and a tick stays if its amount does. On a blend's own page, the switch keeps whole the closed blends inside it, and that blend's own formula is still shown.
 - With two bowls or more, "Weight for the whole visit" shows the sum of their weights. Entering one divides it by the grams mixed that day, with the spare tenths going to the bowls that lost most, and on a tie to the earlier. It may pass 5,000 g. If a bowl would get 0.0 g or more than 5,000 g, the page names the first, and shows no amounts until another weight is entered, for the visit or for a bowl.
 - With two bowls or more, "What you'll need" lists each product and premix once, spelled as in the first bowl that has it. It's ordered as a recipe is, except that developers keep the order of their bowls. Two versions of a blend are two premixes. While a bowl's field has no valid weight, there's no list and no sum.
 - A product that comes from several blends is one line in a recipe. Products are the same if their brand, name and kind are, whatever the capitals. Any kind but a color is shown beside the brand.

@@ -8,7 +8,8 @@ import ./access
 import ./account
 import ./mixing { mentions }
 import ./recipe_specs {
-  adds_up_to, is_recipe_for, is_saved_as, may_open, opens_rightly, shows_no_secret, spells_out,
+  adds_up_to, is_open, is_recipe_for, is_saved_as, may_open, opens_rightly, shows_no_secret,
+  spells_out,
 }
 import ./rounding { Amount }
 import ./state { State }
@@ -39,6 +40,10 @@ pub fn work_out(
   claim adds_up_to(result, weight) and is_recipe_for(result, db, user.id, as_outsider, formula)
   claim every blend in result.opened { not is_secret_from(db, user.id, blend.version_id) }
   claim shows_no_secret(result, db, user.id, as_outsider, formula)
+
+  // The page goes by this to take a recipe off the screen when she asks to keep her blends whole.
+  claim result.opens_closed_blend
+    == (any blend in result.opened { not is_open(db, blend.version_id) })
   claim terminates
 
   opened = open_blends(db, user, formula, as_outsider)

@@ -71,6 +71,20 @@ test "with the network down, the switch hides a closed blend at once, and the pa
   })
 }
 
+test "the switch stays within reach if it's turned off while the network is down"
+    with scenarios, test_tabs {
+  set_time_limit(2m)
+  play(() => {
+    tab = open_glow()
+    tab.click(switch)
+    tab.set_network(:offline)
+    for _ in 0..2 { tab.click(switch) }
+    tab.set_network(:ok)
+    wait(15s)
+    expect tab.is_checked(switch) and shown_steps(tab) == ["Ember 24.0 g", "8N 96.0 g"]
+  })
+}
+
 type Page = blend | one_bowl | several_bowls
 type Move = flip | other_version | weigh | back | forward | reload | cut_or_mend_network
 

@@ -4,7 +4,8 @@ import ../../share/formulas { Grams }
 import ../../src/recipes { Step }
 import ../../src/visits { BowlRecipe, VisitRecipe }
 import ./recipe {
-  Entry, GramsField, Needs, RecipePanels, WholeSwitch, field_text, read_grams, read_weight,
+  Entry, GramsField, Needs, RecipePanels, Waiting, WholeSwitch, field_text, has_own_closed_blend,
+  read_grams, read_weight,
 }
 import ./whole_weight
 
@@ -23,7 +24,8 @@ pub view BowlRecipes(
   var entries = Map<Int, Entry>()  // by bowl
   var whole_entry: WholeEntry? = none
   live has_several = recipe.bowls.size > 1
-  live has_switch = @keeps_whole or recipe.bowls.any(bowl => bowl.recipe.opens_closed_blend)
+  live has_switch = @keeps_whole or recipe.bowls.any(bowl => has_own_closed_blend(bowl.recipe))
+  live is_withheld = @keeps_whole and recipe.bowls.any(bowl => bowl.recipe.opens_closed_blend)
   live in_force = recipe.bowls.map(bowl => BowlWeight {
     bowl_id: bowl.id,
     weight: weight_of(@weights, bowl.id) else bowl.mixed,
@@ -75,6 +77,8 @@ pub view BowlRecipes(
           if @has_switch { <WholeSwitch keeps_whole={edit @keeps_whole}/> }
           if @whole.problem is some(problem) {
             <p class="alert warning" role="alert">{problem}</p>
+          } else if @is_withheld {
+            <Waiting/>
           } else if @has_all_weights {
             <div class="stack" class.is-behind={@is_behind}>
               <h2>"What you'll need"</h2>
@@ -101,6 +105,7 @@ pub view BowlRecipes(
         <RecipePanels
           recipe={bowl.recipe}
           typed={@typed[at]}
+          is_withheld={@is_withheld}
           purpose={if @has_several { " for {bowl.name.trim()}" } else { "" }}
           hides_amounts={@whole.problem is not none}
           on.enter={enter(bowl, value)}

@@ -35,15 +35,21 @@ pub view RecipeView(
   <RecipePanels
     recipe={recipe}
     typed={field_text(@entry, @weight else recipe.weight)}
+    is_withheld={@keeps_whole and recipe.opens_closed_blend}
     on.enter={enter(value)}
   >
     view under_weight() {
-      if @keeps_whole or recipe.opens_closed_blend {
+      if @keeps_whole or has_own_closed_blend(recipe) {
         <WholeSwitch keeps_whole={edit @keeps_whole}/>
       }
     }
     children()
   </RecipePanels>
+}
+
+// It may be taken apart, or still be whole just after the switch has been turned off.
+pub fn has_own_closed_blend(recipe: Recipe) -> Bool {
+  recipe.opens_closed_blend or recipe.steps.any(step => step.is_own_blend)
 }
 
 pub view WholeSwitch(edit keeps_whole: Bool) {
@@ -53,11 +59,17 @@ pub view WholeSwitch(edit keeps_whole: Bool) {
   </label>
 }
 
+pub view Waiting() {
+  <p class="muted" role="status">"Waiting for the recipe with your closed blends whole…"</p>
+}
+
+// `is_withheld` says that the recipe is from before the switch was turned on, and mustn't be seen.
 // `typed` is what's in the weight's field, and `purpose` ends the controls' names, as " for Roots"
 // does. `premix` is drawn under each premix, and `children` at the top of the side column.
 pub view RecipePanels(
   recipe: Recipe,
   typed: Str,
+  is_withheld: Bool,
   purpose: Str = "",
   hides_amounts: Bool = false,
   on.enter: Text,
@@ -71,25 +83,26 @@ pub view RecipePanels(
     <section class="card stack recipe" aria-label="Recipe{purpose}">
       <WeightField typed={typed} purpose={purpose} on.enter={on.enter(value)}/>
       under_weight()
+      if is_withheld { <Waiting/> }
       if @wanted is none {
         <p class="alert warning" role="alert">
           "Enter a weight from 0.1 to 5,000 grams, with at most one decimal."
         </p>
       } else if not hides_amounts {
         // Amounts for another weight mustn't be mixed by mistake, as when the network is down.
-        <div class="stack" class.is-behind={@wanted != recipe.weight}>
-          <Steps steps={recipe.steps} purpose={purpose} premix={premix}/>
-          <Total steps={recipe.steps}/>
+        <div class="stack" class.is-behind={@wanted != recipe.weight} hidden={is_withheld}>
+          <Steps steps={recipe.steps} is_withheld={is_withheld} purpose={purpose} premix={premix}/>
+          if not is_withheld { <Total steps={recipe.steps}/> }
         </div>
       }
     </section>
     <div class="stack beside">
       children()
-      if @wanted is not none and not hides_amounts {
+      if @wanted is not none and not hides_amounts and not is_withheld {
         <div class.is-behind={@wanted != recipe.weight}><Beaker steps={recipe.steps}/></div>
       }
     </div>
-    <FormulaTree recipe={recipe}/>
+    <FormulaTree recipe={recipe} is_withheld={is_withheld}/>
   </div>
 }
 
@@ -140,31 +153,45 @@ view WeightField(typed: Str, purpose: Str, on.enter: Text) {
 }
 
 // Colorists weigh everything into one bowl, so each step says what the scale should then read.
-// A step's tick goes if its amount changes.
-view Steps(steps: [Step], purpose: Str, premix: view(Step)) {
+// A step's tick goes if its amount changes, but not just because it's withheld for a while.
+view Steps(steps: [Step], is_withheld: Bool, purpose: Str, premix: view(Step)) {
   <ol class="steps">
     for i, step in steps key (step.label.ingredient, step.grams.units) {
-      <li>
-        <label>
-          <input
-            type="checkbox"
-            data-never-store=""
-            aria-label="Weighed {step.label.name}{purpose}"
-          />
-          <Named label={step.label}/>
-          <span class="amount">
-            <strong>"{step.grams} g"</strong>
-            if step.grams == 0 {
-              <small class="warning">"too little to weigh"</small>
-            } else {
-              <small>"scale reads {steps[..i + 1].sum(added => added.grams)}"</small>
-            }
-          </span>
-        </label>
-        <PremixNote step={step} premix={premix}/>
-      </li>
+      <StepRow
+        step={step}
+        reading={steps[..i + 1].sum(added => added.grams)}
+        is_withheld={is_withheld}
+        purpose={purpose}
+        premix={premix}
+      />
     }
   </ol>
+}
+
+view StepRow(step: Step, reading: Grams, is_withheld: Bool, purpose: Str, premix: view(Step)) {
+  var is_weighed = false
+
+  if is_withheld { return }
+  <li>
+    <label>
+      <input
+        type="checkbox"
+        data-never-store=""
+        aria-label="Weighed {step.label.name}{purpose}"
+        checked={edit @is_weighed}
+      />
+      <Named label={step.label}/>
+      <span class="amount">
+        <strong>"{step.grams} g"</strong>
+        if step.grams == 0 {
+          <small class="warning">"too little to weigh"</small>
+        } else {
+          <small>"scale reads {reading}"</small>
+        }
+      </span>
+    </label>
+    <PremixNote step={step} premix={premix}/>
+  </li>
 }
 
 // What to fetch before starting. Nothing is weighed from this, so it has no ticks.
