@@ -1,7 +1,7 @@
 # Notes
 
 ## Open questions
-- **Should a client be able to find an ingredient that's inside a closed blend?** The ticket says that a search follows blends down, and one of its reasons is a scalp's reaction. But anyone could then learn a closed blend's ingredients by guessing them, so rule 3 comes first. A search stops at another colorist's closed blend, and the page says so. Only its maker can find those visits by what's inside.
+- **Should "Keep my closed blends whole" also hide a closed blend's formula on that blend's own page?** It doesn't, since nothing would be left to mix. There it keeps whole only the closed blends inside it.
 
 ## Rules that must always hold
 
@@ -71,7 +71,7 @@
 - A visit that was saved before there were bowls has one, with no name.
 - Each bowl has its own recipe, weight and ticks, and its scale starts from zero. Entered weights survive a reload, and stay with their bowls if those are reordered.
 - "Keep my closed blends whole" is one switch for the page. It stays as it was set through a reload and a change of version, by Back and Forward too. It starts off on a page that's opened from another.
-- Turning that switch on takes every bowl's steps, totals and "As written", and "What you'll need", off the screen at once. The page says that it's waiting until the new recipe comes, and a tick stays if its amount does. On a blend's own page, the switch keeps whole the closed blends inside it, and that blend's own formula is still shown.
+- Turning that switch on takes every bowl's steps, totals and "As written", and "What you'll need", off the screen at once. The page says that it's waiting until the new recipe comes, and a tick stays if its amount does.
 - With two bowls or more, "Weight for the whole visit" shows the sum of their weights. Entering one divides it by the grams mixed that day, with the spare tenths going to the bowls that lost most, and on a tie to the earlier. It may pass 5,000 g. If a bowl would get 0.0 g or more than 5,000 g, the page names the first, and shows no amounts until another weight is entered, for the visit or for a bowl.
 - With two bowls or more, "What you'll need" lists each product and premix once, spelled as in the first bowl that has it. It's ordered as a recipe is, except that developers keep the order of their bowls. Two versions of a blend are two premixes. While a bowl's field has no valid weight, there's no list and no sum.
 - A product that comes from several blends is one line in a recipe. Products are the same if their brand, name and kind are, whatever the capitals. Any kind but a color is shown beside the brand.
@@ -86,7 +86,7 @@
 - A list of visits has the newest first, 30 to a page, and shows each bowl's name and colors.
 - "Find by ingredient" searches the visits that a colorist recorded and those shared with her in her book, and her own in "My color". It takes the whole name of a product or a blend, or a product's brand, a space and its name. Capitals, outer spaces and a product's kind don't matter. A blend goes by the name that it has today.
 - In that search, and in the names that it's compared with, ‘ and ’ count as ', and any run of white space, no-break spaces included, counts as one space. Accents matter, and ı isn't i. Recipes and shelves tell those apostrophes and inner spaces apart.
-- That search looks in every bowl, and follows blends down at the versions that were written. Any amount counts. It looks inside the blends that are open today and her own closed ones, and finds any other by its name alone.
+- That search looks in every bowl, and follows blends down at the versions that were written. Any amount counts. It looks inside the blends that are open today and her own closed ones, and finds any other by its name alone. So it stays out of another colorist's closed blend, for the client too, and even if that premix was supplied.
 - It searches as she types. The visits that it finds take the place of the book's lists, or of hers, with their count, and in a visit with several bowls those that matched are marked. A reload or a change of page keeps the search, and changing it goes to the first page. More than 200 characters, even if they're spaces, is refused at the field, and nothing is listed.
 - A colorist keeps the visits that she recorded after their client has left her. Leaving a colorist doesn't stop a share with her.
 - A share ends at midnight in the time zone where the client was when she chose its last day. An unknown time zone means UTC.
@@ -95,7 +95,7 @@
 - While the visit's colorist can still correct or delete it, the Share dialog says so, gives the day and time when that ends, and says that she can't once the client has left her. Otherwise it says nothing of this. Only the client is sent that time, since it would tell a reader whether she has left.
 - Sharing a visit with the same colorist again replaces the date. "Change date" is refused if the share has been stopped or changed while that was on its way.
 - A request for a premix names its sender, but no client, visit or bowl, though the maker may guess. It suggests what the whole visit needs, kept within 0.1 to 5,000 g. A colorist has one request waiting for each premix at a time.
-- "Use for a new visit" copies every bowl, with its name, place, grams mixed and minutes. A bowl's formula is copied as written if the colorist may mix all of its blends. Otherwise its parts are that bowl's recipe in grams, with every closed blend whole. The copy is hers, and outlasts the share.
+- "Use for a new visit" copies every bowl, with its name, place, grams mixed and minutes. A bowl's formula is copied as written if the colorist may mix all of its blends. Otherwise its parts are that bowl's recipe in grams, with every closed blend whole. An unsaved copy ends with its share. Only a saved one, which is hers, outlasts it.
 - Those grams are at the weight mixed that day, or 10 times that, or 100 times, and so on: the first at which every amount is at least 2.0 g. If that would pass 5,000 g, they're at 5,000 g. Whatever is still 0.0 g there is left out, and the form names it at that bowl, wherever that's moved. "Grams mixed" is that day's weight either way. If a bowl would have more than 40 lines, the whole copy is refused, and the bowl is named.
-- A visit or a blend that isn't saved yet is kept on the device until it's saved or canceled, or its writer is signed out. Text in "Add an ingredient" isn't kept with it. "Keep it closed" is switched on again when a new blend comes back. If a bowl of a copy would now leave out other ingredients than it did in the draft, as when a blend has been closed, the draft doesn't come back, and what was typed in it is listed under the form.
+- A visit or a blend that isn't saved yet is kept on the device until it's saved or canceled, or its writer is signed out. Text in "Add an ingredient" isn't kept with it, and a copy doesn't come back once its share has ended. "Keep it closed" is switched on again when a new blend comes back. If a bowl of a copy would now leave out other ingredients than it did in the draft, as when a blend has been closed, the draft doesn't come back, and what was typed in it is listed under the form.
 - Someone who has become a colorist stays one. Nothing but a code to join or a link to reset a password is sent by mail.

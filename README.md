@@ -3,7 +3,7 @@
 A salon formula book in which a client's hair color travels with her, and house blends keep their secrets.
 
 - **A colorist** stocks a shelf, writes house blends, which can hold other blends, and marks each open or closed. She records each client's visit as up to eight bowls, each in parts of products and blends.
-- **A client** chooses her colorists, sees her own visits, and shares one with another colorist until a date.
+- **A client** chooses her colorists, who then see her email address. She sees her own visits, and shares one with another colorist until a date.
 - **That reader** enters a weight, for a bowl or for the whole visit, and gets a recipe to measure out for each bowl, with a list of all that she'll need. A closed blend is listed as a premix, which she requests from its maker. She can then carry the recipe on in her own book.
 - **Each of them** can find her visits by a product or a blend that they used, as when a shade is discontinued. A search can't see into another colorist's closed blend. It ignores capitals, the kind of apostrophe, and the kind and number of spaces. But accents matter, and ı isn't i: "L'Oreal" doesn't find L'Oréal, nor "ışık" IŞIK.
 
@@ -30,6 +30,7 @@ Of the recipe for a bowl or a blend, at any weight:
 - The amounts are never negative, and add up to exactly the weight (1). Any formula can be scaled to any weight, and taking blends apart always ends (6).
 - Another colorist's closed blend is never taken apart. Nor is the reader's own, if she asks to see the recipe as others do (3).
 - Every other blend that the recipe comes to is taken apart.†
+- The recipe says whether it has taken a closed blend apart. That the page then hides it when she asks is only tested (25).
 - Each ingredient is listed once, and its amount is less than a tenth of a gram from its true share (2).† Products that differ in brand, name or kind are never weighed as one.
 
 Of a whole visit:
@@ -56,6 +57,7 @@ Of who sees what:
 - A visit and its recipe are given to exactly its client, the colorist who recorded it, and a reader whose share hasn't ended (10). It's listed for nobody else. A list has at most 30 to a page. Its counts, and that it leaves none out, are only tested.
 - Only a visit's client gets the list of its readers, and a share with someone else makes no difference to the visit or its recipe (13). That the list names every reader is only tested.
 - The client is told until when a visit can be corrected, exactly while it still can be. Nobody else is told (9).
+- A client's row in a colorist's book, and her page there, have just the address that's saved with her present choice of that colorist. It can be read only for that colorist, and leaving removes it. Choosing saves one exactly if her page says that she was told, and choosing again without leaving changes nothing (24). That it's her own address, that the book lists every client, and that no other call saves the address or takes it from her account, are only tested.
 - A saved premix request has only who sent it and when, the blend and its maker, and the weight and message that she sent. The lists of requests don't depend on any visit, share or choice of colorist. That only its sender and the maker see a request is only tested.
 - A share ends at the midnight after its last day, in the time zone that the page sent, and stopping it removes it (12). "Change date" works only if the share is still there, with the date that she saw. For a last day from the year 9998 on, the midnight is only tested.
 - A new blend is saved closed if its maker says so, and she can always close one. Revising or retiring a blend never opens it. That nothing else but "Open" does, and that an "Open" which arrives late can't undo a newer "Close", are only tested.
@@ -76,10 +78,12 @@ These are checked on every change, and of all the saved rows at a start if anoth
 - However a share is saved, it ends from 14 hours before the end of its last day in UTC to 12 hours after.
 
 ### Only tested
-- A call that's allowed is accepted. Apart from reading a visit, its recipe or its readers, searching by an ingredient, stopping a share and closing a blend, the proofs would pass a server that refused everything. So generated runs of adding, revising, closing, recording, sharing, requesting and waiting are compared with a plain model, by the recipes, copies and searches that follow. The built server is checked with eight bowls of blends nested 200 deep, and with one person's lists holding 4,000 visits of the largest bowl and 60 of eight such bowls. It searches both.
-- A secret doesn't leak by another route, as through a list, a count or a refusal, or by being copied when it's saved. Scenes are played twice with different secrets, and outsiders' replies are compared. How long a reply takes isn't. The secrets are what's in a closed blend (also one that's revised, was once open or holds another's premix or another bowl's ingredients), a visit's other readers, a client's other visits, whether she has left a visit's colorist, and which visit a premix is for.
+- A call that's allowed is accepted. Apart from reading a visit, its recipe or its readers, searching by an ingredient, stopping a share, leaving a colorist and closing a blend, the proofs would pass a server that refused everything. So generated runs of adding, revising, closing, recording, sharing, requesting and waiting are compared with a plain model, by the recipes, copies and searches that follow. The built server is checked with eight bowls of blends nested 200 deep, and with one person's lists holding 4,000 visits of the largest bowl and 60 of eight such bowls. It searches both.
+- A secret doesn't leak by another route, as through a list, a count or a refusal, or by being copied when it's saved. Scenes are played twice with different secrets, and outsiders' replies are compared. How long a reply takes isn't. The secrets are what's in a closed blend (also one that's revised, was once open or holds another's premix or another bowl's ingredients), a visit's other readers, a client's other visits, whether she has left a visit's colorist, whether she gave a colorist her address, and which visit a premix is for.
 - The names and swatches on a recipe, and all that the page shows or sends, including its totals, how it reads a typed weight, what a request suggests, its drafts, its warnings and the client's time zone.
-- A visit that was saved before there were bowls becomes one unnamed bowl. A scene starts on data that the earlier program wrote, which is in src/before_bowls/.
+- No form saves a formula while an ingredient is waiting to be added (23). The server never sees that text, so generated runs of typing, keys and saves try all four forms.
+- "Keep my closed blends whole" stays as it was set, and hides what's inside them (25). Generated runs try it with versions, Back, reloads and a network that comes and goes.
+- A visit that was saved before there were bowls becomes one unnamed bowl, and an earlier choice of a colorist has no address. Scenes start on data that the earlier program wrote, which is in src/before_bowls/.
 - Whom a search of the directory finds.
 
 Nothing stops a colorist from writing a secret in a visit's notes, or a reader from copying a recipe down while it's shared.
@@ -103,7 +107,7 @@ For a hosting service, run `stet release --verify --target x86_64-linux-gnu` and
 - DATA is the folder that it saves in, which has to be on a disk that lasts. After the first start, set DATA_THERE=1, so that it won't start empty if that disk is missing. Back it up with `out/backup --from FOLDER --to NEW_FOLDER`, and never with cp.
 - SMTP is the mail relay's HOST:PORT, and SMTP_LOGIN is user:password@HOST if it needs a login. MAIL_FROM is the sender's address, and SITE_URL is where a mail's links lead. Nobody can join until mail can be sent. To try the built server without a relay, set SMTP=log, which prints each mail.
 
-The release that brought bowls converts the saved visits as it starts, and an earlier one can't read them after that. So take a backup first.
+The release that brought bowls converts the saved visits as it starts, and an earlier one can't read them after that. Nor can a release from before clients' addresses start once a client has given hers. So take a backup first.
 
 Before you let the public in, know that:
 - **One account can crowd a list or fill the server.** Anyone can join, there are no quotas, and nobody can decline a share or block someone. A stranger's shares push a colorist's real ones to later pages, and every visit is held in memory, at up to about 20 KB for each bowl. A recipe of thousands of nested blends also holds up everyone's saves whenever one of its premixes is requested, for about a second if eight bowls each have 4,000. Such a visit takes about eight seconds to copy, and its recipes need more memory than a request may have. With 2,000 in each bowl, they still fit. A search by ingredient reads all of her visits each time that she types, which takes about three seconds if she has 4,000 of the very largest.
