@@ -237,10 +237,16 @@ test "a reader and a colorist who has been left can't tell that a client gave he
       () => choose_both(cleo, left, kept, was_told: false),
     )
 
-    beas = bea.send(Server.visits.record(id_of(cleo), gloss([product("6N", 1)])))
+    plain = gloss([product("6N", 1)])
+    beas = bea.send(Server.visits.record(id_of(cleo), plain))
     for shared in [visit, beas] { share_with(cleo, shared, di) }
     cleo.send(Server.clients.leave(left))
-    guess_by_correcting(di, joined("Dara"), beas, [version_of(ana, "Ember")])
+    dara = joined("Dara")
+    for outsider in [copy bea, copy di] {
+      guess_by_correcting(outsider, dara, beas, [version_of(ana, "Ember")])
+      _ = outsider.post_call(Server.visits.delete(beas, Seen.of(plain)))
+    }
+
     use_accounts([bea, di])
   })
 }
