@@ -91,6 +91,7 @@ pub view FormulaField(
     <div class="adding">
       // An Enter that the list doesn't use would send the form, even with Shift.
       <div on.keydown={if event.key == "Enter" { event.prevent_default() }}>
+        // The form heeds `form-problem` only if `form-part` ties the field to its draft.
         <combobox.Combobox
           form-part={edit @lines}
           form-problem={
