@@ -30,24 +30,24 @@ Of the recipe for a bowl or a blend, at any weight:
 - The amounts are never negative, and add up to exactly the weight (1). Any formula can be scaled to any weight, and taking blends apart always ends (6).
 - Another colorist's closed blend is never taken apart. Nor is the reader's own, if she asks to see the recipe as others do (3).
 - Every other blend that the recipe comes to is taken apart.†
-- The recipe says whether it has taken a closed blend apart. That the page then hides it when she asks is only tested (25).
+- The recipe says whether it has taken a closed blend apart. That the page then hides it when she asks is only tested (21).
 - Each ingredient is listed once, and its amount is less than a tenth of a gram from its true share (2).† Products that differ in brand, name or kind are never weighed as one.
 
 Of a whole visit:
-- Every bowl is there, in order, with its name, minutes and grams mixed, at the weight that was entered for it (19).
-- "What you'll need" has each of the bowls' ingredients once, and nothing else. Each amount is exactly the sum of the bowls' amounts, and together they're the sum of the bowls' weights (20). Its order is only tested.
-- When a weight for the whole visit is divided, the bowls' weights add up to exactly that, and each is less than a tenth of a gram from its true share (20). It isn't refused if every true share is from 0.1 to 5,000 g. Which bowls get the spare tenths, and which one a refusal names, are only tested.
+- Every bowl is there, in order, with its name, minutes and grams mixed, at the weight that was entered for it (17).
+- "What you'll need" has each of the bowls' ingredients once, and nothing else. Each amount is exactly the sum of the bowls' amounts, and together they're the sum of the bowls' weights (18). Its order is only tested.
+- When a weight for the whole visit is divided, the bowls' weights add up to exactly that, and each is less than a tenth of a gram from its true share (18). It isn't refused if every true share is from 0.1 to 5,000 g. Which bowls get the spare tenths, and which one a refusal names, are only tested.
 
 Of each bowl that "Use for a new visit" copies:
 - It keeps its place, name, minutes and grams mixed.
 - Its formula is either as it was written, or the recipe's grams at some weight, each less than a tenth of a gram from its true share.† Unless that weight is 5,000 g, every part is at least 2.0 and nothing is left out.
 - Each of the recipe's ingredients is in the copy, or is listed as left out (16). What's left out is less than a tenth of a gram in 5,000 g.†
-- Neither the copy, that list nor a refusal depends on what's in any closed blend, not even the copier's own (17).
+- Neither the copy, that list nor a refusal depends on what's in any closed blend, not even the copier's own (3).
 - Which formulas are copied as written, which weight is chosen, when a copy is refused and which bowl that names, are only tested.
 
 Of "Find by ingredient":
-- It searches her book or her own color, as she asked, and only the visits that she may read at that moment (22).
-- It counts exactly those that have the product or blend in a bowl, each once (21). It looks to any depth, but stops at another colorist's closed blend.
+- It searches her book or her own color, as she asked, and only the visits that she may read at that moment (10).
+- It counts exactly those that have the product or blend in a bowl, each once (19). It looks to any depth, but stops at another colorist's closed blend.
 - A page has only those visits, with none twice, and exactly the bowls that match are marked.
 - What's in another colorist's closed blend makes no difference to the result (3).
 - The order of the visits, that the pages leave none out, and that a search ends, are only tested.
@@ -57,7 +57,7 @@ Of who sees what:
 - A visit and its recipe are given to exactly its client, the colorist who recorded it, and a reader whose share hasn't ended (10). It's listed for nobody else. A list has at most 30 to a page. Its counts, and that it leaves none out, are only tested.
 - Only a visit's client gets the list of its readers, and a share with someone else makes no difference to the visit or its recipe (13). That the list names every reader is only tested.
 - The client is told until when a visit can be corrected, exactly while it still can be. Nobody else is told (9).
-- A client's row in a colorist's book, and her page there, have just the address that's saved with her present choice of that colorist. It can be read only for that colorist, and leaving removes it. Choosing saves one exactly if her page says that she was told, and choosing again without leaving changes nothing (24). That it's her own address, that the book lists every client, and that no other call saves the address or takes it from her account, are only tested.
+- A client's row in a colorist's book, and her page there, have just the address that's saved with her present choice of that colorist. It can be read only for that colorist, and leaving removes it. Choosing saves one exactly if her page says that she was told, and choosing again without leaving changes nothing (22). That it's her own address, that the book lists every client, and that no other call saves the address or takes it from her account, are only tested.
 - A saved premix request has only who sent it and when, the blend and its maker, and the weight and message that she sent. The lists of requests don't depend on any visit, share or choice of colorist. That only its sender and the maker see a request is only tested.
 - A share ends at the midnight after its last day, in the time zone that the page sent, and stopping it removes it (12). "Change date" works only if the share is still there, with the date that she saw. For a last day from the year 9998 on, the midnight is only tested.
 - A new blend is saved closed if its maker says so, and she can always close one. Revising or retiring a blend never opens it. That nothing else but "Open" does, and that an "Open" which arrives late can't undo a newer "Close", are only tested.
@@ -66,7 +66,7 @@ Of every change that anyone can make:
 - People change only their own name, salon and shelf.
 - Only the client adds, changes or stops a share. It can only be with a colorist, and can't be saved with an end that has passed. A share also goes when its visit is deleted (11).
 - Only the client chooses or leaves her colorists, and only one whom she has chosen records her visits (8). Only that colorist corrects or deletes them, while she's still chosen, and for less than seven days (9).
-- If a visit has several bowls, each has a name, and no two match (18). That it has 1 to 8 is checked on every call.
+- If a visit has several bowls, each has a name, and no two match (17). That it has 1 to 8 is checked on every call.
 - Only its maker changes, opens or closes a blend, and a saved version of one never changes (4, 5).
 - A blend holds only versions that were already saved. The formula of a blend or a bowl has no blends but its writer's own, and premixes that she's been supplied (6, 7).
 - Only a colorist requests a premix. It has to be one that she's been supplied before, or that stays whole in a recipe that she can read at that moment (14).†
@@ -81,8 +81,8 @@ These are checked on every change, and of all the saved rows at a start if anoth
 - A call that's allowed is accepted. Apart from reading a visit, its recipe or its readers, searching by an ingredient, stopping a share, leaving a colorist and closing a blend, the proofs would pass a server that refused everything. So generated runs of adding, revising, closing, recording, sharing, requesting and waiting are compared with a plain model, by the recipes, copies and searches that follow. The built server is checked with eight bowls of blends nested 200 deep, and with one person's lists holding 4,000 visits of the largest bowl and 60 of eight such bowls. It searches both.
 - A secret doesn't leak by another route, as through a list, a count or a refusal, or by being copied when it's saved. Scenes are played twice with different secrets, and outsiders' replies are compared. How long a reply takes isn't. The secrets are what's in a closed blend (also one that's revised, was once open or holds another's premix or another bowl's ingredients), a visit's other readers, a client's other visits, whether she has left a visit's colorist, whether she gave a colorist her address, and which visit a premix is for.
 - The names and swatches on a recipe, and all that the page shows or sends, including its totals, how it reads a typed weight, what a request suggests, its drafts, its warnings and the client's time zone.
-- No form saves a formula while an ingredient is waiting to be added (23). The server never sees that text, so generated runs of typing, keys and saves try all four forms.
-- "Keep my closed blends whole" stays as it was set, and hides what's inside them (25). Generated runs try it with versions, Back, reloads and a network that comes and goes.
+- No form saves a formula while an ingredient is waiting to be added (20). The server never sees that text, so generated runs of typing, keys and saves try all four forms.
+- "Keep my closed blends whole" stays as it was set, and hides what's inside them (21). Generated runs try it with versions, Back, reloads and a network that comes and goes.
 - A visit that was saved before there were bowls becomes one unnamed bowl, and an earlier choice of a colorist has no address. Scenes start on data that the earlier program wrote, which is in src/before_bowls/.
 - Whom a search of the directory finds.
 

@@ -134,7 +134,7 @@ pub spec fn is_no_secret(
 
 // ## Bowls
 
-// Rule 18.
+// Rule 17.
 pub spec fn have_own_names(bowls: [Bowl]) -> Bool {
   bowls.size == 1 or every at, bowl in bowls {
     unicode.name_key(bowl.name) != "" and every earlier in 0..at {
@@ -143,7 +143,7 @@ pub spec fn have_own_names(bowls: [Bowl]) -> Bool {
   }
 }
 
-// Rule 19. The weight is the first that was entered for this bowl, or else what was mixed that day.
+// Rule 17. The weight is the first that was entered for this bowl, or else what was mixed that day.
 pub spec fn is_recipe_for_bowl(
   shown: BowlRecipe,
   db: State,
@@ -162,7 +162,7 @@ pub spec fn is_recipe_for_bowl(
     and shows_no_secret(shown.recipe, db, user_id, as_outsider, bowl.formula)
 }
 
-// Rule 20. Each ingredient of the steps is listed once, with exactly what they use, and nothing
+// Rule 18. Each ingredient of the steps is listed once, with exactly what they use, and nothing
 // else is listed.
 pub spec fn is_sum_of(needs: [Step], steps: [Step]) -> Bool {
   needs.sum(need => need.grams.units) == steps.sum(step => step.grams.units)

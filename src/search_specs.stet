@@ -84,7 +84,7 @@ pub spec fn is_searched(
     }
 }
 
-// Rules 21 and 22. The count is of just the visits that should be found, and the page has only
+// Rules 10 and 19. The count is of just the visits that should be found, and the page has only
 // those, each once.
 pub spec fn lists_matches(
   listing: Listing,

@@ -9,7 +9,7 @@ pub data Misfit { at: Size, grams: Grams }
 pub fn divide(whole: Grams, mixed: [Weight]) -> List<Weight> fails Misfit {
   require not mixed.is_empty()
 
-  // Rule 20, and each bowl is less than a tenth of a gram from its true share.
+  // Rule 18, and each bowl is less than a tenth of a gram from its true share.
   claim if succeeds {
     result.size == mixed.size and result.sum(weight => weight.units) == whole.units
   }
