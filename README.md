@@ -88,6 +88,15 @@ These are checked on every change, and of all the saved rows at a start if anoth
 
 Nothing stops a colorist from writing a secret in a visit's notes, or a reader from copying a recipe down while it's shared.
 
+## Limits
+- "Add an ingredient" offers 60 matches at most, without saying so, and an exact name isn't put first.
+- A new blend's draft that comes back a second time can have "Keep it closed" still off.
+- A premix request that has just arrived takes the top place, where a maker may be about to answer another.
+- An address with a look-alike letter can pass for a colorist's. Typing her whole address finds only her.
+- A share that's sent offline can't be canceled. It goes through later, and can be stopped then.
+- If a blend is opened while an unsaved copy holds it unsupplied, its line reads "A blend that you can't use".
+- Nobody can find a visit by what's inside a supplied premix, unless its maker can read that visit.
+
 ## Finding your way
 - src/state.stet has the saved data, src/rules.stet what every change has to follow, and src/access.stet who may see what.
 - src/mixing.stet scales a formula, and src/recipes.stet decides which blends it takes apart for each reader. src/rounding.stet makes the amounts whole tenths, and src/needs.stet adds up a visit's bowls.
@@ -110,5 +119,5 @@ For a hosting service, run `stet release --verify --target x86_64-linux-gnu` and
 The release that brought bowls converts the saved visits as it starts, and an earlier one can't read them after that. Nor can a release from before clients' addresses start once a client has given hers. So take a backup first.
 
 Before you let the public in, know that:
-- **One account can crowd a list or fill the server.** Anyone can join, there are no quotas, and nobody can decline a share or block someone. A stranger's shares push a colorist's real ones to later pages, and every visit is held in memory, at up to about 20 KB for each bowl. A recipe of thousands of nested blends also holds up everyone's saves whenever one of its premixes is requested, for about a second if eight bowls each have 4,000. Such a visit takes about eight seconds to copy, and its recipes need more memory than a request may have. With 2,000 in each bowl, they still fit. A search by ingredient reads all of her visits each time that she types, which takes about three seconds if she has 4,000 of the very largest.
+- **One account can crowd a list or fill the server.** Anyone can join, there are no quotas, and nobody can decline a share or block someone. A stranger's shares push a colorist's real ones to later pages, and every visit is held in memory, at up to about 20 KB for each bowl. A recipe of thousands of nested blends also holds up everyone's saves whenever one of its premixes is requested, for about a second if eight bowls each have 4,000, or nearly four if those blends have 40 lines each. Such a visit takes about eight seconds to copy, and its recipes need more memory than a request may have. With 2,000 in each bowl, they still fit. A search by ingredient reads all of her visits each time that she types, which takes about three seconds if she has 4,000 of the very largest.
 - **Setting the server's clock back brings back what had run out.** A share that had ended works again, and a visit whose seven days were over can be corrected or deleted again, until the clock gets back to their end. Those that are still running last that much longer. A share that was stopped stays stopped, and blends and recipes aren't affected.
