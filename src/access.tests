@@ -4,21 +4,25 @@ import server/access_test { Customer }
 import server/request_search
 import server/scenarios { Reply, TestClient, anonymous }
 import server/two_worlds
-import ./account { id_of, joined, reset_password }
-import ./blends { Details, add_blend, open_blend, revise_blend, use_blend }
-import ./clients { client_of }
-import ./colorists { colorist }
-import ./main { play }
-import ./mixing { blend, product }
-import ./premixes { ask, version_of }
-import ./search { Scope }
-import ./sharing { extend_share, share_with }
-import ./visits { Story, day, gloss, gloss_of, read, story, taken_apart, timed }
 import ../share/bowls { Bowl, BowlWeight }
 import ../share/formulas { Line }
 import ../share/products { Kind, Product }
-import ./shelf
+import ./account
+import ./blends { Details }
+import ./clients
+import ./main { play }
+import ./premixes
 import ./repeats
+import ./search { Scope }
+import ./sharing
+import ./shelf
+import ./visits
+import ./testing/actions {
+  add_blend, ask, extend_share, open_blend, read, revise_blend, share_with, use_blend, version_of,
+}
+import ./testing/people { client_of, colorist, id_of, joined, reset_password }
+import ./testing/samples { blend, day, gloss, gloss_of, product, timed }
+import ./testing/stories { Story, story, taken_apart }
 
 test "each route keeps one circle of people apart from another" with scenarios {
   set_time_limit(10m)

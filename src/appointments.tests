@@ -3,53 +3,16 @@ import calls { Edit }
 import test_tabs { BrowserTab, css }
 import server/scenarios { TestClient, becomes_true, wait }
 import ../share/bowls { Bowl, BowlWeight }
-import ../share/formulas { Line, Parts }
 import ../share/labels { Band }
-import ../share/products { Product }
-import ./account { id_of, signed_in_again }
-import ./blends { add_blend, revise_blend, use_blend }
-import ./clients { client_of }
-import ./colorists { colorist }
 import ./main { play, play_on }
-import ./mixing { product }
-import ./premixes { ask, version_of }
-import ./recipes { developer, shown_steps }
-import ./sharing { share_with }
-import ./visits { Details, gloss_of, with_premix }
-
-pub fn ten_vol(parts: Parts) -> Line {
-  Line { ingredient: :product(Product { name: "10 vol", kind: :developer, swatch: :cream }), parts }
-}
-
-pub type Appointment {
-  pub ana: TestClient,
-  pub bea: TestClient,
-  pub cleo: TestClient,
-  pub ember: Text,
-  pub details: Details,
-  pub visit: Text,
-}
-
-// Ana has mixed three bowls for Cleo, who has chosen Bea too and shared the visit with her. Ember
-// is closed, and is also inside Glow, which is open.
-pub fn appointment() -> Appointment {
-  (ana, bea) = (colorist("Ana"), colorist("Bea"))
-  cleo = client_of(ana, "Cleo")
-  cleo.send(Server.clients.choose(id_of(bea)))
-  ember = add_blend(ana, "Ember", [product("6R", 4), product("Gold", 1)], true)
-  _ = add_blend(ana, "Glow", [use_blend(ana, "Ember", 1), product("8N", 3)], false)
-  roots = [use_blend(ana, "Glow", 2), product("7C", 1), developer(3)]
-  lengths = [use_blend(ana, "Ember", 1), product("8N", 2), ten_vol(6)]
-  details = gloss_of([
-    Bowl { id: 7, name: "Roots", formula: roots, weight: 60, minutes: 35 },
-    Bowl { id: 0, name: "Lengths", formula: lengths, weight: 90, minutes: 20 },
-    Bowl { id: 1, name: "Toner", formula: [product("9V", 1), ten_vol(2)], weight: 30 },
-  ])
-
-  visit = ana.send(Server.visits.record(id_of(cleo), details))
-  share_with(cleo, visit, bea)
-  Appointment { ana, bea, cleo, ember, details, visit }
-}
+import ./premixes
+import ./sharing
+import ./visits { Details }
+import ./testing/actions { ask, revise_blend, use_blend, version_of }
+import ./testing/people { client_of, colorist, id_of, reset_password, signed_in_again }
+import ./testing/samples { developer, gloss_of, product, ten_vol }
+import ./testing/screens { amounts_in, open_visit, shown_steps, steps_of }
+import ./testing/stories { Appointment, appointment, with_premix }
 
 // ## Saving
 
@@ -139,20 +102,6 @@ test "a visit in a list shows each bowl's name and colors" with scenarios, test_
       Band { swatch: :cream, is_closed: false, parts: 2 },
     ]
   })
-}
-
-pub fn open_visit(person: TestClient, visit: Str) -> BrowserTab {
-  person.open_tab("/visits/{visit}")
-}
-
-// The names and amounts in the part of the page that this selector finds.
-fn amounts_in(tab: BrowserTab, part: Str) -> Text {
-  (names, grams) = (tab.texts(css("{part} .name")), tab.texts(css("{part} .amount strong")))
-  List.filled_by(names.size, i => "{names[i]} {grams[i].replace(" g", "")}").join(", ")
-}
-
-pub fn steps_of(tab: BrowserTab, bowl: Str) -> Text {
-  amounts_in(tab, "[aria-label='{bowl}'] .steps")
 }
 
 fn totals(tab: BrowserTab) -> Text { tab.texts(css(".recipe .total strong")).join(", ") }
@@ -485,7 +434,7 @@ pub fn play_on_old_data(scene: fn()) {
 
 // A scene's password hashes match only each other, so she sets her password afresh.
 pub fn returning(name: Str) -> TestClient {
-  account.reset_password(name)
+  reset_password(name)
   signed_in_again(name)
 }
 

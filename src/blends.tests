@@ -1,33 +1,11 @@
-import test_tabs { BrowserTab, css }
-import server/scenarios { TestClient, wait }
-import ../share/formulas { Line, Parts }
-import ./account { joined }
-import ./colorists { colorist }
+import test_tabs { css }
+import server/scenarios { wait }
 import ./main { play }
-import ./mixing { blend, product }
-import ./pantry
-import ./recipes { shown_steps }
 import ./shelf
-
-pub fn add_blend(maker: TestClient, name: Name, formula: Formula, is_closed: Bool) -> Text {
-  maker.send(Server.blends.add(Details { name, formula }, is_closed))
-}
-
-// A line for the blend that this colorist is offered under that name.
-pub fn use_blend(person: TestClient, name: Str, parts: Parts) -> Line {
-  offered = person.send(Server.pantry.contents()).offered
-  found = offered.first_where(label => label.name == name) else panic("{name} isn't offered")
-  Line { ingredient: found.ingredient, parts }
-}
-
-pub fn revise_blend(maker: TestClient, id: Str, formula: Formula) {
-  saved = maker.send(Server.blends.one(id)).details
-  _ = maker.send(Server.blends.revise(id, Edit.of(saved, Details { ..saved, formula })))
-}
-
-pub fn open_blend(maker: TestClient, id: Str) {
-  maker.send(Server.blends.open(Seen.of(maker.send(Server.blends.one(id)).revision)))
-}
+import ./testing/actions { add_blend, open_blend, revise_blend }
+import ./testing/people { colorist, joined }
+import ./testing/samples { blend, product }
+import ./testing/screens { add_ingredient, shown_steps }
 
 test "a new formula makes a new version, but a new name doesn't" with scenarios {
   play(() => {
@@ -82,12 +60,6 @@ test "a blend needs a colorist, a name of its own and blends that exist" with sc
 }
 
 // ## Through the page
-
-pub fn add_ingredient(tab: BrowserTab, name: Str, parts: Str) {
-  tab.type("Add an ingredient", name)
-  tab.press("enter")
-  tab.type("Parts of {name}", parts)
-}
 
 test "a colorist writes a blend, which starts closed, and then revises it"
     with scenarios, test_tabs {

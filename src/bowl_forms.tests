@@ -1,46 +1,16 @@
 // Writing several bowls in the forms for a visit.
 import calls { Edit }
-import test_tabs { BrowserTab, css, in_row }
+import test_tabs { css }
 import server/scenarios { wait }
 import ../share/bowls { Bowl }
-import ./account { id_of }
-import ./blends { revise_blend }
-import ./appointments { Appointment, appointment, steps_of, ten_vol }
 import ./main { play }
-import ./mixing { product }
 import ./shelf
-import ./visits { gloss_of }
-
-// A control in the bowl that has this place, counting from 1.
-pub fn in_bowl(place: Int, target: Str) -> Text { in_row("Bowl {place}", target) }
-
-pub fn bowl_part(place: Int, selector: Str) -> Text {
-  css("[aria-label='Bowl {place}'] {selector}")
-}
-
-fn add_to(tab: BrowserTab, place: Int, name: Str, parts: Str) {
-  tab.type(in_bowl(place, "Add an ingredient"), name)
-  tab.press("enter")
-  tab.type(in_bowl(place, "Parts of {name}"), parts)
-}
-
-// Each bowl's name, grams, minutes and lines, as the form has them.
-pub fn written_bowls(tab: BrowserTab) -> List<Text> {
-  List.filled_by(tab.count(css(".bowl-fields")), at => {
-    facts = ["Bowl name", "Grams mixed", "Processing minutes"].map(
-      label => tab.value(in_bowl(at + 1, label))
-    )
-    lines = tab.texts(bowl_part(at + 1, ".formula li .name"))
-      .map(name => "{name} {tab.value(in_bowl(at + 1, "Parts of {name}"))}")
-    "{facts.join("/")}: {lines.join(", ")}"
-  })
-}
-
-pub fn move_up(tab: BrowserTab, place: Int, times: Int) {
-  tab.press_in(css(".bowl-order li:nth-child({place}) button"), "space")
-  for _ in 0..times { tab.press("up") }
-  tab.press("space")
-}
+import ./visits
+import ./testing/actions { revise_blend }
+import ./testing/people { id_of }
+import ./testing/samples { gloss_of, product, ten_vol }
+import ./testing/screens { add_to, expect_mistake_at, in_bowl, move_up, steps_of, written_bowls }
+import ./testing/stories { Appointment, appointment }
 
 test "a colorist adds, removes and reorders bowls, and her draft keeps them all"
     with scenarios, test_tabs {
@@ -114,13 +84,6 @@ test "a mistake is shown at its bowl, wherever that's been moved, and nothing is
     for _ in 3..8 { tab.click("Add a bowl") }
     expect tab.count(css(".bowl-fields")) == 8 and not tab.is_visible("Add a bowl")
   })
-}
-
-pub fn expect_mistake_at(tab: BrowserTab, place: Int, message: Str) {
-  wait(1s)
-  tab.click("Save visit")
-  expect tab.count(css(".field-error, .form-error")) == 1
-  expect tab.has_text(bowl_part(place, ".field-error"), message)
 }
 
 test "a correction's draft keeps apart the lines that several bowls have"

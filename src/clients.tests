@@ -1,26 +1,14 @@
 import calls { Edit }
 import test_tabs { css }
 import server/scenarios { TestClient, becomes_true, kill, start, wait }
-import ./account { id_of, joined }
 import ./appointments { play_on_old_data, returning }
-import ./colorists { colorist }
 import ./main { play }
-import ./mixing { product }
-import ./sharing { share_with }
-import ./visits { gloss }
-import ./search
 import ./repeats
-
-// As the directory does it.
-fn choose_as_told(client: TestClient, chosen: TestClient) {
-  client.send(Server.clients.choose(id_of(chosen), was_told: true))
-}
-
-pub fn client_of(chosen: TestClient, name: Str) -> TestClient {
-  client = joined(name)
-  choose_as_told(client, chosen)
-  client
-}
+import ./search
+import ./sharing
+import ./testing/actions { share_with }
+import ./testing/people { choose_as_told, choose_in_directory, client_of, colorist, id_of, joined }
+import ./testing/samples { gloss, product }
 
 test "a client is in her colorist's book from when she chooses her until she leaves"
     with scenarios, test_tabs {
@@ -74,13 +62,6 @@ test "a colorist's link doesn't lead to someone who has copied it" with scenario
 }
 
 // ## A client's address
-
-fn choose_in_directory(client: TestClient, name: Str) {
-  tab = client.open_tab("/colorists")
-  expect tab.has_text(css("hgroup"), "A colorist you choose will see your email address")
-  tab.click("Choose {name}")
-  tab.close()
-}
 
 test "two clients with one name are told apart by their addresses" with scenarios, test_tabs {
   set_time_limit(2m)

@@ -1,13 +1,7 @@
 import test_tabs { css }
-import server/scenarios { TestClient, anonymous }
-import ./account { id_of, joined }
+import server/scenarios { anonymous }
 import ./main { play }
-
-pub fn colorist(name: Str, salon: Salon = "Studio Nine") -> TestClient {
-  person = joined(name)
-  _ = person.send(Server.colorists.set_salon(Edit.of(none, some(salon))))
-  person
-}
+import ./testing/people { colorist, id_of, joined }
 
 test "someone who names their salon is listed for others to find" with scenarios, test_tabs {
   play(() => {

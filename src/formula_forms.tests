@@ -1,16 +1,16 @@
 // "Add an ingredient", in every form that has a formula.
 import test_tabs { BrowserTab, css }
 import server/scenarios { wait }
-import ./account { id_of }
-import ./appointments { Appointment, appointment }
-import ./blends { add_ingredient }
-import ./bowl_forms { bowl_part, expect_mistake_at, in_bowl, move_up }
-import ./clients { client_of }
-import ./colorists { colorist }
+import ./blends
 import ./main { play }
-import ./recipes { shown_steps }
 import ./shelf
-import ./visits { FormulaForm, Story, story, timed, written }
+import ./visits
+import ./testing/people { client_of, colorist, id_of }
+import ./testing/samples { timed }
+import ./testing/screens {
+  FormulaForm, add_ingredient, bowl_part, expect_mistake_at, in_bowl, move_up, shown_steps, written,
+}
+import ./testing/stories { Appointment, Story, appointment, story }
 
 const field = "Add an ingredient"
 const refusal = "Add this ingredient, or clear the field, before you save."

@@ -1,11 +1,6 @@
 import ../share/formulas { Line, Parts }
 import ../share/products { Kind, Swatch }
-
-pub fn product(name: Str, parts: Parts) -> Line {
-  Line { ingredient: :product(Product { name }), parts }
-}
-
-pub fn blend(id: Str, parts: Parts) -> Line { Line { ingredient: :blend(id), parts } }
+import ./testing/samples { blend, product }
 
 fn name_of(ingredient: Ingredient) -> Text {
   match ingredient {

@@ -5,18 +5,20 @@ import server/scenarios { TestClient, kill, start, wait }
 import ../share/bowls { Bowl, BowlWeight, Minutes }
 import ../share/formulas { Formula, Grams, Ingredient, Line, Parts, Weight }
 import ../share/products { Product }
-import ./account { id_of, joined }
-import ./blends { add_blend, open_blend, revise_blend, use_blend }
-import ./clients { client_of }
-import ./colorists { colorist }
+import ./blends
+import ./clients
 import ./main { play }
-import ./mixing { blend, product }
-import ./premixes { ask, version_of }
-import ./search { Findings, Mark, Scope }
-import ./sharing { share_with }
-import ./visits { Details, day, gloss, gloss_of }
+import ./premixes
 import ./recipes { Step }
 import ./repeats { Start }
+import ./search { Findings, Mark, Scope }
+import ./sharing
+import ./visits { Details }
+import ./testing/actions {
+  add_blend, ask, open_blend, revise_blend, share_with, use_blend, version_of,
+}
+import ./testing/people { client_of, colorist, id_of, joined }
+import ./testing/samples { blend, day, gloss, gloss_of, product }
 
 type Colorist = ana | bea | di
 

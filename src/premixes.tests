@@ -1,32 +1,22 @@
 import tasks
 import test_tabs { css }
 import server/scenarios { TestClient, becomes_true }
-import ./account { id_of }
-import ./blends { add_blend, open_blend, revise_blend, use_blend }
-import ./colorists { colorist }
-import ./main { play }
-import ./mixing { blend, product }
-import ./recipes { shown_steps }
-import ./sharing { share_with }
-import ./visits { Story, gloss, read, story }
+import ./blends
 import ./clients
+import ./main { play }
+import ./sharing
+import ./visits
+import ./testing/actions { add_blend, ask, read, revise_blend, share_with, use_blend, version_of }
+import ./testing/people { colorist, id_of }
+import ./testing/samples { blend, gloss, product }
+import ./testing/screens { shown_steps }
+import ./testing/stories { Story, story }
 
 // The story so far, once Cleo has shared her visit with Bea.
 fn shared_story() -> (Story, TestClient) {
   (told, bea) = (story(), colorist("Bea"))
   share_with(told.cleo, told.visit, bea)
   (told, bea)
-}
-
-pub fn version_of(maker: TestClient, name: Str) -> Text {
-  :blend(id) = use_blend(maker, name, 1).ingredient else panic("that's a product")
-  id
-}
-
-// Returns the request's id.
-pub fn ask(sender: TestClient, visit: Text?, version_id: Str) -> Text {
-  sender.send(Server.premixes.request(visit, version_id, 40, "By Friday?"))
-  copy sender.send(Server.premixes.list()).sent[0].id
 }
 
 test "a premix can be used in a formula once it's supplied, and stays closed there" with scenarios {

@@ -2,18 +2,15 @@ import test_tabs { BrowserTab, css }
 import server/scenarios {
   TestClient, becomes_true, kill, move_clock, power_loss, send_sigterm, start, wait,
 }
-import ../share/formulas { Line, Parts }
+import ../share/formulas { Line }
 import ../share/products { Product }
-import ./account { signed_in_again }
-import ./blends { add_blend, revise_blend, use_blend }
-import ./colorists { colorist }
+import ./blends
 import ./main { play }
-import ./mixing { product }
 import ./pantry
-
-pub fn amounts(recipe: Recipe) -> List<Text> {
-  recipe.steps.map(step => "{step.label.name} {step.grams}")
-}
+import ./testing/actions { add_blend, amounts, revise_blend, use_blend }
+import ./testing/people { colorist, signed_in_again }
+import ./testing/samples { developer, product }
+import ./testing/screens { shown_steps }
 
 fn batch(
   maker: TestClient,
@@ -99,16 +96,6 @@ test "a colorist is offered only the latest versions of her own blends that aren
 }
 
 // ## Through the page
-
-pub fn developer(parts: Parts) -> Line {
-  Line { ingredient: :product(Product { name: "20 vol", kind: :developer, swatch: :cream }), parts }
-}
-
-// Each step's name and amount, as the page shows them.
-pub fn shown_steps(tab: BrowserTab) -> List<Text> {
-  (names, grams) = (tab.texts(css(".steps .name")), tab.texts(css(".steps .amount strong")))
-  List.filled_by(names.size, i => "{names[i]} {grams[i]}")
-}
 
 // Opens a blend that's 1 part Ember, which is closed, 2 of 8N and 4 of developer.
 fn open_glow() -> BrowserTab {

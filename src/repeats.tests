@@ -3,18 +3,18 @@ import test_tabs { BrowserTab, css }
 import server/scenarios { TestClient, becomes_true, wait }
 import ../share/formulas { Weight }
 import ../share/products { Product }
-import ./account { id_of }
-import ./appointments { Appointment, appointment, steps_of, ten_vol }
-import ./blends { add_blend, open_blend, use_blend }
-import ./bowl_forms { bowl_part, expect_mistake_at, in_bowl, move_up, written_bowls }
-import ./colorists { colorist }
+import ./blends
+import ./clients
 import ./main { play }
-import ./mixing { product }
-import ./premixes { ask, version_of }
-import ./recipes { shown_steps }
-import ./sharing { share_with }
-import ./visits { Story, gloss, gloss_of, read, story, with_premix, written }
-import ./clients { client_of }
+import ./premixes
+import ./sharing
+import ./testing/actions { add_blend, ask, open_blend, read, share_with, use_blend, version_of }
+import ./testing/people { client_of, colorist, id_of }
+import ./testing/samples { gloss, gloss_of, product, ten_vol }
+import ./testing/screens {
+  bowl_part, expect_mistake_at, in_bowl, move_up, shown_steps, steps_of, written, written_bowls,
+}
+import ./testing/stories { Appointment, Story, appointment, story, with_premix }
 
 test "a new colorist carries a shared recipe on, once she has its premix"
     with scenarios, test_tabs {

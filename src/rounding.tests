@@ -1,5 +1,5 @@
 import ../share/formulas { Parts }
-import ./mixing { product }
+import ./testing/samples { product }
 
 type Counts = List<Parts> where it.size >= 1
 

@@ -3,18 +3,19 @@ import test_tabs { BrowserTab, css }
 import server/scenarios { TestClient, anonymous, becomes_true, wait }
 import ../share/bowls { Bowl, Bowls }
 import ../share/formulas { Parts }
-import ./account { id_of }
-import ./appointments { ten_vol }
-import ./blends { add_blend, open_blend, revise_blend, use_blend }
-import ./clients { client_of }
-import ./colorists { colorist }
+import ./blends
+import ./clients
 import ./main { play }
-import ./mixing { product }
-import ./premixes { ask, version_of }
-import ./recipes { developer }
-import ./sharing { share_with }
-import ./visits { Details, Story, day, gloss_of, lone_recipe, story }
+import ./premixes
+import ./sharing
 import ./shelf
+import ./visits { Details }
+import ./testing/actions {
+  add_blend, ask, lone_recipe, open_blend, revise_blend, share_with, use_blend, version_of,
+}
+import ./testing/people { client_of, colorist, id_of }
+import ./testing/samples { day, developer, gloss_of, product, ten_vol }
+import ./testing/stories { Story, story }
 
 fn branded(brand: Str, name: Str, parts: Parts) -> Line {
   Line { ingredient: :product(Product { brand, name }), parts }

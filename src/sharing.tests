@@ -1,32 +1,15 @@
 import calls { Edit, Seen }
 import tasks
 import test_tabs { css, open_blank_tab, role }
-import server/scenarios { TestClient, becomes_true, kill, move_clock, start, wait }
-import ./account { id_of, joined, sign_in_by_form }
-import ./blends { open_blend }
-import ./colorists { colorist }
+import server/scenarios { becomes_true, kill, move_clock, start, wait }
+import ./clients
 import ./main { play }
-import ./mixing { product }
-import ./recipes { shown_steps }
-import ./visits { Details, Story, day, gloss, read, story, taken_apart, timed, with_premix }
-import ./clients { client_of }
-
-// A scene starts on 2027-03-01, just after 09:00 UTC.
-pub fn share_with(
-  client: TestClient,
-  visit: Str,
-  reader: TestClient,
-  until: Str = "2027-03-31",
-  time_zone: Str = "UTC",
-) {
-  client.send(Server.sharing.share(visit, time_zone, id_of(reader), day(until)))
-}
-
-// For a share that has share_with's usual date.
-pub fn extend_share(client: TestClient, visit: Str, reader: TestClient, until: Str) {
-  seen = Term { visit_id: visit, reader_id: id_of(reader), last_day: day("2027-03-31") }
-  client.send(Server.sharing.change_date(Seen.of(seen), "UTC", day(until)))
-}
+import ./visits { Details }
+import ./testing/actions { extend_share, open_blend, read, share_with }
+import ./testing/people { client_of, colorist, id_of, joined, sign_in_by_form }
+import ./testing/samples { day, gloss, product, timed }
+import ./testing/screens { shown_steps }
+import ./testing/stories { Story, story, taken_apart, with_premix }
 
 test "a reader gets the one visit that was shared, with its closed blend as a premix"
     with scenarios {

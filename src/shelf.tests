@@ -1,8 +1,7 @@
 import test_tabs { css }
 import server/scenarios
-import ./account { joined }
-import ./colorists { colorist }
 import ./main { play }
+import ./testing/people { colorist, joined }
 
 test "a colorist stocks a product once, and can take it off her shelf" with scenarios, test_tabs {
   play(() => {

@@ -1,8 +1,7 @@
 // These tests break each rule in rules.stet on purpose. The mutations never do, so nothing else
 // would notice if a rule were weakened or removed.
 import ../share/formulas { Line }
-import ./mixing { blend, product }
-import ./visits { gloss, gloss_of }
+import ./testing/samples { blend, gloss, gloss_of, product }
 
 // Ana, Bea and Cy are colorists, and Cleo has chosen Ana and Cy. Ana has a closed blend, and has
 // just recorded a visit, which Cleo has shared with Cy. Cy has asked for the blend twice.

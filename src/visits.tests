@@ -1,76 +1,14 @@
-import test_tabs { BrowserTab, css }
-import server/scenarios { TestClient, anonymous, becomes_true, kill, start, wait }
-import ../share/bowls { Bowls }
-import ../share/formulas { Formula }
-import ./account { id_of, sign_in_by_form }
-import ./blends { add_blend, add_ingredient, open_blend, revise_blend, use_blend }
-import ./clients { client_of }
-import ./colorists { colorist }
+import test_tabs { css }
+import server/scenarios { anonymous, becomes_true, kill, start, wait }
+import ./blends
+import ./clients
 import ./main { play }
-import ./mixing { product }
-import ./recipes { amounts, developer, shown_steps }
 import ./shelf
-
-pub fn day(text: Str) -> time.Date { time.Date.parse(text) else panic("that isn't a date") }
-
-pub fn gloss(formula: Formula, weight: Weight = 60) -> Details {
-  gloss_of([Bowl { formula, weight }])
-}
-
-pub fn gloss_of(bowls: Bowls) -> Details {
-  with_keyed_lines(Details { date: day("2027-02-20"), service: "Gloss", bowls })
-}
-
-// The same visit, with these minutes for its first bowl.
-pub fn timed(take details: Details, minutes: Minutes) -> Details {
-  details.bowls[0].minutes = minutes
-  details
-}
-
-// Ana has recorded a visit of Cleo's. A third of it is her open blend Glow, and a quarter of that
-// is her closed blend Ember. The 7C in the formula is in Ember too.
-pub type Story {
-  pub ana: TestClient,
-  pub cleo: TestClient,
-  pub ember: Text,
-  pub glow: Text,
-  pub visit: Text,
-}
-
-pub fn story() -> Story {
-  ana = colorist("Ana")
-  cleo = client_of(ana, "Cleo")
-  ember = add_blend(ana, "Ember", [product("7C", 3), product("Secret red", 2)], true)
-  glow = add_blend(ana, "Glow", [use_blend(ana, "Ember", 1), product("8N", 3)], false)
-  formula = [use_blend(ana, "Glow", 2), product("7C", 1), developer(3)]
-  visit = ana.send(Server.visits.record(id_of(cleo), gloss(formula)))
-  Story { ana, cleo, ember, glow, visit }
-}
-
-// For a visit that has one bowl, as `gloss` makes.
-pub fn lone_recipe(
-  person: TestClient,
-  visit: Str,
-  weight: Weight? = none,
-  as_outsider: Bool = false,
-) -> Recipe {
-  weights: List<BowlWeight> = if weight is some(grams) {
-    [BowlWeight { bowl_id: 0, weight: grams }]
-  } else {
-    []
-  }
-
-  [lone] = person.send(Server.visits.recipe(visit, weights, as_outsider)).bowls
-    else panic("it has several bowls")
-  lone.recipe
-}
-
-pub fn read(person: TestClient, visit: Str, weight: Weight? = none) -> List<Text> {
-  amounts(lone_recipe(person, visit, weight: weight))
-}
-
-pub const taken_apart: List<Text> = ["8N 15.0", "7C 13.0", "Secret red 2.0", "20 vol 30.0"]
-pub const with_premix: List<Text> = ["Ember 5.0", "8N 15.0", "7C 10.0", "20 vol 30.0"]
+import ./testing/actions { lone_recipe, open_blend, read, revise_blend, use_blend }
+import ./testing/people { client_of, colorist, id_of, sign_in_by_form }
+import ./testing/samples { day, gloss, product }
+import ./testing/screens { FormulaForm, add_ingredient, shown_steps, written }
+import ./testing/stories { Story, story, taken_apart, with_premix }
 
 test "a closed blend inside an open one is a premix for the client, but not for its maker"
     with scenarios {
@@ -249,8 +187,6 @@ test "a visit is repeated with its blends whole, and saved once if the reply is 
   })
 }
 
-pub type FormulaForm = new_blend | revised_blend | new_visit | corrected_visit
-
 fn path_of(form: FormulaForm, told: Story) -> Text {
   match form {
     :new_blend => "/new-blend"
@@ -258,10 +194,6 @@ fn path_of(form: FormulaForm, told: Story) -> Text {
     :new_visit => "/clients/{id_of(told.cleo)}/new-visit"
     :corrected_visit => "/visits/{told.visit}/correct"
   }
-}
-
-pub fn written(tab: BrowserTab) -> List<Text> {
-  tab.texts(css(".formula li .name")).map(name => "{name} {tab.value("Parts of {name}")}")
 }
 
 test "every form keeps an unsaved formula, until it's canceled or its writer signs out"

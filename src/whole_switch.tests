@@ -1,15 +1,13 @@
 // "Keep my closed blends whole", which a maker turns on before she shows her screen to someone.
 import test_tabs { BrowserTab, css }
 import server/scenarios { TestClient, becomes_true, wait }
-import ./account { id_of }
-import ./appointments { Appointment, appointment }
-import ./blends { add_blend, revise_blend, use_blend }
-import ./clients { client_of }
-import ./colorists { colorist }
 import ./main { play }
-import ./mixing { product }
-import ./recipes { developer, shown_steps }
-import ./visits { gloss }
+import ./visits
+import ./testing/actions { add_blend, revise_blend, use_blend }
+import ./testing/people { client_of, colorist, id_of }
+import ./testing/samples { developer, gloss, product }
+import ./testing/screens { shown_steps }
+import ./testing/stories { Appointment, appointment }
 
 const switch = "Keep my closed blends whole, as others see them"
 const waiting = "Waiting for the recipe with your closed blends whole…"
