@@ -10,8 +10,8 @@ import ./sharing
 import ./visits { Details }
 import ./testing/actions { ask, revise_blend, use_blend, version_of }
 import ./testing/people { client_of, colorist, id_of, reset_password, signed_in_again }
-import ./testing/samples { developer, gloss_of, product, ten_vol }
-import ./testing/screens { amounts_in, open_visit, shown_steps, steps_of }
+import ./testing/samples { developer, gloss_of, product }
+import ./testing/screens { keep_whole, open_visit, shown_needs, shown_steps }
 import ./testing/stories { Appointment, appointment, with_premix }
 
 // ## Saving
@@ -106,8 +106,6 @@ test "a visit in a list shows each bowl's name and colors" with scenarios, test_
 
 fn totals(tab: BrowserTab) -> Text { tab.texts(css(".recipe .total strong")).join(", ") }
 
-const keep_whole = "Keep my closed blends whole, as others see them"
-
 test "each bowl has its own recipe, and only its maker is sent what's in a closed blend"
     with scenarios, test_tabs {
   set_time_limit(2m)
@@ -117,9 +115,9 @@ test "each bowl has its own recipe, and only its maker is sent what's in a close
       tab = open_visit(person, visit)
       expect tab.texts(css(".bowl-name")) == ["Roots", "Lengths", "Toner"]
       expect tab.texts(css(".facts dd")) == ["60.0 g", "35 min", "90.0 g", "20 min", "30.0 g"]
-      expect steps_of(tab, "Roots") == "Ember 5.0, 8N 15.0, 7C 10.0, 20 vol 30.0"
-      expect steps_of(tab, "Lengths") == "Ember 10.0, 8N 20.0, 10 vol 60.0"
-      expect steps_of(tab, "Toner") == "9V 10.0, 10 vol 20.0"
+      expect shown_steps(tab, bowl: "Roots") == ["Ember 5.0", "8N 15.0", "7C 10.0", "20 vol 30.0"]
+      expect shown_steps(tab, bowl: "Lengths") == ["Ember 10.0", "8N 20.0", "10 vol 60.0"]
+      expect shown_steps(tab, bowl: "Toner") == ["9V 10.0", "10 vol 20.0"]
       expect tab.texts(css("[aria-label=Toner] .amount small"))
         == ["scale reads 10.0", "scale reads 30.0"]
       expect tab.texts(css("[aria-label=Toner] .totals div"))
@@ -130,12 +128,13 @@ test "each bowl has its own recipe, and only its maker is sent what's in a close
     }
 
     hers = open_visit(ana, visit)
-    expect steps_of(hers, "Roots") == "8N 15.0, 7C 10.0, 6R 4.0, Gold 1.0, 20 vol 30.0"
-    expect steps_of(hers, "Lengths") == "8N 20.0, 6R 8.0, Gold 2.0, 10 vol 60.0"
+    expect shown_steps(hers, bowl: "Roots")
+      == ["8N 15.0", "7C 10.0", "6R 4.0", "Gold 1.0", "20 vol 30.0"]
+    expect shown_steps(hers, bowl: "Lengths") == ["8N 20.0", "6R 8.0", "Gold 2.0", "10 vol 60.0"]
     expect hers.received_text().contains(`"6R"`)
     hers.click(keep_whole)
-    expect steps_of(hers, "Roots") == "Ember 5.0, 8N 15.0, 7C 10.0, 20 vol 30.0"
-    expect steps_of(hers, "Lengths") == "Ember 10.0, 8N 20.0, 10 vol 60.0"
+    expect shown_steps(hers, bowl: "Roots") == ["Ember 5.0", "8N 15.0", "7C 10.0", "20 vol 30.0"]
+    expect shown_steps(hers, bowl: "Lengths") == ["Ember 10.0", "8N 20.0", "10 vol 60.0"]
   })
 }
 
@@ -156,7 +155,7 @@ test "a bowl's weight leaves the others and their ticks alone, and stays with it
       and tab.count(css("[aria-label=Roots] .is-behind .steps")) == 1
     tab.set_network(:ok)
     expect becomes_true(30s, () => totals(tab) == "120.0 g, 90.0 g, 30.0 g")
-    expect steps_of(tab, "Roots") == "Ember 10.0, 8N 30.0, 7C 20.0, 20 vol 60.0"
+    expect shown_steps(tab, bowl: "Roots") == ["Ember 10.0", "8N 30.0", "7C 20.0", "20 vol 60.0"]
     expect tab.is_checked("Weighed 9V for Toner") and not tab.is_checked("Weighed 8N for Roots")
 
     tab.type("Weight to mix for Lengths", "45,5")
@@ -225,8 +224,6 @@ test "a premix can be requested if it's only in a later bowl" with scenarios {
 
 // ## What you'll need
 
-fn needs(tab: BrowserTab) -> Text { amounts_in(tab, ".needs") }
-
 // What the request's dialog suggests, when it's opened from this part of the page.
 fn suggested(tab: BrowserTab, part: Str) -> Text {
   tab.click(css("{part} .premix button"))
@@ -241,16 +238,18 @@ test "the list adds up the bowls, and a request suggests its total from anywhere
   play(() => {
     Appointment { ana, bea, visit, .. } = appointment()
     hers = open_visit(ana, visit)
-    expect needs(hers) == "8N 35.0, 6R 12.0, 7C 10.0, 9V 10.0, Gold 3.0, 20 vol 30.0, 10 vol 80.0"
+    expect shown_needs(hers)
+      == ["8N 35.0", "6R 12.0", "7C 10.0", "9V 10.0", "Gold 3.0", "20 vol 30.0", "10 vol 80.0"]
     hers.click(keep_whole)
     tab = open_visit(bea, visit)
     for page in [hers, tab] {
-      expect needs(page) == "Ember 15.0, 8N 35.0, 7C 10.0, 9V 10.0, 20 vol 30.0, 10 vol 80.0"
+      expect shown_needs(page)
+        == ["Ember 15.0", "8N 35.0", "7C 10.0", "9V 10.0", "20 vol 30.0", "10 vol 80.0"]
       expect page.texts(css(".whole-visit .total strong")) == ["180.0 g"]
     }
 
     tab.type("Weight to mix for Roots", "lots")
-    expect needs(tab) == ""
+    expect shown_needs(tab).is_empty()
     tab.set_network(:offline)
     tab.type("Weight to mix for Roots", "120")
     expect tab.count(css(".is-behind .needs")) == 1
@@ -273,12 +272,13 @@ test "a request suggests from 0.1 to 5,000 g, however little or much is needed"
   set_time_limit(2m)
   play(() => {
     Appointment { ana, bea, details, visit, .. } = appointment()
-    formula = [use_blend(ana, "Ember", 2), ten_vol(3)]
+    formula = [use_blend(ana, "Ember", 2), developer("10 vol", 3)]
     three = gloss_of(details.bowls.map(bowl => Bowl { ..bowl, formula }))
     _ = ana.send(Server.visits.correct(visit, Edit.of(details, three)))
     for (weight, needed, grams) in [("0.1", "0.0", "0.1"), ("5000", "6000.0", "5000.0")] {
       tab = bea.open_tab("/visits/{visit}?weight={weight}&weight=7:{weight}&weight=1:{weight}")
-      expect needs(tab).starts_with("Ember {needed},") and suggested(tab, ".needs") == grams
+      expect shown_needs(tab) is [first, _, ..] and first == "Ember {needed}"
+      expect suggested(tab, ".needs") == grams
     }
   })
 }
@@ -289,7 +289,7 @@ fn thirds(ana: TestClient, cleo: TestClient) -> Text {
   bowls = List.filled_by(3, id => Bowl {
     id,
     name: "Bowl {id}",
-    formula: [product(spellings[id], 1), developer(2)],
+    formula: [product(spellings[id], 1), developer("20 vol", 2)],
     weight: 10,
   })
 
@@ -301,8 +301,9 @@ test "the list isn't rounded afresh, and has two spellings of a product as one"
   play(() => {
     Appointment { ana, cleo, .. } = appointment()
     tab = open_visit(cleo, thirds(ana, cleo))
-    expect amounts_in(tab, ".steps") == "6N 3.3, 20 vol 6.7, 6n 3.3, 20 vol 6.7, 6N 3.3, 20 vol 6.7"
-    expect needs(tab) == "6N 9.9, 20 vol 20.1"
+    expect shown_steps(tab)
+      == ["6N 3.3", "20 vol 6.7", "6n 3.3", "20 vol 6.7", "6N 3.3", "20 vol 6.7"]
+    expect shown_needs(tab) == ["6N 9.9", "20 vol 20.1"]
   })
 }
 
@@ -313,12 +314,16 @@ test "two versions of a blend are two premixes, and one share covers every bowl"
     Appointment { ana, bea, cleo, ember, details, visit } = appointment()
     revise_blend(ana, ember, [product("5R", 1)])
     [roots, lengths, toner] = details.bowls else never
-    newer = Bowl { ..lengths, formula: [use_blend(ana, "Ember", 1), product("8N", 2), ten_vol(6)] }
+    newer = Bowl {
+      ..lengths,
+      formula: [use_blend(ana, "Ember", 1), product("8N", 2), developer("10 vol", 6)],
+    }
+
     _ = ana.send(Server.visits.correct(visit, Edit.of(details, gloss_of([toner, roots, newer]))))
 
     tab = open_visit(bea, visit)
     expect tab.texts(css(".bowl-name")) == ["Toner", "Roots", "Lengths"]
-    expect needs(tab).starts_with("Ember 10.0, Ember 5.0, 8N 35.0,")
+    expect shown_needs(tab) is ["Ember 10.0", "Ember 5.0", "8N 35.0", _, ..]
     expect tab.texts(css(".needs .named small"))[..2] == ["Ana · version 2", "Ana · version 1"]
     for place in 1..=2 {
       tab.click(css(".needs li:nth-child({place}) button"))
@@ -356,7 +361,8 @@ test "the whole visit's weight is the bowls' sum, and entering it sets them all"
       expect totals(tab) == "66.7 g, 100.0 g, 33.3 g" and tab.value(whole_field) == "200"
       expect ["Roots", "Lengths", "Toner"].map(name => tab.value("Weight to mix for {name}"))
         == ["66.7", "100", "33.3"]
-      expect needs(tab) == "Ember 16.7, 8N 38.9, 7C 11.1, 9V 11.1, 20 vol 33.3, 10 vol 88.9"
+      expect shown_needs(tab)
+        == ["Ember 16.7", "8N 38.9", "7C 11.1", "9V 11.1", "20 vol 33.3", "10 vol 88.9"]
       tab.reload()
     }
 
@@ -445,7 +451,7 @@ test "a visit from before there were bowls keeps its recipe, its share and its s
     (ana, bea) = (returning("Ana"), returning("Bea"))
     visit = copy bea.send(Server.sharing.with_me()).visits[0].id
     tab = bea.open_tab("/visits/{visit}")
-    expect shown_steps(tab) == with_premix.map(step => "{step} g")
+    expect shown_steps(tab) == with_premix
     expect tab.texts(css(".facts dd")) == ["60.0 g", "35 min"]
       and tab.is_visible("Start at the crown.")
     expect not tab.screen().contains("whole visit")

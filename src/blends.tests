@@ -79,15 +79,15 @@ test "a colorist writes a blend, which starts closed, and then revises it"
     expect tab.texts(css(".percent")) == ["20%", "72%", "8%"]
     tab.click("Remove 8A Ash Blonde")
     tab.click("Save blend")
-    expect shown_steps(tab) == ["7C Copper 85.7 g", "Booster 34.3 g"] and tab.is_visible("Closed")
+    expect shown_steps(tab) == ["7C Copper 85.7", "Booster 34.3"] and tab.is_visible("Closed")
     expect ana.send(Server.blends.list())[0].swatch is :red
 
     tab.click("Revise")
     tab.type("Parts of Booster", "0.5")
     tab.click("Save blend")
-    expect shown_steps(tab) == ["7C Copper 100.0 g", "Booster 20.0 g"]
+    expect shown_steps(tab) == ["7C Copper 100.0", "Booster 20.0"]
     tab.click("Version 1")
-    expect shown_steps(tab) == ["7C Copper 85.7 g", "Booster 34.3 g"]
+    expect shown_steps(tab) == ["7C Copper 85.7", "Booster 34.3"]
   })
 }
 
@@ -127,7 +127,7 @@ test "a blend that's half written is still there after a look at the shelf"
     expect tab.texts(css(".formula li .name")) == ["7C Copper", "6R Red"]
 
     tab.click("Save blend")
-    expect shown_steps(tab) == ["7C Copper 90.0 g", "6R Red 30.0 g"] and tab.is_visible("Closed")
+    expect shown_steps(tab) == ["7C Copper 90.0", "6R Red 30.0"] and tab.is_visible("Closed")
   })
 }
 

@@ -8,8 +8,10 @@ import ./shelf
 import ./visits
 import ./testing/actions { revise_blend }
 import ./testing/people { id_of }
-import ./testing/samples { gloss_of, product, ten_vol }
-import ./testing/screens { add_to, expect_mistake_at, in_bowl, move_up, steps_of, written_bowls }
+import ./testing/samples { developer, gloss_of, product }
+import ./testing/screens {
+  add_ingredient, expect_mistake_at, in_bowl, move_up, shown_steps, written_bowls,
+}
 import ./testing/stories { Appointment, appointment }
 
 test "a colorist adds, removes and reorders bowls, and her draft keeps them all"
@@ -25,11 +27,11 @@ test "a colorist adds, removes and reorders bowls, and her draft keeps them all"
       if place > 0 { tab.click("Add a bowl") }
       tab.type(in_bowl(place + 1, "Bowl name"), name)
       tab.type(in_bowl(place + 1, "Grams mixed"), "{30 * (place + 1)}")
-      add_to(tab, place + 1, "Developer 10 vol", "{place + 2}")
+      add_ingredient(tab, "Developer 10 vol", "{place + 2}", bowl: place + 1)
     }
 
     tab.type(in_bowl(1, "Processing minutes"), "35")
-    add_to(tab, 1, "Ember", "1")
+    add_ingredient(tab, "Ember", "1", bowl: 1)
     tab.click(in_bowl(3, "New product"))
     tab.type("Name or shade", "Booster")
     tab.click("Add to shelf")
@@ -45,8 +47,8 @@ test "a colorist adds, removes and reorders bowls, and her draft keeps them all"
 
     tab.click("Save visit")
     expect tab.texts(css(".bowl-name")) == ["Toner", "Roots"]
-    expect steps_of(tab, "Toner") == "Booster 18.0, Developer 10 vol 72.0"
-    expect steps_of(tab, "Roots") == "6R 8.0, Gold 2.0, Developer 10 vol 20.0"
+    expect shown_steps(tab, bowl: "Toner") == ["Booster 18.0", "Developer 10 vol 72.0"]
+    expect shown_steps(tab, bowl: "Roots") == ["6R 8.0", "Gold 2.0", "Developer 10 vol 20.0"]
   })
 }
 
@@ -95,10 +97,10 @@ test "a correction's draft keeps apart the lines that several bowls have"
     tab = ana.open_tab("/visits/{visit}/correct")
     tab.type(in_bowl(3, "Parts of 10 vol"), "3")
     tab.click(in_bowl(2, "Remove Ember"))
-    add_to(tab, 2, "Ember", "4")
-    add_to(tab, 3, "Ember", "2")
+    add_ingredient(tab, "Ember", "4", bowl: 2)
+    add_ingredient(tab, "Ember", "2", bowl: 3)
     tab.click(in_bowl(1, "Remove Glow"))
-    add_to(tab, 2, "Glow", "8")
+    add_ingredient(tab, "Glow", "8", bowl: 2)
     move_up(tab, 3, 2)
     for _ in 0..2 {
       expect written_bowls(tab) == [
@@ -110,8 +112,9 @@ test "a correction's draft keeps apart the lines that several bowls have"
     }
 
     tab.click("Save visit")
-    expect steps_of(tab, "Toner") == "5R 10.0, 9V 5.0, 10 vol 15.0"
-    expect steps_of(tab, "Lengths") == "8N 36.0, 5R 18.0, 6R 7.2, Gold 1.8, 10 vol 27.0"
+    expect shown_steps(tab, bowl: "Toner") == ["5R 10.0", "9V 5.0", "10 vol 15.0"]
+    expect shown_steps(tab, bowl: "Lengths")
+      == ["8N 36.0", "5R 18.0", "6R 7.2", "Gold 1.8", "10 vol 27.0"]
   })
 }
 
@@ -125,7 +128,7 @@ test "a correction from another device to one bowl's line doesn't reach the same
     Appointment { ana, details, visit, .. } = appointment()
     [roots, lengths, toner] = details.bowls else never
     tab = ana.open_tab("/visits/{visit}/correct")
-    var own = Bowl { ..toner, formula: [product("9V", 1), ten_vol(3)] }
+    var own = Bowl { ..toner, formula: [product("9V", 1), developer("10 vol", 3)] }
     if removes_own {
       tab.click(in_bowl(3, "Remove 10 vol"))
       own.formula = [product("9V", 1)]
@@ -134,8 +137,11 @@ test "a correction from another device to one bowl's line doesn't reach the same
     }
 
     other = match meanwhile {
-      :changes_parts =>
-        gloss_of([roots, Bowl { ..lengths, formula: lengths.formula[..2] + [ten_vol(5)] }, toner])
+      :changes_parts => gloss_of([
+        roots,
+        Bowl { ..lengths, formula: lengths.formula[..2] + [developer("10 vol", 5)] },
+        toner,
+      ])
       :removes_line => gloss_of([roots, Bowl { ..lengths, formula: lengths.formula[..2] }, toner])
       :reorders => gloss_of([toner, lengths, roots])
     }

@@ -8,7 +8,8 @@ import ./visits
 import ./testing/people { client_of, colorist, id_of }
 import ./testing/samples { timed }
 import ./testing/screens {
-  FormulaForm, add_ingredient, bowl_part, expect_mistake_at, in_bowl, move_up, shown_steps, written,
+  FormulaForm, add_ingredient, bowl_part, expect_mistake_at, form_path, in_bowl, move_up,
+  shown_steps, written,
 }
 import ./testing/stories { Appointment, Story, appointment, story }
 
@@ -43,7 +44,7 @@ test "an ingredient that isn't on the shelf holds up a visit until New product a
     tab.click("Add to shelf")
     expect tab.value(field) == "" and not tab.is_visible(no_match) and not tab.is_visible(refusal)
     tab.click("Save visit")
-    expect shown_steps(tab) == ["8N Light Blonde 30.0 g", "Developer 30 vol 30.0 g"]
+    expect shown_steps(tab) == ["8N Light Blonde 30.0", "Developer 30 vol 30.0"]
   })
 }
 
@@ -116,13 +117,9 @@ type Move =
 type Writing { tab: BrowserTab, is_visit: Bool, typed: List<Typed>, products: Int = 0 }
 
 fn begin(form: FormulaForm, told: Appointment) -> Writing {
-  tab = told.ana.open_tab(match form {
-    :new_blend => "/new-blend"
-    :revised_blend => "/blends/{told.ember}/revise"
-    :new_visit => "/clients/{id_of(told.cleo)}/new-visit?like={told.visit}"
-    :corrected_visit => "/visits/{told.visit}/correct"
-  })
-
+  // A new visit starts as a copy, so that it has several bowls.
+  path = form_path(form, told.ember, told.cleo, told.visit)
+  tab = told.ana.open_tab(if form is :new_visit { "{path}?like={told.visit}" } else { path })
   is_visit = form is :new_visit | :corrected_visit
   writing = Writing {
     tab,

@@ -133,7 +133,7 @@ test "a reader requests what her recipe needs, and its maker mixes and supplies 
     expect maker.has_text(css(".received"), "For Bea, Studio Nine · bea@example.com")
     expect not maker.has_text(css("main"), "Cleo")
     maker.click("Mix it")
-    expect shown_steps(maker) == ["7C 4.5 g", "Secret red 3.0 g"]
+    expect shown_steps(maker) == ["7C 4.5", "Secret red 3.0"]
     maker.back()
     maker.type("Reply", "At the desk")
     maker.click("Mark supplied")

@@ -10,7 +10,7 @@ import ./pantry
 import ./testing/actions { add_blend, amounts, revise_blend, use_blend }
 import ./testing/people { colorist, signed_in_again }
 import ./testing/samples { developer, product }
-import ./testing/screens { shown_steps }
+import ./testing/screens { keep_whole, shown_steps }
 
 fn batch(
   maker: TestClient,
@@ -98,18 +98,18 @@ test "a colorist is offered only the latest versions of her own blends that aren
 // ## Through the page
 
 // Opens a blend that's 1 part Ember, which is closed, 2 of 8N and 4 of developer.
-fn open_glow() -> BrowserTab {
+fn open_glow_with_developer() -> BrowserTab {
   ana = colorist("Ana")
   _ = add_blend(ana, "Ember", [product("7C", 3), product("6R", 1)], true)
-  lines = [developer(4), use_blend(ana, "Ember", 1), product("8N", 2)]
+  lines = [developer("20 vol", 4), use_blend(ana, "Ember", 1), product("8N", 2)]
   ana.open_tab("/blends/{add_blend(ana, "Glow", lines, false)}")
 }
 
 test "the page shows each amount, what the scale reads, and the totals" with scenarios, test_tabs {
   play(() => {
-    tab = open_glow()
+    tab = open_glow_with_developer()
     tab.type("Weight to mix", "50,5")
-    expect shown_steps(tab) == ["8N 14.4 g", "7C 5.4 g", "6R 1.8 g", "20 vol 28.9 g"]
+    expect shown_steps(tab) == ["8N 14.4", "7C 5.4", "6R 1.8", "20 vol 28.9"]
     expect tab.texts(css(".amount small"))
       == ["14.4", "19.8", "21.6", "50.5"].map(n => "scale reads {n}")
     expect tab.texts(css(".total strong")) == ["50.5 g"]
@@ -120,8 +120,8 @@ test "the page shows each amount, what the scale reads, and the totals" with sce
       )
     }
 
-    tab.click("Keep my closed blends whole, as others see them")
-    expect shown_steps(tab) == ["Ember 7.2 g", "8N 14.4 g", "20 vol 28.9 g"]
+    tab.click(keep_whole)
+    expect shown_steps(tab) == ["Ember 7.2", "8N 14.4", "20 vol 28.9"]
     expect tab.texts(css(".totals div")) == ["Premix 7.2 g", "Color 14.4 g", "Developer 28.9 g"]
   })
 }
@@ -129,7 +129,7 @@ test "the page shows each amount, what the scale reads, and the totals" with sce
 test "the formula is shown as it was written, with a branch for each blend"
     with scenarios, test_tabs {
   play(() => {
-    tab = open_glow()
+    tab = open_glow_with_developer()
     expect tab.texts(css("[role=treeitem]"))
       == ["20 vol 4 parts", "Ember 1 part", "7C 3 parts", "6R 1 part", "8N 2 parts"]
     tab.click(css("[role=treeitem]", showing: "Ember"))
@@ -142,14 +142,14 @@ test "the formula is shown as it was written, with a branch for each blend"
 test "no amounts are shown for a weight that can't be mixed, and a trace is pointed out"
     with scenarios, test_tabs {
   play(() => {
-    tab = open_glow()
+    tab = open_glow_with_developer()
     for weight in ["", "0", "-5", "12.34", "5000.1", "lots"] {
       tab.type("Weight to mix", weight)
       expect shown_steps(tab).is_empty() and tab.has_text(css(".recipe"), "Enter a weight from 0.1")
     }
 
     tab.type("Weight to mix", "0.7")
-    expect shown_steps(tab) == ["8N 0.2 g", "7C 0.1 g", "6R 0.0 g", "20 vol 0.4 g"]
+    expect shown_steps(tab) == ["8N 0.2", "7C 0.1", "6R 0.0", "20 vol 0.4"]
     expect tab.is_visible("too little to weigh")
     tab.click("90 g")
     tab.reload()
@@ -160,7 +160,7 @@ test "no amounts are shown for a weight that can't be mixed, and a trace is poin
 test "ticks go when the weight changes, and old amounts are dimmed until the new ones come"
     with scenarios, test_tabs {
   play(() => {
-    tab = open_glow()
+    tab = open_glow_with_developer()
     tab.click("Weighed 8N")
     tab.set_network(:offline)
     tab.click("30 g")
@@ -173,7 +173,7 @@ test "ticks go when the weight changes, and old amounts are dimmed until the new
 
 test "a maker closes a blend at once, and is asked before she opens it" with scenarios, test_tabs {
   play(() => {
-    tab = open_glow()
+    tab = open_glow_with_developer()
     tab.click("Close this blend")
     tab.click("Open this blend")
     tab.click("Cancel")
@@ -199,7 +199,7 @@ test "a lightener and a developer that share a name are weighed apart" with scen
     ]
 
     tab = ana.open_tab("/blends/{add_blend(ana, "Balayage", lines, true)}")
-    expect shown_steps(tab) == ["Freelift 40.0 g", "Freelift 80.0 g"]
+    expect shown_steps(tab) == ["Freelift 40.0", "Freelift 80.0"]
     expect tab.texts(css(".totals div")) == ["Lightener 40.0 g", "Developer 80.0 g"]
     expect tab.texts(css(".steps .named small")) == ["Lumo · Lightener", "Lumo · Developer"]
   })
@@ -208,7 +208,7 @@ test "a lightener and a developer that share a name are weighed apart" with scen
 test "a weight that's typed as 1,000 is a thousand grams, as it is in a visit's form"
     with scenarios, test_tabs {
   play(() => {
-    tab = open_glow()
+    tab = open_glow_with_developer()
     tab.type("Weight to mix", "1,000")
     expect tab.texts(css(".total strong")) == ["1000.0 g"]
   })
@@ -228,7 +228,7 @@ test "Back to another version brings back the weight that it had" with scenarios
     tab.click("Version 1")
     tab.type("Weight to mix", "80")
     tab.back()
-    expect shown_steps(tab) == ["5R 50.0 g"] and tab.value("Weight to mix") == "50"
+    expect shown_steps(tab) == ["5R 50.0"] and tab.value("Weight to mix") == "50"
   })
 }
 

@@ -2,7 +2,6 @@ import calls { Edit }
 import test_tabs { BrowserTab, css }
 import server/scenarios { TestClient, becomes_true, wait }
 import ../share/formulas { Weight }
-import ../share/products { Product }
 import ./blends
 import ./clients
 import ./main { play }
@@ -10,9 +9,9 @@ import ./premixes
 import ./sharing
 import ./testing/actions { add_blend, ask, open_blend, read, share_with, use_blend, version_of }
 import ./testing/people { client_of, colorist, id_of }
-import ./testing/samples { gloss, gloss_of, product, ten_vol }
+import ./testing/samples { developer, gloss, gloss_of, product }
 import ./testing/screens {
-  bowl_part, expect_mistake_at, in_bowl, move_up, shown_steps, steps_of, written, written_bowls,
+  bowl_part, expect_mistake_at, in_bowl, move_up, shown_steps, written, written_bowls,
 }
 import ./testing/stories { Appointment, Story, appointment, story, with_premix }
 
@@ -34,7 +33,7 @@ test "a new colorist carries a shared recipe on, once she has its premix"
     expect becomes_true(5s, () => not tab.has_text(css(".formula"), "You haven't been supplied"))
     wait(1s)
     tab.click("Save visit")
-    expect shown_steps(tab) == with_premix.map(step => "{step} g")
+    expect shown_steps(tab) == with_premix
 
     // Her own record outlasts the share.
     cleo.send(Server.sharing.stop(visit, id_of(bea)))
@@ -66,12 +65,11 @@ type Toned { ana: TestClient, bea: TestClient, cleo: TestClient, tone: Text, vis
 
 // Ana has mixed 1 part of her open blend Tone with developer. Cleo has chosen Bea too, and has
 // shared that visit with her.
-fn toned(violet: Parts, blue: Parts, weight: Weight, developer: Parts = 2) -> Toned {
+fn toned(violet: Parts, blue: Parts, weight: Weight, developer_parts: Parts = 2) -> Toned {
   (ana, bea) = (colorist("Ana"), colorist("Bea"))
   cleo = client_of(ana, "Cleo")
   tone = add_blend(ana, "Tone", [product("9V", violet), product("Blue", blue)], false)
-  ten_vol = Product { name: "10 vol", kind: :developer }
-  formula = [use_blend(ana, "Tone", 1), Line { ingredient: :product(ten_vol), parts: developer }]
+  formula = [use_blend(ana, "Tone", 1), developer("10 vol", developer_parts)]
   visit = ana.send(Server.visits.record(id_of(cleo), gloss(formula, weight: weight)))
   cleo.send(Server.clients.choose(id_of(bea)))
   share_with(cleo, visit, bea)
@@ -131,7 +129,7 @@ const lacks_blue = "Blue was left out of this copy, as too little to weigh even 
 test "a copy's form names what's too little to weigh even in 5,000 g" with scenarios, test_tabs {
   set_time_limit(2m)
   play(() => {
-    Toned { bea, visit, .. } = toned(5_000, 0.1, 60, developer: 4)
+    Toned { bea, visit, .. } = toned(5_000, 0.1, 60, developer_parts: 4)
     tab = open_copy(bea, visit)
     expect written(tab) == ["9V 1000.0", "10 vol 4000.0"] and tab.is_visible(lacks_blue)
 
@@ -201,7 +199,7 @@ test "what the form calls left out stays true of its lines when the blend is clo
   set_time_limit(5m)
   (was_closed, has_begun) = (each(false, true), each(false, true))
   play(() => {
-    Toned { ana, bea, tone, visit, .. } = toned(5_000, 0.1, 60, developer: 4)
+    Toned { ana, bea, tone, visit, .. } = toned(5_000, 0.1, 60, developer_parts: 4)
     if was_closed { ana.send(Server.blends.close(tone)) }
     tab = open_copy(bea, visit)
     if has_begun { tab.type("Parts of 10 vol", "50") }
@@ -253,7 +251,7 @@ test "each bowl is copied by itself, as written or as grams" with scenarios, tes
       "Toner/30.0/: 9V 1.0, 10 vol 2.0",
     ]
     expect tab.count(css("form .alert")) == 0 and save_copy(tab) != told.visit
-    expect steps_of(tab, "Lengths") == "Ember 10.0, 8N 20.0, 10 vol 60.0"
+    expect shown_steps(tab, bowl: "Lengths") == ["Ember 10.0", "8N 20.0", "10 vol 60.0"]
     for secret in [`"6R"`, `"Gold"`] { expect not tab.received_text().contains(secret) }
   })
 }
@@ -280,7 +278,7 @@ test "the form says what a bowl lacks at that bowl, however it's moved, renamed 
     told = appointment()
     supply_ember(told)
     _ = add_blend(told.ana, "Tone", [product("9V", 5_000), product("Blue", 0.1)], false)
-    retone(told, [use_blend(told.ana, "Tone", 1), ten_vol(4)])
+    retone(told, [use_blend(told.ana, "Tone", 1), developer("10 vol", 4)])
     tab = open_copy(told.bea, told.visit)
     expect written_bowls(tab)[2] == "Toner/30.0/: 9V 1000.0, 10 vol 4000.0"
     expect bowls_that_lack_blue(tab) == ["Toner"]
@@ -314,7 +312,7 @@ test "a copy that isn't begun follows a correction, and its draft then comes bac
     told = appointment()
     _ = add_blend(told.ana, "Tone", [product("9V", 5_000), product("Blue", 0.1)], false)
     tab = open_copy(told.bea, told.visit)
-    retone(told, [use_blend(told.ana, "Tone", 1), ten_vol(4)])
+    retone(told, [use_blend(told.ana, "Tone", 1), developer("10 vol", 4)])
     expect becomes_true(5s, () => bowls_that_lack_blue(tab) == ["Toner"])
 
     saved = told.ana.send(Server.visits.one(told.visit)).details

@@ -14,7 +14,7 @@ import ./testing/actions {
   add_blend, ask, lone_recipe, open_blend, revise_blend, share_with, use_blend, version_of,
 }
 import ./testing/people { client_of, colorist, id_of }
-import ./testing/samples { day, developer, gloss_of, product, ten_vol }
+import ./testing/samples { day, developer, gloss_of, product }
 import ./testing/stories { Story, story }
 
 fn branded(brand: Str, name: Str, parts: Parts) -> Line {
@@ -44,12 +44,30 @@ fn salon() -> Salon {
   (cleo, dee) = (client_of(ana, "Cleo"), client_of(ana, "Dee"))
   honey = add_blend(ana, "Honey", [branded("Acme", "8G", 1), product("8N", 1)], false)
   _ = add_blend(ana, "Glow", [use_blend(ana, "Honey", 1), product("7C", 3)], false)
-  _ = record(ana, dee, "Gloss", "2027-02-20", lone([use_blend(ana, "Honey", 1), developer(1)]))
-  _ = record(ana, cleo, "Cover", "2027-01-10", lone([product("8N", 1), developer(2)]))
+  _ = record(ana, dee, "Gloss", "2027-02-20", lone([
+    use_blend(ana, "Honey", 1),
+    developer("20 vol", 1),
+  ]))
+  _ = record(ana, cleo, "Cover", "2027-01-10", lone([product("8N", 1), developer("20 vol", 2)]))
   full_head = record(ana, cleo, "Full head", "2027-02-10", [
-    Bowl { id: 2, name: "Roots", formula: [use_blend(ana, "Glow", 1), developer(1)], weight: 60 },
-    Bowl { id: 0, name: "Lengths", formula: [product("8NN", 1), ten_vol(2)], weight: 60 },
-    Bowl { id: 1, name: "Toner", formula: [branded("Zed", "8G", 1), ten_vol(2)], weight: 60 },
+    Bowl {
+      id: 2,
+      name: "Roots",
+      formula: [use_blend(ana, "Glow", 1), developer("20 vol", 1)],
+      weight: 60,
+    },
+    Bowl {
+      id: 0,
+      name: "Lengths",
+      formula: [product("8NN", 1), developer("10 vol", 2)],
+      weight: 60,
+    },
+    Bowl {
+      id: 1,
+      name: "Toner",
+      formula: [branded("Zed", "8G", 1), developer("10 vol", 2)],
+      weight: 60,
+    },
   ])
 
   share_with(cleo, full_head, bea)

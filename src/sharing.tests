@@ -176,7 +176,7 @@ test "a client shares a visit, its reader scales it, and she stops sharing"
     wait(1s)
     bea.click("Cleo: Gloss, Feb 20, 2027")
     bea.type("Weight to mix", "100")
-    expect shown_steps(bea) == ["Ember 8.3 g", "8N 25.0 g", "7C 16.7 g", "20 vol 50.0 g"]
+    expect shown_steps(bea) == ["Ember 8.3", "8N 25.0", "7C 16.7", "20 vol 50.0"]
     expect bea.texts(css(".totals div")) == ["Premix 8.3 g", "Color 41.7 g", "Developer 50.0 g"]
     expect not bea.received_text().contains("Secret red")
     expect not bea.is_visible("Share with a colorist") and not bea.is_visible("Correct")

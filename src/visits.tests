@@ -7,7 +7,7 @@ import ./shelf
 import ./testing/actions { lone_recipe, open_blend, read, revise_blend, use_blend }
 import ./testing/people { client_of, colorist, id_of, sign_in_by_form }
 import ./testing/samples { day, gloss, product }
-import ./testing/screens { FormulaForm, add_ingredient, shown_steps, written }
+import ./testing/screens { FormulaForm, add_ingredient, form_path, shown_steps, written }
 import ./testing/stories { Story, story, taken_apart, with_premix }
 
 test "a closed blend inside an open one is a premix for the client, but not for its maker"
@@ -111,12 +111,12 @@ test "a client's page follows her colorist as she opens a blend, and isn't sent 
     }
 
     tab.click("Gloss, Feb 20, 2027")
-    expect shown_steps(tab) == with_premix.map(step => "{step} g")
+    expect shown_steps(tab) == with_premix
     expect tab.texts(css(".totals div")) == ["Premix 5.0 g", "Color 25.0 g", "Developer 30.0 g"]
     expect not tab.received_text().contains("Secret red")
 
     open_blend(ana, ember)
-    expect becomes_true(5s, () => shown_steps(tab) == taken_apart.map(step => "{step} g"))
+    expect becomes_true(5s, () => shown_steps(tab) == taken_apart)
   })
 }
 
@@ -154,7 +154,7 @@ test "a colorist records a visit, corrects it and deletes it" with scenarios, te
     add_ingredient(tab, "Ember", "1")
     add_ingredient(tab, "Developer 10 vol", "1.5")
     tab.click("Save visit")
-    expect shown_steps(tab) == ["7C 14.4 g", "Secret red 9.6 g", "Developer 10 vol 36.0 g"]
+    expect shown_steps(tab) == ["7C 14.4", "Secret red 9.6", "Developer 10 vol 36.0"]
     expect tab.texts(css("hgroup p")) == ["Cleo · March 1, 2027"]
     expect tab.texts(css(".facts dd")) == ["60.0 g", "35 min"]
       and tab.is_visible("Start at the crown.")
@@ -162,7 +162,7 @@ test "a colorist records a visit, corrects it and deletes it" with scenarios, te
     tab.click("Correct")
     tab.type("Grams mixed", "50")
     tab.click("Save visit")
-    expect shown_steps(tab) == ["7C 12.0 g", "Secret red 8.0 g", "Developer 10 vol 30.0 g"]
+    expect shown_steps(tab) == ["7C 12.0", "Secret red 8.0", "Developer 10 vol 30.0"]
     expect tab.has_text(css("main"), "Corrected Mar 1, 2027")
 
     tab.click("Delete")
@@ -187,15 +187,6 @@ test "a visit is repeated with its blends whole, and saved once if the reply is 
   })
 }
 
-fn path_of(form: FormulaForm, told: Story) -> Text {
-  match form {
-    :new_blend => "/new-blend"
-    :revised_blend => "/blends/{told.ember}/revise"
-    :new_visit => "/clients/{id_of(told.cleo)}/new-visit"
-    :corrected_visit => "/visits/{told.visit}/correct"
-  }
-}
-
 test "every form keeps an unsaved formula, until it's canceled or its writer signs out"
     with scenarios, test_tabs {
   set_time_limit(3m)
@@ -203,7 +194,7 @@ test "every form keeps an unsaved formula, until it's canceled or its writer sig
   play(() => {
     told = story()
     told.ana.send(Server.shelf.add_basics())
-    path = path_of(form, told)
+    path = form_path(form, told.ember, told.cleo, told.visit)
     tab = told.ana.open_tab(path)
     saved = written(tab)
     add_ingredient(tab, "6R Red", "2.5")

@@ -6,10 +6,9 @@ import ./visits
 import ./testing/actions { add_blend, revise_blend, use_blend }
 import ./testing/people { client_of, colorist, id_of }
 import ./testing/samples { developer, gloss, product }
-import ./testing/screens { shown_steps }
+import ./testing/screens { keep_whole, shown_steps }
 import ./testing/stories { Appointment, appointment }
 
-const switch = "Keep my closed blends whole, as others see them"
 const waiting = "Waiting for the recipe with your closed blends whole…"
 
 fn maker_of_ember() -> TestClient {
@@ -19,7 +18,7 @@ fn maker_of_ember() -> TestClient {
 }
 
 // Both of its versions hold Ember.
-fn open_glow() -> BrowserTab {
+fn open_revised_glow() -> BrowserTab {
   ana = maker_of_ember()
   glow = add_blend(ana, "Glow", [use_blend(ana, "Ember", 1), product("8N", 3)], false)
   revise_blend(ana, glow, [use_blend(ana, "Ember", 1), product("8N", 4)])
@@ -34,12 +33,12 @@ fn shows_inside_ember(tab: BrowserTab) -> Bool {
 test "the switch stays on at another version" with scenarios, test_tabs {
   set_time_limit(2m)
   play(() => {
-    tab = open_glow()
-    tab.click(switch)
-    expect shown_steps(tab) == ["Ember 24.0 g", "8N 96.0 g"] and not shows_inside_ember(tab)
+    tab = open_revised_glow()
+    tab.click(keep_whole)
+    expect shown_steps(tab) == ["Ember 24.0", "8N 96.0"] and not shows_inside_ember(tab)
     tab.click("Version 1")
-    expect tab.is_checked(switch) and not shows_inside_ember(tab)
-    expect shown_steps(tab) == ["Ember 30.0 g", "8N 90.0 g"]
+    expect tab.is_checked(keep_whole) and not shows_inside_ember(tab)
+    expect shown_steps(tab) == ["Ember 30.0", "8N 90.0"]
   })
 }
 
@@ -48,14 +47,14 @@ test "with the network down, the switch hides a closed blend at once, and the pa
   set_time_limit(2m)
   play(() => {
     ana = maker_of_ember()
-    formula = [use_blend(ana, "Ember", 1), product("8N", 2), developer(3)]
+    formula = [use_blend(ana, "Ember", 1), product("8N", 2), developer("20 vol", 3)]
     visit = ana.send(Server.visits.record(id_of(client_of(ana, "Cleo")), gloss(formula)))
     tab = ana.open_tab("/visits/{visit}")
-    expect shown_steps(tab) == ["8N 20.0 g", "6R 8.0 g", "Gold 2.0 g", "20 vol 30.0 g"]
+    expect shown_steps(tab) == ["8N 20.0", "6R 8.0", "Gold 2.0", "20 vol 30.0"]
     tab.click("Weighed 8N")
 
     tab.set_network(:offline)
-    tab.click(switch)
+    tab.click(keep_whole)
     for _ in 0..2 {
       expect not shows_inside_ember(tab) and tab.is_visible(waiting)
       expect tab.count(css(".steps li, .totals, .beaker, [role=treeitem]")) == 0
@@ -64,7 +63,7 @@ test "with the network down, the switch hides a closed blend at once, and the pa
 
     tab.set_network(:ok)
     expect becomes_true(30s, () => not tab.is_visible(waiting))
-    expect shown_steps(tab) == ["Ember 10.0 g", "8N 20.0 g", "20 vol 30.0 g"]
+    expect shown_steps(tab) == ["Ember 10.0", "8N 20.0", "20 vol 30.0"]
     expect tab.is_checked("Weighed 8N") and not shows_inside_ember(tab)
   })
 }
@@ -73,13 +72,13 @@ test "the switch stays within reach if it's turned off while the network is down
     with scenarios, test_tabs {
   set_time_limit(2m)
   play(() => {
-    tab = open_glow()
-    tab.click(switch)
+    tab = open_revised_glow()
+    tab.click(keep_whole)
     tab.set_network(:offline)
-    for _ in 0..2 { tab.click(switch) }
+    for _ in 0..2 { tab.click(keep_whole) }
     tab.set_network(:ok)
     wait(15s)
-    expect tab.is_checked(switch) and shown_steps(tab) == ["Ember 24.0 g", "8N 96.0 g"]
+    expect tab.is_checked(keep_whole) and shown_steps(tab) == ["Ember 24.0", "8N 96.0"]
   })
 }
 
@@ -96,7 +95,7 @@ type Showing {
 }
 
 fn open_page(page: Page) -> BrowserTab {
-  if page is :blend { return open_glow() }
+  if page is :blend { return open_revised_glow() }
   Appointment { ana, cleo, details, visit, .. } = appointment()
   if page is :several_bowls { return ana.open_tab("/visits/{visit}") }
   roots = ana.send(Server.visits.record(id_of(cleo), gloss(details.bowls[0].formula)))
@@ -106,7 +105,7 @@ fn open_page(page: Page) -> BrowserTab {
 fn Showing.make(edit self, move: Move) {
   match move {
     :flip => {
-      @tab.click(switch)
+      @tab.click(keep_whole)
       @is_on = not @is_on
     }
     :other_version => if @tab.count(css(".versions")) > 0 {
@@ -146,7 +145,7 @@ test "whatever she and the network do, the switch is as she set it, and hides wh
     for move in opening + moves[..] {
       showing.make(move)
       Showing { tab, is_on, is_offline, .. } = showing
-      expect tab.is_checked(switch) == is_on
+      expect tab.is_checked(keep_whole) == is_on
       expect not (is_on and shows_inside_ember(tab))
 
       // Each recipe has its steps or says that it's waiting, which it does only with good reason.

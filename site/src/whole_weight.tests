@@ -1,4 +1,5 @@
-// Hands out the spare tenths one at a time, in the ticket's words.
+// Hands out the spare tenths one at a time, each to the bowl that lost most, or on a tie to the
+// earlier.
 fn by_hand(whole: Int, mixed: [Int]) -> List<Int> {
   var tenths = mixed.map(it => whole * it / mixed.sum())
   var lost = mixed.map(it => whole * it % mixed.sum())

@@ -9,12 +9,8 @@ pub fn product(name: Str, parts: Parts) -> Line {
   Line { ingredient: :product(Product { name }), parts }
 }
 
-pub fn developer(parts: Parts) -> Line {
-  Line { ingredient: :product(Product { name: "20 vol", kind: :developer, swatch: :cream }), parts }
-}
-
-pub fn ten_vol(parts: Parts) -> Line {
-  Line { ingredient: :product(Product { name: "10 vol", kind: :developer, swatch: :cream }), parts }
+pub fn developer(name: Str, parts: Parts) -> Line {
+  Line { ingredient: :product(Product { name, kind: :developer, swatch: :cream }), parts }
 }
 
 pub fn blend(id: Str, parts: Parts) -> Line { Line { ingredient: :blend(id), parts } }

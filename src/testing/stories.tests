@@ -5,7 +5,7 @@ import ../clients
 import ../visits { Details }
 import ./actions { add_blend, share_with, use_blend }
 import ./people { client_of, colorist, id_of }
-import ./samples { developer, gloss, gloss_of, product, ten_vol }
+import ./samples { developer, gloss, gloss_of, product }
 
 // ## A visit with one bowl
 
@@ -24,7 +24,7 @@ pub fn story() -> Story {
   cleo = client_of(ana, "Cleo")
   ember = add_blend(ana, "Ember", [product("7C", 3), product("Secret red", 2)], true)
   glow = add_blend(ana, "Glow", [use_blend(ana, "Ember", 1), product("8N", 3)], false)
-  formula = [use_blend(ana, "Glow", 2), product("7C", 1), developer(3)]
+  formula = [use_blend(ana, "Glow", 2), product("7C", 1), developer("20 vol", 3)]
   visit = ana.send(Server.visits.record(id_of(cleo), gloss(formula)))
   Story { ana, cleo, ember, glow, visit }
 }
@@ -52,12 +52,12 @@ pub fn appointment() -> Appointment {
   cleo.send(Server.clients.choose(id_of(bea)))
   ember = add_blend(ana, "Ember", [product("6R", 4), product("Gold", 1)], true)
   _ = add_blend(ana, "Glow", [use_blend(ana, "Ember", 1), product("8N", 3)], false)
-  roots = [use_blend(ana, "Glow", 2), product("7C", 1), developer(3)]
-  lengths = [use_blend(ana, "Ember", 1), product("8N", 2), ten_vol(6)]
+  roots = [use_blend(ana, "Glow", 2), product("7C", 1), developer("20 vol", 3)]
+  lengths = [use_blend(ana, "Ember", 1), product("8N", 2), developer("10 vol", 6)]
   details = gloss_of([
     Bowl { id: 7, name: "Roots", formula: roots, weight: 60, minutes: 35 },
     Bowl { id: 0, name: "Lengths", formula: lengths, weight: 90, minutes: 20 },
-    Bowl { id: 1, name: "Toner", formula: [product("9V", 1), ten_vol(2)], weight: 30 },
+    Bowl { id: 1, name: "Toner", formula: [product("9V", 1), developer("10 vol", 2)], weight: 30 },
   ])
 
   visit = ana.send(Server.visits.record(id_of(cleo), details))
