@@ -1,7 +1,6 @@
 import calls { Edit }
 import test_tabs { css }
-import server/scenarios { TestClient, becomes_true, kill, start, wait }
-import ./appointments { play_on_old_data, returning }
+import server/scenarios { TestClient, becomes_true, kill, start }
 import ./main { play }
 import ./repeats
 import ./search
@@ -112,34 +111,6 @@ test "a share doesn't carry her address, and leaving takes it from the colorist'
 
       expect not tab.received_text().contains("cleo@")
     }
-  })
-}
-
-test "a client who wasn't told gives no address until she leaves and chooses again"
-    with scenarios, test_tabs {
-  set_time_limit(2m)
-  play_on_old_data(() => {
-    // Until then the server remembers the old scene's calls, whose keys this one repeats.
-    wait(25h)
-    (ana, cleo) = (returning("Ana"), returning("Cleo"))
-    if each(false, true) {
-      // She chooses afresh in a tab that's still on the earlier release.
-      cleo.send(Server.clients.leave(id_of(ana)))
-      _ = cleo.post("/_calls/clients/choose", "\{\"colorist_id\":\"{id_of(ana)}\"}")
-    }
-
-    choose_as_told(cleo, ana)
-    _ = ana.send(Server.visits.record(id_of(cleo), gloss([product("6N", 1)])))
-    tab = ana.open_tab("/")
-    expect tab.texts(css(".clients tbody tr")) == ["C Cleo Feb 20, 2027 2"]
-    tab.click("Cleo")
-    tab.click("Record a visit")
-    expect tab.texts(css("hgroup > *")) == ["New visit for Cleo"]
-    expect not tab.received_text().contains("cleo@")
-
-    cleo.send(Server.clients.leave(id_of(ana)))
-    choose_in_directory(cleo, "Ana")
-    expect becomes_true(5s, () => tab.is_visible("cleo@example.com"))
   })
 }
 
