@@ -20,7 +20,7 @@ import ./visits
 import ./testing/actions {
   add_blend, ask, extend_share, open_blend, read, revise_blend, share_with, use_blend, version_of,
 }
-import ./testing/people { client_of, colorist, id_of, joined, reset_password }
+import ./testing/people { choose, client_of, colorist, id_of, joined, reset_password }
 import ./testing/samples { blend, day, gloss, gloss_of, product, timed }
 import ./testing/stories { Story, story, taken_apart }
 
@@ -77,7 +77,7 @@ fn set_up_circle(name: Str) -> Customer {
   maker.send(Server.visits.delete(mistake, Seen.of(bought)))
 
   // The test looks for leaks of what the first person sees, so she's a client and a reader too.
-  for person in [copy maker, copy client] { person.send(Server.clients.choose(id_of(reader))) }
+  for person in [copy maker, copy client] { choose(person, reader) }
   plain = VisitDetails { ..gloss([product("{name} ash", 1)]), service: "{name} toner" }
   hers = reader.send(Server.visits.record(id_of(maker), plain))
   share_with(maker, hers, colorist("next-{name}"))
@@ -94,7 +94,7 @@ test "no form of correction by anyone else changes a visit, or tests a guess at 
   play(() => {
     (Story { ana, cleo, visit, .. }, bea, di) = (story(), colorist("Bea"), colorist("Di"))
     share_with(cleo, visit, bea)
-    for chosen in [copy bea, copy di] { cleo.send(Server.clients.choose(id_of(chosen))) }
+    for chosen in [copy bea, copy di] { choose(cleo, chosen) }
     saved = ana.send(Server.visits.one(visit)).details
     var guesses: List<VisitDetails> = [saved, timed(saved, 20), gloss([use_blend(ana, "Ember", 1)])]
     for kind in Kind.all {
@@ -206,7 +206,7 @@ test "a reader can't tell that the client has other visits" with scenarios {
   two_worlds.run(play, worlds => {
     (Story { ana, cleo, ember, visit, .. }, bea) = (story(), colorist("Bea"))
     share_with(cleo, visit, bea)
-    cleo.send(Server.clients.choose(id_of(bea)))
+    choose(cleo, bea)
     another = Server.visits.record(id_of(cleo), gloss([product("6N", 1)]))
     hidden = worlds.secretly(owner: cleo, outsiders: [bea], () => ana.post_call(another))
     guess_by_correcting(bea, cleo, hidden.body.replace("\"", ""), [version_of(ana, "Ember")])
@@ -387,7 +387,7 @@ test "a maker can't tell that her premix is in another colorist's closed blend" 
       ),
     )
 
-    cleo.send(Server.clients.choose(id_of(bea)))
+    choose(cleo, bea)
     beas = bea.send(Server.visits.record(id_of(cleo), gloss([use_blend(bea, "Dusk", 1)])))
     share_with(cleo, beas, ana)
     bea.send(Server.premixes.answer(ask(ana, beas, version_of(bea, "Dusk")), true, ""))
@@ -407,7 +407,7 @@ fn guess_by_correcting(outsider: TestClient, client: TestClient, target: Str, ve
   _ = outsider.post_call(Server.visits.correct(target, Edit.of(plain, longer)))
   _ = outsider.post_call(Server.visits.correct(target, Edit.of(longer, plain)))
 
-  client.send(Server.clients.choose(id_of(outsider)))
+  choose(client, outsider)
   hers = outsider.send(Server.visits.record(id_of(client), plain))
   _ = outsider.send(Server.visits.correct(hers, Edit.of(plain, longer)))
   for id in versions {

@@ -7,12 +7,12 @@ import ../share/labels { Band }
 import ./main { play }
 import ./premixes
 import ./sharing
+import ./visits
 import ./testing/actions { ask, revise_blend, use_blend, version_of }
 import ./testing/people { client_of, colorist, id_of }
 import ./testing/samples { developer, gloss_of, product }
 import ./testing/screens { keep_whole, open_visit, shown_needs, shown_steps }
 import ./testing/stories { Appointment, appointment }
-import ./visits
 
 // ## Saving
 

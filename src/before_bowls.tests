@@ -7,9 +7,7 @@ import ./clients
 import ./main { play_on }
 import ./sharing
 import ./visits { Details }
-import ./testing/people {
-  choose_as_told, choose_in_directory, id_of, reset_password, signed_in_again,
-}
+import ./testing/people { choose, choose_in_directory, id_of, reset_password, signed_in_again }
 import ./testing/samples { gloss, product }
 import ./testing/screens { shown_steps }
 import ./testing/stories { with_premix }
@@ -82,7 +80,7 @@ test "a client who wasn't told gives no address until she leaves and chooses aga
       _ = cleo.post("/_calls/clients/choose", "\{\"colorist_id\":\"{id_of(ana)}\"}")
     }
 
-    choose_as_told(cleo, ana)
+    choose(cleo, ana)
     _ = ana.send(Server.visits.record(id_of(cleo), gloss([product("6N", 1)])))
     tab = ana.open_tab("/")
     expect tab.texts(css(".clients tbody tr")) == ["C Cleo Feb 20, 2027 2"]

@@ -6,7 +6,7 @@ import ./repeats
 import ./search
 import ./sharing
 import ./testing/actions { share_with }
-import ./testing/people { choose_as_told, choose_in_directory, client_of, colorist, id_of, joined }
+import ./testing/people { choose, choose_in_directory, client_of, colorist, id_of, joined }
 import ./testing/samples { gloss, product }
 
 test "a client is in her colorist's book from when she chooses her until she leaves"
@@ -33,10 +33,10 @@ test "only another colorist can be chosen, and choosing twice is harmless" with 
   play(() => {
     ana = colorist("Ana")
     cleo = client_of(ana, "Cleo")
-    cleo.send(Server.clients.choose(id_of(ana)))
+    choose(cleo, ana)
     expect cleo.send(Server.clients.my_colorists()).size == 1
-    expect ana.send(Server.clients.choose(id_of(cleo))) fails e and e.kind is :not_found
-    expect ana.send(Server.clients.choose(id_of(ana))) fails e and e.kind is :invalid
+    expect choose(ana, cleo) fails e and e.kind is :not_found
+    expect choose(ana, ana) fails e and e.kind is :invalid
     expect ana.send(Server.clients.page(id_of(joined("Dara")))) fails e and e.kind is :not_found
   })
 }
@@ -147,7 +147,7 @@ test "a client's address is in the books of the colorists whom she has chosen no
     for step in opening + steps[..] {
       match step {
         :choose(client, pro) => {
-          choose_as_told(people[client], pros[pro])
+          choose(people[client], pros[pro])
           chosen.add((client, pro))
         }
         :leave(client, pro) => {

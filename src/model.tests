@@ -6,7 +6,6 @@ import ../share/bowls { Bowl, BowlWeight, Minutes }
 import ../share/formulas { Formula, Grams, Ingredient, Line, Parts, Weight }
 import ../share/products { Product }
 import ./blends
-import ./clients
 import ./main { play }
 import ./premixes
 import ./recipes { Step }
@@ -17,7 +16,7 @@ import ./visits { Details }
 import ./testing/actions {
   add_blend, ask, open_blend, revise_blend, share_with, use_blend, version_of,
 }
-import ./testing/people { client_of, colorist, id_of, joined }
+import ./testing/people { choose, client_of, colorist, id_of, joined }
 import ./testing/samples { blend, day, gloss, gloss_of, product }
 
 type Colorist = ana | bea | di
@@ -360,9 +359,7 @@ test "the server agrees with a plain model of who gets which recipe" (actions: [
       cleo: joined("Cleo"),
     }
 
-    for who in Colorist.all {
-      salon.cleo.send(Server.clients.choose(id_of(salon.client(who))))
-    }
+    for who in Colorist.all { choose(salon.cleo, salon.client(who)) }
 
     salon.add_blend(:ana, true, none)
     for action in opening { salon.act(action) }

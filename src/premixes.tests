@@ -2,12 +2,11 @@ import tasks
 import test_tabs { css }
 import server/scenarios { TestClient, becomes_true }
 import ./blends
-import ./clients
 import ./main { play }
 import ./sharing
 import ./visits
 import ./testing/actions { add_blend, ask, read, revise_blend, share_with, use_blend, version_of }
-import ./testing/people { colorist, id_of }
+import ./testing/people { choose, colorist, id_of }
 import ./testing/samples { blend, gloss, product }
 import ./testing/screens { shown_steps }
 import ./testing/stories { Story, story }
@@ -22,7 +21,7 @@ fn shared_story() -> (Story, TestClient) {
 test "a premix can be used in a formula once it's supplied, and stays closed there" with scenarios {
   play(() => {
     (Story { ana, cleo, visit, .. }, bea) = shared_story()
-    cleo.send(Server.clients.choose(id_of(bea)))
+    choose(cleo, bea)
     ember = version_of(ana, "Ember")
     request_id = ask(bea, visit, ember)
     expect add_blend(bea, "Dusk", [blend(ember, 1)], false) fails e and e.kind is :invalid

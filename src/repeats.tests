@@ -3,12 +3,11 @@ import test_tabs { BrowserTab, css }
 import server/scenarios { TestClient, becomes_true, wait }
 import ../share/formulas { Weight }
 import ./blends
-import ./clients
 import ./main { play }
 import ./premixes
 import ./sharing
 import ./testing/actions { add_blend, ask, open_blend, read, share_with, use_blend, version_of }
-import ./testing/people { client_of, colorist, id_of }
+import ./testing/people { choose, client_of, colorist, id_of }
 import ./testing/samples { developer, gloss, gloss_of, product }
 import ./testing/screens {
   bowl_part, expect_mistake_at, in_bowl, move_up, shown_steps, written, written_bowls,
@@ -21,7 +20,7 @@ test "a new colorist carries a shared recipe on, once she has its premix"
   play(() => {
     (Story { ana, cleo, visit, .. }, bea) = (story(), colorist("Bea"))
     share_with(cleo, visit, bea)
-    cleo.send(Server.clients.choose(id_of(bea)))
+    choose(cleo, bea)
     tab = bea.open_tab("/visits/{visit}")
     tab.click("Use for a new visit")
     expect tab.texts(css(".formula li .name")) == ["Ember", "8N", "7C", "20 vol"]
@@ -47,7 +46,7 @@ test "copying another colorist's recipe doesn't spell out the copier's own close
   play(() => {
     (Story { ana, cleo, visit, .. }, bea) = (story(), colorist("Bea"))
     share_with(cleo, visit, bea)
-    cleo.send(Server.clients.choose(id_of(bea)))
+    choose(cleo, bea)
     ana.send(Server.premixes.answer(ask(bea, visit, version_of(ana, "Ember")), true, ""))
     _ = add_blend(bea, "Dusk", [use_blend(bea, "Ember", 1), product("9V", 2)], false)
     beas = bea.send(Server.visits.record(id_of(cleo), gloss([use_blend(bea, "Dusk", 1)])))
@@ -71,7 +70,7 @@ fn toned(violet: Parts, blue: Parts, weight: Weight, developer_parts: Parts = 2)
   tone = add_blend(ana, "Tone", [product("9V", violet), product("Blue", blue)], false)
   formula = [use_blend(ana, "Tone", 1), developer("10 vol", developer_parts)]
   visit = ana.send(Server.visits.record(id_of(cleo), gloss(formula, weight: weight)))
-  cleo.send(Server.clients.choose(id_of(bea)))
+  choose(cleo, bea)
   share_with(cleo, visit, bea)
   Toned { ana, bea, cleo, tone, visit }
 }

@@ -4,7 +4,6 @@ import server/scenarios { TestClient, anonymous, becomes_true, wait }
 import ../share/bowls { Bowl, Bowls }
 import ../share/formulas { Parts }
 import ./blends
-import ./clients
 import ./main { play }
 import ./premixes
 import ./sharing
@@ -13,7 +12,7 @@ import ./visits { Details }
 import ./testing/actions {
   add_blend, ask, lone_recipe, open_blend, revise_blend, share_with, use_blend, version_of,
 }
-import ./testing/people { client_of, colorist, id_of }
+import ./testing/people { choose, client_of, colorist, id_of }
 import ./testing/samples { day, developer, gloss_of, product }
 import ./testing/stories { Story, story }
 
@@ -176,8 +175,8 @@ test "a search covers her book or her own color, and a share only while it lasts
     expect finds(anonymous(), :book, "8N") fails e and e.kind is :signed_out
 
     // Bea's own color isn't in her book, and nor are her client's other visits.
-    bea.send(Server.clients.choose(id_of(ana)))
-    cleo.send(Server.clients.choose(id_of(bea)))
+    choose(bea, ana)
+    choose(cleo, bea)
     _ = record(ana, bea, "Hers", "2027-02-21", lone([product("8N", 1)]))
     expect finds(bea, :my_color, "8N") == ["Hers"]
 
@@ -333,7 +332,7 @@ test "a search that's too long is refused at the field, and a blank one leaves t
   set_time_limit(2m)
   play(() => {
     Salon { ana, bea, cleo, .. } = salon()
-    cleo.send(Server.clients.choose(id_of(bea)))
+    choose(cleo, bea)
     share_with(cleo, record(bea, cleo, "Toner", "2027-02-21", lone([product("9V", 1)])), ana)
     tab = ana.open_tab("/")
     tab.click("Visits")

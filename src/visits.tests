@@ -5,7 +5,7 @@ import ./clients
 import ./main { play }
 import ./shelf
 import ./testing/actions { lone_recipe, open_blend, read, revise_blend, use_blend }
-import ./testing/people { client_of, colorist, id_of, sign_in_by_form }
+import ./testing/people { choose, client_of, colorist, id_of, sign_in_by_form }
 import ./testing/samples { day, gloss, product }
 import ./testing/screens { FormulaForm, add_ingredient, form_path, shown_steps, written }
 import ./testing/stories { Story, story, taken_apart, with_premix }
@@ -44,7 +44,7 @@ test "opening and closing apply to earlier visits, and revising doesn't" with sc
 test "nobody else can read a visit, not even the client's other colorist" with scenarios {
   play(() => {
     (Story { cleo, visit, .. }, bea) = (story(), colorist("Bea"))
-    cleo.send(Server.clients.choose(id_of(bea)))
+    choose(cleo, bea)
     expect read(bea, visit) fails e and e.kind is :not_found
     expect bea.send(Server.visits.one(visit)) fails e and e.kind is :not_found
     expect read(anonymous(), visit) fails e and e.kind is :signed_out
@@ -124,7 +124,7 @@ test "a colorist's book counts her own visits, and keeps a client who has left"
     with scenarios, test_tabs {
   play(() => {
     (Story { ana, cleo, .. }, bea) = (story(), colorist("Bea"))
-    cleo.send(Server.clients.choose(id_of(bea)))
+    choose(cleo, bea)
     for (by, service, date) in [(copy ana, "Roots", "2027-01-05"), (bea, "Toner", "2027-02-27")] {
       details = Details { ..gloss([product("6N", 1)]), service, date: day(date) }
       _ = by.send(Server.visits.record(id_of(cleo), details))

@@ -102,7 +102,7 @@ def fill_and_check():
     ana, bea, cleo = Person("ana"), Person("bea"), Person("cleo")
     for colorist in [ana, bea]:
         colorist.call("colorists/set_salon", change={"was": None, "now": "Studio"})
-    cleo.call("clients/choose", colorist_id=ana.id)
+    cleo.call("clients/choose", colorist_id=ana.id, was_told=True)
 
     versions, for_maker, for_reader = [], {}, {}
     for number in range(BLENDS):
@@ -138,7 +138,7 @@ def copy_and_check():
     flo, gia, hal = Person("flo"), Person("gia"), Person("hal")
     for colorist in [flo, gia]:
         colorist.call("colorists/set_salon", change={"was": None, "now": "Studio"})
-    hal.call("clients/choose", colorist_id=flo.id)
+    hal.call("clients/choose", colorist_id=flo.id, was_told=True)
 
     versions, shares = [], {}
     for number in range(BLENDS):
@@ -166,7 +166,7 @@ def crowd_and_check():
     mal, eve, di = Person("mal"), Person("eve"), Person("di")
     for colorist in [mal, di]:
         colorist.call("colorists/set_salon", change={"was": None, "now": "Studio"})
-    eve.call("clients/choose", colorist_id=mal.id)
+    eve.call("clients/choose", colorist_id=mal.id, was_told=True)
     products = [{"name": chr(0x1F600 + number) * 60, "brand": "💇" * 60} for number in range(LINES)]
     formula = [{"ingredient": {"product": product}, "parts": 1} for product in products]
     largest = visit_of([formula] * BOWLS, 60, date="2020-01-02")

@@ -52,14 +52,14 @@ pub fn colorist(name: Str, salon: Salon = "Studio Nine") -> TestClient {
   person
 }
 
-// As the directory does it.
-pub fn choose_as_told(client: TestClient, chosen: TestClient) {
+// As the directory does it. Only a tab that's still on an earlier release leaves out `was_told`.
+pub fn choose(client: TestClient, chosen: TestClient) {
   client.send(Server.clients.choose(id_of(chosen), was_told: true))
 }
 
 pub fn client_of(chosen: TestClient, name: Str) -> TestClient {
   client = joined(name)
-  choose_as_told(client, chosen)
+  choose(client, chosen)
   client
 }
 

@@ -1,10 +1,9 @@
 // The two stories that most scenes start from.
 import server/scenarios { TestClient }
 import ../../share/bowls { Bowl }
-import ../clients
 import ../visits { Details }
 import ./actions { add_blend, share_with, use_blend }
-import ./people { client_of, colorist, id_of }
+import ./people { choose, client_of, colorist, id_of }
 import ./samples { developer, gloss, gloss_of, product }
 
 // ## A visit with one bowl
@@ -49,7 +48,7 @@ pub type Appointment {
 pub fn appointment() -> Appointment {
   (ana, bea) = (colorist("Ana"), colorist("Bea"))
   cleo = client_of(ana, "Cleo")
-  cleo.send(Server.clients.choose(id_of(bea)))
+  choose(cleo, bea)
   ember = add_blend(ana, "Ember", [product("6R", 4), product("Gold", 1)], true)
   _ = add_blend(ana, "Glow", [use_blend(ana, "Ember", 1), product("8N", 3)], false)
   roots = [use_blend(ana, "Glow", 2), product("7C", 1), developer("20 vol", 3)]
