@@ -267,6 +267,27 @@ test "the list adds up the bowls, and a request suggests its total from anywhere
   })
 }
 
+test "a declined premix can be requested again, from each bowl that has it or from the list"
+    with scenarios, test_tabs {
+  set_time_limit(2m)
+  play(() => {
+    Appointment { ana, bea, visit, .. } = appointment()
+    ana.send(Server.premixes.answer(ask(bea, visit, version_of(ana, "Ember")), false, ""))
+    tab = open_visit(bea, visit)
+    parts = ["[aria-label=Roots]", "[aria-label=Lengths]", ".needs"]
+    for part in parts {
+      expect tab.texts(css("{part} .premix > *")) == ["Premix", "Declined", "Request again"]
+      expect suggested(tab, part) == "15.0"
+    }
+
+    tab.click(css(".needs .premix button"))
+    tab.click("Send request")
+    for part in parts {
+      expect tab.texts(css("{part} .premix > *")) == ["Premix", "Requested"]
+    }
+  })
+}
+
 test "a request suggests from 0.1 to 5,000 g, however little or much is needed"
     with scenarios, test_tabs {
   set_time_limit(2m)

@@ -1,11 +1,12 @@
-import test_tabs { css }
-import server/scenarios { wait }
+import test_tabs { BrowserTab, css }
+import server/scenarios { becomes_true, wait }
 import ./main { play }
 import ./shelf
 import ./testing/actions { add_blend, open_blend, revise_blend }
 import ./testing/people { colorist, joined }
 import ./testing/samples { blend, product }
-import ./testing/screens { add_ingredient, shown_steps }
+import ./testing/screens { add_ingredient, open_visit, shown_steps }
+import ./testing/stories { Appointment, appointment }
 
 test "a new formula makes a new version, but a new name doesn't" with scenarios {
   play(() => {
@@ -151,5 +152,39 @@ test "the form for a new blend warns about copies just while it would be saved a
     expect tab.is_checked(switch) and not tab.is_visible(warning)
     tab.click("Save blend")
     expect tab.is_visible("Closed")
+  })
+}
+
+fn offers_ember(tab: BrowserTab) -> Bool {
+  tab.type("Add an ingredient", "Ember")
+  tab.texts(css("[role=option] .name")).has("Ember")
+}
+
+test "a retired blend stays in its recipes, but isn't offered until it's brought back"
+    with scenarios, test_tabs {
+  set_time_limit(2m)
+  play(() => {
+    Appointment { ana, ember, visit, .. } = appointment()
+    tab = ana.open_tab("/blends/{ember}")
+    tab.click("Retire")
+    expect not offers_ember(ana.open_tab("/new-blend"))
+    expect shown_steps(open_visit(ana, visit), bowl: "Lengths")
+      == ["8N 20.0", "6R 8.0", "Gold 2.0", "10 vol 60.0"]
+
+    tab.click("Bring back")
+    expect offers_ember(ana.open_tab("/new-blend"))
+  })
+}
+
+test "the form that revises a blend warns about its readers only once it's open"
+    with scenarios, test_tabs {
+  set_time_limit(2m)
+  play(() => {
+    Appointment { ana, ember, .. } = appointment()
+    tab = ana.open_tab("/blends/{ember}/revise")
+    expect tab.is_visible("Revise Ember") and tab.count(css("form .alert")) == 0
+    open_blend(ana, ember)
+    warning = "This blend is open, so its readers will see the new formula too."
+    expect becomes_true(5s, () => tab.texts(css("form .alert")) == [warning])
   })
 }

@@ -2,6 +2,7 @@ import test_tabs { css }
 import server/scenarios { anonymous }
 import ./main { play }
 import ./testing/people { colorist, id_of, joined }
+import ./testing/stories { appointment }
 
 test "someone who names their salon is listed for others to find" with scenarios, test_tabs {
   play(() => {
@@ -17,6 +18,22 @@ test "someone who names their salon is listed for others to find" with scenarios
     expect cleo.texts(css(".person small")) == ["Copper Room · ana@example.com"]
     cleo.type("Search colorists", "room bea")
     expect cleo.is_visible("No colorist matches that.")
+  })
+}
+
+test "the directory lists 30 colorists at most, and says when there are more"
+    with scenarios, test_tabs {
+  set_time_limit(3m)
+  play(() => {
+    cleo = appointment().cleo
+    zeds = List.filled_by(29, i => Text("Zed{10 + i}"))
+    for name in zeds { _ = colorist(name) }
+
+    (tab, more) = (cleo.open_tab("/colorists"), "There are more. Search to narrow the list.")
+    first: List<Text> = ["Ana", "Bea"]
+    expect tab.texts(css(".person strong")) == first + zeds[..28] and tab.is_visible(more)
+    tab.type("Search colorists", "Zed")
+    expect tab.texts(css(".person strong")) == zeds and not tab.is_visible(more)
   })
 }
 

@@ -68,6 +68,30 @@ test "a correction is refused at the bowl that has an ingredient waiting, but no
   })
 }
 
+test "what's waiting in a bowl goes with that bowl, and stays in the one that takes its place"
+    with scenarios, test_tabs {
+  set_time_limit(2m)
+  play(() => {
+    Appointment { ana, details, visit, .. } = appointment()
+    ana.send(Server.shelf.add_basics())
+    tab = ana.open_tab("/visits/{visit}/correct")
+    tab.type(in_bowl(2, field), "9V")
+    tab.type(in_bowl(3, field), "Booster")
+    tab.click("Remove bowl 2")
+    expect_mistake_at(tab, 2, refusal)
+    expect tab.value(in_bowl(2, "Bowl name")) == "Toner"
+    expect tab.value(in_bowl(2, field)) == "Booster" and tab.is_focused(in_bowl(2, field))
+    expect ana.send(Server.visits.one(visit)).details == details
+
+    tab.click(in_bowl(2, "New product"))
+    tab.type("Name or shade", "Booster")
+    tab.click("Add to shelf")
+    tab.click("Save visit")
+    expect tab.texts(css(".bowl-name")) == ["Roots", "Toner"]
+    expect shown_steps(tab, bowl: "Toner") == ["9V 7.5", "Booster 7.5", "10 vol 15.0"]
+  })
+}
+
 test "an ingredient that's waiting makes no blend and no version" with scenarios, test_tabs {
   set_time_limit(2m)
   is_new = each(true, false)

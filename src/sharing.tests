@@ -8,8 +8,8 @@ import ./visits { Details }
 import ./testing/actions { extend_share, open_blend, read, share_with }
 import ./testing/people { client_of, colorist, id_of, joined, sign_in_by_form }
 import ./testing/samples { day, gloss, product, timed }
-import ./testing/screens { shown_steps }
-import ./testing/stories { Story, story, taken_apart, with_premix }
+import ./testing/screens { open_visit, shown_steps }
+import ./testing/stories { Appointment, Story, appointment, story, taken_apart, with_premix }
 
 test "a reader gets the one visit that was shared, with its closed blend as a premix"
     with scenarios {
@@ -209,6 +209,45 @@ test "a recipe that's on the screen goes at the client's midnight" with scenario
     expect becomes_true(10s, () => tab.has_text(css("h1"), "That share has ended."))
     expect cleo.open_tab("/visits/{visit}").texts(css(".sharing .person"))
       == ["Bea Ended Mar 1, 2027"]
+  })
+}
+
+test "a share that has ended says so to its reader, until the client removes it"
+    with scenarios, test_tabs {
+  set_time_limit(2m)
+  play(() => {
+    Appointment { bea, cleo, visit, .. } = appointment()
+    share_with(cleo, visit, bea, until: "2027-03-01")
+    wait(24h)
+    hers = open_visit(cleo, visit)
+    expect hers.is_visible("Only you and Ana.")
+    expect hers.texts(css(".sharing .person")) == ["Bea Ended Mar 1, 2027"]
+    tab = open_visit(bea, visit)
+    expect tab.has_text(css("h1"), "That share has ended.")
+
+    hers.click("Remove Bea's share")
+    expect hers.count(css(".sharing .person")) == 0
+    tab.reload()
+    expect tab.has_text(css("h1"), "That visit isn't in your book.")
+  })
+}
+
+test "a reader whom the client hasn't chosen has that one visit, and can't record another"
+    with scenarios, test_tabs {
+  set_time_limit(2m)
+  play(() => {
+    (Appointment { ana, cleo, visit, .. }, di) = (appointment(), colorist("Di"))
+    _ = ana.send(Server.visits.record(id_of(cleo), gloss([product("6N", 1)])))
+    share_with(cleo, visit, di)
+    tab = open_visit(di, visit)
+    expect tab.count(css(".bowl-recipe")) == 3 and not tab.is_visible("Use for a new visit")
+
+    tab.click("Cleo")
+    expect tab.texts(css("hgroup > *"))
+      == ["C Cleo", "You aren't one of her chosen colorists, so you can't record a visit."]
+    expect tab.count(css(".visits h3")) == 1
+    expect tab.texts(css(".visits .listed-bowl")) == ["Roots", "Lengths", "Toner"]
+    expect not tab.is_visible("Record a visit") and not tab.received_text().contains("cleo@")
   })
 }
 

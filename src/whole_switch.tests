@@ -82,6 +82,43 @@ test "the switch stays within reach if it's turned off while the network is down
   })
 }
 
+test "on a closed blend's own page, the switch keeps whole only the closed blends inside it"
+    with scenarios, test_tabs {
+  set_time_limit(2m)
+  play(() => {
+    Appointment { ana, ember, .. } = appointment()
+    dusk = add_blend(ana, "Dusk", [use_blend(ana, "Ember", 1), product("9V", 3)], true)
+    tab = ana.open_tab("/blends/{dusk}")
+    expect shown_steps(tab) == ["9V 90.0", "6R 24.0", "Gold 6.0"]
+    tab.click(keep_whole)
+    expect shown_steps(tab) == ["Ember 30.0", "9V 90.0"]
+
+    tab.click("Blends")
+    tab.click(css("[href='/blends/{ember}']"))
+    expect not tab.is_visible(keep_whole) and shown_steps(tab) == ["6R 96.0", "Gold 24.0"]
+  })
+}
+
+test "a folded branch stays folded while the page waits" with scenarios, test_tabs {
+  set_time_limit(2m)
+  play(() => {
+    ana = appointment().ana
+    sun = add_blend(ana, "Sun", [use_blend(ana, "Glow", 1), product("9V", 1)], false)
+    (tab, rows) = (ana.open_tab("/blends/{sun}"), css("[role=treeitem]"))
+    expect tab.texts(rows) == ["Glow 1 part", "Ember 1 part", "8N 3 parts", "9V 1 part"]
+    tab.click(css("[role=treeitem]", showing: "Glow"))
+    expect tab.texts(rows) == ["Glow 1 part", "9V 1 part"]
+
+    tab.set_network(:offline)
+    tab.click(keep_whole)
+    expect tab.count(rows) == 0
+    tab.set_network(:ok)
+    expect becomes_true(30s, () => not tab.is_visible(waiting))
+    expect tab.texts(rows) == ["Glow 1 part", "9V 1 part"]
+    expect shown_steps(tab) == ["Ember 15.0", "9V 60.0", "8N 45.0"]
+  })
+}
+
 type Page = blend | one_bowl | several_bowls
 type Move = flip | other_version | weigh | back | forward | reload | cut_or_mend_network
 
