@@ -112,6 +112,22 @@ test "an ingredient that's waiting makes no blend and no version" with scenarios
   })
 }
 
+test "after a look at the shelf, text that was waiting is back in a blend, and quoted for a visit"
+    with scenarios, test_tabs {
+  set_time_limit(2m)
+  form = FormulaForm.all[each(0..FormulaForm.all.size)]
+  play(() => {
+    Story { ana, cleo, ember, visit, .. } = story()
+    tab = ana.open_tab(form_path(form, ember, cleo, visit))
+    tab.type(field, "Booster")
+    tab.click("Shelf")
+    tab.back()
+    is_blend = form is :new_blend | :revised_blend
+    expect tab.value(field) == if is_blend { "Booster" } else { "" }
+    expect tab.screen().contains("You had typed: “Booster”") != is_blend
+  })
+}
+
 // ## Whatever she presses
 
 type Place = Int where 1 <= it <= 2

@@ -4,18 +4,17 @@ import editing { Draft }
 import router
 import ../../src/blends { Details }
 import ../../src/pantry { Pantry }
+import ./adding_lines { Stocking, line_adder }
 import ./blend_screen { copy_warning }
 import ./formula_field { FormulaField, add_line }
-import ./layout { Field, Shell }
-import ./shelf_screen { NewProductDialog }
+import ./layout { Field, FormFooter, Shell }
 import ./swatches { SwatchField }
 
 view NewBlendScreen() at "/new-blend" in Shell {
   live stock = await Server.pantry.contents()
   var draft = Draft<Details>.blank()
   var is_closed = true
-  var typed = ""  // in "Add an ingredient"
-  var is_adding_product = false
+  live adder = line_adder(on.add: add_line(edit @draft.formula, value))
 
   <title>"New blend"</title>
   <h1>"New blend"</h1>
@@ -29,12 +28,7 @@ view NewBlendScreen() at "/new-blend" in Shell {
     }
   >
     <drafts.Autosave name="blend"/>
-    <BlendFields
-      draft={edit @draft}
-      typed={edit @typed}
-      stock={@stock}
-      on.new_product={@is_adding_product = true}
-    >
+    <BlendFields draft={edit @draft} adder={@adder} stock={@stock}>
       <label>
         <input type="checkbox" role="switch" name="is_closed" checked={edit @is_closed}/>
         <span>
@@ -43,36 +37,16 @@ view NewBlendScreen() at "/new-blend" in Shell {
       </label>
       if not @is_closed { <p class="alert warning" role="status">{copy_warning}</p> }
     </BlendFields>
-    <footer>
-      <button
-        type="button"
-        on.click={
-          form.reset()
-          router.push("/blends")
-        }
-      >
-        "Cancel"
-      </button>
-      <button class="primary">"Save blend"</button>
-    </footer>
+    <FormFooter save="Save blend" back="/blends"/>
   </form>
-  if @is_adding_product {
-    <NewProductDialog
-      on.add={
-        add_line(edit @draft.formula, :product(value))
-        @typed = ""
-      }
-      on.close={@is_adding_product = false}
-    />
-  }
+  <Stocking adder={@adder}/>
 }
 
 view ReviseBlendScreen(id: Text) at "/blends/{id}/revise" in Shell {
   live stock = await Server.pantry.contents()
   live blend = await Server.blends.one(id)
   var draft = Draft.of(@blend.details)
-  var typed = ""  // in "Add an ingredient"
-  var is_adding_product = false
+  live adder = line_adder(on.add: add_line(edit @draft.formula, value))
 
   <title>"Revise {@blend.details.name}"</title>
   <header>
@@ -92,47 +66,17 @@ view ReviseBlendScreen(id: Text) at "/blends/{id}/revise" in Shell {
     }
   >
     <drafts.Autosave name="blend"/>
-    <BlendFields
-      draft={edit @draft}
-      typed={edit @typed}
-      stock={@stock}
-      on.new_product={@is_adding_product = true}
-    >
+    <BlendFields draft={edit @draft} adder={@adder} stock={@stock}>
       if not @blend.is_closed {
         <p class="alert">"This blend is open, so its readers will see the new formula too."</p>
       }
     </BlendFields>
-    <footer>
-      <button
-        type="button"
-        on.click={
-          form.reset()
-          router.push("/blends/{id}")
-        }
-      >
-        "Cancel"
-      </button>
-      <button class="primary">"Save blend"</button>
-    </footer>
+    <FormFooter save="Save blend" back="/blends/{id}"/>
   </form>
-  if @is_adding_product {
-    <NewProductDialog
-      on.add={
-        add_line(edit @draft.formula, :product(value))
-        @typed = ""
-      }
-      on.close={@is_adding_product = false}
-    />
-  }
+  <Stocking adder={@adder}/>
 }
 
-view BlendFields(
-  edit draft: Draft<Details>,
-  edit typed: Text,
-  stock: Pantry,
-  on.new_product,
-  children: view(),
-) {
+view BlendFields(edit draft: Draft<Details>, adder: line_adder, stock: Pantry, children: view()) {
   <div class="panels">
     <div class="card stack">
       <Field label="Name" value={edit @draft.name} placeholder="Autumn Ember" required/>
@@ -140,13 +84,7 @@ view BlendFields(
       children()
     </div>
     <div class="card">
-      <FormulaField
-        lines={edit @draft.formula}
-        typed={@typed}
-        pantry={stock}
-        on.type={@typed = value}
-        on.new_product={on.new_product()}
-      />
+      <FormulaField lines={edit @draft.formula} slot={:blend} adder={adder} pantry={stock}/>
     </div>
   </div>
 }

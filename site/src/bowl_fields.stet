@@ -3,21 +3,20 @@ import editing { Draft }
 import icons { Icon }
 import extra/sortable { Sortable }
 import ../../share/bowls { Bowls, max_bowls }
+import ../../share/formulas { Line }
 import ../../share/labels { Label }
-import ../../share/products { Product }
 import ../../src/pantry { Pantry }
+import ./adding_lines { line_adder }
 import ./formula_field { FormulaField, add_line }
 import ./layout { Field }
 
-// `typed` has what's in "Add an ingredient", and `left_out` what a copy lacks, by the id of its
-// bowl. `on.new_product` is given the id of the bowl that it's for.
+// `left_out` has what a copy lacks, by the id of its bowl.
 pub view BowlFields(
   edit bowls: Draft<Bowls>,
-  edit typed: Map<Int, Text>,
+  adder: line_adder,
   stock: Pantry,
   unsupplied: [Label],
   left_out: Map<Int, List<Label>>,
-  on.new_product: Int,
 ) {
   live has_several = @bowls.size > 1
 
@@ -52,14 +51,12 @@ pub view BowlFields(
         </div>
         <FormulaField
           lines={edit @bowls[at].formula}
-          typed={@typed.get(id) else ""}
+          slot={:bowl(id)}
+          adder={adder}
           pantry={stock}
           name="bowls[{at}].formula"
-          bowl_id={id}
           unsupplied={unsupplied}
           left_out={left_out.get(id) else []}
-          on.type={@typed[id] = value}
-          on.new_product={on.new_product(id)}
         />
       </fieldset>
     }
@@ -114,17 +111,8 @@ pub fn add_bowl(edit bowls: Draft<Bowls>, id: Int) {
   bowl.weight.set(60)
 }
 
-// It takes the place of whatever was typed for that bowl.
-pub fn add_product(
-  edit bowls: Draft<Bowls>,
-  edit typed: Map<Int, Text>,
-  bowl_id: Int,
-  product: Product,
-) {
-  typed[bowl_id] = ""
+pub fn add_line_to_bowl(edit bowls: Draft<Bowls>, added: Line) {
   for edit bowl in bowls {
-    if bowl.id.value() == bowl_id {
-      add_line(edit bowl.formula, :product(product), bowl_id: bowl_id)
-    }
+    if bowl.id.value() == added.bowl_id { add_line(edit bowl.formula, added) }
   }
 }

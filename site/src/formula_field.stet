@@ -8,30 +8,29 @@ import widgets/combobox
 import ../../share/formulas { Formula, Ingredient, Line }
 import ../../share/labels { Label, LabeledLine }
 import ../../src/pantry { Pantry }
+import ./adding_lines { Slot, line_adder }
 import ./swatches { Named, Strip }
 
 const max_options = 60
 
-// `typed` is what's in "Add an ingredient". `unsupplied` has any premixes that came with a copied
-// formula, but can't be saved yet, and `left_out` has what the copy lacks. `name` is the formula's
-// place in the form, for its messages.
+// `unsupplied` has any premixes that came with a copied formula, but can't be saved yet, and
+// `left_out` has what the copy lacks. `name` is the formula's place in the form, for its messages.
 pub view FormulaField(
   edit lines: Draft<Formula>,
-  typed: Str,
+  slot: Slot,
+  adder: line_adder,
   pantry: Pantry,
   name: HtmlName = "formula",
-  bowl_id: Int = 0,
   unsupplied: [Label] = [],
   left_out: [Label] = [],
-  on.type: Text,
-  on.new_product,
 ) {
-  live is_waiting = not unicode.trim(typed).is_empty()
+  live typed = adder.text_in(slot)
+  live is_waiting = not unicode.trim(@typed).is_empty()
   live known = pantry.offered + pantry.earlier + unsupplied
   live written = @lines.filter_map(line => line.value())
-  live whole = @written.sum(line => line.parts.units)
+  live all_parts = @written.sum(line => line.parts.units)
   live options = pantry.offered.filter(label => {
-    text_search.contains("{label.detail} {label.name}", typed.trim())
+    text_search.contains("{label.detail} {label.name}", @typed.trim())
       and not @lines.any(line => line.ingredient.value() == label.ingredient)
   })
 
@@ -53,8 +52,8 @@ pub view FormulaField(
           <Named label={label}/>
           if label.is_closed { <Icon name={icons.lock}/> }
           <span class="percent muted">
-            if line.parts.value() is some(parts) and @whole > 0 {
-              {locale.percent(F64(parts.units) / F64(@whole))}
+            if line.parts.value() is some(parts) and @all_parts > 0 {
+              {locale.percent(F64(parts.units) / F64(@all_parts))}
             }
           </span>
           <div>
@@ -100,20 +99,17 @@ pub view FormulaField(
           aria-label="Add an ingredient"
           placeholder="Add a product or a blend…"
           data-never-store=""
-          text={typed}
+          text={@typed}
           options={@options[..min(@options.size, max_options)]}
           mode={:auto_highlight}
           no_options=""
-          on.input={on.type(value)}
-          on.pick={
-            add_line(edit @lines, value.ingredient, bowl_id: bowl_id)
-            on.type("")
-          }
+          on.input={adder.enter(slot, value)}
+          on.pick={adder.add(slot, value.ingredient)}
         >
           view row(label) { <Named label={label}/> }
         </combobox.Combobox>
       </div>
-      <button type="button" on.click={on.new_product()}>
+      <button type="button" on.click={adder.start_stocking(slot)}>
         <Icon name={icons.plus}/>"New product"
       </button>
     </div>
@@ -125,9 +121,9 @@ pub view FormulaField(
   </fieldset>
 }
 
-pub fn add_line(edit lines: Draft<Formula>, ingredient: Ingredient, bowl_id: Int = 0) {
-  if lines.any(line => line.ingredient.value() == ingredient) { return }
-  lines.push(Draft.of(Line { ingredient, parts: 1, bowl_id }))
+pub fn add_line(edit lines: Draft<Formula>, added: Line) {
+  if lines.any(line => line.ingredient.value() == added.ingredient) { return }
+  lines.push(Draft.of(added))
 }
 
 fn full_name(label: Label) -> Text {

@@ -97,3 +97,19 @@ view Section(href: Href, paths: [Text], children: view()) {
 // An input and its label. If what's typed is refused, Stet puts the reason after the label, inside
 // the div.
 pub view Field(label: Str, ...input) {<div><label>{label} <input .../></label></div>}
+
+// Ends a form that has a screen to itself. Cancel resets the form, or its draft would come back.
+pub view FormFooter(save: Str, back: Href) {
+  <footer>
+    <button
+      type="button"
+      on.click={
+        form.reset()
+        router.push(back)
+      }
+    >
+      "Cancel"
+    </button>
+    <button class="primary">{save}</button>
+  </footer>
+}

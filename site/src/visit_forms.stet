@@ -8,9 +8,9 @@ import ../../src/clients
 import ../../src/pantry { Pantry }
 import ../../src/repeats
 import ../../src/visits { Details }
-import ./bowl_fields { BowlFields, BowlOrder, add_bowl, add_product }
-import ./layout { Field, Shell }
-import ./shelf_screen { NewProductDialog }
+import ./adding_lines { Stocking, line_adder }
+import ./bowl_fields { BowlFields, BowlOrder, add_bowl, add_line_to_bowl }
+import ./layout { Field, FormFooter, Shell }
 
 // `like` is an earlier visit to start from.
 view NewVisitScreen(id: Text, like: Text? = none) at "/clients/{id}/new-visit" in Shell {
@@ -24,8 +24,7 @@ view NewVisitScreen(id: Text, like: Text? = none) at "/clients/{id}/new-visit" i
   })
 
   var left_out = Map.of(@earlier?.lacks else [], lack => (lack.bowl_id, lack.left_out))  // by bowl
-  var typed = Map<Int, Text>()  // in each bowl's "Add an ingredient"
-  var stocking_for: Int? = none  // the bowl that a new product will go in
+  live adder = line_adder(on.add: add_line_to_bowl(edit @draft.bowls, value))
 
   live unsupplied = Map
     .of(
@@ -85,39 +84,21 @@ view NewVisitScreen(id: Text, like: Text? = none) at "/clients/{id}/new-visit" i
     <drafts.Autosave name={@draft_name}/>
     <VisitFields
       draft={edit @draft}
-      typed={edit @typed}
+      adder={@adder}
       stock={@stock}
       unsupplied={@unsupplied}
       left_out={@left_out}
-      on.new_product={@stocking_for = value}
     />
-    <footer>
-      <button
-        type="button"
-        on.click={
-          form.reset()
-          router.push("/clients/{id}")
-        }
-      >
-        "Cancel"
-      </button>
-      <button class="primary">"Save visit"</button>
-    </footer>
+    <FormFooter save="Save visit" back="/clients/{id}"/>
   </form>
-  if @stocking_for is some(bowl_id) {
-    <NewProductDialog
-      on.add={add_product(edit @draft.bowls, edit @typed, bowl_id, value)}
-      on.close={@stocking_for = none}
-    />
-  }
+  <Stocking adder={@adder}/>
 }
 
 view CorrectVisitScreen(id: Text) at "/visits/{id}/correct" in Shell {
   live stock = await Server.pantry.contents()
   live visit = await Server.visits.one(id)
   var draft = Draft.of(@visit.details)
-  var typed = Map<Int, Text>()   // in each bowl's "Add an ingredient"
-  var stocking_for: Int? = none  // the bowl that a new product will go in
+  live adder = line_adder(on.add: add_line_to_bowl(edit @draft.bowls, value))
 
   <title>"Correct a visit"</title>
   <header>
@@ -135,40 +116,18 @@ view CorrectVisitScreen(id: Text) at "/visits/{id}/correct" in Shell {
     }
   >
     <drafts.Autosave name="corrected bowls"/>
-    <VisitFields
-      draft={edit @draft}
-      typed={edit @typed}
-      stock={@stock}
-      on.new_product={@stocking_for = value}
-    />
-    <footer>
-      <button
-        type="button"
-        on.click={
-          form.reset()
-          router.push("/visits/{id}")
-        }
-      >
-        "Cancel"
-      </button>
-      <button class="primary">"Save visit"</button>
-    </footer>
+    <VisitFields draft={edit @draft} adder={@adder} stock={@stock}/>
+    <FormFooter save="Save visit" back="/visits/{id}"/>
   </form>
-  if @stocking_for is some(bowl_id) {
-    <NewProductDialog
-      on.add={add_product(edit @draft.bowls, edit @typed, bowl_id, value)}
-      on.close={@stocking_for = none}
-    />
-  }
+  <Stocking adder={@adder}/>
 }
 
 view VisitFields(
   edit draft: Draft<Details>,
-  edit typed: Map<Int, Text>,
+  adder: line_adder,
   stock: Pantry,
   unsupplied: [Label] = [],
   left_out: Map<Int, List<Label>> = Map(),
-  on.new_product: Int,
 ) {
   <div class="panels">
     <div class="stack">
@@ -187,11 +146,10 @@ view VisitFields(
     </div>
     <BowlFields
       bowls={edit @draft.bowls}
-      typed={edit @typed}
+      adder={adder}
       stock={stock}
       unsupplied={unsupplied}
       left_out={left_out}
-      on.new_product={on.new_product(value)}
     />
   </div>
 }
