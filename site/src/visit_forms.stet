@@ -11,6 +11,7 @@ import ../../src/visits { Details }
 import ./adding_lines { Stocking, line_adder }
 import ./bowl_fields { BowlFields, BowlOrder, add_bowl, add_line_to_bowl }
 import ./layout { Field, FormFooter, Shell }
+import ./visit_copy { copy_lacks }
 
 // `like` is an earlier visit to start from.
 view NewVisitScreen(id: Text, like: Text? = none) at "/clients/{id}/new-visit" in Shell {
@@ -23,47 +24,8 @@ view NewVisitScreen(id: Text, like: Text? = none) at "/clients/{id}/new-visit" i
     if @today is some(date) { new.date.set(date) }
   })
 
-  var left_out = Map.of(@earlier?.lacks else [], lack => (lack.bowl_id, lack.left_out))  // by bowl
   live adder = line_adder(on.add: add_line_to_bowl(edit @draft.bowls, value))
-
-  live unsupplied = Map
-    .of(
-      (@earlier?.lacks else []).flat_map(lack => lack.unsupplied),
-      label => (label.ingredient, label),
-    )
-    .values()
-
-  // A stored draft comes back only to a form that names the same ingredients as left out of the
-  // same bowls.
-  live draft_name = "bowls {like else ""}"
-    + @left_out
-      .map((bowl_id, labels) => labels.map(label => " {bowl_id} {label.name}").join(""))
-      .sorted()
-      .join("")
-
-  // A draft that has been begun keeps its lines when the copy changes, as when a blend is closed.
-  // So what's left out of a bowl follows the copy only while the bowl has the copy's lines.
-  task follow_copy {
-    restart on @earlier, @draft
-
-    start = @earlier else {
-      @left_out.clear()
-      return
-    }
-
-    @left_out.retain((bowl_id, _) => {
-      start.lacks.any(lack => lack.bowl_id == bowl_id)
-        or @draft.bowls.any(bowl => bowl.id.value() == bowl_id)
-    })
-
-    for at, copied in start.details.bowls {
-      if @draft.bowls.any(
-        bowl => bowl.id.value() == copied.id and bowl.formula.value() == copied.formula
-      ) {
-        @left_out[copied.id] = start.lacks[at].left_out
-      }
-    }
-  }
+  live lacks = copy_lacks(@earlier, @draft.bowls)
 
   <title>"New visit"</title>
   <header>
@@ -81,13 +43,13 @@ view NewVisitScreen(id: Text, like: Text? = none) at "/clients/{id}/new-visit" i
       router.replace("/visits/{visit_id}")
     }
   >
-    <drafts.Autosave name={@draft_name}/>
+    <drafts.Autosave name="bowls {like else ""}{@lacks.draft_suffix}"/>
     <VisitFields
       draft={edit @draft}
       adder={@adder}
       stock={@stock}
-      unsupplied={@unsupplied}
-      left_out={@left_out}
+      unsupplied={@lacks.unsupplied}
+      left_out={@lacks.left_out}
     />
     <FormFooter save="Save visit" back="/clients/{id}"/>
   </form>
