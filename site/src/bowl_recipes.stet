@@ -3,10 +3,9 @@ import ../../share/bowls { BowlWeight, weight_of }
 import ../../share/formulas { Grams }
 import ../../src/recipes { Step }
 import ../../src/visits { BowlRecipe, VisitRecipe }
-import ./recipe {
-  Entry, GramsField, Needs, RecipePanels, Waiting, WholeSwitch, field_text, has_own_closed_blend,
-  read_grams, read_weight,
-}
+import ./recipe { Needs, RecipePanels, Waiting, WholeSwitch, has_own_closed_blend }
+import ./typed_grams { read_grams, read_weight }
+import ./weight_fields { GramsField, typed_weights }
 import ./whole_weight
 
 // What was typed for the whole visit, what's wrong with that, and the bowls' weights after it.
@@ -21,7 +20,6 @@ pub view BowlRecipes(
   premix: view(Step),
   children: view(),
 ) {
-  var entries = Map<Int, Entry>()  // by bowl
   var whole_entry: WholeEntry? = none
   live has_several = recipe.bowls.size > 1
   live has_switch = @keeps_whole or recipe.bowls.any(bowl => has_own_closed_blend(bowl.recipe))
@@ -31,8 +29,8 @@ pub view BowlRecipes(
     weight: weight_of(@weights, bowl.id) else bowl.mixed,
   })
 
-  live typed = @in_force.map(it => field_text(@entries.get(it.bowl_id), it.weight))
-  live has_all_weights = @typed.all(text => read_weight(text) is not none)
+  live typed = typed_weights(@in_force, on.change: set_weight(value))
+  live has_all_weights = @typed.texts.all(text => read_weight(text) is not none)
   live is_behind = @in_force.map(it => it.weight) != recipe.bowls.map(bowl => bowl.recipe.weight)
 
   // The address or a correction can change the bowls' weights too, and then the field has their
@@ -44,13 +42,13 @@ pub view BowlRecipes(
     WholeEntry { text: if @has_all_weights { sum } else { "" }, problem: none, weights: @in_force }
   }
 
-  fn enter(bowl: BowlRecipe, text: Str) {
-    if read_weight(text) is some(weight) {
-      @weights.retain(it => it.bowl_id != bowl.id)
-      @weights.push(BowlWeight { bowl_id: bowl.id, weight })
-    }
+  fn set_weight(entered: BowlWeight) {
+    @weights.retain(it => it.bowl_id != entered.bowl_id)
+    @weights.push(entered)
+  }
 
-    @entries[bowl.id] = Entry { text, weight: weight_of(@weights, bowl.id) else bowl.mixed }
+  fn enter_for_bowl(at: Size, text: Str) {
+    @typed.enter(at, text)
     @whole_entry = none
   }
 
@@ -61,7 +59,7 @@ pub view BowlRecipes(
     }
 
     @weights = divided
-    @entries.clear()
+    @typed.forget()
     @whole_entry = WholeEntry { text, problem: none, weights: divided }
   }
 
@@ -104,11 +102,11 @@ pub view BowlRecipes(
         }
         <RecipePanels
           recipe={bowl.recipe}
-          typed={@typed[at]}
+          typed={@typed.texts[at]}
           is_withheld={@is_withheld}
           purpose={if @has_several { " for {bowl.name.trim()}" } else { "" }}
           hides_amounts={@whole.problem is not none}
-          on.enter={enter(bowl, value)}
+          on.enter={enter_for_bowl(at, value)}
         >
           view under_weight() {
             if @has_switch and not @has_several { <WholeSwitch keeps_whole={edit @keeps_whole}/> }

@@ -1,7 +1,3 @@
-.weight { display: flex; flex-wrap: wrap; align-items: end; justify-content: space-between; gap: 1rem }
-.grams { width: 9.5rem; font-size: 1.5rem }
-.grams input { font-size: inherit; font-weight: 600; font-variant-numeric: tabular-nums }
-
 .steps { margin: 0; padding: 0; list-style: none; --dot-size: 2rem }
 .steps > li { margin: 0; padding-block: 0.75rem; border-top: 1px solid var(--border) }
 .steps label { display: flex; align-items: center; gap: 0.875rem; cursor: pointer }
@@ -34,4 +30,4 @@
   .beside { grid-row: span 2 }
 }
 @media (max-width: 40rem) { .premix { margin-inline-start: 1.875rem } }
-@media print { .segmented, .premix :global(button) { display: none } }
+@media print { .premix :global(button) { display: none } }

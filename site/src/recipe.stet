@@ -1,21 +1,13 @@
 // A recipe to measure out, at whatever weight the reader enters.
 import icons { Icon }
+import ../../share/bowls { BowlWeight }
 import ../../share/formulas { Grams, Weight }
 import ../../src/recipes { Recipe, Step }
 import ./beaker { Beaker }
 import ./formula_tree { FormulaTree }
 import ./swatches { Named }
-
-const usual_weights: List<Weight> = [30, 60, 90, 120]
-
-// What was typed, and the weight that was in force after that.
-pub data Entry { text: Text, weight: Weight }
-
-// What a weight's field shows. The address can change the weight too, as Back does.
-pub fn field_text(entry: Entry?, weight: Weight) -> Text {
-  if entry is some(last) and last.weight == weight { return last.text }
-  weight.text().without_trailing_zeros()
-}
+import ./typed_grams { read_weight }
+import ./weight_fields { WeightField, typed_weights }
 
 // A recipe by itself. `recipe` follows `weight` once the server has answered, and has its usual
 // weight while that's none.
@@ -25,18 +17,14 @@ pub view RecipeView(
   edit keeps_whole: Bool,
   children: view(),
 ) {
-  var entry: Entry? = none
-
-  fn enter(text: Str) {
-    if read_weight(text) is some(entered) { @weight = entered }
-    @entry = Entry { text, weight: @weight else recipe.weight }
-  }
+  live in_force = BowlWeight { bowl_id: 0, weight: @weight else recipe.weight }
+  live typed = typed_weights([@in_force], on.change: @weight = value.weight)
 
   <RecipePanels
     recipe={recipe}
-    typed={field_text(@entry, @weight else recipe.weight)}
+    typed={@typed.texts[0]}
     is_withheld={@keeps_whole and recipe.opens_closed_blend}
-    on.enter={enter(value)}
+    on.enter={@typed.enter(0, value)}
   >
     view under_weight() {
       if @keeps_whole or has_own_closed_blend(recipe) {
@@ -103,52 +91,6 @@ pub view RecipePanels(
       }
     </div>
     <FormulaTree recipe={recipe} is_withheld={is_withheld}/>
-  </div>
-}
-
-pub fn read_weight(typed: Str) -> Weight? { Weight.of(try read_grams(typed)) }
-
-// A comma is a decimal point, unless it marks the thousands. "1.000" could be either, so it's none.
-pub fn read_grams(typed: Str) -> Grams? {
-  text = typed.trim()
-  plain = text.replace(",", if marks_thousands(text) { "" } else { "." })
-  if plain.cut('.').1 is some(decimals) and decimals.size > 2 { return none }
-  grams = try Grams.read(plain)
-  if grams < 0 { none } else { grams }
-}
-
-fn marks_thousands(text: Str) -> Bool {
-  (first, some(rest)) = text.cut('.').0.cut(',') else return false
-  first.size <= 3 and first.bytes is ['1'..='9', ..] and rest.size == 3
-}
-
-pub view GramsField(label: Str, purpose: Str = "", typed: Str, on.enter: Text) {
-  <label>
-    {label}
-    <span class="input grams">
-      <input
-        inputmode="decimal"
-        aria-label="{label}{purpose}"
-        data-never-store=""
-        value={typed}
-        on.input={on.enter(value)}
-      />
-      <span>"g"</span>
-    </span>
-  </label>
-}
-
-view WeightField(typed: Str, purpose: Str, on.enter: Text) {
-  <div class="weight">
-    <GramsField label="Weight to mix" purpose={purpose} typed={typed} on.enter={on.enter(value)}/>
-    <div class="segmented">
-      for usual in usual_weights key usual.units {
-        text = usual.text().without_trailing_zeros()
-        <button aria-pressed={read_weight(typed) == usual} on.click={on.enter(text)}>
-          "{text} g"
-        </button>
-      }
-    </div>
   </div>
 }
 
