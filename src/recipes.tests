@@ -171,6 +171,16 @@ test "ticks go when the weight changes, and old amounts are dimmed until the new
   })
 }
 
+test "ticks are still there after a look at the shelf" with scenarios, test_tabs {
+  play(() => {
+    tab = open_glow_with_developer()
+    tab.click("Weighed 8N")
+    tab.click("Shelf")
+    tab.back()
+    expect tab.is_checked("Weighed 8N") and not tab.is_checked("Weighed 7C")
+  })
+}
+
 test "a maker closes a blend at once, and is asked before she opens it" with scenarios, test_tabs {
   play(() => {
     tab = open_glow_with_developer()

@@ -3,9 +3,11 @@ import ../../share/bowls { BowlWeight, weight_of }
 import ../../share/formulas { Grams }
 import ../../src/recipes { Step }
 import ../../src/visits { BowlRecipe, VisitRecipe }
-import ./recipe { Needs, RecipePanels, Waiting, WholeSwitch, has_own_closed_blend }
+import ./recipe { RecipePanels }
+import ./steps { Needs }
 import ./typed_grams { read_grams, read_weight }
 import ./weight_fields { GramsField, typed_weights }
+import ./whole_switch { Waiting, WholeSwitch, withholds }
 import ./whole_weight
 
 // What was typed for the whole visit, what's wrong with that, and the bowls' weights after it.
@@ -22,8 +24,8 @@ pub view BowlRecipes(
 ) {
   var whole_entry: WholeEntry? = none
   live has_several = recipe.bowls.size > 1
-  live has_switch = @keeps_whole or recipe.bowls.any(bowl => has_own_closed_blend(bowl.recipe))
-  live is_withheld = @keeps_whole and recipe.bowls.any(bowl => bowl.recipe.opens_closed_blend)
+  live recipes = recipe.bowls.map(bowl => bowl.recipe)
+  live is_withheld = withholds(@keeps_whole, @recipes)
   live in_force = recipe.bowls.map(bowl => BowlWeight {
     bowl_id: bowl.id,
     weight: weight_of(@weights, bowl.id) else bowl.mixed,
@@ -31,7 +33,7 @@ pub view BowlRecipes(
 
   live typed = typed_weights(@in_force, on.change: set_weight(value))
   live has_all_weights = @typed.texts.all(text => read_weight(text) is not none)
-  live is_behind = @in_force.map(it => it.weight) != recipe.bowls.map(bowl => bowl.recipe.weight)
+  live is_behind = @in_force.map(it => it.weight) != @recipes.map(it => it.weight)
 
   // The address or a correction can change the bowls' weights too, and then the field has their
   // sum.
@@ -72,7 +74,7 @@ pub view BowlRecipes(
             typed={@whole.text}
             on.enter={enter_whole(value)}
           />
-          if @has_switch { <WholeSwitch keeps_whole={edit @keeps_whole}/> }
+          <WholeSwitch keeps_whole={edit @keeps_whole} recipes={@recipes}/>
           if @whole.problem is some(problem) {
             <p class="alert warning" role="alert">{problem}</p>
           } else if @is_withheld {
@@ -104,12 +106,14 @@ pub view BowlRecipes(
           recipe={bowl.recipe}
           typed={@typed.texts[at]}
           is_withheld={@is_withheld}
+          is_visit_weight_refused={@whole.problem is not none}
           purpose={if @has_several { " for {bowl.name.trim()}" } else { "" }}
-          hides_amounts={@whole.problem is not none}
           on.enter={enter_for_bowl(at, value)}
         >
           view under_weight() {
-            if @has_switch and not @has_several { <WholeSwitch keeps_whole={edit @keeps_whole}/> }
+            if not @has_several {
+              <WholeSwitch keeps_whole={edit @keeps_whole} recipes={@recipes}/>
+            }
           }
           view premix(step) {
             for need in recipe.needs

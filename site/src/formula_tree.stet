@@ -7,10 +7,12 @@ import ../../src/recipes { Recipe }
 import ./swatches { Dot }
 
 // A row's id is its path of positions, as in "2/0/", since one blend may be in several places.
-pub view FormulaTree(recipe: Recipe, is_withheld: Bool) {
-  var open: List<Text> = List.filled_by(recipe.written.size, i => "{i}/")
+pub fn top_branches(recipe: Recipe) -> List<Text> {
+  List.filled_by(recipe.written.size, i => "{i}/")
+}
 
-  if is_withheld { return }
+// `open` has the ids of the branches that aren't folded.
+pub view FormulaTree(recipe: Recipe, edit open: List<Text>) {
   <section class="card stack written" aria-label="As written">
     <h2>"As written"</h2>
     <tree_view.Tree
