@@ -103,7 +103,7 @@ Nothing stops a colorist from writing a secret in a visit's notes, or a reader f
 - src/search.stet finds visits by an ingredient.
 - src/recipe_specs.stet, src/search_specs.stet and src/true_shares.stet define the words that the claims use, and src/privacy.stet has the proofs that a reply hides a secret. The three files that end in _proofs have only lemmas, and proofs/ has what the prover found.
 - The other files in src/ export what the screens call.
-- site/ is the page, which starts in site/src/app.stet. site/src/whole_weight.stet divides a weight among bowls. share/ has what both sides need.
+- site/ is the page, which starts in site/src/app.stet. site/src/visit_weight.stet divides a weight among bowls. share/ has what both sides need.
 
 The page uses Stet's look, data_table, tree_view, sortable, combobox, dialog, toasts, avatar and icons. A recipe's steps are a checklist and not a data_table, since sorting or filtering them would make the running scale readings wrong. "What you'll need" isn't one either, since it has a set order and is drawn like those steps. The bowls aren't in tabs, since they're all wanted in order, on paper too. "Find by ingredient" is a plain field and not a combobox, since it suggests no names, and its results are a page of visits.
 

@@ -6,12 +6,12 @@ import ../../src/visits { BowlRecipe, VisitRecipe }
 import ./recipe { RecipePanels }
 import ./steps { Needs }
 import ./typed_grams { read_grams, read_weight }
+import ./visit_weight
 import ./weight_fields { GramsField, typed_weights }
 import ./whole_switch { Waiting, WholeSwitch, withholds }
-import ./whole_weight
 
 // What was typed for the whole visit, what's wrong with that, and the bowls' weights after it.
-data WholeEntry { text: Text, problem: Text?, weights: List<BowlWeight> }
+data VisitEntry { text: Text, problem: Text?, weights: List<BowlWeight> }
 
 // `recipe` follows `weights` once the server has answered. `premix` is drawn under each premix, and
 // is given what the whole visit needs of it. `children` is at the top of the first side column.
@@ -22,7 +22,7 @@ pub view BowlRecipes(
   premix: view(Step),
   children: view(),
 ) {
-  var whole_entry: WholeEntry? = none
+  var visit_entry: VisitEntry? = none
   live has_several = recipe.bowls.size > 1
   live recipes = recipe.bowls.map(bowl => bowl.recipe)
   live is_withheld = withholds(@keeps_whole, @recipes)
@@ -37,11 +37,11 @@ pub view BowlRecipes(
 
   // The address or a correction can change the bowls' weights too, and then the field has their
   // sum.
-  live whole = if @whole_entry is some(last) and last.weights == @in_force {
+  live visit_field = if @visit_entry is some(last) and last.weights == @in_force {
     last
   } else {
     sum = Grams.units(@in_force.sum(it => it.weight.units)).text().without_trailing_zeros()
-    WholeEntry { text: if @has_all_weights { sum } else { "" }, problem: none, weights: @in_force }
+    VisitEntry { text: if @has_all_weights { sum } else { "" }, problem: none, weights: @in_force }
   }
 
   fn set_weight(entered: BowlWeight) {
@@ -51,18 +51,18 @@ pub view BowlRecipes(
 
   fn enter_for_bowl(at: Size, text: Str) {
     @typed.enter(at, text)
-    @whole_entry = none
+    @visit_entry = none
   }
 
-  fn enter_whole(text: Str) {
+  fn enter_for_visit(text: Str) {
     divided = divide_typed(text, recipe.bowls) catch refusal {
-      @whole_entry = WholeEntry { text, problem: refusal.message, weights: @in_force }
+      @visit_entry = VisitEntry { text, problem: refusal.message, weights: @in_force }
       return
     }
 
     @weights = divided
     @typed.forget()
-    @whole_entry = WholeEntry { text, problem: none, weights: divided }
+    @visit_entry = VisitEntry { text, problem: none, weights: divided }
   }
 
   <div class="stack bowls">
@@ -71,11 +71,11 @@ pub view BowlRecipes(
         <section class="card stack whole-visit" aria-label="The whole visit">
           <GramsField
             label="Weight for the whole visit"
-            typed={@whole.text}
-            on.enter={enter_whole(value)}
+            typed={@visit_field.text}
+            on.enter={enter_for_visit(value)}
           />
           <WholeSwitch keeps_whole={edit @keeps_whole} recipes={@recipes}/>
-          if @whole.problem is some(problem) {
+          if @visit_field.problem is some(problem) {
             <p class="alert warning" role="alert">{problem}</p>
           } else if @is_withheld {
             <Waiting/>
@@ -106,7 +106,7 @@ pub view BowlRecipes(
           recipe={bowl.recipe}
           typed={@typed.texts[at]}
           is_withheld={@is_withheld}
-          is_visit_weight_refused={@whole.problem is not none}
+          is_visit_weight_refused={@visit_field.problem is not none}
           purpose={if @has_several { " for {bowl.name.trim()}" } else { "" }}
           on.enter={enter_for_bowl(at, value)}
         >
@@ -134,7 +134,7 @@ data Refusal { message: Text }
 fn divide_typed(text: Str, bowls: [BowlRecipe]) -> List<BowlWeight> fails Refusal {
   grams = read_grams(text)
     else fail Refusal { message: "Enter a weight in grams, with at most one decimal." }
-  divided = whole_weight.divide(grams, bowls.map(bowl => bowl.mixed)) catch misfit {
+  divided = visit_weight.divide(grams, bowls.map(bowl => bowl.mixed)) catch misfit {
     share = if misfit.grams == 0 { "0.0 g" } else { "more than 5,000 g" }
     fail Refusal {
       message: "{bowls[misfit.at].name.trim()} would get {share}. Each bowl needs from 0.1 to 5,000 grams.",

@@ -15,6 +15,7 @@ import ./premix_request { RequestButton }
 import ./share_panel { ShareButton, SharePanel }
 import ./visit_list { SharedUntil }
 
+// `whole` is "Keep my closed blends whole". Addresses have these names, so they can't change.
 view VisitScreen(
   id: Text,
   edit weight: List<BowlWeight> = [],

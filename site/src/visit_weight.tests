@@ -1,9 +1,9 @@
 // Hands out the spare tenths one at a time, each to the bowl that lost most, or on a tie to the
 // earlier.
-fn by_hand(whole: Int, mixed: [Int]) -> List<Int> {
-  var tenths = mixed.map(it => whole * it / mixed.sum())
-  var lost = mixed.map(it => whole * it % mixed.sum())
-  while tenths.sum() < whole {
+fn by_hand(total: Int, mixed: [Int]) -> List<Int> {
+  var tenths = mixed.map(it => total * it / mixed.sum())
+  var lost = mixed.map(it => total * it % mixed.sum())
+  while tenths.sum() < total {
     earliest = lost.find(lost.max() else never) else never
     tenths[earliest] += 1
     lost[earliest] = -1
@@ -12,12 +12,12 @@ fn by_hand(whole: Int, mixed: [Int]) -> List<Int> {
   tenths
 }
 
-fn expect_as_by_hand(whole: Int, mixed: [Weight]) {
-  tenths = by_hand(whole, mixed.map(weight => weight.units))
+fn expect_as_by_hand(total: Int, mixed: [Weight]) {
+  tenths = by_hand(total, mixed.map(weight => weight.units))
   if tenths.find_where(it => it == 0 or it > 50_000) is some(first) {
-    expect divide(Grams.units(whole), mixed) fails misfit and misfit.at == first
+    expect divide(Grams.units(total), mixed) fails misfit and misfit.at == first
   } else {
-    expect divide(Grams.units(whole), mixed).map(weight => weight.units) == tenths
+    expect divide(Grams.units(total), mixed).map(weight => weight.units) == tenths
   }
 }
 
@@ -25,18 +25,18 @@ type Count = Int where 2 <= it <= 8
 type Tenths = Int where 0 <= it <= 410_000
 
 test "a whole weight is divided as it would be by hand" (
-  whole: Tenths,
+  total: Tenths,
   mixed: [Weight; 8],
   count: Count,
 ) {
-  expect_as_by_hand(whole, mixed[..count])
+  expect_as_by_hand(total, mixed[..count])
 }
 
 // Ties are common among so few.
 type Few = Int where 1 <= it <= 4
 
 test "ties and small weights are divided as they would be by hand" (mixed: [Few; 8], count: Count) {
-  for whole in 0..60 {
-    expect_as_by_hand(whole, mixed[..count].map(it => Weight.units(it * 100)))
+  for total in 0..60 {
+    expect_as_by_hand(total, mixed[..count].map(it => Weight.units(it * 100)))
   }
 }
