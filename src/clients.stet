@@ -7,8 +7,8 @@ import server/private_rows { Private }
 import ./access
 import ./account
 import ./colorists { Card }
+import ./listings { Listing }
 import ./state { Contact, State }
-import ./visits { Listing }
 
 // The figures cover only the visits that the user recorded.
 pub data Client {
@@ -46,7 +46,7 @@ fn new_entry(db: State, user: User, id: Str, has_left: Bool) -> Client {
 }
 
 export query page(user: User, db: State, now: Now, id: Text, number: Int = 1) -> ClientPage {
-  claim if succeeds { visits.are_readable(db, user, now, result.listing) }
+  claim if succeeds { listings.are_readable(db, user, now, result.listing) }
   claim if succeeds { result.email == access.client_email(db, user, id) }
 
   (readable, is_client) = (access.visits_of(db, user, now, id), access.is_client(db, user, id))
@@ -54,7 +54,7 @@ export query page(user: User, db: State, now: Now, id: Text, number: Int = 1) ->
     fail calls.not_found("That client isn't in your book.")
   }
 
-  listing = visits.newest_first(db, user, now, readable, number)
+  listing = listings.newest_first(db, user, now, readable, number)
   email = access.client_email(db, user, id)
   ClientPage { name: account.name_of(db, id), email, is_client, listing }
 }

@@ -8,6 +8,7 @@ import ./sharing
 import ./testing/actions { share_with }
 import ./testing/people { choose, choose_in_directory, client_of, colorist, id_of, joined }
 import ./testing/samples { gloss, product }
+import ./visits
 
 test "a client is in her colorist's book from when she chooses her until she leaves"
     with scenarios, test_tabs {

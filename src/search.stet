@@ -7,6 +7,7 @@ import ../share/bowls { Bowl }
 import ../share/formulas { Formula, Ingredient, Line, blends_in }
 import ../share/products { Product }
 import ./access { Entry }
+import ./listings { Listing }
 import ./recipe_specs { may_open, readable_bowls, saved_formula }
 import ./recipes { look_alike }
 import ./search_specs {
@@ -14,7 +15,6 @@ import ./search_specs {
   matches_in, names_product,
 }
 import ./state { State }
-import ./visits { Listing }
 
 pub type Sought = Text where it.char_count() <= 200, "Search for up to 200 characters."
 
@@ -37,14 +37,14 @@ export query by_ingredient(
 ) -> Findings {
   spec wanted = search_key(sought)
   claim succeeds
-    and visits.are_readable(db, user, now, result.listing)
+    and listings.are_readable(db, user, now, result.listing)
     and lists_matches(result.listing, db, user.id, now, scope, wanted)
     and result.marks
       == result.listing.visits.flat_map(listed => matches_in(db, user.id, now, wanted, listed.id))
 
   var search = Search { wanted: search_key(sought) }
   found = search.narrow(db, user, now, searched(db, user, now, scope))
-  listing = visits.newest_first(db, user, now, found, page)
+  listing = listings.newest_first(db, user, now, found, page)
   proof lists_what_was_found(listing, db, user.id, now, scope, wanted, found.map(entry => entry.id))
   Findings { sought, marks: search.marks_on(db, user, now, listing), listing }
 }

@@ -110,12 +110,12 @@ pub proof fn same_findings(
     found = entries.filter(entry => has_match(a, user.id, now, wanted, entry.id))
     prove identical(found, entries.filter(entry => has_match(b, user.id, now, wanted, entry.id)))
     prove every some_entries: List<Entry> {
-      if visits.newest_first(a, user, now, some_entries, page) returns first
-          and visits.newest_first(b, user, now, some_entries, page) returns second {
+      if listings.newest_first(a, user, now, some_entries, page) returns first
+          and listings.newest_first(b, user, now, some_entries, page) returns second {
         identical(first, second)
       }
     } by {
-      visits.same_listing(a, b, user, now, some_entries, page)
+      listings.same_listing(a, b, user, now, some_entries, page)
     }
   }
 

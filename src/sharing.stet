@@ -6,8 +6,8 @@ import zone { Zone }
 import server/backend { Now, User }
 import ./access
 import ./colorists { Card }
+import ./listings { Listing }
 import ./state { Share, State }
-import ./visits { Listing }
 
 pub data Reader { visit_id: Text, colorist: Card, last_day: time.Date, has_ended: Bool }
 
@@ -46,9 +46,9 @@ fn readers_of(db: State, user: User, now: Moment, visit_id: Str) -> List<Reader>
 }
 
 export query with_me(user: User, db: State, now: Now, page: Int = 1) -> Listing {
-  claim if succeeds { visits.are_readable(db, user, now, result) }
+  claim if succeeds { listings.are_readable(db, user, now, result) }
 
-  visits.newest_first(db, user, now, access.visits_as_reader(db, user, now), page)
+  listings.newest_first(db, user, now, access.visits_as_reader(db, user, now), page)
 }
 
 // Sharing with the same colorist again replaces the date. `time_zone` is the client's.

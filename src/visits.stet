@@ -6,10 +6,8 @@ import server/backend { Now, Tx, User }
 import server/private_rows { Private }
 import ../share/bowls { Bowl, BowlWeight, Minutes, weight_of }
 import ../share/formulas { Line, Weight, blends_in }
-import ../share/labels { Band }
-import ./access { Entry, Readable, Standing }
-import ./account
-import ./colorists { Card }
+import ./access
+import ./listings { Listing, Summary }
 import ./needs
 import ./recipe_specs { is_recipe_for_bowl, is_sum_of }
 import ./recipes { Recipe, Step }
@@ -17,23 +15,7 @@ import ./state { State, Visit }
 
 pub type Details = state.VisitDetails
 
-// A page may list 240 bowls, so this has only their colors. A blend is one band, whatever is in it.
-pub data ListedBowl { key id: Int, name: Text, bands: List<Band> }
-
-// A visit as it's listed.
-pub data Summary {
-  key id: Text,
-  date: time.Date,
-  service: Text,
-  client_id: Text,
-  client: Text,
-  colorist: Card,
-  bowls: List<ListedBowl>,
-  standing: Standing,
-}
-
-// One page of a list of visits. `total` counts those on every page.
-pub data Listing { visits: List<Summary>, total: Int, page: Int, page_count: Int }
+// ## Reading
 
 pub data Shown {
   summary: Summary,
@@ -44,59 +26,10 @@ pub data Shown {
   may_record: Bool,            // another visit for this client
 }
 
-fn summary(db: State, readable: Readable) -> Summary {
-  Readable { id, visit, details, standing } = readable
-  Summary {
-    id,
-    date: details.date,
-    service: details.service,
-    client_id: visit.client_id,
-    client: account.name_of(db, visit.client_id),
-    colorist: colorists.card(db, visit.colorist_id),
-    bowls: details.bowls.map(bowl => ListedBowl {
-      id: bowl.id,
-      name: bowl.name,
-      bands: recipes.labeled(db, bowl.formula).map(line => line.band()),
-    }),
-    standing,
-  }
-}
-
-const page_size = 30
-
-// If there's no such page, as when a share has just ended, this gives the nearest.
-pub fn newest_first(db: State, user: User, now: Moment, entries: [Entry], page: Int) -> Listing {
-  // Other people decide how many visits there are, so that mustn't decide how large a reply is.
-  claim result.visits.size <= 30
-  claim are_readable(db, user, now, result)
-  claim result.total == entries.size
-  claim every listed in result.visits {
-    any entry in entries { entry.id == listed.id }
-  }
-
-  claim if entries.all_distinct(entry => entry.id) {
-    result.visits.all_distinct(listed => listed.id)
-  }
-
-  page_count = max(1, entries.size.ceil_div(page_size))
-  shown = page.clamp(1, page_count)
-  sorted = entries.sorted_by(it => (it.date, it.id[..])).reversed()
-  visits = sorted[(shown - 1) * page_size..min(shown * page_size, sorted.size)].map(entry => {
-    summary(db, access.readable(db, user, now, entry.id) else panic("it was readable just now"))
-  })
-
-  Listing { visits, total: entries.size, page: shown, page_count }
-}
-
-// Rules 10 and 12, for a list.
-pub spec fn are_readable(db: State, user: User, now: Moment, listing: Listing) -> Bool {
-  every listed in listing.visits { access.readable(db, user, now, listed.id) is not none }
-}
-
 export query mine(user: User, db: State, now: Now, page: Int = 1) -> Listing {
-  claim if succeeds { are_readable(db, user, now, result) }
+  claim if succeeds { listings.are_readable(db, user, now, result) }
 
-  newest_first(db, user, now, access.visits_of(db, user, now, user.id), page)
+  listings.newest_first(db, user, now, access.visits_of(db, user, now, user.id), page)
 }
 
 export query one(user: User, db: State, now: Now, id: Text) -> Shown {
@@ -116,7 +49,7 @@ export query one(user: User, db: State, now: Now, id: Text) -> Shown {
 
   readable = access.visit(db, user, now, id)
   Shown {
-    summary: summary(db, readable),
+    summary: listings.summary(db, readable),
     details: readable.details,
     corrected_at: readable.visit.corrected_at,
     may_correct: access.correction_refusal(db, user, now, readable.visit) is none,
@@ -190,6 +123,8 @@ fn bowl_recipe(
     recipe: recipes.work_out(db, user, bowl.formula, weight, as_outsider),
   }
 }
+
+// ## Recording
 
 export mutation record(
   user: User,
@@ -310,38 +245,5 @@ pub proof fn same_bowl_recipes(
       weight_of(weights, bowl.id) else bowl.weight,
       as_outsider,
     )
-  }
-}
-
-// For search_proofs.stet.
-pub proof fn same_listing(
-  a: State,
-  b: State,
-  user: User,
-  now: Moment,
-  entries: List<Entry>,
-  page: Int,
-) {
-  require recipes.look_alike(a, b, user.id, false),
-    identical(b, State { ..a, versions: b.versions })
-  claim if newest_first(a, user, now, entries, page) returns first
-      and newest_first(b, user, now, entries, page) returns second {
-    identical(first, second)
-  }
-
-  prove every readable: Readable {
-    if summary(a, readable) returns first and summary(b, readable) returns second {
-      identical(first, second)
-    }
-  } by {
-    same_summary(a, b, user, readable)
-  }
-}
-
-proof fn same_summary(a: State, b: State, user: User, readable: Readable) {
-  require recipes.look_alike(a, b, user.id, false),
-    identical(b, State { ..a, versions: b.versions })
-  claim if summary(a, readable) returns first and summary(b, readable) returns second {
-    identical(first, second)
   }
 }

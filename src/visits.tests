@@ -9,6 +9,7 @@ import ./testing/people { choose, client_of, colorist, id_of, sign_in_by_form }
 import ./testing/samples { day, gloss, product }
 import ./testing/screens { FormulaForm, add_ingredient, form_path, shown_steps, written }
 import ./testing/stories { Story, story, taken_apart, with_premix }
+import ./account
 
 test "a closed blend inside an open one is a premix for the client, but not for its maker"
     with scenarios {

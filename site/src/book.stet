@@ -6,7 +6,7 @@ import locale
 import extra/data_table
 import widgets/toasts
 import ../../src/clients { Client }
-import ../../src/visits { Listing }
+import ../../src/listings { Listing }
 import ./ingredient_search { IngredientSearch, is_searching }
 import ./visit_list { VisitList }
 

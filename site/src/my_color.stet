@@ -2,8 +2,8 @@
 import widgets/dialog
 import ../../src/clients
 import ../../src/colorists { Card }
+import ../../src/listings { Listing }
 import ../../src/sharing
-import ../../src/visits { Listing }
 import ./colorists_screen { Person }
 import ./ingredient_search { IngredientSearch, is_searching }
 import ./visit_list { VisitList }

@@ -2,9 +2,9 @@
 import icons { Icon }
 import locale
 import router
+import ../../src/listings { ListedBowl, Listing, Summary }
 import ../../src/search { Mark }
 import ../../src/sharing { Reader }
-import ../../src/visits { ListedBowl, Listing, Summary }
 import ./swatches { Strip }
 
 // With `names_client`, a visit is headed by its client, for a list that has several. `readers` is

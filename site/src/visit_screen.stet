@@ -6,8 +6,9 @@ import router
 import widgets/dialog
 import ../../share/bowls { BowlWeight }
 import ../../src/account
+import ../../src/listings { Summary }
 import ../../src/premixes
-import ../../src/visits { Shown, Summary }
+import ../../src/visits { Shown }
 import ./bowl_recipes { BowlFacts, BowlRecipes }
 import ./colorists_screen { Person }
 import ./layout { Shell }
