@@ -1,14 +1,16 @@
 // A colorist asks a closed blend's maker for some of it, ready mixed. The maker isn't told which
 // bowl, visit or client it's for.
+part premixes_proofs
+
 import calls
 import server/backend { Now, Tx, User }
 import ../share/bowls { Bowl }
-import ../share/formulas { Weight }
+import ../share/formulas { Formula, Weight }
 import ../share/labels { Label }
 import ./access
 import ./colorists { Card }
-import ./recipe_specs { lists_premix, readable_bowls }
-import ./recipes
+import ./recipe_specs { is_recipe_for, lists_premix, readable_bowls }
+import ./recipes { Recipe }
 import ./state { Request, State }
 
 pub type Message = state.Message
@@ -130,7 +132,7 @@ fn is_premix_in_bowl(db: State, user: User, bowl: Bowl, version_id: Str) -> Bool
   claim if result and db.has_ordered_ids() { lists_premix(db, user.id, bowl.formula, version_id) }
 
   recipe = recipes.work_out(db, user, bowl.formula, bowl.weight, as_outsider: false)
-  proof recipe_specs.blend_step_is_premix(recipe, db, user.id, bowl.formula, version_id)
+  proof blend_step_is_premix(recipe, db, user.id, bowl.formula, version_id)
   recipe.steps.any(step => step.label.version_id() == version_id)
 }
 
@@ -152,25 +154,5 @@ export mutation withdraw(user: User, edit db: State, id: Text) {
 fn check_is_waiting(saved: Request) {
   if saved.status is not :waiting {
     fail calls.invalid("That request has already been {saved.status.name}.")
-  }
-}
-
-// For privacy.stet.
-pub proof fn same_premixes(a: State, b: State, user: User, bowls: List<Bowl>, version_id: Text) {
-  require recipes.look_alike(a, b, user.id, false)
-  claim every bowl in bowls {
-    if is_premix_in_bowl(a, user, bowl, version_id) returns first
-        and is_premix_in_bowl(b, user, bowl, version_id) returns second {
-      first == second
-    }
-  }
-
-  prove every bowl in bowls {
-    if is_premix_in_bowl(a, user, bowl, version_id) returns first
-        and is_premix_in_bowl(b, user, bowl, version_id) returns second {
-      first == second
-    }
-  } by {
-    recipes.same_recipe(a, b, user, bowl.formula, bowl.weight, false)
   }
 }

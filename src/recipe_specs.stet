@@ -260,34 +260,6 @@ pub spec fn has_true_parts(
     }
 }
 
-pub proof fn fine_recipe_is_true_copy(
-  recipe: Recipe,
-  db: State,
-  user_id: Str,
-  formula: Formula,
-  lines: Formula,
-  left_out: [Label],
-) {
-  require is_recipe_for(recipe, db, user_id, true, formula)
-  require total_parts(lines) == recipe.weight.units
-  require recipe.weight == 5_000 or every step in recipe.steps { step.grams >= 2 }
-  require every line in lines {
-    any step in recipe.steps {
-      step.label.ingredient == line.ingredient and step.grams.units == line.parts.units
-    }
-  }
-
-  require every label in left_out {
-    any step in recipe.steps { step.label == label and step.grams == 0 }
-  }
-
-  require every step in recipe.steps {
-    left_out.has(step.label) or any line in lines { line.ingredient == step.label.ingredient }
-  }
-
-  claim is_true_copy(db, user_id, formula, lines, left_out)
-}
-
 // ## Premixes
 
 // Rule 14.
@@ -320,19 +292,5 @@ pub spec fn lists_premix(db: State, user_id: Str, formula: Formula, version_id: 
   not may_open(db, user_id, false, version_id) and any opened: Map<Text, Formula> {
     opens_rightly(db, user_id, false, formula, opened)
       and mentions(formula, opened, :blend(version_id))
-  }
-}
-
-pub proof fn blend_step_is_premix(
-  recipe: Recipe,
-  db: State,
-  user_id: Str,
-  formula: Formula,
-  version_id: Text,
-) {
-  require is_recipe_for(recipe, db, user_id, false, formula)
-  claim if db.has_ordered_ids()
-      and recipe.steps.map(step => step.label.ingredient).has(:blend(version_id)) {
-    lists_premix(db, user_id, formula, version_id)
   }
 }

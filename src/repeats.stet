@@ -1,4 +1,6 @@
 // Starting a new visit from an earlier one, which may be another colorist's.
+part repeats_proofs
+
 import calls
 import server/backend { Now, User }
 import ../share/bowls { Bowl }
@@ -10,6 +12,7 @@ import ./recipe_specs {
 }
 import ./recipes { Recipe }
 import ./state { State }
+import ./true_shares { total_parts }
 import ./visits { Details }
 
 // What one bowl of a copy lacks. `unsupplied` has the premixes in its formula that the user has to
@@ -96,9 +99,7 @@ fn as_weighed(db: State, user: User, earlier: Bowl) -> (Formula, List<Label>)? {
 
   formula = try Formula.of(lines)
   left_out = recipe.steps.filter(step => step.grams == 0).map(step => step.label)
-  proof recipe_specs.fine_recipe_is_true_copy(
-    recipe, db, user.id, earlier.formula, formula, left_out,
-  )
+  proof fine_recipe_is_true_copy(recipe, db, user.id, earlier.formula, formula, left_out)
   (formula, left_out)
 }
 
@@ -121,56 +122,4 @@ fn fine_recipe(db: State, user: User, formula: Formula, weight: Weight) -> Recip
 
   // allow(deep-input): The weight grows tenfold, so even 0.1 g is tried only six times.
   fine_recipe(db, user, formula, Weight.of(weight * 10) else largest_weight)
-}
-
-// For privacy.stet.
-pub proof fn same_copies(a: State, b: State, user: User, bowls: List<Bowl>) {
-  require recipes.look_alike(a, b, user.id, true), identical(a.requests, b.requests)
-  claim every bowl in bowls {
-    if copy_bowl(a, user, bowl) returns first and copy_bowl(b, user, bowl) returns second {
-      identical(first, second)
-    }
-  }
-
-  prove every bowl in bowls {
-    if copy_bowl(a, user, bowl) returns first and copy_bowl(b, user, bowl) returns second {
-      identical(first, second)
-    }
-  } by {
-    same_copy(a, b, user, bowl)
-  }
-}
-
-proof fn same_copy(a: State, b: State, user: User, bowl: Bowl) {
-  require recipes.look_alike(a, b, user.id, true), identical(a.requests, b.requests)
-  claim if copy_bowl(a, user, bowl) returns first and copy_bowl(b, user, bowl) returns second {
-    identical(first, second)
-  }
-
-  same_fine_recipe(a, b, user, bowl.formula, bowl.weight)
-  prove every id: Text { a.may_mix(user.id, id) == b.may_mix(user.id, id) }
-  if copy_bowl(a, user, bowl) returns first and copy_bowl(b, user, bowl) returns second {
-    prove identical(first?.0, second?.0)
-    if first is some((copied, _)) {
-      filter_same(
-        blends_in(copied.formula),
-        it => not a.may_mix(user.id, it),
-        it => not b.may_mix(user.id, it),
-      )
-    }
-  }
-}
-
-pub proof fn same_fine_recipe(a: State, b: State, user: User, formula: Formula, weight: Weight) {
-  require recipes.look_alike(a, b, user.id, true)
-  decreases largest_weight.units - weight.units
-  claim if fine_recipe(a, user, formula, weight) returns first
-      and fine_recipe(b, user, formula, weight) returns second {
-    identical(first, second)
-  }
-
-  recipes.same_recipe(a, b, user, formula, weight, true)
-  if weight < largest_weight {
-    same_fine_recipe(a, b, user, formula, Weight.of(weight * 10) else largest_weight)
-  }
 }

@@ -1,6 +1,8 @@
 // Turns fractions of a bowl into whole tenths of a gram. `split_by_weights` gives the same amounts,
 // but only claims that each is rounded up or down. That's too little for rule 2, since a true
 // 50.0 g may come here as 49.999…, and rounding that down would be a whole tenth out.
+part rounding_proofs
+
 import ../share/formulas { Grams, Ingredient, Weight }
 
 // A fraction of the whole bowl. It's far finer than any scale, so that an amount is rounded to a
@@ -98,42 +100,5 @@ spec fn is_rounded_down(it: RoundedDown, weight: Weight) -> Bool {
 spec fn is_most_lost_first(rounded: [RoundedDown]) -> Bool {
   every j in 0..rounded.size {
     every i in 0..j { rounded[i].lost >= rounded[j].lost }
-  }
-}
-
-proof fn lost_adds_up(rounded: [RoundedDown], weight: Weight) {
-  require every it in rounded { is_rounded_down(it, weight) }
-  claim rounded.sum(it => it.tenths) * whole_bowl.units + rounded.sum(it => it.lost)
-    == rounded.sum(it => it.portion.fraction.units) * weight.units
-
-  if rounded.size > 0 { lost_adds_up(rounded[..rounded.size - 1], weight) }
-}
-
-// An amount that gets a spare tenth had lost a fair part of one, and any other had kept a fair
-// part.
-proof fn spares_go_to_big_losses(rounded: [RoundedDown], spare: Int, at: Int) {
-  spec (tenth, count) = (whole_bowl.units, rounded.size)
-
-  require 0 <= at < count, 0 <= spare, rounded.sum(it => it.lost) == spare * tenth
-  require every it in rounded { 0 <= it.lost < tenth }
-  require is_most_lost_first(rounded)
-
-  claim if at < spare {
-    rounded[at].lost * count >= tenth
-  } else {
-    rounded[at].lost * count <= (count - 1) * tenth
-  }
-
-  lost = rounded[at].lost
-  if at < spare {
-    sum_bounds(rounded[..at], it => it.lost, 0, tenth)
-    sum_bounds(rounded[at..], it => it.lost, 0, lost)
-    prove lost * (count - at) >= tenth
-  } else {
-    sum_bounds(rounded[..at + 1], it => it.lost, lost, tenth)
-    sum_bounds(rounded[at + 1..], it => it.lost, 0, tenth)
-    prove lost * (at + 1) <= at * tenth
-    prove (tenth - lost) * (at + 1) >= tenth
-    prove (tenth - lost) * count >= tenth
   }
 }

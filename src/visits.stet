@@ -1,4 +1,6 @@
 // Recording a client's visit, and reading it back as a recipe.
+part visits_proofs
+
 import calls { Edit, Seen }
 import time
 import unicode
@@ -92,17 +94,6 @@ export query recipe(
   bowls = details.bowls.map(bowl => bowl_recipe(db, user, bowl, weights, as_outsider))
   proof steps_add_up(bowls)
   VisitRecipe { needs: needs.add_up(bowls.flat_map(bowl => bowl.recipe.steps)), bowls }
-}
-
-proof fn steps_add_up(bowls: [BowlRecipe]) {
-  require every bowl in bowls {
-    bowl.recipe.steps.sum(step => step.grams.units) == bowl.recipe.weight.units
-  }
-
-  claim bowls.flat_map(bowl => bowl.recipe.steps).sum(step => step.grams.units)
-    == bowls.sum(bowl => bowl.recipe.weight.units)
-
-  if bowls.size > 0 { steps_add_up(bowls[..bowls.size - 1]) }
 }
 
 fn bowl_recipe(
@@ -211,39 +202,5 @@ fn check_names(bowls: [Bowl]) {
     if bowls[..at].any(earlier => unicode.name_key(earlier.name) == name) {
       fail calls.invalid("Another bowl has that name.", field: field)
     }
-  }
-}
-
-// For privacy.stet.
-pub proof fn same_bowl_recipes(
-  a: State,
-  b: State,
-  user: User,
-  bowls: List<Bowl>,
-  weights: List<BowlWeight>,
-  as_outsider: Bool,
-) {
-  require recipes.look_alike(a, b, user.id, as_outsider)
-  claim every bowl in bowls {
-    if bowl_recipe(a, user, bowl, weights, as_outsider) returns first
-        and bowl_recipe(b, user, bowl, weights, as_outsider) returns second {
-      identical(first, second)
-    }
-  }
-
-  prove every bowl in bowls {
-    if bowl_recipe(a, user, bowl, weights, as_outsider) returns first
-        and bowl_recipe(b, user, bowl, weights, as_outsider) returns second {
-      identical(first, second)
-    }
-  } by {
-    recipes.same_recipe(
-      a,
-      b,
-      user,
-      bowl.formula,
-      weight_of(weights, bowl.id) else bowl.weight,
-      as_outsider,
-    )
   }
 }
