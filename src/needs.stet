@@ -1,8 +1,8 @@
 // What a whole visit needs of each product and premix.
 import ./mixing { Identity, identity }
-import ./recipe_specs { is_sum_of, tenths_of }
 import ./recipes { Step }
 import ./true_shares { identity_of }
+import ./visit_specs { is_sum_of, tenths_of }
 
 // `steps` has every bowl's, in the bowls' order. They're already in whole tenths, so nothing is
 // rounded here.

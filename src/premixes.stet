@@ -9,9 +9,11 @@ import ../share/formulas { Formula, Weight }
 import ../share/labels { Label }
 import ./access
 import ./colorists { Card }
-import ./recipe_specs { is_recipe_for, lists_premix, readable_bowls }
+import ./premix_specs { lists_premix }
+import ./recipe_specs { is_recipe_for }
 import ./recipes { Recipe }
 import ./state { Request, State }
+import ./visit_specs { readable_bowls }
 
 pub type Message = state.Message
 pub type Status = state.Status

@@ -1,16 +1,12 @@
 // What a recipe has to be, in terms of the saved rows. Only claims use these. All that they share
 // with the code that they judge is `mixing.identity`, so that one slip can't change both.
-import unicode
 import server/private_rows
-import ../share/bowls { Bowl, BowlWeight, Bowls }
-import ../share/formulas { Formula, Grams, Ingredient, Weight }
-import ../share/labels { Label, LabeledLine }
-import ./mixing { Identity, mentions }
-import ./recipes { Recipe, Step }
-import ./repeats { Lack }
+import ../share/formulas { Formula, Ingredient, Weight }
+import ../share/labels { LabeledLine }
+import ./mixing { mentions }
+import ./recipes { Recipe }
 import ./state { State }
-import ./true_shares { identity_of, is_near_true_share, total_parts }
-import ./visits { BowlRecipe }
+import ./true_shares { is_near_true_share }
 
 // ## The amounts
 
@@ -129,168 +125,5 @@ pub spec fn is_no_secret(
     may_open(db, user_id, as_outsider, id)
       and saved_formula(db, id) is some(lines)
       and mixing.holds(lines, ingredient)
-  }
-}
-
-// ## Bowls
-
-// Rule 17.
-pub spec fn have_own_names(bowls: [Bowl]) -> Bool {
-  bowls.size == 1 or every at, bowl in bowls {
-    unicode.name_key(bowl.name) != "" and every earlier in 0..at {
-      unicode.name_key(bowls[earlier].name) != unicode.name_key(bowl.name)
-    }
-  }
-}
-
-// Rule 17. The weight is the first that was entered for this bowl, or else what was mixed that day.
-pub spec fn is_recipe_for_bowl(
-  shown: BowlRecipe,
-  db: State,
-  user_id: Str,
-  as_outsider: Bool,
-  bowl: Bowl,
-  weights: [BowlWeight],
-) -> Bool {
-  weight = weights.first_where(it => it.bowl_id == bowl.id)?.weight else bowl.weight
-  shown.id == bowl.id
-    and shown.name == bowl.name
-    and shown.mixed == bowl.weight
-    and shown.minutes == bowl.minutes
-    and adds_up_to(shown.recipe, weight)
-    and is_recipe_for(shown.recipe, db, user_id, as_outsider, bowl.formula)
-    and shows_no_secret(shown.recipe, db, user_id, as_outsider, bowl.formula)
-}
-
-// Rule 18. Each ingredient of the steps is listed once, with exactly what they use, and nothing
-// else is listed.
-pub spec fn is_sum_of(needs: [Step], steps: [Step]) -> Bool {
-  needs.sum(need => need.grams.units) == steps.sum(step => step.grams.units)
-    and needs.all_distinct(need => identity_of(need.label.ingredient))
-    and (every need in needs {
-      need.grams.units == tenths_of(identity_of(need.label.ingredient), steps)
-        and any step in steps { step.label == need.label }
-    })
-    and every step in steps {
-      any need in needs {
-        identity_of(need.label.ingredient) == identity_of(step.label.ingredient)
-      }
-    }
-}
-
-pub spec fn tenths_of(wanted: Identity, steps: [Step]) -> Int {
-  steps.sum(step => if identity_of(step.label.ingredient) == wanted { step.grams.units } else { 0 })
-}
-
-// ## Copies
-
-// The copy makes the same color, and names anything that it lacks. The client will read it, so
-// nothing in it comes out of a closed blend, whoever made that.
-pub spec fn is_copy_of_bowl(
-  db: State,
-  user_id: Str,
-  earlier: Bowl,
-  copied: Bowl,
-  lack: Lack,
-) -> Bool {
-  copied.id == earlier.id
-    and lack.bowl_id == earlier.id
-    and copied.name == earlier.name
-    and copied.weight == earlier.weight
-    and copied.minutes == earlier.minutes
-    and ((identical(copied.formula, earlier.formula) and lack.left_out.is_empty())
-      or is_true_copy(db, user_id, earlier.formula, copied.formula, lack.left_out))
-    and every line in copied.formula {
-      is_no_secret(db, user_id, true, earlier.formula, line.ingredient)
-    }
-}
-
-// Whether `lines` make the color that `formula` does, with every closed blend whole. They're its
-// grams at a weight where a tenth is little beside any of them, or else at the most that's allowed.
-pub spec fn is_true_copy(
-  db: State,
-  user_id: Str,
-  formula: Formula,
-  lines: Formula,
-  left_out: [Label],
-) -> Bool {
-  any opened: Map<Text, Formula> {
-    any weight: Weight {
-      opens_rightly(db, user_id, true, formula, opened)
-        and total_parts(lines) == weight.units
-        and (weight == 5_000 or (left_out.is_empty() and every line in lines { line.parts >= 2 }))
-        and if db.has_ordered_ids() {
-          loses_nothing_unsaid(formula, opened, lines, left_out)
-            and has_true_parts(formula, opened, weight, lines, left_out)
-        }
-    }
-  }
-}
-
-// Rule 16.
-pub spec fn loses_nothing_unsaid(
-  formula: Formula,
-  opened: Map<Text, Formula>,
-  lines: Formula,
-  left_out: [Label],
-) -> Bool {
-  every ingredient: Ingredient {
-    if mentions(formula, opened, ingredient) {
-      (ingredient is :blend(id) and opened.has(id))
-        or (any line in lines { identity_of(line.ingredient) == identity_of(ingredient) })
-        or any label in left_out { identity_of(label.ingredient) == identity_of(ingredient) }
-    }
-  }
-}
-
-// Rule 2, for a copy's parts. What's left out counts as none.
-pub spec fn has_true_parts(
-  formula: Formula,
-  opened: Map<Text, Formula>,
-  weight: Weight,
-  lines: Formula,
-  left_out: [Label],
-) -> Bool {
-  if opened.size > 3_000 { return true }
-  (every line in lines {
-    is_near_true_share(formula, opened, weight, line.ingredient, Grams.units(line.parts.units))
-  })
-    and every label in left_out {
-      is_near_true_share(formula, opened, weight, label.ingredient, 0)
-    }
-}
-
-// ## Premixes
-
-// Rule 14.
-pub spec fn may_request(db: State, user_id: Str, now: Moment, version_id: Str) -> Bool {
-  has_been_supplied(db, user_id, version_id) or any visit_id: Text {
-    readable_bowls(db, user_id, now, visit_id) is some(bowls)
-      and any bowl in bowls { lists_premix(db, user_id, bowl.formula, version_id) }
-  }
-}
-
-pub spec fn has_been_supplied(db: State, user_id: Str, version_id: Str) -> Bool {
-  any id: Text {
-    db.requests.row(id) is some(request)
-      and request.sender_id == user_id
-      and request.version_id == version_id
-      and request.status is :supplied
-  }
-}
-
-// A visit's bowls, if the user may read it now.
-pub spec fn readable_bowls(db: State, user_id: Str, now: Moment, visit_id: Text) -> Bowls? {
-  visit = try db.visits.row(visit_id)
-  is_shared = db.shares.row((visit_id, user_id)) is some(share) and now < share.ends_at
-  if not (user_id == visit.client_id or user_id == visit.colorist_id or is_shared) { return none }
-  visit.details.read(private_rows.read_as(visit.details.owner))?.bowls
-}
-
-// Whether the user's recipe for this formula comes to this blend, and has to leave it whole.
-pub spec fn lists_premix(db: State, user_id: Str, formula: Formula, version_id: Str) -> Bool {
-  not may_open(db, user_id, false, version_id) and any opened: Map<Text, Formula> {
-    opens_rightly(db, user_id, false, formula, opened)
-      and mentions(formula, opened, :blend(version_id))
   }
 }

@@ -7,10 +7,9 @@ import ../share/bowls { Bowl }
 import ../share/formulas { Formula, Grams, Line, Parts, Weight, blends_in }
 import ../share/labels { Label }
 import ./access
-import ./recipe_specs {
-  adds_up_to, is_copy_of_bowl, is_no_secret, is_recipe_for, is_true_copy, shows_no_secret,
-}
+import ./recipe_specs { adds_up_to, is_no_secret, is_recipe_for, shows_no_secret }
 import ./recipes { Recipe }
+import ./repeat_specs { is_copy_of_bowl, is_true_copy }
 import ./state { State }
 import ./true_shares { total_parts }
 import ./visits { Details }

@@ -179,7 +179,7 @@ fn changes_only_recent_visits(before: State, after: State, now: Moment) -> Bool 
 }
 
 fn are_told_apart(bowls: [Bowl]) -> Bool {
-  claim result == recipe_specs.have_own_names(bowls)
+  claim result == visit_specs.have_own_names(bowls)
 
   names = bowls.map(bowl => unicode.name_key(bowl.name))
   for at, name in names {
@@ -244,7 +244,7 @@ spec fn requests_only_listed_premixes(
   every id: Text {
     if before.requests.row(id) is none and after.requests.row(id) is some(sent) {
       before.colorists.has(user_id)
-        and recipe_specs.may_request(before, user_id, now, sent.version_id)
+        and premix_specs.may_request(before, user_id, now, sent.version_id)
     }
   }
 }

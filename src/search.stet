@@ -8,13 +8,14 @@ import ../share/formulas { Formula, Ingredient, Line, blends_in }
 import ../share/products { Product }
 import ./access { Entry }
 import ./listings { Listing }
-import ./recipe_specs { may_open, readable_bowls, saved_formula }
+import ./recipe_specs { may_open, saved_formula }
 import ./recipes { look_alike }
 import ./search_specs {
   Depth, goes_by, has_match, is_searched, is_used_in, is_within, leads_to, lists_matches,
   matches_in, names_product,
 }
 import ./state { State }
+import ./visit_specs { readable_bowls }
 
 pub type Sought = Text where it.char_count() <= 200, "Search for up to 200 characters."
 

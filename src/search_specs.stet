@@ -4,9 +4,10 @@
 import ../share/formulas { Ingredient, Line }
 import ../share/products { Product }
 import ./listings { Listing }
-import ./recipe_specs { may_open, readable_bowls, saved_formula }
+import ./recipe_specs { may_open, saved_formula }
 import ./search { Mark, Scope, search_key }
 import ./state { State }
+import ./visit_specs { readable_bowls }
 
 pub spec fn names_product(wanted: Str, product: Product) -> Bool {
   wanted == search_key(product.name)

@@ -11,7 +11,9 @@ import server/store
 import ../share/bowls { Bowl, Bowls, Minutes }
 import ../share/formulas { Formula, Weight, blends_in }
 import ../share/products { Name, Product, Swatch }
-import ./recipe_specs { has_been_supplied, is_made_by }
+import ./premix_specs { has_been_supplied }
+import ./recipe_specs { is_made_by }
+import ./visit_specs
 
 // A form shows the message that follows each `where`.
 pub type UserName = Text

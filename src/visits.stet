@@ -11,9 +11,9 @@ import ../share/formulas { Line, Weight, blends_in }
 import ./access
 import ./listings { Listing, Summary }
 import ./needs
-import ./recipe_specs { is_recipe_for_bowl, is_sum_of }
 import ./recipes { Recipe, Step }
 import ./state { State, Visit }
+import ./visit_specs { have_own_names, is_recipe_for_bowl, is_sum_of }
 
 pub type Details = state.VisitDetails
 
@@ -173,7 +173,7 @@ fn with_keyed_lines(take details: Details) -> Details {
 
 fn check_details(db: State, user: User, now: Moment, details: Details) {
   claim if succeeds {
-    recipe_specs.have_own_names(details.bowls)
+    have_own_names(details.bowls)
       and details.bowls.all(bowl => blends_in(bowl.formula).all(id => db.may_mix(user.id, id)))
   }
 
@@ -189,7 +189,7 @@ fn check_details(db: State, user: User, now: Moment, details: Details) {
 }
 
 fn check_names(bowls: [Bowl]) {
-  claim succeeds == recipe_specs.have_own_names(bowls)
+  claim succeeds == have_own_names(bowls)
 
   if bowls.size == 1 { return }
   for at, bowl in bowls {
