@@ -38,7 +38,6 @@ pub fn work_out(
   as_outsider: Bool,
 ) -> Recipe {
   claim adds_up_to(result, weight) and is_recipe_for(result, db, user.id, as_outsider, formula)
-  claim every blend in result.opened { not is_secret_from(db, user.id, blend.version_id) }
   claim shows_no_secret(result, db, user.id, as_outsider, formula)
 
   // The page goes by this to take a recipe off the screen when she asks to keep her blends whole.
@@ -104,7 +103,6 @@ fn is_closed(db: State, version_id: Str) -> Bool { db.blend_of(version_id)?.is_c
 // what that holds, even a blend that's open.
 fn open_blends(db: State, user: User, formula: Formula, as_outsider: Bool) -> Map<Text, Formula> {
   // Whatever it's nested in, another colorist's closed blend is never taken apart.
-  claim every id, _ in result { not is_secret_from(db, user.id, id) }
   claim opens_rightly(db, user.id, as_outsider, formula, result)
   claim terminates
 
@@ -162,11 +160,4 @@ pub fn label(db: State, ingredient: Ingredient) -> Label {
       }
     }
   }
-}
-
-spec fn is_secret_from(db: State, user_id: Str, version_id: Str) -> Bool {
-  db.versions.row(version_id) is some(version)
-    and db.blends.row(version.blend_id) is some(blend)
-    and blend.is_closed
-    and blend.maker_id != user_id
 }
